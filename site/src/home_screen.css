@@ -1,0 +1,4 @@
+.puzzle-cards { display: grid; grid-template-columns: repeat(auto-fill, minmax(min(18rem, 100%), 1fr)); gap: 1rem; padding: 0; list-style: none }
+.puzzle-cards:empty { display: none }
+.card { position: relative; --gap: 0.6rem }
+.card h3 { font-size: 1.25rem; overflow-wrap: anywhere }

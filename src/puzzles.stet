@@ -1,0 +1,25 @@
+// Making a puzzle, and moving it from one stage to the next.
+import server/backend { Tx, User }
+import ./access
+import ./state { Puzzle, State }
+
+pub type Title = state.Title
+pub type Stage = state.Stage
+
+pub data Summary { key id: Text, title: Title, stage: Stage, created: Moment }
+
+fn summary(id: Str, puzzle: Puzzle) -> Summary {
+  Summary { id, title: puzzle.title, stage: puzzle.stage, created: puzzle.created }
+}
+
+// The user's puzzles, newest first.
+export query mine(user: User, db: State) -> List<Summary> {
+  access.compiled_puzzles(db, user).map(((id, puzzle)) => summary(id, puzzle)).reversed()
+}
+
+// Returns the new puzzle's id.
+export mutation create(edit db: State, edit tx: Tx, title: Title) -> Text {
+  id = tx.new_id()
+  db.puzzles.insert(id, Puzzle { compiler_id: tx.user_id, title, created: tx.now })
+  id
+}
