@@ -1,0 +1,108 @@
+// A puzzle's words, and which pairs of them cross.
+import ./arabic
+
+pub type Answer = Text
+  where it.size <= 200 and arabic.is_arabic(it) and 2 <= arabic.length(it) <= 20,
+    "Write an answer of 2 to 20 Arabic letters."
+
+// A clue may be blank until testing starts.
+pub type Clue = Text where it.char_count() <= 120, "Keep the clue to 120 characters."
+
+pub data Wording { answer: Answer, clue: Clue = "" }
+pub data Word { key id: Int, answer: Answer, clue: Clue }
+
+// The lower id comes first, so that a pair can only be written in one way.
+pub data Crossing { first: Int, second: Int } where first < second
+
+pub fn Crossing.joins(self, a: Int, b: Int) -> Bool {
+  (@first == a and @second == b) or (@first == b and @second == a)
+}
+
+pub fn Crossing.touches(self, id: Int) -> Bool { @first == id or @second == id }
+
+// What keeps a list of words and crossings from being a real grid.
+pub type Flaw =
+  | too_many_words
+  | unknown_word
+  | listed_twice
+  | crosses_itself
+  | no_shared_letter(first: Text, second: Text)
+  | more_crossings_than_letters(answer: Text)
+
+// A newspaper's full-page arrowword has about half this many.
+const max_words = 250
+
+// An id is never used again, so a screen that's out of date can't change the wrong word.
+pub data Grid { words: List<Word> = [], crossings: List<Crossing> = [], next_id: Int = 1 }
+  where first_flaw(words, crossings) is none
+
+fn first_flaw(words: [Word], crossings: [Crossing]) -> Flaw? {
+  if words.size > max_words { return :too_many_words }
+  answers = Map.of(words, word => (word.id, copy word.answer))
+  if answers.size < words.size or Set.of(crossings).size < crossings.size { return :listed_twice }
+
+  for crossing in crossings {
+    first = answers.get(crossing.first) else return :unknown_word
+    second = answers.get(crossing.second) else return :unknown_word
+    if not share_a_letter(first, second) { return :no_shared_letter(first, second) }
+  }
+
+  for word in words {
+    if crossings.count(it => it.touches(word.id)) > arabic.length(word.answer) {
+      return :more_crossings_than_letters(word.answer)
+    }
+  }
+
+  none
+}
+
+pub fn share_a_letter(first: Str, second: Str) -> Bool {
+  letters = arabic.squares(arabic.plain(first))
+  arabic.squares(arabic.plain(second)).any(letter => letters.has(letter))
+}
+
+// Fails with the grid's first Flaw, if it has any. So do the methods that return a changed grid.
+pub fn Grid.checked(take words: List<Word>, take crossings: List<Crossing>, next_id: Int) -> Grid {
+  if first_flaw(words, crossings) is some(flaw) { fail flaw }
+  Grid { words, crossings, next_id }
+}
+
+pub fn Grid.word(self, id: Int) -> Word? { @words.first_where(word => word.id == id) }
+
+// The ids of the words that cross this one.
+pub fn Grid.neighbors(self, id: Int) -> List<Int> {
+  claim every other: Int {
+    result.has(other) == @crossings.any(it => it.joins(id, other))
+  }
+
+  @crossings
+    .filter(it => it.touches(id))
+    .map(it => if it.first == id { it.second } else { it.first })
+}
+
+pub fn Grid.with_word(self, wording: Wording) -> Grid {
+  word = Word { id: @next_id, answer: wording.answer, clue: wording.clue }
+  Grid.checked(@words + [word], @crossings, @next_id + 1)
+}
+
+pub fn Grid.reworded(self, id: Int, wording: Wording) -> Grid {
+  var words = @words
+  at = words.find_where(word => word.id == id) else fail Flaw.unknown_word
+  words[at] = Word { id, answer: wording.answer, clue: wording.clue }
+  Grid.checked(words, @crossings, @next_id)
+}
+
+pub fn Grid.without_word(self, id: Int) -> Grid {
+  words = @words.filter(word => word.id != id)
+  Grid.checked(words, @crossings.filter(it => not it.touches(id)), @next_id)
+}
+
+pub fn Grid.with_crossing(self, a: Int, b: Int, do_cross: Bool) -> Grid {
+  if a == b { fail Flaw.crosses_itself }
+  var crossings = @crossings.filter(it => not it.joins(a, b))
+  if do_cross {
+    crossings.push(Crossing { first: min(a, b), second: max(a, b) })
+  }
+
+  Grid.checked(@words, crossings, @next_id)
+}
