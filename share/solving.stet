@@ -1,0 +1,101 @@
+// What one tester's report says about each word: how many crossing letters they already had.
+import ./arabic
+import ./grid { Answer, Grid }
+
+// One line of a report, which lists them in the order that the tester got them.
+pub data Entry { key word_id: Int, written: Answer }
+
+pub data MarkedEntry { word_id: Int, written: Answer, is_right: Bool }
+
+// The three colors of the network.
+pub type Verdict = opener | needed_help | dead_end
+
+// How one tester fared with one word.
+pub data Attempt {
+  key word_id: Int,
+  verdict: Verdict,
+  step: Int?,  // Its place in the report, from 1, or none if it was left blank.
+  wrong_answer: Answer?,
+
+  // The crossing words that had each given it a letter by the time it was solved. For a word that
+  // was never solved, these are the ones that had by the end.
+  letters_from: List<Int>,
+}
+
+// The words that helped the tester to solve this one.
+pub fn Attempt.helpers(self) -> List<Int> {
+  if @verdict is :dead_end { [] } else { @letters_from }
+}
+
+pub fn mark(grid: Grid, entries: [Entry]) -> List<MarkedEntry> {
+  entries.map(entry => MarkedEntry {
+    word_id: entry.word_id,
+    written: entry.written,
+    is_right: grid.word(entry.word_id) is some(word)
+      and arabic.plain(word.answer) == arabic.plain(entry.written),
+  })
+}
+
+// Whether the word is solved in the first `count` lines of the report.
+spec fn is_solved_within(report: [MarkedEntry], count: Int, id: Int) -> Bool {
+  any i in 0..report.size { i < count and report[i].word_id == id and report[i].is_right }
+}
+
+spec fn is_solved(report: [MarkedEntry], id: Int) -> Bool {
+  is_solved_within(report, report.size, id)
+}
+
+spec fn do_cross(grid: Grid, a: Int, b: Int) -> Bool {
+  any it in grid.crossings {
+    (it.first, it.second) == (a, b) or (it.first, it.second) == (b, a)
+  }
+}
+
+pub fn attempt(grid: Grid, report: [MarkedEntry], id: Int) -> Attempt {
+  claim result.word_id == id
+
+  // A crossing counts as help if, and only if, the crossing word was solved earlier.
+  claim every at in 0..report.size {
+    if report[at].word_id == id and report[at].is_right and not is_solved_within(report, at, id) {
+      every other: Int {
+        result.helpers().has(other)
+          == (do_cross(grid, id, other) and is_solved_within(report, at, other))
+      }
+    }
+  }
+
+  // A word that was never solved gives a letter to nothing, and no word gives one to itself.
+  claim every other in result.letters_from { is_solved(report, other) and other != id }
+
+  claim (result.verdict is :dead_end) == not is_solved(report, id)
+  claim (result.verdict is :needed_help) == not result.helpers().is_empty()
+
+  solved_at = report.find_where(entry => entry.word_id == id and entry.is_right)
+  letters_from = solved_among(grid.neighbors(id), report[..(solved_at else report.size)])
+  if solved_at is some(at) {
+    verdict: Verdict = if letters_from.is_empty() { :opener } else { :needed_help }
+    return Attempt { word_id: id, verdict, step: at + 1, wrong_answer: none, letters_from }
+  }
+
+  guessed_at = report.find_where(entry => entry.word_id == id)
+  Attempt {
+    word_id: id,
+    verdict: :dead_end,
+    step: guessed_at.map(at => at + 1),
+    wrong_answer: guessed_at.map(at => copy report[at].written),
+    letters_from,
+  }
+}
+
+// Those of `ids` that these lines solve, in the order that they do.
+fn solved_among(ids: [Int], lines: [MarkedEntry]) -> List<Int> {
+  claim every id: Int { result.has(id) == (ids.has(id) and is_solved(lines, id)) }
+
+  lines.filter(entry => entry.is_right and ids.has(entry.word_id)).map(entry => entry.word_id)
+}
+
+// A square's letter is only news once, so two words never take the credit for each other.
+pub proof fn help_goes_one_way(grid: Grid, report: [MarkedEntry], a: Int, b: Int) {
+  claim not (attempt(grid, report, a).helpers().has(b)
+    and attempt(grid, report, b).helpers().has(a))
+}

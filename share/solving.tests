@@ -1,0 +1,44 @@
+import ./grid { grid_of }
+
+// Beirut (1) crosses the sea (2), a string (3) and a flute (4). The sea crosses the string too.
+pub fn small_grid() -> Grid {
+  grid_of(["بيروت", "بحر", "وتر", "ناي"], [(1, 2), (1, 3), (1, 4), (2, 3)])
+}
+
+pub fn entries(lines: [(Int, Str)]) -> List<Entry> {
+  lines.map(((word_id, written)) => Entry { word_id, written })
+}
+
+fn attempt_at(id: Int, lines: [(Int, Str)]) -> Attempt {
+  attempt(small_grid(), mark(small_grid(), entries(lines)), id)
+}
+
+test "only the crossing words that came earlier are help" {
+  beirut = attempt_at(1, [(3, "وتر"), (2, "بحر"), (1, "بيروت"), (4, "ناي")])
+  expect beirut.helpers() == [3, 2] and beirut.verdict is :needed_help and beirut.step == 3
+}
+
+test "an earlier word that doesn't cross is no help" {
+  expect attempt_at(4, [(2, "بحر"), (4, "ناي"), (1, "بيروت")]).verdict is :opener
+}
+
+test "a wrong answer is a dead end, and gives no help" {
+  lines: [(Int, Str)] = [(2, "نهر"), (1, "بيروت")]
+  expect attempt_at(1, lines).verdict is :opener
+  sea = attempt_at(2, lines)
+  expect sea.verdict is :dead_end and sea.wrong_answer == "نهر" and sea.step == 1
+}
+
+test "a blank word has the letters that were there by the end, which aren't help" {
+  beirut = attempt_at(1, [(2, "بحر"), (4, "ناي")])
+  expect beirut.letters_from == [2, 4] and beirut.helpers().is_empty()
+  expect beirut.verdict is :dead_end and beirut.step is none and beirut.wrong_answer is none
+}
+
+test "an answer is right however its letters are formed" {
+  expect attempt_at(4, [(4, "نَاى")]).verdict is :opener
+}
+
+test "in an empty report, every word is a dead end" {
+  expect attempt_at(each(1..=4), []).verdict is :dead_end
+}
