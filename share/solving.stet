@@ -67,6 +67,11 @@ pub fn attempt(grid: Grid, report: [MarkedEntry], id: Int) -> Attempt {
   // A word that was never solved gives a letter to nothing, and no word gives one to itself.
   claim every other in result.letters_from { is_solved(report, other) and other != id }
 
+  // Each crossing gives one letter.
+  claim every other: Int {
+    result.letters_from.count(it => it == other) <= report.count(it => it.word_id == other)
+  }
+
   claim (result.verdict is :dead_end) == not is_solved(report, id)
   claim (result.verdict is :needed_help) == not result.helpers().is_empty()
 
