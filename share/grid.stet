@@ -1,4 +1,6 @@
 // A puzzle's words, and which pairs of them cross.
+import json { Json }
+import server/store
 import ./arabic
 
 pub type Answer = Text
@@ -10,6 +12,8 @@ pub type Clue = Text where it.char_count() <= 120, "Keep the clue to 120 charact
 
 pub data Wording { answer: Answer, clue: Clue = "" }
 pub data Word { key id: Int, answer: Answer, clue: Clue }
+
+pub fn Word.wording(self) -> Wording { Wording { answer: @answer, clue: @clue } }
 
 // The lower id comes first, so that a pair can only be written in one way.
 pub data Crossing { first: Int, second: Int } where first < second
@@ -32,9 +36,19 @@ pub type Flaw =
 // A newspaper's full-page arrowword has about half this many.
 const max_words = 250
 
-// An id is never used again, so a screen that's out of date can't change the wrong word.
-pub data Grid { words: List<Word> = [], crossings: List<Crossing> = [], next_id: Int = 1 }
-  where first_flaw(words, crossings) is none
+// Only `Grid.checked` makes one that has words, so a grid never has a Flaw.
+pub type Grid {
+  pub readonly words: List<Word>,
+  pub readonly crossings: List<Crossing>,
+
+  // An id is never used again, so a screen that's out of date can't change the wrong word.
+  pub readonly next_id: Int,
+}
+
+pub fn Grid.new() -> Grid { Grid { words: [], crossings: [], next_id: 1 } }
+
+// Whoever may see a grid may see all of it.
+pub Grid is Json, store.Row
 
 fn first_flaw(words: [Word], crossings: [Crossing]) -> Flaw? {
   if words.size > max_words { return :too_many_words }

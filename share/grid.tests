@@ -1,6 +1,6 @@
 // The words' ids count from 1.
 pub fn grid_of(answers: [Str], pairs: [(Int, Int)] = []) -> Grid {
-  var grid = Grid {}
+  var grid = Grid()
   for i, answer in answers {
     grid = grid.with_word(Wording { answer, clue: "clue {i + 1}" })
   }

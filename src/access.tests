@@ -1,9 +1,12 @@
+import calls { Edit }
 import server/access_test { Customer }
-import server/scenarios { anonymous }
+import server/scenarios { TestClient, anonymous }
 import server/two_worlds
+import ../share/grid { Wording }
 import ./account { joined, signed_in }
 import ./main { play }
 import ./people { invited }
+import ./words { small_draft }
 
 // This fails if a user can see or change what's another's, or use what's only for staff. It finds
 // each export by itself.
@@ -43,6 +46,7 @@ fn set_up_users(name: Str) -> Customer {
   expect signed_out.post("/_calls/sign_out", "").status() == 204
   ((clerk, _), (leaver, leaver_id)) =
     (invited("clerk-{name}", :staff), invited("left-{name}", :staff))
+  set_up_draft(user, name)
   Customer {
     people: [user],
     staff: [copy admin, copy clerk],  // They may see every user's data.
@@ -50,4 +54,14 @@ fn set_up_users(name: Str) -> Customer {
     refused: [(signed_out, "/_calls/account/my_name"), (clerk, only_for_admins)],
     leavers: [(leaver, admin.new_call(Server.people.set_disabled(leaver_id, true)))],
   }
+}
+
+// The test can't make up Arabic answers, so it copies these calls.
+fn set_up_draft(compiler: TestClient, name: Str) {
+  id = small_draft(compiler, "{name}'s draft")
+  sea = Wording { answer: "بحر", clue: "Sea" }
+  _ = compiler.send(Server.words.reword(id, 2, Edit.of(sea, Wording {
+    ..sea,
+    clue: "{name}'s sea",
+  })))
 }

@@ -14,7 +14,7 @@ fn summary(id: Str, puzzle: Puzzle) -> Summary {
 
 // The user's puzzles, newest first.
 export query mine(user: User, db: State) -> List<Summary> {
-  access.compiled_puzzles(db, user).map(((id, puzzle)) => summary(id, puzzle)).reversed()
+  access.compiled_puzzles(db, user.id).map(((id, puzzle)) => summary(id, puzzle)).reversed()
 }
 
 // Returns the new puzzle's id.

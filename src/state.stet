@@ -1,9 +1,12 @@
 // What the server saves, and the rules that it follows. Rows are held in memory, and each change is
 // synced to a log on disk before the reply is sent.
 import server/members
+import server/private_rows { Private }
 import server/saved_state
 import server/store
+import ../share/grid { Grid }
 import ./roles { Role }
+import ./rules
 
 // A form shows the message that follows each `where`.
 pub type UserName = Text
@@ -26,9 +29,16 @@ pub PuzzleIndexes is store.Indexes<Text, Puzzle> {
 pub type State {
   pub names: store.Table<Text, UserName> = store.Table(),  // by user id
   pub puzzles: store.Table<Text, Puzzle, store.InMemory, PuzzleIndexes> = store.Table(),
+  pub grids: store.Table<Text, Private<Grid>> = store.Table(),  // by puzzle id
 }
 
 pub State is store.Tables
+
+pub fn State.compiles(self, user_id: Str, puzzle_id: Str) -> Bool {
+  @puzzles.get(puzzle_id)?.compiler_id == user_id
+}
+
+pub fn State.stage_of(self, puzzle_id: Str) -> Stage? { @puzzles.get(puzzle_id)?.stage }
 
 pub const database = saved_state.Database<State>.new()
 
@@ -51,17 +61,24 @@ pub State is saved_state.Stored {
   // This runs after every change, whichever mutation, job or sign-up made it. If a rule is broken,
   // nothing is saved. state.tests tries to break each one.
   fn rules(before: State, after: State, edit tx: saved_state.Tx) {
-    State { names, puzzles } = after
+    State { names: _, puzzles: _, grids: _ } = after  // A new table has to be thought about here.
+    user_id = copy tx.user_id
 
-    only_own_name = names.all_changes(before.names, (member_id, _, _) => member_id == tx.user_id)
     tx.guard_rule(
       "only staff can set someone else's name",
-      only_own_name or tx.role >= Role.staff.rank(),
+      rules.only_own_name(before, after, user_id) or tx.role >= Role.staff.rank(),
     )
 
-    only_own_puzzles = puzzles.all_old_rows(before.puzzles, it => it.compiler_id == tx.user_id)
-      and puzzles.all_new_values(before.puzzles, it => it.compiler_id, id => id == tx.user_id)
-    kept_own_puzzles = tx.keeps_rule("only its compiler changes a puzzle", only_own_puzzles)
-    proved require kept_own_puzzles
+    own_puzzles = tx.keeps_rule(
+      "only its compiler changes a puzzle",
+      rules.only_own_puzzles(before, after, user_id),
+    )
+    proved require own_puzzles
+
+    fixed_words = tx.keeps_rule(
+      "the words never change once testing has started",
+      rules.words_stay_fixed(before, after),
+    )
+    proved require fixed_words
   }
 }

@@ -2,10 +2,10 @@
 // would notice if a rule were weakened or removed.
 
 // Returns whether the rules let `user_id` make this edit, starting from a State in which Rima has
-// one puzzle.
+// a puzzle at each stage, under that stage's name.
 fn is_allowed(user_id: Str, role: Int = 0, make_edit: fn(edit State)) -> Bool {
   var before = State {}
-  before.puzzles.insert("p", puzzle_by("rima"))
+  for stage in Stage.all { before.puzzles.insert(stage.name, puzzle_by("rima", stage)) }
   var after = copy before, tx = saved_state.fake_tx(user_id, Moment.epoch(), role)
   make_edit(edit after)
   saved_state.run_rules(before, after, edit tx)
@@ -21,8 +21,16 @@ test "only staff can set someone else's name" {
 test "only its compiler changes a puzzle" {
   expect is_allowed("rima", db => db.puzzles.put("new", puzzle_by("rima")))
   expect not is_allowed("omar", db => db.puzzles.put("new", puzzle_by("rima")))
-  expect not is_allowed(each("rima", "omar"), db => db.puzzles.put("p", puzzle_by("omar")))
-  expect not is_allowed("omar", db => db.puzzles.remove("p"))
+  expect not is_allowed(each("rima", "omar"), db => db.puzzles.put("drafting", puzzle_by("omar")))
+  expect not is_allowed("omar", db => db.puzzles.remove("drafting"))
+  expect not is_allowed("omar", db => db.grids.put("drafting", Private("drafting", Grid())))
+}
+
+test "the words never change once testing has started" {
+  expect is_allowed("rima", db => db.grids.put("drafting", Private("drafting", Grid())))
+  id = each("testing", "closed")
+  expect not is_allowed("rima", db => db.grids.put(id, Private(id, Grid())))
+  expect not is_allowed("rima", db => db.puzzles.put(id, puzzle_by("rima", :drafting)))
 }
 
 fn puzzle_by(compiler_id: Str, stage: Stage = :drafting) -> Puzzle {

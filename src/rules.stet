@@ -1,0 +1,27 @@
+// The tests behind `State.rules`. Each compares the State before a change with the State after it,
+// and `user_id` is whoever made the change.
+import ./state { State }
+
+pub fn only_own_name(before: State, after: State, user_id: Str) -> Bool {
+  after.names.all_changes(before.names, (id, _, _) => id == user_id)
+}
+
+pub fn only_own_puzzles(before: State, after: State, user_id: Str) -> Bool {
+  after.puzzles.all_old_rows(before.puzzles, it => it.compiler_id == user_id)
+    and after.puzzles.all_new_values(before.puzzles, it => it.compiler_id, id => id == user_id)
+    and after.grids.all_changes(before.grids, (id, _, _) => {
+      before.compiles(user_id, id) or after.compiles(user_id, id)
+    })
+}
+
+pub fn words_stay_fixed(before: State, after: State) -> Bool {
+  no_way_back = after.puzzles.all_changes(before.puzzles, (id, _, puzzle) => {
+    not has_started(before, id) or puzzle?.stage != :drafting
+  })
+
+  no_way_back and after.grids.all_changes(before.grids, (id, _, _) => {
+    not has_started(before, id) or not after.puzzles.has(id)
+  })
+}
+
+fn has_started(db: State, id: Str) -> Bool { db.stage_of(id) is some(:testing | :closed) }

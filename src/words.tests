@@ -1,0 +1,61 @@
+import server/scenarios { TestClient }
+import ./account { joined, signed_in }
+import ./main { play }
+import ./puzzles
+
+with scenarios
+
+// Makes a draft in which Beirut (1) crosses the sea (2), a string (3) and a flute (4), and the sea
+// crosses the string. Returns its id.
+pub fn small_draft(compiler: TestClient, title: Str = "Sunday") -> Text {
+  id = compiler.send(Server.puzzles.create(title))
+  wordings = [("بيروت", "Capital"), ("بحر", "Sea"), ("وتر", "String"), ("ناي", "Flute")]
+  for (answer, clue) in wordings {
+    _ = compiler.send(Server.words.add(id, Wording { answer, clue }))
+  }
+
+  for (a, b) in [(1, 2), (1, 3), (1, 4), (2, 3)] {
+    compiler.send(Server.words.set_crossing(id, a, b, true))
+  }
+
+  id
+}
+
+test "an impossible crossing is explained, and isn't saved" {
+  play(() => {
+    rima = joined("rima")
+    id = small_draft(rima)
+    expect rima.send(Server.words.set_crossing(id, 4, 2, true)) fails e
+      and e.message == "“بحر” can't cross “ناي”, since they share no letter."
+    expect rima.send(Server.words.set_crossing(id, 2, 2, true)) fails e
+      and e.message == "A word can't cross itself."
+    expect rima.send(Server.words.list(id)).crossings.size == 4
+  })
+}
+
+test "a screen that's out of date can't overwrite or remove a word that has changed" {
+  play(() => {
+    rima = joined("rima")
+    id = small_draft(rima)
+    seen = copy rima.send(Server.words.list(id)).words[1]
+    ocean = Wording { answer: "بحر", clue: "Ocean" }
+    _ = rima.send(Server.words.reword(id, 2, Edit.of(seen.wording(), ocean)))
+    late = Edit.of(seen.wording(), Wording { answer: "بحر", clue: "Meter" })
+    expect rima.send(Server.words.reword(id, 2, late)) fails e and e.code == "changed_elsewhere"
+    expect rima.send(Server.words.remove(id, Seen.of(seen))) fails e
+      and e.code == "changed_elsewhere"
+    expect rima.send(Server.words.list(id)).words[1].clue == "Ocean"
+  })
+}
+
+test "neither a stranger nor the admin can read or change the words" {
+  play(() => {
+    id = small_draft(joined("rima"))
+    for other in [joined("mal"), signed_in("admin")] {
+      expect other.send(Server.words.list(id)) fails e and e.kind is :not_found
+      expect other.send(Server.words.add(id, Wording { answer: "قمر" })) fails e
+        and e.kind is :not_found
+      expect other.send(Server.words.set_crossing(id, 1, 2, false)) fails e and e.kind is :not_found
+    }
+  })
+}
