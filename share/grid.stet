@@ -83,6 +83,8 @@ pub fn Grid.checked(take words: List<Word>, take crossings: List<Crossing>, next
 
 pub fn Grid.word(self, id: Int) -> Word? { @words.first_where(word => word.id == id) }
 
+pub fn Grid.answers(self, ids: [Int]) -> List<Text> { ids.filter_map(id => @word(id)?.answer) }
+
 // The ids of the words that cross this one.
 pub fn Grid.neighbors(self, id: Int) -> List<Int> {
   claim every other: Int {

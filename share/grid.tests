@@ -9,6 +9,8 @@ pub fn grid_of(answers: [Str], pairs: [(Int, Int)] = []) -> Grid {
   grid
 }
 
+pub fn unclued(answer: Str) -> Wording { Wording { answer } }
+
 test "a pair crosses once, whichever way round it's given" {
   grid = grid_of(["بيروت", "بحر", "وتر"], [(1, 2), (2, 1), (3, 1)])
   expect grid.neighbors(1) == [2, 3] and grid.neighbors(2) == [1]
@@ -26,18 +28,18 @@ test "a crossing that no grid could have is refused" {
 
 test "an answer can't be changed to one that its crossings don't fit" {
   grid = grid_of(["ناي", "رمان"], [(1, 2)])
-  expect grid.reworded(2, Wording { answer: "بحر" }) fails Flaw.no_shared_letter(_, _)
-  expect grid.reworded(2, Wording { answer: "أرز" }).word(2)?.answer == "أرز"
+  expect grid.reworded(2, unclued("بحر")) fails Flaw.no_shared_letter(_, _)
+  expect grid.reworded(2, unclued("أرز")).word(2)?.answer == "أرز"
 }
 
 test "a removed word takes its crossings with it, and its id isn't used again" {
   grid = grid_of(["بيروت", "بحر", "وتر"], [(1, 2), (1, 3)]).without_word(3)
   expect grid.neighbors(1) == [2]
-  expect grid.with_word(Wording { answer: "ناي" }).words.map(word => word.id) == [1, 2, 4]
+  expect grid.with_word(unclued("ناي")).words.map(word => word.id) == [1, 2, 4]
 }
 
 test "a grid has up to 250 words" {
-  words = List.filled_by(250, id => Word { id, answer: "بحر", clue: "" })
+  words = List.filled_by(250, id => Word { id, answer: unclued("بحر").answer, clue: "" })
   full = Grid.checked(words, [], 250)
-  expect full.with_word(Wording { answer: "ناي" }) fails Flaw.too_many_words
+  expect full.with_word(unclued("ناي")) fails Flaw.too_many_words
 }

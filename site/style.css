@@ -9,6 +9,7 @@
   --radius: 0.4rem;
 }
 
+.arabic, input[lang=ar], textarea[lang=ar] { font-family: var(--font-arabic); font-size: 1.05rem }
 .account-link { display: flex; align-items: center; gap: 0.5rem; color: inherit; text-decoration: none }
 .refusal { max-width: 36rem; margin: 4rem auto; padding-inline: 1rem; text-align: center }
 

@@ -1,20 +1,31 @@
 // Making a puzzle, and moving it from one stage to the next.
 import server/backend { Tx, User }
 import ./access
+import ./account
 import ./state { Puzzle, State }
 
 pub type Title = state.Title
 pub type Stage = state.Stage
 
-pub data Summary { key id: Text, title: Title, stage: Stage, created: Moment }
+pub data Summary { key id: Text, title: Title, compiler: Text, stage: Stage, created: Moment }
 
-fn summary(id: Str, puzzle: Puzzle) -> Summary {
-  Summary { id, title: puzzle.title, stage: puzzle.stage, created: puzzle.created }
+fn summary(db: State, id: Str, puzzle: Puzzle) -> Summary {
+  Summary {
+    id,
+    title: puzzle.title,
+    compiler: account.name_of(db, puzzle.compiler_id),
+    stage: puzzle.stage,
+    created: puzzle.created,
+  }
+}
+
+export query one(user: User, db: State, id: Text) -> Summary {
+  summary(db, id, access.own_puzzle(db, user.id, id))
 }
 
 // The user's puzzles, newest first.
 export query mine(user: User, db: State) -> List<Summary> {
-  access.compiled_puzzles(db, user.id).map(((id, puzzle)) => summary(id, puzzle)).reversed()
+  access.compiled_puzzles(db, user.id).map(((id, puzzle)) => summary(db, id, puzzle)).reversed()
 }
 
 // Returns the new puzzle's id.

@@ -8,11 +8,9 @@ import ./state { State }
 
 export query list(user: User, db: State, id: Text) -> Grid { access.own_grid(db, user.id, id) }
 
-// Returns the new word's id.
-export mutation add(edit db: State, edit tx: Tx, id: Text, wording: Wording) -> Int {
+export mutation add(edit db: State, edit tx: Tx, id: Text, wording: Wording) {
   saved = grid_to_edit(db, tx.user_id, id)
   save(edit db, id, saved.with_word(wording) catch flaw { fail explain(flaw) })
-  saved.next_id
 }
 
 export mutation reword(

@@ -1,3 +1,4 @@
+import test_tabs { css, role }
 import server/scenarios { TestClient }
 import ./account { joined, signed_in }
 import ./main { play }
@@ -11,7 +12,7 @@ pub fn small_draft(compiler: TestClient, title: Str = "Sunday") -> Text {
   id = compiler.send(Server.puzzles.create(title))
   wordings = [("بيروت", "Capital"), ("بحر", "Sea"), ("وتر", "String"), ("ناي", "Flute")]
   for (answer, clue) in wordings {
-    _ = compiler.send(Server.words.add(id, Wording { answer, clue }))
+    compiler.send(Server.words.add(id, Wording { answer, clue }))
   }
 
   for (a, b) in [(1, 2), (1, 3), (1, 4), (2, 3)] {
@@ -57,5 +58,32 @@ test "neither a stranger nor the admin can read or change the words" {
         and e.kind is :not_found
       expect other.send(Server.words.set_crossing(id, 1, 2, false)) fails e and e.kind is :not_found
     }
+  })
+}
+
+test "a compiler lists words, crosses them, edits one and removes one" with test_tabs {
+  play(() => {
+    rima = joined("rima")
+    tab = rima.open_tab("/puzzles/{rima.send(Server.puzzles.create("Sunday"))}/words")
+    for answer in ["بيروت", "بحر", "ناي", "Beirut"] {
+      tab.type("New answer", answer)
+      tab.click("Add the word")
+    }
+
+    expect tab.is_visible("Write an answer of 2 to 20 Arabic letters.")
+    expect tab.texts(css("td .squares")) == ["ب ي ر و ت", "ب ح ر", "ن ا ي"]
+
+    // The flute shares no letter with the sea, so it isn't offered.
+    tab.press_in("Words that cross بحر", "down")
+    expect tab.texts(css("[role=option]")) == ["بيروت"]
+    tab.click(css("[role=option]"))
+    expect tab.is_visible("3 words, 1 crossing") and tab.count(css(".chip")) == 2
+
+    tab.click("Edit بيروت")
+    tab.type(role(:field, "Clue"), "Capital")
+    tab.click("Save")
+    expect tab.value(role(:field, "Answer")) == "بحر"
+    tab.click("Remove the word")
+    expect tab.is_visible("2 words, 0 crossings") and tab.is_visible("Capital")
   })
 }

@@ -2,3 +2,6 @@
 .puzzle-cards:empty { display: none }
 .card { position: relative; --gap: 0.6rem }
 .card h3 { font-size: 1.25rem; overflow-wrap: anywhere }
+.card:hover { border-color: var(--primary) }
+.card h3 a { color: inherit; text-decoration: none }
+.card h3 a::after { content: ""; position: absolute; inset: 0 }

@@ -1,6 +1,7 @@
 // The first screen lists a person's puzzles, and lets them start another.
 import locale
 import messages
+import router
 import ../../src/puzzles { Summary }
 import ./badges { StageBadge }
 import ./layout { Shell }
@@ -36,8 +37,8 @@ view NewPuzzleForm() {
   <form
     class="row"
     on.submit={
-      _ = await Server.puzzles.create(form)
-      form.reset()
+      id = await Server.puzzles.create(form)
+      router.push("/puzzles/{id}/words")
     }
   >
     <div>
@@ -55,7 +56,7 @@ view NewPuzzleForm() {
 
 view PuzzleCard(puzzle: Summary) {
   <li class="card stack">
-    <h3><bdi>{puzzle.title}</bdi></h3>
+    <h3><a href="/puzzles/{puzzle.id}/words"><bdi>{puzzle.title}</bdi></a></h3>
     <div class="row">
       <StageBadge stage={puzzle.stage}/>
       <small class="muted end">{locale.moment_date(puzzle.created)}</small>
