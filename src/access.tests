@@ -7,6 +7,7 @@ import ./account { joined, signed_in }
 import ./main { play }
 import ./people { invited }
 import ./words { small_draft }
+import ./puzzles
 
 // This fails if a user can see or change what's another's, or use what's only for staff. It finds
 // each export by itself.
@@ -58,6 +59,7 @@ fn set_up_users(name: Str) -> Customer {
 
 // The test can't make up Arabic answers, so it copies these calls.
 fn set_up_draft(compiler: TestClient, name: Str) {
+  compiler.send(Server.words.read_grid(compiler.send(Server.puzzles.create(name)), "بحر"))
   id = small_draft(compiler, "{name}'s draft")
   sea = Wording { answer: "بحر", clue: "Sea" }
   _ = compiler.send(Server.words.reword(id, 2, Edit.of(sea, Wording {

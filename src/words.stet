@@ -3,6 +3,7 @@ import calls { CallError, Edit, Seen }
 import server/backend { Tx, User }
 import server/private_rows { Private }
 import ../share/grid { Flaw, Grid, Word, Wording }
+import ../share/typed_grid { Mistake }
 import ./access
 import ./state { State }
 
@@ -46,6 +47,22 @@ export mutation set_crossing(
   save(edit db, id, saved.with_crossing(a, b, do_cross) catch flaw { fail explain(flaw) })
 }
 
+pub type GridText = Text where it.char_count() <= 4_000, "That's too long for a grid."
+
+// Fills an empty draft from its typed grid.
+export mutation read_grid(edit db: State, edit tx: Tx, id: Text, rows: GridText) {
+  saved = grid_to_edit(db, tx.user_id, id)
+  if not saved.words.is_empty() { fail calls.invalid("This draft already has words.") }
+  found = typed_grid.read(rows, saved.next_id) catch problem {
+    match problem {
+      Mistake(mistake) => fail explain_mistake(mistake)
+      Flaw(flaw) => fail explain(flaw)
+    }
+  }
+
+  save(edit db, id, found)
+}
+
 fn grid_to_edit(db: State, user_id: Str, id: Str) -> Grid {
   if access.own_puzzle(db, user_id, id).stage is not :drafting {
     fail calls.invalid("Testing has started, so the words can't change. Make a new draft instead.")
@@ -70,5 +87,14 @@ fn explain(flaw: Flaw) -> CallError {
     :more_crossings_than_letters(answer) => calls.invalid(
       `“{answer}” would have more crossings than letters.`
     ).with_value("answer", answer)
+  }
+}
+
+fn explain_mistake(mistake: Mistake) -> CallError {
+  match mistake {
+    :not_a_letter => calls.invalid("Use only Arabic letters and #.")
+    :uneven_rows => calls.invalid("Every row needs the same number of squares.")
+    :word_too_long => calls.invalid("A word can have up to 20 letters. Is a # missing?")
+    :no_words => calls.invalid("That grid has no word of two letters or more.")
   }
 }

@@ -87,3 +87,19 @@ test "a compiler lists words, crosses them, edits one and removes one" with test
     expect tab.is_visible("2 words, 0 crossings") and tab.is_visible("Capital")
   })
 }
+
+test "a typed grid fills an empty draft, and never replaces words" with test_tabs {
+  play(() => {
+    rima = joined("rima")
+    id = rima.send(Server.puzzles.create("Sunday"))
+    tab = rima.open_tab("/puzzles/{id}/words")
+    tab.type("The grid", "بحر\nيم")
+    tab.click("Find the words")
+    expect tab.is_visible("Every row needs the same number of squares.")
+    tab.type("The grid", "بحر\nي#م\nت#ل")
+    tab.click("Find the words")
+    expect tab.is_visible("3 words, 2 crossings") and not tab.is_visible("Find the words")
+    expect rima.send(Server.words.read_grid(id, "ناي")) fails e
+      and e.message == "This draft already has words."
+  })
+}

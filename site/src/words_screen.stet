@@ -7,6 +7,7 @@ import ../../share/grid { Grid }
 import ../../src/puzzles
 import ../../src/words
 import ./crossing_picker { CrossingPicker }
+import ./grid_form { GridForm }
 import ./puzzle_layout { PuzzleLayout }
 import ./squares { Squares }
 import ./word_forms { NewWordForm, WordEditor }
@@ -43,6 +44,7 @@ view WordsScreen(id: Text) at "/puzzles/{id}/words" in PuzzleLayout {
   live grid = await Server.words.list(id)
   live is_draft = @puzzle.stage is :drafting
 
+  if @is_draft and @grid.words.is_empty() { <GridForm id={id}/> }
   if @is_draft { <NewWordForm id={id}/> }
   <WordTable id={id} grid={@grid} is_draft={@is_draft}/>
 }
