@@ -1,9 +1,18 @@
 import test_tabs { css, open_tab }
-import server/scenarios { anonymous, kill, start }
+import server/scenarios { TestClient, anonymous, kill, start }
+import ../share/grid { Wording }
 import ./account { join_by_form, joined }
 import ./main { play }
+import ./words { small_draft }
 
 with scenarios
+
+// Returns the id of a `small_draft` that's open to testers.
+pub fn open_puzzle(compiler: TestClient, title: Str = "Sunday") -> Text {
+  id = small_draft(compiler, title)
+  compiler.send(Server.puzzles.start_testing(id))
+  id
+}
 
 test "a newcomer starts two drafts, and sees the newer one first" with test_tabs {
   play(() => {
@@ -31,5 +40,69 @@ test "a puzzle is made once, even if the call is sent again after a restart" {
     expect same_call.send(Server.puzzles.create("Sunday")) == id
     expect rima.send(Server.puzzles.mine()).size == 1
     expect anonymous().send(Server.puzzles.mine()) fails e and e.kind is :signed_out
+  })
+}
+
+test "testing can't start until testers could tell the clues apart" {
+  play(() => {
+    rima = joined("rima")
+    empty = rima.send(Server.puzzles.create("Empty"))
+    expect rima.send(Server.puzzles.start_testing(empty)) fails e
+      and e.message.contains("two words that cross")
+    expect rima.send(Server.puzzles.set_open(empty, true)) fails e
+      and e.message.contains("hasn't started")
+    for (clue, refusal) in [
+      ("", "“عود” has no clue yet."),
+      ("flute ", "same length have the clue"),
+    ] {
+      id = small_draft(rima)
+      rima.send(Server.words.add(id, Wording { answer: "عود", clue }))
+      expect rima.send(Server.puzzles.start_testing(id)) fails e and e.message.contains(refusal)
+    }
+
+    longer = small_draft(rima)
+    rima.send(Server.words.add(longer, Wording { answer: "مزمار", clue: "Flute" }))
+    rima.send(Server.puzzles.start_testing(longer))
+  })
+}
+
+test "starting testing locks the words, and a copy of them can be changed" with test_tabs {
+  play(() => {
+    rima = joined("rima")
+    id = small_draft(rima)
+    tab = rima.open_tab("/puzzles/{id}/words")
+    tab.click("Start testing")
+    tab.click("Lock it and start")
+    expect tab.is_visible("In testing") and not tab.is_visible("Add the word")
+    expect rima.send(Server.words.set_crossing(id, 1, 2, false)) fails e
+      and e.message.contains("Testing has started")
+
+    tab.click("More")
+    tab.click("Close testing")
+    expect tab.is_visible("Testing closed")
+    expect rima.send(Server.puzzles.start_testing(id)) fails e and e.message.contains("already")
+
+    tab.click("More")
+    tab.click("Copy to a new draft")
+    tab.type("New answer", "قمر")
+    tab.click("Add the word")
+    expect tab.is_visible("5 words, 4 crossings")
+    expect rima.send(Server.words.list(id)).words.size == 4
+  })
+}
+
+test "a compiler renames a puzzle, and then deletes it" with test_tabs {
+  play(() => {
+    rima = joined("rima")
+    tab = rima.open_tab("/puzzles/{small_draft(rima)}/words")
+    tab.click("More")
+    tab.click("Rename")
+    tab.type("Title", "Monday")
+    tab.click("Save")
+    expect tab.texts(css("h1")) == ["Monday"]
+    tab.click("More")
+    tab.click("Delete")
+    tab.click("Delete it")
+    expect tab.address() == "/" and rima.send(Server.puzzles.mine()).is_empty()
   })
 }

@@ -3,6 +3,7 @@ import messages
 import ../../src/puzzles
 import ./badges { StageBadge }
 import ./layout { Shell }
+import ./puzzle_actions { PuzzleActions }
 
 table Say                 | text: Literal? {
   compiled_by(name: Text) | `Compiled by {name}`
@@ -19,6 +20,7 @@ pub view PuzzleLayout(id: Text, children: view()) at "/puzzles/{id}" in Shell {
       <h1><bdi>{@puzzle.title}</bdi></h1>
       <p class="row"><StageBadge stage={@puzzle.stage}/>{say(:compiled_by(@puzzle.compiler))}</p>
     </hgroup>
+    <PuzzleActions puzzle={@puzzle}/>
   </header>
   children()
 }
