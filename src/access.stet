@@ -3,20 +3,73 @@
 import calls
 import server/private_rows { Private }
 import ../share/grid { Grid }
-import ./state { Puzzle, State }
+import ./state { Puzzle, Standing, State, Tester }
 
-pub fn own_puzzle(db: State, user_id: Str, id: Str) -> Puzzle {
-  if not db.compiles(user_id, id) { fail no_such_puzzle() }
-  db.puzzles.get(id) else fail no_such_puzzle()
+// What someone is to one puzzle.
+pub type Place = stranger | waiting | solving | finished | compiler
+
+pub fn place(db: State, user_id: Str, id: Str) -> Place {
+  if db.compiles(user_id, id) { return :compiler }
+  match db.standing_of(user_id, id) {
+    none => :stranger
+    some(:waiting) => :waiting
+    some(:solving) => :solving
+    some(:finished) => :finished
+  }
+}
+
+pub type Action = visit | manage
+
+fn permit(who: Place, action: Action) {
+  match (action, who) {
+    (_, :stranger) => fail no_such_puzzle()
+    (:visit, _) | (:manage, :compiler) => return
+    (:manage, _) => fail calls.forbidden("That's only for the puzzle's compiler.")
+  }
 }
 
 fn no_such_puzzle() -> calls.CallError {
   calls.not_found("That puzzle doesn't exist, or you aren't one of its testers.")
 }
 
-// The user's own puzzles and their ids, oldest first.
-pub fn compiled_puzzles(db: State, user_id: Str) -> List<(Text, Puzzle)> {
-  db.puzzles.all_with_key(it => it.compiler, user_id).to_list()
+// ## Puzzles
+
+// Returns the puzzle if the user may do `action` to it. Otherwise it says why they may not.
+pub fn puzzle(db: State, user_id: Str, id: Str, action: Action) -> Puzzle {
+  permit(place(db, user_id, id), action)
+  db.puzzles.get(id) else fail no_such_puzzle()
+}
+
+// The puzzles that the user compiles, tests or has asked to test, and their ids, oldest first.
+pub fn puzzles_of(db: State, user_id: Str) -> List<(Text, Puzzle)> {
+  compiled = db.puzzles.all_with_key(it => it.compiler, user_id).keys()
+  tested = db.testers.all_with_key(it => it.person, user_id).keys().map(key => copy key.0)
+  db.puzzles.get_all((compiled + tested).sorted())
+}
+
+// An id can't be guessed, so whoever has one has been sent the puzzle's link.
+pub fn invitation(db: State, id: Str) -> Puzzle {
+  if db.puzzles.get(id) is some(found) and found.stage is not :drafting { return found }
+  fail calls.not_found("That invitation doesn't lead to a puzzle. Ask the compiler for a new link.")
+}
+
+// ## Testers
+
+// A puzzle's testers and their ids, including those who are waiting.
+pub fn testers(db: State, user_id: Str, id: Str) -> List<(Text, Tester)> {
+  permit(place(db, user_id, id), :manage)
+  db.testers.all().under(id).map(row => (copy row.key().1, row.value()))
+}
+
+pub fn tester(db: State, user_id: Str, id: Str, tester_id: Str) -> Tester {
+  permit(place(db, user_id, id), :manage)
+  db.testers.get((id, tester_id)) else fail calls.not_found("That tester has been removed.")
+}
+
+// How far each tester has got. Only the compiler is told.
+pub fn standings(db: State, user_id: Str, id: Str) -> List<Standing> {
+  if not db.compiles(user_id, id) { return [] }
+  db.testers.all().under(id).map(row => row.value().standing)
 }
 
 // ## Private rows
@@ -30,6 +83,6 @@ fn unseal<T: Copy + Owned>(stored: Private<T>?) -> T? {
 pub fn own_grid(db: State, user_id: Str, id: Str) -> Grid {
   claim if succeeds { db.puzzles.row(id)?.compiler_id == user_id }
 
-  _ = own_puzzle(db, user_id, id)
+  permit(place(db, user_id, id), :manage)
   unseal(db.grids.get(id)) else Grid()
 }

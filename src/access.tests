@@ -16,6 +16,10 @@ test "each route keeps users apart" with scenarios {
   access_test.run(play, set_up_users, [
     :shared("/_calls/account/join"),
     :shared("/_calls/reset/*"),
+    // These work for whoever has a puzzle's link.
+    :shared("/_calls/testers/invitation"),
+    :shared("/_calls/testers/volunteer"),
+    :grants_access("/_calls/testers/volunteer"),
   ])
 }
 

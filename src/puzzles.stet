@@ -11,26 +11,43 @@ import ./state { Puzzle, State }
 
 pub type Title = state.Title
 pub type Stage = state.Stage
+pub type Place = access.Place
 
-pub data Summary { key id: Text, title: Title, compiler: Text, stage: Stage, created: Moment }
+// The counts of testers are 0 for all but the compiler.
+pub data Summary {
+  key id: Text,
+  title: Title,
+  compiler: Text,
+  stage: Stage,
+  created: Moment,
+  my_place: Place,
+  waiting: Int,
+  solving: Int,
+  finished: Int,
+}
 
-fn summary(db: State, id: Str, puzzle: Puzzle) -> Summary {
+pub fn summary(db: State, user_id: Str, id: Str, puzzle: Puzzle) -> Summary {
+  standings = access.standings(db, user_id, id)
   Summary {
     id,
     title: puzzle.title,
     compiler: account.name_of(db, puzzle.compiler_id),
     stage: puzzle.stage,
     created: puzzle.created,
+    my_place: access.place(db, user_id, id),
+    waiting: standings.count(it => it is :waiting),
+    solving: standings.count(it => it is :solving),
+    finished: standings.count(it => it is :finished),
   }
 }
 
 export query one(user: User, db: State, id: Text) -> Summary {
-  summary(db, id, access.own_puzzle(db, user.id, id))
+  summary(db, user.id, id, access.puzzle(db, user.id, id, :visit))
 }
 
-// The user's puzzles, newest first.
+// The puzzles that the user compiles or tests, newest first.
 export query mine(user: User, db: State) -> List<Summary> {
-  access.compiled_puzzles(db, user.id).map(((id, puzzle)) => summary(db, id, puzzle)).reversed()
+  access.puzzles_of(db, user.id).map(((id, puzzle)) => summary(db, user.id, id, puzzle)).reversed()
 }
 
 // Returns the new puzzle's id.
@@ -42,7 +59,7 @@ export mutation create(edit db: State, edit tx: Tx, title: Title) -> Text {
 
 // Starts a draft with another puzzle's words and crossings, and returns its id.
 export mutation revise(edit db: State, edit tx: Tx, id: Text) -> Text {
-  title = access.own_puzzle(db, tx.user_id, id).title
+  title = access.puzzle(db, tx.user_id, id, :manage).title
   words = access.own_grid(db, tx.user_id, id)
   new_id = tx.new_id()
   db.puzzles.insert(new_id, Puzzle { compiler_id: tx.user_id, title, created: tx.now })
@@ -51,14 +68,14 @@ export mutation revise(edit db: State, edit tx: Tx, id: Text) -> Text {
 }
 
 export mutation rename(edit db: State, edit tx: Tx, id: Text, title: Edit<Title>) -> Title {
-  var puzzle = access.own_puzzle(db, tx.user_id, id)
+  var puzzle = access.puzzle(db, tx.user_id, id, :manage)
   puzzle.title = title.over(puzzle.title)
   db.puzzles.put(id, puzzle)
   puzzle.title
 }
 
 export mutation start_testing(edit db: State, edit tx: Tx, id: Text) {
-  puzzle = access.own_puzzle(db, tx.user_id, id)
+  puzzle = access.puzzle(db, tx.user_id, id, :manage)
   if puzzle.stage is not :drafting { fail calls.invalid("Testing has already started.") }
   check_ready(access.own_grid(db, tx.user_id, id))
   db.puzzles.put(id, Puzzle { ..puzzle, stage: :testing })
@@ -89,14 +106,23 @@ fn check_ready(draft: Grid) {
 
 // Closes testing, or opens it again.
 export mutation set_open(edit db: State, edit tx: Tx, id: Text, is_open: Bool) {
-  puzzle = access.own_puzzle(db, tx.user_id, id)
+  puzzle = access.puzzle(db, tx.user_id, id, :manage)
   if puzzle.stage is :drafting { fail calls.invalid("Testing hasn't started yet.") }
   db.puzzles.put(id, Puzzle { ..puzzle, stage: if is_open { :testing } else { :closed } })
 }
 
+pub fn check_open(puzzle: Puzzle) {
+  if puzzle.stage is not :testing { fail calls.invalid("The compiler has closed testing.") }
+}
+
 export mutation delete(edit db: State, edit tx: Tx, seen: Seen<Summary>) {
   id = seen.value.id
-  seen.check_unchanged(summary(db, id, access.own_puzzle(db, tx.user_id, id)))
+  puzzle = access.puzzle(db, tx.user_id, id, :manage)
+  if db.testers.count_under(id) > 0 {
+    fail calls.invalid("A puzzle that has testers can't be deleted. Close testing instead.")
+  }
+
+  seen.check_unchanged(summary(db, tx.user_id, id, puzzle))
   db.puzzles.remove(id)
   db.grids.remove(id)
 }

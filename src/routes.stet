@@ -7,6 +7,7 @@ import ./people
 import ./puzzles
 import ./reset
 import ./state { database }
+import ./testers
 import ./words
 
 // To keep one user from filling the server, add `calls_per_tenant` (`stet doc OVERLOAD`).
@@ -22,6 +23,7 @@ pub fn add(edit router: backend.Router) {
   people.add_routes(edit router)
   puzzles.add_routes(edit router)
   reset.add_routes(edit router)
+  testers.add_routes(edit router)
   words.add_routes(edit router)
   backend.add_sign_out(edit router, database)
   router.background(() => account_mail.send_codes(database))

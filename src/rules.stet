@@ -1,6 +1,6 @@
 // The tests behind `State.rules`. Each compares the State before a change with the State after it,
 // and `user_id` is whoever made the change.
-import ./state { State }
+import ./state { State, Tester }
 
 pub fn only_own_name(before: State, after: State, user_id: Str) -> Bool {
   after.names.all_changes(before.names, (id, _, _) => id == user_id)
@@ -25,3 +25,19 @@ pub fn words_stay_fixed(before: State, after: State) -> Bool {
 }
 
 fn has_started(db: State, id: Str) -> Bool { db.stage_of(id) is some(:testing | :closed) }
+
+pub fn compiler_lets_others_in(before: State, after: State, user_id: Str) -> Bool {
+  after.testers.all_changes(before.testers, ((id, tester_id), was, now) => {
+    is_own = was is none and before.compiles(tester_id, id)
+    is_let_in = is_admitted(now) and not is_admitted(was)
+    not is_own and (not is_let_in or before.compiles(user_id, id))
+  })
+}
+
+fn is_admitted(tester: Tester?) -> Bool { tester?.standing is some(:solving | :finished) }
+
+pub fn tested_puzzles_stay(before: State, after: State) -> Bool {
+  after.puzzles.all_changes(before.puzzles, (id, _, now) => {
+    now is not none or before.testers.count_under(id) == 0
+  })
+}

@@ -26,10 +26,26 @@ pub PuzzleIndexes is store.Indexes<Text, Puzzle> {
   fn add_keys(edit self, _id: Text, puzzle: Puzzle) { @compiler.add(puzzle.compiler_id) }
 }
 
+// `finished` means that their report is final.
+pub type Standing = waiting | solving | finished
+
+// The address is for the compiler, since anyone can choose any name.
+pub data Tester { email: Text, standing: Standing }
+
+// A puzzle's id and a user's.
+pub type TesterKey = (Text, Text)
+
+pub data TesterIndexes { person: store.Index<Text> }
+
+pub TesterIndexes is store.Indexes<TesterKey, Tester> {
+  fn add_keys(edit self, key: TesterKey, _tester: Tester) { @person.add(key.1) }
+}
+
 pub type State {
   pub names: store.Table<Text, UserName> = store.Table(),  // by user id
   pub puzzles: store.Table<Text, Puzzle, store.InMemory, PuzzleIndexes> = store.Table(),
   pub grids: store.Table<Text, Private<Grid>> = store.Table(),  // by puzzle id
+  pub testers: store.Table<TesterKey, Tester, store.InMemory, TesterIndexes> = store.Table(),
 }
 
 pub State is store.Tables
@@ -39,6 +55,10 @@ pub fn State.compiles(self, user_id: Str, puzzle_id: Str) -> Bool {
 }
 
 pub fn State.stage_of(self, puzzle_id: Str) -> Stage? { @puzzles.get(puzzle_id)?.stage }
+
+pub fn State.standing_of(self, user_id: Str, puzzle_id: Str) -> Standing? {
+  @testers.get((puzzle_id, user_id))?.standing
+}
 
 pub const database = saved_state.Database<State>.new()
 
@@ -61,7 +81,8 @@ pub State is saved_state.Stored {
   // This runs after every change, whichever mutation, job or sign-up made it. If a rule is broken,
   // nothing is saved. state.tests tries to break each one.
   fn rules(before: State, after: State, edit tx: saved_state.Tx) {
-    State { names: _, puzzles: _, grids: _ } = after  // A new table has to be thought about here.
+    // A new table won't compile until it's listed here, as a reminder to give it rules.
+    State { names: _, puzzles: _, grids: _, testers: _ } = after
     user_id = copy tx.user_id
 
     tx.guard_rule(
@@ -80,5 +101,17 @@ pub State is saved_state.Stored {
       rules.words_stay_fixed(before, after),
     )
     proved require fixed_words
+
+    admissions = tx.keeps_rule(
+      "only its compiler lets a tester in, and nobody tests their own puzzle",
+      rules.compiler_lets_others_in(before, after, user_id),
+    )
+    proved require admissions
+
+    kept_puzzles = tx.keeps_rule(
+      "a puzzle that has testers isn't deleted",
+      rules.tested_puzzles_stay(before, after),
+    )
+    proved require kept_puzzles
   }
 }

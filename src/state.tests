@@ -2,10 +2,17 @@
 // would notice if a rule were weakened or removed.
 
 // Returns whether the rules let `user_id` make this edit, starting from a State in which Rima has
-// a puzzle at each stage, under that stage's name.
+// a puzzle at each stage, under that stage's name. Mal is waiting to test the two that aren't
+// drafts, Omar is solving them, and Nada has finished.
 fn is_allowed(user_id: Str, role: Int = 0, make_edit: fn(edit State)) -> Bool {
   var before = State {}
   for stage in Stage.all { before.puzzles.insert(stage.name, puzzle_by("rima", stage)) }
+  for id in ["testing", "closed"] {
+    set_standing(edit before, id, "mal", :waiting)
+    set_standing(edit before, id, "omar", :solving)
+    set_standing(edit before, id, "nada", :finished)
+  }
+
   var after = copy before, tx = saved_state.fake_tx(user_id, Moment.epoch(), role)
   make_edit(edit after)
   saved_state.run_rules(before, after, edit tx)
@@ -31,6 +38,26 @@ test "the words never change once testing has started" {
   id = each("testing", "closed")
   expect not is_allowed("rima", db => db.grids.put(id, Private(id, Grid())))
   expect not is_allowed("rima", db => db.puzzles.put(id, puzzle_by("rima", :drafting)))
+}
+
+test "only its compiler lets a tester in, and nobody tests their own puzzle" {
+  expect is_allowed("ziad", db => set_standing(edit db, "testing", "ziad", :waiting))
+  expect is_allowed("rima", db => set_standing(edit db, "testing", "mal", :solving))
+  expect not is_allowed(
+    each("mal", "omar"),
+    db => set_standing(edit db, "testing", "mal", :solving),
+  )
+  expect not is_allowed("ziad", db => set_standing(edit db, "testing", "ziad", :solving))
+  expect not is_allowed("rima", db => set_standing(edit db, "testing", "rima", :waiting))
+}
+
+test "a puzzle that has testers isn't deleted" {
+  expect is_allowed("rima", db => db.puzzles.remove("drafting"))
+  expect not is_allowed("rima", db => db.puzzles.remove("closed"))
+}
+
+fn set_standing(edit db: State, id: Str, tester_id: Str, standing: Standing) {
+  db.testers.put((id, tester_id), Tester { email: "", standing })
 }
 
 fn puzzle_by(compiler_id: Str, stage: Stage = :drafting) -> Puzzle {

@@ -64,7 +64,7 @@ export mutation read_grid(edit db: State, edit tx: Tx, id: Text, rows: GridText)
 }
 
 fn grid_to_edit(db: State, user_id: Str, id: Str) -> Grid {
-  if access.own_puzzle(db, user_id, id).stage is not :drafting {
+  if access.puzzle(db, user_id, id, :manage).stage is not :drafting {
     fail calls.invalid("Testing has started, so the words can't change. Make a new draft instead.")
   }
 

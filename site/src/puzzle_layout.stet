@@ -20,7 +20,7 @@ pub view PuzzleLayout(id: Text, children: view()) at "/puzzles/{id}" in Shell {
       <h1><bdi>{@puzzle.title}</bdi></h1>
       <p class="row"><StageBadge stage={@puzzle.stage}/>{say(:compiled_by(@puzzle.compiler))}</p>
     </hgroup>
-    <PuzzleActions puzzle={@puzzle}/>
+    if @puzzle.my_place is :compiler { <PuzzleActions puzzle={@puzzle}/> }
   </header>
   children()
 }

@@ -1,0 +1,72 @@
+import server/scenarios { TestClient }
+import ./account { joined }
+import ./main { play }
+import ./puzzles { open_puzzle }
+import ./words { small_draft }
+
+with scenarios
+
+// Has someone join and volunteer, and lets them in.
+pub fn new_tester(compiler: TestClient, id: Str, name: Str) -> TestClient {
+  tester = joined(name)
+  tester.send(Server.testers.volunteer(id))
+  compiler.send(Server.testers.let_in(id, listed(compiler, id, name).id))
+  tester
+}
+
+pub fn listed(compiler: TestClient, id: Str, name: Str) -> Tester {
+  compiler.send(Server.testers.list(id)).first_where(it => it.name == name) else panic("not listed")
+}
+
+test "only the compiler sees who has asked, and lets them in or turns them away" {
+  play(() => {
+    (rima, mal) = (joined("rima"), joined("mal"))
+    id = open_puzzle(rima)
+    omar = new_tester(rima, id, "omar")
+    mal.send(Server.testers.volunteer(id))
+    asking = listed(rima, id, "mal")
+    for other in [omar, copy mal] {
+      expect other.send(Server.testers.list(id)) fails e and e.kind is :forbidden
+      expect other.send(Server.testers.let_in(id, asking.id)) fails e and e.kind is :forbidden
+      expect other.send(Server.testers.remove(id, Seen.of(asking))) fails e and e.kind is :forbidden
+    }
+
+    rima.send(Server.testers.remove(id, Seen.of(asking)))
+    expect mal.send(Server.puzzles.one(id)) fails e and e.kind is :not_found
+    expect rima.send(Server.testers.let_in(id, asking.id)) fails e and e.kind is :not_found
+  })
+}
+
+test "a tester can't read the answers, copy them, or manage the puzzle" {
+  play(() => {
+    rima = joined("rima")
+    id = open_puzzle(rima)
+    omar = new_tester(rima, id, "omar")
+    seen = Seen.of(omar.send(Server.puzzles.one(id)))
+    expect omar.send(Server.words.list(id)) fails e and e.kind is :forbidden
+    expect omar.send(Server.puzzles.revise(id)) fails e and e.kind is :forbidden
+    expect omar.send(Server.puzzles.set_open(id, false)) fails e and e.kind is :forbidden
+    expect omar.send(Server.puzzles.delete(seen)) fails e and e.kind is :forbidden
+  })
+}
+
+test "nobody volunteers for their own puzzle, a draft, or one that's closed" {
+  play(() => {
+    (rima, omar) = (joined("rima"), joined("omar"))
+    id = open_puzzle(rima)
+    expect rima.send(Server.testers.volunteer(id)) fails e and e.kind is :forbidden
+    expect omar.send(Server.testers.volunteer(small_draft(rima))) fails e and e.kind is :not_found
+    rima.send(Server.puzzles.set_open(id, false))
+    expect omar.send(Server.testers.volunteer(id)) fails e and e.message.contains("closed")
+  })
+}
+
+test "a puzzle that has testers isn't deleted" {
+  play(() => {
+    rima = joined("rima")
+    id = open_puzzle(rima)
+    seen = Seen.of(rima.send(Server.puzzles.one(id)))
+    _ = new_tester(rima, id, "omar")
+    expect rima.send(Server.puzzles.delete(seen)) fails e and e.message.contains("has testers")
+  })
+}
