@@ -73,6 +73,7 @@ test "starting testing locks the words, and a copy of them can be changed" with 
     tab = rima.open_tab("/puzzles/{id}/words")
     tab.click("Start testing")
     tab.click("Lock it and start")
+    tab.click("Words")
     expect tab.is_visible("In testing") and not tab.is_visible("Add the word")
     expect rima.send(Server.words.set_crossing(id, 1, 2, false)) fails e
       and e.message.contains("Testing has started")

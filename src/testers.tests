@@ -1,5 +1,6 @@
-import server/scenarios { TestClient }
-import ./account { joined }
+import test_tabs { css, open_tab }
+import server/scenarios { TestClient, becomes_true, wait }
+import ./account { join_by_form, joined }
 import ./main { play }
 import ./puzzles { open_puzzle }
 import ./words { small_draft }
@@ -68,5 +69,34 @@ test "a puzzle that has testers isn't deleted" {
     seen = Seen.of(rima.send(Server.puzzles.one(id)))
     _ = new_tester(rima, id, "omar")
     expect rima.send(Server.puzzles.delete(seen)) fails e and e.message.contains("has testers")
+  })
+}
+
+test "a newcomer follows the link, asks, is let in, and is then removed" with test_tabs {
+  play(() => {
+    rima = joined("rima")
+    id = open_puzzle(rima)
+    desk = rima.open_tab("/puzzles/{id}/testers")
+    desk.click("Copy the link")
+    expect desk.copied() is some(link)
+      and link.starts_with("http")
+      and link.ends_with("/invitations/{id}")
+
+    omar = open_tab("/invitations/{id}")
+    join_by_form(omar, "omar")
+    omar.click("Ask to test it")
+    expect omar.has_text(css("main"), "You've asked.")
+    expect rima.open_tab("/").texts(css("#compiling .badge")) == ["In testing", "1 waiting"]
+    wait(2s)
+    expect desk.is_visible("omar@example.com")
+    desk.click("Let omar in")
+    expect becomes_true(2s, () => omar.is_visible("Open the puzzle"))
+    omar.visit("/")
+    expect omar.texts(css("#testing .badge")) == ["Solving"]
+      and omar.count(css("#compiling li")) == 0
+
+    desk.click("Remove omar")
+    desk.click("Remove them")
+    expect becomes_true(2s, () => omar.count(css("#testing li")) == 0)
   })
 }

@@ -5,9 +5,11 @@ import site
 import ./layout { Layout }
 import ./account_screen
 import ./home_screen
+import ./invitation_screen
 import ./people_screen
 import ./reset_screens
 import ./sign_in { SignInForm }
+import ./testers_screen
 import ./words_screen
 
 const config = site.Config {}

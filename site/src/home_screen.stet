@@ -3,21 +3,29 @@ import locale
 import messages
 import router
 import ../../src/puzzles { Summary }
-import ./badges { StageBadge }
+import ./badges { StageBadge, StandingBadge }
 import ./layout { Shell }
+import ./puzzle_layout { first_screen }
 
-table Say      | text: Literal? {
-  your_puzzles | `Your puzzles`
-  compiling    | `You're compiling`
-  new_title    | `Title of a new puzzle`
-  create       | `Start a draft`
-  no_drafts    | `Start a draft, list its answers and crossings, and invite people to solve it on paper.`
+table Say                              | text: Literal? {
+  your_puzzles                         | `Your puzzles`
+  compiling                            | `You're compiling`
+  new_title                            | `Title of a new puzzle`
+  create                               | `Start a draft`
+  no_drafts                            | `Start a draft, list its answers and crossings, and invite people to solve it on paper.`
+  testing                              | `You're testing`
+  no_tests                             | `To test someone's puzzle, open the link that they sent you.`
+  compiled_by(name: Text)              | `Compiled by {name}`
+  reports(finished: Int, testers: Int) | `Final reports: {finished} of {testers}`
+  waiting(count: Int)                  | `{count} waiting`
 }
 
 Say is translated
 
 view HomeScreen() at "/" in Shell {
   live mine = await Server.puzzles.mine()
+  live compiled = @mine.filter(it => it.my_place is :compiler)
+  live tested = @mine.filter(it => it.my_place is not :compiler)
 
   <title>{say(:your_puzzles)}</title>
   <h1>{say(:your_puzzles)}</h1>
@@ -26,10 +34,11 @@ view HomeScreen() at "/" in Shell {
       <h2>{say(:compiling)}</h2>
       <NewPuzzleForm/>
     </header>
-    if @mine.is_empty() { <p class="empty">{say(:no_drafts)}</p> }
-    <ul class="puzzle-cards">
-      for puzzle in @mine { <PuzzleCard puzzle={puzzle}/> }
-    </ul>
+    <PuzzleCards listed={@compiled} if_empty={say(:no_drafts)}/>
+  </section>
+  <section id="testing">
+    <h2>{say(:testing)}</h2>
+    <PuzzleCards listed={@tested} if_empty={say(:no_tests)}/>
   </section>
 }
 
@@ -54,11 +63,34 @@ view NewPuzzleForm() {
   </form>
 }
 
+view PuzzleCards(listed: [Summary], if_empty: Str) {
+  if listed.is_empty() {
+    <p class="empty">{if_empty}</p>
+  } else {
+    <ul class="puzzle-cards">
+      for puzzle in listed { <PuzzleCard puzzle={puzzle}/> }
+    </ul>
+  }
+}
+
 view PuzzleCard(puzzle: Summary) {
   <li class="card stack">
-    <h3><a href="/puzzles/{puzzle.id}/words"><bdi>{puzzle.title}</bdi></a></h3>
+    <h3><a href={first_screen(puzzle)}><bdi>{puzzle.title}</bdi></a></h3>
+    if puzzle.my_place is not :compiler {
+      <p class="muted">{say(:compiled_by(puzzle.compiler))}</p>
+    } else if puzzle.stage is not :drafting {
+      <p class="muted">{say(:reports(puzzle.finished, puzzle.finished + puzzle.solving))}</p>
+    }
     <div class="row">
-      <StageBadge stage={puzzle.stage}/>
+      match puzzle.my_place {
+        :waiting if puzzle.stage is :testing => <StandingBadge standing={:waiting}/>
+        :solving if puzzle.stage is :testing => <StandingBadge standing={:solving}/>
+        :finished => <StandingBadge standing={:finished}/>
+        else => <StageBadge stage={puzzle.stage}/>
+      }
+      if puzzle.waiting > 0 {
+        <span class="badge warning">{say(:waiting(puzzle.waiting))}</span>
+      }
       <small class="muted end">{locale.moment_date(puzzle.created)}</small>
     </div>
   </li>

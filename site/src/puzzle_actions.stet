@@ -38,6 +38,7 @@ pub view PuzzleActions(puzzle: Summary) {
   fn start_testing() {
     if await dialog.confirm(say(:start_question), say(:start_detail), accept: say(:start_accept)) {
       await Server.puzzles.start_testing(puzzle.id)
+      router.push("/puzzles/{puzzle.id}/testers")
     }
   }
 
