@@ -15,6 +15,13 @@ pub data Word { key id: Int, answer: Answer, clue: Clue }
 
 pub fn Word.wording(self) -> Wording { Wording { answer: @answer, clue: @clue } }
 
+// All that the printed puzzle tells a solver about a word.
+pub data Prompt { key word_id: Int, clue: Clue, length: Size }
+
+pub fn Word.prompt(self) -> Prompt {
+  Prompt { word_id: @id, clue: @clue, length: arabic.length(@answer) }
+}
+
 // The lower id comes first, so that a pair can only be written in one way.
 pub data Crossing { first: Int, second: Int } where first < second
 

@@ -5,6 +5,20 @@ import ./grid { Answer, Grid }
 // One line of a report, which lists them in the order that the tester got them.
 pub data Entry { key word_id: Int, written: Answer }
 
+// Puts a word just before another, or last if `before` is none. Returns none if either is missing.
+pub fn moved(entries: [Entry], word_id: Int, before: Int?) -> List<Entry>? {
+  entry = try entries.first_where(it => it.word_id == word_id)
+  var others = entries.filter(it => it.word_id != word_id)
+  at = if before is some(next) {
+    try others.find_where(it => it.word_id == next)
+  } else {
+    others.size
+  }
+
+  others.insert(at, entry)
+  others
+}
+
 pub data MarkedEntry { word_id: Int, written: Answer, is_right: Bool }
 
 // The three colors of the network.

@@ -2,8 +2,8 @@
 // test the user themselves.
 import calls
 import server/private_rows { Private }
-import ../share/grid { Grid }
-import ./state { Puzzle, Standing, State, Tester }
+import ../share/grid { Grid, Prompt }
+import ./state { Puzzle, Report, Standing, State, Tester }
 
 // What someone is to one puzzle.
 pub type Place = stranger | waiting | solving | finished | compiler
@@ -18,13 +18,17 @@ pub fn place(db: State, user_id: Str, id: Str) -> Place {
   }
 }
 
-pub type Action = visit | manage
+pub type Action = visit | manage | read_clues | write_report
 
 fn permit(who: Place, action: Action) {
   match (action, who) {
     (_, :stranger) => fail no_such_puzzle()
     (:visit, _) | (:manage, :compiler) => return
     (:manage, _) => fail calls.forbidden("That's only for the puzzle's compiler.")
+    (_, :waiting) => fail calls.forbidden("The compiler hasn't let you in yet.")
+    (_, :compiler) => fail calls.forbidden("You can't test your own puzzle.")
+    (:read_clues, _) | (:write_report, :solving) => return
+    (:write_report, :finished) => fail calls.forbidden("Your report is final, so it can't change.")
   }
 }
 
@@ -85,4 +89,24 @@ pub fn own_grid(db: State, user_id: Str, id: Str) -> Grid {
 
   permit(place(db, user_id, id), :manage)
   unseal(db.grids.get(id)) else Grid()
+}
+
+// A tester gets each word's clue and length, and no more of the grid.
+pub fn prompts(db: State, user_id: Str, id: Str) -> List<Prompt> {
+  claim if succeeds {
+    db.testers.row((id, user_id))?.standing is some(:solving | :finished)
+  }
+
+  permit(place(db, user_id, id), :read_clues)
+  (unseal(db.grids.get(id)) else Grid()).words.map(word => word.prompt())
+}
+
+pub fn own_report(db: State, user_id: Str, id: Str) -> Report {
+  claim if succeeds {
+    db.testers.row((id, user_id))?.standing is some(:solving | :finished)
+  }
+
+  permit(place(db, user_id, id), :read_clues)
+  stored = db.reports.get((id, user_id)) else return Report {}
+  stored.read(private_rows.read_as(user_id)) else panic("a report is saved under its tester's id")
 }

@@ -5,6 +5,7 @@ import ./account
 import ./account_mail
 import ./people
 import ./puzzles
+import ./reports
 import ./reset
 import ./state { database }
 import ./testers
@@ -22,6 +23,7 @@ pub fn add(edit router: backend.Router) {
   account.add_routes(edit router)
   people.add_routes(edit router)
   puzzles.add_routes(edit router)
+  reports.add_routes(edit router)
   reset.add_routes(edit router)
   testers.add_routes(edit router)
   words.add_routes(edit router)

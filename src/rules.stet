@@ -1,6 +1,6 @@
 // The tests behind `State.rules`. Each compares the State before a change with the State after it,
 // and `user_id` is whoever made the change.
-import ./state { State, Tester }
+import ./state { State, Tester, TesterKey }
 
 pub fn only_own_name(before: State, after: State, user_id: Str) -> Bool {
   after.names.all_changes(before.names, (id, _, _) => id == user_id)
@@ -40,4 +40,28 @@ pub fn tested_puzzles_stay(before: State, after: State) -> Bool {
   after.puzzles.all_changes(before.puzzles, (id, _, now) => {
     now is not none or before.testers.count_under(id) == 0
   })
+}
+
+pub fn only_own_reports(before: State, after: State, user_id: Str) -> Bool {
+  // A report may also go when its tester is removed.
+  writes = after.reports.all_changes(before.reports, (key, _, now) => {
+    may_write(before, user_id, key) or (now is none and not after.testers.has(key))
+  })
+
+  writes and after.testers.all_changes(before.testers, (key, _, now) => {
+    now?.standing != :finished or may_write(before, user_id, key)
+  })
+}
+
+fn may_write(db: State, user_id: Str, key: TesterKey) -> Bool {
+  (id, tester_id) = key
+  tester_id == user_id and db.standing_of(user_id, id) == :solving and db.stage_of(id) == :testing
+}
+
+pub fn final_reports_stay(before: State, after: State) -> Bool {
+  after.testers.all_old_rows(before.testers, tester => tester.standing != :finished)
+    and after.reports.all_changes(
+      before.reports,
+      (key, _, _) => before.testers.get(key)?.standing != :finished,
+    )
 }

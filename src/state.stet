@@ -5,6 +5,7 @@ import server/private_rows { Private }
 import server/saved_state
 import server/store
 import ../share/grid { Grid }
+import ../share/solving { Entry }
 import ./roles { Role }
 import ./rules
 
@@ -41,11 +42,22 @@ pub TesterIndexes is store.Indexes<TesterKey, Tester> {
   fn add_keys(edit self, key: TesterKey, _tester: Tester) { @person.add(key.1) }
 }
 
+pub type Note = Text where it.char_count() <= 1_000, "Keep the note to 1,000 characters."
+
+// A report has each word at most once.
+pub data Report { entries: List<Entry> = [], note: Note = "" }
+  where entries.all(entry => entries.count(it => it.word_id == entry.word_id) == 1)
+
+pub fn Report.position_of(self, word_id: Int) -> Size? {
+  @entries.find_where(entry => entry.word_id == word_id)
+}
+
 pub type State {
   pub names: store.Table<Text, UserName> = store.Table(),  // by user id
   pub puzzles: store.Table<Text, Puzzle, store.InMemory, PuzzleIndexes> = store.Table(),
   pub grids: store.Table<Text, Private<Grid>> = store.Table(),  // by puzzle id
   pub testers: store.Table<TesterKey, Tester, store.InMemory, TesterIndexes> = store.Table(),
+  pub reports: store.Table<TesterKey, Private<Report>> = store.Table(),
 }
 
 pub State is store.Tables
@@ -82,7 +94,7 @@ pub State is saved_state.Stored {
   // nothing is saved. state.tests tries to break each one.
   fn rules(before: State, after: State, edit tx: saved_state.Tx) {
     // A new table won't compile until it's listed here, as a reminder to give it rules.
-    State { names: _, puzzles: _, grids: _, testers: _ } = after
+    State { names: _, puzzles: _, grids: _, testers: _, reports: _ } = after
     user_id = copy tx.user_id
 
     tx.guard_rule(
@@ -113,5 +125,17 @@ pub State is saved_state.Stored {
       rules.tested_puzzles_stay(before, after),
     )
     proved require kept_puzzles
+
+    own_reports = tx.keeps_rule(
+      "only its tester writes a report or makes it final, and only while testing is open",
+      rules.only_own_reports(before, after, user_id),
+    )
+    proved require own_reports
+
+    final_reports = tx.keeps_rule(
+      "a final report is never changed, reopened or removed",
+      rules.final_reports_stay(before, after),
+    )
+    proved require final_reports
   }
 }

@@ -11,6 +11,7 @@ fn is_allowed(user_id: Str, role: Int = 0, make_edit: fn(edit State)) -> Bool {
     set_standing(edit before, id, "mal", :waiting)
     set_standing(edit before, id, "omar", :solving)
     set_standing(edit before, id, "nada", :finished)
+    for tester_id in ["omar", "nada"] { set_report(edit before, id, tester_id, note: "") }
   }
 
   var after = copy before, tx = saved_state.fake_tx(user_id, Moment.epoch(), role)
@@ -54,6 +55,33 @@ test "only its compiler lets a tester in, and nobody tests their own puzzle" {
 test "a puzzle that has testers isn't deleted" {
   expect is_allowed("rima", db => db.puzzles.remove("drafting"))
   expect not is_allowed("rima", db => db.puzzles.remove("closed"))
+}
+
+test "only its tester writes a report or makes it final, and only while testing is open" {
+  expect is_allowed("omar", db => set_report(edit db, "testing", "omar"))
+  expect is_allowed("omar", db => set_standing(edit db, "testing", "omar", :finished))
+  expect not is_allowed("omar", db => set_report(edit db, "closed", "omar"))
+  expect not is_allowed("omar", db => set_standing(edit db, "closed", "omar", :finished))
+  expect not is_allowed("mal", db => set_report(edit db, "testing", "mal"))
+
+  other = each("rima", "nada")
+  expect not is_allowed(other, db => set_report(edit db, "testing", "omar"))
+  expect not is_allowed(other, db => db.reports.remove(("testing", "omar")))
+  expect not is_allowed(other, db => set_standing(edit db, "testing", "omar", :finished))
+}
+
+test "a final report is never changed, reopened or removed" {
+  anyone = each("nada", "rima")
+  expect not is_allowed(anyone, db => set_report(edit db, "testing", "nada"))
+  expect not is_allowed(anyone, db => set_standing(edit db, "testing", "nada", :solving))
+  expect not is_allowed(anyone, db => {
+    db.testers.remove(("testing", "nada"))
+    db.reports.remove(("testing", "nada"))
+  })
+}
+
+fn set_report(edit db: State, id: Str, tester_id: Str, note: Str = "changed") {
+  db.reports.put((id, tester_id), Private(tester_id, Report { note }))
 }
 
 fn set_standing(edit db: State, id: Str, tester_id: Str, standing: Standing) {

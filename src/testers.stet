@@ -49,4 +49,5 @@ export mutation remove(edit db: State, edit tx: Tx, id: Text, seen: Seen<Tester>
   if saved.standing is :finished { fail calls.invalid("Their report is final, so it stays.") }
   seen.check_unchanged(shown(db, tester_id, saved))
   db.testers.remove((id, tester_id))
+  db.reports.remove((id, tester_id))
 }

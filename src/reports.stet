@@ -1,0 +1,98 @@
+// A tester's own report. Nothing here reads an answer, so no reply or refusal can tell a tester
+// whether theirs is right.
+import calls { CallError, Edit, Seen }
+import server/backend { Tx, User }
+import server/private_rows { Private }
+import ../share/arabic
+import ../share/grid { Answer, Prompt }
+import ../share/solving { Entry }
+import ./access
+import ./puzzles
+import ./state { Report, State, Tester }
+
+pub type Note = state.Note
+
+pub data Sheet { prompts: List<Prompt>, entries: List<Entry> }
+
+export query mine(user: User, db: State, id: Text) -> Sheet {
+  Sheet {
+    prompts: access.prompts(db, user.id, id),
+    entries: access.own_report(db, user.id, id).entries,
+  }
+}
+
+// Adds the answer that the tester got next.
+export mutation add(edit db: State, edit tx: Tx, id: Text, word_id: Int, written: Answer) {
+  var report = report_to_edit(db, tx.user_id, id)
+  check_fits(access.prompts(db, tx.user_id, id), word_id, written)
+  if report.position_of(word_id) is not none {
+    fail calls.invalid("That word is already in your report.")
+  }
+
+  report.entries.push(Entry { word_id, written })
+  save(edit db, tx.user_id, id, report)
+}
+
+// Changes an answer, which keeps its place in the order.
+export mutation correct(
+  edit db: State,
+  edit tx: Tx,
+  id: Text,
+  word_id: Int,
+  change: Edit<Answer>,
+) -> Answer {
+  var report = report_to_edit(db, tx.user_id, id)
+  at = report.position_of(word_id) else fail taken_out()
+  written = change.over(report.entries[at].written)
+  check_fits(access.prompts(db, tx.user_id, id), word_id, written)
+  report.entries[at].written = written
+  save(edit db, tx.user_id, id, report)
+  written
+}
+
+// Puts a word just before another, or last if `before` is none.
+export mutation move(edit db: State, edit tx: Tx, id: Text, word_id: Int, before: Int?) {
+  var report = report_to_edit(db, tx.user_id, id)
+  report.entries = solving.moved(report.entries, word_id, before) else fail taken_out()
+  save(edit db, tx.user_id, id, report)
+}
+
+export mutation remove(edit db: State, edit tx: Tx, id: Text, seen: Seen<Entry>) {
+  var report = report_to_edit(db, tx.user_id, id)
+  at = report.position_of(seen.value.word_id) else return
+  seen.check_unchanged(report.entries[at])
+  _ = report.entries.remove(at)
+  save(edit db, tx.user_id, id, report)
+}
+
+// Makes the report final, if it's still as the tester saw it.
+export mutation finish(edit db: State, edit tx: Tx, id: Text, seen: Seen<List<Entry>>, note: Note) {
+  report = report_to_edit(db, tx.user_id, id)
+  seen.check_unchanged(report.entries)
+  tester = db.testers.get((id, tx.user_id)) else panic("only a tester has a report to edit")
+  save(edit db, tx.user_id, id, Report { ..report, note })
+  db.testers.put((id, tx.user_id), Tester { ..tester, standing: :finished })
+}
+
+fn report_to_edit(db: State, user_id: Str, id: Str) -> Report {
+  puzzles.check_open(access.puzzle(db, user_id, id, :write_report))
+  access.own_report(db, user_id, id)
+}
+
+fn save(edit db: State, user_id: Str, id: Str, take report: Report) {
+  db.reports.put((id, user_id), Private(user_id, report))
+}
+
+fn check_fits(prompts: [Prompt], word_id: Int, written: Str) {
+  prompt = prompts.first_where(it => it.word_id == word_id)
+    else fail calls.invalid("That clue isn't in this puzzle.")
+
+  if arabic.length(written) != prompt.length {
+    fail calls.invalid(`That doesn't fit the word's {squares} squares.`)
+      .with_value("squares", "{prompt.length}")
+  }
+}
+
+fn taken_out() -> CallError {
+  calls.invalid("That word has been taken out of your report.")
+}

@@ -1,0 +1,120 @@
+import tasks
+import server/scenarios { TestClient }
+import ./account { joined }
+import ./main { play }
+import ./puzzles { open_puzzle }
+import ./testers { listed, new_tester }
+
+with scenarios
+
+pub fn write(tester: TestClient, id: Str, lines: [(Int, Str)]) {
+  for (word_id, written) in lines { tester.send(Server.reports.add(id, word_id, written)) }
+}
+
+pub fn as_it_is(tester: TestClient, id: Str) -> Seen<List<Entry>> {
+  Seen.of(tester.send(Server.reports.mine(id)).entries)
+}
+
+pub fn hand_in(tester: TestClient, id: Str, lines: [(Int, Str)], note: Str = "") {
+  write(tester, id, lines)
+  tester.send(Server.reports.finish(id, as_it_is(tester, id), note))
+}
+
+// Rima's puzzle, and Omar, who has solved the sea and then Beirut.
+fn half_solved() -> (TestClient, TestClient, Text) {
+  rima = joined("rima")
+  id = open_puzzle(rima)
+  omar = new_tester(rima, id, "omar")
+  write(omar, id, [(2, "بحر"), (1, "بيروت")])
+  (rima, omar, id)
+}
+
+fn order(tester: TestClient, id: Str) -> List<Int> {
+  tester.send(Server.reports.mine(id)).entries.map(it => it.word_id)
+}
+
+fn expect_no_changes(tester: TestClient, id: Str, why: Str) {
+  sea = Entry { word_id: 2, written: "بحر" }
+  expect tester.send(Server.reports.add(id, 3, "وتر")) fails e and e.message.contains(why)
+  expect tester.send(Server.reports.correct(id, 2, Edit.of(sea.written, "نهر"))) fails e
+    and e.message.contains(why)
+  expect tester.send(Server.reports.move(id, 2, none)) fails e and e.message.contains(why)
+  expect tester.send(Server.reports.remove(id, Seen.of(sea))) fails e and e.message.contains(why)
+  expect tester.send(Server.reports.finish(id, Seen.of([]), "")) fails e and e.message.contains(why)
+}
+
+test "an answer has to fit its squares, and a word is only reported once" {
+  play(() => {
+    (_, omar, id) = half_solved()
+    expect omar.send(Server.reports.add(id, 4, "مزمار")) fails e
+      and e.message == "That doesn't fit the word's 3 squares."
+    expect omar.send(Server.reports.correct(id, 2, Edit.of("بحر", "يم"))) fails e
+      and e.message.contains("3 squares")
+    expect omar.send(Server.reports.add(id, 2, "نهر")) fails e and e.message.contains("already")
+    expect omar.send(Server.reports.add(id, 9, "نهر")) fails e
+      and e.message.contains("isn't in this")
+    expect omar.send(Server.reports.move(id, 2, 3)) fails e and e.message.contains("taken out")
+    expect order(omar, id) == [2, 1]
+  })
+}
+
+test "a report can't be written before being let in, while testing is closed, or once it's final" {
+  play(() => {
+    (rima, omar, id) = half_solved()
+    mal = joined("mal")
+    expect_no_changes(mal, id, "you aren't one of its testers")
+    mal.send(Server.testers.volunteer(id))
+    expect_no_changes(mal, id, "hasn't let you in")
+    expect mal.send(Server.reports.mine(id)) fails e and e.kind is :forbidden
+    expect_no_changes(rima, id, "your own puzzle")
+
+    rima.send(Server.puzzles.set_open(id, false))
+    expect_no_changes(omar, id, "closed testing")
+    rima.send(Server.puzzles.set_open(id, true))
+    hand_in(omar, id, [])
+
+    // Neither of these starts him over.
+    omar.send(Server.testers.volunteer(id))
+    rima.send(Server.testers.let_in(id, listed(rima, id, "omar").id))
+    expect_no_changes(omar, id, "Your report is final")
+  })
+}
+
+test "a tester who is removed loses their report" {
+  play(() => {
+    (rima, omar, id) = half_solved()
+    rima.send(Server.testers.remove(id, Seen.of(listed(rima, id, "omar"))))
+    omar.send(Server.testers.volunteer(id))
+    rima.send(Server.testers.let_in(id, listed(rima, id, "omar").id))
+    expect order(omar, id).is_empty()
+  })
+}
+
+test "if a tester finishes just as they're removed, exactly one of the two happens" {
+  play(() => {
+    (rima, omar, id) = half_solved()
+    finishing = Server.reports.finish(id, as_it_is(omar, id), "")
+    removing = Server.testers.remove(id, Seen.of(listed(rima, id, "omar")))
+    simulate(only: [], () => {
+      replies = tasks.map_index(2, i => if i == 0 {
+        omar.post_call(finishing)
+      } else {
+        rima.post_call(removing)
+      })
+
+      expect replies.count(reply => reply.status() == 200) == 1
+      expect (rima.send(Server.puzzles.one(id)).finished == 1) == (replies[0].status() == 200)
+    })
+  })
+}
+
+test "a report becomes final whole, even if the server crashes or its disk fails" {
+  play(() => {
+    (rima, omar, id) = half_solved()
+    same_call = omar.with_header("idempotency-key", "finish")
+    finishing = Server.reports.finish(id, as_it_is(omar, id), "")
+    _ = simulate(() => same_call.post_call(finishing))
+    same_call.send(finishing)
+    expect listed(rima, id, "omar").standing is :finished and order(omar, id) == [2, 1]
+  })
+}
