@@ -1,5 +1,6 @@
 import tasks
-import server/scenarios { TestClient }
+import test_tabs { BrowserTab, css }
+import server/scenarios { TestClient, wait }
 import ./account { joined }
 import ./main { play }
 import ./puzzles { open_puzzle }
@@ -116,5 +117,71 @@ test "a report becomes final whole, even if the server crashes or its disk fails
     _ = simulate(() => same_call.post_call(finishing))
     same_call.send(finishing)
     expect listed(rima, id, "omar").standing is :finished and order(omar, id) == [2, 1]
+  })
+}
+
+// ## Through the page
+
+fn answer(tab: BrowserTab, clue: Str, written: Str) {
+  tab.type("Answer to {clue}", written)
+  tab.click("Add the answer to {clue}")
+}
+
+test "a tester answers, reorders, corrects, takes one out, and hands in" with test_tabs {
+  play(() => {
+    (rima, omar, id) = half_solved()
+    tab = omar.open_tab("/")
+    tab.click("Sunday")
+    expect not tab.received_text().contains("ناي")
+    tab.type("Find a clue", "flu")
+    expect tab.texts(css(".clue bdi")) == ["Flute"]
+    answer(tab, "Flute", "مزمار")
+    expect tab.is_visible("That doesn't fit the word's 3 squares.")
+    answer(tab, "Flute", "عود")
+    expect tab.texts(css(".clue bdi")) == ["String"]
+
+    tab.press_in("Move عود", "space")
+    tab.press("up")
+    tab.press("space")
+    tab.click("Correct عود")
+    tab.type("Your answer", "ناي")
+    tab.click("Save")
+    expect order(omar, id) == [2, 4, 1]
+    tab.click("Take out بحر")
+    expect tab.is_visible("2 of 4 answered")
+
+    tab.click("Make it final")
+    expect tab.has_text(css("dialog"), "2 blank words will count as never solved.")
+    tab.click("Hand it in")
+    tab.visit("/puzzles/{id}/report")
+    expect tab.texts(css(".line")) == ["1 ن ا ي Flute", "2 ب ي ر و ت Capital"]
+    expect tab.is_visible("Your report is final.") and not tab.is_visible("Take out ناي")
+    _ = new_tester(rima, id, "nada")
+    expect rima.open_tab("/").is_visible("Final reports: 1 of 2")
+  })
+}
+
+test "an answer is added once, with no complaint, whatever the network does" with test_tabs {
+  play(() => {
+    (_, omar, id) = half_solved()
+    tab = omar.open_tab("/puzzles/{id}/report")
+    tab.set_network(each(:lost_request(1), :lost_reply(1), :repeat(5s)))
+    answer(tab, "Flute", "ناي")
+    wait(45s)
+    expect order(omar, id) == [2, 1, 4]
+    expect tab.is_visible("3 of 4 answered") and not tab.screen().contains("already")
+  })
+}
+
+test "a report isn't made final from a screen that's behind" with test_tabs {
+  play(() => {
+    (rima, omar, id) = half_solved()
+    tab = omar.open_tab("/puzzles/{id}/report")
+    tab.click("Make it final")
+    tab.set_network(:late_request(2s))
+    tab.click("Hand it in")
+    write(omar, id, [(4, "ناي")])
+    wait(5s)
+    expect tab.screen().contains("changed since") and listed(rima, id, "omar").standing is :solving
   })
 }

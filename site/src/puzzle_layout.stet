@@ -12,6 +12,7 @@ table Say                 | text: Literal? {
   parts                   | `Parts of the puzzle`
   words                   | `Words`
   testers                 | `Testers`
+  report                  | `Your report`
 }
 
 Say is translated
@@ -20,6 +21,7 @@ Say is translated
 table Tab | label: Say {
   words   | :words
   testers | :testers
+  report  | :report
 }
 
 // The first is the one that a link to the puzzle opens.
@@ -27,7 +29,8 @@ fn tabs_for(puzzle: Summary) -> List<Tab> {
   match puzzle.my_place {
     :compiler if puzzle.stage is :drafting => [:words]
     :compiler => [:testers, :words]
-    else => []
+    :solving | :finished => [:report]
+    :stranger | :waiting => []
   }
 }
 

@@ -49,8 +49,11 @@ view TestersScreen(id: Text) at "/puzzles/{id}/testers" in PuzzleLayout {
 }
 
 view InvitationLink(id: Str) {
-  var origin: Text = window.location.origin
+  var origin = ""
   live link = "{@origin}/invitations/{id}"
+
+  // The server may draw this view too, and only a browser has a window.
+  task find_origin { @origin = window.origin }
 
   <p>{say(:how)}</p>
   <input aria-label={say(:link)} dir="ltr" readonly value={@link}/>

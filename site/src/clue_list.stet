@@ -1,0 +1,86 @@
+// The clues that a tester hasn't reported yet, each with a field for its answer.
+import icons { Icon }
+import messages
+import text_search
+import ../../share/grid { Prompt }
+import ../../src/reports { Sheet }
+
+table Say                 | text: Literal? {
+  question(answered: Int) | `{answered, plural, =0 {Which did you get first?} other {Which did you get next?}}`
+  how                     | `Type each answer as you wrote it in the grid. Skip any that you never got.`
+  find                    | `Find a clue`
+  no_match                | `None of the clues that are left has those words.`
+  all_done                | `You've answered every clue.`
+  letters(count: Int)     | `{count, plural, one {# letter} other {# letters}}`
+  answer_to(clue: Text)   | `Answer to {clue}`
+  add(clue: Text)         | `Add the answer to {clue}`
+}
+
+Say is translated
+
+pub view ClueList(id: Str, sheet: Sheet) {
+  var search = ""
+  live left =
+    sheet.prompts.filter(prompt => not sheet.entries.any(it => it.word_id == prompt.word_id))
+  live found = @left.filter(prompt => text_search.contains(prompt.clue, @search.trim()))
+
+  // Someone who searched for the last clue will want to search for the next.
+  fn start_over() {
+    if @search.is_empty() { return }
+    @search = ""
+    Window.focus("clue-search")
+  }
+
+  <div class="stack">
+    <hgroup><h2>{say(:question(sheet.entries.size))}</h2><p>{say(:how)}</p></hgroup>
+    <input
+      id="clue-search"
+      type="search"
+      dir="auto"
+      aria-label={say(:find)}
+      placeholder={say(:find)}
+      value={edit @search}
+      on.keydown.enter.prevent={
+        if @found.first() is some(first) { Window.focus("answer-{first.word_id}") }
+      }
+    />
+    if @found.is_empty() {
+      <p class="empty">
+        {say(if @left.is_empty() { :all_done } else { :no_match })}
+      </p>
+    }
+    <ul class="list clues" tabindex="-1">
+      for prompt in @found {
+        <ClueRow id={id} prompt={prompt} on.add={start_over()}/>
+      }
+    </ul>
+  </div>
+}
+
+view ClueRow(id: Str, prompt: Prompt, on.add) {
+  <li>
+    <form
+      class="clue"
+      dir="rtl"
+      on.submit={
+        await Server.reports.add(id, prompt.word_id, form)
+        await on.add()
+      }
+    >
+      <bdi class="arabic">{prompt.clue}</bdi>
+      <div>
+        <input
+          id="answer-{prompt.word_id}"
+          name="written"
+          lang="ar"
+          aria-label={say(:answer_to(prompt.clue))}
+          placeholder={say(:letters(prompt.length))}
+          autocomplete="off"
+          spellcheck="false"
+          required
+        />
+      </div>
+      <button class="icon" aria-label={say(:add(prompt.clue))}><Icon name={icons.plus}/></button>
+    </form>
+  </li>
+}

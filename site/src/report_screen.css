@@ -1,0 +1,1 @@
+.report { --column-width: 24rem; align-items: start }

@@ -1,0 +1,79 @@
+// Where a tester copies their answers from the paper, in the order that they got them.
+import calls
+import messages
+import widgets/dialog
+import ../../src/puzzles
+import ../../src/reports { Sheet }
+import ./clue_list { ClueList }
+import ./puzzle_layout { PuzzleLayout }
+import ./solving_order { FixedOrder, SolvingOrder }
+
+table Say                             | text: Literal? {
+  your_order                          | `In the order you got them`
+  progress(answered: Int, words: Int) | `{answered} of {words} answered`
+  private                             | `Nobody else sees this until you make it final.`
+  is_final                            | `Your report is final.`
+  is_closed                           | `The compiler closed testing before your report was final.`
+  finish                              | `Make it final`
+  finish_question                     | `Make your report final?`
+  finish_detail(blank: Int)           | `You'll see the answers and everyone's results, so it can't be changed afterward. {blank, plural, =0 {You've answered every clue.} one {# blank word will count as never solved.} other {# blank words will count as never solved.}}`
+  note                                | `A note for the compiler and the other testers (optional)`
+  finish_accept                       | `Hand it in`
+  not_yet                             | `Not yet`
+}
+
+Say is translated
+
+view ReportScreen(id: Text) at "/puzzles/{id}/report" in PuzzleLayout {
+  live puzzle = await Server.puzzles.one(id)
+  live sheet = await Server.reports.mine(id)
+  var is_finishing = false
+
+  if @puzzle.my_place is :finished or @puzzle.stage is :closed {
+    <p class="alert">
+      {say(if @puzzle.my_place is :finished { :is_final } else { :is_closed })}
+    </p>
+    <FixedOrder sheet={@sheet}/>
+  } else {
+    <div class="columns report">
+      <ClueList id={id} sheet={@sheet}/>
+      <div class="card stack">
+        <div class="row">
+          <h2>{say(:your_order)}</h2>
+          <span class="muted end" role="status">
+            {say(:progress(@sheet.entries.size, @sheet.prompts.size))}
+          </span>
+        </div>
+        <SolvingOrder id={id} sheet={@sheet}/>
+        <div class="row">
+          <small class="muted">{say(:private)}</small>
+          <button class="primary end" on.click={@is_finishing = true}>{say(:finish)}</button>
+        </div>
+      </div>
+    </div>
+  }
+  if @is_finishing {
+    <FinishDialog id={id} sheet={@sheet} on.close={@is_finishing = false}/>
+  }
+}
+
+view FinishDialog(id: Str, sheet: Sheet, on.close) {
+  live decision = calls.deciding_on(sheet.entries)
+
+  <dialog.AlertDialog aria-label={say(:finish_question)} on.close={on.close()}>
+    <form
+      on.submit={
+        await Server.reports.finish(id, @decision.seen, form)
+        await on.close()
+      }
+    >
+      <h2>{say(:finish_question)}</h2>
+      <p>{say(:finish_detail(sheet.prompts.size - sheet.entries.size))}</p>
+      <label>{say(:note)} <textarea name="note" dir="auto"></textarea></label>
+      <footer>
+        <button class="primary">{say(:finish_accept)}</button>
+        <button type="button" on.click={on.close()}>{say(:not_yet)}</button>
+      </footer>
+    </form>
+  </dialog.AlertDialog>
+}

@@ -1,0 +1,118 @@
+// A tester's answers in order, to rearrange, correct or take out.
+import calls
+import editing { Draft }
+import icons { Icon }
+import messages
+import extra/sortable { Sortable }
+import widgets/dialog
+import ../../share/solving { Entry }
+import ../../src/reports { Sheet }
+import ./layout { Field }
+import ./squares { Squares }
+
+table Say                | text: Literal? {
+  order                  | `Your answers`
+  nothing_yet            | `Your answers will be listed here. Drag one if it's out of order.`
+  correct(answer: Text)  | `Correct {answer}`
+  take_out(answer: Text) | `Take out {answer}`
+  answer                 | `Your answer`
+  save                   | `Save`
+  cancel                 | `Cancel`
+}
+
+Say is translated
+
+pub view SolvingOrder(id: Str, sheet: Sheet) {
+  var correcting: Int? = none
+
+  // A row stays where it was dropped while its move is being saved.
+  live moves = Server.reports.move.pending.map(call => (call.args.word_id, call.args.before))
+  live shown = Sheet { prompts: sheet.prompts, entries: after_moves(sheet.entries, @moves) }
+
+  if sheet.entries.is_empty() {
+    <p class="empty">{say(:nothing_yet)}</p>
+    return
+  }
+
+  <Sortable
+    items={@shown.entries}
+    id={entry => entry.word_id}
+    name={entry => entry.written}
+    label={say(:order)}
+    on.move={Server.reports.move(id, value.id, value.before)}
+  >
+    view row(entry) {
+      <Line sheet={@shown} entry={entry}/>
+      <LineButtons id={id} entry={entry} on.correct={@correcting = entry.word_id}/>
+    }
+  </Sortable>
+  if sheet.entries.first_where(it => it.word_id == @correcting) is some(entry) {
+    <Corrector key={entry.word_id} id={id} entry={entry} on.close={@correcting = none}/>
+  }
+}
+
+fn after_moves(entries: [Entry], moves: [(Int, Int?)]) -> List<Entry> {
+  var order: List<Entry> = entries
+  for (word_id, before) in moves {
+    if solving.moved(order, word_id, before) is some(changed) { order = changed }
+  }
+
+  order
+}
+
+pub view FixedOrder(sheet: Sheet) {
+  <ol class="list fixed" aria-label={say(:order)}>
+    for entry in sheet.entries { <li><Line sheet={sheet} entry={entry}/></li> }
+  </ol>
+}
+
+view Line(sheet: Sheet, entry: Entry) {
+  at = sheet.entries.find_where(it => it.word_id == entry.word_id) else return
+  prompt = sheet.prompts.first_where(it => it.word_id == entry.word_id) else return
+
+  <span class="line">
+    <span class="step">"{at + 1}"</span>
+    <Squares answer={entry.written}/>
+    <bdi class="muted">{prompt.clue}</bdi>
+  </span>
+}
+
+view LineButtons(id: Str, entry: Entry, on.correct) {
+  live decision = calls.deciding_on(entry)
+
+  <button
+    class="ghost icon small"
+    aria-label={say(:correct(entry.written))}
+    on.click={on.correct()}
+  >
+    <Icon name={icons.pencil}/>
+  </button>
+  <button
+    class="ghost icon small"
+    aria-label={say(:take_out(entry.written))}
+    on.click={await Server.reports.remove(id, @decision.seen)}
+  >
+    <Icon name={icons.x}/>
+  </button>
+}
+
+view Corrector(id: Str, entry: Entry, on.close) {
+  var draft = Draft.of(entry.written)
+
+  <dialog.Dialog aria-label={say(:correct(entry.written))} on.close={on.close()}>
+    <form
+      edits={edit @draft}
+      key={entry.word_id}
+      on.submit={
+        await Server.reports.correct(id, entry.word_id, form)
+        await on.close()
+      }
+    >
+      <Field label={say(:answer)} value={edit @draft} dir="rtl" lang="ar" required/>
+      <footer>
+        <button class="primary">{say(:save)}</button>
+        <button type="button" on.click={on.close()}>{say(:cancel)}</button>
+      </footer>
+    </form>
+  </dialog.Dialog>
+}
