@@ -1,9 +1,11 @@
 // What the testers' reports say when they're put together.
-import ./grid { Crossing, Grid, Word }
+import ./grid { Grid, Word }
 import ./solving { Attempt, Entry, Verdict }
 
 // One tester's go at the puzzle. It has an attempt for each word, in the grid's order.
 pub data Solve { key tester_id: Text, name: Text, note: Text, attempts: List<Attempt> }
+
+pub data Results { grid: Grid, solves: List<Solve> }
 
 pub fn attempts(grid: Grid, entries: [Entry]) -> List<Attempt> {
   report = solving.mark(grid, entries)

@@ -18,7 +18,7 @@ pub fn place(db: State, user_id: Str, id: Str) -> Place {
   }
 }
 
-pub type Action = visit | manage | read_clues | write_report
+pub type Action = visit | manage | read_clues | write_report | see_results
 
 fn permit(who: Place, action: Action) {
   match (action, who) {
@@ -26,6 +26,9 @@ fn permit(who: Place, action: Action) {
     (:visit, _) | (:manage, :compiler) => return
     (:manage, _) => fail calls.forbidden("That's only for the puzzle's compiler.")
     (_, :waiting) => fail calls.forbidden("The compiler hasn't let you in yet.")
+    (:see_results, :compiler | :finished) => return
+    (:see_results, _) =>
+      fail calls.forbidden("You'll see the results when your own report is final.")
     (_, :compiler) => fail calls.forbidden("You can't test your own puzzle.")
     (:read_clues, _) | (:write_report, :solving) => return
     (:write_report, :finished) => fail calls.forbidden("Your report is final, so it can't change.")
@@ -109,4 +112,27 @@ pub fn own_report(db: State, user_id: Str, id: Str) -> Report {
   permit(place(db, user_id, id), :read_clues)
   stored = db.reports.get((id, user_id)) else return Report {}
   stored.read(private_rows.read_as(user_id)) else panic("a report is saved under its tester's id")
+}
+
+// All that a puzzle's results are worked out from. Each report comes with its tester's id.
+pub data Evidence { grid: Grid, reports: List<(Text, Report)> }
+
+pub fn evidence(db: State, user_id: Str, id: Str) -> Evidence {
+  // A tester gets this when their own report is final, and not before.
+  claim succeeds
+    == (db.puzzles.row(id)?.compiler_id == user_id
+      or db.testers.row((id, user_id))?.standing == :finished)
+
+  // Nobody gets a report that isn't final.
+  claim if succeeds {
+    every it in result.reports { db.testers.row((id, it.0))?.standing == :finished }
+  }
+
+  permit(place(db, user_id, id), :see_results)
+  tester_ids = db.testers.all().under(id).keys().map(key => copy key.1)
+  reports = tester_ids
+    .filter(tester_id => db.standing_of(tester_id, id) == :finished)
+    .map(tester_id => (copy tester_id, unseal(db.reports.get((id, tester_id))) else Report {}))
+
+  Evidence { grid: unseal(db.grids.get(id)) else Grid(), reports }
 }

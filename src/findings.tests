@@ -1,0 +1,69 @@
+import server/scenarios { TestClient, kill, start }
+import ./account { joined, signed_in }
+import ./main { play }
+import ./puzzles { open_puzzle }
+import ./reports { hand_in, write }
+import ./testers { new_tester }
+
+with scenarios
+
+// Three testers have finished Rima's puzzle. Ziad hasn't, and would change its colors if he
+// counted. Returns Rima, Ziad and the puzzle's id.
+pub fn tested_puzzle() -> (TestClient, TestClient, Text) {
+  rima = joined("rima")
+  id = open_puzzle(rima)
+  hand_in(new_tester(rima, id, "hala"), id, [(2, "بحر"), (3, "وتر"), (1, "بيروت"), (4, "ناي")])
+  hand_in(
+    new_tester(rima, id, "nada"),
+    id,
+    [(4, "عود"), (2, "بحر"), (1, "بيروت")],
+    note: "Too easy",
+  )
+  hand_in(new_tester(rima, id, "omar"), id, [(3, "وتر"), (2, "بحر")])
+  ziad = new_tester(rima, id, "ziad")
+  write(ziad, id, [(4, "ناي")])
+  (rima, ziad, id)
+}
+
+fn letters_had(viewer: TestClient, id: Str) -> List<Text> {
+  viewer.send(Server.findings.of_puzzle(id)).solves.map(solve => {
+    "{solve.name} {solve.attempts.map(it => "{it.letters_from.size}").join("")}"
+  })
+}
+
+test "the compiler sees the final reports and no others, even after a restart" {
+  play(() => {
+    (rima, _, id) = tested_puzzle()
+    kill()
+    start([])
+    expect letters_had(rima, id) == ["hala 2011", "nada 1021", "omar 2100"]
+  })
+}
+
+test "a tester sees the results once their own report is final, and not when testing closes" {
+  play(() => {
+    (rima, ziad, id) = tested_puzzle()
+    for is_open in [false, true] {
+      rima.send(Server.puzzles.set_open(id, is_open))
+      expect letters_had(ziad, id) fails e
+        and e.message == "You'll see the results when your own report is final."
+    }
+
+    hand_in(ziad, id, [])
+    expect letters_had(ziad, id) == ["hala 2011", "nada 1021", "omar 2100", "ziad 1000"]
+  })
+}
+
+test "finishing another puzzle, waiting to be let in or being the admin shows no results" {
+  play(() => {
+    (rima, _, id) = tested_puzzle()
+    other = open_puzzle(rima)
+    mal = new_tester(rima, other, "mal")
+    hand_in(mal, other, [])
+    expect letters_had(mal, other) == ["mal 0000"]
+    expect letters_had(mal, id) fails e and e.kind is :not_found
+    mal.send(Server.testers.volunteer(id))
+    expect letters_had(mal, id) fails e and e.kind is :forbidden
+    expect letters_had(signed_in("admin"), id) fails e and e.kind is :not_found
+  })
+}
