@@ -1,4 +1,6 @@
-import server/scenarios { TestClient, kill, start }
+import csv
+import test_tabs { css }
+import server/scenarios { TestClient, becomes_true, kill, start }
 import ./account { joined, signed_in }
 import ./main { play }
 import ./puzzles { open_puzzle }
@@ -65,5 +67,48 @@ test "finishing another puzzle, waiting to be let in or being the admin shows no
     mal.send(Server.testers.volunteer(id))
     expect letters_had(mal, id) fails e and e.kind is :forbidden
     expect letters_had(signed_in("admin"), id) fails e and e.kind is :not_found
+  })
+}
+
+// ## Through the page
+
+test "the totals, the table and the download match a count by hand" with test_tabs {
+  play(() => {
+    (rima, _, _) = tested_puzzle()
+    tab = rima.open_tab("/")
+    tab.click("Sunday")
+    expect tab.texts(css(".legend .count")) == ["2", "1", "1"]
+    expect tab.texts(css("tbody tr")) == [
+      "بحر Sea Opener 3 of 3 2 0.3 3",
+      "وتر String Opener 2 of 3 1 0.5 2",
+      "بيروت Capital Needed help 2 of 3 0 1.5 1",
+      "ناي Flute Dead end 1 of 3 0 1.0 0",
+    ]
+    expect tab.attribute(css("tbody tr:first-child .tally"), "aria-label")
+      == "2 from the clue alone, 1 with help, 0 never"
+    expect tab.texts(css(".notes bdi")) == ["Too easy", "nada"]
+    tab.click("Download")
+    expect tab.downloads()[0]
+      .text()
+      .replace("\"", "")
+      .contains("بيروت,Capital,Needed help,2,0,1.5,1")
+  })
+}
+
+test "the results appear for a tester and the compiler when the first report is handed in"
+    with test_tabs {
+  play(() => {
+    rima = joined("rima")
+    id = open_puzzle(rima)
+    desk = rima.open_tab("/puzzles/{id}/results")
+    omar = new_tester(rima, id, "omar").open_tab("/puzzles/{id}/results")
+    expect desk.screen().contains("No report is final yet.")
+    expect omar.is_visible("You'll see the results when your own report is final.")
+    omar.visit("/puzzles/{id}/report")
+    expect not omar.is_visible("Results")
+    omar.click("Make it final")
+    omar.click("Hand it in")
+    expect omar.texts(css("tbody tr"))[0] == "بيروت Capital Dead end 0 of 1 0 – 0"
+    expect becomes_true(2s, () => desk.texts(css(".legend .count")) == ["0", "0", "4"])
   })
 }

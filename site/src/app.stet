@@ -9,6 +9,7 @@ import ./invitation_screen
 import ./people_screen
 import ./report_screen
 import ./reset_screens
+import ./results_screen
 import ./sign_in { SignInForm }
 import ./testers_screen
 import ./words_screen

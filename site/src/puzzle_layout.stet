@@ -13,6 +13,7 @@ table Say                 | text: Literal? {
   words                   | `Words`
   testers                 | `Testers`
   report                  | `Your report`
+  results | `Results`
 }
 
 Say is translated
@@ -22,20 +23,27 @@ table Tab | label: Say {
   words   | :words
   testers | :testers
   report  | :report
+  results | :results
 }
 
-// The first is the one that a link to the puzzle opens.
 fn tabs_for(puzzle: Summary) -> List<Tab> {
   match puzzle.my_place {
     :compiler if puzzle.stage is :drafting => [:words]
-    :compiler => [:testers, :words]
-    :solving | :finished => [:report]
+    :compiler => [:words, :testers, :results]
+    :solving => [:report]
+    :finished => [:report, :results]
     :stranger | :waiting => []
   }
 }
 
+// The screen that someone most likely wants when they open a puzzle.
 pub fn first_screen(puzzle: Summary) -> Href {
-  tab = tabs_for(puzzle).first() else return "/invitations/{puzzle.id}"
+  offered = tabs_for(puzzle)
+  if offered.has(:testers) and (puzzle.waiting > 0 or puzzle.finished == 0) {
+    return "/puzzles/{puzzle.id}/testers"
+  }
+
+  tab = offered.last() else return "/invitations/{puzzle.id}"
   "/puzzles/{puzzle.id}/{tab.name}"
 }
 

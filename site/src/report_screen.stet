@@ -1,6 +1,7 @@
 // Where a tester copies their answers from the paper, in the order that they got them.
 import calls
 import messages
+import router
 import widgets/dialog
 import ../../src/puzzles
 import ../../src/reports { Sheet }
@@ -64,7 +65,7 @@ view FinishDialog(id: Str, sheet: Sheet, on.close) {
     <form
       on.submit={
         await Server.reports.finish(id, @decision.seen, form)
-        await on.close()
+        router.push("/puzzles/{id}/results")
       }
     >
       <h2>{say(:finish_question)}</h2>

@@ -1,0 +1,110 @@
+// Every word's figures, to sort, search or download.
+import browser
+import csv
+import extra/data_table
+import fields
+import icons { Icon }
+import locale
+import messages
+import ../../share/results { Tally, WordResult }
+import ../../share/solving { Verdict }
+import ./verdicts { TallyBar, VerdictBadge, verdict_name }
+
+table Say | text: Literal? {
+  heading | `Word by word, for all testers`
+  answer | `Answer`
+  clue | `Clue`
+  verdict | `Verdict`
+  solved | `Solved by`
+  unaided | `With no letters`
+  letters | `Average letters`
+  help_given | `Letters given`
+  out_of(count: Int, total: Int) | `{count} of {total}`
+  download | `Download`
+}
+
+Say is translated
+
+data Row {
+  id: Int,
+  answer: Text,
+  clue: Text,
+  verdict: Verdict,
+  solved: Size,
+  tally: Tally,
+  letters: F64?,
+  help_given: Int,
+}
+
+Row is fields.Fields
+
+fn Row.new(found: WordResult) -> Row {
+  Row {
+    id: found.word.id,
+    answer: found.word.answer,
+    clue: found.word.clue,
+    verdict: found.tally.verdict(),
+    solved: found.tally.unaided + found.tally.helped,
+    tally: found.tally,
+    letters: found.average_letters,
+    help_given: found.help_given,
+  }
+}
+
+fn columns() -> List<data_table.Column> {
+  [
+    data_table.column("answer", say(:answer)),
+    data_table.column("clue", say(:clue), cell_class: "wrap"),
+    data_table.column("verdict", say(:verdict), cell_class: "card-top"),
+    data_table.column("solved", say(:solved)),
+    data_table.column("tally.unaided", say(:unaided)),
+    data_table.column("letters", say(:letters)),
+    data_table.column("help_given", say(:help_given)),
+  ]
+}
+
+pub view ResultTable(words: [WordResult]) {
+  live rows = words.map(found => Row(found))
+  live table = data_table.table(@rows, row => "{row.id}", columns(), default_sort: "verdict,-help_given")
+
+  <div class="row">
+    <h2>{say(:heading)}</h2>
+    <div class="row end">
+      <data_table.Search table={@table}/>
+      <button on.click={Files.download(File([spreadsheet(@rows)], "results.csv"))}>
+        <Icon name={icons.download}/>{say(:download)}
+      </button>
+    </div>
+  </div>
+  <data_table.Table table={@table} label={say(:heading)}>
+    view cell(row, field) {
+      match field {
+        "answer" => <strong class="arabic" lang="ar">{row.answer}</strong>
+        "clue" => <bdi class="arabic">{row.clue}</bdi>
+        "verdict" => <VerdictBadge verdict={row.verdict}/>
+        "solved" => <span><TallyBar tally={row.tally}/>{say(:out_of(row.solved, row.solved + row.tally.unsolved))}</span>
+        "letters" => { {row.letters.map(it => locale.number(it, decimals: 1)) else "–"} }
+        else => { {@table.cell_text(row, field)} }
+      }
+    }
+  </data_table.Table>
+  <data_table.Footer table={@table}/>
+}
+
+fn spreadsheet(rows: [Row]) -> Text {
+  var sheet = csv.Writer.for_people(',', [:words, :words, :words])
+  sheet.write_row(columns().map(column => copy column.label))
+  for row in rows {
+    sheet.write_row([
+      row.answer,
+      row.clue,
+      verdict_name(row.verdict),
+      "{row.solved}",
+      "{row.tally.unaided}",
+      row.letters?.to_fixed(1) else "",
+      "{row.help_given}",
+    ])
+  }
+
+  "\u{feff}{sheet.take_text()}"  // Without this mark, Excel garbles Arabic.
+}

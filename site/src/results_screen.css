@@ -1,0 +1,1 @@
+.notes bdi { white-space: pre-line; overflow-wrap: anywhere }
