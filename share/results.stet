@@ -16,6 +16,9 @@ pub fn Solve.attempt_at(self, word_id: Int) -> read Attempt {
   @attempts.first_where(it => it.word_id == word_id) else panic("a solve covers every word")
 }
 
+// How many answers the tester reported, right or wrong.
+pub fn Solve.steps(self) -> Int { @attempts.count(it => it.step is not none) }
+
 // How many testers solved a word with no letters, solved it with some, and never solved it.
 pub data Tally { unaided: Size, helped: Size, unsolved: Size }
 

@@ -1,6 +1,6 @@
 import csv
-import test_tabs { css }
-import server/scenarios { TestClient, becomes_true, kill, start }
+import test_tabs { BrowserTab, css }
+import server/scenarios { TestClient, becomes_true, kill, start, wait }
 import ./account { joined, signed_in }
 import ./main { play }
 import ./puzzles { open_puzzle }
@@ -110,5 +110,55 @@ test "the results appear for a tester and the compiler when the first report is 
     omar.click("Hand it in")
     expect omar.texts(css("tbody tr"))[0] == "بيروت Capital Dead end 0 of 1 0 – 0"
     expect becomes_true(2s, () => desk.texts(css(".legend .count")) == ["0", "0", "4"])
+  })
+}
+
+fn arrows(tab: BrowserTab) -> List<Text> {
+  List.filled_by(tab.count(css(".network line")), i => {
+    tab.attribute(css(".network line:nth-of-type({i + 1})"), "aria-label") else ""
+  })
+}
+
+fn filled_squares(tab: BrowserTab) -> List<Int> {
+  List.filled_by(4, i => tab.count(css(".network > g:nth-of-type({i + 1}) .had")))
+}
+
+test "the network colors each word, and points each crossing the way that help went"
+    with test_tabs {
+  play(() => {
+    (rima, _, id) = tested_puzzle()
+    tab = rima.open_tab("/puzzles/{id}/results")
+    expect tab.texts(css(".word.opener")) == ["بحر", "وتر"]
+    expect tab.texts(css(".word.needed_help")) == ["بيروت"]
+    expect tab.texts(css(".word.dead_end")) == ["ناي"]
+    expect filled_squares(tab) == [2, 0, 1, 1]
+    expect arrows(tab) == [
+      "بحر helped with بيروت",
+      "وتر helped with بيروت",
+      "بيروت helped with ناي",
+      "بحر and وتر helped each other equally",
+    ]
+  })
+}
+
+test "one tester's network can be replayed an answer at a time" with test_tabs {
+  play(() => {
+    (rima, _, id) = tested_puzzle()
+    tab = rima.open_tab("/puzzles/{id}/results")
+    tab.type("Whose results", "nada")
+    expect tab.texts(css(".word")) == ["بيروت3", "بحر2", "وتر", "ناي1"]
+    expect tab.texts(css(".legend .count")) == ["1", "1", "2"]
+      and filled_squares(tab) == [1, 0, 2, 1]
+    expect arrows(tab)[0] == "بحر helped with بيروت" and tab.count(css("line.helped")) == 1
+
+    tab.click("Replay")
+    wait(2s)
+    expect tab.texts(css(".word.waiting")) == ["بيروت", "وتر"]
+      and tab.count(css("line.helped")) == 0
+    wait(1s)
+    expect tab.count(css(".word.waiting")) == 0 and tab.is_visible("Replay")
+
+    tab.type("Whose results", "omar")
+    expect arrows(tab)[3] == "وتر helped with بحر"
   })
 }

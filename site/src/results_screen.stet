@@ -3,13 +3,20 @@ import avatar { Avatar }
 import messages
 import ../../share/results { Results, Solve }
 import ../../src/findings
+import ./network { Network }
+import ./picture
 import ./puzzle_layout { PuzzleLayout }
+import ./replay { Replay }
 import ./result_table { ResultTable }
 import ./verdicts { Legend }
 
 table Say | text: Literal? {
   no_reports | `No report is final yet. The results will appear here as soon as one is.`
   notes | `What the testers said`
+  whose | `Whose results`
+  everyone(count: Int) | `All testers ({count})`
+  key_for_all | `An arrow points the way that help mostly went, and is thicker for more testers. A word's filled squares count the letters that its solvers had, on average.`
+  key_for_one | `The numbers give the order, and each arrow is one letter of help. A word's filled squares count the letters that were already there.`
 }
 
 Say is translated
@@ -22,8 +29,29 @@ view ResultsScreen(id: Text) at "/puzzles/{id}/results" in PuzzleLayout {
 
 pub view Findings(found: Results) {
   live words = results.word_results(found.grid, found.solves)
+  var tester_id = ""
+  var steps = 0
+  var selected: Int? = none
+  live solve = found.solves.first_where(it => it.tester_id == @tester_id)
+  live shown = if @solve is some(one) { picture.of_tester(found.grid, one, @steps) } else { picture.of_everyone(found, @words) }
 
-  <Legend verdicts={@words.map(it => it.tally.verdict())} is_one_tester={false}/>
+  fn choose(chosen: Str) {
+    @tester_id = chosen
+    @steps = @solve?.steps() else 0
+  }
+
+  <Legend verdicts={@shown.nodes.filter_map(node => node.verdict)} is_one_tester={@solve is not none}/>
+  <div class="stack">
+    <div class="row lens">
+      <select aria-label={say(:whose)} value={@tester_id} on.change={choose(value)}>
+        <option value="">{say(:everyone(found.solves.size))}</option>
+        for one in found.solves { <option value={one.tester_id}>{one.name}</option> }
+      </select>
+      if @solve is some(one) { <Replay key={one.tester_id} total={one.steps()} steps={edit @steps}/> }
+    </div>
+    <Network grid={found.grid} picture={@shown} selected={edit @selected}/>
+    <small class="muted">{say(if @solve is none { :key_for_all } else { :key_for_one })}</small>
+  </div>
   <ResultTable words={@words}/>
   <Notes solves={found.solves.filter(solve => not solve.note.is_blank())}/>
 }
