@@ -41,6 +41,7 @@ pub data WordResult {
   tally: Tally,
   average_letters: F64?,  // What its solvers already had, or none if nobody solved it.
   help_given: Int,        // How many times it gave a letter to a word that was solved later.
+  wrong_answers: Int,
 }
 
 pub fn word_results(grid: Grid, solves: [Solve]) -> List<WordResult> {
@@ -52,6 +53,7 @@ pub fn word_results(grid: Grid, solves: [Solve]) -> List<WordResult> {
       tally: tally(tries),
       average_letters: average_letters(tries),
       help_given: all_helpers.count(id => id == word.id),
+      wrong_answers: tries.count(it => it.wrong_answer is not none),
     }
   })
 }

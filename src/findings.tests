@@ -162,3 +162,24 @@ test "one tester's network can be replayed an answer at a time" with test_tabs {
     expect arrows(tab)[3] == "وتر helped with بحر"
   })
 }
+
+test "choosing a word tells how many letters each tester had for it, and from where"
+    with test_tabs {
+  play(() => {
+    (rima, _, id) = tested_puzzle()
+    tab = rima.open_tab("/puzzles/{id}/results")
+    expect tab.texts(css(".shortlist strong")) == ["بحر", "وتر", "ناي", "ناي"]
+    tab.click("بيروت: Needed help")
+    expect tab.texts(css(".attempts li")) == [
+      "hala Solved 3rd, with 2 of 5 letters. Letters from بحر، وتر",
+      "nada Solved 3rd, with 1 of 5 letters. Letters from بحر",
+      "omar Never solved, with 2 of 5 letters by the end. Letters from وتر، بحر",
+    ]
+
+    tab.press_in("ناي: Dead end", "enter")
+    expect tab.is_visible("Wrote عود") and tab.texts(css(".word.near")) == ["بيروت", "ناي"]
+    tab.click("Show every word")
+    tab.click(css(".shortlist button", showing: "Sea"))
+    expect tab.texts(css(".attempts li"))[1] == "nada Solved 2nd, from the clue alone."
+  })
+}

@@ -9,10 +9,12 @@ import ./puzzle_layout { PuzzleLayout }
 import ./replay { Replay }
 import ./result_table { ResultTable }
 import ./verdicts { Legend }
+import ./word_detail { Highlights, WordDetail }
 
 table Say | text: Literal? {
   no_reports | `No report is final yet. The results will appear here as soon as one is.`
   notes | `What the testers said`
+  show_all | `Show every word`
   whose | `Whose results`
   everyone(count: Int) | `All testers ({count})`
   key_for_all | `An arrow points the way that help mostly went, and is thicker for more testers. A word's filled squares count the letters that its solvers had, on average.`
@@ -41,16 +43,26 @@ pub view Findings(found: Results) {
   }
 
   <Legend verdicts={@shown.nodes.filter_map(node => node.verdict)} is_one_tester={@solve is not none}/>
-  <div class="stack">
-    <div class="row lens">
-      <select aria-label={say(:whose)} value={@tester_id} on.change={choose(value)}>
-        <option value="">{say(:everyone(found.solves.size))}</option>
-        for one in found.solves { <option value={one.tester_id}>{one.name}</option> }
-      </select>
-      if @solve is some(one) { <Replay key={one.tester_id} total={one.steps()} steps={edit @steps}/> }
+  <div class="board">
+    <div class="stack">
+      <div class="row lens">
+        <select aria-label={say(:whose)} value={@tester_id} on.change={choose(value)}>
+          <option value="">{say(:everyone(found.solves.size))}</option>
+          for one in found.solves { <option value={one.tester_id}>{one.name}</option> }
+        </select>
+        if @solve is some(one) { <Replay key={one.tester_id} total={one.steps()} steps={edit @steps}/> }
+      </div>
+      <Network grid={found.grid} picture={@shown} selected={edit @selected}/>
+      <small class="muted">{say(if @solve is none { :key_for_all } else { :key_for_one })}</small>
     </div>
-    <Network grid={found.grid} picture={@shown} selected={edit @selected}/>
-    <small class="muted">{say(if @solve is none { :key_for_all } else { :key_for_one })}</small>
+    <aside class="card stack" tabindex="-1">
+      if @words.first_where(it => it.word.id == @selected) is some(chosen) {
+        <WordDetail found={found} chosen={chosen}/>
+        <button class="small" on.click={@selected = none}>{say(:show_all)}</button>
+      } else {
+        <Highlights words={@words} on.select={@selected = value}/>
+      }
+    </aside>
   </div>
   <ResultTable words={@words}/>
   <Notes solves={found.solves.filter(solve => not solve.note.is_blank())}/>
