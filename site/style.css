@@ -16,6 +16,7 @@
 
 .arabic, input[lang=ar], textarea[lang=ar] { font-family: var(--font-arabic); font-size: 1.05rem }
 .account-link { display: flex; align-items: center; gap: 0.5rem; color: inherit; text-decoration: none }
+main > form.card { max-width: 30rem }
 .refusal { max-width: 36rem; margin: 4rem auto; padding-inline: 1rem; text-align: center }
 
 .sign-in { width: 100%; max-width: 24rem; margin-inline: auto }

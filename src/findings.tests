@@ -1,5 +1,5 @@
 import csv
-import test_tabs { BrowserTab, css }
+import test_tabs { BrowserTab, css, open_tab }
 import server/scenarios { TestClient, becomes_true, kill, start, wait }
 import ./account { joined, signed_in }
 import ./main { play }
@@ -181,5 +181,14 @@ test "choosing a word tells how many letters each tester had for it, and from wh
     tab.click("Show every word")
     tab.click(css(".shortlist button", showing: "Sea"))
     expect tab.texts(css(".attempts li"))[1] == "nada Solved 2nd, from the clue alone."
+  })
+}
+
+test "a visitor can look at the example" with test_tabs {
+  play(() => {
+    tab = open_tab("/")
+    tab.click("See an example")
+    expect tab.texts(css(".word.opener")) == ["زعتر", "بيروت", "فيروز"]
+    expect tab.texts(css(".word.dead_end")) == ["ناي", "رمان", "سراب"]
   })
 }

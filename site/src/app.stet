@@ -4,14 +4,15 @@ import messages
 import site
 import ./layout { Layout }
 import ./account_screen
+import ./example_screen
 import ./home_screen
 import ./invitation_screen
 import ./people_screen
 import ./report_screen
 import ./reset_screens
 import ./results_screen
-import ./sign_in { SignInForm }
 import ./testers_screen
+import ./welcome { Welcome }
 import ./words_screen
 
 const config = site.Config {}
@@ -27,7 +28,7 @@ Say is translated
 view ErrorPage(error: CallError) at else in Layout {
   // If a session has just ended, the layout is already offering a sign-in.
   if error.kind is :signed_out and not Server.session_ended {
-    <SignInForm/>
+    <Welcome/>
   } else {
     <div class="refusal stack">
       <h1>{error.message}</h1>

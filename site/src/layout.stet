@@ -30,8 +30,15 @@ pub view Layout(children: view()) {
   if Server.session_ended { <title>{say(:sign_in_again)}</title> }
 }
 
-// Goes around a small form for someone who isn't signed in.
-pub view FormLayout(children: view()) in Layout { <main class="flow narrow">children()</main> }
+// Goes around the screens that need no account.
+pub view VisitorShell(children: view()) in Layout { <VisitorFrame>children()</VisitorFrame> }
+
+pub view VisitorFrame(children: view()) {
+  <div class="shell">
+    <header><Brand/></header>
+    <main class="flow">children()</main>
+  </div>
+}
 
 // Goes around the screens that need an account.
 pub view Shell(children: view()) in Layout {
@@ -54,7 +61,7 @@ pub view Shell(children: view()) in Layout {
   </div>
 }
 
-pub view Brand() {
+view Brand() {
   <a class="brand" href="/" aria-label={say(:app_name)}>
     <Icon name={icons.corner_down_left}/>
     <span class="wide-only">{say(:app_name)}</span>

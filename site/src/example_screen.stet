@@ -1,0 +1,83 @@
+// Made-up results for a small puzzle, which show a newcomer what they'd get. Nothing is saved.
+import messages
+import ../../share/grid { Answer, Grid, Wording }
+import ../../share/results { Results, Solve }
+import ../../share/solving { Entry }
+import ../../share/typed_grid
+import ./layout { VisitorShell }
+import ./results_screen { Findings }
+
+table Say | text: Literal? {
+  title | `An example`
+  about | `A small puzzle, and five made-up testers.`
+  try_it | `Try it with your own`
+}
+
+Say is translated
+
+view ExampleScreen() at "/example" in VisitorShell {
+  live found = example() catch _ { panic("the example is a sound grid") }
+
+  <title>{say(:title)}</title>
+  <header>
+    <hgroup><h1>{say(:title)}</h1><p>{say(:about)}</p></hgroup>
+    <a class="button primary" href="/">{say(:try_it)}</a>
+  </header>
+  <div class="stack"><Findings found={@found}/></div>
+}
+
+const rows = """
+  ########س#
+  ###ج#زعتر#
+  #ج#ب#ي##ا#
+  #بيروت##ب#
+  #ي#ا#وتر##
+  #لبنان#م##
+  ##ح#ر##ا##
+  فيروز##ناي
+  """
+
+table clue_for(answer: Str) -> Str {
+  "زعتر" => "يُدهن على المنقوشة"
+  "بيروت" => "ست الدنيا"
+  "وتر" => "ضد شفع"
+  "لبنان" => "قطعة سما"
+  "فيروز" => "جارة القمر"
+  "ناي" => "قصبة تئنّ"
+  "جبيل" => "مدينة الحرف"
+  "بحر" => "الطويل أو الكامل"
+  "جبران" => "صاحب «النبي»"
+  "ارز" => "شجر على العلم"
+  "زيتون" => "ثمر يُعصر"
+  "رمان" => "ثمر الجلنار"
+  "سراب" => "آل"
+  else => ""
+}
+
+fn example() -> Results {
+  var grid = typed_grid.read(rows, 1)
+  for word in copy grid.words {
+    grid = grid.reworded(word.id, Wording { answer: word.answer, clue: clue_for(word.answer) })
+  }
+
+  solves = [
+    solve(grid, "هالة", "فيروز ارز لبنان جبران بيروت جبيل زعتر زيتون بحر وتر"),
+    solve(grid, "عمر", "زعتر بيروت زيتون جبران فيروز ارز لبنان جبيل سراب=أسرة", note: "ظننت أن «آل» تعني العائلة."),
+    solve(grid, "ندى", "بيروت فيروز جبيل جبران لبنان ارز زعتر زيتون ناي رمان وتر بحر سراب"),
+    solve(grid, "زياد", "زعتر فيروز جبران بيروت زيتون لبنان ارز جبيل وتر", note: "الزاوية السفلى بلا مدخل."),
+    solve(grid, "مايا", "فيروز بيروت زعتر ارز جبران لبنان بحر زيتون ناي=عود"),
+  ]
+
+  Results { grid, solves }
+}
+
+// `order` lists a tester's answers. A wrong one follows the right one and an equals sign.
+fn solve(grid: Grid, name: Str, order: Str, note: Str = "") -> Solve {
+  entries = order.words().list().map(line => {
+    (answer, wrong) = line.cut('=')
+    word = grid.words.first_where(it => it.answer == answer) else panic("it's in the example")
+    Entry { word_id: word.id, written: wrong else answer }
+  })
+
+  Solve { tester_id: name, name, note, attempts: results.attempts(grid, entries) }
+}
