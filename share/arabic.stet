@@ -51,3 +51,5 @@ pub fn plain(text: Str) -> Text {
   for letter in squares(text) { spelling.push_char(plain_letter(letter)) }
   spelling
 }
+
+pub fn are_alike(a: Str, b: Str) -> Bool { a == b or plain(a) == plain(b) }

@@ -7,8 +7,8 @@ pub data Solve { key tester_id: Text, name: Text, note: Text, attempts: List<Att
 
 pub data Results { grid: Grid, solves: List<Solve> }
 
-pub fn attempts(grid: Grid, entries: [Entry]) -> List<Attempt> {
-  report = solving.mark(grid, entries)
+pub fn attempts(grid: Grid, entries: [Entry], accepted: [Entry] = []) -> List<Attempt> {
+  report = solving.mark(grid, entries, accepted)
   grid.words.map(word => solving.attempt(grid, report, word.id))
 }
 
@@ -53,7 +53,7 @@ pub fn word_results(grid: Grid, solves: [Solve]) -> List<WordResult> {
       tally: tally(tries),
       average_letters: average_letters(tries),
       help_given: all_helpers.count(id => id == word.id),
-      wrong_answers: tries.count(it => it.wrong_answer is not none),
+      wrong_answers: tries.count(it => it.verdict is :dead_end and it.written is not none),
     }
   })
 }

@@ -40,7 +40,7 @@ test "the letters match those of someone filling in the paper" (lines: List<(u8,
   for (pick, is_right) in lines {
     word = grid.words[pick % 4]
     if report.any(it => it.word_id == word.id) { continue }
-    report.push(Entry { word_id: word.id, written: if is_right { word.answer } else { "خطأ" } })
+    report += entries([(word.id, if is_right { word.answer } else { "خطأ" })])
     if not is_right { continue }
     had[word.id] = inked[word.id]
     for crossing in grid.crossings {

@@ -5,6 +5,10 @@ import ./grid { Answer, Grid }
 // One line of a report, which lists them in the order that the tester got them.
 pub data Entry { key word_id: Int, written: Answer }
 
+pub fn Entry.is_like(self, other: Entry) -> Bool {
+  @word_id == other.word_id and arabic.are_alike(@written, other.written)
+}
+
 // Puts a word just before another, or last if `before` is none. Returns none if either is missing.
 pub fn moved(entries: [Entry], word_id: Int, before: Int?) -> List<Entry>? {
   entry = try entries.first_where(it => it.word_id == word_id)
@@ -29,7 +33,7 @@ pub data Attempt {
   key word_id: Int,
   verdict: Verdict,
   step: Int?,  // Its place in the report, from 1, or none if it was left blank.
-  wrong_answer: Answer?,
+  written: Answer?,
 
   // The crossing words that had each given it a letter by the time it was solved. For a word that
   // was never solved, these are the ones that had by the end.
@@ -41,12 +45,13 @@ pub fn Attempt.helpers(self) -> List<Int> {
   if @verdict is :dead_end { [] } else { @letters_from }
 }
 
-pub fn mark(grid: Grid, entries: [Entry]) -> List<MarkedEntry> {
+// `accepted` has the answers that the compiler counts as right, though they aren't the grid's.
+pub fn mark(grid: Grid, entries: [Entry], accepted: [Entry] = []) -> List<MarkedEntry> {
   entries.map(entry => MarkedEntry {
     word_id: entry.word_id,
     written: entry.written,
-    is_right: grid.word(entry.word_id) is some(word)
-      and arabic.plain(word.answer) == arabic.plain(entry.written),
+    is_right: accepted.any(it => it.is_like(entry))
+      or (grid.word(entry.word_id) is some(word) and arabic.are_alike(word.answer, entry.written)),
   })
 }
 
@@ -91,19 +96,23 @@ pub fn attempt(grid: Grid, report: [MarkedEntry], id: Int) -> Attempt {
 
   solved_at = report.find_where(entry => entry.word_id == id and entry.is_right)
   letters_from = solved_among(grid.neighbors(id), report[..(solved_at else report.size)])
-  if solved_at is some(at) {
-    verdict: Verdict = if letters_from.is_empty() { :opener } else { :needed_help }
-    return Attempt { word_id: id, verdict, step: at + 1, wrong_answer: none, letters_from }
-  }
-
-  guessed_at = report.find_where(entry => entry.word_id == id)
+  written_at = solved_at else report.find_where(entry => entry.word_id == id)
   Attempt {
     word_id: id,
-    verdict: :dead_end,
-    step: guessed_at.map(at => at + 1),
-    wrong_answer: guessed_at.map(at => copy report[at].written),
+    verdict: verdict_for(
+      is_solved: solved_at is not none,
+      had_letters: not letters_from.is_empty(),
+    ),
+    step: written_at.map(at => at + 1),
+    written: written_at.map(at => copy report[at].written),
     letters_from,
   }
+}
+
+table verdict_for(is_solved: Bool, had_letters: Bool) -> Verdict {
+  true  | false => :opener
+  true  | true  => :needed_help
+  false | _     => :dead_end
 }
 
 // Those of `ids` that these lines solve, in the order that they do.

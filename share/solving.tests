@@ -26,13 +26,13 @@ test "a wrong answer is a dead end, and gives no help" {
   lines: [(Int, Str)] = [(2, "نهر"), (1, "بيروت")]
   expect attempt_at(1, lines).verdict is :opener
   sea = attempt_at(2, lines)
-  expect sea.verdict is :dead_end and sea.wrong_answer == "نهر" and sea.step == 1
+  expect sea.verdict is :dead_end and sea.written == "نهر" and sea.step == 1
 }
 
 test "a blank word has the letters that were there by the end, which aren't help" {
   beirut = attempt_at(1, [(2, "بحر"), (4, "ناي")])
   expect beirut.letters_from == [2, 4] and beirut.helpers().is_empty()
-  expect beirut.verdict is :dead_end and beirut.step is none and beirut.wrong_answer is none
+  expect beirut.verdict is :dead_end and beirut.step is none and beirut.written is none
 }
 
 test "an answer is right however its letters are formed" {
@@ -41,4 +41,9 @@ test "an answer is right however its letters are formed" {
 
 test "in an empty report, every word is a dead end" {
   expect attempt_at(each(1..=4), []).verdict is :dead_end
+}
+
+test "an accepted answer is right for its own word, and for no other" {
+  report = mark(small_grid(), entries([(2, "نهر"), (3, "نهر")]), accepted: entries([(2, "نَهر")]))
+  expect report.map(it => it.is_right) == [true, false]
 }

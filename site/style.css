@@ -6,6 +6,7 @@
 :root {
   --font-arabic: "Noto Naskh Arabic", "Geeza Pro", "Segoe UI", Tahoma, sans-serif;
   --font-heading: Georgia, "Noto Serif", "Noto Naskh Arabic", serif;
+  --font-size: 0.9375rem;
   --radius: 0.4rem;
 }
 

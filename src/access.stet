@@ -3,6 +3,7 @@
 import calls
 import server/private_rows { Private }
 import ../share/grid { Grid, Prompt }
+import ../share/solving { Entry }
 import ./state { Puzzle, Report, Standing, State, Tester }
 
 // What someone is to one puzzle.
@@ -115,7 +116,7 @@ pub fn own_report(db: State, user_id: Str, id: Str) -> Report {
 }
 
 // All that a puzzle's results are worked out from. Each report comes with its tester's id.
-pub data Evidence { grid: Grid, reports: List<(Text, Report)> }
+pub data Evidence { grid: Grid, accepted: List<Entry>, reports: List<(Text, Report)> }
 
 pub fn evidence(db: State, user_id: Str, id: Str) -> Evidence {
   // A tester gets this when their own report is final, and not before.
@@ -134,5 +135,9 @@ pub fn evidence(db: State, user_id: Str, id: Str) -> Evidence {
     .filter(tester_id => db.standing_of(tester_id, id) == :finished)
     .map(tester_id => (copy tester_id, unseal(db.reports.get((id, tester_id))) else Report {}))
 
-  Evidence { grid: unseal(db.grids.get(id)) else Grid(), reports }
+  Evidence {
+    grid: unseal(db.grids.get(id)) else Grid(),
+    accepted: unseal(db.accepted.get(id))?.entries else [],
+    reports,
+  }
 }

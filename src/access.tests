@@ -149,6 +149,7 @@ fn set_up_testing(compiler: TestClient, volunteer: TestClient, name: Str) -> Tes
   compiler.send(Server.testers.remove(done, Seen.of(listed(compiler, done, "left-{name}"))))
   use_report(tester, id)
   hand_in(tester, done, [(4, "عود")], note: "{name}'s note")
+  compiler.send(Server.findings.set_accepted(done, Entry { word_id: 4, written: "عود" }, true))
   tester
 }
 

@@ -1,4 +1,3 @@
-import csv
 import test_tabs { BrowserTab, css, open_tab }
 import server/scenarios { TestClient, becomes_true, kill, start, wait }
 import ./account { joined, signed_in }
@@ -190,5 +189,28 @@ test "a visitor can look at the example" with test_tabs {
     tab.click("See an example")
     expect tab.texts(css(".word.opener")) == ["زعتر", "بيروت", "فيروز"]
     expect tab.texts(css(".word.dead_end")) == ["ناي", "رمان", "سراب"]
+  })
+}
+
+test "only the compiler can count a slip as right, and it then gives help" with test_tabs {
+  play(() => {
+    rima = joined("rima")
+    id = open_puzzle(rima)
+    omar = new_tester(rima, id, "omar")
+    accepting = Server.findings.set_accepted(id, Entry { word_id: 1, written: "بيروث" }, true)
+    write(omar, id, [(1, "بيروث"), (2, "بحر")])
+    expect rima.send(accepting) fails e and e.message == "No final report has that answer."
+    hand_in(omar, id, [])
+    expect omar.send(accepting) fails e and e.kind is :forbidden
+
+    (desk, his) = (rima.open_tab("/puzzles/{id}/results"), omar.open_tab("/puzzles/{id}/results"))
+    for tab in [desk, his] { tab.click("بيروت: Dead end") }
+    expect his.is_visible("Wrote بيروث") and not his.is_visible("Count it as right")
+    desk.click("Count it as right")
+    expect desk.is_visible("بيروت: Opener") and desk.is_visible("بحر: Needed help")
+    expect becomes_true(2s, () => his.is_visible("Wrote بيروث, which counts as right"))
+    wait(1s)
+    desk.click("Count it as wrong")
+    expect desk.is_visible("بيروت: Dead end") and desk.is_visible("بحر: Opener")
   })
 }

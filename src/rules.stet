@@ -12,6 +12,7 @@ pub fn only_own_puzzles(before: State, after: State, user_id: Str) -> Bool {
     and after.grids.all_changes(before.grids, (id, _, _) => {
       before.compiles(user_id, id) or after.compiles(user_id, id)
     })
+    and after.accepted.all_changes(before.accepted, (id, _, _) => before.compiles(user_id, id))
 }
 
 pub fn words_stay_fixed(before: State, after: State) -> Bool {

@@ -52,12 +52,16 @@ pub fn Report.position_of(self, word_id: Int) -> Size? {
   @entries.find_where(entry => entry.word_id == word_id)
 }
 
+// The testers' answers that a compiler counts as right, though they aren't the grid's.
+pub data Accepted { entries: List<Entry> }
+
 pub type State {
   pub names: store.Table<Text, UserName> = store.Table(),  // by user id
   pub puzzles: store.Table<Text, Puzzle, store.InMemory, PuzzleIndexes> = store.Table(),
   pub grids: store.Table<Text, Private<Grid>> = store.Table(),  // by puzzle id
   pub testers: store.Table<TesterKey, Tester, store.InMemory, TesterIndexes> = store.Table(),
   pub reports: store.Table<TesterKey, Private<Report>> = store.Table(),
+  pub accepted: store.Table<Text, Private<Accepted>> = store.Table(),  // by puzzle id
 }
 
 pub State is store.Tables
@@ -94,7 +98,7 @@ pub State is saved_state.Stored {
   // nothing is saved. state.tests tries to break each one.
   fn rules(before: State, after: State, edit tx: saved_state.Tx) {
     // A new table won't compile until it's listed here, as a reminder to give it rules.
-    State { names: _, puzzles: _, grids: _, testers: _, reports: _ } = after
+    State { names: _, puzzles: _, grids: _, testers: _, reports: _, accepted: _ } = after
     user_id = copy tx.user_id
 
     tx.guard_rule(

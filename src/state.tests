@@ -31,6 +31,10 @@ test "only its compiler changes a puzzle" {
   expect not is_allowed("omar", db => db.puzzles.put("new", puzzle_by("rima")))
   expect not is_allowed(each("rima", "omar"), db => db.puzzles.put("drafting", puzzle_by("omar")))
   expect not is_allowed("omar", db => db.puzzles.remove("drafting"))
+  expect not is_allowed("nada", db => db.accepted.put("testing", Private("testing", Accepted {
+    entries: [],
+  })))
+
   expect not is_allowed("omar", db => db.grids.put("drafting", Private("drafting", Grid())))
 }
 

@@ -8,9 +8,9 @@ import ./layout { VisitorShell }
 import ./results_screen { Findings }
 
 table Say | text: Literal? {
-  title | `An example`
-  about | `A small puzzle, and five made-up testers.`
-  try_it | `Try it with your own`
+  title   | `An example`
+  about   | `A small puzzle, and five made-up testers.`
+  try_it  | `Try it with your own`
 }
 
 Say is translated
@@ -38,20 +38,20 @@ const rows = """
   """
 
 table clue_for(answer: Str) -> Str {
-  "زعتر" => "يُدهن على المنقوشة"
+  "زعتر"  => "يُدهن على المنقوشة"
   "بيروت" => "ست الدنيا"
-  "وتر" => "ضد شفع"
+  "وتر"   => "ضد شفع"
   "لبنان" => "قطعة سما"
   "فيروز" => "جارة القمر"
-  "ناي" => "قصبة تئنّ"
-  "جبيل" => "مدينة الحرف"
-  "بحر" => "الطويل أو الكامل"
+  "ناي"   => "قصبة تئنّ"
+  "جبيل"  => "مدينة الحرف"
+  "بحر"   => "الطويل أو الكامل"
   "جبران" => "صاحب «النبي»"
-  "ارز" => "شجر على العلم"
+  "ارز"   => "شجر على العلم"
   "زيتون" => "ثمر يُعصر"
-  "رمان" => "ثمر الجلنار"
-  "سراب" => "آل"
-  else => ""
+  "رمان"  => "ثمر الجلنار"
+  "سراب"  => "آل"
+  else    => ""
 }
 
 fn example() -> Results {
@@ -62,9 +62,19 @@ fn example() -> Results {
 
   solves = [
     solve(grid, "هالة", "فيروز ارز لبنان جبران بيروت جبيل زعتر زيتون بحر وتر"),
-    solve(grid, "عمر", "زعتر بيروت زيتون جبران فيروز ارز لبنان جبيل سراب=أسرة", note: "ظننت أن «آل» تعني العائلة."),
+    solve(
+      grid,
+      "عمر",
+      "زعتر بيروت زيتون جبران فيروز ارز لبنان جبيل سراب=أسرة",
+      note: "ظننت أن «آل» تعني العائلة.",
+    ),
     solve(grid, "ندى", "بيروت فيروز جبيل جبران لبنان ارز زعتر زيتون ناي رمان وتر بحر سراب"),
-    solve(grid, "زياد", "زعتر فيروز جبران بيروت زيتون لبنان ارز جبيل وتر", note: "الزاوية السفلى بلا مدخل."),
+    solve(
+      grid,
+      "زياد",
+      "زعتر فيروز جبران بيروت زيتون لبنان ارز جبيل وتر",
+      note: "الزاوية السفلى بلا مدخل.",
+    ),
     solve(grid, "مايا", "فيروز بيروت زعتر ارز جبران لبنان بحر زيتون ناي=عود"),
   ]
 

@@ -78,7 +78,7 @@ view PuzzleCard(puzzle: Summary) {
     <h3><a href={first_screen(puzzle)}><bdi>{puzzle.title}</bdi></a></h3>
     if puzzle.my_place is not :compiler {
       <p class="muted">{say(:compiled_by(puzzle.compiler))}</p>
-    } else if puzzle.stage is not :drafting {
+    } else if puzzle.finished + puzzle.solving > 0 {
       <p class="muted">{say(:reports(puzzle.finished, puzzle.finished + puzzle.solving))}</p>
     }
     <div class="row">

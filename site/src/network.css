@@ -1,5 +1,7 @@
 .paper { border: 1px solid var(--border); border-radius: var(--radius); background: var(--card) }
-.network { display: block; width: 100%; max-height: 80dvh }
+
+/* The padding keeps the zoom buttons off the words. */
+.network { display: block; padding-bottom: 2.25rem; width: 100%; max-height: 80dvh }
 
 line { stroke: var(--muted-foreground); stroke-dasharray: 2 5; stroke-linecap: round }
 line.helped { stroke-dasharray: none; stroke-linecap: butt; marker-end: url(#arrow) }

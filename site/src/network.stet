@@ -1,17 +1,17 @@
 // Draws the words as a network.
-import extra/zoomable { Zoomable }
 import messages
+import extra/zoomable { Zoomable }
 import ../../share/arabic
 import ../../share/grid { Grid }
 import ./picture { Link, Node, Picture }
 import ./placement { Plan, Spot, box_height }
 import ./verdicts { verdict_name }
 
-table Say | text: Literal? {
-  network | `The network of words`
-  not_reached | `Not reached yet`
-  helped(giver: Text, taker: Text) | `{giver} helped with {taker}`
-  mutual(giver: Text, taker: Text) | `{giver} and {taker} helped each other equally`
+table Say                           | text: Literal? {
+  network                           | `The network of words`
+  not_reached                       | `Not reached yet`
+  helped(giver: Text, taker: Text)  | `{giver} helped with {taker}`
+  mutual(giver: Text, taker: Text)  | `{giver} and {taker} helped each other equally`
   no_help(giver: Text, taker: Text) | `No help between {giver} and {taker}`
 }
 
@@ -20,22 +20,37 @@ Say is translated
 // The distance from one of a word's small squares to the next.
 const pip_step = 9.0
 
-fn plan_for(grid: Grid, positions: Map<Int, Int>) -> Plan {
+fn plan_for(grid: Grid, positions: Map<Int, Int>, is_upright: Bool) -> Plan {
   placement.plan(
     grid.words.map(word => 34.0 + 11.0 * F64(arabic.length(word.answer))),
     grid.crossings.map(it => (positions[it.first], positions[it.second])),
+    is_upright,
   )
 }
 
 // `selected` is a word's id. The rest of the network fades, apart from the words that cross it.
 pub view Network(grid: Grid, picture: Picture, edit selected: Int?) {
   live positions = Map.of(List.filled_by(grid.words.size, i => i), i => (grid.words[i].id, Int(i)))
-  live plan = plan_for(grid, @positions)
+  var is_narrow = Window.matches_media("(max-width: 600px)")
+  live plan = plan_for(grid, @positions, @is_narrow)
   live near = if @selected is some(id) { grid.neighbors(id) + [id] } else { [] }
 
   <Zoomable label={say(:network)} class="paper">
-    <svg class="network" class.has-selection={@selected is not none} viewBox="0 0 {@plan.width} {@plan.height}">
-      <marker id="arrow" viewBox="0 0 10 10" refX="8" refY="5" markerWidth="13" markerHeight="13" markerUnits="userSpaceOnUse" orient="auto-start-reverse">
+    <svg
+      class="network"
+      class.has-selection={@selected is not none}
+      viewBox="0 0 {@plan.width} {@plan.height}"
+    >
+      <marker
+        id="arrow"
+        viewBox="0 0 10 10"
+        refX="8"
+        refY="5"
+        markerWidth="13"
+        markerHeight="13"
+        markerUnits="userSpaceOnUse"
+        orient="auto-start-reverse"
+      >
         <path d="M0 0.5 10 5 0 9.5z"/>
       </marker>
       for i, link in picture.links key i {
@@ -99,10 +114,24 @@ view WordBox(node: Node, spot: Spot, is_selected: Bool, is_near: Bool, on.press)
     on.keydown.enter={on.press()}
     on.keydown.space.prevent={on.press()}
   >
-    <rect class="box" x={-spot.width / 2.0} y={-box_height / 2.0} width={spot.width} height={box_height} rx="7"/>
+    <rect
+      class="box"
+      x={-spot.width / 2.0}
+      y={-box_height / 2.0}
+      width={spot.width}
+      height={box_height}
+      rx="7"
+    />
     <text y="1" lang="ar">{node.word.answer}</text>
     for i in 0..@length {
-      <rect class="pip" class.had={i < node.letters} x={(F64(@length) / 2.0 - F64(i + 1)) * pip_step + 1.5} y="11" width="6" height="6"/>
+      <rect
+        class="pip"
+        class.had={i < node.letters}
+        x={(F64(@length) / 2.0 - F64(i + 1)) * pip_step + 1.5}
+        y="11"
+        width="6"
+        height="6"
+      />
     }
     if node.step is some(step) {
       <g class="step" transform="translate({spot.width / 2.0 - 2.0} {2.0 - box_height / 2.0})">

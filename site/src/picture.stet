@@ -21,7 +21,11 @@ pub fn of_everyone(found: Results, words: [WordResult]) -> Picture {
   })
 
   links = found.grid.crossings.map(crossing => {
-    link(crossing, found.solves.size, (giver, taker) => results.times_helped(found.solves, giver, taker))
+    link(
+      crossing,
+      found.solves.size,
+      (giver, taker) => results.times_helped(found.solves, giver, taker),
+    )
   })
 
   Picture { nodes, links }

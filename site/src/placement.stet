@@ -6,7 +6,7 @@ pub const box_height = 46.0
 
 const gap = 22.0
 
-// The length of a link, each way. Boxes are wider than they're tall, and so are screens.
+// The length of a link, each way. Boxes are wider than they're tall.
 const link_width = 165.0
 const link_height = 105.0
 
@@ -15,15 +15,17 @@ pub data Spot { x: F64, y: F64, width: F64 }
 
 pub data Plan { spots: List<Spot>, width: F64, height: F64 }
 
-// Each link is two positions in `widths`, which mustn't be empty.
-pub fn plan(widths: [F64], links: [(Int, Int)]) -> Plan {
+// Each link is two positions in `widths`, which mustn't be empty. The network's longest side lies
+// across the screen, unless it `is_upright`, which suits a phone.
+pub fn plan(widths: [F64], links: [(Int, Int)], is_upright: Bool = false) -> Plan {
   var spots = List<Spot>()
   for i, point in turned_flat(untangled(widths.size, hops(widths.size, links))) {
-    wanted = Spot { x: point.x * link_width, y: point.y * link_height, width: widths[i] }
+    (x, y) = if is_upright { (point.y, point.x) } else { (point.x, point.y) }
+    wanted = Spot { x: x * link_width, y: y * link_height, width: widths[i] }
     spots.push(nearest_free(wanted, spots))
   }
 
-  framed(spots)
+  framed(spots, if is_upright { 360.0 } else { 640.0 })
 }
 
 data Point { x: F64, y: F64 }
@@ -126,14 +128,14 @@ fn crowds(a: Spot, b: Spot) -> Bool {
 }
 
 // Moves the spots to the middle of a frame. That has a least size, or a few words would be huge.
-fn framed(spots: [Spot]) -> Plan {
+fn framed(spots: [Spot], least_width: F64) -> Plan {
   var left = spots[0].x, right = left, top = spots[0].y, bottom = top
   for spot in spots {
     (left, right) = (min(left, spot.x - spot.width / 2.0), max(right, spot.x + spot.width / 2.0))
     (top, bottom) = (min(top, spot.y), max(bottom, spot.y))
   }
 
-  width = max(right - left + 2.0 * gap, 640.0)
+  width = max(right - left + 2.0 * gap, least_width)
   height = max(bottom - top + box_height + 2.0 * gap, 380.0)
   (dx, dy) = ((width - left - right) / 2.0, (height - top - bottom) / 2.0)
   Plan { spots: spots.map(spot => Spot { ..spot, x: spot.x + dx, y: spot.y + dy }), width, height }

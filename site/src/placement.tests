@@ -28,3 +28,9 @@ test "a line starts just outside its box" {
   expect spot.edge_toward(Spot { ..spot, x: 200.0, y: 8.0 }) == (50.0, 2.0)
   expect spot.edge_toward(Spot { ..spot, y: -104.0 }) == (0.0, -26.0)
 }
+
+test "an upright chain runs down the screen" {
+  spots = plan([80.0; 3], [(0, 1), (1, 2)], is_upright: true).spots
+  expect (spots[0].x - spots[2].x).abs() < 80.0
+    and (spots[0].y - spots[2].y).abs() > 2.0 * box_height
+}

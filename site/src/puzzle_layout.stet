@@ -13,7 +13,7 @@ table Say                 | text: Literal? {
   words                   | `Words`
   testers                 | `Testers`
   report                  | `Your report`
-  results | `Results`
+  results                 | `Results`
 }
 
 Say is translated

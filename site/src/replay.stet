@@ -2,10 +2,10 @@
 import icons { Icon }
 import messages
 
-table Say | text: Literal? {
-  replay | `Replay`
-  pause | `Pause`
-  shown | `Answers shown`
+table Say                        | text: Literal? {
+  replay                         | `Replay`
+  pause                          | `Pause`
+  shown                          | `Answers shown`
   out_of(count: Int, total: Int) | `{count} of {total}`
 }
 

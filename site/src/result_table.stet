@@ -1,26 +1,26 @@
 // Every word's figures, to sort, search or download.
 import browser
 import csv
-import extra/data_table
 import fields
 import icons { Icon }
 import locale
 import messages
+import extra/data_table
 import ../../share/results { Tally, WordResult }
 import ../../share/solving { Verdict }
 import ./verdicts { TallyBar, VerdictBadge, verdict_name }
 
-table Say | text: Literal? {
-  heading | `Word by word, for all testers`
-  answer | `Answer`
-  clue | `Clue`
-  verdict | `Verdict`
-  solved | `Solved by`
-  unaided | `With no letters`
-  letters | `Average letters`
-  help_given | `Letters given`
+table Say                        | text: Literal? {
+  heading                        | `Word by word, for all testers`
+  answer                         | `Answer`
+  clue                           | `Clue`
+  verdict                        | `Verdict`
+  solved                         | `Solved by`
+  unaided                        | `With no letters`
+  letters                        | `Average letters`
+  help_given                     | `Letters given`
   out_of(count: Int, total: Int) | `{count} of {total}`
-  download | `Download`
+  download                       | `Download`
 }
 
 Say is translated
@@ -65,7 +65,8 @@ fn columns() -> List<data_table.Column> {
 
 pub view ResultTable(words: [WordResult]) {
   live rows = words.map(found => Row(found))
-  live table = data_table.table(@rows, row => "{row.id}", columns(), default_sort: "verdict,-help_given")
+  live table =
+    data_table.table(@rows, row => "{row.id}", columns(), default_sort: "verdict,-help_given")
 
   <div class="row">
     <h2>{say(:heading)}</h2>
@@ -82,8 +83,12 @@ pub view ResultTable(words: [WordResult]) {
         "answer" => <strong class="arabic" lang="ar">{row.answer}</strong>
         "clue" => <bdi class="arabic">{row.clue}</bdi>
         "verdict" => <VerdictBadge verdict={row.verdict}/>
-        "solved" => <span><TallyBar tally={row.tally}/>{say(:out_of(row.solved, row.solved + row.tally.unsolved))}</span>
-        "letters" => { {row.letters.map(it => locale.number(it, decimals: 1)) else "–"} }
+        "solved" => <span>
+          <TallyBar tally={row.tally}/>{say(:out_of(row.solved, row.solved + row.tally.unsolved))}
+        </span>
+        "letters" => {
+          {row.letters.map(it => locale.number(it, decimals: 1)) else "–"}
+        }
         else => { {@table.cell_text(row, field)} }
       }
     }

@@ -3,6 +3,7 @@ import avatar { Avatar }
 import messages
 import ../../share/results { Results, Solve }
 import ../../src/findings
+import ../../src/puzzles
 import ./network { Network }
 import ./picture
 import ./puzzle_layout { PuzzleLayout }
@@ -11,38 +12,51 @@ import ./result_table { ResultTable }
 import ./verdicts { Legend }
 import ./word_detail { Highlights, WordDetail }
 
-table Say | text: Literal? {
-  no_reports | `No report is final yet. The results will appear here as soon as one is.`
-  notes | `What the testers said`
-  show_all | `Show every word`
-  whose | `Whose results`
+table Say              | text: Literal? {
+  no_reports           | `No report is final yet. The results will appear here as soon as one is.`
+  notes                | `What the testers said`
+  show_all             | `Show every word`
+  whose                | `Whose results`
   everyone(count: Int) | `All testers ({count})`
-  key_for_all | `An arrow points the way that help mostly went, and is thicker for more testers. A word's filled squares count the letters that its solvers had, on average.`
-  key_for_one | `The numbers give the order, and each arrow is one letter of help. A word's filled squares count the letters that were already there.`
+  key_for_all          | `An arrow points the way that help mostly went, and is thicker for more testers. A word's filled squares count the letters that its solvers had, on average.`
+  key_for_one          | `The numbers give the order, and each arrow is one letter of help. A word's filled squares count the letters that were already there.`
 }
 
 Say is translated
 
 view ResultsScreen(id: Text) at "/puzzles/{id}/results" in PuzzleLayout {
+  live puzzle = await Server.puzzles.one(id)
   live found = await Server.findings.of_puzzle(id)
 
-  if @found.solves.is_empty() { <p class="empty">{say(:no_reports)}</p> } else { <Findings found={@found}/> }
+  if @found.solves.is_empty() {
+    <p class="empty">{say(:no_reports)}</p>
+  } else {
+    <Findings found={@found} own_id={if @puzzle.my_place is :compiler { id } else { none }}/>
+  }
 }
 
-pub view Findings(found: Results) {
+// `own_id` is the puzzle's id if its compiler is looking.
+pub view Findings(found: Results, own_id: Text? = none) {
   live words = results.word_results(found.grid, found.solves)
   var tester_id = ""
   var steps = 0
   var selected: Int? = none
   live solve = found.solves.first_where(it => it.tester_id == @tester_id)
-  live shown = if @solve is some(one) { picture.of_tester(found.grid, one, @steps) } else { picture.of_everyone(found, @words) }
+  live shown = if @solve is some(one) {
+    picture.of_tester(found.grid, one, @steps)
+  } else {
+    picture.of_everyone(found, @words)
+  }
 
   fn choose(chosen: Str) {
     @tester_id = chosen
     @steps = @solve?.steps() else 0
   }
 
-  <Legend verdicts={@shown.nodes.filter_map(node => node.verdict)} is_one_tester={@solve is not none}/>
+  <Legend
+    verdicts={@shown.nodes.filter_map(node => node.verdict)}
+    is_one_tester={@solve is not none}
+  />
   <div class="board">
     <div class="stack">
       <div class="row lens">
@@ -50,14 +64,18 @@ pub view Findings(found: Results) {
           <option value="">{say(:everyone(found.solves.size))}</option>
           for one in found.solves { <option value={one.tester_id}>{one.name}</option> }
         </select>
-        if @solve is some(one) { <Replay key={one.tester_id} total={one.steps()} steps={edit @steps}/> }
+        if @solve is some(one) {
+          <Replay key={one.tester_id} total={one.steps()} steps={edit @steps}/>
+        }
       </div>
       <Network grid={found.grid} picture={@shown} selected={edit @selected}/>
-      <small class="muted">{say(if @solve is none { :key_for_all } else { :key_for_one })}</small>
+      <small class="muted">
+        {say(if @solve is none { :key_for_all } else { :key_for_one })}
+      </small>
     </div>
     <aside class="card stack" tabindex="-1">
       if @words.first_where(it => it.word.id == @selected) is some(chosen) {
-        <WordDetail found={found} chosen={chosen}/>
+        <WordDetail found={found} chosen={chosen} own_id={own_id}/>
         <button class="small" on.click={@selected = none}>{say(:show_all)}</button>
       } else {
         <Highlights words={@words} on.select={@selected = value}/>

@@ -3,11 +3,11 @@ import messages
 import ../../share/results { Tally }
 import ../../share/solving { Verdict }
 
-table Say | text: Literal? {
-  name(verdict: Verdict) | `{verdict, select, opener {Opener} needed_help {Needed help} other {Dead end}}`
-  heading(verdict: Verdict) | `{verdict, select, opener {Openers} needed_help {Needed help} other {Dead ends}}`
-  for_all(verdict: Verdict) | `{verdict, select, opener {At least half of its solvers had no letters} needed_help {Most of its solvers had crossing letters} other {Fewer than half of the testers solved it}}`
-  for_one(verdict: Verdict) | `{verdict, select, opener {Solved from the clue alone} needed_help {Solved with crossing letters} other {Left blank, or answered wrongly}}`
+table Say                                         | text: Literal? {
+  name(verdict: Verdict)                          | `{verdict, select, opener {Opener} needed_help {Needed help} other {Dead end}}`
+  heading(verdict: Verdict)                       | `{verdict, select, opener {Openers} needed_help {Needed help} other {Dead ends}}`
+  for_all(verdict: Verdict)                       | `{verdict, select, opener {At least half of its solvers had no letters} needed_help {Most of its solvers had crossing letters} other {Fewer than half of the testers solved it}}`
+  for_one(verdict: Verdict)                       | `{verdict, select, opener {Solved from the clue alone} needed_help {Solved with crossing letters} other {Left blank, or answered wrongly}}`
   tally(unaided: Int, helped: Int, unsolved: Int) | `{unaided} from the clue alone, {helped} with help, {unsolved} never`
 }
 
@@ -26,7 +26,9 @@ pub view Legend(verdicts: [Verdict], is_one_tester: Bool) {
       <div class={verdict.name}>
         <dt>{say(:heading(verdict))}</dt>
         <dd class="count">"{verdicts.count(it => it == verdict)}"</dd>
-        <dd class="muted">{say(if is_one_tester { :for_one(verdict) } else { :for_all(verdict) })}</dd>
+        <dd class="muted">
+          {say(if is_one_tester { :for_one(verdict) } else { :for_all(verdict) })}
+        </dd>
       </div>
     }
   </dl>
@@ -34,7 +36,11 @@ pub view Legend(verdicts: [Verdict], is_one_tester: Bool) {
 
 // The testers' outcomes for one word, as shares of a bar.
 pub view TallyBar(tally: Tally) {
-  <span class="tally" role="img" aria-label={say(:tally(tally.unaided, tally.helped, tally.unsolved))}>
+  <span
+    class="tally"
+    role="img"
+    aria-label={say(:tally(tally.unaided, tally.helped, tally.unsolved))}
+  >
     <span class="opener" style.flex-grow="{tally.unaided}"></span>
     <span class="needed_help" style.flex-grow="{tally.helped}"></span>
     <span class="dead_end" style.flex-grow="{tally.unsolved}"></span>

@@ -5,10 +5,10 @@ import ./sign_in { SignInForm }
 import ./squares { Squares }
 import ./verdicts { VerdictBadge }
 
-table Say | text: Literal? {
+table Say  | text: Literal? {
   headline | `Which clues open your arrowword?`
-  about | `Your testers solve it on paper, and report their answers in the order that they got them. You see which words came from the clue alone, which needed crossing letters, and where people got stuck.`
-  example | `See an example`
+  about    | `Your testers solve it on paper, and report their answers in the order that they got them. You see which words came from the clue alone, which needed crossing letters, and where people got stuck.`
+  example  | `See an example`
 }
 
 Say is translated

@@ -1,24 +1,27 @@
 // The panel beside the network, which explains one word or suggests which to look at.
-import locale
 import messages
 import ../../share/arabic
 import ../../share/grid { Grid }
 import ../../share/results { Results, WordResult }
-import ../../share/solving { Attempt }
+import ../../share/solving { Attempt, Entry }
+import ../../src/findings
 import ./squares { Squares }
 import ./verdicts { VerdictBadge }
 
-table Say | text: Literal? {
-  start_here | `Where to look first`
-  ways_in | `The openers that gave the most letters`
-  stuck | `The dead ends that stopped the most testers`
-  misread | `Clues that drew a wrong answer`
-  hint | `Choose any word to see how each tester got it.`
-  unaided(step: Int) | `Solved {step, selectordinal, one {#st} two {#nd} few {#rd} other {#th}}, from the clue alone.`
+table Say                                  | text: Literal? {
+  start_here                               | `Where to look first`
+  ways_in                                  | `The openers that gave the most letters`
+  stuck                                    | `The dead ends that stopped the most testers`
+  misread                                  | `Clues that drew a wrong answer`
+  hint                                     | `Choose any word to see how each tester got it.`
+  unaided(step: Int)                       | `Solved {step, selectordinal, one {#st} two {#nd} few {#rd} other {#th}}, from the clue alone.`
   helped(step: Int, had: Int, length: Int) | `Solved {step, selectordinal, one {#st} two {#nd} few {#rd} other {#th}}, with {had} of {length} letters.`
-  unsolved(had: Int, length: Int) | `Never solved, with {had} of {length} letters by the end.`
-  letters_from(words: Text) | `Letters from {words}`
-  wrote(answer: Text) | `Wrote {answer}`
+  unsolved(had: Int, length: Int)          | `Never solved, with {had} of {length} letters by the end.`
+  letters_from(words: Text)                | `Letters from {words}`
+  wrote(answer: Text)                      | `Wrote {answer}`
+  wrote_accepted(answer: Text)             | `Wrote {answer}, which counts as right`
+  accept                                   | `Count it as right`
+  reject                                   | `Count it as wrong`
 }
 
 Say is translated
@@ -27,7 +30,8 @@ pub view Highlights(words: [WordResult], on.select: Int) {
   live ways_in = words
     .filter(it => it.tally.verdict() is :opener and it.help_given > 0)
     .sorted_by(it => -it.help_given)
-  live stuck = words.filter(it => it.tally.verdict() is :dead_end).sorted_by(it => -it.tally.unsolved)
+  live stuck =
+    words.filter(it => it.tally.verdict() is :dead_end).sorted_by(it => -it.tally.unsolved)
   live misread = words.filter(it => it.wrong_answers > 0)
 
   <h3>{say(:start_here)}</h3>
@@ -45,7 +49,11 @@ view Shortlist(title: Str, words: [WordResult], on.select: Int) {
   <div class="shortlist">
     <h4>{title}</h4>
     for found in words key found.word.id {
-      <button class="plain {found.tally.verdict().name}" dir="rtl" on.click={on.select(found.word.id)}>
+      <button
+        class="plain {found.tally.verdict().name}"
+        dir="rtl"
+        on.click={on.select(found.word.id)}
+      >
         <strong class="arabic">{found.word.answer}</strong>
         <bdi class="muted">{found.word.clue}</bdi>
       </button>
@@ -53,10 +61,13 @@ view Shortlist(title: Str, words: [WordResult], on.select: Int) {
   </div>
 }
 
-pub view WordDetail(found: Results, chosen: WordResult) {
+// `own_id` is the puzzle's id if its compiler is looking, who may then accept other answers.
+pub view WordDetail(found: Results, chosen: WordResult, own_id: Text?) {
   live word = chosen.word
 
-  <div class="row"><Squares answer={@word.answer}/><VerdictBadge verdict={chosen.tally.verdict()}/></div>
+  <div class="row">
+    <Squares answer={@word.answer}/><VerdictBadge verdict={chosen.tally.verdict()}/>
+  </div>
   <p><bdi class="arabic">{@word.clue}</bdi></p>
   <ul class="attempts">
     for solve in found.solves {
@@ -64,6 +75,13 @@ pub view WordDetail(found: Results, chosen: WordResult) {
       <li class={attempt.verdict.name}>
         <strong><bdi>{solve.name}</bdi></strong>
         <Story grid={found.grid} attempt={attempt} length={arabic.length(@word.answer)}/>
+        if attempt.written is some(written) and not arabic.are_alike(written, @word.answer) {
+          <OtherAnswer
+            entry={Entry { word_id: @word.id, written }}
+            is_accepted={attempt.verdict is not :dead_end}
+            own_id={own_id}
+          />
+        }
       </li>
     }
   </ul>
@@ -79,6 +97,18 @@ view Story(grid: Grid, attempt: Attempt, length: Int) {
       else => { {say(:unsolved(had, length))} }
     }
   </p>
-  if had > 0 { <p class="muted">{say(:letters_from(grid.answers(attempt.letters_from).join("، ")))}</p> }
-  if attempt.wrong_answer is some(written) { <p class="danger">{say(:wrote(written))}</p> }
+  if had > 0 {
+    <p class="muted">{say(:letters_from(grid.answers(attempt.letters_from).join("، ")))}</p>
+  }
+}
+
+view OtherAnswer(entry: Entry, is_accepted: Bool, own_id: Text?) {
+  <p class.danger={not is_accepted}>
+    {say(if is_accepted { :wrote_accepted(entry.written) } else { :wrote(entry.written) })}
+  </p>
+  if own_id is some(id) {
+    <button class="link" on.click={await Server.findings.set_accepted(id, entry, not is_accepted)}>
+      {say(if is_accepted { :reject } else { :accept })}
+    </button>
+  }
 }

@@ -18,7 +18,6 @@ table Say                            | text: Literal? {
   clue                               | `Clue`
   crosses                            | `Crosses`
   no_clue                            | `No clue yet`
-  no_words                           | `There are no words yet.`
   change                             | `Edit`
   change_word(answer: Text)          | `Edit {answer}`
   totals(words: Int, crossings: Int) | `{words, plural, one {# word} other {# words}}, {crossings, plural, one {# crossing} other {# crossings}}`
@@ -46,7 +45,7 @@ view WordsScreen(id: Text) at "/puzzles/{id}/words" in PuzzleLayout {
 
   if @is_draft and @grid.words.is_empty() { <GridForm id={id}/> }
   if @is_draft { <NewWordForm id={id}/> }
-  <WordTable id={id} grid={@grid} is_draft={@is_draft}/>
+  if not @grid.words.is_empty() { <WordTable id={id} grid={@grid} is_draft={@is_draft}/> }
 }
 
 view WordTable(id: Str, grid: Grid, is_draft: Bool) {
@@ -69,7 +68,7 @@ view WordTable(id: Str, grid: Grid, is_draft: Bool) {
     <h2>{say(:totals(grid.words.size, grid.crossings.size))}</h2>
     <div class="end"><data_table.Search table={@table}/></div>
   </div>
-  <data_table.Table table={@table} label={say(:words)} empty={say(:no_words)}>
+  <data_table.Table table={@table} label={say(:words)}>
     view cell(row, field) {
       match field {
         "answer" => <Squares answer={row.answer}/>

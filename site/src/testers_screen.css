@@ -1,0 +1,1 @@
+.list > li { align-items: center; gap: 0.5rem 0.75rem }
