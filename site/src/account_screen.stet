@@ -1,17 +1,30 @@
 // A user's own account.
+import messages
 import ../../src/account
 import ./layout { Field, Shell }
+
+table Say      | text: Literal? {
+  your_account | `Your account`
+  back         | `Back`
+  people       | `People`
+  current      | `Current password`
+  new_password | `New password`
+  change       | `Change password`
+  changed      | `Your password has been changed.`
+}
+
+Say is translated
 
 view AccountScreen() at "/account" in Shell {
   live is_staff = await Server.account.is_staff()
   var is_changed = false
 
-  <title>"Your account"</title>
+  <title>{say(:your_account)}</title>
   <nav class="row">
-    <a href="/">"Back"</a>
-    if @is_staff { <a href="/people">"People"</a> }
+    <a href="/">{say(:back)}</a>
+    if @is_staff { <a href="/people">{say(:people)}</a> }
   </nav>
-  <h1>"Your account"</h1>
+  <h1>{say(:your_account)}</h1>
   <form
     class="card"
     on.submit={
@@ -22,22 +35,22 @@ view AccountScreen() at "/account" in Shell {
     }
   >
     <Field
-      label="Current password"
+      label={say(:current)}
       name="old_password"
       type="password"
       required
       autocomplete="current-password"
     />
     <Field
-      label="New password"
+      label={say(:new_password)}
       name="new_password"
       type="password"
       required
       autocomplete="new-password"
     />
-    <button class="primary">"Change password"</button>
+    <button class="primary">{say(:change)}</button>
     <p role="status">
-      if @is_changed { "Your password has been changed." }
+      if @is_changed { {say(:changed)} }
     </p>
   </form>
 }

@@ -1,34 +1,55 @@
 // Signing in and joining. Either one loads the page afresh, at the same address.
 import calls
+import messages
 import ../../share/joining { anyone_may_join }
 import ../../src/account
 import ./layout { Field }
+
+table Say       | text: Literal? {
+  welcome       | `Welcome`
+  email         | `Email`
+  password      | `Password`
+  sign_in       | `Sign in`
+  forgot        | `Forgot your password?`
+  back          | `Back`
+  create        | `Create an account`
+  uncertain     | `Your account may have been created. If you can't sign in, try again.`
+  name          | `Name`
+  code_sent     | `We've emailed you a code.`
+  code          | `Code`
+  join          | `Join`
+  sign_in_again | `Sign in again`
+  ended         | `Your session has ended.`
+  as_visitor    | `Continue as a visitor`
+}
+
+Say is translated
 
 pub view SignInForm() {
   var is_joining = false
 
   <div class="card stack sign-in">
-    <h2>"Welcome"</h2>
+    <h2>{say(:welcome)}</h2>
     if @is_joining {
       <JoinForm/>
     } else {
       <form on.submit={await Server.account.sign_in(form)}>
-        <Field label="Email" name="email" type="email" required autocomplete="username"/>
+        <Field label={say(:email)} name="email" type="email" required autocomplete="username"/>
         <Field
-          label="Password"
+          label={say(:password)}
           name="password"
           type="password"
           required
           autocomplete="current-password"
         />
-        <button class="primary">"Sign in"</button>
+        <button class="primary">{say(:sign_in)}</button>
         // This loads a new page, so that SignInAgain doesn't stay over it.
-        <a href="/forgot-password" rel="external">"Forgot your password?"</a>
+        <a href="/forgot-password" rel="external">{say(:forgot)}</a>
       </form>
     }
     if anyone_may_join {
       <button on.click={@is_joining = not @is_joining}>
-        if @is_joining { "Back" } else { "Create an account" }
+        if @is_joining { {say(:back)} } else { {say(:create)} }
       </button>
     }
   </div>
@@ -42,9 +63,7 @@ view JoinForm() {
     skip if running
 
     await Server.account.join(name, email, password, code) catch error {
-      if error.kind is :uncertain and code is not none {
-        fail calls.invalid("Your account may have been created. If you can't sign in, try again.")
-      }
+      if error.kind is :uncertain and code is not none { fail calls.invalid(say(:uncertain)) }
 
       fail error
     }
@@ -54,7 +73,7 @@ view JoinForm() {
 
   <form on.submit={join(form)}>
     <Field
-      label="Email"
+      label={say(:email)}
       name="email"
       type="email"
       required
@@ -62,28 +81,34 @@ view JoinForm() {
       autocomplete="username"
       autofocus
     />
-    <Field label="Name" name="name" required autocomplete="name"/>
-    <Field label="Password" name="password" type="password" required autocomplete="new-password"/>
+    <Field label={say(:name)} name="name" required autocomplete="name"/>
+    <Field
+      label={say(:password)}
+      name="password"
+      type="password"
+      required
+      autocomplete="new-password"
+    />
     <fieldset name="code">
       if @needs_code {
-        <p role="status">"We've emailed you a code."</p>
-        <Field label="Code" name="code" required autocomplete="one-time-code" autofocus/>
+        <p role="status">{say(:code_sent)}</p>
+        <Field label={say(:code)} name="code" required autocomplete="one-time-code" autofocus/>
       }
     </fieldset>
-    <button class="primary">"Join"</button>
+    <button class="primary">{say(:join)}</button>
   </form>
 }
 
 // For a session that ends while a screen is open. The same member signs in with no reload.
 pub view SignInAgain() {
   // Escape does nothing, since there's no screen to go back to.
-  <dialog aria-label="Sign in again" class="sign-in-again" on.cancel={}>
+  <dialog aria-label={say(:sign_in_again)} class="sign-in-again" on.cancel={}>
     <SignInForm/>
 
     // This follows the form so that it doesn't get the focus, where a typed space would press it.
     <div class="row">
-      <p>"Your session has ended."</p>
-      <button class="end" on.click={Nav.reload()}>"Continue as a visitor"</button>
+      <p>{say(:ended)}</p>
+      <button class="end" on.click={Nav.reload()}>{say(:as_visitor)}</button>
     </div>
   </dialog>
 }
