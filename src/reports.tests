@@ -185,3 +185,17 @@ test "a report isn't made final from a screen that's behind" with test_tabs {
     expect tab.screen().contains("changed since") and listed(rima, id, "omar").standing is :solving
   })
 }
+
+test "a tester can work in Arabic, and the server's refusals are translated too" with test_tabs {
+  play(() => {
+    (_, omar, id) = half_solved()
+    tab = omar.open_tab("/puzzles/{id}/report")
+    tab.click("العربية")
+    expect tab.is_visible("أجبت عن 2 من 4")
+    tab.type(css("#answer-4"), "مزمار")
+    tab.press("enter")
+    expect tab.screen().contains("لا يطابق هذا خانات الكلمة")
+    tab.click("English")
+    expect tab.is_visible("2 of 4 answered")
+  })
+}

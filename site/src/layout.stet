@@ -1,6 +1,7 @@
 // What the screens share.
 import avatar { Avatar }
 import icons { Icon }
+import locale
 import messages
 import widgets/dialog
 import widgets/toasts
@@ -35,7 +36,7 @@ pub view VisitorShell(children: view()) in Layout { <VisitorFrame>children()</Vi
 
 pub view VisitorFrame(children: view()) {
   <div class="shell">
-    <header><Brand/></header>
+    <header><Brand/><div class="row end"><LanguageLink/></div></header>
     <main class="flow">children()</main>
   </div>
 }
@@ -50,6 +51,7 @@ pub view Shell(children: view()) in Layout {
     <header>
       <Brand/>
       <div class="row end">
+        <LanguageLink/>
         <a class="account-link" href="/account" aria-label={say(:your_account)}>
           <Avatar name={@name}/>
           <bdi class="wide-only">{@name}</bdi>
@@ -66,6 +68,14 @@ view Brand() {
     <Icon name={icons.corner_down_left}/>
     <span class="wide-only">{say(:app_name)}</span>
   </a>
+}
+
+view LanguageLink() {
+  if locale.language().starts_with("ar") {
+    <a class="button ghost small" href="?lang=en" lang="en">"English"</a>
+  } else {
+    <a class="button ghost small" href="?lang=ar" lang="ar">"العربية"</a>
+  }
 }
 
 // An input and its label. If what's typed is refused, Stet puts the reason after the label, inside
