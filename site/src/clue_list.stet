@@ -36,7 +36,6 @@ pub view ClueList(id: Str, sheet: Sheet) {
     <input
       id="clue-search"
       type="search"
-      dir="auto"
       aria-label={say(:find)}
       placeholder={say(:find)}
       value={edit @search}

@@ -51,13 +51,7 @@ view NewPuzzleForm() {
     }
   >
     <div>
-      <input
-        name="title"
-        dir="auto"
-        aria-label={say(:new_title)}
-        placeholder={say(:new_title)}
-        required
-      />
+      <input name="title" aria-label={say(:new_title)} placeholder={say(:new_title)} required/>
     </div>
     <button class="primary">{say(:create)}</button>
   </form>

@@ -19,7 +19,9 @@ marker { fill: var(--muted-foreground) }
 .step circle { fill: var(--foreground) }
 .word .step text { fill: var(--background); font: 700 12px var(--font-sans) }
 
-.has-selection :is(.word, line):not(.near, :focus-visible) { opacity: 0.25 }
+.dense line:not(.near) { opacity: 0.45 }
+.has-selection .word:not(.near, :focus-visible) { opacity: 0.25 }
+.has-selection line:not(.near) { opacity: 0.12 }
 
 @media (prefers-reduced-motion: no-preference) {
   .word, line { transition: opacity 0.15s }

@@ -38,6 +38,7 @@ pub view Network(grid: Grid, picture: Picture, edit selected: Int?) {
   <Zoomable label={say(:network)} class="paper">
     <svg
       class="network"
+      class.dense={picture.links.size > 30}
       class.has-selection={@selected is not none}
       viewBox="0 0 {@plan.width} {@plan.height}"
     >

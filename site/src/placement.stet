@@ -6,10 +6,6 @@ pub const box_height = 46.0
 
 const gap = 22.0
 
-// The length of a link, each way. Boxes are wider than they're tall.
-const link_width = 165.0
-const link_height = 105.0
-
 // `x` and `y` are its center.
 pub data Spot { x: F64, y: F64, width: F64 }
 
@@ -18,6 +14,10 @@ pub data Plan { spots: List<Spot>, width: F64, height: F64 }
 // Each link is two positions in `widths`, which mustn't be empty. The network's longest side lies
 // across the screen, unless it `is_upright`, which suits a phone.
 pub fn plan(widths: [F64], links: [(Int, Int)], is_upright: Bool = false) -> Plan {
+  // Boxes are wider than they're tall, and links need more room where each box has many.
+  spread = max(1.0, F64(links.size) / F64(widths.size) / 1.2).sqrt()
+  (link_width, link_height) = (spread * if is_upright { 110.0 } else { 165.0 }, spread * 105.0)
+
   var spots = List<Spot>()
   for i, point in turned_flat(untangled(widths.size, hops(widths.size, links))) {
     (x, y) = if is_upright { (point.y, point.x) } else { (point.x, point.y) }
@@ -25,7 +25,7 @@ pub fn plan(widths: [F64], links: [(Int, Int)], is_upright: Bool = false) -> Pla
     spots.push(nearest_free(wanted, spots))
   }
 
-  framed(spots, if is_upright { 360.0 } else { 640.0 })
+  framed(spots, if is_upright { 360.0 } else { 760.0 })
 }
 
 data Point { x: F64, y: F64 }

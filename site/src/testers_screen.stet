@@ -80,24 +80,26 @@ view TesterRow(id: Str, tester: Tester) {
   <li>
     <Avatar name={tester.name}/>
     <div><bdi>{tester.name}</bdi><small>{tester.email}</small></div>
-    <StandingBadge standing={tester.standing}/>
-    if tester.standing is :waiting {
-      <button
-        class="primary small"
-        aria-label={say(:let_in_named(tester.name))}
-        on.click={await Server.testers.let_in(id, tester.id)}
-      >
-        {say(:let_in)}
-      </button>
-    }
-    if tester.standing is not :finished {
-      <button
-        class="ghost small"
-        aria-label={say(:remove_named(tester.name))}
-        on.click={await remove()}
-      >
-        {say(:remove)}
-      </button>
-    }
+    <div class="row">
+      <StandingBadge standing={tester.standing}/>
+      if tester.standing is :waiting {
+        <button
+          class="primary small"
+          aria-label={say(:let_in_named(tester.name))}
+          on.click={await Server.testers.let_in(id, tester.id)}
+        >
+          {say(:let_in)}
+        </button>
+      }
+      if tester.standing is not :finished {
+        <button
+          class="ghost small"
+          aria-label={say(:remove_named(tester.name))}
+          on.click={await remove()}
+        >
+          {say(:remove)}
+        </button>
+      }
+    </div>
   </li>
 }
