@@ -45,11 +45,13 @@ table plain_letter(letter: Char) -> Char {
   else                     => letter
 }
 
-// Two spellings fill the same squares if this gives the same text for both.
+pub fn plain_letters(text: Str) -> List<Char> { squares(text).map(plain_letter) }
+
 pub fn plain(text: Str) -> Text {
   var spelling = ""
-  for letter in squares(text) { spelling.push_char(plain_letter(letter)) }
+  for letter in plain_letters(text) { spelling.push_char(letter) }
   spelling
 }
 
+// Whether two spellings fill the same squares.
 pub fn are_alike(a: Str, b: Str) -> Bool { a == b or plain(a) == plain(b) }

@@ -62,24 +62,22 @@ fn first_flaw(words: [Word], crossings: [Crossing]) -> Flaw? {
   answers = Map.of(words, word => (word.id, copy word.answer))
   if answers.size < words.size or Set.of(crossings).size < crossings.size { return :listed_twice }
 
+  letters = Map.of(words, word => (word.id, arabic.plain_letters(word.answer)))
   for crossing in crossings {
     first = answers.get(crossing.first) else return :unknown_word
     second = answers.get(crossing.second) else return :unknown_word
-    if not share_a_letter(first, second) { return :no_shared_letter(first, second) }
+    if not letters[crossing.first].any(it => letters[crossing.second].has(it)) {
+      return :no_shared_letter(first, second)
+    }
   }
 
   for word in words {
-    if crossings.count(it => it.touches(word.id)) > arabic.length(word.answer) {
+    if crossings.count(it => it.touches(word.id)) > letters[word.id].size {
       return :more_crossings_than_letters(word.answer)
     }
   }
 
   none
-}
-
-pub fn share_a_letter(first: Str, second: Str) -> Bool {
-  letters = arabic.squares(arabic.plain(first))
-  arabic.squares(arabic.plain(second)).any(letter => letters.has(letter))
 }
 
 // Fails with the grid's first Flaw, if it has any. So do the methods that return a changed grid.

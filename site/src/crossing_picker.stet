@@ -2,7 +2,7 @@
 import messages
 import widgets/combobox { MultiSelect, Option }
 import ../../share/arabic
-import ../../share/grid { Grid, Word, share_a_letter }
+import ../../share/grid { Grid, Word }
 import ../../src/words
 
 table Say             | text: Literal? {
@@ -51,9 +51,11 @@ pub view CrossingPicker(id: Str, grid: Grid, word_id: Int, answer: Str) {
 fn option(word: Word) -> Option { Option { value: "{word.id}", label: word.answer } }
 
 fn candidates(grid: Grid, word_id: Int, answer: Str, typed: Str) -> List<Option> {
-  wanted = arabic.plain(typed)
+  (wanted, letters) = (arabic.plain(typed), arabic.plain_letters(answer))
   grid.words
-    .filter(word => word.id != word_id and share_a_letter(answer, word.answer))
+    .filter(
+      word => word.id != word_id and arabic.plain_letters(word.answer).any(it => letters.has(it))
+    )
     .filter(word => arabic.plain(word.answer).contains(wanted))
     .map(option)
 }

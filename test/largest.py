@@ -1,0 +1,98 @@
+#!/usr/bin/env python3
+"""Runs a puzzle of the most words, each crossed at every letter, through the built server. It
+compares every tester's letters with a count made here."""
+import json, os, random, re, subprocess, time, urllib.error, urllib.request
+
+WORDS, LENGTH, TESTERS = 250, 20, 5
+ANSWER = "ب" * LENGTH
+URL = os.environ["URL"].rstrip("/")
+
+
+def logged(pattern, count):
+    """Waits until the server has logged `count` matches, and returns the last."""
+    for _ in range(600):
+        found = re.findall(pattern, open("server.log", errors="replace").read(), re.M)
+        if len(found) >= count:
+            return found[-1]
+        time.sleep(0.05)
+    raise SystemExit(f"the server never logged {pattern}")
+
+
+class Person:
+    joined = 0
+
+    def __init__(self, name):
+        self.cookie = ""
+        details = dict(name=name, email=f"{name}@example.com", password="a-long-password")
+        self.call("account/join", **details)
+        Person.joined += 1
+        code = logged(r"mail: +(\w+-\w+-\w+)$", Person.joined)
+        self.call("account/join", code=code, **details)
+
+    def call(self, export, **arguments):
+        headers = {"content-type": "application/json", "origin": URL, "cookie": self.cookie}
+        body = json.dumps(arguments).encode()
+        try:
+            reply = urllib.request.urlopen(urllib.request.Request(f"{URL}/_calls/{export}", body, headers))
+        except urllib.error.HTTPError as refusal:
+            raise SystemExit(f"{export} was refused: {refusal.read().decode()}")
+        if cookies := reply.headers.get_all("set-cookie"):
+            self.cookie = "; ".join(cookie.split(";")[0] for cookie in cookies)
+        return json.loads(reply.read() or "null")
+
+
+def neighbors(word):
+    return {(word + step - 1) % WORDS + 1 for step in range(-LENGTH // 2, LENGTH // 2 + 1) if step}
+
+
+def compile_puzzle(compiler):
+    puzzle = compiler.call("puzzles/create", title="The largest")
+    for word in range(1, WORDS + 1):
+        compiler.call("words/add", id=puzzle, wording=dict(answer=ANSWER, clue=f"{word:0120}"))
+        for other in neighbors(word):
+            if other < word:
+                compiler.call("words/set_crossing", id=puzzle, a=word, b=other, do_cross=True)
+    compiler.call("puzzles/start_testing", id=puzzle)
+    return puzzle
+
+
+def solve(compiler, puzzle, name, order):
+    tester = Person(name)
+    tester.call("testers/volunteer", id=puzzle)
+    [listed] = [it for it in compiler.call("testers/list", id=puzzle) if it["name"] == name]
+    compiler.call("testers/let_in", id=puzzle, tester_id=listed["id"])
+    entries = [dict(word_id=word, written=ANSWER) for word in order]
+    for entry in entries:
+        tester.call("reports/add", id=puzzle, **entry)
+    tester.call("reports/finish", id=puzzle, seen=entries, note="")
+
+
+def check():
+    logged("^ready", 1)
+    compiler = Person("rima")
+    puzzle = compile_puzzle(compiler)
+    shuffler = random.Random(1)
+    orders = {f"tester{n}": shuffler.sample(range(1, WORDS + 1), WORDS - 20 * n) for n in range(TESTERS)}
+    for name, order in orders.items():
+        solve(compiler, puzzle, name, order)
+
+    began = time.monotonic()
+    solves = compiler.call("findings/of_puzzle", id=puzzle)["solves"]
+    print(f"The results took {time.monotonic() - began:.2f} s.")
+    assert [len(it["attempts"]) for it in solves] == [WORDS] * TESTERS
+    for found in solves:
+        order = orders[found["name"]]
+        for attempt in found["attempts"]:
+            word = attempt["word_id"]
+            earlier = order[: order.index(word)] if word in order else order
+            assert attempt["letters_from"] == [it for it in earlier if it in neighbors(word)], attempt
+
+
+with open("server.log", "w") as log:
+    settings = {**os.environ, "SMTP": "log"}
+    server = subprocess.Popen([os.environ["PROGRAM"]], env=settings, stdout=log, stderr=log)
+    try:
+        check()
+    finally:
+        server.terminate()
+        server.wait()
