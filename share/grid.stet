@@ -40,7 +40,7 @@ pub type Flaw =
   | no_shared_letter(first: Text, second: Text)
   | more_crossings_than_letters(answer: Text)
 
-// A newspaper's full-page arrowword has about half this many.
+// This leaves room for a full-page arrowword, and bounds the work of drawing one.
 const max_words = 250
 
 // Only `Grid.checked` makes one that has words, so a grid never has a Flaw.

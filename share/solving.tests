@@ -47,3 +47,10 @@ test "an accepted answer is right for its own word, and for no other" {
   report = mark(small_grid(), entries([(2, "نهر"), (3, "نهر")]), accepted: entries([(2, "نَهر")]))
   expect report.map(it => it.is_right) == [true, false]
 }
+
+test "a moved answer lands before the one that's named, or last" {
+  report = entries([(1, "بيروت"), (2, "بحر"), (3, "وتر")])
+  expect moved(report, 1, 3) == [report[1], report[0], report[2]]
+  expect moved(report, 1, none) == [report[1], report[2], report[0]]
+  expect moved(report, 4, none) is none and moved(report, 1, 4) is none
+}

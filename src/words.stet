@@ -79,14 +79,14 @@ fn explain(flaw: Flaw) -> CallError {
     :unknown_word => calls.invalid("That word has been removed.")
     :listed_twice => calls.invalid("A word or a crossing is listed twice.")
     :crosses_itself => calls.invalid("A word can't cross itself.")
-    :no_shared_letter(first, second) => calls.invalid(
-      `“{first}” can't cross “{second}”, since they share no letter.`
-    )
-      .with_value("first", first)
-      .with_value("second", second)
-    :more_crossings_than_letters(answer) => calls.invalid(
-      `“{answer}” would have more crossings than letters.`
-    ).with_value("answer", answer)
+    :no_shared_letter(first, second) => {
+      refusal = calls.invalid(`“{first}” can't cross “{second}”, since they share no letter.`)
+      refusal.with_value("first", first).with_value("second", second)
+    }
+    :more_crossings_than_letters(answer) => {
+      refusal = calls.invalid(`“{answer}” would have more crossings than letters.`)
+      refusal.with_value("answer", answer)
+    }
   }
 }
 
