@@ -66,13 +66,23 @@ pub type State {
 
 pub State is store.Tables
 
+// The rules and the mutations both call these three, so only their claims would notice a slip.
+
 pub fn State.compiles(self, user_id: Str, puzzle_id: Str) -> Bool {
+  claim result == (@puzzles.row(puzzle_id) is some(puzzle) and puzzle.compiler_id == user_id)
+
   @puzzles.get(puzzle_id)?.compiler_id == user_id
 }
 
-pub fn State.stage_of(self, puzzle_id: Str) -> Stage? { @puzzles.get(puzzle_id)?.stage }
+pub fn State.stage_of(self, puzzle_id: Str) -> Stage? {
+  claim result == @puzzles.row(puzzle_id)?.stage
+
+  @puzzles.get(puzzle_id)?.stage
+}
 
 pub fn State.standing_of(self, user_id: Str, puzzle_id: Str) -> Standing? {
+  claim result == @testers.row((puzzle_id, user_id))?.standing
+
   @testers.get((puzzle_id, user_id))?.standing
 }
 
