@@ -11,7 +11,10 @@ marker { fill: var(--muted-foreground) }
 .word { cursor: pointer; outline: none }
 .word.waiting { --tone: var(--border); --tone-fill: var(--background); --tone-ink: var(--muted-foreground) }
 .word text { fill: var(--tone-ink); font: 600 19px var(--font-arabic); text-anchor: middle }
-.box { fill: var(--tone-fill); stroke: var(--tone); stroke-width: 2 }
+
+/* An arrow that passes behind a word shows through it, so that it doesn't seem to start there. */
+.box { fill: var(--tone-fill); fill-opacity: 0.75; stroke: var(--tone); stroke-width: 2 }
+.opener .box { fill-opacity: 0.9 }
 .dead_end .box { stroke-dasharray: 6 4 }
 .word:is(:focus-visible, [aria-pressed=true]) .box { stroke: var(--foreground); stroke-width: 3 }
 .pip { fill: none; stroke: var(--tone-ink); stroke-width: 0.8 }
