@@ -214,3 +214,19 @@ test "only the compiler can count a slip as right, and it then gives help" with 
     expect desk.is_visible("بيروت: Dead end") and desk.is_visible("بحر: Opener")
   })
 }
+
+test "an arrow is drawn from the word that helped, toward the word that it helped" with test_tabs {
+  play(() => {
+    (rima, _, id) = tested_puzzle()
+    tab = rima.open_tab("/puzzles/{id}/results")
+    ends = ["x1", "x2"].map(end => first_number(tab, ".network line:first-of-type", end))
+    [beirut, sea] =
+      [1, 2].map(n => first_number(tab, ".network > g:nth-of-type({n})", "transform")) else never
+    expect sea < ends[0] < ends[1] < beirut or sea > ends[0] > ends[1] > beirut
+  })
+}
+
+fn first_number(tab: BrowserTab, selector: Str, attribute: Str) -> F64 {
+  text = tab.attribute(css(selector), attribute) else ""
+  text.replace("translate(", "").cut(' ').0.to_float() else panic("that isn't a number")
+}

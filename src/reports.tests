@@ -135,6 +135,7 @@ test "a tester answers, reorders, corrects, takes one out, and hands in" with te
     expect not tab.received_text().contains("ناي")
     tab.type("Find a clue", "flu")
     expect tab.texts(css(".clue bdi")) == ["Flute"]
+    expect tab.attribute("Answer to Flute", "placeholder") == "3 letters"
     answer(tab, "Flute", "مزمار")
     expect tab.is_visible("That doesn't fit the word's 3 squares.")
     answer(tab, "Flute", "عود")

@@ -103,3 +103,14 @@ test "a typed grid fills an empty draft, and never replaces words" with test_tab
       and e.message == "This draft already has words."
   })
 }
+
+test "removing a crossing from one word removes it from the other" with test_tabs {
+  play(() => {
+    rima = joined("rima")
+    id = small_draft(rima)
+    tab = rima.open_tab("/puzzles/{id}/words")
+    tab.press_in("Words that cross ناي", "backspace")
+    expect rima.send(Server.words.list(id)).neighbors(1) == [2, 3]
+    expect tab.is_visible("4 words, 3 crossings") and tab.count(css(".chip")) == 6
+  })
+}
