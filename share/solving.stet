@@ -118,6 +118,9 @@ table verdict_for(is_solved: Bool, had_letters: Bool) -> Verdict {
 // Those of `ids` that these lines solve, in the order that they do.
 fn solved_among(ids: [Int], lines: [MarkedEntry]) -> List<Int> {
   claim every id: Int { result.has(id) == (ids.has(id) and is_solved(lines, id)) }
+  claim every id: Int {
+    result.count(it => it == id) <= lines.count(it => it.word_id == id)
+  }
 
   lines.filter(entry => entry.is_right and ids.has(entry.word_id)).map(entry => entry.word_id)
 }
