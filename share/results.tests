@@ -1,4 +1,5 @@
 import ./solving { entries, small_grid }
+import ./typed_grid
 
 fn solve_of(lines: [(Int, Str)]) -> Solve {
   Solve { tester_id: "", name: "", note: "", attempts: attempts(small_grid(), entries(lines)) }
@@ -7,19 +8,19 @@ fn solve_of(lines: [(Int, Str)]) -> Solve {
 pub fn three_solves() -> List<Solve> {
   [
     solve_of([(2, "بحر"), (3, "وتر"), (1, "بيروت"), (4, "ناي")]),
-    solve_of([(2, "بحر"), (1, "بيروت"), (4, "عود")]),
-    solve_of([(3, "وتر"), (2, "بحر")]),
+    solve_of([(2, "بحر"), (1, "بيروت"), (3, "وتر"), (4, "عود")]),
+    solve_of([(2, "بحر")]),
   ]
 }
 
 test "each word's figures match a count by hand" {
   found = word_results(small_grid(), three_solves())
   expect found.map(it => (it.tally.unaided, it.tally.helped, it.tally.unsolved))
-    == [(0, 2, 1), (2, 1, 0), (1, 1, 1), (0, 1, 2)]
+    == [(0, 2, 1), (3, 0, 0), (1, 1, 1), (0, 1, 2)]
   expect found.map(it => it.tally.verdict()) == [:needed_help, :opener, :opener, :dead_end]
-  expect found.map(it => it.help_given) == [1, 3, 2, 0]
+  expect found.map(it => it.help_given) == [2, 2, 1, 0]
 
-  // The third tester's two letters of Beirut are left out, since they never solved it.
+  // The third tester's letter of Beirut is left out, since they never solved it.
   expect found[0].average_letters == 1.5
 }
 
@@ -35,10 +36,10 @@ test "a tie goes to the kinder color" {
 
 // This follows a pencil: each right answer writes a letter into every word that it crosses.
 test "the letters match those of someone filling in the paper" (lines: List<(u8, Bool)>) {
-  grid = small_grid()
-  var report = List<Entry>(), inked = [0; 5], had = Map<Int, Int>()
+  grid = each(small_grid(), typed_grid.read("بحر\nيمن", 1))
+  var report = List<Entry>(), inked = [0; 6], had = Map<Int, Int>()
   for (pick, is_right) in lines {
-    word = grid.words[pick % 4]
+    word = grid.words[Int(pick) % grid.words.size]
     if report.any(it => it.word_id == word.id) { continue }
     report += entries([(word.id, if is_right { word.answer } else { "خطأ" })])
     if not is_right { continue }

@@ -1,8 +1,8 @@
 import ./grid { grid_of }
 
-// Beirut (1) crosses the sea (2), a string (3) and a flute (4). The sea crosses the string too.
+// Beirut (1) crosses the sea (2), a string (3) and a flute (4).
 pub fn small_grid() -> Grid {
-  grid_of(["بيروت", "بحر", "وتر", "ناي"], [(1, 2), (1, 3), (1, 4), (2, 3)])
+  grid_of(["بيروت", "بحر", "وتر", "ناي"], [(1, 2), (1, 3), (1, 4)])
 }
 
 pub fn entries(lines: [(Int, Str)]) -> List<Entry> {

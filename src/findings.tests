@@ -17,7 +17,7 @@ pub fn tested_puzzle() -> (TestClient, TestClient, Text) {
   hand_in(
     new_tester(rima, id, "nada"),
     id,
-    [(4, "عود"), (2, "بحر"), (1, "بيروت")],
+    [(4, "عود"), (2, "بحر"), (1, "بيروت"), (3, "وتر")],
     note: "Too easy",
   )
   hand_in(new_tester(rima, id, "omar"), id, [(3, "وتر"), (2, "بحر")])
@@ -37,7 +37,7 @@ test "the compiler sees the final reports and no others, even after a restart" {
     (rima, _, id) = tested_puzzle()
     kill()
     start([])
-    expect letters_had(rima, id) == ["hala 2011", "nada 1021", "omar 2100"]
+    expect letters_had(rima, id) == ["hala 2001", "nada 1011", "omar 2000"]
   })
 }
 
@@ -51,7 +51,7 @@ test "a tester sees the results once their own report is final, and not when tes
     }
 
     hand_in(ziad, id, [])
-    expect letters_had(ziad, id) == ["hala 2011", "nada 1021", "omar 2100", "ziad 1000"]
+    expect letters_had(ziad, id) == ["hala 2001", "nada 1011", "omar 2000", "ziad 1000"]
   })
 }
 
@@ -78,19 +78,18 @@ test "the totals, the table and the download match a count by hand" with test_ta
     tab.click("Sunday")
     expect tab.texts(css(".legend .count")) == ["2", "1", "1"]
     expect tab.texts(css("tbody tr")) == [
-      "بحر Sea Opener 3 of 3 2 0.3 3",
-      "وتر String Opener 2 of 3 1 0.5 2",
-      "بيروت Capital Needed help 2 of 3 0 1.5 1",
+      "بحر Sea Opener 3 of 3 3 0.0 2",
+      "وتر String Opener 3 of 3 2 0.3 1",
+      "بيروت Capital Needed help 2 of 3 0 1.5 2",
       "ناي Flute Dead end 1 of 3 0 1.0 0",
     ]
-    expect tab.attribute(css("tbody tr:first-child .tally"), "aria-label")
+    expect tab.attribute(css("tbody tr:nth-child(2) .tally"), "aria-label")
       == "2 from the clue alone, 1 with help, 0 never"
     expect tab.texts(css(".notes bdi")) == ["Too easy", "nada"]
     tab.click("Download")
-    expect tab.downloads()[0]
-      .text()
-      .replace("\"", "")
-      .contains("بيروت,Capital,Needed help,2,0,1.5,1")
+    sheet = tab.downloads()[0].text().replace("\"", "")
+    expect sheet.contains("بيروت,Capital,Needed help,2,0,1.5,2")
+    expect sheet.contains("وتر,String,Opener,3,2,0.3,1")
   })
 }
 
@@ -130,12 +129,11 @@ test "the network colors each word, and points each crossing the way that help w
     expect tab.texts(css(".word.opener")) == ["بحر", "وتر"]
     expect tab.texts(css(".word.needed_help")) == ["بيروت"]
     expect tab.texts(css(".word.dead_end")) == ["ناي"]
-    expect filled_squares(tab) == [2, 0, 1, 1]
+    expect filled_squares(tab) == [2, 0, 0, 1]
     expect arrows(tab) == [
       "بحر helped with بيروت",
-      "وتر helped with بيروت",
+      "بيروت and وتر helped each other equally",
       "بيروت helped with ناي",
-      "بحر and وتر helped each other equally",
     ]
   })
 }
@@ -145,20 +143,29 @@ test "one tester's network can be replayed an answer at a time" with test_tabs {
     (rima, _, id) = tested_puzzle()
     tab = rima.open_tab("/puzzles/{id}/results")
     tab.type("Whose results", "nada")
-    expect tab.texts(css(".word")) == ["بيروت3", "بحر2", "وتر", "ناي1"]
-    expect tab.texts(css(".legend .count")) == ["1", "1", "2"]
-      and filled_squares(tab) == [1, 0, 2, 1]
-    expect arrows(tab)[0] == "بحر helped with بيروت" and tab.count(css("line.helped")) == 1
+    expect tab.texts(css(".word")) == ["بيروت3", "بحر2", "وتر4", "ناي1"]
+    expect tab.texts(css(".legend .count")) == ["1", "2", "1"]
+      and filled_squares(tab) == [1, 0, 1, 1]
+    expect arrows(tab)[0] == "بحر helped with بيروت" and tab.count(css("line.helped")) == 2
+    expect arrows(tab)[1] == "بيروت helped with وتر"
 
     tab.click("Replay")
     wait(2s)
     expect tab.texts(css(".word.waiting")) == ["بيروت", "وتر"]
       and tab.count(css("line.helped")) == 0
-    wait(1s)
+    wait(2s)
     expect tab.count(css(".word.waiting")) == 0 and tab.is_visible("Replay")
 
+    // His two blanks come with his last answer, and the letters that he had for one aren't help.
     tab.type("Whose results", "omar")
-    expect arrows(tab)[3] == "وتر helped with بحر"
+    expect tab.texts(css(".word")) == ["بيروت", "بحر2", "وتر1", "ناي"]
+    expect tab.texts(css(".word.dead_end")) == ["بيروت", "ناي"]
+    expect filled_squares(tab) == [2, 0, 0, 0] and tab.count(css("line.helped")) == 0
+    tab.type("Answers shown", "1")
+    expect tab.texts(css(".word.waiting")) == ["بيروت", "بحر", "ناي"]
+
+    tab.type("Whose results", "hala")
+    expect arrows(tab)[1] == "وتر helped with بيروت"
   })
 }
 

@@ -87,7 +87,7 @@ test "starting testing locks the words, and a copy of them can be changed" with 
     tab.click("Copy to a new draft")
     tab.type("New answer", "قمر")
     tab.click("Add the word")
-    expect tab.is_visible("5 words, 4 crossings")
+    expect tab.is_visible("5 words, 3 crossings")
     expect rima.send(Server.words.list(id)).words.size == 4
   })
 }

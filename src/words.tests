@@ -6,8 +6,8 @@ import ./puzzles
 
 with scenarios
 
-// Makes a draft in which Beirut (1) crosses the sea (2), a string (3) and a flute (4), and the sea
-// crosses the string. Returns its id.
+// Makes a draft in which Beirut (1) crosses the sea (2), a string (3) and a flute (4). Returns
+// its id.
 pub fn small_draft(compiler: TestClient, title: Str = "Sunday") -> Text {
   id = compiler.send(Server.puzzles.create(title))
   wordings = [("بيروت", "Capital"), ("بحر", "Sea"), ("وتر", "String"), ("ناي", "Flute")]
@@ -15,7 +15,7 @@ pub fn small_draft(compiler: TestClient, title: Str = "Sunday") -> Text {
     compiler.send(Server.words.add(id, Wording { answer, clue }))
   }
 
-  for (a, b) in [(1, 2), (1, 3), (1, 4), (2, 3)] {
+  for (a, b) in [(1, 2), (1, 3), (1, 4)] {
     compiler.send(Server.words.set_crossing(id, a, b, true))
   }
 
@@ -30,7 +30,7 @@ test "an impossible crossing is explained, and isn't saved" {
       and e.message == "“بحر” can't cross “ناي”, since they share no letter."
     expect rima.send(Server.words.set_crossing(id, 2, 2, true)) fails e
       and e.message == "A word can't cross itself."
-    expect rima.send(Server.words.list(id)).crossings.size == 4
+    expect rima.send(Server.words.list(id)).crossings.size == 3
   })
 }
 
@@ -111,6 +111,6 @@ test "removing a crossing from one word removes it from the other" with test_tab
     tab = rima.open_tab("/puzzles/{id}/words")
     tab.press_in("Words that cross ناي", "backspace")
     expect rima.send(Server.words.list(id)).neighbors(1) == [2, 3]
-    expect tab.is_visible("4 words, 3 crossings") and tab.count(css(".chip")) == 6
+    expect tab.is_visible("4 words, 2 crossings") and tab.count(css(".chip")) == 4
   })
 }

@@ -42,7 +42,8 @@ class Person:
 
 
 def neighbors(word):
-    return {(word + step - 1) % WORDS + 1 for step in range(-LENGTH // 2, LENGTH // 2 + 1) if step}
+    """The odd words run across, and the even ones down."""
+    return {(word + step - 1) % WORDS + 1 for step in range(1 - LENGTH, LENGTH, 2)}
 
 
 def compile_puzzle(compiler):
