@@ -4,6 +4,7 @@
 - **What is a dead end?** The brief doesn't say. Here it's a word that testers didn't solve. It could also mean a solved word that led to no other, so the results count the help that each word gave too.
 - **Which color does a word get when testers differ?** It's a dead end if fewer than half of them solved it. Otherwise it's an opener if at least half of those who solved it had no crossing letters, and if not, it needed help.
 - **May testers see the answers while they report?** That would spoil the test, so they see only clues and lengths, and type what they wrote on paper. A wrong answer counts as never solved.
+- **Does every word run straight across or down?** Here it does, so three words can't all cross each other. A puzzle whose words bend or run diagonally would need that test taken out of `Grid.with_crossing`.
 
 ## Rules that must always hold
 Anyone who has an account can make a puzzle, and is its *compiler*. Its *testers* are the people whom that compiler has let in. Staff and admins look after accounts, and get no more of a puzzle than anyone else.
@@ -30,6 +31,7 @@ Anyone who has an account can make a puzzle, and is its *compiler*. Its *testers
 - Only final reports count toward the results.
 
 ## Other rules
+- A new crossing or answer is refused if two words would have to cross a third in the same square. So is a crossing of two words that their other crossings make parallel. Crossings that were saved earlier stay until the compiler removes them.
 - Answers are compared square by square. Vowel marks, spaces and stretching are ignored, and these count as one letter: ا أ إ آ ٱ, then ي ى ئ ی, then و ؤ, then ه ة, and ك ک.
 - An answer has 2 to 20 Arabic letters, and a puzzle has up to 250 words. A tester's answer has to fill its squares exactly.
 - Testing can start once two words cross, every word has a clue, and no two words of the same length have the same clue.

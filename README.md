@@ -22,7 +22,7 @@ To run it, you need Stet, and Node 22.15 or later.
 - No call to the server can break a rule under "Who does what" in NOTES.md. Those are checked on every save too.
 
 ## What's only tested
-Everything else, including the whole page, Arabic spelling, reading a typed grid, and laying out the network. That a grid's crossings are possible, and that a report has each word once, are checked whenever one changes.
+Everything else, including the whole page, Arabic spelling, reading a typed grid, and laying out the network. That a report has each word once is checked whenever one changes. A new crossing is refused for the reasons in NOTES.md, but nothing lays the grid out, so crossings that pass may still be impossible to print.
 
 Three tests run the server twice, with a different secret each time, and compare all that an outsider is sent. The secrets are an unfinished report, a final one, and an answer. Others cover lost replies, screens that are behind, a race, crashes, and a puzzle of the largest size.
 

@@ -2,6 +2,7 @@
 import json { Json }
 import server/store
 import ./arabic
+import ./fitting
 
 pub type Answer = Text
   where it.size <= 200 and arabic.is_arabic(it) and 2 <= arabic.length(it) <= 20,
@@ -39,11 +40,13 @@ pub type Flaw =
   | crosses_itself
   | no_shared_letter(first: Text, second: Text)
   | more_crossings_than_letters(answer: Text)
+  | square_needed_twice(answer: Text)
+  | parallel(first: Text, second: Text)
 
 // This leaves room for a full-page arrowword, and bounds the work of drawing one.
 const max_words = 250
 
-// Only `Grid.checked` makes one that has words, so a grid never has a Flaw.
+// Only `Grid.checked` makes one that has words.
 pub type Grid {
   pub readonly words: List<Word>,
   pub readonly crossings: List<Crossing>,
@@ -80,7 +83,7 @@ fn first_flaw(words: [Word], crossings: [Crossing]) -> Flaw? {
   none
 }
 
-// Fails with the grid's first Flaw, if it has any. So do the methods that return a changed grid.
+// Fails with the first Flaw that it finds. So do the methods that return a changed grid.
 pub fn Grid.checked(take words: List<Word>, take crossings: List<Crossing>, next_id: Int) -> Grid {
   if first_flaw(words, crossings) is some(flaw) { fail flaw }
   Grid { words, crossings, next_id }
@@ -110,7 +113,12 @@ pub fn Grid.reworded(self, id: Int, wording: Wording) -> Grid {
   var words = @words
   at = words.find_where(word => word.id == id) else fail Flaw.unknown_word
   words[at] = Word { id, answer: wording.answer, clue: wording.clue }
-  Grid.checked(words, @crossings, @next_id)
+  changed = Grid.checked(words, @crossings, @next_id)
+  if wording.answer != @words[at].answer {
+    for affected in [id] + @neighbors(id) { changed.check_squares(affected) }
+  }
+
+  changed
 }
 
 pub fn Grid.without_word(self, id: Int) -> Grid {
@@ -120,10 +128,26 @@ pub fn Grid.without_word(self, id: Int) -> Grid {
 
 pub fn Grid.with_crossing(self, a: Int, b: Int, do_cross: Bool) -> Grid {
   if a == b { fail Flaw.crosses_itself }
-  var crossings = @crossings.filter(it => not it.joins(a, b))
-  if do_cross {
-    crossings.push(Crossing { first: min(a, b), second: max(a, b) })
+  others = @crossings.filter(it => not it.joins(a, b))
+  if not do_cross { return Grid.checked(@words, others, @next_id) }
+
+  crossing = Crossing { first: min(a, b), second: max(a, b) }
+  changed = Grid.checked(@words, others + [crossing], @next_id)
+  for id in [a, b] { changed.check_squares(id) }
+  if fitting.must_be_parallel(others.map(it => (it.first, it.second)), a, b) {
+    fail Flaw.parallel(@answer(crossing.first), @answer(crossing.second))
   }
 
-  Grid.checked(@words, crossings, @next_id)
+  changed
 }
+
+// Drafts have been saved without the tests in fitting.stet. So those are only put to what a change
+// adds, and not to the whole grid, or a draft with two such flaws could never be mended.
+fn Grid.check_squares(self, id: Int) {
+  crossers = @answers(@neighbors(id)).map(it => arabic.plain_letters(it))
+  if not fitting.have_own_squares(arabic.plain_letters(@answer(id)), crossers) {
+    fail Flaw.square_needed_twice(@answer(id))
+  }
+}
+
+fn Grid.answer(self, id: Int) -> Text { @word(id)?.answer else fail Flaw.unknown_word }

@@ -87,6 +87,16 @@ fn explain(flaw: Flaw) -> CallError {
       refusal = calls.invalid(`“{answer}” would have more crossings than letters.`)
       refusal.with_value("answer", answer)
     }
+    :square_needed_twice(answer) => {
+      refusal = calls.invalid(`Two words would have to cross “{answer}” in the same square.`)
+      refusal.with_value("answer", answer)
+    }
+    :parallel(first, second) => {
+      refusal = calls.invalid(
+        `“{first}” can't cross “{second}”, since their other crossings make them parallel.`
+      )
+      refusal.with_value("first", first).with_value("second", second)
+    }
   }
 }
 

@@ -30,6 +30,11 @@ test "an impossible crossing is explained, and isn't saved" {
       and e.message == "“بحر” can't cross “ناي”, since they share no letter."
     expect rima.send(Server.words.set_crossing(id, 2, 2, true)) fails e
       and e.message == "A word can't cross itself."
+    expect rima.send(Server.words.set_crossing(id, 2, 3, true)) fails e
+      and e.message == "“بحر” can't cross “وتر”, since their other crossings make them parallel."
+    rima.send(Server.words.add(id, Wording { answer: "يم" }))
+    expect rima.send(Server.words.set_crossing(id, 5, 1, true)) fails e
+      and e.message == "Two words would have to cross “بيروت” in the same square."
     expect rima.send(Server.words.list(id)).crossings.size == 3
   })
 }

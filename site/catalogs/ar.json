@@ -362,6 +362,7 @@
   "text: This site has no room to save that. Please try again later.": "لا مساحة في الموقع لحفظ ذلك. حاول لاحقًا.",
   "text: Those details don't match an account.": "هذه البيانات لا تطابق أي حساب.",
   "text: Two words of the same length have the clue “{clue}”. Add something that tells them apart, such as the row.": "لكلمتين بالطول نفسه التعريف «{clue}». أضف ما يميّز بينهما، كرقم الصف.",
+  "text: Two words would have to cross “{answer}” in the same square.": "ستتقاطع كلمتان مع «{answer}» في الخانة نفسها.",
   "text: Use only Arabic letters and #.": "استعمل الحروف العربية وعلامة # فقط.",
   "text: You aren't allowed to do that.": "ليس مسموحًا لك بذلك.",
   "text: You can't test your own puzzle.": "لا يمكنك تجربة شبكتك.",
@@ -374,5 +375,6 @@
   "text: Your report is final, so it can't change.": "تقريرك نهائي، فلا يمكن تغييره.",
   "text: “{answer}” has no clue yet.": "ليس لكلمة «{answer}» تعريف بعد.",
   "text: “{answer}” would have more crossings than letters.": "ستزيد تقاطعات «{answer}» على عدد حروفها.",
+  "text: “{first}” can't cross “{second}”, since their other crossings make them parallel.": "لا تتقاطع «{first}» مع «{second}»، إذ تجعلهما تقاطعاتهما الأخرى متوازيتين.",
   "text: “{first}” can't cross “{second}”, since they share no letter.": "لا تتقاطع «{first}» مع «{second}»، إذ لا حرف مشتركًا بينهما."
 }
