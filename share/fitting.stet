@@ -13,7 +13,8 @@ pub fn have_own_squares(word: [Char], crossers: [List<Char>]) -> Bool {
   true
 }
 
-// Gives `crosser` a square, which may mean moving its holder to another. Each square is tried once.
+// Gives `crosser` a square, which may mean moving its holder to another.
+// allow(may-not-terminate): each call goes deeper only after adding a square to `tried`.
 fn find_square(
   word: [Char],
   crossers: [List<Char>],

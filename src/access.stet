@@ -88,8 +88,26 @@ fn unseal<T: Copy + Owned>(stored: Private<T>?) -> T? {
   row.read(private_rows.read_as(row.owner))
 }
 
+// What's saved, for claims to compare with. These are never compiled, so they can't leak it.
+
+pub spec fn saved_grid(db: State, id: Str) -> Grid {
+  row = db.grids.row(id) else return Grid()
+  row.read(private_rows.read_as(row.owner)) else Grid()
+}
+
+pub spec fn saved_report(db: State, id: Str, tester_id: Str) -> Report {
+  row = db.reports.row((id, tester_id)) else return Report {}
+  row.read(private_rows.read_as(row.owner)) else Report {}
+}
+
+pub spec fn saved_accepted(db: State, id: Str) -> [Entry] {
+  row = db.accepted.row(id) else return []
+  row.read(private_rows.read_as(row.owner))?.entries else []
+}
+
 pub fn own_grid(db: State, user_id: Str, id: Str) -> Grid {
-  claim if succeeds { db.puzzles.row(id)?.compiler_id == user_id }
+  claim succeeds == (db.puzzles.row(id)?.compiler_id == user_id)
+  claim if succeeds { result == saved_grid(db, id) }
 
   permit(place(db, user_id, id), :manage)
   unseal(db.grids.get(id)) else Grid()
@@ -110,6 +128,8 @@ pub fn own_report(db: State, user_id: Str, id: Str) -> Report {
     db.testers.row((id, user_id))?.standing is some(:solving | :finished)
   }
 
+  claim if succeeds { result == saved_report(db, id, user_id) }
+
   permit(place(db, user_id, id), :read_clues)
   stored = db.reports.get((id, user_id)) else return Report {}
   stored.read(private_rows.read_as(user_id)) else panic("a report is saved under its tester's id")
@@ -129,10 +149,26 @@ pub fn evidence(db: State, user_id: Str, id: Str) -> Evidence {
     every it in result.reports { db.testers.row((id, it.0))?.standing == :finished }
   }
 
+  // Everyone who has finished is listed, once.
+  claim if succeeds {
+    result.reports.all_distinct(it => it.0) and every tester_id: Text {
+      if db.testers.row((id, tester_id))?.standing == :finished {
+        any it in result.reports { it.0 == tester_id }
+      }
+    }
+  }
+
+  // Each report is the one that its tester saved for this puzzle.
+  claim if succeeds {
+    every it in result.reports { it.1 == saved_report(db, id, it.0) }
+  }
+
+  claim if succeeds {
+    result.grid == saved_grid(db, id) and result.accepted == saved_accepted(db, id)
+  }
+
   permit(place(db, user_id, id), :see_results)
-  tester_ids = db.testers.all().under(id).keys().map(key => copy key.1)
-  reports = tester_ids
-    .filter(tester_id => db.standing_of(tester_id, id) == :finished)
+  reports = finished_testers(db, id)
     .map(tester_id => (copy tester_id, unseal(db.reports.get((id, tester_id))) else Report {}))
 
   Evidence {
@@ -140,4 +176,22 @@ pub fn evidence(db: State, user_id: Str, id: Str) -> Evidence {
     accepted: unseal(db.accepted.get(id))?.entries else [],
     reports,
   }
+}
+
+fn finished_testers(db: State, id: Str) -> List<Text> {
+  claim result.all_distinct(it => it)
+  claim every tester_id: Text {
+    result.has(tester_id) == (db.testers.row((id, tester_id))?.standing == :finished)
+  }
+
+  keys = db.testers.all().under(id).keys()
+  prove keys.all_distinct(it => it)
+  prove every key in keys { key.0 == id }
+  prove every tester_id: Text {
+    if db.testers.row((id, tester_id)) is not none { keys.has((id, tester_id)) }
+  }
+
+  tester_ids = keys.map(key => copy key.1)
+  prove tester_ids.all_distinct(it => it)
+  tester_ids.filter(tester_id => db.standing_of(tester_id, id) == :finished)
 }
