@@ -60,18 +60,61 @@ pub fn Grid.new() -> Grid { Grid { words: [], crossings: [], next_id: 1 } }
 // Whoever may see a grid may see all of it.
 pub Grid is Json, store.Row
 
+spec fn share_a_letter(a: Word, b: Word) -> Bool {
+  any letter in arabic.plain_letters(a.answer) { arabic.plain_letters(b.answer).has(letter) }
+}
+
+spec fn has_shared_letter(words: [Word], crossing: Crossing) -> Bool {
+  any a in words {
+    a.id == crossing.first and any b in words { b.id == crossing.second and share_a_letter(a, b) }
+  }
+}
+
+// NOTES.md's rule for words and crossings. A Crossing's type keeps a word from crossing itself.
+spec fn are_sound(words: [Word], crossings: [Crossing]) -> Bool {
+  letters_are_shared = every it in crossings { has_shared_letter(words, it) }
+  letters_are_enough = every word in words {
+    crossings.count(it => it.first == word.id or it.second == word.id) <= arabic.length(word.answer)
+  }
+
+  words.size <= 250
+    and words.all_distinct(it => it.id)
+    and crossings.all_distinct(it => it)
+    and letters_are_shared
+    and letters_are_enough
+}
+
+pub spec fn Grid.is_sound(self) -> Bool { are_sound(@words, @crossings) }
+
 fn first_flaw(words: [Word], crossings: [Crossing]) -> Flaw? {
+  claim if result is none { are_sound(words, crossings) }
+  claim if are_sound(words, crossings) { result is none }
+
   if words.size > max_words { return :too_many_words }
   answers = Map.of(words, word => (word.id, copy word.answer))
   if answers.size < words.size or Set.of(crossings).size < crossings.size { return :listed_twice }
 
   letters = Map.of(words, word => (word.id, arabic.plain_letters(word.answer)))
-  for crossing in crossings {
+  prove words.all_distinct(it => it.id)
+  prove every word in words { letters.get(word.id) == arabic.plain_letters(word.answer) }
+  for done, crossing in crossings {
+    invariant every it in crossings[..done] { has_shared_letter(words, it) }
+
     first = answers.get(crossing.first) else return :unknown_word
     second = answers.get(crossing.second) else return :unknown_word
     if not letters[crossing.first].any(it => letters[crossing.second].has(it)) {
       return :no_shared_letter(first, second)
     }
+
+    prove any a in words { a.id == crossing.first }
+    prove any b in words { b.id == crossing.second }
+    prove every a in words {
+      every b in words {
+        if a.id == crossing.first and b.id == crossing.second { share_a_letter(a, b) }
+      }
+    }
+
+    prove has_shared_letter(words, crossing)
   }
 
   for word in words {
@@ -85,6 +128,9 @@ fn first_flaw(words: [Word], crossings: [Crossing]) -> Flaw? {
 
 // Fails with the first Flaw that it finds. So do the methods that return a changed grid.
 pub fn Grid.checked(take words: List<Word>, take crossings: List<Crossing>, next_id: Int) -> Grid {
+  claim succeeds == are_sound(words, crossings)
+  claim if succeeds { result.words == words and result.crossings == crossings }
+
   if first_flaw(words, crossings) is some(flaw) { fail flaw }
   Grid { words, crossings, next_id }
 }
@@ -105,11 +151,15 @@ pub fn Grid.neighbors(self, id: Int) -> List<Int> {
 }
 
 pub fn Grid.with_word(self, wording: Wording) -> Grid {
+  claim if succeeds { result.is_sound() }
+
   word = Word { id: @next_id, answer: wording.answer, clue: wording.clue }
   Grid.checked(@words + [word], @crossings, @next_id + 1)
 }
 
 pub fn Grid.reworded(self, id: Int, wording: Wording) -> Grid {
+  claim if succeeds { result.is_sound() }
+
   var words = @words
   at = words.find_where(word => word.id == id) else fail Flaw.unknown_word
   words[at] = Word { id, answer: wording.answer, clue: wording.clue }
@@ -122,11 +172,15 @@ pub fn Grid.reworded(self, id: Int, wording: Wording) -> Grid {
 }
 
 pub fn Grid.without_word(self, id: Int) -> Grid {
+  claim if succeeds { result.is_sound() }
+
   words = @words.filter(word => word.id != id)
   Grid.checked(words, @crossings.filter(it => not it.touches(id)), @next_id)
 }
 
 pub fn Grid.with_crossing(self, a: Int, b: Int, do_cross: Bool) -> Grid {
+  claim if succeeds { result.is_sound() }
+
   if a == b { fail Flaw.crosses_itself }
   others = @crossings.filter(it => not it.joins(a, b))
   if not do_cross { return Grid.checked(@words, others, @next_id) }

@@ -11,6 +11,18 @@ pub fn Entry.is_like(self, other: Entry) -> Bool {
 
 // Puts a word just before another, or last if `before` is none. Returns none if either is missing.
 pub fn moved(entries: [Entry], word_id: Int, before: Int?) -> List<Entry>? {
+  // No answer is lost, and the others stay in their order.
+  claim if result is some(after) and entries.all_distinct(it => it.word_id) {
+    is_permutation(after, entries)
+  }
+
+  claim if result is some(after) {
+    after.filter(it => it.word_id != word_id) == entries.filter(it => it.word_id != word_id)
+      and any at, it in after {
+        it.word_id == word_id and after.get(at + 1)?.word_id == before
+      }
+  }
+
   entry = try entries.first_where(it => it.word_id == word_id)
   var others = entries.filter(it => it.word_id != word_id)
   at = if before is some(next) {
@@ -42,11 +54,33 @@ pub data Attempt {
 
 // The words that helped the tester to solve this one.
 pub fn Attempt.helpers(self) -> List<Int> {
+  claim if @verdict is :dead_end { result.is_empty() } else { result == @letters_from }
+
   if @verdict is :dead_end { [] } else { @letters_from }
+}
+
+// An answer is right if it's spelled like the grid's, or like one that's accepted for that word.
+pub spec fn is_right(grid: Grid, accepted: [Entry], entry: Entry) -> Bool {
+  in_grid = any word in grid.words {
+    word.id == entry.word_id and arabic.are_alike(word.answer, entry.written)
+  }
+
+  in_grid or any it in accepted {
+    it.word_id == entry.word_id and arabic.are_alike(it.written, entry.written)
+  }
 }
 
 // `accepted` has the answers that the compiler counts as right, though they aren't the grid's.
 pub fn mark(grid: Grid, entries: [Entry], accepted: [Entry] = []) -> List<MarkedEntry> {
+  // It keeps the report's words and their order.
+  claim result.size == entries.size and every at, entry in entries {
+    result[at].word_id == entry.word_id and result[at].written == entry.written
+  }
+
+  claim if grid.is_sound() {
+    every at, entry in entries { result[at].is_right == is_right(grid, accepted, entry) }
+  }
+
   entries.map(entry => MarkedEntry {
     word_id: entry.word_id,
     written: entry.written,
@@ -86,6 +120,13 @@ pub fn attempt(grid: Grid, report: [MarkedEntry], id: Int) -> Attempt {
   // A word that was never solved gives a letter to nothing, and no word gives one to itself.
   claim every other in result.letters_from { is_solved(report, other) and other != id }
 
+  // If it was never solved, it has a letter from just the crossing words that were.
+  claim if not is_solved(report, id) {
+    every other: Int {
+      result.letters_from.has(other) == (do_cross(grid, id, other) and is_solved(report, other))
+    }
+  }
+
   // Each crossing gives one letter.
   claim every other: Int {
     result.letters_from.count(it => it == other) <= report.count(it => it.word_id == other)
@@ -93,6 +134,21 @@ pub fn attempt(grid: Grid, report: [MarkedEntry], id: Int) -> Attempt {
 
   claim (result.verdict is :dead_end) == not is_solved(report, id)
   claim (result.verdict is :needed_help) == not result.helpers().is_empty()
+
+  // Nobody has more letters than the word has squares.
+  claim if grid.is_sound() and report.all_distinct(it => it.word_id) {
+    every word in grid.words {
+      if word.id == id { result.letters_from.size <= arabic.length(word.answer) }
+    }
+  }
+
+  // Its step and its answer are those of its line in the report.
+  claim match result.step {
+    some(step) => 1 <= step <= report.size
+      and report[step - 1].word_id == id
+      and result.written == report[step - 1].written
+    none => result.written is none and every it in report { it.word_id != id }
+  }
 
   solved_at = report.find_where(entry => entry.word_id == id and entry.is_right)
   letters_from = solved_among(grid.neighbors(id), report[..(solved_at else report.size)])
@@ -120,6 +176,12 @@ fn solved_among(ids: [Int], lines: [MarkedEntry]) -> List<Int> {
   claim every id: Int { result.has(id) == (ids.has(id) and is_solved(lines, id)) }
   claim every id: Int {
     result.count(it => it == id) <= lines.count(it => it.word_id == id)
+  }
+
+  claim if lines.all_distinct(it => it.word_id) {
+    result.all_distinct(it => it) and result.size <= ids.size
+  } by {
+    pigeonhole(result, it => it, ids)
   }
 
   lines.filter(entry => entry.is_right and ids.has(entry.word_id)).map(entry => entry.word_id)

@@ -13,6 +13,8 @@ type Place = (Int, Int)
 
 // Fails with a Mistake, or a grid.Flaw. The words' ids count up from `first_id`.
 pub fn read(text: Str, first_id: Int) -> Grid {
+  claim if succeeds { result.is_sound() }
+
   rows = read_rows(text)
   runs = lines(rows).flat_map(line => runs_in(rows, line))
   if runs.is_empty() { fail Mistake.no_words }

@@ -71,7 +71,11 @@ fn grid_to_edit(db: State, user_id: Str, id: Str) -> Grid {
   access.own_grid(db, user_id, id)
 }
 
-fn save(edit db: State, id: Str, take changed: Grid) { db.grids.put(id, Private(id, changed)) }
+fn save(edit db: State, id: Str, take changed: Grid) {
+  proved require changed.is_sound()
+
+  db.grids.put(id, Private(id, changed))
+}
 
 fn explain(flaw: Flaw) -> CallError {
   match flaw {
