@@ -1,4 +1,5 @@
 // What the testers' reports say when they're put together.
+import ./arabic
 import ./grid { Grid, Word }
 import ./solving { Attempt, Entry, Verdict }
 
@@ -7,12 +8,71 @@ pub data Solve { key tester_id: Text, name: Text, note: Text, attempts: List<Att
 
 pub data Results { grid: Grid, solves: List<Solve> }
 
+// Whether a report has both words right, and `first` before `second`.
+spec fn solves_in_order(
+  grid: Grid,
+  entries: [Entry],
+  accepted: [Entry],
+  first: Int,
+  second: Int,
+) -> Bool {
+  any later in 0..entries.size {
+    entries[later].word_id == second
+      and solving.is_right(grid, accepted, entries[later])
+      and any earlier in 0..later {
+        entries[earlier].word_id == first and solving.is_right(grid, accepted, entries[earlier])
+      }
+  }
+}
+
 pub fn attempts(grid: Grid, entries: [Entry], accepted: [Entry] = []) -> List<Attempt> {
+  // It covers each word, so all that `solving.attempt` claims is true of each.
+  claim result.size == grid.words.size and every at, word in grid.words {
+    result[at].word_id == word.id
+      and result[at] == solving.attempt(grid, solving.mark(grid, entries, accepted), word.id)
+  }
+
+  // The spec's rule of help, in terms of what the tester wrote.
+  claim if grid.is_sound() and entries.all_distinct(it => it.word_id) {
+    every found in result {
+      every other: Int {
+        found.helpers().has(other)
+          == (solving.do_cross(grid, found.word_id, other)
+            and solves_in_order(grid, entries, accepted, other, found.word_id))
+      }
+    }
+  }
+
+  claim if grid.is_sound() and entries.all_distinct(it => it.word_id) {
+    every at, word in grid.words { result[at].letters_from.size <= arabic.length(word.answer) }
+  }
+
   report = solving.mark(grid, entries, accepted)
+  prove if entries.all_distinct(it => it.word_id) { report.all_distinct(it => it.word_id) }
+  prove every first: Int {
+    every second: Int {
+      if grid.is_sound() {
+        solving.are_solved_in_order(report, first, second)
+          == solves_in_order(grid, entries, accepted, first, second)
+      }
+    }
+  }
+
   grid.words.map(word => solving.attempt(grid, report, word.id))
 }
 
+// `attempt_at` for claims, which would say nothing where that panics.
+pub spec fn Solve.recorded(self, word_id: Int) -> Attempt? {
+  @attempts.first_where(it => it.word_id == word_id)
+}
+
+pub spec fn Solve.had_help(self, giver: Int, taker: Int) -> Bool {
+  @recorded(taker) is some(it) and it.verdict is not :dead_end and it.letters_from.has(giver)
+}
+
 pub fn Solve.attempt_at(self, word_id: Int) -> read Attempt {
+  claim @recorded(word_id) == result
+
   @attempts.first_where(it => it.word_id == word_id) else panic("a solve covers every word")
 }
 
@@ -44,8 +104,32 @@ pub data WordResult {
   wrong_answers: Int,
 }
 
+// Whether it counts each tester once, under how they fared with this word.
+pub spec fn Tally.counts(self, solves: [Solve], word_id: Int) -> Bool {
+  @unaided == solves.count(it => it.recorded(word_id)?.verdict == :opener)
+    and @helped == solves.count(it => it.recorded(word_id)?.verdict == :needed_help)
+    and @unsolved == solves.count(it => it.recorded(word_id)?.verdict == :dead_end)
+    and @unaided + @helped + @unsolved == solves.size
+}
+
 pub fn word_results(grid: Grid, solves: [Solve]) -> List<WordResult> {
-  all_helpers = solves.flat_map(solve => solve.attempts.flat_map(it => it.helpers()))
+  claim result.size == grid.words.size and every at, word in grid.words {
+    result[at].word == word and result[at].tally.counts(solves, word.id)
+  }
+
+  claim every found in result {
+    found.help_given == solves.sum(solve => solve.help_from(found.word.id))
+  }
+
+  claim every found in result {
+    found.wrong_answers == solves.count(
+      solve => solve.recorded(found.word.id) is some(it)
+        and it.verdict is :dead_end
+        and it.written is not none
+    )
+  }
+
+  all_helpers = helpers_in(solves)
   grid.words.map(word => {
     tries = solves.map(solve => copy solve.attempt_at(word.id))
     WordResult {
@@ -58,6 +142,29 @@ pub fn word_results(grid: Grid, solves: [Solve]) -> List<WordResult> {
   })
 }
 
+// Each word comes once for every letter of help that it gave.
+fn helpers_in(solves: [Solve]) -> List<Int> {
+  claim every giver: Int {
+    result.count(id => id == giver) == solves.sum(solve => solve.help_from(giver))
+  }
+
+  solves.flat_map(solve => solve.helpers())
+}
+
+spec fn Solve.help_from(self, giver: Int) -> Int {
+  @attempts.sum(it => if it.verdict is :dead_end {
+    0
+  } else {
+    it.letters_from.count(id => id == giver)
+  })
+}
+
+fn Solve.helpers(self) -> List<Int> {
+  claim every giver: Int { result.count(id => id == giver) == @help_from(giver) }
+
+  @attempts.flat_map(it => it.helpers())
+}
+
 fn tally(tries: [Attempt]) -> Tally {
   Tally {
     unaided: tries.count(it => it.verdict is :opener),
@@ -67,6 +174,13 @@ fn tally(tries: [Attempt]) -> Tally {
 }
 
 fn average_letters(tries: [Attempt]) -> F64? {
+  // The letters of a word that was never solved are left out.
+  spec solved = tries.filter(it => it.verdict is not :dead_end)
+  claim (result is none) == solved.is_empty()
+  claim if result is some(average) {
+    identical(average, F64(solved.sum(it => it.letters_from.size)) / F64(solved.size))
+  }
+
   solvers = tries.count(it => it.verdict is not :dead_end)
   if solvers == 0 { return none }
   F64(tries.sum(it => it.helpers().size)) / F64(solvers)
@@ -74,5 +188,7 @@ fn average_letters(tries: [Attempt]) -> F64? {
 
 // For how many testers the word `giver` helped to solve `taker`.
 pub fn times_helped(solves: [Solve], giver: Int, taker: Int) -> Int {
+  claim result == solves.count(it => it.had_help(giver, taker))
+
   solves.count(solve => solve.attempt_at(taker).helpers().has(giver))
 }

@@ -19,6 +19,7 @@ test "each word's figures match a count by hand" {
     == [(0, 2, 1), (3, 0, 0), (1, 1, 1), (0, 1, 2)]
   expect found.map(it => it.tally.verdict()) == [:needed_help, :opener, :opener, :dead_end]
   expect found.map(it => it.help_given) == [2, 2, 1, 0]
+  expect found.map(it => it.wrong_answers) == [0, 0, 0, 1]
 
   // The third tester's letter of Beirut is left out, since they never solved it.
   expect found[0].average_letters == 1.5

@@ -98,7 +98,13 @@ spec fn is_solved(report: [MarkedEntry], id: Int) -> Bool {
   is_solved_within(report, report.size, id)
 }
 
-spec fn do_cross(grid: Grid, a: Int, b: Int) -> Bool {
+pub spec fn are_solved_in_order(report: [MarkedEntry], first: Int, second: Int) -> Bool {
+  any at in 0..report.size {
+    report[at].word_id == second and report[at].is_right and is_solved_within(report, at, first)
+  }
+}
+
+pub spec fn do_cross(grid: Grid, a: Int, b: Int) -> Bool {
   any it in grid.crossings {
     (it.first, it.second) == (a, b) or (it.first, it.second) == (b, a)
   }
@@ -114,6 +120,13 @@ pub fn attempt(grid: Grid, report: [MarkedEntry], id: Int) -> Attempt {
         result.helpers().has(other)
           == (do_cross(grid, id, other) and is_solved_within(report, at, other))
       }
+    }
+  }
+
+  claim if report.all_distinct(it => it.word_id) {
+    every other: Int {
+      result.helpers().has(other)
+        == (do_cross(grid, id, other) and are_solved_in_order(report, other, id))
     }
   }
 

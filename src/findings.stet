@@ -8,7 +8,33 @@ import ./access
 import ./account
 import ./state { Accepted, State }
 
+spec fn is_as_saved(db: State, id: Str, solve: Solve) -> Bool {
+  report = access.saved_report(db, id, solve.tester_id)
+  solve.name == (db.names.row(solve.tester_id) else "")
+    and solve.note == report.note
+    and solve.attempts
+      == results.attempts(access.saved_grid(db, id), report.entries, access.saved_accepted(db, id))
+}
+
 export query of_puzzle(user: User, db: State, id: Text) -> Results {
+  claim succeeds
+    == (db.puzzles.row(id)?.compiler_id == user.id
+      or db.testers.row((id, user.id))?.standing == :finished)
+
+  // It has a solve for each tester who has finished, and no others.
+  claim if succeeds {
+    result.solves.all_distinct(it => it.tester_id) and every tester_id: Text {
+      (any it in result.solves { it.tester_id == tester_id })
+        == (db.testers.row((id, tester_id))?.standing == :finished)
+    }
+  }
+
+  // Each comes from that tester's own report, and from this puzzle's grid and accepted answers.
+  claim if succeeds {
+    result.grid == access.saved_grid(db, id)
+      and every solve in result.solves { is_as_saved(db, id, solve) }
+  }
+
   evidence = access.evidence(db, user.id, id)
   solves = evidence.reports.map(((tester_id, report)) => Solve {
     tester_id,

@@ -48,6 +48,11 @@ pub type Note = Text where it.char_count() <= 1_000, "Keep the note to 1,000 cha
 pub data Report { entries: List<Entry> = [], note: Note = "" }
   where entries.all(entry => entries.count(it => it.word_id == entry.word_id) == 1)
 
+// The claims about help and letters ask for this.
+pub proof fn has_each_word_once(report: Report) {
+  claim report.entries.all_distinct(it => it.word_id)
+}
+
 pub fn Report.position_of(self, word_id: Int) -> Size? {
   @entries.find_where(entry => entry.word_id == word_id)
 }
