@@ -135,6 +135,11 @@ test "the network colors each word, and points each crossing the way that help w
       "بيروت and وتر helped each other equally",
       "بيروت helped with ناي",
     ]
+
+    // The sea helped two testers and Beirut one, and only the tie has a head at each end.
+    widths = [1, 3].map(n => first_number(tab, ".network line:nth-of-type({n})", "stroke-width"))
+    expect widths[0] > widths[1] and tab.count(css("line.helped")) == 3
+    expect tab.attribute(css("line.mutual"), "aria-label") == arrows(tab)[1]
   })
 }
 

@@ -13,7 +13,33 @@ pub data Link { giver: Int, taker: Int, share: F64, is_mutual: Bool }
 // The nodes are in the grid's order.
 pub data Picture { nodes: List<Node>, links: List<Link> }
 
+spec fn Link.is_on(self, crossing: Crossing) -> Bool {
+  (@giver, @taker) == (crossing.first, crossing.second)
+    or (@taker, @giver) == (crossing.first, crossing.second)
+}
+
+// Whether it's right for a crossing that helped `along` testers its way, and `against` the other.
+spec fn Link.shows(self, along: Int, against: Int, testers: Int) -> Bool {
+  along >= against
+    and @is_mutual == (along == against and along > 0)
+    and (@share > 0.0) == (along > 0)
+    and identical(@share, F64(along) / F64(testers))
+}
+
 pub fn of_everyone(found: Results, words: [WordResult]) -> Picture {
+  claim result.nodes.size == words.size and every at, node in result.nodes {
+    node.word == words[at].word and node.verdict == words[at].tally.verdict() and node.step is none
+  }
+
+  claim result.links.size == found.grid.crossings.size and every at, it in result.links {
+    it.is_on(found.grid.crossings[at])
+      and it.shows(
+        along: found.solves.count(solve => solve.had_help(it.giver, it.taker)),
+        against: found.solves.count(solve => solve.had_help(it.taker, it.giver)),
+        testers: found.solves.size,
+      )
+  }
+
   nodes = words.map(it => Node {
     word: it.word,
     verdict: it.tally.verdict(),
@@ -31,8 +57,58 @@ pub fn of_everyone(found: Results, words: [WordResult]) -> Picture {
   Picture { nodes, links }
 }
 
+// Each word's color follows NOTES.md, from how the testers fared with that very word.
+pub proof fn colors_follow_the_attempts(found: Results, at: Int) {
+  require 0 <= at < found.grid.words.size
+
+  spec word = found.grid.words[at]
+  spec unaided = found.solves.count(it => it.recorded(word.id)?.verdict == :opener)
+  spec solved = unaided + found.solves.count(it => it.recorded(word.id)?.verdict == :needed_help)
+  claim if results.word_results(found.grid, found.solves) returns words
+      and of_everyone(found, words) returns shown {
+    shown.nodes[at].word == word
+      and if solved == 0 or 2 * solved < found.solves.size {
+        shown.nodes[at].verdict == :dead_end
+      } else if 2 * unaided >= solved {
+        shown.nodes[at].verdict == :opener
+      } else {
+        shown.nodes[at].verdict == :needed_help
+      }
+  }
+}
+
+spec fn is_reached(solve: Solve, steps: Int, word_id: Int) -> Bool {
+  any it in solve.attempts {
+    it.word_id == word_id and match it.step {
+      some(step) => step <= steps
+      none => solve.attempts.count(other => other.step is not none) <= steps
+    }
+  }
+}
+
 // Shows a tester's first `steps` answers. The words that they left blank come with the last one.
 pub fn of_tester(grid: Grid, solve: Solve, steps: Int) -> Picture {
+  claim result.nodes.size == grid.words.size and every at, node in result.nodes {
+    node.word == grid.words[at]
+      and if is_reached(solve, steps, node.word.id) {
+        solve.recorded(node.word.id) is some(it)
+          and node.verdict == it.verdict
+          and node.step == it.step
+          and node.letters == it.letters_from.size
+      } else {
+        node.verdict is none and node.step is none and node.letters == 0
+      }
+  }
+
+  claim result.links.size == grid.crossings.size and every at, it in result.links {
+    it.is_on(grid.crossings[at])
+      and it.shows(
+        along: Int(is_reached(solve, steps, it.taker) and solve.had_help(it.giver, it.taker)),
+        against: Int(is_reached(solve, steps, it.giver) and solve.had_help(it.taker, it.giver)),
+        testers: 1,
+      )
+  }
+
   last = solve.steps()
   reached = Set.of(solve.attempts.filter(it => (it.step else last) <= steps).map(it => it.word_id))
   nodes = grid.words.map(word => {
@@ -54,6 +130,15 @@ fn link(crossing: Crossing, testers: Int, times_helped: fn(Int, Int) -> Int) -> 
   Crossing { first, second } = crossing
   (forward, backward) = (times_helped(first, second), times_helped(second, first))
   (giver, taker) = if forward >= backward { (first, second) } else { (second, first) }
-  share = F64(max(forward, backward)) / F64(testers)
+  share = fraction(max(forward, backward), testers)
   Link { giver, taker, share, is_mutual: forward == backward and forward > 0 }
+}
+
+fn fraction(part: Int, whole: Int) -> F64 {
+  claim if 0 <= part <= whole { (result > 0.0) == (part > 0) }
+
+  prove if part >= 1 and whole >= 1 { F64(part) / F64(whole) > 0.0 }
+  prove if part == 0 and whole >= 1 { F64(part) / F64(whole) <= 0.0 }
+  prove if part == 0 and whole == 0 { not (F64(part) / F64(whole) > 0.0) }
+  F64(part) / F64(whole)
 }
