@@ -1,12 +1,13 @@
 // Proves that a reply doesn't depend on the answers, crossings and reports that are hidden from its
 // user. Nothing calls this code, and main.stet imports it only so that it's proved.
+import calls { Edit, Seen }
 import server/backend { Tx, User }
 import ../share/arabic
-import ../share/grid { Answer, Grid }
+import ../share/grid { Answer, Grid, Word, Wording }
 import ../share/solving { Entry }
 import ./access
 import ./findings
-import ./puzzles
+import ./puzzles { Summary, Title }
 import ./reports
 import ./state { Note, State }
 import ./testers
@@ -55,6 +56,8 @@ fn outcome<T, E>(call: fn() -> T fails E) -> Outcome<T, E> {
   :replied(call() catch refusal { return :refused(refusal) })
 }
 
+// ## Queries
+
 // Every query about puzzles. Add a case for each new one.
 pub type Query = puzzle | my_puzzles | invitation | testers | words | my_report | results
 
@@ -82,4 +85,157 @@ pub fn queries_keep_secrets(
 fn answer_alike<T, E>(a: State, b: State, ask: fn(State) -> T fails E) -> ProofOnly<Bool> {
   (first, second) = (outcome(() => ask(a)), outcome(() => ask(b)))
   proof_only(identical(first, second))
+}
+
+// ## Mutations
+
+// Two servers, and a change that one user is about to make to each.
+pub type Twins { a: State, b: State, tx: Tx }
+
+fn run<T, E>(
+  take db: State,
+  take tx: Tx,
+  change: fn(edit State, edit Tx) -> T fails E,
+) -> (Outcome<T, E>, State, Tx) {
+  reply = outcome(() => change(edit db, edit tx))
+  (reply, db, tx)
+}
+
+// Whether servers that look alike reply alike and then still look alike, so that the change hasn't
+// put a secret where a later call would show it.
+fn Twins.stay_alike<T, E>(self, change: fn(edit State, edit Tx) -> T fails E) -> ProofOnly<Bool> {
+  (first, a, _) = run(copy @a, copy @tx, change)
+  (second, b, _) = run(copy @b, copy @tx, change)
+  proof_only(
+    if look_alike(@a, @b, @tx.user_id) {
+      identical(first, second) and look_alike(a, b, @tx.user_id)
+    }
+  )
+}
+
+// This compares only the replies, so it suits a change that may let its user see more afterward.
+fn Twins.reply_alike<T, E>(self, change: fn(edit State, edit Tx) -> T fails E) -> ProofOnly<Bool> {
+  (first, _, _) = run(copy @a, copy @tx, change)
+  (second, _, _) = run(copy @b, copy @tx, change)
+  proof_only(if look_alike(@a, @b, @tx.user_id) { identical(first, second) })
+}
+
+// Each of a tester's mutations has its own proof, since one for them all takes too long.
+
+pub fn adding_keeps_secrets(
+  twins: Twins,
+  id: Text,
+  word_id: Int,
+  written: Answer,
+) -> ProofOnly<Bool> fails nothing {
+  claim result
+
+  twins.stay_alike((db, tx) => reports.add(edit db, edit tx, id, word_id, written))
+}
+
+pub fn correcting_keeps_secrets(
+  twins: Twins,
+  id: Text,
+  word_id: Int,
+  change: Edit<Answer>,
+) -> ProofOnly<Bool> fails nothing {
+  claim result
+
+  twins.stay_alike((db, tx) => reports.correct(edit db, edit tx, id, word_id, change))
+}
+
+pub fn moving_keeps_secrets(twins: Twins, id: Text, word_id: Int, before: Int?) -> ProofOnly<Bool>
+    fails nothing {
+  claim result
+
+  twins.stay_alike((db, tx) => reports.move(edit db, edit tx, id, word_id, before))
+}
+
+pub fn removing_keeps_secrets(twins: Twins, id: Text, seen: Seen<Entry>) -> ProofOnly<Bool>
+    fails nothing {
+  claim result
+
+  twins.stay_alike((db, tx) => reports.remove(edit db, edit tx, id, seen))
+}
+
+pub fn volunteering_keeps_secrets(twins: Twins, id: Text) -> ProofOnly<Bool> fails nothing {
+  claim result
+
+  twins.stay_alike((db, tx) => testers.volunteer(edit db, edit tx, id))
+}
+
+pub fn finishing_keeps_secrets(
+  twins: Twins,
+  id: Text,
+  seen: Seen<List<Entry>>,
+  note: Note,
+) -> ProofOnly<Bool> fails nothing {
+  claim result
+
+  twins.reply_alike((db, tx) => reports.finish(edit db, edit tx, id, seen, note))
+}
+
+// The rest are a compiler's, though anyone may try them. Add a case for each new one.
+
+pub type PuzzleChange =
+  | create(title: Title)
+  | revise
+  | rename(title: Edit<Title>)
+  | start_testing
+  | set_open(is_open: Bool)
+  | delete(seen: Seen<Summary>)
+
+pub fn puzzle_changes_keep_secrets(twins: Twins, id: Text, change: PuzzleChange) -> ProofOnly<Bool>
+    fails nothing {
+  claim result
+
+  match change {
+    :create(title) => twins.reply_alike((db, tx) => puzzles.create(edit db, edit tx, title))
+    :revise => twins.reply_alike((db, tx) => puzzles.revise(edit db, edit tx, id))
+    :rename(title) => twins.reply_alike((db, tx) => puzzles.rename(edit db, edit tx, id, title))
+    :start_testing => twins.reply_alike((db, tx) => puzzles.start_testing(edit db, edit tx, id))
+    :set_open(is_open) =>
+      twins.reply_alike((db, tx) => puzzles.set_open(edit db, edit tx, id, is_open))
+    :delete(seen) => twins.reply_alike((db, tx) => puzzles.delete(edit db, edit tx, seen))
+  }
+}
+
+pub type WordChange =
+  | add(wording: Wording)
+  | reword(word_id: Int, typed: Edit<Wording>)
+  | remove(seen: Seen<Word>)
+  | set_crossing(a: Int, b: Int, do_cross: Bool)
+  | read_grid(rows: words.GridText)
+
+pub fn word_changes_keep_secrets(twins: Twins, id: Text, change: WordChange) -> ProofOnly<Bool>
+    fails nothing {
+  claim result
+
+  match change {
+    :add(wording) => twins.reply_alike((db, tx) => words.add(edit db, edit tx, id, wording))
+    :reword(word_id, typed) =>
+      twins.reply_alike((db, tx) => words.reword(edit db, edit tx, id, word_id, typed))
+    :remove(seen) => twins.reply_alike((db, tx) => words.remove(edit db, edit tx, id, seen))
+    :set_crossing(a, b, do_cross) =>
+      twins.reply_alike((db, tx) => words.set_crossing(edit db, edit tx, id, a, b, do_cross))
+    :read_grid(rows) => twins.reply_alike((db, tx) => words.read_grid(edit db, edit tx, id, rows))
+  }
+}
+
+pub type Decision =
+  | let_in(tester_id: Text)
+  | remove(seen: Seen<testers.Tester>)
+  | set_accepted(entry: Entry, is_accepted: Bool)
+
+pub fn decisions_keep_secrets(twins: Twins, id: Text, change: Decision) -> ProofOnly<Bool>
+    fails nothing {
+  claim result
+
+  match change {
+    :let_in(tester_id) =>
+      twins.reply_alike((db, tx) => testers.let_in(edit db, edit tx, id, tester_id))
+    :remove(seen) => twins.reply_alike((db, tx) => testers.remove(edit db, edit tx, id, seen))
+    :set_accepted(entry, is_accepted) =>
+      twins.reply_alike((db, tx) => findings.set_accepted(edit db, edit tx, id, entry, is_accepted))
+  }
 }
