@@ -2,7 +2,7 @@ import calls { Edit, Seen }
 import server/access_test { Customer }
 import server/scenarios { TestClient, anonymous }
 import server/two_worlds
-import ../share/grid { Wording }
+import ../share/grid { Word, Wording }
 import ../share/solving { Entry }
 import ./account { joined, signed_in }
 import ./main { play }
@@ -42,19 +42,23 @@ test "only staff can tell what a member's email address is" with scenarios {
   })
 }
 
-test "neither the compiler nor another tester can tell what's in an unfinished report"
-    with scenarios {
+// In the tests of a puzzle's secrets, the outsiders include the admin, and Mal, who is waiting.
+
+test "nobody else can tell what's in an unfinished report, even the compiler" with scenarios {
   set_time_limit(5m)
   two_worlds.run(play, worlds => {
     rima = joined("rima")
     id = open_puzzle(rima)
     (omar, nada) = (new_tester(rima, id, "omar"), new_tester(rima, id, "nada"))
+    (mal, admin) = (waiting_tester(id, "mal"), signed_in("admin"))
     _ = worlds.secretly(
       owner: omar,
-      outsiders: [rima, nada],
+      outsiders: [rima, nada, mal, admin],
       () => omar.post_call(Server.reports.add(id, 2, "بحر")),
     )
     use_report(nada, id)
+    set_up_draft(rima, "rima")
+    pry([rima, nada, mal, admin], id)
     hand_in(nada, id, [])
     _ = rima.send(Server.findings.of_puzzle(id))
   })
@@ -68,13 +72,15 @@ test "a tester who hasn't finished can't tell that someone has, or how they did"
       rima = joined("rima")
       id = open_puzzle(rima)
       (omar, nada) = (new_tester(rima, id, "omar"), new_tester(rima, id, "nada"))
-      _ = worlds.secretly(owner: omar, outsiders: [nada], () => {
+      (mal, admin) = (waiting_tester(id, "mal"), signed_in("admin"))
+      _ = worlds.secretly(owner: omar, outsiders: [nada, mal, admin], () => {
         write(omar, id, [(2, "بحر")])
         omar.post_call(Server.reports.finish(id, as_it_is(omar, id), "Too easy"))
       })
 
       use_report(nada, id)
       _ = nada.post_call(Server.findings.of_puzzle(id))
+      pry([nada, mal, admin], id)
     },
     except: ["POST /_calls/reports/finish"],
   )
@@ -85,23 +91,135 @@ test "a tester who hasn't finished can't tell what an answer is, even by trying 
   two_worlds.run(
     play,
     worlds => {
-      (rima, nada) = (joined("rima"), joined("nada"))
+      (rima, nada, mal, admin) = (joined("rima"), joined("nada"), joined("mal"), signed_in("admin"))
       id = small_draft(rima)
       _ = worlds.secretly_either(
         owner: rima,
-        outsiders: [nada],
+        outsiders: [nada, mal, admin],
         () => rima.post_call(Server.words.add(id, Wording { answer: "قمر", clue: "In the sky" })),
         () => rima.post_call(Server.words.add(id, Wording { answer: "نجم", clue: "In the sky" })),
       )
 
-      rima.send(Server.puzzles.start_testing(id))
-      nada.send(Server.testers.volunteer(id))
-      rima.send(Server.testers.let_in(id, listed(rima, id, "nada").id))
+      start_with_nada(rima, id, volunteers: [nada, mal])
       write(nada, id, [(5, "قمر")])
       use_report(nada, id)
+      pry([nada, mal, admin], id)
     },
     except: ["POST /_calls/reports/finish"],
   )
+}
+
+test "a tester who hasn't finished can't tell which words cross" with scenarios {
+  set_time_limit(5m)
+  two_worlds.run(
+    play,
+    worlds => {
+      (rima, nada, mal, admin) = (joined("rima"), joined("nada"), joined("mal"), signed_in("admin"))
+      id = small_draft(rima)
+      rima.send(Server.words.add(id, Wording { answer: "قمر", clue: "In the sky" }))
+      _ = worlds.secretly(
+        owner: rima,
+        outsiders: [nada, mal, admin],
+        () => rima.post_call(Server.words.set_crossing(id, 2, 5, true)),
+      )
+
+      start_with_nada(rima, id, volunteers: [nada, mal])
+      write(nada, id, [(5, "نجم")])  // This couldn't cross what she writes for the sea.
+      use_report(nada, id)
+      pry([nada, mal, admin], id)
+    },
+    except: ["POST /_calls/reports/finish"],
+  )
+}
+
+test "a tester who hasn't finished can't tell that an answer has been accepted" with scenarios {
+  set_time_limit(5m)
+  two_worlds.run(
+    play,
+    worlds => {
+      rima = joined("rima")
+      id = open_puzzle(rima)
+      hand_in(new_tester(rima, id, "omar"), id, [(2, "نهر")])
+      (nada, mal) = (new_tester(rima, id, "nada"), waiting_tester(id, "mal"))
+      admin = signed_in("admin")
+      river = Entry { word_id: 2, written: "نهر" }
+      _ = worlds.secretly(
+        owner: rima,
+        outsiders: [nada, mal, admin],
+        () => rima.post_call(Server.findings.set_accepted(id, river, true)),
+      )
+
+      use_report(nada, id)  // This tries the river too.
+      pry([nada, mal, admin], id)
+    },
+    except: ["POST /_calls/reports/finish"],
+  )
+}
+
+test "someone who hasn't been let in can't tell what the clues are, or how many" with scenarios {
+  set_time_limit(5m)
+  two_worlds.run(play, worlds => {
+    (rima, nada, mal, admin) = (joined("rima"), joined("nada"), joined("mal"), signed_in("admin"))
+    id = small_draft(rima)
+    _ = worlds.secretly(
+      owner: rima,
+      outsiders: [mal, admin, anonymous()],
+      () => rima.post_call(Server.words.add(id, Wording { answer: "قمر", clue: "In the sky" })),
+    )
+
+    start_with_nada(rima, id, volunteers: [nada, mal])
+    use_report(nada, id)
+    pry([mal, admin], id)
+  })
+}
+
+test "a tester can't tell who else has asked to test" with scenarios {
+  set_time_limit(5m)
+  two_worlds.run(play, worlds => {
+    (rima, omar, admin) = (joined("rima"), joined("omar"), signed_in("admin"))
+    id = open_puzzle(rima)
+    (nada, mal) = (new_tester(rima, id, "nada"), waiting_tester(id, "mal"))
+    _ = worlds.secretly(
+      owner: omar,
+      outsiders: [nada, mal, admin],
+      () => omar.post_call(Server.testers.volunteer(id)),
+    )
+
+    use_report(nada, id)
+    pry([nada, mal, admin], id)
+    hand_in(nada, id, [])
+  })
+}
+
+fn waiting_tester(id: Str, name: Str) -> TestClient {
+  tester = joined(name)
+  tester.send(Server.testers.volunteer(id))
+  tester
+}
+
+// Starts testing and lets Nada in. The other volunteers are left waiting.
+fn start_with_nada(compiler: TestClient, id: Str, volunteers: [TestClient]) {
+  compiler.send(Server.puzzles.start_testing(id))
+  for volunteer in volunteers { volunteer.send(Server.testers.volunteer(id)) }
+  compiler.send(Server.testers.let_in(id, listed(compiler, id, "nada").id))
+}
+
+// Guesses at the secrets above, with writes whose arguments two_worlds can't make up.
+fn pry(outsiders: [TestClient], id: Str) {
+  moon = Word { id: 5, answer: "قمر", clue: "In the sky" }
+  for outsider in outsiders {
+    _ = outsider.post_call(Server.words.reword(id, 5, Edit.of(moon.wording(), Wording {
+      answer: "شمس",
+    })))
+
+    _ = outsider.post_call(Server.words.remove(id, Seen.of(moon)))
+    _ = outsider.post_call(Server.words.set_crossing(id, 1, 5, true))
+    _ = outsider.post_call(Server.words.read_grid(id, "قمر"))
+    _ = outsider.post_call(Server.reports.add(id, 5, "قمر"))
+    _ = outsider.post_call(
+      Server.findings.set_accepted(id, Entry { word_id: 2, written: "بحر" }, true)
+    )
+  }
 }
 
 // List what a lower role may use after `except`, so that a route that's added later is refused too.
@@ -137,6 +255,9 @@ fn set_up_draft(compiler: TestClient, name: Str) {
     ..sea,
     clue: "{name}'s sea",
   })))
+
+  compiler.send(Server.words.add(id, Wording { answer: "قمر", clue: "{name}'s moon" }))
+  _ = compiler.send(Server.words.list(id))
 }
 
 // Returns a tester who is still solving one of the compiler's puzzles, and has finished another.
