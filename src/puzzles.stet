@@ -13,13 +13,13 @@ pub type Title = state.Title
 pub type Stage = state.Stage
 pub type Place = access.Place
 
-// The counts of testers are 0 for all but the compiler.
+// The counts of testers are 0 for all but the compiler, and `created` is none until one is let in.
 pub data Summary {
   key id: Text,
   title: Title,
   compiler: Text,
   stage: Stage,
-  created: Moment,
+  created: Moment?,
   my_place: Place,
   waiting: Int,
   solving: Int,
@@ -27,14 +27,20 @@ pub data Summary {
 }
 
 pub fn summary(db: State, user_id: Str, id: Str, puzzle: Puzzle) -> Summary {
+  spec is_compiler = db.puzzles.row(id)?.compiler_id == user_id
+  claim is_compiler or (result.waiting, result.solving, result.finished) == (0, 0, 0)
+  claim (result.created is not none)
+    == (is_compiler or db.testers.row((id, user_id))?.standing is some(:solving | :finished))
+
+  my_place = access.place(db, user_id, id)
   standings = access.standings(db, user_id, id)
   Summary {
     id,
     title: puzzle.title,
     compiler: account.name_of(db, puzzle.compiler_id),
     stage: puzzle.stage,
-    created: puzzle.created,
-    my_place: access.place(db, user_id, id),
+    created: if my_place is :stranger | :waiting { none } else { puzzle.created },
+    my_place,
     waiting: standings.count(it => it is :waiting),
     solving: standings.count(it => it is :solving),
     finished: standings.count(it => it is :finished),

@@ -51,6 +51,31 @@ test "a tester can't read the answers, copy them, or manage the puzzle" {
   })
 }
 
+test "until they're let in, someone sees only a puzzle's title, its compiler and its stage" {
+  play(() => {
+    (rima, mal) = (joined("rima"), joined("mal"))
+    id = open_puzzle(rima)
+    expect new_tester(rima, id, "omar").send(Server.puzzles.one(id)).created is not none
+
+    // A new field won't compile until it's listed here, as a reminder that they'd see it too.
+    shown_to_all = Summary {
+      id,
+      title: "Sunday",
+      compiler: "rima",
+      stage: :testing,
+      created: none,
+      my_place: :stranger,
+      waiting: 0,
+      solving: 0,
+      finished: 0,
+    }
+
+    expect mal.send(Server.testers.invitation(id)) == shown_to_all
+    mal.send(Server.testers.volunteer(id))
+    expect mal.send(Server.puzzles.mine()) == [Summary { ..shown_to_all, my_place: :waiting }]
+  })
+}
+
 test "nobody volunteers for their own puzzle, a draft, or one that's closed" {
   play(() => {
     (rima, omar) = (joined("rima"), joined("omar"))

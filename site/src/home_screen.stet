@@ -85,7 +85,9 @@ view PuzzleCard(puzzle: Summary) {
       if puzzle.waiting > 0 {
         <span class="badge warning">{say(:waiting(puzzle.waiting))}</span>
       }
-      <small class="muted end">{locale.moment_date(puzzle.created)}</small>
+      if puzzle.created is some(created) {
+        <small class="muted end">{locale.moment_date(created)}</small>
+      }
     </div>
   </li>
 }
