@@ -17,6 +17,7 @@ Anyone who has an account can make a puzzle, and is its *compiler*. Its *testers
 
 **Who does what**
 - Only its compiler changes a puzzle, or lets a tester in.
+- People ask to test for themselves, and only its compiler removes someone else.
 - Nobody tests their own puzzle.
 - Once testing has started, the words and crossings never change.
 - Only its tester writes a report or makes it final, and only while testing is open.

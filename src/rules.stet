@@ -37,6 +37,12 @@ pub fn compiler_lets_others_in(before: State, after: State, user_id: Str) -> Boo
 
 fn is_admitted(tester: Tester?) -> Bool { tester?.standing is some(:solving | :finished) }
 
+pub fn only_compiler_moves_others(before: State, after: State, user_id: Str) -> Bool {
+  after.testers.all_changes(before.testers, ((id, tester_id), was, _) => {
+    tester_id == user_id or (was is not none and before.compiles(user_id, id))
+  })
+}
+
 pub fn tested_puzzles_stay(before: State, after: State) -> Bool {
   after.puzzles.all_changes(before.puzzles, (id, _, now) => {
     now is not none or before.testers.count_under(id) == 0

@@ -139,6 +139,12 @@ pub State is saved_state.Stored {
     )
     proved require admissions
 
+    own_places = tx.keeps_rule(
+      "people ask to test for themselves, and only its compiler removes someone else",
+      rules.only_compiler_moves_others(before, after, user_id),
+    )
+    proved require own_places
+
     kept_puzzles = tx.keeps_rule(
       "a puzzle that has testers isn't deleted",
       rules.tested_puzzles_stay(before, after),

@@ -56,6 +56,17 @@ test "only its compiler lets a tester in, and nobody tests their own puzzle" {
   expect not is_allowed("rima", db => set_standing(edit db, "testing", "rima", :waiting))
 }
 
+test "people ask to test for themselves, and only its compiler removes someone else" {
+  user_id = each("rima", "nada", "mal")
+  expect not is_allowed(user_id, db => set_standing(edit db, "testing", "ziad", :waiting))
+  expect (user_id == "rima") == is_allowed(user_id, db => {
+    db.testers.remove(("testing", "omar"))
+    db.reports.remove(("testing", "omar"))
+  })
+
+  expect not is_allowed("nada", db => set_standing(edit db, "testing", "omar", :waiting))
+}
+
 test "a puzzle that has testers isn't deleted" {
   expect is_allowed("rima", db => db.puzzles.remove("drafting"))
   expect not is_allowed("rima", db => db.puzzles.remove("closed"))
