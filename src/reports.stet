@@ -21,8 +21,36 @@ export query mine(user: User, db: State, id: Text) -> Sheet {
   }
 }
 
+spec fn is_solving(db: State, id: Str, tester_id: Str) -> Bool {
+  db.testers.row((id, tester_id))?.standing == :solving
+    and db.puzzles.row(id) is some(puzzle)
+    and puzzle.stage is :testing
+    and puzzle.compiler_id != tester_id
+}
+
+spec fn saved_entries(db: State, id: Str, tester_id: Str) -> [Entry] {
+  access.saved_report(db, id, tester_id).entries
+}
+
 // Adds the answer that the tester got next.
 export mutation add(edit db: State, edit tx: Tx, id: Text, word_id: Int, written: Answer) {
+  spec earlier = saved_entries(old db, id, (old tx).user_id)
+  claim if succeeds {
+    saved_entries(db, id, tx.user_id) == earlier + [Entry { word_id, written }]
+  }
+
+  // It takes any new answer that fits, right or wrong.
+  spec fits = any word in access.saved_grid(old db, id).words {
+    word.id == word_id and arabic.length(word.answer) == arabic.length(written)
+  }
+
+  claim if access.saved_grid(old db, id).is_sound() {
+    succeeds
+      == (is_solving(old db, id, tx.user_id)
+        and fits
+        and every it in earlier { it.word_id != word_id })
+  }
+
   var report = report_to_edit(db, tx.user_id, id)
   check_fits(access.prompts(db, tx.user_id, id), word_id, written)
   if report.position_of(word_id) is not none {
@@ -41,6 +69,13 @@ export mutation correct(
   word_id: Int,
   change: Edit<Answer>,
 ) -> Answer {
+  spec earlier = saved_entries(old db, id, (old tx).user_id)
+  claim if succeeds {
+    earlier.find_where(it => it.word_id == word_id) is some(at)
+      and saved_entries(db, id, tx.user_id)
+        == earlier.with_item_at(at, Entry { word_id, written: result })
+  }
+
   var report = report_to_edit(db, tx.user_id, id)
   at = report.position_of(word_id) else fail taken_out()
   written = change.over(report.entries[at].written)
@@ -52,12 +87,27 @@ export mutation correct(
 
 // Puts a word just before another, or last if `before` is none.
 export mutation move(edit db: State, edit tx: Tx, id: Text, word_id: Int, before: Int?) {
+  spec earlier = access.saved_report(old db, id, (old tx).user_id)
+  claim if succeeds {
+    solving.moved(earlier.entries, word_id, before) is some(moved)
+      and saved_entries(db, id, tx.user_id) == moved
+  }
+
   var report = report_to_edit(db, tx.user_id, id)
   report.entries = solving.moved(report.entries, word_id, before) else fail taken_out()
   save(edit db, tx.user_id, id, report)
 }
 
 export mutation remove(edit db: State, edit tx: Tx, id: Text, seen: Seen<Entry>) {
+  spec earlier = saved_entries(old db, id, (old tx).user_id)
+  claim if succeeds {
+    saved_entries(db, id, tx.user_id)
+      == match earlier.find_where(it => it.word_id == seen.value.word_id) {
+        some(at) => earlier.without(at)
+        none => earlier
+      }
+  }
+
   var report = report_to_edit(db, tx.user_id, id)
   at = report.position_of(seen.value.word_id) else return
   seen.check_unchanged(report.entries[at])
@@ -67,6 +117,11 @@ export mutation remove(edit db: State, edit tx: Tx, id: Text, seen: Seen<Entry>)
 
 // Makes the report final, if it's still as the tester saw it.
 export mutation finish(edit db: State, edit tx: Tx, id: Text, seen: Seen<List<Entry>>, note: Note) {
+  claim if succeeds {
+    saved_entries(db, id, tx.user_id) == saved_entries(old db, id, tx.user_id)
+      and db.testers.row((id, tx.user_id))?.standing == :finished
+  }
+
   report = report_to_edit(db, tx.user_id, id)
   seen.check_unchanged(report.entries)
   tester = db.testers.get((id, tx.user_id)) else panic("only a tester has a report to edit")
