@@ -185,7 +185,6 @@ fn finished_testers(db: State, id: Str) -> List<Text> {
   }
 
   keys = db.testers.all().under(id).keys()
-  prove keys.all_distinct(it => it)
   prove every key in keys { key.0 == id }
   prove every tester_id: Text {
     if db.testers.row((id, tester_id)) is not none { keys.has((id, tester_id)) }

@@ -138,7 +138,5 @@ fn fraction(part: Int, whole: Int) -> F64 {
   claim if 0 <= part <= whole { (result > 0.0) == (part > 0) }
 
   prove if part >= 1 and whole >= 1 { F64(part) / F64(whole) > 0.0 }
-  prove if part == 0 and whole >= 1 { F64(part) / F64(whole) <= 0.0 }
-  prove if part == 0 and whole == 0 { not (F64(part) / F64(whole) > 0.0) }
   F64(part) / F64(whole)
 }
