@@ -69,6 +69,33 @@ test "finishing another puzzle, waiting to be let in or being the admin shows no
   })
 }
 
+fn accept(compiler: TestClient, id: Str, word_id: Int, written: Str, is_accepted: Bool) {
+  compiler.send(Server.findings.set_accepted(id, Entry { word_id, written }, is_accepted))
+}
+
+fn words_solved(viewer: TestClient, id: Str) -> List<Text> {
+  viewer.send(Server.findings.of_puzzle(id)).solves.map(solve => {
+    solve.attempts.filter(it => it.verdict is not :dead_end).map(it => "{it.word_id}").join("")
+  })
+}
+
+test "an accepted answer counts for all who wrote it, and undoing one leaves the others" {
+  play(() => {
+    rima = joined("rima")
+    id = open_puzzle(rima)
+    hand_in(new_tester(rima, id, "hala"), id, [(2, "نهر"), (4, "عود")])
+    hand_in(new_tester(rima, id, "nada"), id, [(2, "نَهر"), (3, "عود")])
+    hand_in(new_tester(rima, id, "omar"), id, [(2, "بئر")])
+    for (word_id, written) in [(2, "نهر"), (2, "بئر"), (4, "عود")] {
+      accept(rima, id, word_id, written, true)
+    }
+
+    expect words_solved(rima, id) == ["24", "2", "2"]
+    accept(rima, id, 2, "نَهر", false)
+    expect words_solved(rima, id) == ["4", "", "2"]
+  })
+}
+
 // ## Through the page
 
 test "the totals, the table and the download match a count by hand" with test_tabs {
