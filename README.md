@@ -15,16 +15,38 @@ To run it, you need Stet, and Node 22.15 or later.
 /example shows made-up results, and needs no account. NOTES.md has the rules and the open questions.
 
 ## What's proved
-- Given which of a tester's answers are right, a crossing counts as help exactly when they solved the crossing word earlier. A word that they never solved gives a letter to nothing, and two words never help each other. Deciding which answers are right is only tested.
-- Given a word's counts of testers, its color follows the rule in NOTES.md. It's never an opener unless someone got it with no letters. Adding up those counts is only tested.
-- The final reports can be read by the compiler and by the testers who have finished, and by nobody else. Those that are listed are only of testers who have finished.
-- Only four functions can look inside a saved grid or report, and each refuses anyone but the compiler or a tester who has been let in. That the two which serve an unfinished tester give away no answer and nobody else's report is only tested.
-- No call to the server can break a rule under "Who does what" in NOTES.md. Those are checked on every save too.
+The proofs take the word of Stet's store and sign-in, and say nothing of a call that panics. They also take share/arabic.stet as it is, so counting a word's squares and comparing two spellings are only tested.
+
+**Grids**
+- Every edit of a draft saves a grid in which no word crosses itself, crosses a word that it shares no letter with, or has more crossings than letters. That check passes every such grid of up to 250 words, unless something is listed twice. That an edit makes the change that was asked for, and that a copy has the same grid, are only tested.
+- The proofs about answers, help and letters are for a grid that has passed that check. It isn't run again when a saved grid is read.
+
+**Reports**
+- While testing is open, a tester who is solving can add any answer that fits a word they haven't reported, and it goes last. Correcting, moving or removing an answer keeps the others in order, and making a report final changes none. That a report has each word once is checked whenever one changes.
+
+**Results**
+- They have each finished tester once, and nobody else. Each tester's come from their own saved report, and from that puzzle's grid and accepted answers, and cover every word.
+- An answer is right exactly when it's spelled like the grid's, or like one that's accepted for that word. Accepting one is only tested.
+- A crossing counts as help exactly when the tester got both words right, and the crossing word earlier. A word that they never solved gives a letter to nothing, and two words never help each other.
+- A word that was never solved has a letter from each crossing word that was, and from no other. Nobody has more letters than a word has squares.
+- A word's tally counts each tester once, and its color follows NOTES.md from how they fared with that word. It's never an opener unless someone got it with no letters. Its counts of help given and of wrong answers are right too. Its average of letters is only proved as a formula.
+- Each crossing has one line, which is an arrow only if it helped someone, points the way that it helped more testers, and has two heads on a tie. A replay shows just the words that it has reached, with that tester's colors, letters and help. These proofs stop at the Picture in site/src/picture.stet, so passing it the results and drawing it are only tested.
+
+**Who sees what**
+- The results can be read by the compiler and by the testers who have finished, and by nobody else.
+- No reply or refusal depends on an answer, a crossing, an accepted answer or a report that NOTES.md hides from its user, or on the clues if they haven't been let in. src/privacy.stet proves that for each query and mutation about puzzles, from a list that's kept by hand. It leaves out the account routes, timing, the signal that tells a page to refresh, and who is testing or has finished.
+- Nor does editing a report, or asking to test, copy such a secret to where its user could see it. For the other mutations that's only tested.
+- Only four functions can look inside a saved grid or report, and each refuses anyone but the compiler or a tester who has been let in.
+
+**Who does what**
+- No call to the server can break a rule under "Who does what" in NOTES.md. Those are checked on every save too. That only staff set someone else's name is only checked on every save.
 
 ## What's only tested
-Everything else, including the whole page, Arabic spelling, reading a typed grid, and laying out the network. That a report has each word once is checked whenever one changes. A new crossing is refused for the reasons in NOTES.md, but nothing lays the grid out, so crossings that pass may still be impossible to print.
+Everything else, including the screens, reading a typed grid, and laying out the network.
 
-Three tests run the server twice, with a different secret each time, and compare all that an outsider is sent. The secrets are an unfinished report, a final one, and an answer. Others cover lost replies, screens that are behind, a race, crashes, and a puzzle of the largest size.
+That also goes for refusing a crossing that needs a square that's taken, or that joins two parallel words. Generated real grids are never refused. But nothing lays a grid out, so crossings that pass may still be impossible to print.
+
+Seven tests run a puzzle twice, with a different secret each time, and compare all that outsiders are sent. The secrets are an unfinished report, a final one, an answer, a crossing, an accepted answer, a clue, and who has asked to test. The outsiders always include a waiting tester and the admin. Other tests cover lost replies, screens that are behind, a race, crashes, and a puzzle of the largest size.
 
 ## Finding your way
 - share/ has the puzzle's logic. Start with solving.stet.
