@@ -21,3 +21,8 @@ test "what isn't a grid is refused" {
   expect read(each("", "##", "ب#\n#ر"), 1) fails Mistake.no_words
   expect read("ب".repeat(21), 1) fails Mistake.word_too_long
 }
+
+test "an empty cell in a grid that's pasted from a spreadsheet is a square with no letter" {
+  grid = read("ب\tح\tر\t\n\tب\tد\tر\n", 1)
+  expect grid.words.map(word => Text(word.answer)) == ["بحر", "بدر", "حب", "رد"]
+}
