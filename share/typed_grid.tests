@@ -26,3 +26,35 @@ test "an empty cell in a grid that's pasted from a spreadsheet is a square with 
   grid = read("ب\tح\tر\t\n\tب\tد\tر\n", 1)
   expect grid.words.map(word => Text(word.answer)) == ["بحر", "بدر", "حب", "رد"]
 }
+
+type Cell = ba | ta | ra | empty
+
+test "a grid has the words that it shows, and a crossing wherever two meet, however it's typed" (
+  drawn: [[Cell; 4]; 3],
+  is_spreadsheet: Bool,
+) {
+  top: List<[Cell; 4]> = [[:ba, :ta, :empty, :ra]]  // so that there's a word
+  rows = (top + drawn[..]).map(row => { row.map(it => Text(["ب", "ت", "ر", "#"][Int(it)])) })
+
+  typed =
+    rows.map(row => if is_spreadsheet { row.join("\t").replace("#", "") } else { row.join("") })
+  grid = read(typed.join("\n"), 1)
+
+  columns = List.filled_by(4, x => rows.map(row => copy row[x]))
+  shown = (rows + columns).map(line => line.join("")).join("#")
+  expect grid.words.map(word => Text(word.answer))
+    == shown.split('#').list().filter(it => it.char_count() >= 2).map(it => Text(it))
+
+  var meetings = 0
+  for y in 0..4 {
+    for x in 0..4 {
+      if is_in_a_word(rows[y], x) and is_in_a_word(columns[x], y) { meetings += 1 }
+    }
+  }
+
+  expect grid.crossings.size == meetings
+}
+
+fn is_in_a_word(line: [Text], at: Int) -> Bool {
+  line[at] != "#" and [at - 1, at + 1].any(it => line.get(it) is some(next) and next != "#")
+}
