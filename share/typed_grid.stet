@@ -38,9 +38,21 @@ fn read_rows(text: Str) -> List<Row> {
   rows
 }
 
+// A spreadsheet puts a tab between its cells, and an empty one is a square too.
 fn read_row(line: Str) -> Row {
+  if not line.has('\t') { return read_squares(line) }
   var row: Row = []
-  for i, letters in line.replace("\t", "").split('#').list() {
+  for cell in line.split('\t') {
+    squares = read_squares(cell)
+    if squares.is_empty() { row.push(none) } else { row.extend(squares) }
+  }
+
+  row
+}
+
+fn read_squares(text: Str) -> Row {
+  var row: Row = []
+  for i, letters in text.split('#').list() {
     if not arabic.is_arabic(letters) { fail Mistake.not_a_letter }
     if i > 0 { row.push(none) }
     for letter in arabic.squares(letters) { row.push(letter) }
