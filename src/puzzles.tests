@@ -66,6 +66,16 @@ test "testing can't start until testers could tell the clues apart" {
   })
 }
 
+test "a direction mark isn't a clue, and doesn't tell two clues apart" {
+  play(() => {
+    rima = joined("rima")
+    id = small_draft(rima)
+    (clue, refusal) = each(("\u{200f}", "has no clue yet"), ("Flute\u{200f}", "same length"))
+    rima.send(Server.words.add(id, Wording { answer: "عود", clue }))
+    expect rima.send(Server.puzzles.start_testing(id)) fails e and e.message.contains(refusal)
+  })
+}
+
 test "starting testing locks the words, and a copy of them can be changed" with test_tabs {
   play(() => {
     rima = joined("rima")
