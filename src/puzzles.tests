@@ -1,9 +1,10 @@
 import test_tabs { css, open_tab }
 import server/scenarios { TestClient, anonymous, kill, start }
-import ../share/grid { Wording }
-import ./account { join_by_form, joined }
+import ../share/grid { Wording, grid_of }
+import ./account { join_by_form, joined, signed_in }
 import ./main { play }
 import ./words { small_draft }
+import ./people
 
 with scenarios
 
@@ -73,6 +74,64 @@ test "a direction mark isn't a clue, and doesn't tell two clues apart" {
     (clue, refusal) = each(("\u{200f}", "has no clue yet"), ("Flute\u{200f}", "same length"))
     rima.send(Server.words.add(id, Wording { answer: "عود", clue }))
     expect rima.send(Server.puzzles.start_testing(id)) fails e and e.message.contains(refusal)
+  })
+}
+
+// A piece of a clue, as it's typed and as it looks on the page.
+table Piece   | typed: Str | seen: Str {
+  ba          | "ب"        | "ب"
+  shaped_ba   | "\u{fe8f}" | "ب"
+  voweled_ba  | "بَ"        | "بَ"
+  dash        | "ــ"       | "ــ"
+  space       | " "        | " "
+  fixed_space | "\u{a0}"   | " "
+  new_line    | "\n"       | " "
+  direction   | "\u{200f}" | ""
+  isolate     | "\u{2067}" | ""
+  soft_hyphen | "\u{ad}"   | ""
+  control     | "\u{1}"    | ""
+}
+
+type Pieces = List<Piece> where it.size <= 6
+
+fn as_seen(pieces: [Piece]) -> List<Text> {
+  pieces.map(it => it.seen).join("").words().list().map(it => Text(it))
+}
+
+test "a draft is ready just when its clues can be seen, and look different" (
+  start: Pieces,
+  first: Piece,
+  second: Piece,
+  end: Pieces,
+) {
+  clues = [first, second].map(middle => start + [middle] + end)
+  var draft = grid_of(["بحر", "وتر"], [(1, 2)])
+  for at, word in copy draft.words {
+    clue = clues[at].map(it => it.typed).join("")
+    draft = draft.reworded(word.id, Wording { answer: word.answer, clue })
+  }
+
+  if clues.any(it => as_seen(it).is_empty()) {
+    expect check_ready(draft) fails e and e.message.contains("has no clue yet")
+  } else if as_seen(clues[0]) == as_seen(clues[1]) {
+    expect check_ready(draft) fails e and e.message.contains("same length")
+  } else {
+    check_ready(draft)
+  }
+}
+
+test "a title or a name has to show something" {
+  play(() => {
+    (rima, unseen) = (joined("rima"), "\u{200f}")
+    id = small_draft(rima)
+    expect rima.send(Server.puzzles.create(unseen)) fails e and e.kind is :invalid
+    expect rima.send(Server.puzzles.rename(id, Edit.of("Sunday", unseen))) fails e
+      and e.kind is :invalid
+    expect anonymous()
+        .send(Server.account.join(unseen, "bo@example.com", "a-password", none)) fails e
+      and e.kind is :invalid
+    expect signed_in("admin").send(Server.people.invite(unseen, "bo@example.com", :member)) fails e
+      and e.kind is :invalid
   })
 }
 
