@@ -1,10 +1,10 @@
 // Making a puzzle, and moving it from one stage to the next.
 import calls { Edit, Seen }
-import unicode
 import server/backend { Tx, User }
 import server/private_rows { Private }
 import ../share/arabic
 import ../share/grid { Grid }
+import ../share/visible
 import ./access
 import ./account
 import ./state { Puzzle, State }
@@ -58,6 +58,7 @@ export query mine(user: User, db: State) -> List<Summary> {
 
 // Returns the new puzzle's id.
 export mutation create(edit db: State, edit tx: Tx, title: Title) -> Text {
+  check_title(title)
   id = tx.new_id()
   db.puzzles.insert(id, Puzzle { compiler_id: tx.user_id, title, created: tx.now })
   id
@@ -76,8 +77,14 @@ export mutation revise(edit db: State, edit tx: Tx, id: Text) -> Text {
 export mutation rename(edit db: State, edit tx: Tx, id: Text, title: Edit<Title>) -> Title {
   var puzzle = access.puzzle(db, tx.user_id, id, :manage)
   puzzle.title = title.over(puzzle.title)
+  check_title(puzzle.title)
   db.puzzles.put(id, puzzle)
   puzzle.title
+}
+
+// This isn't part of Title, since a title that was saved earlier still has to load.
+fn check_title(title: Str) {
+  if visible.is_blank(title) { fail calls.invalid("Enter a title of up to 80 characters.") }
 }
 
 export mutation start_testing(edit db: State, edit tx: Tx, id: Text) {
@@ -95,11 +102,11 @@ fn check_ready(draft: Grid) {
   // An arrowword has no numbers, so a tester knows a word only by its clue and its length.
   var labels = Set<(Text, Int)>()
   for word in draft.words {
-    if word.clue.is_blank() {
+    if visible.is_blank(word.clue) {
       fail calls.invalid(`“{answer}” has no clue yet.`).with_value("answer", word.answer)
     }
 
-    label: (Text, Int) = (unicode.name_key(word.clue.trim()), arabic.length(word.answer))
+    label: (Text, Int) = (visible.key(word.clue), arabic.length(word.answer))
     if labels.has(label) {
       fail calls.invalid(
         `Two words of the same length have the clue “{clue}”. Add something that tells them apart, such as the row.`

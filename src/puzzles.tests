@@ -4,7 +4,6 @@ import ../share/grid { Wording, grid_of }
 import ./account { join_by_form, joined, signed_in }
 import ./main { play }
 import ./words { small_draft }
-import ./people
 
 with scenarios
 
@@ -127,11 +126,12 @@ test "a title or a name has to show something" {
     expect rima.send(Server.puzzles.create(unseen)) fails e and e.kind is :invalid
     expect rima.send(Server.puzzles.rename(id, Edit.of("Sunday", unseen))) fails e
       and e.kind is :invalid
-    expect anonymous()
-        .send(Server.account.join(unseen, "bo@example.com", "a-password", none)) fails e
-      and e.kind is :invalid
-    expect signed_in("admin").send(Server.people.invite(unseen, "bo@example.com", :member)) fails e
-      and e.kind is :invalid
+
+    // The page couldn't send these, since the name doesn't fit its type.
+    joining = `{"name":"\u200f","email":"bo@example.com","password":"a-password"}`
+    expect anonymous().post("/_calls/account/join", joining).contains("Enter a name")
+    inviting = `{"name":"\u200f","email":"bo@example.com","role":"member"}`
+    expect signed_in("admin").post("/_calls/people/invite", inviting).contains("Enter a name")
   })
 }
 

@@ -2,6 +2,7 @@
 import avatar { Avatar }
 import messages
 import ../../share/results { Results, Solve }
+import ../../share/visible
 import ../../src/findings
 import ../../src/puzzles
 import ./network { Network }
@@ -83,7 +84,7 @@ pub view Findings(found: Results, own_id: Text? = none) {
     </aside>
   </div>
   <ResultTable words={@words}/>
-  <Notes solves={found.solves.filter(solve => not solve.note.is_blank())}/>
+  <Notes solves={found.solves.filter(solve => not visible.is_blank(solve.note))}/>
 }
 
 view Notes(solves: [Solve]) {

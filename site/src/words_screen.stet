@@ -4,6 +4,7 @@ import icons { Icon }
 import messages
 import extra/data_table
 import ../../share/grid { Grid }
+import ../../share/visible
 import ../../src/puzzles
 import ../../src/words
 import ./crossing_picker { CrossingPicker }
@@ -72,7 +73,7 @@ view WordTable(id: Str, grid: Grid, is_draft: Bool) {
     view cell(row, field) {
       match field {
         "answer" => <Squares answer={row.answer}/>
-        "clue" if row.clue.is_blank() => {
+        "clue" if visible.is_blank(row.clue) => {
           <button class="link" on.click={@editing = row.id}>{say(:no_clue)}</button>
         }
         "crosses" if is_draft => <CrossingPicker
@@ -108,5 +109,5 @@ view WordTable(id: Str, grid: Grid, is_draft: Bool) {
 
 // The editor goes on to this word, so that a run of clues can be typed with no clicks.
 fn next_without_clue(grid: Grid, word_id: Int) -> Int? {
-  grid.words.first_where(word => word.id > word_id and word.clue.is_blank())?.id
+  grid.words.first_where(word => word.id > word_id and visible.is_blank(word.clue))?.id
 }
