@@ -201,6 +201,20 @@ test "one tester's network can be replayed an answer at a time" with test_tabs {
   })
 }
 
+test "a replay gives a wrong answer its letters as they come, and not before" with test_tabs {
+  play(() => {
+    (rima, _, id) = tested_puzzle()
+    tab = rima.open_tab("/puzzles/{id}/results")
+
+    // She began by getting the flute wrong, and got Beirut, which crosses it, third.
+    tab.type("Whose results", "nada")
+    tab.type("Answers shown", "2")
+    expect filled_squares(tab) == [0, 0, 0, 0]
+    tab.type("Answers shown", "3")
+    expect filled_squares(tab) == [1, 0, 0, 1]
+  })
+}
+
 test "choosing a word tells how many letters each tester had for it, and from where"
     with test_tabs {
   play(() => {
