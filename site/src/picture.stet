@@ -94,7 +94,7 @@ pub fn of_tester(grid: Grid, solve: Solve, steps: Int) -> Picture {
         solve.recorded(node.word.id) is some(it)
           and node.verdict == it.verdict
           and node.step == it.step
-          and node.letters == it.letters_from.size
+          and node.letters == it.letters_from.count(giver => is_reached(solve, steps, giver))
       } else {
         node.verdict is none and node.step is none and node.letters == 0
       }
