@@ -30,7 +30,7 @@ The proofs take the word of Stet's store and sign-in, and say nothing of a call 
 - A crossing counts as help exactly when the tester got both words right, and the crossing word earlier. A word that they never solved gives a letter to nothing, and two words never help each other.
 - A word that was never solved has a letter from each crossing word that was, and from no other. Nobody has more letters than a word has squares.
 - A word's tally counts each tester once, and its color follows NOTES.md from how they fared with that word. It's never an opener unless someone got it with no letters. Its counts of help given and of wrong answers are right too. Its average of letters is only proved as a formula.
-- Each crossing has one line, which is an arrow only if it helped someone, points the way that it helped more testers, and has two heads on a tie. A replay shows just the words that it has reached, with that tester's colors, letters and help. These proofs stop at the Picture in site/src/picture.stet, so passing it the results and drawing it are only tested.
+- Each crossing has one line, which is an arrow only if it helped someone, points the way that it helped more testers, and has two heads on a tie. A replay shows just the words that it has reached, with that tester's colors and help, and only the letters that came from those words. These proofs stop at the Picture in site/src/picture.stet, so passing it the results and drawing it are only tested.
 
 **Who sees what**
 - The results can be read by the compiler and by the testers who have finished, and by nobody else.

@@ -111,10 +111,13 @@ pub fn of_tester(grid: Grid, solve: Solve, steps: Int) -> Picture {
 
   last = solve.steps()
   reached = Set.of(solve.attempts.filter(it => (it.step else last) <= steps).map(it => it.word_id))
+  prove every id: Int { reached.has(id) == is_reached(solve, steps, id) }
   nodes = grid.words.map(word => {
     if not reached.has(word.id) { return Node { word } }
     attempt = solve.attempt_at(word.id)
-    Node { word, verdict: attempt.verdict, step: attempt.step, letters: attempt.letters_from.size }
+    letters = attempt.letters_from.count(giver => reached.has(giver))
+    prove letters == attempt.letters_from.count(giver => is_reached(solve, steps, giver))
+    Node { word, verdict: attempt.verdict, step: attempt.step, letters }
   })
 
   links = grid.crossings.map(crossing => {
