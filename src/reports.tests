@@ -162,6 +162,23 @@ test "a tester answers, reorders, corrects, takes one out, and hands in" with te
   })
 }
 
+test "a report isn't made final while an answer is typed and not added" with test_tabs {
+  play(() => {
+    (rima, omar, id) = half_solved()
+    tab = omar.open_tab("/puzzles/{id}/report")
+    tab.type("Answer to Flute", "ناي")
+    tab.click("Make it final")
+    expect tab.is_disabled("Hand it in") and tab.has_text(css("dialog"), "ناي")
+    tab.click("Not yet")
+    tab.click("Add the answer to Flute")
+    tab.type("Answer to String", "و")
+    tab.type("Answer to String", "")
+    tab.click("Make it final")
+    tab.click("Hand it in")
+    expect listed(rima, id, "omar").standing is :finished and order(omar, id) == [2, 1, 4]
+  })
+}
+
 test "an answer is added once, with no complaint, whatever the network does" with test_tabs {
   play(() => {
     (_, omar, id) = half_solved()
