@@ -179,6 +179,42 @@ test "a report isn't made final while an answer is typed and not added" with tes
   })
 }
 
+type Interruption = search | other_answer | taking_out | closing | second_thoughts
+
+test "whatever comes between typing an answer and adding it, it's kept and has to be added"
+    with test_tabs {
+  set_time_limit(120s)
+  play(() => {
+    (rima, omar, id) = half_solved()
+    tab = omar.open_tab("/puzzles/{id}/report")
+    tab.type("Answer to Flute", "ناي")
+    match each(Interruption.all) {
+      :search => for text in ["str", ""] { tab.type("Find a clue", text) }
+      :other_answer => {
+        tab.type("Find a clue", "str")
+        answer(tab, "String", "وتر")
+      }
+      :taking_out => tab.click("Take out بحر")
+      :closing => for is_open in [false, true] {
+        rima.send(Server.puzzles.set_open(id, is_open))
+        wait(3s)
+      }
+      :second_thoughts => for label in ["Make it final", "Not yet"] { tab.click(label) }
+    }
+
+    expect tab.value("Answer to Flute") == "ناي"
+    tab.click("Make it final")
+    expect tab.is_disabled("Hand it in")
+    tab.click("Not yet")
+    tab.click("Add the answer to Flute")
+    expect order(omar, id).last() == 4
+
+    // Once it's been added, it isn't kept any longer.
+    tab.click("Take out ناي")
+    expect tab.value("Answer to Flute") == ""
+  })
+}
+
 test "an answer is added once, with no complaint, whatever the network does" with test_tabs {
   play(() => {
     (_, omar, id) = half_solved()
