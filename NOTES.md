@@ -39,7 +39,7 @@ Anyone who has an account can make a puzzle, and is its *compiler*. Its *testers
 - A typed grid only fills a draft that has no words. Its words run right to left and downward. A # or a spreadsheet's empty cell is a square with no letter, and spaces and empty lines are skipped.
 - The compiler can count a wrong answer in a final report as right, and can undo that. It then counts for every tester who wrote it.
 - A word that a tester never solved shows the letters that they had by the end. Those aren't counted as help, or in its average. A replay fills them in as the crossing words are solved.
-- A report can be made final with any number of blanks. Its tester's name and note are shown to everyone who sees the results.
+- A report can be made final with any number of blanks, but the page first has the tester add or clear any answer that they've only typed. Its tester's name and note are shown to everyone who sees the results.
 - The compiler can close testing and reopen it. Closing it doesn't show the results to a tester who hadn't finished.
 - The compiler sees the email address of whoever asks to test, and can remove anyone whose report isn't final, which discards that report.
 - A copy of a puzzle has its words and crossings, and none of its testers.

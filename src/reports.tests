@@ -179,7 +179,7 @@ test "a report isn't made final while an answer is typed and not added" with tes
   })
 }
 
-type Interruption = search | other_answer | taking_out | closing | second_thoughts
+type Interruption = search | other_answer | taking_out | closing | second_thoughts | reload
 
 test "whatever comes between typing an answer and adding it, it's kept and has to be added"
     with test_tabs {
@@ -200,6 +200,7 @@ test "whatever comes between typing an answer and adding it, it's kept and has t
         wait(3s)
       }
       :second_thoughts => for label in ["Make it final", "Not yet"] { tab.click(label) }
+      :reload => tab.reload()
     }
 
     expect tab.value("Answer to Flute") == "ناي"

@@ -155,6 +155,7 @@
   "site/src/report_screen.Say.finish: Make it final": "اعتمد التقرير",
   "site/src/report_screen.Say.finish_question: Make your report final?": "هل تعتمد تقريرك نهائيًا؟",
   "site/src/report_screen.Say.finish_detail: You'll see the answers and everyone's results, so it can't be changed afterward. {blank, plural, =0 {You've answered every clue.} one {# blank word will count as never solved.} other {# blank words will count as never solved.}}": "سترى الأجوبة ونتائج الجميع، ولذلك لا يمكن تغييره بعدها. {blank, plural, =0 {أجبت عن كل التعريفات.} other {الكلمات المتروكة، وعددها #، تُحسب غير محلولة.}}",
+  "site/src/report_screen.Say.not_added: First add or clear what you've typed beside the clues: {answers}": "أضف أولًا ما كتبته بجانب التعريفات، أو امسحه: {answers}",
   "site/src/report_screen.Say.note: A note for the compiler and the other testers (optional)": "ملاحظة للمُعِدّ وبقية المجرّبين (اختيارية)",
   "site/src/report_screen.Say.finish_accept: Hand it in": "سلّمه",
   "site/src/report_screen.Say.not_yet: Not yet": "ليس الآن",

@@ -18,10 +18,14 @@ table Say                 | text: Literal? {
 
 Say is translated
 
-pub view ClueList(id: Str, sheet: Sheet) {
+pub fn clues_left(sheet: Sheet) -> List<Prompt> {
+  sheet.prompts.filter(prompt => not sheet.entries.any(it => it.word_id == prompt.word_id))
+}
+
+// `typed` has what's in each word's field, by its id.
+pub view ClueList(id: Str, sheet: Sheet, edit typed: Map<Int, Text>) {
   var search = ""
-  live left =
-    sheet.prompts.filter(prompt => not sheet.entries.any(it => it.word_id == prompt.word_id))
+  live left = clues_left(sheet)
   live found = @left.filter(prompt => text_search.contains(prompt.clue, @search.trim()))
 
   // Someone who searched for the last clue will want to search for the next.
@@ -49,15 +53,25 @@ pub view ClueList(id: Str, sheet: Sheet) {
       </p>
     }
     <ul class="list clues" tabindex="-1">
-      for prompt in @found {
-        <ClueRow id={id} prompt={prompt} on.add={start_over()}/>
+      // A search only hides a row, or the page would warn that its typing may be lost.
+      for prompt in @left {
+        <ClueRow
+          id={id}
+          prompt={prompt}
+          is_found={@found.has(prompt)}
+          written={edit @typed[prompt.word_id]}
+          on.add={
+            @typed[prompt.word_id] = ""
+            start_over()
+          }
+        />
       }
     </ul>
   </div>
 }
 
-view ClueRow(id: Str, prompt: Prompt, on.add) {
-  <li>
+view ClueRow(id: Str, prompt: Prompt, is_found: Bool, edit written: Text, on.add) {
+  <li hidden={not is_found}>
     <form
       class="clue"
       dir="rtl"
@@ -71,6 +85,7 @@ view ClueRow(id: Str, prompt: Prompt, on.add) {
         <input
           id="answer-{prompt.word_id}"
           name="written"
+          value={edit @written}
           lang="ar"
           aria-label={say(:answer_to(prompt.clue))}
           placeholder={say(:letters(prompt.length))}

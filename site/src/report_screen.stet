@@ -3,9 +3,10 @@ import calls
 import messages
 import router
 import widgets/dialog
+import ../../share/visible
 import ../../src/puzzles
 import ../../src/reports { Sheet }
-import ./clue_list { ClueList }
+import ./clue_list { ClueList, clues_left }
 import ./puzzle_layout { PuzzleLayout }
 import ./solving_order { FixedOrder, SolvingOrder }
 
@@ -18,6 +19,7 @@ table Say                             | text: Literal? {
   finish                              | `Make it final`
   finish_question                     | `Make your report final?`
   finish_detail(blank: Int)           | `You'll see the answers and everyone's results, so it can't be changed afterward. {blank, plural, =0 {You've answered every clue.} one {# blank word will count as never solved.} other {# blank words will count as never solved.}}`
+  not_added(answers: Text)            | `First add or clear what you've typed beside the clues: {answers}`
   note                                | `A note for the compiler and the other testers (optional)`
   finish_accept                       | `Hand it in`
   not_yet                             | `Not yet`
@@ -30,6 +32,9 @@ view ReportScreen(id: Text) at "/puzzles/{id}/report" in PuzzleLayout {
   live sheet = await Server.reports.mine(id)
   var is_finishing = false
 
+  // A puzzle that has testers keeps its words, so these keys never change.
+  var typed = Map.of(@sheet.prompts, prompt => (prompt.word_id, Text("")))
+
   if @puzzle.my_place is :finished or @puzzle.stage is :closed {
     <p class="alert">
       {say(if @puzzle.my_place is :finished { :is_final } else { :is_closed })}
@@ -37,7 +42,7 @@ view ReportScreen(id: Text) at "/puzzles/{id}/report" in PuzzleLayout {
     <FixedOrder sheet={@sheet}/>
   } else {
     <div class="columns report">
-      <ClueList id={id} sheet={@sheet}/>
+      <ClueList id={id} sheet={@sheet} typed={edit @typed}/>
       <div class="card stack">
         <div class="row">
           <h2>{say(:your_order)}</h2>
@@ -54,12 +59,15 @@ view ReportScreen(id: Text) at "/puzzles/{id}/report" in PuzzleLayout {
     </div>
   }
   if @is_finishing {
-    <FinishDialog id={id} sheet={@sheet} on.close={@is_finishing = false}/>
+    <FinishDialog id={id} sheet={@sheet} typed={@typed} on.close={@is_finishing = false}/>
   }
 }
 
-view FinishDialog(id: Str, sheet: Sheet, on.close) {
+view FinishDialog(id: Str, sheet: Sheet, typed: Map<Int, Text>, on.close) {
   live decision = calls.deciding_on(sheet.entries)
+  live not_added = clues_left(sheet)
+    .map(prompt => copy typed[prompt.word_id])
+    .filter(text => not visible.is_blank(text))
 
   <dialog.AlertDialog aria-label={say(:finish_question)} on.close={on.close()}>
     <form
@@ -70,9 +78,12 @@ view FinishDialog(id: Str, sheet: Sheet, on.close) {
     >
       <h2>{say(:finish_question)}</h2>
       <p>{say(:finish_detail(sheet.prompts.size - sheet.entries.size))}</p>
+      if not @not_added.is_empty() {
+        <p class="alert warning">{say(:not_added(@not_added.join("، ")))}</p>
+      }
       <label>{say(:note)} <textarea name="note" dir="auto"></textarea></label>
       <footer>
-        <button class="primary">{say(:finish_accept)}</button>
+        <button class="primary" disabled={not @not_added.is_empty()}>{say(:finish_accept)}</button>
         <button type="button" on.click={on.close()}>{say(:not_yet)}</button>
       </footer>
     </form>
