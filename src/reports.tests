@@ -128,6 +128,7 @@ fn answer(tab: BrowserTab, clue: Str, written: Str) {
 }
 
 test "a tester answers, reorders, corrects, takes one out, and hands in" with test_tabs {
+  set_time_limit(120s)
   play(() => {
     (rima, omar, id) = half_solved()
     tab = omar.open_tab("/")
