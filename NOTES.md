@@ -14,6 +14,7 @@ Anyone who has an account can make a puzzle, and is its *compiler*. Its *testers
 - Until then they don't see the answers or the crossings either, and aren't told whether an answer is right.
 - Nobody else sees a report that isn't final, not even the compiler.
 - Someone who hasn't been let in sees only a puzzle's title, its compiler's name and whether testing is open, and needs its invitation link for that.
+- The server's log has no invitation link, and nothing that's in a puzzle or a report.
 
 **Who does what**
 - Only its compiler changes a puzzle, or lets a tester in.

@@ -15,7 +15,8 @@ import ./words
 // To keep one user from filling the server, add `calls_per_tenant` (`stet doc OVERLOAD`).
 pub fn config() -> http.Config {
   http.Config {
-    logged_params: ["id"],  // The log shows each mutation's id, so it mustn't be a secret.
+    // The log shows these arguments. Don't list `id`, since a puzzle's is its invitation link.
+    logged_params: ["member_id"],
   }
 }
 
