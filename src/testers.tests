@@ -76,6 +76,22 @@ test "until they're let in, someone sees only a puzzle's title, its compiler and
   })
 }
 
+test "neither its link nor its place in a list tells an outsider when a puzzle was made" {
+  play(() => {
+    (rima, mal) = (joined("rima"), joined("mal"))
+    var ids: List<Text> = [open_puzzle(rima)]
+    for _ in 0..7 { ids.push(rima.send(Server.puzzles.revise(ids[0]))) }
+    for _ in 0..7 { ids.push(rima.send(Server.puzzles.create("Monday"))) }
+    expect Set.of(ids.map(id => Text(id[..6]))).size == ids.size
+
+    for id in ids[1..8] { rima.send(Server.puzzles.start_testing(id)) }
+    for id in ids[..8] { mal.send(Server.testers.volunteer(id)) }
+    expect rima.send(Server.puzzles.mine()).map(it => it.id) == ids.reversed()
+    his_list = mal.send(Server.puzzles.mine()).map(it => it.id)
+    expect his_list != ids[..8] and his_list != ids[..8].reversed()
+  })
+}
+
 test "nobody volunteers for their own puzzle, a draft, or one that's closed" {
   play(() => {
     (rima, omar) = (joined("rima"), joined("omar"))
