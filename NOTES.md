@@ -43,4 +43,5 @@ Anyone who has an account can make a puzzle, and is its *compiler*. Its *testers
 - A report can be made final with any number of blanks, but the page first has the tester add or clear any answer that they've only typed. Its tester's name and note are shown to everyone who sees the results.
 - The compiler can close testing and reopen it. Closing it doesn't show the results to a tester who hadn't finished.
 - The compiler sees the email address of whoever asks to test, and can remove anyone whose report isn't final, which discards that report.
+- Someone's list of puzzles has those that they're waiting to test first, and then the newest.
 - A copy of a puzzle has its words and crossings, and none of its testers.

@@ -48,11 +48,11 @@ pub fn puzzle(db: State, user_id: Str, id: Str, action: Action) -> Puzzle {
   db.puzzles.get(id) else fail no_such_puzzle()
 }
 
-// The puzzles that the user compiles, tests or has asked to test, and their ids, oldest first.
+// The puzzles that the user compiles, tests or has asked to test, and their ids.
 pub fn puzzles_of(db: State, user_id: Str) -> List<(Text, Puzzle)> {
   compiled = db.puzzles.all_with_key(it => it.compiler, user_id).keys()
   tested = db.testers.all_with_key(it => it.person, user_id).keys().map(key => copy key.0)
-  db.puzzles.get_all((compiled + tested).sorted())
+  db.puzzles.get_all(compiled + tested)
 }
 
 // An id can't be guessed, so whoever has one has been sent the puzzle's link.

@@ -1,5 +1,7 @@
 // Making a puzzle, and moving it from one stage to the next.
 import calls { Edit, Seen }
+import codec
+import sha256
 import server/backend { Tx, User }
 import server/private_rows { Private }
 import ../share/arabic
@@ -51,27 +53,35 @@ export query one(user: User, db: State, id: Text) -> Summary {
   summary(db, user.id, id, access.puzzle(db, user.id, id, :visit))
 }
 
-// The puzzles that the user compiles or tests, newest first.
+// The puzzles that the user is waiting to test, and then those that they compile or test, newest
+// first.
 export query mine(user: User, db: State) -> List<Summary> {
-  access.puzzles_of(db, user.id).map(((id, puzzle)) => summary(db, user.id, id, puzzle)).reversed()
+  access.puzzles_of(db, user.id)
+    .map(((id, puzzle)) => summary(db, user.id, id, puzzle))
+    .sorted_by(it => (it.created is none, it.created?.ms() else 0))
+    .reversed()
 }
 
 // Returns the new puzzle's id.
 export mutation create(edit db: State, edit tx: Tx, title: Title) -> Text {
   check_title(title)
-  id = tx.new_id()
-  db.puzzles.insert(id, Puzzle { compiler_id: tx.user_id, title, created: tx.now })
-  id
+  add_draft(edit db, edit tx, title)
 }
 
 // Starts a draft with another puzzle's words and crossings, and returns its id.
 export mutation revise(edit db: State, edit tx: Tx, id: Text) -> Text {
   title = access.puzzle(db, tx.user_id, id, :manage).title
   words = access.own_grid(db, tx.user_id, id)
-  new_id = tx.new_id()
-  db.puzzles.insert(new_id, Puzzle { compiler_id: tx.user_id, title, created: tx.now })
+  new_id = add_draft(edit db, edit tx, title)
   db.grids.insert(new_id, Private(new_id, words))
   new_id
+}
+
+fn add_draft(edit db: State, edit tx: Tx, title: Title) -> Text {
+  // The store's ids begin with the time, which an invitation link mustn't give away.
+  id = codec.hex(sha256.sha256(tx.new_id())[..16])
+  db.puzzles.insert(id, Puzzle { compiler_id: tx.user_id, title, created: tx.now })
+  id
 }
 
 export mutation rename(edit db: State, edit tx: Tx, id: Text, title: Edit<Title>) -> Title {
