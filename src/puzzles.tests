@@ -1,5 +1,5 @@
 import test_tabs { css, open_tab }
-import server/scenarios { TestClient, anonymous, kill, start }
+import server/scenarios { TestClient, anonymous, kill, start, wait }
 import ../share/grid { Wording, grid_of }
 import ./account { join_by_form, joined, signed_in }
 import ./main { play }
@@ -40,6 +40,27 @@ test "a puzzle is made once, even if the call is sent again after a restart" {
     expect same_call.send(Server.puzzles.create("Sunday")) == id
     expect rima.send(Server.puzzles.mine()).size == 1
     expect anonymous().send(Server.puzzles.mine()) fails e and e.kind is :signed_out
+  })
+}
+
+test "someone can start 100 puzzles in a day, every day, and no more" {
+  set_time_limit(120s)
+  play(() => {
+    (rima, omar) = (joined("rima"), joined("omar"))
+    first = small_draft(rima)
+    for _ in 1..100 { _ = rima.send(Server.puzzles.revise(first)) }
+    wait(23h, jumps: 10)
+    expect rima.send(Server.puzzles.revise(first)) fails e and e.message.contains("100 puzzles")
+    expect rima.send(Server.puzzles.create("More")) fails e and e.message.contains("100 puzzles")
+    _ = omar.send(Server.puzzles.create("His own"))
+
+    // Deleting one makes room for one.
+    rima.send(Server.puzzles.delete(Seen.of(rima.send(Server.puzzles.one(first)))))
+    _ = rima.send(Server.puzzles.create("Instead"))
+    wait(61m, jumps: 10)
+    for _ in 1..100 { _ = rima.send(Server.puzzles.create("The next day")) }
+    expect rima.send(Server.puzzles.create("More")) fails e and e.message.contains("100 puzzles")
+    expect rima.send(Server.puzzles.mine()).size == 199
   })
 }
 
