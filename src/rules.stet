@@ -15,6 +15,12 @@ pub fn only_own_puzzles(before: State, after: State, user_id: Str) -> Bool {
     and after.accepted.all_changes(before.accepted, (id, _, _) => before.compiles(user_id, id))
 }
 
+pub fn within_daily_limit(before: State, after: State, user_id: Str, now: Moment) -> Bool {
+  after.puzzles.all_new_values(before.puzzles, it => it.created, created => {
+    created == now and before.may_add_puzzle(user_id, now)
+  })
+}
+
 pub fn words_stay_fixed(before: State, after: State) -> Bool {
   no_way_back = after.puzzles.all_changes(before.puzzles, (id, _, puzzle) => {
     not has_started(before, id) or puzzle?.stage != :drafting

@@ -91,6 +91,15 @@ pub fn State.standing_of(self, user_id: Str, puzzle_id: Str) -> Standing? {
   @testers.get((puzzle_id, user_id))?.standing
 }
 
+// A puzzle can take 200 KB, so this bounds what one account adds. A limit on their total would shut
+// a compiler out in the end, since a puzzle that has testers can't be deleted.
+const max_daily_puzzles = 100
+
+pub fn State.may_add_puzzle(self, user_id: Str, now: Moment) -> Bool {
+  own = @puzzles.all_with_key(it => it.compiler, user_id).values()
+  own.count(it => it.created > now - 24h) < max_daily_puzzles
+}
+
 pub const database = saved_state.Database<State>.new()
 
 // Users sign in with an email address that they've shown is theirs. Their session is in a cookie.
@@ -126,6 +135,12 @@ pub State is saved_state.Stored {
       rules.only_own_puzzles(before, after, user_id),
     )
     proved require own_puzzles
+
+    few_puzzles = tx.keeps_rule(
+      "nobody adds a puzzle if they have 100 from the last day",
+      rules.within_daily_limit(before, after, user_id, tx.now),
+    )
+    proved require few_puzzles
 
     fixed_words = tx.keeps_rule(
       "the words never change once testing has started",

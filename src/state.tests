@@ -38,6 +38,17 @@ test "only its compiler changes a puzzle" {
   expect not is_allowed("omar", db => db.grids.put("drafting", Private("drafting", Grid())))
 }
 
+test "nobody adds a puzzle if they have 100 from the last day, or backdates one" {
+  var before = State {}
+  count = each(99, 100)
+  for n in 0..count { before.puzzles.insert("{n}", puzzle_by("rima")) }
+  (user_id, age) = (each("rima", "omar"), each(0s, 1h))
+  var after = copy before, tx = saved_state.fake_tx(user_id, Moment.epoch() + age, 0)
+  after.puzzles.insert("new", puzzle_by(user_id))
+  saved_state.run_rules(before, after, edit tx)
+  expect (tx.broken_rule is none) == (age == 0s and (count == 99 or user_id == "omar"))
+}
+
 test "the words never change once testing has started" {
   expect is_allowed("rima", db => db.grids.put("drafting", Private("drafting", Grid())))
   id = each("testing", "closed")
