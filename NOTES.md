@@ -23,7 +23,8 @@ Anyone who has an account can make a puzzle, and is its *compiler*. Its *testers
 - Once testing has started, the words and crossings never change.
 - Only its tester writes a report or makes it final, and only while testing is open.
 - A final report is never changed, reopened or removed.
-- A puzzle that has testers isn't deleted.
+- A puzzle that has testers isn't deleted, nor one that someone is waiting to test.
+- Nobody starts or copies a puzzle while they have 100 from the last 24 hours.
 
 **What counts**
 - A crossing counts as help only if that tester solved the crossing word earlier.

@@ -39,7 +39,7 @@ The proofs take the word of Stet's store and sign-in, and say nothing of a call 
 - Only four functions can look inside a saved grid or report, and each refuses anyone but the compiler or a tester who has been let in.
 
 **Who does what**
-- No call to the server can break a rule under "Who does what" in NOTES.md. Those are checked on every save too. That only staff set someone else's name is only checked on every save.
+- No call to the server can break a rule under "Who does what" in NOTES.md. Those are checked on every save too. Counting someone's puzzles from the last day is only tested, and that only staff set someone else's name is only checked on every save.
 
 ## What's only tested
 Everything else, including the screens, reading a typed grid, and laying out the network.

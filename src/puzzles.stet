@@ -78,6 +78,10 @@ export mutation revise(edit db: State, edit tx: Tx, id: Text) -> Text {
 }
 
 fn add_draft(edit db: State, edit tx: Tx, title: Title) -> Text {
+  if not db.may_add_puzzle(tx.user_id, tx.now) {
+    fail calls.invalid("You can start up to 100 puzzles a day. Delete a new one, or try tomorrow.")
+  }
+
   // The store's ids begin with the time, which an invitation link mustn't give away.
   id = codec.hex(sha256.sha256(tx.new_id())[..16])
   db.puzzles.insert(id, Puzzle { compiler_id: tx.user_id, title, created: tx.now })

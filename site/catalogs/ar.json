@@ -366,6 +366,7 @@
   "text: Two words would have to cross “{answer}” in the same square.": "ستتقاطع كلمتان مع «{answer}» في الخانة نفسها.",
   "text: Use only Arabic letters and #.": "استعمل الحروف العربية وعلامة # فقط.",
   "text: You aren't allowed to do that.": "ليس مسموحًا لك بذلك.",
+  "text: You can start up to 100 puzzles a day. Delete a new one, or try tomorrow.": "يمكنك أن تبدأ 100 شبكة في اليوم على الأكثر. احذف شبكة جديدة، أو حاول غدًا.",
   "text: You can't test your own puzzle.": "لا يمكنك تجربة شبكتك.",
   "text: You don't have enough storage left for that.": "لم تبقَ لك مساحة كافية لذلك.",
   "text: You need an invitation to join.": "تحتاج إلى دعوة لتنضمّ.",
