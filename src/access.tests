@@ -6,7 +6,7 @@ import ../share/grid { Word, Wording }
 import ../share/solving { Entry }
 import ./account { joined, signed_in }
 import ./main { play }
-import ./people { invited }
+import ./people { invited, use_invitations }
 import ./words { small_draft }
 import ./puzzles { open_puzzle }
 import ./reports { as_it_is, hand_in, write }
@@ -39,6 +39,10 @@ test "only staff can tell what a member's email address is" with scenarios {
       () => admin.post_call(Server.people.invite("Ann", "ann@example.com", :member)),
       () => admin.post_call(Server.people.invite("Ann", "amy@example.com", :member)),
     )
+
+    _ = set_up_testing(bo, joined("left-bo"), "bo")
+    set_up_draft(bo, "bo")
+    use_invitations(admin)
   })
 }
 
@@ -59,6 +63,7 @@ test "nobody else can tell what's in an unfinished report, even the compiler" wi
     use_report(nada, id)
     set_up_draft(rima, "rima")
     pry([rima, nada, mal, admin], id)
+    use_invitations(admin)
     hand_in(nada, id, [])
     _ = rima.send(Server.findings.of_puzzle(id))
   })
@@ -81,6 +86,7 @@ test "a tester who hasn't finished can't tell that someone has, or how they did"
       use_report(nada, id)
       _ = nada.post_call(Server.findings.of_puzzle(id))
       pry([nada, mal, admin], id)
+      use_invitations(admin)
     },
     except: ["POST /_calls/reports/finish"],
   )
@@ -104,6 +110,7 @@ test "a tester who hasn't finished can't tell what an answer is, even by trying 
       write(nada, id, [(5, "قمر")])
       use_report(nada, id)
       pry([nada, mal, admin], id)
+      use_invitations(admin)
     },
     except: ["POST /_calls/reports/finish"],
   )
@@ -127,6 +134,7 @@ test "a tester who hasn't finished can't tell which words cross" with scenarios 
       write(nada, id, [(5, "نجم")])  // This couldn't cross what she writes for the sea.
       use_report(nada, id)
       pry([nada, mal, admin], id)
+      use_invitations(admin)
     },
     except: ["POST /_calls/reports/finish"],
   )
@@ -151,6 +159,7 @@ test "a tester who hasn't finished can't tell that an answer has been accepted" 
 
       use_report(nada, id)  // This tries the river too.
       pry([nada, mal, admin], id)
+      use_invitations(admin)
     },
     except: ["POST /_calls/reports/finish"],
   )
@@ -170,6 +179,7 @@ test "someone who hasn't been let in can't tell what the clues are, or how many"
     start_with_nada(rima, id, volunteers: [nada, mal])
     use_report(nada, id)
     pry([mal, admin], id)
+    use_invitations(admin)
   })
 }
 
@@ -187,6 +197,7 @@ test "a tester can't tell who else has asked to test" with scenarios {
 
     use_report(nada, id)
     pry([nada, mal, admin], id)
+    use_invitations(admin)
     hand_in(nada, id, [])
   })
 }
