@@ -5,6 +5,10 @@
 - **Which color does a word get when testers differ?** It's a dead end if fewer than half of them solved it. Otherwise it's an opener if at least half of those who solved it had no crossing letters, and if not, it needed help.
 - **May testers see the answers while they report?** That would spoil the test, so they see only clues and lengths, and type what they wrote on paper. A wrong answer counts as never solved.
 - **Does every word run straight across or down?** Here it does, so three words can't all cross each other. A puzzle whose words bend or run diagonally would need that test taken out of `Grid.with_crossing`.
+- **Should the compiler be able to leave a final report out of the results?** Here they can't. So a tester who hands in a blank one, just to see the answers, counts as failing every word for good, and two of those beside one real report make every word a dead end. Leaving reports out would also let a compiler flatter their puzzle.
+- **May the compiler count any wrong answer as right?** Here they may, even one that shares no letter with the grid's. It then counts as help to its crossing words, though the tester had a wrong letter there. The alternative is to allow only slips of a letter or two.
+- **Should the app check that the crossings could be printed?** Here it only refuses the cases that are listed below. A ring of words whose shared letters don't line up passes, and a draft that was saved before those checks can start testing as it is. A wrong crossing then counts as help. To be sure, the app would have to lay the grid out, or take only typed grids.
+- **Is 100 new puzzles a day the right limit?** It stops one account from filling the server in seconds, but that can still add about 20 MB a day, and nothing limits how often it reads the results. Anyone can make more accounts, unless share/joining.stet says that they need an invitation.
 
 ## Rules that must always hold
 Anyone who has an account can make a puzzle, and is its *compiler*. Its *testers* are the people whom that compiler has let in. Staff and admins look after accounts, and get no more of a puzzle than anyone else.
@@ -13,7 +17,7 @@ Anyone who has an account can make a puzzle, and is its *compiler*. Its *testers
 - A tester sees nobody else's results until their own report is final.
 - Until then they don't see the answers or the crossings either, and aren't told whether an answer is right.
 - Nobody else sees a report that isn't final, not even the compiler.
-- Someone who hasn't been let in sees only a puzzle's title, its compiler's name and whether testing is open, and needs its invitation link for that.
+- Someone who hasn't been let in sees only a puzzle's title, its compiler's name and whether testing is open, and needs its invitation link for that. A puzzle from before ids were hashed still has its date in that link.
 - The server's log has no invitation link, and nothing that's in a puzzle or a report.
 
 **Who does what**

@@ -34,7 +34,7 @@ The proofs take the word of Stet's store and sign-in, and say nothing of a call 
 
 **Who sees what**
 - The results can be read by the compiler and by the testers who have finished, and by nobody else.
-- No reply or refusal depends on an answer, a crossing, an accepted answer or a report that NOTES.md hides from its user, or on the clues if they haven't been let in. src/privacy.stet proves that for each query and mutation about puzzles, from a list that's kept by hand. It leaves out the account routes, timing, the signal that tells a page to refresh, and who is testing or has finished.
+- No reply or refusal depends on an answer, a crossing, an accepted answer or a report that NOTES.md hides from its user, or on the clues if they haven't been let in. src/privacy.stet proves that for each query and mutation about puzzles, from a list that's kept by hand. It leaves out the account routes, timing, the signal that tells a page to refresh, a puzzle's own details, and who is testing or has finished.
 - Nor does editing a report, or asking to test, copy such a secret to where its user could see it. For the other mutations that's only tested.
 - Only four functions can look inside a saved grid or report, and each refuses anyone but the compiler or a tester who has been let in.
 
@@ -42,11 +42,11 @@ The proofs take the word of Stet's store and sign-in, and say nothing of a call 
 - No call to the server can break a rule under "Who does what" in NOTES.md. Those are checked on every save too. Counting someone's puzzles from the last day is only tested, and that only staff set someone else's name is only checked on every save.
 
 ## What's only tested
-Everything else, including the screens, reading a typed grid, and laying out the network.
+Everything else, including the screens, reading a typed grid, telling clues apart, and laying out the network.
 
 That also goes for refusing a crossing that needs a square that's taken, or that joins two parallel words. Generated real grids are never refused. But nothing lays a grid out, so crossings that pass may still be impossible to print.
 
-Seven tests run a puzzle twice, with a different secret each time, and compare all that outsiders are sent. The secrets are an unfinished report, a final one, an answer, a crossing, an accepted answer, a clue, and who has asked to test. The outsiders always include a waiting tester and the admin. Other tests cover lost replies, screens that are behind, a race, crashes, and a puzzle of the largest size.
+Seven tests run a puzzle twice, with a different secret each time, and compare all that outsiders are sent. The secrets are an unfinished report, a final one, an answer, a crossing, an accepted answer, a clue, and who has asked to test. The outsiders always include a waiting tester and the admin. Other tests cover lost replies, screens that are behind, a race, crashes, what reaches the log, and a puzzle of the largest size.
 
 ## Finding your way
 - share/ has the puzzle's logic. Start with solving.stet.
