@@ -16,9 +16,11 @@ pub fn only_own_puzzles(before: State, after: State, user_id: Str) -> Bool {
 }
 
 pub fn within_daily_limit(before: State, after: State, user_id: Str, now: Moment) -> Bool {
-  after.puzzles.all_new_values(before.puzzles, it => it.created, created => {
-    created == now and before.may_add_puzzle(user_id, now)
-  })
+  after.puzzles.all_new_values(
+    before.puzzles,
+    it => it.created,
+    created => { created == now and before.may_add_puzzle(user_id, now) },
+  )
 }
 
 pub fn words_stay_fixed(before: State, after: State) -> Bool {
