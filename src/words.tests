@@ -22,6 +22,28 @@ pub fn small_draft(compiler: TestClient, title: Str = "Sunday") -> Text {
   id
 }
 
+// The same with Arabic clues. Beirut (1) crosses the sea (2) and a string (3), and the sea crosses
+// sand (4).
+pub fn arabic_draft(compiler: TestClient) -> Text {
+  id = compiler.send(Server.puzzles.create("Sunday"))
+  wordings = [
+    ("بيروت", "عاصمة لبنان"),
+    ("بحر", "مُحيط صغير"),
+    ("وتر", "من أجزاء العود"),
+    ("رمل", "على الشاطئ"),
+  ]
+
+  for (answer, clue) in wordings {
+    compiler.send(Server.words.add(id, Wording { answer, clue }))
+  }
+
+  for (a, b) in [(1, 2), (1, 3), (2, 4)] {
+    compiler.send(Server.words.set_crossing(id, a, b, true))
+  }
+
+  id
+}
+
 test "an impossible crossing is explained, and isn't saved" {
   play(() => {
     rima = joined("rima")

@@ -1,0 +1,51 @@
+// "Find a clue", and the searches on the Words and Results tabs.
+import test_tabs { BrowserTab, css }
+import server/scenarios { TestClient, wait }
+import ../share/grid { Wording }
+import ./account { joined }
+import ./main { play }
+import ./reports { hand_in }
+import ./testers { new_tester }
+import ./words { arabic_draft }
+import ./puzzles
+
+with scenarios
+
+type Screen = report | words | results
+
+// Starts testing a draft, and opens one of the screens that have a search.
+fn open_search(screen: Screen, compiler: TestClient, id: Str) -> BrowserTab {
+  compiler.send(Server.puzzles.start_testing(id))
+  ziad = new_tester(compiler, id, "ziad")
+  if screen is :report { return ziad.open_tab("/puzzles/{id}/report") }
+  hand_in(ziad, id, [])
+  compiler.open_tab("/puzzles/{id}/{screen.name}")
+}
+
+fn clues_found(tab: BrowserTab, typed: Str) -> List<Text> {
+  tab.type(css("input[type=search]"), typed)
+  wait(1s)
+  tab.texts(css(".clue bdi, td:nth-child(2) bdi"))
+}
+
+test "each search finds a clue whether it's typed with ة or ه, or with a doubled space"
+    with test_tabs {
+  play(() => {
+    (rima, screen) = (joined("rima"), each(Screen.all))
+    id = arabic_draft(rima)
+    rima.send(Server.words.add(id, Wording { answer: "الأم", clue: "من كتب الفقه" }))
+    tab = open_search(screen, rima, id)
+    expect clues_found(tab, "محيط") == ["مُحيط صغير"]
+    expect clues_found(tab, "اجزاء") == ["من أجزاء العود"]
+    for typed in ["عاصمة", "عاصمه", "عاصمة  لبنان"] {
+      expect clues_found(tab, typed) == ["عاصمة لبنان"]
+      expect tab.value(css("input[type=search]")) == typed
+    }
+
+    expect clues_found(tab, "فقة") == ["من كتب الفقه"]
+
+    // A tester can't search the answers.
+    expect clues_found(tab, "بيروت").size == if screen is :report { 0 } else { 1 }
+    expect clues_found(tab, "").size == 5
+  })
+}
