@@ -1,6 +1,7 @@
 // "Find a clue", and the searches on the Words and Results tabs.
 import test_tabs { BrowserTab, css }
 import server/scenarios { TestClient, wait }
+import ../share/arabic
 import ../share/grid { Wording }
 import ./account { joined }
 import ./main { play }
@@ -47,5 +48,32 @@ test "each search finds a clue whether it's typed with ة or ه, or with a doubl
     // A tester can't search the answers.
     expect clues_found(tab, "بيروت").size == if screen is :report { 0 } else { 1 }
     expect clues_found(tab, "").size == 5
+  })
+}
+
+// Every letter that answers take for another, and those others. Then a ligature, a letter in its
+// printed shape, and two things that take no square.
+fn spellings() -> List<Text> {
+  letters = List.filled_by(0x100, n => "{Char(0x600 + n)}").filter(it => arabic.length(it) == 1)
+  letters.filter(it => letters.count(other => arabic.are_alike(it, other)) > 1)
+    + ["لا", "\u{fefb}", "\u{fe94}", "ه\u{200c}", "ة\u{6e1}"]
+}
+
+test "each search takes two spellings for the same just when answers do" with test_tabs {
+  set_time_limit(120s)
+  play(() => {
+    (rima, screen) = (joined("rima"), each(Screen.all))
+    id = arabic_draft(rima)
+    words = spellings().map(it => "س{it}س")
+    clues = List.filled_by(words.size, n => "{words[n]} {n}")
+    for clue in clues {
+      rima.send(Server.words.add(id, Wording { answer: "قمر", clue }))
+    }
+
+    tab = open_search(screen, rima, id)
+    for typed in words {
+      alike = clues.filter(clue => arabic.are_alike(clue, typed))
+      expect alike.size > 1 and clues_found(tab, typed) == alike
+    }
   })
 }
