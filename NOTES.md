@@ -37,6 +37,7 @@ Anyone who has an account can make a puzzle, and is its *compiler*. Its *testers
 - Every word runs straight across or down, so three words can't all cross each other. The app doesn't check that crossings listed by hand could be printed.
 - A new crossing or answer is refused if two words would have to cross a third in the same square. So is a crossing of two words that their other crossings make parallel. Crossings that were saved earlier stay until the compiler removes them.
 - Answers are compared square by square. Vowel marks, spaces and stretching are ignored, and these count as one letter: ا أ إ آ ٱ, then ي ى ئ ی, then و ؤ, then ه ة, and ك ک.
+- The searches for a clue or a word take those same forms as one letter, and ignore case, accents and extra spaces too. "Find a clue" looks for what's typed as a phrase, and the tables look for each word of it.
 - An answer has 2 to 20 Arabic letters, and a puzzle has up to 250 words. A tester's answer has to fill its squares exactly.
 - Testing can start once two words cross, every word has a clue, and no two words of the same length have the same clue. Clues that differ only in case, spacing or invisible characters are the same, and a clue, title or name that has nothing to see is blank.
 - A typed grid only fills a draft that has no words. Its words run right to left and downward. A # or a spreadsheet's empty cell is a square with no letter, and spaces and empty lines are skipped.

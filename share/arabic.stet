@@ -53,5 +53,16 @@ pub fn plain(text: Str) -> Text {
   spelling
 }
 
+// Like `plain`, but for a text such as a clue, so it keeps spaces and whatever isn't Arabic.
+// Letters are taken apart and never joined, so a piece of a text is still a piece of it afterward.
+pub fn plain_text(text: Str) -> Text {
+  var spelling = ""
+  for c in unicode.nfkd(text).chars {
+    if c == ' ' or not takes_no_square(c) { spelling.push_char(plain_letter(c)) }
+  }
+
+  spelling
+}
+
 // Whether two spellings fill the same squares.
 pub fn are_alike(a: Str, b: Str) -> Bool { a == b or plain(a) == plain(b) }

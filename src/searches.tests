@@ -51,6 +51,20 @@ test "each search finds a clue whether it's typed with ة or ه, or with a doubl
   })
 }
 
+test "a table's search finds answers too, needs every word, and can be cleared" with test_tabs {
+  play(() => {
+    rima = joined("rima")
+    id = arabic_draft(rima)
+    rima.send(Server.words.add(id, Wording { answer: "قهوة", clue: "Coffee" }))
+    tab = open_search(each(Screen.words, Screen.results), rima, id)
+    expect clues_found(tab, "قهوه COFF") == ["Coffee"]
+    expect clues_found(tab, "لبنان عاصمه") == ["عاصمة لبنان"]
+    expect clues_found(tab, "قهوه عاصمه").is_empty()
+    tab.click("Clear filters")
+    expect tab.value(css("input[type=search]")) == "" and tab.count(css("tbody tr")) == 5
+  })
+}
+
 // Every letter that answers take for another, and those others. Then a ligature, a letter in its
 // printed shape, and two things that take no square.
 fn spellings() -> List<Text> {

@@ -1,9 +1,9 @@
 // The clues that a tester hasn't reported yet, each with a field for its answer.
 import icons { Icon }
 import messages
-import text_search
 import ../../share/grid { Prompt }
 import ../../src/reports { Sheet }
+import ./clue_search
 
 table Say                 | text: Literal? {
   question(answered: Int) | `{answered, plural, =0 {Which did you get first?} other {Which did you get next?}}`
@@ -26,7 +26,7 @@ pub fn clues_left(sheet: Sheet) -> List<Prompt> {
 pub view ClueList(id: Str, sheet: Sheet, edit typed: Map<Int, Text>) {
   var search = ""
   live left = clues_left(sheet)
-  live found = @left.filter(prompt => text_search.contains(prompt.clue, @search.trim()))
+  live found = @left.filter(prompt => clue_search.contains(prompt.clue, @search))
 
   // Someone who searched for the last clue will want to search for the next.
   fn start_over() {

@@ -8,6 +8,7 @@ import messages
 import extra/data_table
 import ../../share/results { Tally, WordResult }
 import ../../share/solving { Verdict }
+import ./clue_search
 import ./verdicts { TallyBar, VerdictBadge, verdict_name }
 
 table Say                        | text: Literal? {
@@ -34,11 +35,12 @@ data Row {
   tally: Tally,
   letters: F64?,
   help_given: Int,
+  words_found: Text,
 }
 
 Row is fields.Fields
 
-fn Row.new(found: WordResult) -> Row {
+fn Row.new(found: WordResult, query: data_table.Query) -> Row {
   Row {
     id: found.word.id,
     answer: found.word.answer,
@@ -48,13 +50,14 @@ fn Row.new(found: WordResult) -> Row {
     tally: found.tally,
     letters: found.average_letters,
     help_given: found.help_given,
+    words_found: clue_search.words_found("{found.word.answer} {found.word.clue}", query),
   }
 }
 
 fn columns() -> List<data_table.Column> {
   [
     data_table.column("answer", say(:answer)),
-    data_table.column("clue", say(:clue), cell_class: "wrap"),
+    data_table.column("clue", say(:clue), cell_class: "wrap", also_shows: ["words_found"]),
     data_table.column("verdict", say(:verdict), cell_class: "card-top"),
     data_table.column("solved", say(:solved)),
     data_table.column("tally.unaided", say(:unaided)),
@@ -64,9 +67,16 @@ fn columns() -> List<data_table.Column> {
 }
 
 pub view ResultTable(words: [WordResult]) {
-  live rows = words.map(found => Row(found))
-  live table =
-    data_table.table(@rows, row => "{row.id}", columns(), default_sort: "verdict,-help_given")
+  var query = data_table.Query {}
+  live rows = words.map(found => Row(found, @query))
+  live table = data_table.table(
+    @rows,
+    row => "{row.id}",
+    columns(),
+    @query,
+    default_sort: "verdict,-help_given",
+    on.query: @query = value,
+  )
 
   <div class="row">
     <h2>{say(:heading)}</h2>

@@ -7,6 +7,7 @@ import ../../share/grid { Grid }
 import ../../share/visible
 import ../../src/puzzles
 import ../../src/words
+import ./clue_search
 import ./crossing_picker { CrossingPicker }
 import ./grid_form { GridForm }
 import ./puzzle_layout { PuzzleLayout }
@@ -26,16 +27,17 @@ table Say                            | text: Literal? {
 
 Say is translated
 
-data Row { id: Int, answer: Text, clue: Text, crosses: Text }
+data Row { id: Int, answer: Text, clue: Text, crosses: Text, words_found: Text }
 
 Row is fields.Fields
 
-fn rows(grid: Grid) -> List<Row> {
+fn rows(grid: Grid, query: data_table.Query) -> List<Row> {
   grid.words.map(word => Row {
     id: word.id,
     answer: word.answer,
     clue: word.clue,
     crosses: grid.answers(grid.neighbors(word.id)).join("، "),
+    words_found: clue_search.words_found("{word.answer} {word.clue}", query),
   })
 }
 
@@ -51,9 +53,10 @@ view WordsScreen(id: Text) at "/puzzles/{id}/words" in PuzzleLayout {
 
 view WordTable(id: Str, grid: Grid, is_draft: Bool) {
   var editing: Int? = none
+  var query = data_table.Query {}
   live columns = [
     data_table.column("answer", say(:answer)),
-    data_table.column("clue", say(:clue), cell_class: "wrap"),
+    data_table.column("clue", say(:clue), cell_class: "wrap", also_shows: ["words_found"]),
     data_table.column(
       "crosses",
       say(:crosses),
@@ -63,7 +66,13 @@ view WordTable(id: Str, grid: Grid, is_draft: Bool) {
     ),
     data_table.actions_column(say(:change)),
   ].filter(column => is_draft or not column.is_actions)
-  live table = data_table.table(rows(grid), row => "{row.id}", @columns)
+  live table = data_table.table(
+    rows(grid, @query),
+    row => "{row.id}",
+    @columns,
+    @query,
+    on.query: @query = value,
+  )
 
   <div class="row">
     <h2>{say(:totals(grid.words.size, grid.crossings.size))}</h2>
