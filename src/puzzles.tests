@@ -1,9 +1,9 @@
-import test_tabs { css, open_tab }
+import test_tabs { css, open_tab, role }
 import server/scenarios { TestClient, anonymous, kill, start, wait }
 import ../share/grid { Wording, grid_of }
 import ./account { join_by_form, joined, signed_in }
 import ./main { play }
-import ./words { small_draft }
+import ./words { arabic_draft, small_draft }
 
 with scenarios
 
@@ -179,6 +179,30 @@ test "starting testing locks the words, and a copy of them can be changed" with 
     tab.click("Add the word")
     expect tab.is_visible("5 words, 3 crossings")
     expect rima.send(Server.words.list(id)).words.size == 4
+  })
+}
+
+test "a word that's changed in another tab while the question is open isn't locked" with test_tabs {
+  play(() => {
+    rima = joined("rima")
+    id = rima.send(Server.puzzles.revise(arabic_draft(rima)))
+    (tab, other) = (rima.open_tab("/puzzles/{id}/words"), rima.open_tab("/puzzles/{id}/words"))
+    tab.click("Start testing")
+    other.click("Edit رمل")
+    other.type(role(:field, "Answer"), "رمح")
+    other.click("Save")
+
+    // The first tab may or may not have heard of it by now.
+    wait(each(0s, 3s))
+    tab.click("Lock it and start")
+    expect rima.send(Server.puzzles.one(id)).stage is :drafting
+    expect tab.screen().contains("A word, clue or crossing has changed")
+    expect tab.texts(css("td .squares"))[3] == "ر م ح"
+
+    tab.click("Start testing")
+    tab.click("Lock it and start")
+    expect tab.is_visible("In testing")
+    expect rima.send(Server.words.list(id)).word(4)?.answer == "رمح"
   })
 }
 
