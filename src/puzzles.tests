@@ -1,6 +1,6 @@
 import test_tabs { css, open_tab, role }
 import server/scenarios { TestClient, anonymous, kill, start, wait }
-import ../share/grid { Wording, grid_of }
+import ../share/grid { Word, Wording, grid_of }
 import ./account { join_by_form, joined, signed_in }
 import ./main { play }
 import ./words { arabic_draft, small_draft }
@@ -203,6 +203,90 @@ test "a word that's changed in another tab while the question is open isn't lock
     tab.click("Lock it and start")
     expect tab.is_visible("In testing")
     expect rima.send(Server.words.list(id)).word(4)?.answer == "رمح"
+  })
+}
+
+// Each thing that can be done to a draft, and whether its words, clues or crossings then differ.
+table Meddling       | differs: Bool {
+  new_answer         | true
+  new_vowel_mark     | true
+  new_clue           | true
+  added_word         | true
+  removed_word       | true
+  added_crossing     | true
+  removed_crossing   | true
+  moved_crossing     | true
+  new_title          | false
+  same_wording       | false
+  word_came_and_went | false
+  crossing_put_back  | false
+}
+
+// `id` is an `arabic_draft` with a fifth word, which crosses nothing.
+fn meddle(compiler: TestClient, id: Str, meddling: Meddling) {
+  moon = copy compiler.send(Server.words.list(id)).words[4]
+  match meddling {
+    :new_answer => reword(compiler, id, moon, "نجم", moon.clue)
+    :new_vowel_mark => reword(compiler, id, moon, "قَمر", moon.clue)
+    :new_clue => reword(compiler, id, moon, moon.answer, "بدر")
+    :added_word => compiler.send(Server.words.add(id, Wording { answer: "ناي", clue: "قصبة" }))
+    :removed_word => compiler.send(Server.words.remove(id, Seen.of(moon)))
+    :added_crossing => compiler.send(Server.words.set_crossing(id, 4, 5, true))
+    :removed_crossing => compiler.send(Server.words.set_crossing(id, 1, 2, false))
+    :moved_crossing => for it in [Meddling.removed_crossing, Meddling.added_crossing] {
+      meddle(compiler, id, it)
+    }
+    :new_title => _ = compiler.send(Server.puzzles.rename(id, Edit.of("Sunday", "Monday")))
+    :same_wording => reword(compiler, id, moon, moon.answer, moon.clue)
+    :word_came_and_went => {
+      meddle(compiler, id, :added_word)
+      added = copy compiler.send(Server.words.list(id)).words[5]
+      compiler.send(Server.words.remove(id, Seen.of(added)))
+    }
+    :crossing_put_back => for do_cross in [false, true] {
+      compiler.send(Server.words.set_crossing(id, 1, 2, do_cross))
+    }
+  }
+}
+
+fn reword(compiler: TestClient, id: Str, word: Word, answer: Str, clue: Str) {
+  change = Edit.of(word.wording(), Wording { answer, clue })
+  _ = compiler.send(Server.words.reword(id, word.id, change))
+}
+
+type Timing = before_it_is_shown | while_asking | while_sending
+
+test "testing starts just if the words, clues and crossings are those that were asked about"
+    with test_tabs {
+  set_time_limit(120s)
+  play(() => {
+    rima = joined("rima")
+    id = arabic_draft(rima)
+    rima.send(Server.words.add(id, Wording { answer: "قمر", clue: "في السماء" }))
+    tab = rima.open_tab("/puzzles/{id}/words")
+    (meddling, timing) = (each(Meddling.all), each(Timing.all))
+    if timing is :before_it_is_shown {
+      tab.set_network(:offline)
+      meddle(rima, id, meddling)
+    }
+
+    tab.click("Start testing")
+    tab.set_network(if timing is :while_sending { :late_request(2s) } else { :ok })
+    if timing is :while_asking { meddle(rima, id, meddling) }
+    wait(3s)
+    tab.click("Lock it and start")
+    if timing is :while_sending { meddle(rima, id, meddling) }
+    wait(10s)
+    expect (rima.send(Server.puzzles.one(id)).stage is :drafting) == meddling.differs
+    expect tab.screen().contains("A word, clue or crossing has changed") == meddling.differs
+
+    if meddling.differs {
+      tab.set_network(:ok)
+      tab.click("Start testing")
+      tab.click("Lock it and start")
+    }
+
+    expect tab.is_visible("In testing")
   })
 }
 
