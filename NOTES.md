@@ -17,6 +17,7 @@ Anyone who has an account can make a puzzle, and is its *compiler*. Its *testers
 - Only its compiler changes a puzzle, or lets a tester in.
 - People ask to test for themselves, and only its compiler removes someone else.
 - Nobody tests their own puzzle.
+- Testing starts only on the words, clues and crossings that the compiler was asked about.
 - Once testing has started, the words and crossings never change.
 - Only its tester writes a report or makes it final, and only while testing is open.
 - A final report is never changed, reopened or removed.
@@ -40,6 +41,7 @@ Anyone who has an account can make a puzzle, and is its *compiler*. Its *testers
 - The searches for a clue or a word take those same forms as one letter, and ignore case, accents and extra spaces too. "Find a clue" looks for what's typed as a phrase, and the tables look for each word of it.
 - An answer has 2 to 20 Arabic letters, and a puzzle has up to 250 words. A tester's answer has to fill its squares exactly.
 - Testing can start once two words cross, every word has a clue, and no two words of the same length have the same clue. Clues that differ only in case, spacing or invisible characters are the same, and a clue, title or name that has nothing to see is blank.
+- "Start testing" asks about the draft as the page had it when that was pressed. If it differs by the time of the answer, it stays a draft and the compiler is told why. A new title is no difference, and nor is a change that was undone, but a word that was removed and added again is a new word.
 - A typed grid only fills a draft that has no words. Its words run right to left and downward. A # or a spreadsheet's empty cell is a square with no letter, and spaces and empty lines are skipped.
 - The compiler can count any wrong answer in a final report as right, and can undo that. It's meant for a tester who had the grid's word on paper, and the page says so. It then counts for every tester who wrote it, and as help to the crossing words. It stays accepted whoever's report is set aside.
 - Every final report counts, even a blank one, until the compiler sets it aside. They can do that, and undo it, whether testing is open or closed.

@@ -135,6 +135,16 @@ pub fn Grid.checked(take words: List<Word>, take crossings: List<Crossing>, next
   Grid { words, crossings, next_id }
 }
 
+// What a compiler agrees to lock. It leaves out what they can't see, which is the next id and the
+// order in which the crossings were listed.
+pub data Contents { words: List<Word>, crossings: List<Crossing> }
+
+pub fn Grid.contents(self) -> Contents {
+  claim result.words == @words and is_permutation(result.crossings, @crossings)
+
+  Contents { words: @words, crossings: @crossings.sorted_by(it => (it.first, it.second)) }
+}
+
 pub fn Grid.word(self, id: Int) -> Word? { @words.first_where(word => word.id == id) }
 
 pub fn Grid.answers(self, ids: [Int]) -> List<Text> { ids.filter_map(id => @word(id)?.answer) }

@@ -8,7 +8,7 @@ import ./account { joined, signed_in }
 import ./main { play }
 import ./people { invited, use_invitations }
 import ./words { small_draft }
-import ./puzzles { open_puzzle }
+import ./puzzles { lock, open_puzzle }
 import ./reports { as_it_is, hand_in, write }
 import ./testers { listed, new_tester }
 import ./findings
@@ -210,7 +210,7 @@ fn waiting_tester(id: Str, name: Str) -> TestClient {
 
 // Starts testing and lets Nada in. The other volunteers are left waiting.
 fn start_with_nada(compiler: TestClient, id: Str, volunteers: [TestClient]) {
-  compiler.send(Server.puzzles.start_testing(id))
+  lock(compiler, id)
   for volunteer in volunteers { volunteer.send(Server.testers.volunteer(id)) }
   compiler.send(Server.testers.let_in(id, listed(compiler, id, "nada").id))
 }

@@ -3,7 +3,7 @@
 import calls { Edit, Seen }
 import server/backend { Tx, User }
 import ../share/arabic
-import ../share/grid { Answer, Grid, Word, Wording }
+import ../share/grid { Answer, Contents, Grid, Word, Wording }
 import ../share/solving { Entry }
 import ./access
 import ./findings
@@ -181,7 +181,7 @@ pub type PuzzleChange =
   | create(title: Title)
   | revise
   | rename(title: Edit<Title>)
-  | start_testing
+  | start_testing(seen: Seen<Contents>)
   | set_open(is_open: Bool)
   | delete(seen: Seen<Summary>)
 
@@ -193,7 +193,8 @@ pub fn puzzle_changes_keep_secrets(twins: Twins, id: Text, change: PuzzleChange)
     :create(title) => twins.reply_alike((db, tx) => puzzles.create(edit db, edit tx, title))
     :revise => twins.reply_alike((db, tx) => puzzles.revise(edit db, edit tx, id))
     :rename(title) => twins.reply_alike((db, tx) => puzzles.rename(edit db, edit tx, id, title))
-    :start_testing => twins.reply_alike((db, tx) => puzzles.start_testing(edit db, edit tx, id))
+    :start_testing(seen) =>
+      twins.reply_alike((db, tx) => puzzles.start_testing(edit db, edit tx, id, seen))
     :set_open(is_open) =>
       twins.reply_alike((db, tx) => puzzles.set_open(edit db, edit tx, id, is_open))
     :delete(seen) => twins.reply_alike((db, tx) => puzzles.delete(edit db, edit tx, seen))

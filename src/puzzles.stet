@@ -5,7 +5,7 @@ import sha256
 import server/backend { Tx, User }
 import server/private_rows { Private }
 import ../share/arabic
-import ../share/grid { Grid }
+import ../share/grid { Contents, Grid }
 import ../share/visible
 import ./access
 import ./account
@@ -101,10 +101,24 @@ fn check_title(title: Str) {
   if visible.is_blank(title) { fail calls.invalid("Enter a title of up to 80 characters.") }
 }
 
-export mutation start_testing(edit db: State, edit tx: Tx, id: Text) {
+// Locks the draft, if it's still as the compiler saw it.
+export mutation start_testing(edit db: State, edit tx: Tx, id: Text, seen: Seen<Contents>) {
+  claim if succeeds {
+    access.saved_grid(db, id).words == seen.value.words
+      and is_permutation(access.saved_grid(db, id).crossings, seen.value.crossings)
+  }
+
+  claim if succeeds { db.puzzles.row(id)?.stage == :testing } else { identical(db, old db) }
+
   puzzle = access.puzzle(db, tx.user_id, id, :manage)
   if puzzle.stage is not :drafting { fail calls.invalid("Testing has already started.") }
-  check_ready(access.own_grid(db, tx.user_id, id))
+  draft = access.own_grid(db, tx.user_id, id)
+  seen.check_unchanged(
+    draft.contents(),
+    message: "A word, clue or crossing has changed, so this is still a draft. Look it over, and start testing again.",
+  )
+
+  check_ready(draft)
   db.puzzles.put(id, Puzzle { ..puzzle, stage: :testing })
 }
 

@@ -7,10 +7,16 @@ import ./words { arabic_draft, small_draft }
 
 with scenarios
 
+// Starts testing a draft as it now is.
+pub fn lock(compiler: TestClient, id: Str) {
+  seen = Seen.of(compiler.send(Server.words.list(id)).contents())
+  compiler.send(Server.puzzles.start_testing(id, seen))
+}
+
 // Returns the id of a `small_draft` that's open to testers.
 pub fn open_puzzle(compiler: TestClient, title: Str = "Sunday") -> Text {
   id = small_draft(compiler, title)
-  compiler.send(Server.puzzles.start_testing(id))
+  lock(compiler, id)
   id
 }
 
@@ -68,8 +74,7 @@ test "testing can't start until testers could tell the clues apart" {
   play(() => {
     rima = joined("rima")
     empty = rima.send(Server.puzzles.create("Empty"))
-    expect rima.send(Server.puzzles.start_testing(empty)) fails e
-      and e.message.contains("two words that cross")
+    expect lock(rima, empty) fails e and e.message.contains("two words that cross")
     expect rima.send(Server.puzzles.set_open(empty, true)) fails e
       and e.message.contains("hasn't started")
     for (clue, refusal) in [
@@ -78,12 +83,12 @@ test "testing can't start until testers could tell the clues apart" {
     ] {
       id = small_draft(rima)
       rima.send(Server.words.add(id, Wording { answer: "عود", clue }))
-      expect rima.send(Server.puzzles.start_testing(id)) fails e and e.message.contains(refusal)
+      expect lock(rima, id) fails e and e.message.contains(refusal)
     }
 
     longer = small_draft(rima)
     rima.send(Server.words.add(longer, Wording { answer: "مزمار", clue: "Flute" }))
-    rima.send(Server.puzzles.start_testing(longer))
+    lock(rima, longer)
   })
 }
 
@@ -93,7 +98,7 @@ test "a direction mark isn't a clue, and doesn't tell two clues apart" {
     id = small_draft(rima)
     (clue, refusal) = each(("\u{200f}", "has no clue yet"), ("Flute\u{200f}", "same length"))
     rima.send(Server.words.add(id, Wording { answer: "عود", clue }))
-    expect rima.send(Server.puzzles.start_testing(id)) fails e and e.message.contains(refusal)
+    expect lock(rima, id) fails e and e.message.contains(refusal)
   })
 }
 
@@ -171,7 +176,7 @@ test "starting testing locks the words, and a copy of them can be changed" with 
     tab.click("More")
     tab.click("Close testing")
     expect tab.is_visible("Testing closed")
-    expect rima.send(Server.puzzles.start_testing(id)) fails e and e.message.contains("already")
+    expect lock(rima, id) fails e and e.message.contains("already")
 
     tab.click("More")
     tab.click("Copy to a new draft")
@@ -287,6 +292,34 @@ test "testing starts just if the words, clues and crossings are those that were 
     }
 
     expect tab.is_visible("In testing")
+  })
+}
+
+test "a change that's on the screen before the question opens doesn't stop it" with test_tabs {
+  play(() => {
+    rima = joined("rima")
+    id = arabic_draft(rima)
+    tab = rima.open_tab("/puzzles/{id}/words")
+    tab.click("Start testing")
+    rima.send(Server.words.set_crossing(id, 2, 4, false))
+    wait(3s)
+    tab.click("Cancel")
+    expect tab.is_visible("4 words, 2 crossings")
+    for label in ["Start testing", "Lock it and start"] { tab.click(label) }
+    expect tab.is_visible("In testing")
+  })
+}
+
+// `stet build` doesn't see this message, so it wouldn't say if the catalog lacked it.
+test "the reason that it's still a draft is in Arabic too" with test_tabs {
+  play(() => {
+    rima = joined("rima")
+    id = arabic_draft(rima)
+    tab = rima.open_tab("/puzzles/{id}/words?lang=ar")
+    tab.click("ابدأ التجربة")
+    rima.send(Server.words.set_crossing(id, 2, 4, false))
+    tab.click("ثبّتها وابدأ")
+    expect tab.screen().contains("فبقيت الشبكة مسودة")
   })
 }
 

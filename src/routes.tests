@@ -29,12 +29,13 @@ test "nothing about a puzzle reaches the log or the mail, whether a call works o
     rima.send(Server.findings.set_accepted(id, Entry { word_id: 2, written: "نهر" }, true))
     draft = rima.send(Server.puzzles.revise(id))
     rima.send(Server.words.add(draft, Wording { answer: "قمر" }))
+    seen = Seen.of(rima.send(Server.words.list(draft)).contents())
     for caller in [anonymous(), mal, omar, copy rima] {
       _ = caller.get("/invitations/{id}")
       _ = caller.post_call(Server.findings.of_puzzle(id))
       _ = caller.post_call(Server.reports.add(id, 1, "بيروت"))
       _ = caller.post_call(Server.words.set_crossing(draft, 2, 4, true))
-      _ = caller.post_call(Server.puzzles.start_testing(draft))
+      _ = caller.post_call(Server.puzzles.start_testing(draft, seen))
     }
 
     rima.send(Server.puzzles.delete(Seen.of(rima.send(Server.puzzles.one(draft)))))

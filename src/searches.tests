@@ -8,7 +8,7 @@ import ./main { play }
 import ./reports { hand_in }
 import ./testers { new_tester }
 import ./words { arabic_draft }
-import ./puzzles
+import ./puzzles { lock }
 
 with scenarios
 
@@ -16,7 +16,7 @@ type Screen = report | words | results
 
 // Starts testing a draft, and opens one of the screens that have a search.
 fn open_search(screen: Screen, compiler: TestClient, id: Str) -> BrowserTab {
-  compiler.send(Server.puzzles.start_testing(id))
+  lock(compiler, id)
   ziad = new_tester(compiler, id, "ziad")
   if screen is :report { return ziad.open_tab("/puzzles/{id}/report") }
   hand_in(ziad, id, [])

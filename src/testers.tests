@@ -2,7 +2,7 @@ import test_tabs { css, open_tab }
 import server/scenarios { TestClient, becomes_true, wait }
 import ./account { join_by_form, joined }
 import ./main { play }
-import ./puzzles { open_puzzle }
+import ./puzzles { lock, open_puzzle }
 import ./words { small_draft }
 
 with scenarios
@@ -84,7 +84,7 @@ test "neither its link nor its place in a list tells an outsider when a puzzle w
     for _ in 0..7 { ids.push(rima.send(Server.puzzles.create("Monday"))) }
     expect Set.of(ids.map(id => Text(id[..6]))).size == ids.size
 
-    for id in ids[1..8] { rima.send(Server.puzzles.start_testing(id)) }
+    for id in ids[1..8] { lock(rima, id) }
     for id in ids[..8] { mal.send(Server.testers.volunteer(id)) }
     expect rima.send(Server.puzzles.mine()).map(it => it.id) == ids.reversed()
     his_list = mal.send(Server.puzzles.mine()).map(it => it.id)

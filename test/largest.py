@@ -53,7 +53,9 @@ def compile_puzzle(compiler):
         for other in neighbors(word):
             if other < word:
                 compiler.call("words/set_crossing", id=puzzle, a=word, b=other, do_cross=True)
-    compiler.call("puzzles/start_testing", id=puzzle)
+    draft = compiler.call("words/list", id=puzzle)
+    crossings = sorted(draft["crossings"], key=lambda it: (it["first"], it["second"]))
+    compiler.call("puzzles/start_testing", id=puzzle, seen=dict(words=draft["words"], crossings=crossings))
     return puzzle
 
 

@@ -1,5 +1,5 @@
 // What a compiler can do to a puzzle as a whole.
-import calls
+import calls { Seen }
 import editing { Draft }
 import icons { Icon }
 import messages
@@ -8,6 +8,7 @@ import widgets/dialog
 import widgets/menus { Menu, MenuItem }
 import widgets/toasts
 import ../../src/puzzles { Summary }
+import ../../src/words
 import ./layout { Field }
 
 table Say         | text: Literal? {
@@ -35,13 +36,6 @@ pub view PuzzleActions(puzzle: Summary) {
   var is_renaming = false
   live decision = calls.deciding_on(puzzle)
 
-  fn start_testing() {
-    if await dialog.confirm(say(:start_question), say(:start_detail), accept: say(:start_accept)) {
-      await Server.puzzles.start_testing(puzzle.id)
-      router.push("/puzzles/{puzzle.id}/testers")
-    }
-  }
-
   fn revise() {
     new_id = await Server.puzzles.revise(puzzle.id)
     toasts.show(say(:revised))
@@ -60,9 +54,7 @@ pub view PuzzleActions(puzzle: Summary) {
   }
 
   <div class="row">
-    if puzzle.stage is :drafting {
-      <button class="primary" on.click={await start_testing()}>{say(:start)}</button>
-    }
+    if puzzle.stage is :drafting { <StartButton id={puzzle.id}/> }
     <Menu aria-label={say(:more)} class="icon">
       view label() { <Icon name={icons.ellipsis}/> }
       <MenuItem on.click={@is_renaming = true}>{say(:rename)}</MenuItem>
@@ -78,6 +70,24 @@ pub view PuzzleActions(puzzle: Summary) {
       <Renamer key={puzzle.id} puzzle={puzzle} on.close={@is_renaming = false}/>
     }
   </div>
+}
+
+view StartButton(id: Text) {
+  live draft = Server.words.list(id)
+
+  fn start_testing() {
+    // This is taken before asking, since the page goes on following changes behind the question.
+    // allow(unchecked-edit): a change that was shown before the question opened mustn't stop it.
+    seen = Seen.of(@draft?.contents() else return)
+    if await dialog.confirm(say(:start_question), say(:start_detail), accept: say(:start_accept)) {
+      await Server.puzzles.start_testing(id, seen)
+      router.push("/puzzles/{id}/testers")
+    }
+  }
+
+  <button class="primary" disabled={@draft is none} on.click={await start_testing()}>
+    {say(:start)}
+  </button>
 }
 
 view Renamer(puzzle: Summary, on.close) {
