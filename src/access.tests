@@ -10,7 +10,7 @@ import ./people { invited, use_invitations }
 import ./words { small_draft }
 import ./puzzles { lock, open_puzzle }
 import ./reports { as_it_is, hand_in, write }
-import ./testers { listed, new_tester }
+import ./testers { listed, mark_aside, new_tester }
 import ./findings
 
 // This fails if a user can see or change what's another's, or use what's only for staff. It finds
@@ -165,6 +165,36 @@ test "a tester who hasn't finished can't tell that an answer has been accepted" 
   )
 }
 
+test "a tester who hasn't finished can't tell that a report is set aside" with scenarios {
+  set_time_limit(5m)
+  two_worlds.run(
+    play,
+    worlds => {
+      rima = joined("rima")
+      id = open_puzzle(rima)
+      hand_in(new_tester(rima, id, "omar"), id, [])
+      (nada, mal) = (new_tester(rima, id, "nada"), waiting_tester(id, "mal"))
+      (admin, omar_id) = (signed_in("admin"), listed(rima, id, "omar").id)
+      _ = worlds.secretly(
+        owner: rima,
+        outsiders: [nada, mal, admin],
+        () => rima.post_call(Server.testers.set_aside(id, omar_id, true)),
+      )
+
+      for outsider in [copy nada, copy mal, copy admin] {
+        for is_aside in [true, false] {
+          _ = outsider.post_call(Server.testers.set_aside(id, omar_id, is_aside))
+        }
+      }
+
+      use_report(nada, id)
+      pry([nada, mal, admin], id)
+      use_invitations(admin)
+    },
+    except: ["POST /_calls/reports/finish"],
+  )
+}
+
 test "someone who hasn't been let in can't tell what the clues are, or how many" with scenarios {
   set_time_limit(5m)
   two_worlds.run(play, worlds => {
@@ -282,6 +312,7 @@ fn set_up_testing(compiler: TestClient, volunteer: TestClient, name: Str) -> Tes
   use_report(tester, id)
   hand_in(tester, done, [(4, "عود")], note: "{name}'s note")
   compiler.send(Server.findings.set_accepted(done, Entry { word_id: 4, written: "عود" }, true))
+  for is_aside in [true, false] { mark_aside(compiler, done, "tester-{name}", is_aside) }
   tester
 }
 

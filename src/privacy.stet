@@ -30,6 +30,9 @@ spec fn puzzle_looks_alike(a: State, b: State, user_id: Str, id: Str) -> Bool {
   same_results = identical(a.grids.row(id), b.grids.row(id))
     and identical(a.accepted.row(id), b.accepted.row(id))
     and every tester_id: Text {
+      identical(a.set_aside.row((id, tester_id)), b.set_aside.row((id, tester_id)))
+    }
+    and every tester_id: Text {
       if a.testers.row((id, tester_id))?.standing == :finished {
         identical(a.reports.row((id, tester_id)), b.reports.row((id, tester_id)))
       }
@@ -226,6 +229,7 @@ pub fn word_changes_keep_secrets(twins: Twins, id: Text, change: WordChange) -> 
 pub type Decision =
   | let_in(tester_id: Text)
   | remove(seen: Seen<testers.Tester>)
+  | set_aside(tester_id: Text, is_aside: Bool)
   | set_accepted(entry: Entry, is_accepted: Bool)
 
 pub fn decisions_keep_secrets(twins: Twins, id: Text, change: Decision) -> ProofOnly<Bool>
@@ -236,6 +240,8 @@ pub fn decisions_keep_secrets(twins: Twins, id: Text, change: Decision) -> Proof
     :let_in(tester_id) =>
       twins.reply_alike((db, tx) => testers.let_in(edit db, edit tx, id, tester_id))
     :remove(seen) => twins.reply_alike((db, tx) => testers.remove(edit db, edit tx, id, seen))
+    :set_aside(tester_id, is_aside) =>
+      twins.reply_alike((db, tx) => testers.set_aside(edit db, edit tx, id, tester_id, is_aside))
     :set_accepted(entry, is_accepted) =>
       twins.reply_alike((db, tx) => findings.set_accepted(edit db, edit tx, id, entry, is_accepted))
   }

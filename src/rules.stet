@@ -80,3 +80,9 @@ pub fn final_reports_stay(before: State, after: State) -> Bool {
       (key, _, _) => before.testers.get(key)?.standing != :finished,
     )
 }
+
+pub fn only_compiler_sets_aside(before: State, after: State, user_id: Str) -> Bool {
+  after.set_aside.all_changes(before.set_aside, ((id, tester_id), _, _) => {
+    before.compiles(user_id, id) and before.standing_of(tester_id, id) == :finished
+  })
+}

@@ -60,6 +60,9 @@ pub fn Report.position_of(self, word_id: Int) -> Size? {
 // The testers' answers that a compiler counts as right, though they aren't the grid's.
 pub data Accepted { entries: List<Entry> }
 
+// Marks a final report that its compiler has left out of the results.
+pub data SetAside {}
+
 pub type State {
   pub names: store.Table<Text, UserName> = store.Table(),  // by user id
   pub puzzles: store.Table<Text, Puzzle, store.InMemory, PuzzleIndexes> = store.Table(),
@@ -67,6 +70,7 @@ pub type State {
   pub testers: store.Table<TesterKey, Tester, store.InMemory, TesterIndexes> = store.Table(),
   pub reports: store.Table<TesterKey, Private<Report>> = store.Table(),
   pub accepted: store.Table<Text, Private<Accepted>> = store.Table(),  // by puzzle id
+  pub set_aside: store.Table<TesterKey, SetAside> = store.Table(),
 }
 
 pub State is store.Tables
@@ -122,7 +126,8 @@ pub State is saved_state.Stored {
   // nothing is saved. state.tests tries to break each one.
   fn rules(before: State, after: State, edit tx: saved_state.Tx) {
     // A new table won't compile until it's listed here, as a reminder to give it rules.
-    State { names: _, puzzles: _, grids: _, testers: _, reports: _, accepted: _ } = after
+    State { names: _, puzzles: _, grids: _, testers: _, reports: _, accepted: _, set_aside: _ } =
+      after
     user_id = copy tx.user_id
 
     tx.guard_rule(
@@ -177,5 +182,11 @@ pub State is saved_state.Stored {
       rules.final_reports_stay(before, after),
     )
     proved require final_reports
+
+    reports_aside = tx.keeps_rule(
+      "only its compiler sets a report aside or counts it again, and only a final one",
+      rules.only_compiler_sets_aside(before, after, user_id),
+    )
+    proved require reports_aside
   }
 }

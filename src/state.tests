@@ -3,7 +3,7 @@
 
 // Returns whether the rules let `user_id` make this edit, starting from a State in which Rima has
 // a puzzle at each stage, under that stage's name. Mal is waiting to test the two that aren't
-// drafts, Omar is solving them, and Nada has finished.
+// drafts, Omar is solving them, Nada has finished, and Hala's final report is set aside.
 fn is_allowed(user_id: Str, role: Int = 0, make_edit: fn(edit State)) -> Bool {
   var before = State {}
   for stage in Stage.all { before.puzzles.insert(stage.name, puzzle_by("rima", stage)) }
@@ -11,7 +11,9 @@ fn is_allowed(user_id: Str, role: Int = 0, make_edit: fn(edit State)) -> Bool {
     set_standing(edit before, id, "mal", :waiting)
     set_standing(edit before, id, "omar", :solving)
     set_standing(edit before, id, "nada", :finished)
-    for tester_id in ["omar", "nada"] { set_report(edit before, id, tester_id, note: "") }
+    set_standing(edit before, id, "hala", :finished)
+    before.set_aside.put((id, "hala"), SetAside {})
+    for tester_id in ["omar", "nada", "hala"] { set_report(edit before, id, tester_id, note: "") }
   }
 
   var after = copy before, tx = saved_state.fake_tx(user_id, Moment.epoch(), role)
@@ -104,6 +106,14 @@ test "a final report is never changed, reopened or removed" {
     db.testers.remove(("testing", "nada"))
     db.reports.remove(("testing", "nada"))
   })
+}
+
+test "only its compiler sets a report aside or counts it again, and only a final one" {
+  (user_id, tester_id) = (each("rima", "nada", "omar"), each("nada", "omar", "mal", "ziad"))
+  (id, role) = (each("testing", "closed"), each(0, Role.admin.rank()))
+  expect is_allowed(user_id, role, db => db.set_aside.put((id, tester_id), SetAside {}))
+    == (user_id == "rima" and tester_id == "nada")
+  expect is_allowed(user_id, role, db => db.set_aside.remove((id, "hala"))) == (user_id == "rima")
 }
 
 fn set_report(edit db: State, id: Str, tester_id: Str, note: Str = "changed") {

@@ -1,9 +1,12 @@
+import tasks
 import test_tabs { css, open_tab }
 import server/scenarios { TestClient, becomes_true, wait }
-import ./account { join_by_form, joined }
+import ./account { join_by_form, joined, signed_in }
 import ./main { play }
 import ./puzzles { lock, open_puzzle }
-import ./words { small_draft }
+import ./reports { hand_in, write }
+import ./words { arabic_draft, small_draft }
+import ./findings
 
 with scenarios
 
@@ -139,5 +142,93 @@ test "a newcomer follows the link, asks, is let in, and is then removed" with te
     desk.click("Remove omar")
     desk.click("Remove them")
     expect becomes_true(2s, () => omar.count(css("#testing li")) == 0)
+  })
+}
+
+// ## Setting a report aside
+
+pub data Spoiled {
+  id: Text,
+  rima: TestClient,
+  hala: TestClient,
+  omar: TestClient,
+  ziad: TestClient,
+}
+
+// Rima's `arabic_draft`, which Hala has solved. Omar and Nada have handed in blank reports, and
+// Ziad is still solving.
+pub fn spoiled_puzzle() -> Spoiled {
+  rima = joined("rima")
+  id = arabic_draft(rima)
+  lock(rima, id)
+  (hala, omar) = (new_tester(rima, id, "hala"), new_tester(rima, id, "omar"))
+  hand_in(hala, id, [(2, "بحر"), (1, "بيروت"), (3, "وتر"), (4, "رمل")])
+  hand_in(omar, id, [], note: "Just looking")
+  hand_in(new_tester(rima, id, "nada"), id, [])
+  ziad = new_tester(rima, id, "ziad")
+  Spoiled { id, rima, hala, omar, ziad }
+}
+
+pub fn mark_aside(compiler: TestClient, id: Str, name: Str, is_aside: Bool = true) {
+  compiler.send(Server.testers.set_aside(id, listed(compiler, id, name).id, is_aside))
+}
+
+fn names_aside(compiler: TestClient, id: Str) -> List<Text> {
+  compiler.send(Server.testers.list(id)).filter(it => it.is_set_aside).map(it => it.name).sorted()
+}
+
+test "only the compiler sets a report aside or counts it again, and only a final one" {
+  play(() => {
+    Spoiled { id, rima, hala, omar, ziad } = spoiled_puzzle()
+    rima.send(Server.puzzles.set_open(id, each(true, false)))
+    expect names_aside(rima, id).is_empty()
+    mark_aside(rima, id, "omar")
+    admin = signed_in("admin")
+    for (name, is_aside) in [("nada", true), ("omar", false)] {
+      call = Server.testers.set_aside(id, listed(rima, id, name).id, is_aside)
+      for tester in [copy hala, copy omar, copy ziad] {
+        expect tester.send(call) fails e and e.kind is :forbidden
+      }
+
+      expect admin.send(call) fails e and e.kind is :not_found
+      expect mark_aside(rima, id, "ziad", is_aside) fails e
+        and e.message == "Only a final report can be set aside."
+    }
+
+    expect names_aside(rima, id) == ["omar"]
+    mark_aside(rima, id, "omar", false)
+    expect names_aside(rima, id).is_empty()
+  })
+}
+
+test "a report that's set aside stays final, and its tester still sees it and the results" {
+  play(() => {
+    Spoiled { id, rima, hala, omar, .. } = spoiled_puzzle()
+    her_report = hala.send(Server.reports.mine(id))
+    for name in ["hala", "omar"] { mark_aside(rima, id, name) }
+    expect hala.send(Server.reports.mine(id)) == her_report
+    expect omar.send(Server.findings.of_puzzle(id)) == rima.send(Server.findings.of_puzzle(id))
+    expect rima.send(Server.testers.remove(id, Seen.of(listed(rima, id, "omar")))) fails e
+      and e.message == "Their report is final, so it stays."
+    omar.send(Server.testers.volunteer(id))
+    expect write(omar, id, [(2, "بحر")]) fails e and e.message.contains("Your report is final")
+  })
+}
+
+test "if a tester finishes just as their report is set aside, it's only set aside once it's final" {
+  play(() => {
+    Spoiled { id, rima, ziad, .. } = spoiled_puzzle()
+    finishing = Server.reports.finish(id, Seen.of([]), "")
+    setting = Server.testers.set_aside(id, listed(rima, id, "ziad").id, true)
+    simulate(only: [], () => {
+      replies = tasks.map_index(2, i => if i == 0 {
+        ziad.post_call(finishing)
+      } else {
+        rima.post_call(setting)
+      })
+
+      found = listed(rima, id, "ziad")
+      expect found.standing is :finished and found.is_set_aside == (replies[1].status() == 200)
+    })
   })
 }

@@ -324,6 +324,7 @@
   "text: Every row needs the same number of squares.": "يجب أن يتساوى عدد الخانات في كل الصفوف.",
   "text: List at least two words that cross first.": "أدخل أولًا كلمتين متقاطعتين على الأقل.",
   "text: No final report has that answer.": "ليس هذا الجواب في أي تقرير نهائي.",
+  "text: Only a final report can be set aside.": "لا يُستبعد إلا تقرير نهائي.",
   "text: Sign in again first.": "سجّل الدخول من جديد أولًا.",
   "text: Testing has already started.": "بدأت التجربة من قبل.",
   "text: Testing has started, so the words can't change. Make a new draft instead.": "بدأت التجربة، فلا يمكن تغيير الكلمات. أنشئ مسودة جديدة.",
