@@ -6,7 +6,11 @@ import ./solving { Attempt, Entry, Verdict }
 // One tester's go at the puzzle. It has an attempt for each word, in the grid's order.
 pub data Solve { key tester_id: Text, name: Text, note: Text, attempts: List<Attempt> }
 
-pub data Results { grid: Grid, solves: List<Solve> }
+// Whose a report is, and their note. It's all that's shown of one that's set aside.
+pub data Remark { key tester_id: Text, name: Text, note: Text }
+
+// Only `solves` count toward any figure.
+pub data Results { grid: Grid, solves: List<Solve>, set_aside: List<Remark> }
 
 // Whether a report has both words right, and `first` before `second`.
 spec fn solves_in_order(

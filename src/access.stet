@@ -135,8 +135,14 @@ pub fn own_report(db: State, user_id: Str, id: Str) -> Report {
   stored.read(private_rows.read_as(user_id)) else panic("a report is saved under its tester's id")
 }
 
-// All that a puzzle's results are worked out from. Each report comes with its tester's id.
-pub data Evidence { grid: Grid, accepted: List<Entry>, reports: List<(Text, Report)> }
+// All that a puzzle's results are worked out from. Each report comes with its tester's id, and
+// `set_aside` has the ids of those that don't count.
+pub data Evidence {
+  grid: Grid,
+  accepted: List<Entry>,
+  reports: List<(Text, Report)>,
+  set_aside: List<Text>,
+}
 
 pub fn evidence(db: State, user_id: Str, id: Str) -> Evidence {
   // A tester gets this when their own report is final, and not before.
@@ -167,14 +173,23 @@ pub fn evidence(db: State, user_id: Str, id: Str) -> Evidence {
     result.grid == saved_grid(db, id) and result.accepted == saved_accepted(db, id)
   }
 
+  claim if succeeds {
+    every it in result.reports {
+      result.set_aside.has(it.0) == (db.set_aside.row((id, it.0)) is not none)
+    }
+  }
+
   permit(place(db, user_id, id), :see_results)
-  reports = finished_testers(db, id)
-    .map(tester_id => (copy tester_id, unseal(db.reports.get((id, tester_id))) else Report {}))
+  finished = finished_testers(db, id)
+  reports = finished.map(
+    tester_id => (copy tester_id, unseal(db.reports.get((id, tester_id))) else Report {})
+  )
 
   Evidence {
     grid: unseal(db.grids.get(id)) else Grid(),
     accepted: unseal(db.accepted.get(id))?.entries else [],
     reports,
+    set_aside: finished.filter(tester_id => db.set_aside.has((id, tester_id))),
   }
 }
 

@@ -2,7 +2,7 @@
 import calls
 import server/backend { Tx, User }
 import server/private_rows { Private }
-import ../share/results { Results, Solve }
+import ../share/results { Remark, Results, Solve }
 import ../share/solving { Entry }
 import ./access
 import ./account
@@ -21,29 +21,59 @@ export query of_puzzle(user: User, db: State, id: Text) -> Results {
     == (db.puzzles.row(id)?.compiler_id == user.id
       or db.testers.row((id, user.id))?.standing == :finished)
 
-  // It has a solve for each tester who has finished, and no others.
+  // It has a solve for each final report that isn't set aside, and no others.
   claim if succeeds {
     result.solves.all_distinct(it => it.tester_id) and every tester_id: Text {
       (any it in result.solves { it.tester_id == tester_id })
-        == (db.testers.row((id, tester_id))?.standing == :finished)
+        == (db.testers.row((id, tester_id))?.standing == :finished
+          and db.set_aside.row((id, tester_id)) is none)
     }
   }
 
-  // Each comes from that tester's own report, and from this puzzle's grid and accepted answers.
+  // It names each one that is, with its note.
+  claim if succeeds {
+    result.set_aside.all_distinct(it => it.tester_id) and every tester_id: Text {
+      (any it in result.set_aside { it.tester_id == tester_id })
+        == (db.testers.row((id, tester_id))?.standing == :finished
+          and db.set_aside.row((id, tester_id)) is not none)
+    }
+  }
+
+  claim if succeeds {
+    every it in result.set_aside {
+      it.name == (db.names.row(it.tester_id) else "")
+        and it.note == access.saved_report(db, id, it.tester_id).note
+    }
+  }
+
+  // Each solve comes from that tester's own report, and from this puzzle's grid and accepted
+  // answers.
   claim if succeeds {
     result.grid == access.saved_grid(db, id)
       and every solve in result.solves { is_as_saved(db, id, solve) }
   }
 
   evidence = access.evidence(db, user.id, id)
-  solves = evidence.reports.map(((tester_id, report)) => Solve {
+  counted = evidence.reports.filter(it => not evidence.set_aside.has(it.0))
+  solves = counted.map(((tester_id, report)) => Solve {
     tester_id,
     name: account.name_of(db, tester_id),
     note: report.note,
     attempts: results.attempts(evidence.grid, report.entries, evidence.accepted),
   })
 
-  Results { grid: evidence.grid, solves: solves.sorted_by(solve => solve.name[..]) }
+  uncounted = evidence.reports.filter(it => evidence.set_aside.has(it.0))
+  set_aside = uncounted.map(((tester_id, report)) => Remark {
+    tester_id,
+    name: account.name_of(db, tester_id),
+    note: report.note,
+  })
+
+  Results {
+    grid: evidence.grid,
+    solves: solves.sorted_by(solve => solve.name[..]),
+    set_aside: set_aside.sorted_by(remark => remark.name[..]),
+  }
 }
 
 // A final report can't change, so this is how a slip in copying one out is put right. The compiler

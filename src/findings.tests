@@ -4,7 +4,7 @@ import ./account { joined, signed_in }
 import ./main { play }
 import ./puzzles { open_puzzle }
 import ./reports { hand_in, write }
-import ./testers { new_tester }
+import ./testers { Spoiled, listed, mark_aside, new_tester, spoiled_puzzle }
 
 with scenarios
 
@@ -93,6 +93,36 @@ test "an accepted answer counts for all who wrote it, and undoing one leaves the
     expect words_solved(rima, id) == ["24", "2", "2"]
     accept(rima, id, 2, "نَهر", false)
     expect words_solved(rima, id) == ["4", "", "2"]
+  })
+}
+
+test "the results are those of a puzzle that never had the reports that are set aside" {
+  play(() => {
+    rima = joined("rima")
+    (id, twin) = (open_puzzle(rima), open_puzzle(rima))
+    reports: [(Str, List<(Int, Str)>)] = [
+      ("hala", [(2, "بحر"), (1, "بيروت")]),
+      ("nada", [(1, "بيروت"), (4, "عود")]),
+      ("omar", []),
+    ]
+
+    var named = List<Text>()
+    for (name, lines) in reports {
+      tester = new_tester(rima, id, name)
+      hand_in(tester, id, lines, note: "By {name}")
+      if each(true, false) {
+        mark_aside(rima, id, name)
+        named.push("{name}: By {name}")
+      } else {
+        tester.send(Server.testers.volunteer(twin))
+        rima.send(Server.testers.let_in(twin, listed(rima, twin, name).id))
+        hand_in(tester, twin, lines, note: "By {name}")
+      }
+    }
+
+    found = rima.send(Server.findings.of_puzzle(id))
+    expect Results { ..found, set_aside: [] } == rima.send(Server.findings.of_puzzle(twin))
+    expect found.set_aside.map(it => "{it.name}: {it.note}") == named
   })
 }
 
@@ -282,4 +312,98 @@ test "an arrow is drawn from the word that helped, toward the word that it helpe
 fn first_number(tab: BrowserTab, selector: Str, attribute: Str) -> F64 {
   text = tab.attribute(css(selector), attribute) else ""
   text.replace("translate(", "").cut(' ').0.to_float() else panic("that isn't a number")
+}
+
+// ## Reports that are set aside
+
+test "setting blank reports aside mends the results, and counting them again undoes that"
+    with test_tabs {
+  set_time_limit(120s)
+  play(() => {
+    Spoiled { id, rima, hala, omar, .. } = spoiled_puzzle()
+    tab = rima.open_tab("/puzzles/{id}/results")
+    at_first = tab.screen()
+    expect tab.count(css(".word.dead_end")) == 4 and tab.count(css(".alert")) == 0
+    expect tab.texts(css("td:nth-child(4)")) == List.filled(4, Text("1 of 3"))
+
+    mark_aside(rima, id, "omar")
+    wait(3s)
+    expect tab.texts(css(".word.opener")) == ["بحر"] and tab.count(css(".word.needed_help")) == 3
+    expect tab.texts(css("td:nth-child(4)")) == List.filled(4, Text("1 of 2"))
+
+    rima.send(Server.puzzles.set_open(id, false))
+    mark_aside(rima, id, "nada")
+    for is_restarted in [false, true] {
+      if is_restarted {
+        kill()
+        start([])
+      }
+
+      for viewer in [copy rima, copy hala, copy omar] { expect_only_hala_counts(viewer, id) }
+    }
+
+    mark_aside(rima, id, "hala")
+    tab.reload()
+    expect tab.is_visible("Every final report is set aside, so there are no results to show.")
+    expect tab.texts(css(".set-aside li")) == ["hala", "nada", "omar"]
+      and tab.is_visible("Just looking")
+    expect tab.count(css(".network, table")) == 0
+
+    for name in ["hala", "nada", "omar"] { mark_aside(rima, id, name, false) }
+    rima.send(Server.puzzles.set_open(id, true))
+    wait(3s)
+    expect tab.screen() == at_first
+  })
+}
+
+fn expect_only_hala_counts(viewer: TestClient, id: Str) {
+  tab = viewer.open_tab("/puzzles/{id}/results")
+  expect tab.has_text(css(".set-aside"), "The compiler has set aside these testers' reports")
+  expect tab.texts(css(".set-aside li")) == ["nada", "omar"]
+  expect tab.texts(css(".notes bdi")) == ["Just looking", "omar"]
+  expect tab.texts(css(".lens option")) == ["All testers (1)", "hala"]
+  expect tab.texts(css("tbody tr")) == [
+    "بحر مُحيط صغير Opener 1 of 1 1 0.0 2",
+    "بيروت عاصمة لبنان Needed help 1 of 1 0 1.0 1",
+    "وتر من أجزاء العود Needed help 1 of 1 0 1.0 0",
+    "رمل على الشاطئ Needed help 1 of 1 0 1.0 0",
+  ]
+
+  tab.click("بحر: Opener")
+  expect tab.texts(css(".attempts li")) == ["hala Solved 1st, from the clue alone."]
+  tab.close()
+}
+
+test "a report that's set aside as it's replayed leaves the arrows, shortlists and download"
+    with test_tabs {
+  play(() => {
+    (rima, _, id) = tested_puzzle()
+    tab = rima.open_tab("/puzzles/{id}/results")
+    tab.type("Whose results", "nada")
+    mark_aside(rima, id, "nada")
+    wait(3s)
+    expect tab.value("Whose results") == "" and not tab.is_visible("Replay")
+
+    // Only she got the flute wrong, or had help with the string.
+    expect arrows(tab)[1] == "وتر helped with بيروت"
+    expect tab.texts(css(".shortlist strong")) == ["بحر", "وتر"]
+    tab.click("Download")
+    expect tab.downloads()[0].text().replace("\"", "").contains("وتر,String,Opener,2,2,0.0,1")
+
+    mark_aside(rima, id, "nada", false)
+    wait(3s)
+    expect tab.value("Whose results") == "" and not tab.is_visible("Replay")
+  })
+}
+
+test "a solving tester's page is sent nothing when a report is set aside" with test_tabs {
+  play(() => {
+    Spoiled { id, rima, ziad, .. } = spoiled_puzzle()
+    tab = ziad.open_tab("/puzzles/{id}/report")
+    wait(3s)
+    before = tab.received_text()
+    mark_aside(rima, id, "omar")
+    wait(3s)
+    expect tab.received_text() == before
+  })
 }

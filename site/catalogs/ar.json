@@ -182,6 +182,8 @@
   "site/src/result_table.Say.help_given: Letters given": "حروف أعطتها",
   "site/src/result_table.Say.download: Download": "تنزيل",
   "site/src/results_screen.Say.no_reports: No report is final yet. The results will appear here as soon as one is.": "لا تقرير نهائيًا بعد. ستظهر النتائج هنا مع أول تقرير.",
+  "site/src/results_screen.Say.set_aside: The compiler has set aside these testers' reports, so they count toward nothing here:": "استبعد المُعِدّ تقارير هؤلاء المجرّبين، فلا تُحسب في شيء هنا:",
+  "site/src/results_screen.Say.all_set_aside: Every final report is set aside, so there are no results to show.": "كل التقارير النهائية مستبعدة، فلا نتائج تُعرض.",
   "site/src/results_screen.Say.notes: What the testers said": "ملاحظات المجرّبين",
   "site/src/results_screen.Say.show_all: Show every word": "اعرض كل الكلمات",
   "site/src/results_screen.Say.whose: Whose results": "صاحب النتائج",

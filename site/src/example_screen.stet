@@ -78,7 +78,7 @@ fn example() -> Results {
     solve(grid, "مايا", "فيروز بيروت زعتر ارز جبران لبنان بحر زيتون ناي=عود"),
   ]
 
-  Results { grid, solves }
+  Results { grid, solves, set_aside: [] }
 }
 
 // `order` lists a tester's answers. A wrong one follows the right one and an equals sign.

@@ -1,7 +1,7 @@
 // Where the solvers broke through.
 import avatar { Avatar }
 import messages
-import ../../share/results { Results, Solve }
+import ../../share/results { Remark, Results }
 import ../../share/visible
 import ../../src/findings
 import ../../src/puzzles
@@ -15,6 +15,8 @@ import ./word_detail { Highlights, WordDetail }
 
 table Say              | text: Literal? {
   no_reports           | `No report is final yet. The results will appear here as soon as one is.`
+  set_aside            | `The compiler has set aside these testers' reports, so they count toward nothing here:`
+  all_set_aside        | `Every final report is set aside, so there are no results to show.`
   notes                | `What the testers said`
   show_all             | `Show every word`
   whose                | `Whose results`
@@ -29,8 +31,19 @@ view ResultsScreen(id: Text) at "/puzzles/{id}/results" in PuzzleLayout {
   live puzzle = await Server.puzzles.one(id)
   live found = await Server.findings.of_puzzle(id)
 
+  if not @found.set_aside.is_empty() {
+    <div class="alert warning set-aside">
+      <p>{say(:set_aside)}</p>
+      <ul>
+        for remark in @found.set_aside { <li><bdi>{remark.name}</bdi></li> }
+      </ul>
+    </div>
+  }
   if @found.solves.is_empty() {
-    <p class="empty">{say(:no_reports)}</p>
+    <p class="empty">
+      {say(if @found.set_aside.is_empty() { :no_reports } else { :all_set_aside })}
+    </p>
+    <Notes found={@found}/>
   } else {
     <Findings found={@found} own_id={if @puzzle.my_place is :compiler { id } else { none }}/>
   }
@@ -47,6 +60,13 @@ pub view Findings(found: Results, own_id: Text? = none) {
     picture.of_tester(found.grid, one, @steps)
   } else {
     picture.of_everyone(found, @words)
+  }
+
+  // The report that's being replayed may be set aside.
+  task show_everyone {
+    run while @solve is none
+
+    @tester_id = ""
   }
 
   fn choose(chosen: Str) {
@@ -84,18 +104,21 @@ pub view Findings(found: Results, own_id: Text? = none) {
     </aside>
   </div>
   <ResultTable words={@words}/>
-  <Notes solves={found.solves.filter(solve => not visible.is_blank(solve.note))}/>
+  <Notes found={found}/>
 }
 
-view Notes(solves: [Solve]) {
-  if solves.is_empty() { return }
+view Notes(found: Results) {
+  counted = found.solves.map(it => Remark { tester_id: it.tester_id, name: it.name, note: it.note })
+  remarks = (counted + found.set_aside).filter(it => not visible.is_blank(it.note))
+
+  if remarks.is_empty() { return }
 
   <h2>{say(:notes)}</h2>
   <ul class="list notes">
-    for solve in solves {
+    for remark in remarks {
       <li>
-        <Avatar name={solve.name}/>
-        <div><bdi>{solve.note}</bdi><small><bdi>{solve.name}</bdi></small></div>
+        <Avatar name={remark.name}/>
+        <div><bdi>{remark.note}</bdi><small><bdi>{remark.name}</bdi></small></div>
       </li>
     }
   </ul>
