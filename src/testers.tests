@@ -232,3 +232,21 @@ test "if a tester finishes just as their report is set aside, it's only set asid
     })
   })
 }
+
+test "the compiler sets a final report aside on the Testers tab, and counts it again"
+    with test_tabs {
+  play(() => {
+    Spoiled { id, rima, .. } = spoiled_puzzle()
+    rima.send(Server.puzzles.set_open(id, each(true, false)))
+    tab = rima.open_tab("/puzzles/{id}/testers")
+    expect not tab.is_visible("Set aside ziad's report")
+    tab.click("Set aside omar's report")
+    expect names_aside(rima, id) == ["omar"] and not tab.is_visible("Remove omar")
+    expect tab.count(css("li", showing: "Not counted")) == 1
+      and tab.has_text(css("li", showing: "Not counted"), "omar@example.com")
+
+    wait(1s)
+    tab.click("Count omar's report again")
+    expect names_aside(rima, id).is_empty() and not tab.is_visible("Not counted")
+  })
+}

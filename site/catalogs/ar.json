@@ -216,6 +216,11 @@
   "site/src/testers_screen.Say.remove_question: Remove {name}?": "هل تزيل {name}؟",
   "site/src/testers_screen.Say.remove_detail: Any report that they've begun will be lost.": "سيضيع ما كُتب من التقرير.",
   "site/src/testers_screen.Say.remove_accept: Remove them": "تأكيد الإزالة",
+  "site/src/testers_screen.Say.is_set_aside: Not counted": "لا يُحسب",
+  "site/src/testers_screen.Say.set_aside: Set aside": "استبعاد",
+  "site/src/testers_screen.Say.set_aside_named: Set aside {name}'s report": "استبعاد تقرير {name}",
+  "site/src/testers_screen.Say.count_again: Count again": "احسبه من جديد",
+  "site/src/testers_screen.Say.count_again_named: Count {name}'s report again": "احسب تقرير {name} من جديد",
   "site/src/verdicts.Say.for_all: {verdict, select, opener {At least half of its solvers had no letters} needed_help {Most of its solvers had crossing letters} other {Fewer than half of the testers solved it}}": "{verdict, select, opener {حلّها بلا حروف نصفُ من حلّوها أو أكثر} needed_help {أكثر من حلّوها كانت لديهم حروف منها} other {حلّها أقل من نصف المجرّبين}}",
   "site/src/verdicts.Say.for_one: {verdict, select, opener {Solved from the clue alone} needed_help {Solved with crossing letters} other {Left blank, or answered wrongly}}": "{verdict, select, opener {حُلّت من التعريف وحده} needed_help {حُلّت بحروف التقاطع} other {تُركت فارغة، أو كان جوابها خطأ}}",
   "site/src/verdicts.Say.tally: {unaided} from the clue alone, {helped} with help, {unsolved} never": "{unaided} من التعريف وحده، و{helped} بمساعدة، و{unsolved} بلا حل",

@@ -1,4 +1,5 @@
-// Where a compiler invites testers, lets them in, and sees how far each has got.
+// Where a compiler invites testers, lets them in, sees how far each has got, and sets reports
+// aside.
 import avatar { Avatar }
 import browser
 import calls
@@ -10,22 +11,27 @@ import ../../src/testers { Tester }
 import ./badges { StandingBadge }
 import ./puzzle_layout { PuzzleLayout }
 
-table Say                     | text: Literal? {
-  testers                     | `Testers`
-  nobody                      | `Nobody has asked to test this puzzle yet.`
-  invite                      | `Invite testers`
-  how                         | `Send this link with the printed puzzle. Whoever opens it can ask to test, and sees no clues until you let them in.`
-  link                        | `Invitation link`
-  copy_link                   | `Copy the link`
-  copied                      | `The link is copied.`
-  not_open                    | `People can only ask to test while testing is open.`
-  let_in                      | `Let in`
-  let_in_named(name: Text)    | `Let {name} in`
-  remove                      | `Remove`
-  remove_named(name: Text)    | `Remove {name}`
-  remove_question(name: Text) | `Remove {name}?`
-  remove_detail               | `Any report that they've begun will be lost.`
-  remove_accept               | `Remove them`
+table Say                       | text: Literal? {
+  testers                       | `Testers`
+  nobody                        | `Nobody has asked to test this puzzle yet.`
+  invite                        | `Invite testers`
+  how                           | `Send this link with the printed puzzle. Whoever opens it can ask to test, and sees no clues until you let them in.`
+  link                          | `Invitation link`
+  copy_link                     | `Copy the link`
+  copied                        | `The link is copied.`
+  not_open                      | `People can only ask to test while testing is open.`
+  let_in                        | `Let in`
+  let_in_named(name: Text)      | `Let {name} in`
+  remove                        | `Remove`
+  remove_named(name: Text)      | `Remove {name}`
+  remove_question(name: Text)   | `Remove {name}?`
+  remove_detail                 | `Any report that they've begun will be lost.`
+  remove_accept                 | `Remove them`
+  is_set_aside                  | `Not counted`
+  set_aside                     | `Set aside`
+  set_aside_named(name: Text)   | `Set aside {name}'s report`
+  count_again                   | `Count again`
+  count_again_named(name: Text) | `Count {name}'s report again`
 }
 
 Say is translated
@@ -82,6 +88,7 @@ view TesterRow(id: Str, tester: Tester) {
     <div><bdi>{tester.name}</bdi><small>{tester.email}</small></div>
     <div class="row">
       <StandingBadge standing={tester.standing}/>
+      if tester.is_set_aside { <span class="badge warning">{say(:is_set_aside)}</span> }
       if tester.standing is :waiting {
         <button
           class="primary small"
@@ -91,7 +98,21 @@ view TesterRow(id: Str, tester: Tester) {
           {say(:let_in)}
         </button>
       }
-      if tester.standing is not :finished {
+      if tester.standing is :finished {
+        <button
+          class="ghost small"
+          aria-label={say(
+            if tester.is_set_aside {
+              :count_again_named(tester.name)
+            } else {
+              :set_aside_named(tester.name)
+            }
+          )}
+          on.click={await Server.testers.set_aside(id, tester.id, not tester.is_set_aside)}
+        >
+          {say(if tester.is_set_aside { :count_again } else { :set_aside })}
+        </button>
+      } else {
         <button
           class="ghost small"
           aria-label={say(:remove_named(tester.name))}
