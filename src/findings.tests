@@ -396,6 +396,36 @@ test "a report that's set aside as it's replayed leaves the arrows, shortlists a
   })
 }
 
+test "the compiler is told what accepting an answer is for, and it outlasts setting its report aside"
+    with test_tabs {
+  play(() => {
+    Spoiled { id, rima, hala, ziad, .. } = spoiled_puzzle()
+    for name in ["omar", "nada"] { mark_aside(rima, id, name) }
+    for tester in [ziad, new_tester(rima, id, "layla")] {
+      hand_in(tester, id, [(2, "نهر"), (1, "بيروت")])
+    }
+
+    (desk, hers) = (rima.open_tab("/puzzles/{id}/results"), hala.open_tab("/puzzles/{id}/results"))
+    for tab in [desk, hers] { tab.click("بحر: Dead end") }
+    his = css(".attempts li", showing: "ziad")
+    expect desk.has_text(his, "for a tester who had the grid's word on paper")
+      and desk.has_text(his, "It will count as help to the crossing words.")
+    expect not hers.screen().contains("on paper")
+    desk.click(css(".attempts li:last-child button"))
+
+    mark_aside(rima, id, "ziad")
+    wait(3s)
+    expect desk.texts(css(".attempts li")) == [
+      "hala Solved 1st, from the clue alone.",
+      "layla Solved 1st, from the clue alone. Wrote نهر, which counts as right Count it as wrong",
+    ]
+
+    desk.click("بيروت: Needed help")
+    expect desk.texts(css(".attempts li"))[1]
+      == "layla Solved 2nd, with 1 of 5 letters. Letters from بحر"
+  })
+}
+
 test "a solving tester's page is sent nothing when a report is set aside" with test_tabs {
   play(() => {
     Spoiled { id, rima, ziad, .. } = spoiled_puzzle()

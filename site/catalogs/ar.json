@@ -236,6 +236,7 @@
   "site/src/word_detail.Say.wrote: Wrote {answer}": "الجواب المكتوب: {answer}",
   "site/src/word_detail.Say.wrote_accepted: Wrote {answer}, which counts as right": "الجواب المكتوب: {answer}، ويُحسب صحيحًا",
   "site/src/word_detail.Say.accept: Count it as right": "احسبه صحيحًا",
+  "site/src/word_detail.Say.accept_hint: This is for a tester who had the grid's word on paper, and slipped in copying it. It will count as help to the crossing words.": "هذا لمجرّب كتب كلمة الشبكة على الورق ثم أخطأ في نقلها. وستُحسب مساعدةً للكلمات المتقاطعة معها.",
   "site/src/word_detail.Say.reject: Count it as wrong": "احسبه خطأ",
   "site/src/word_forms.Say.new_answer: New answer": "جواب جديد",
   "site/src/word_forms.Say.new_clue: Its clue": "تعريفه",

@@ -21,6 +21,7 @@ table Say                                  | text: Literal? {
   wrote(answer: Text)                      | `Wrote {answer}`
   wrote_accepted(answer: Text)             | `Wrote {answer}, which counts as right`
   accept                                   | `Count it as right`
+  accept_hint                              | `This is for a tester who had the grid's word on paper, and slipped in copying it. It will count as help to the crossing words.`
   reject                                   | `Count it as wrong`
 }
 
@@ -110,5 +111,6 @@ view OtherAnswer(entry: Entry, is_accepted: Bool, own_id: Text?) {
     <button class="link" on.click={await Server.findings.set_accepted(id, entry, not is_accepted)}>
       {say(if is_accepted { :reject } else { :accept })}
     </button>
+    if not is_accepted { <p class="muted"><small>{say(:accept_hint)}</small></p> }
   }
 }
