@@ -135,14 +135,10 @@ pub fn own_report(db: State, user_id: Str, id: Str) -> Report {
   stored.read(private_rows.read_as(user_id)) else panic("a report is saved under its tester's id")
 }
 
-// All that a puzzle's results are worked out from. Each report comes with its tester's id, and
-// `set_aside` has the ids of those that don't count.
-pub data Evidence {
-  grid: Grid,
-  accepted: List<Entry>,
-  reports: List<(Text, Report)>,
-  set_aside: List<Text>,
-}
+pub data FinalReport { tester_id: Text, report: Report, is_set_aside: Bool }
+
+// All that a puzzle's results are worked out from.
+pub data Evidence { grid: Grid, accepted: List<Entry>, reports: List<FinalReport> }
 
 pub fn evidence(db: State, user_id: Str, id: Str) -> Evidence {
   // A tester gets this when their own report is final, and not before.
@@ -152,21 +148,21 @@ pub fn evidence(db: State, user_id: Str, id: Str) -> Evidence {
 
   // Nobody gets a report that isn't final.
   claim if succeeds {
-    every it in result.reports { db.testers.row((id, it.0))?.standing == :finished }
+    every it in result.reports { db.testers.row((id, it.tester_id))?.standing == :finished }
   }
 
   // Everyone who has finished is listed, once.
   claim if succeeds {
-    result.reports.all_distinct(it => it.0) and every tester_id: Text {
+    result.reports.all_distinct(it => it.tester_id) and every tester_id: Text {
       if db.testers.row((id, tester_id))?.standing == :finished {
-        any it in result.reports { it.0 == tester_id }
+        any it in result.reports { it.tester_id == tester_id }
       }
     }
   }
 
   // Each report is the one that its tester saved for this puzzle.
   claim if succeeds {
-    every it in result.reports { it.1 == saved_report(db, id, it.0) }
+    every it in result.reports { it.report == saved_report(db, id, it.tester_id) }
   }
 
   claim if succeeds {
@@ -175,21 +171,21 @@ pub fn evidence(db: State, user_id: Str, id: Str) -> Evidence {
 
   claim if succeeds {
     every it in result.reports {
-      result.set_aside.has(it.0) == (db.set_aside.row((id, it.0)) is not none)
+      it.is_set_aside == (db.set_aside.row((id, it.tester_id)) is not none)
     }
   }
 
   permit(place(db, user_id, id), :see_results)
-  finished = finished_testers(db, id)
-  reports = finished.map(
-    tester_id => (copy tester_id, unseal(db.reports.get((id, tester_id))) else Report {})
-  )
+  reports = finished_testers(db, id).map(tester_id => FinalReport {
+    tester_id,
+    report: unseal(db.reports.get((id, tester_id))) else Report {},
+    is_set_aside: db.set_aside.has((id, tester_id)),
+  })
 
   Evidence {
     grid: unseal(db.grids.get(id)) else Grid(),
     accepted: unseal(db.accepted.get(id))?.entries else [],
     reports,
-    set_aside: finished.filter(tester_id => db.set_aside.has((id, tester_id))),
   }
 }
 

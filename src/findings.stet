@@ -54,19 +54,17 @@ export query of_puzzle(user: User, db: State, id: Text) -> Results {
   }
 
   evidence = access.evidence(db, user.id, id)
-  counted = evidence.reports.filter(it => not evidence.set_aside.has(it.0))
-  solves = counted.map(((tester_id, report)) => Solve {
-    tester_id,
-    name: account.name_of(db, tester_id),
-    note: report.note,
-    attempts: results.attempts(evidence.grid, report.entries, evidence.accepted),
+  solves = evidence.reports.filter(it => not it.is_set_aside).map(it => Solve {
+    tester_id: it.tester_id,
+    name: account.name_of(db, it.tester_id),
+    note: it.report.note,
+    attempts: results.attempts(evidence.grid, it.report.entries, evidence.accepted),
   })
 
-  uncounted = evidence.reports.filter(it => evidence.set_aside.has(it.0))
-  set_aside = uncounted.map(((tester_id, report)) => Remark {
-    tester_id,
-    name: account.name_of(db, tester_id),
-    note: report.note,
+  set_aside = evidence.reports.filter(it => it.is_set_aside).map(it => Remark {
+    tester_id: it.tester_id,
+    name: account.name_of(db, it.tester_id),
+    note: it.report.note,
   })
 
   Results {
@@ -87,7 +85,7 @@ export mutation set_accepted(
 ) {
   _ = access.puzzle(db, tx.user_id, id, :manage)
   evidence = access.evidence(db, tx.user_id, id)
-  if not evidence.reports.any(((_, report)) => report.entries.has(entry)) {
+  if not evidence.reports.any(it => it.report.entries.has(entry)) {
     fail calls.invalid("No final report has that answer.")
   }
 

@@ -81,7 +81,17 @@ pub fn queries_keep_secrets(
     :testers => answer_alike(a, b, db => testers.list(user, db, id))
     :words => answer_alike(a, b, db => words.list(user, db, id))
     :my_report => answer_alike(a, b, db => reports.mine(user, db, id))
-    :results => answer_alike(a, b, db => findings.of_puzzle(user, db, id))
+    :results => {
+      // Both servers work the results out from the same evidence.
+      prove (access.evidence(a, user.id, id) returns _)
+        == (access.evidence(b, user.id, id) returns _)
+      prove if access.evidence(a, user.id, id) returns first
+          and access.evidence(b, user.id, id) returns second {
+        identical(first, second)
+      }
+
+      answer_alike(a, b, db => findings.of_puzzle(user, db, id))
+    }
   }
 }
 
