@@ -1,10 +1,12 @@
 #!/usr/bin/env python3
 """Runs a puzzle of the most words, each crossed at every letter, through the built server. It
-compares every tester's letters with a count made here."""
+compares every tester's letters with a count made here, and then sets each report aside."""
 import json, os, random, re, subprocess, time, urllib.error, urllib.request
 
 WORDS, LENGTH, TESTERS = 250, 20, 5
 ANSWER = "ب" * LENGTH
+# Starting testing sends every word back, so these take as many bytes as an answer and a clue can.
+STRETCHED, FILLER = "بــــ" * LENGTH, "🌊" * 117
 URL = os.environ["URL"].rstrip("/")
 
 
@@ -49,7 +51,7 @@ def neighbors(word):
 def compile_puzzle(compiler):
     puzzle = compiler.call("puzzles/create", title="The largest")
     for word in range(1, WORDS + 1):
-        compiler.call("words/add", id=puzzle, wording=dict(answer=ANSWER, clue=f"{word:0120}"))
+        compiler.call("words/add", id=puzzle, wording=dict(answer=STRETCHED, clue=f"{word:03}{FILLER}"))
         for other in neighbors(word):
             if other < word:
                 compiler.call("words/set_crossing", id=puzzle, a=word, b=other, do_cross=True)
@@ -89,6 +91,12 @@ def check():
             word = attempt["word_id"]
             earlier = order[: order.index(word)] if word in order else order
             assert attempt["letters_from"] == [it for it in earlier if it in neighbors(word)], attempt
+
+    for done, found in enumerate(solves, 1):
+        compiler.call("testers/set_aside", id=puzzle, tester_id=found["tester_id"], is_aside=True)
+        results = compiler.call("findings/of_puzzle", id=puzzle)
+        assert results["solves"] == solves[done:]
+        assert [it["name"] for it in results["set_aside"]] == [it["name"] for it in solves[:done]]
 
 
 with open("server.log", "w") as log:
