@@ -4,7 +4,7 @@ Test solvers report the order in which they filled an Arabic arrowword, and its 
 
 1. **The compiler** lists a draft's answers, clues and crossings, or types the filled grid and has the answers and crossings found. They start testing, send a link, and let in the people who ask.
 2. **Each tester** solves it on paper, types their answers beside the clues in the order that they got them, and makes the report final.
-3. **The results** are a network of openers, words that needed help and dead ends, for all the testers or replayed for one. Each word shows how many letters each tester had, and where those came from.
+3. **The results** are a network of openers, words that needed help and dead ends, for all the testers or replayed for one. Each word shows how many letters each tester had, and where those came from. The compiler can set a report aside, such as a blank one, and the results then say whose it is.
 
 To run it, you need Stet, and Node 22.15 or later.
 
@@ -19,13 +19,16 @@ The proofs take the word of Stet's store and sign-in, and say nothing of a call 
 
 **Grids**
 - Every edit of a draft saves a grid in which no word crosses itself, crosses a word that it shares no letter with, or has more crossings than letters. That check passes every such grid of up to 250 words, unless something is listed twice. That an edit makes the change that was asked for, and that a copy has the same grid, are only tested.
+- Starting testing only succeeds if the saved words, clues and crossings are those that the page sent, and changes nothing otherwise. That the page sends the ones that the compiler was asked about, that an unchanged draft is let through, and that no other call starts testing, are only tested.
 - The proofs about answers, help and letters are for a grid that has passed that check. It isn't run again when a saved grid is read.
 
 **Reports**
 - While testing is open, a tester who is solving can add any answer that fits a word they haven't reported, and it goes last. Correcting, moving or removing an answer keeps the others in order, and making a report final changes none. That a report has each word once is checked whenever one changes.
+- Setting a report aside, or counting it again, succeeds exactly when the puzzle's compiler asks and that report is final. It marks or unmarks that one report, and changes nothing else, so no report or accepted answer.
 
 **Results**
-- They have each finished tester once, and nobody else. Each tester's come from their own saved report, and from that puzzle's grid and accepted answers, and cover every word.
+- They count each final report that isn't set aside once, and no others. They name each one that is, with its note, and no others. Showing those names and notes on the page is only tested.
+- Each tester's come from their own saved report, and from that puzzle's grid and accepted answers, and cover every word.
 - An answer is right exactly when it's spelled like the grid's, or like one that's accepted for that word. Accepting one is only tested.
 - A crossing counts as help exactly when the tester got both words right, and the crossing word earlier. A word that they never solved gives a letter to nothing, and two words never help each other.
 - A word that was never solved has a letter from each crossing word that was, and from no other. Nobody has more letters than a word has squares.
@@ -34,19 +37,19 @@ The proofs take the word of Stet's store and sign-in, and say nothing of a call 
 
 **Who sees what**
 - The results can be read by the compiler and by the testers who have finished, and by nobody else.
-- No reply or refusal depends on an answer, a crossing, an accepted answer or a report that NOTES.md hides from its user, or on the clues if they haven't been let in. src/privacy.stet proves that for each query and mutation about puzzles, from a list that's kept by hand. It leaves out the account routes, timing, the signal that tells a page to refresh, a puzzle's own details, and who is testing or has finished.
+- No reply or refusal depends on an answer, a crossing, an accepted answer, a report or its being set aside, where NOTES.md hides that from its user, or on the clues if they haven't been let in. src/privacy.stet proves that for each query and mutation about puzzles, from a list that's kept by hand. It leaves out the account routes, timing, the signal that tells a page to refresh, a puzzle's own details, and who is testing or has finished.
 - Nor does editing a report, or asking to test, copy such a secret to where its user could see it. For the other mutations that's only tested.
 - Only four functions can look inside a saved grid or report, and each refuses anyone but the compiler or a tester who has been let in.
 
 **Who does what**
-- No call to the server can break a rule under "Who does what" in NOTES.md. Those are checked on every save too. Counting someone's puzzles from the last day is only tested, and that only staff set someone else's name is only checked on every save.
+- No call to the server can break a rule under "Who does what" in NOTES.md. Those are checked on every save too. The exception is the rule about starting testing, of which just the part under "Grids" is proved. Counting someone's puzzles from the last day is only tested, and that only staff set someone else's name is only checked on every save.
 
 ## What's only tested
-Everything else, including the screens, reading a typed grid, telling clues apart, and laying out the network.
+Everything else, including the screens, the searches, reading a typed grid, telling clues apart, and laying out the network.
 
 That also goes for refusing a crossing that needs a square that's taken, or that joins two parallel words. Generated real grids are never refused. But nothing lays a grid out, so crossings that pass may still be impossible to print.
 
-Seven tests run a puzzle twice, with a different secret each time, and compare all that outsiders are sent. The secrets are an unfinished report, a final one, an answer, a crossing, an accepted answer, a clue, and who has asked to test. The outsiders always include a waiting tester and the admin. Other tests cover lost replies, screens that are behind, a race, crashes, what reaches the log, and a puzzle of the largest size.
+Eight tests run a puzzle twice, with a different secret each time, and compare all that outsiders are sent. The secrets are an unfinished report, a final one, an answer, a crossing, an accepted answer, a report's being set aside, a clue, and who has asked to test. The outsiders always include a waiting tester and the admin. Other tests cover lost replies, screens that are behind, two races, crashes, what reaches the log, and a puzzle of the largest size.
 
 ## Finding your way
 - share/ has the puzzle's logic. Start with solving.stet.
