@@ -306,7 +306,32 @@ test "a change that's on the screen before the question opens doesn't stop it" w
     tab.click("Cancel")
     expect tab.is_visible("4 words, 2 crossings")
     for label in ["Start testing", "Lock it and start"] { tab.click(label) }
-    expect tab.is_visible("In testing")
+    expect tab.is_visible("In testing") and tab.address() == "/puzzles/{id}/testers"
+  })
+}
+
+test "the question closes if testing is started in another tab" with test_tabs {
+  play(() => {
+    rima = joined("rima")
+    id = arabic_draft(rima)
+    tab = rima.open_tab("/puzzles/{id}/words")
+    tab.click("Start testing")
+    lock(rima, id)
+    wait(3s)
+    expect tab.is_visible("In testing") and not tab.is_visible("Lock it and start")
+  })
+}
+
+test "starting testing leads to the Testers tab, whatever the network does" with test_tabs {
+  play(() => {
+    rima = joined("rima")
+    id = arabic_draft(rima)
+    tab = rima.open_tab("/puzzles/{id}/words")
+    tab.click("Start testing")
+    tab.set_network(each(:lost_request(1), :lost_reply(3), :late_reply(5s), :repeat(5s)))
+    tab.click("Lock it and start")
+    wait(45s)
+    expect tab.address() == "/puzzles/{id}/testers" and not tab.screen().contains("already")
   })
 }
 

@@ -65,6 +65,22 @@ test "a table's search finds answers too, needs every word, and can be cleared" 
   })
 }
 
+test "a table's search covers every page, and keeps the order that was chosen" with test_tabs {
+  play(() => {
+    rima = joined("rima")
+    id = arabic_draft(rima)
+    for n in 10..40 {
+      rima.send(Server.words.add(id, Wording { answer: "قمر", clue: "ليلة {n}" }))
+    }
+
+    tab = open_search(each(Screen.words, Screen.results), rima, id)
+    for _ in 0..2 { tab.click("Clue") }
+    tab.click("Next page")
+    expect tab.is_visible("26–34 of 34")
+    expect clues_found(tab, "ليله")[0] == "ليلة 39" and tab.is_visible("1–25 of 30")
+  })
+}
+
 // Every letter that answers take for another, and those others. Then a ligature, a letter in its
 // printed shape, and two things that take no square.
 fn spellings() -> List<Text> {
