@@ -9,7 +9,7 @@ Anyone who has an account can make a puzzle, and is its *compiler*. Its *testers
 **Who sees what**
 - A tester sees nobody else's results until their own report is final.
 - Until then they don't see the answers or the crossings either, aren't told whether an answer is right, and can't tell whether a report is set aside.
-- Nobody else sees a report that isn't final, not even the compiler.
+- Nobody else sees a report that isn't final, or its marks, not even the compiler.
 - Someone who hasn't been let in sees only a puzzle's title, its compiler's name and whether testing is open, and needs its invitation link for that. A puzzle from before ids were hashed still has its date in that link.
 - The server's log has no invitation link, and nothing that's in a puzzle or a report.
 
@@ -19,8 +19,8 @@ Anyone who has an account can make a puzzle, and is its *compiler*. Its *testers
 - Nobody tests their own puzzle.
 - Testing starts only on the words, clues and crossings that the compiler was asked about.
 - Once testing has started, the words and crossings never change.
-- Only its tester writes a report or makes it final, and only while testing is open.
-- A final report is never changed, reopened or removed.
+- Only its tester writes a report, marks its answers or makes it final, and only while testing is open.
+- A final report, with its marks, is never changed, reopened or removed.
 - Only its compiler sets a report aside or counts it again, and only a final one. That never changes the report.
 - A puzzle that has testers isn't deleted, nor one that someone is waiting to test.
 - Nobody starts or copies a puzzle while they have 100 from the last 24 hours.
@@ -28,12 +28,20 @@ Anyone who has an account can make a puzzle, and is its *compiler*. Its *testers
 **What counts**
 - A crossing counts as help only if that tester solved the crossing word earlier.
 - Words that a tester never solved give help to nothing.
+- A mark never changes who solved a word or the letters that they had, and never adds help.
+- "By order alone" is exactly the results without marks or filled-in words, whatever anyone marked.
 - Each crossing gives one letter, and a report has each word at most once.
 - No word crosses itself, crosses a word that it shares no letter with, or has more crossings than letters.
 - The results are exactly those of the final reports that aren't set aside, and name every one that is.
 
 ## Other rules
-- A word is a dead end if fewer than half of the testers solved it. Otherwise it's an opener if at least half of those who solved it had no crossing letters, and if not, it needed help. So a tie goes to the kinder color.
+- A word is a dead end if fewer than half of the testers solved it. Otherwise it's an opener if it was one for at least half of those who solved it, and if not, it needed help. So a tie goes to the kinder color. It's an opener for a tester who had no crossing letters, or whose "Knew it" counts.
+- A tester can mark any answer "Knew it" or "Letters only", or neither, whenever they can edit it. An answer starts unmarked. Its mark stays through a move or a correction, and goes when it's taken out. A report isn't made final unless its marks are those that the page showed.
+- A mark counts only on an answer that's right or accepted. "Knew it" makes the word an opener for that tester. Their letters still show, and count in the average, but add to no arrow and no "Letters given". The word still helps later ones.
+- "Letters only" leaves the word solved with help. If the tester had no letters, it's an opener and that mark counts for nothing, whereas "Knew it" still counts. A word's panel gives every mark, and "With no letters" counts just the solvers who had none.
+- A blank word *filled itself in* if right or accepted crossing answers gave every one of its letters. In any report, however old, it counts as if it had been reported last and marked "Letters only". A replay shows it with the last of those crossings, with no step or number of its own. A word with a wrong answer never fills itself in.
+- If "Letters only" counts for at least half of a word's solvers, and for one or more, the word has a sign in the network for all testers, whatever its color. "Clues to rewrite" lists all such words, with the most such testers first and ties in the puzzle's order, and isn't shown if there are none.
+- The results open "As testers said". Anyone who sees them can switch their own page and download to "By order alone", which has no marks, filled-in words, signs, "Clues to rewrite" or columns for marks. The switch keeps the chosen tester, step and word, and isn't saved.
 - Testers see only clues and lengths until they finish, and type what they wrote on paper. A wrong answer counts as never solved.
 - Every word runs straight across or down, so three words can't all cross each other. The app doesn't check that crossings listed by hand could be printed.
 - A new crossing or answer is refused if two words would have to cross a third in the same square. So is a crossing of two words that their other crossings make parallel. Crossings that were saved earlier stay until the compiler removes them.
