@@ -33,7 +33,7 @@ pub fn attempts(grid: Grid, entries: [Entry], accepted: [Entry] = []) -> List<At
   // It covers each word, so all that `solving.attempt` claims is true of each.
   claim result.size == grid.words.size and every at, word in grid.words {
     result[at].word_id == word.id
-      and result[at] == solving.attempt(grid, solving.mark(grid, entries, accepted), word.id)
+      and result[at] == solving.attempt(grid, solving.grade(grid, entries, accepted), word.id)
   }
 
   // The spec's rule of help, in terms of what the tester wrote.
@@ -51,7 +51,7 @@ pub fn attempts(grid: Grid, entries: [Entry], accepted: [Entry] = []) -> List<At
     every at, word in grid.words { result[at].letters_from.size <= arabic.length(word.answer) }
   }
 
-  report = solving.mark(grid, entries, accepted)
+  report = solving.grade(grid, entries, accepted)
   prove if entries.all_distinct(it => it.word_id) { report.all_distinct(it => it.word_id) }
   prove every first: Int {
     every second: Int {

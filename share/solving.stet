@@ -35,7 +35,7 @@ pub fn moved(entries: [Entry], word_id: Int, before: Int?) -> List<Entry>? {
   others
 }
 
-pub data MarkedEntry { word_id: Int, written: Answer, is_right: Bool }
+pub data GradedEntry { word_id: Int, written: Answer, is_right: Bool }
 
 // The three colors of the network.
 pub type Verdict = opener | needed_help | dead_end
@@ -71,7 +71,7 @@ pub spec fn is_right(grid: Grid, accepted: [Entry], entry: Entry) -> Bool {
 }
 
 // `accepted` has the answers that the compiler counts as right, though they aren't the grid's.
-pub fn mark(grid: Grid, entries: [Entry], accepted: [Entry] = []) -> List<MarkedEntry> {
+pub fn grade(grid: Grid, entries: [Entry], accepted: [Entry] = []) -> List<GradedEntry> {
   // It keeps the report's words and their order.
   claim result.size == entries.size and every at, entry in entries {
     result[at].word_id == entry.word_id and result[at].written == entry.written
@@ -81,7 +81,7 @@ pub fn mark(grid: Grid, entries: [Entry], accepted: [Entry] = []) -> List<Marked
     every at, entry in entries { result[at].is_right == is_right(grid, accepted, entry) }
   }
 
-  entries.map(entry => MarkedEntry {
+  entries.map(entry => GradedEntry {
     word_id: entry.word_id,
     written: entry.written,
     is_right: accepted.any(it => it.is_like(entry))
@@ -90,15 +90,15 @@ pub fn mark(grid: Grid, entries: [Entry], accepted: [Entry] = []) -> List<Marked
 }
 
 // Whether the word is solved in the first `count` lines of the report.
-spec fn is_solved_within(report: [MarkedEntry], count: Int, id: Int) -> Bool {
+spec fn is_solved_within(report: [GradedEntry], count: Int, id: Int) -> Bool {
   any i in 0..report.size { i < count and report[i].word_id == id and report[i].is_right }
 }
 
-spec fn is_solved(report: [MarkedEntry], id: Int) -> Bool {
+spec fn is_solved(report: [GradedEntry], id: Int) -> Bool {
   is_solved_within(report, report.size, id)
 }
 
-pub spec fn are_solved_in_order(report: [MarkedEntry], first: Int, second: Int) -> Bool {
+pub spec fn are_solved_in_order(report: [GradedEntry], first: Int, second: Int) -> Bool {
   any at in 0..report.size {
     report[at].word_id == second and report[at].is_right and is_solved_within(report, at, first)
   }
@@ -110,7 +110,7 @@ pub spec fn do_cross(grid: Grid, a: Int, b: Int) -> Bool {
   }
 }
 
-pub fn attempt(grid: Grid, report: [MarkedEntry], id: Int) -> Attempt {
+pub fn attempt(grid: Grid, report: [GradedEntry], id: Int) -> Attempt {
   claim result.word_id == id
 
   // A crossing counts as help if, and only if, the crossing word was solved earlier.
@@ -185,7 +185,7 @@ table verdict_for(is_solved: Bool, had_letters: Bool) -> Verdict {
 }
 
 // Those of `ids` that these lines solve, in the order that they do.
-fn solved_among(ids: [Int], lines: [MarkedEntry]) -> List<Int> {
+fn solved_among(ids: [Int], lines: [GradedEntry]) -> List<Int> {
   claim every id: Int { result.has(id) == (ids.has(id) and is_solved(lines, id)) }
   claim every id: Int {
     result.count(it => it == id) <= lines.count(it => it.word_id == id)
@@ -201,7 +201,7 @@ fn solved_among(ids: [Int], lines: [MarkedEntry]) -> List<Int> {
 }
 
 // A square's letter is only news once, so two words never take the credit for each other.
-pub proof fn help_goes_one_way(grid: Grid, report: [MarkedEntry], a: Int, b: Int) {
+pub proof fn help_goes_one_way(grid: Grid, report: [GradedEntry], a: Int, b: Int) {
   claim not (attempt(grid, report, a).helpers().has(b)
     and attempt(grid, report, b).helpers().has(a))
 }

@@ -10,7 +10,7 @@ pub fn entries(lines: [(Int, Str)]) -> List<Entry> {
 }
 
 fn attempt_at(id: Int, lines: [(Int, Str)]) -> Attempt {
-  attempt(small_grid(), mark(small_grid(), entries(lines)), id)
+  attempt(small_grid(), grade(small_grid(), entries(lines)), id)
 }
 
 test "only the crossing words that came earlier are help" {
@@ -44,7 +44,7 @@ test "in an empty report, every word is a dead end" {
 }
 
 test "an accepted answer is right for its own word, and for no other" {
-  report = mark(small_grid(), entries([(2, "نهر"), (3, "نهر")]), accepted: entries([(2, "نَهر")]))
+  report = grade(small_grid(), entries([(2, "نهر"), (3, "نهر")]), accepted: entries([(2, "نَهر")]))
   expect report.map(it => it.is_right) == [true, false]
 }
 
