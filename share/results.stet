@@ -1,7 +1,7 @@
 // What the testers' reports say when they're put together.
 import ./arabic
 import ./grid { Grid, Word }
-import ./solving { Attempt, Entry, Verdict }
+import ./solving { Attempt, Entry, Spelling, Verdict }
 
 // One tester's go at the puzzle. It has an attempt for each word, in the grid's order.
 pub data Solve { key tester_id: Text, name: Text, note: Text, attempts: List<Attempt> }
@@ -16,7 +16,7 @@ pub data Results { grid: Grid, solves: List<Solve>, set_aside: List<Remark> }
 spec fn solves_in_order(
   grid: Grid,
   entries: [Entry],
-  accepted: [Entry],
+  accepted: [Spelling],
   first: Int,
   second: Int,
 ) -> Bool {
@@ -29,7 +29,7 @@ spec fn solves_in_order(
   }
 }
 
-pub fn attempts(grid: Grid, entries: [Entry], accepted: [Entry] = []) -> List<Attempt> {
+pub fn attempts(grid: Grid, entries: [Entry], accepted: [Spelling] = []) -> List<Attempt> {
   // It covers each word, so all that `solving.attempt` claims is true of each.
   claim result.size == grid.words.size and every at, word in grid.words {
     result[at].word_id == word.id

@@ -2,10 +2,18 @@
 import ./arabic
 import ./grid { Answer, Grid }
 
-// One line of a report, which lists them in the order that the tester got them.
-pub data Entry { key word_id: Int, written: Answer }
+// What a tester says gave them an answer: the clue alone would have, or only the letters did.
+pub type Mark = knew_it | letters_only
 
-pub fn Entry.is_like(self, other: Entry) -> Bool {
+// One line of a report, which lists them in the order that the tester got them.
+pub data Entry { key word_id: Int, written: Answer, mark: Mark? = none }
+
+// What was written for a word, by any tester and with any mark.
+pub data Spelling { word_id: Int, written: Answer }
+
+pub fn Entry.spelling(self) -> Spelling { Spelling { word_id: @word_id, written: @written } }
+
+pub fn Spelling.is_like(self, other: Spelling) -> Bool {
   @word_id == other.word_id and arabic.are_alike(@written, other.written)
 }
 
@@ -60,7 +68,7 @@ pub fn Attempt.helpers(self) -> List<Int> {
 }
 
 // An answer is right if it's spelled like the grid's, or like one that's accepted for that word.
-pub spec fn is_right(grid: Grid, accepted: [Entry], entry: Entry) -> Bool {
+pub spec fn is_right(grid: Grid, accepted: [Spelling], entry: Entry) -> Bool {
   in_grid = any word in grid.words {
     word.id == entry.word_id and arabic.are_alike(word.answer, entry.written)
   }
@@ -71,7 +79,7 @@ pub spec fn is_right(grid: Grid, accepted: [Entry], entry: Entry) -> Bool {
 }
 
 // `accepted` has the answers that the compiler counts as right, though they aren't the grid's.
-pub fn grade(grid: Grid, entries: [Entry], accepted: [Entry] = []) -> List<GradedEntry> {
+pub fn grade(grid: Grid, entries: [Entry], accepted: [Spelling] = []) -> List<GradedEntry> {
   // It keeps the report's words and their order.
   claim result.size == entries.size and every at, entry in entries {
     result[at].word_id == entry.word_id and result[at].written == entry.written
@@ -84,7 +92,7 @@ pub fn grade(grid: Grid, entries: [Entry], accepted: [Entry] = []) -> List<Grade
   entries.map(entry => GradedEntry {
     word_id: entry.word_id,
     written: entry.written,
-    is_right: accepted.any(it => it.is_like(entry))
+    is_right: accepted.any(it => it.is_like(entry.spelling()))
       or (grid.word(entry.word_id) is some(word) and arabic.are_alike(word.answer, entry.written)),
   })
 }

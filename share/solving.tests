@@ -44,7 +44,8 @@ test "in an empty report, every word is a dead end" {
 }
 
 test "an accepted answer is right for its own word, and for no other" {
-  report = grade(small_grid(), entries([(2, "نهر"), (3, "نهر")]), accepted: entries([(2, "نَهر")]))
+  accepted = entries([(2, "نَهر")]).map(it => it.spelling())
+  report = grade(small_grid(), entries([(2, "نهر"), (3, "نهر")]), accepted)
   expect report.map(it => it.is_right) == [true, false]
 }
 

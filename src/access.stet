@@ -3,7 +3,7 @@
 import calls
 import server/private_rows { Private }
 import ../share/grid { Grid, Prompt }
-import ../share/solving { Entry }
+import ../share/solving { Spelling }
 import ./state { Puzzle, Report, Standing, State, Tester }
 
 // What someone is to one puzzle.
@@ -100,7 +100,7 @@ pub spec fn saved_report(db: State, id: Str, tester_id: Str) -> Report {
   row.read(private_rows.read_as(row.owner)) else Report {}
 }
 
-pub spec fn saved_accepted(db: State, id: Str) -> [Entry] {
+pub spec fn saved_accepted(db: State, id: Str) -> [Spelling] {
   row = db.accepted.row(id) else return []
   row.read(private_rows.read_as(row.owner))?.entries else []
 }
@@ -138,7 +138,7 @@ pub fn own_report(db: State, user_id: Str, id: Str) -> Report {
 pub data FinalReport { tester_id: Text, report: Report, is_set_aside: Bool }
 
 // All that a puzzle's results are worked out from.
-pub data Evidence { grid: Grid, accepted: List<Entry>, reports: List<FinalReport> }
+pub data Evidence { grid: Grid, accepted: List<Spelling>, reports: List<FinalReport> }
 
 pub fn evidence(db: State, user_id: Str, id: Str) -> Evidence {
   // A tester gets this when their own report is final, and not before.

@@ -3,7 +3,7 @@ import server/access_test { Customer }
 import server/scenarios { TestClient, anonymous }
 import server/two_worlds
 import ../share/grid { Word, Wording }
-import ../share/solving { Entry }
+import ../share/solving { Entry, Spelling }
 import ./account { joined, signed_in }
 import ./main { play }
 import ./people { invited, use_invitations }
@@ -66,6 +66,28 @@ test "nobody else can tell what's in an unfinished report, even the compiler" wi
     use_invitations(admin)
     hand_in(nada, id, [])
     _ = rima.send(Server.findings.of_puzzle(id))
+  })
+}
+
+test "nobody else can tell that an unfinished report has a mark" with scenarios {
+  set_time_limit(5m)
+  two_worlds.run(play, worlds => {
+    rima = joined("rima")
+    id = open_puzzle(rima)
+    (hala, ziad) = (new_tester(rima, id, "hala"), new_tester(rima, id, "ziad"))
+    (mal, admin) = (waiting_tester(id, "mal"), signed_in("admin"))
+    use_report(hala, id)
+    hand_in(hala, id, [])
+    write(ziad, id, [(1, "بيروت"), (2, "بحر")])
+    _ = worlds.secretly(
+      owner: ziad,
+      outsiders: [rima, hala, mal, admin],
+      () => ziad.post_call(Server.reports.set_mark(id, 2, :letters_only)),
+    )
+
+    set_up_draft(rima, "rima")
+    pry([rima, hala, mal, admin], id)
+    use_invitations(admin)
   })
 }
 
@@ -150,7 +172,7 @@ test "a tester who hasn't finished can't tell that an answer has been accepted" 
       hand_in(new_tester(rima, id, "omar"), id, [(2, "نهر")])
       (nada, mal) = (new_tester(rima, id, "nada"), waiting_tester(id, "mal"))
       admin = signed_in("admin")
-      river = Entry { word_id: 2, written: "نهر" }
+      river = Spelling { word_id: 2, written: "نهر" }
       _ = worlds.secretly(
         owner: rima,
         outsiders: [nada, mal, admin],
@@ -258,7 +280,7 @@ fn pry(outsiders: [TestClient], id: Str) {
     _ = outsider.post_call(Server.words.read_grid(id, "قمر"))
     _ = outsider.post_call(Server.reports.add(id, 5, "قمر"))
     _ = outsider.post_call(
-      Server.findings.set_accepted(id, Entry { word_id: 2, written: "بحر" }, true)
+      Server.findings.set_accepted(id, Spelling { word_id: 2, written: "بحر" }, true)
     )
   }
 }
@@ -311,7 +333,7 @@ fn set_up_testing(compiler: TestClient, volunteer: TestClient, name: Str) -> Tes
   compiler.send(Server.testers.remove(done, Seen.of(listed(compiler, done, "left-{name}"))))
   use_report(tester, id)
   hand_in(tester, done, [(4, "عود")], note: "{name}'s note")
-  compiler.send(Server.findings.set_accepted(done, Entry { word_id: 4, written: "عود" }, true))
+  compiler.send(Server.findings.set_accepted(done, Spelling { word_id: 4, written: "عود" }, true))
   for is_aside in [true, false] { mark_aside(compiler, done, "tester-{name}", is_aside) }
   tester
 }
@@ -319,6 +341,7 @@ fn set_up_testing(compiler: TestClient, volunteer: TestClient, name: Str) -> Tes
 // Makes each kind of change to a report.
 fn use_report(tester: TestClient, id: Str) {
   write(tester, id, [(2, "نهر"), (3, "وتر"), (4, "ناي")])
+  tester.send(Server.reports.set_mark(id, 2, :knew_it))
   _ = tester.send(Server.reports.correct(id, 2, Edit.of("نهر", "بحر")))
   tester.send(Server.reports.move(id, 3, 2))
   tester.send(Server.reports.remove(id, Seen.of(Entry { word_id: 4, written: "ناي" })))

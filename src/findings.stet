@@ -3,7 +3,7 @@ import calls
 import server/backend { Tx, User }
 import server/private_rows { Private }
 import ../share/results { Remark, Results, Solve }
-import ../share/solving { Entry }
+import ../share/solving { Spelling }
 import ./access
 import ./account
 import ./state { Accepted, State }
@@ -80,12 +80,12 @@ export mutation set_accepted(
   edit db: State,
   edit tx: Tx,
   id: Text,
-  entry: Entry,
+  entry: Spelling,
   is_accepted: Bool,
 ) {
   _ = access.puzzle(db, tx.user_id, id, :manage)
   evidence = access.evidence(db, tx.user_id, id)
-  if not evidence.reports.any(it => it.report.entries.has(entry)) {
+  if not evidence.reports.any(it => it.report.entries.any(line => line.spelling() == entry)) {
     fail calls.invalid("No final report has that answer.")
   }
 

@@ -70,7 +70,7 @@ test "finishing another puzzle, waiting to be let in or being the admin shows no
 }
 
 fn accept(compiler: TestClient, id: Str, word_id: Int, written: Str, is_accepted: Bool) {
-  compiler.send(Server.findings.set_accepted(id, Entry { word_id, written }, is_accepted))
+  compiler.send(Server.findings.set_accepted(id, Spelling { word_id, written }, is_accepted))
 }
 
 fn words_solved(viewer: TestClient, id: Str) -> List<Text> {
@@ -280,7 +280,7 @@ test "only the compiler can count a slip as right, and it then gives help" with 
     rima = joined("rima")
     id = open_puzzle(rima)
     omar = new_tester(rima, id, "omar")
-    accepting = Server.findings.set_accepted(id, Entry { word_id: 1, written: "بيروث" }, true)
+    accepting = Server.findings.set_accepted(id, Spelling { word_id: 1, written: "بيروث" }, true)
     write(omar, id, [(1, "بيروث"), (2, "بحر")])
     expect rima.send(accepting) fails e and e.message == "No final report has that answer."
     hand_in(omar, id, [])

@@ -4,7 +4,7 @@ import calls { Edit, Seen }
 import server/backend { Tx, User }
 import ../share/arabic
 import ../share/grid { Answer, Contents, Grid, Word, Wording }
-import ../share/solving { Entry }
+import ../share/solving { Entry, Mark, Spelling }
 import ./access
 import ./findings
 import ./puzzles { Summary, Title }
@@ -157,6 +157,13 @@ pub fn correcting_keeps_secrets(
   twins.stay_alike((db, tx) => reports.correct(edit db, edit tx, id, word_id, change))
 }
 
+pub fn marking_keeps_secrets(twins: Twins, id: Text, word_id: Int, mark: Mark?) -> ProofOnly<Bool>
+    fails nothing {
+  claim result
+
+  twins.stay_alike((db, tx) => reports.set_mark(edit db, edit tx, id, word_id, mark))
+}
+
 pub fn moving_keeps_secrets(twins: Twins, id: Text, word_id: Int, before: Int?) -> ProofOnly<Bool>
     fails nothing {
   claim result
@@ -240,7 +247,7 @@ pub type Decision =
   | let_in(tester_id: Text)
   | remove(seen: Seen<testers.Tester>)
   | set_aside(tester_id: Text, is_aside: Bool)
-  | set_accepted(entry: Entry, is_accepted: Bool)
+  | set_accepted(entry: Spelling, is_accepted: Bool)
 
 pub fn decisions_keep_secrets(twins: Twins, id: Text, change: Decision) -> ProofOnly<Bool>
     fails nothing {

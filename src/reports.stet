@@ -5,7 +5,7 @@ import server/backend { Tx, User }
 import server/private_rows { Private }
 import ../share/arabic
 import ../share/grid { Answer, Prompt }
-import ../share/solving { Entry }
+import ../share/solving { Entry, Mark }
 import ./access
 import ./puzzles
 import ./state { Report, State, Tester }
@@ -61,7 +61,7 @@ export mutation add(edit db: State, edit tx: Tx, id: Text, word_id: Int, written
   save(edit db, tx.user_id, id, report)
 }
 
-// Changes an answer, which keeps its place in the order.
+// Changes an answer, which keeps its mark and its place in the order.
 export mutation correct(
   edit db: State,
   edit tx: Tx,
@@ -73,7 +73,7 @@ export mutation correct(
   claim if succeeds {
     earlier.find_where(it => it.word_id == word_id) is some(at)
       and saved_entries(db, id, tx.user_id)
-        == earlier.with_item_at(at, Entry { word_id, written: result })
+        == earlier.with_item_at(at, Entry { word_id, written: result, mark: earlier[at].mark })
   }
 
   var report = report_to_edit(db, tx.user_id, id)
@@ -83,6 +83,25 @@ export mutation correct(
   report.entries[at].written = written
   save(edit db, tx.user_id, id, report)
   written
+}
+
+// Gives an answer a mark in place of any that it had, or clears it.
+export mutation set_mark(edit db: State, edit tx: Tx, id: Text, word_id: Int, mark: Mark?) {
+  spec earlier = saved_entries(old db, id, (old tx).user_id)
+  claim if succeeds {
+    earlier.find_where(it => it.word_id == word_id) is some(at)
+      and saved_entries(db, id, tx.user_id)
+        == earlier.with_item_at(at, Entry { ..earlier[at], mark })
+  }
+
+  // It takes either mark for any answer in the report, right or wrong.
+  claim succeeds
+    == (is_solving(old db, id, tx.user_id) and any it in earlier { it.word_id == word_id })
+
+  var report = report_to_edit(db, tx.user_id, id)
+  at = report.position_of(word_id) else fail taken_out()
+  report.entries[at].mark = mark
+  save(edit db, tx.user_id, id, report)
 }
 
 // Puts a word just before another, or last if `before` is none.
@@ -121,6 +140,9 @@ export mutation finish(edit db: State, edit tx: Tx, id: Text, seen: Seen<List<En
     saved_entries(db, id, tx.user_id) == saved_entries(old db, id, tx.user_id)
       and db.testers.row((id, tx.user_id))?.standing == :finished
   }
+
+  // Its answers and marks are those that the page sent.
+  claim if succeeds { saved_entries(db, id, tx.user_id) == seen.value }
 
   report = report_to_edit(db, tx.user_id, id)
   seen.check_unchanged(report.entries)

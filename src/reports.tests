@@ -39,6 +39,10 @@ fn expect_no_changes(tester: TestClient, id: Str, why: Str) {
   expect tester.send(Server.reports.add(id, 3, "وتر")) fails e and e.message.contains(why)
   expect tester.send(Server.reports.correct(id, 2, Edit.of(sea.written, "نهر"))) fails e
     and e.message.contains(why)
+  for mark in [some(Mark.knew_it), none] {
+    expect tester.send(Server.reports.set_mark(id, 2, mark)) fails e and e.message.contains(why)
+  }
+
   expect tester.send(Server.reports.move(id, 2, none)) fails e and e.message.contains(why)
   expect tester.send(Server.reports.remove(id, Seen.of(sea))) fails e and e.message.contains(why)
   expect tester.send(Server.reports.finish(id, Seen.of([]), "")) fails e and e.message.contains(why)

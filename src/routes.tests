@@ -1,7 +1,7 @@
 import calls { Seen }
 import server/scenarios { anonymous, checkpoint, wait }
 import ../share/grid { Wording }
-import ../share/solving { Entry }
+import ../share/solving { Spelling }
 import ./account { joined, signed_in }
 import ./main { play }
 import ./people { invited }
@@ -26,7 +26,7 @@ test "nothing about a puzzle reaches the log or the mail, whether a call works o
     id = open_puzzle(rima, "A private title")
     omar = new_tester(rima, id, "omar")
     hand_in(omar, id, [(2, "نهر")], note: "A private note")
-    rima.send(Server.findings.set_accepted(id, Entry { word_id: 2, written: "نهر" }, true))
+    rima.send(Server.findings.set_accepted(id, Spelling { word_id: 2, written: "نهر" }, true))
     draft = rima.send(Server.puzzles.revise(id))
     rima.send(Server.words.add(draft, Wording { answer: "قمر" }))
     seen = Seen.of(rima.send(Server.words.list(draft)).contents())

@@ -5,7 +5,7 @@ import server/private_rows { Private }
 import server/saved_state
 import server/store
 import ../share/grid { Grid }
-import ../share/solving { Entry }
+import ../share/solving { Entry, Spelling }
 import ./roles { Role }
 import ./rules
 
@@ -58,7 +58,7 @@ pub fn Report.position_of(self, word_id: Int) -> Size? {
 }
 
 // The testers' answers that a compiler counts as right, though they aren't the grid's.
-pub data Accepted { entries: List<Entry> }
+pub data Accepted { entries: List<Spelling> }
 
 // Marks a final report that its compiler has left out of the results.
 pub data SetAside {}

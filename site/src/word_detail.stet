@@ -3,7 +3,7 @@ import messages
 import ../../share/arabic
 import ../../share/grid { Grid }
 import ../../share/results { Results, WordResult }
-import ../../share/solving { Attempt, Entry }
+import ../../share/solving { Attempt, Spelling }
 import ../../src/findings
 import ./squares { Squares }
 import ./verdicts { VerdictBadge }
@@ -78,7 +78,7 @@ pub view WordDetail(found: Results, chosen: WordResult, own_id: Text?) {
         <Story grid={found.grid} attempt={attempt} length={arabic.length(@word.answer)}/>
         if attempt.written is some(written) and not arabic.are_alike(written, @word.answer) {
           <OtherAnswer
-            entry={Entry { word_id: @word.id, written }}
+            entry={Spelling { word_id: @word.id, written }}
             is_accepted={attempt.verdict is not :dead_end}
             own_id={own_id}
           />
@@ -103,7 +103,7 @@ view Story(grid: Grid, attempt: Attempt, length: Int) {
   }
 }
 
-view OtherAnswer(entry: Entry, is_accepted: Bool, own_id: Text?) {
+view OtherAnswer(entry: Spelling, is_accepted: Bool, own_id: Text?) {
   <p class.danger={not is_accepted}>
     {say(if is_accepted { :wrote_accepted(entry.written) } else { :wrote(entry.written) })}
   </p>
