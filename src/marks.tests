@@ -1,7 +1,8 @@
 // Marking an answer "Knew it" or "Letters only", and what the results make of that.
 import calls { Edit, Seen }
 import tasks
-import server/scenarios { TestClient, kill, start }
+import test_tabs { BrowserTab, css }
+import server/scenarios { TestClient, kill, start, wait }
 import ../share/grid { Wording }
 import ../share/solving { Mark, Spelling }
 import ./account { joined }
@@ -97,5 +98,100 @@ test "the compiler can accept an answer that has a mark" {
     hand_in(ziad, id, [])
     rima.send(Server.findings.set_accepted(id, Spelling { word_id: 5, written: "منع" }, true))
     expect rima.send(Server.findings.of_puzzle(id)).solves[0].attempt_at(5).verdict is :opener
+  })
+}
+
+// ## On the report's page
+
+fn pressed(tab: BrowserTab) -> List<Text> { tab.texts(css(".marks [aria-pressed=true]")) }
+
+test "a tester marks right and wrong answers alike, with one press, until testing closes"
+    with test_tabs {
+  play(() => {
+    (rima, ziad, id) = begun()
+    write(ziad, id, [(1, "شمس")])
+    tab = ziad.open_tab("/puzzles/{id}/report")
+    expect pressed(tab).is_empty()
+      and tab.is_visible("The clue alone would have given it to me.")
+      and tab.is_visible("The crossing letters gave it to me, and the clue didn't.")
+    for answer in ["قلم", "شمس"] {
+      tab.click("Letters only: {answer}")
+      expect pressed(tab).last() == "Letters only"
+      tab.click("Knew it: {answer}")
+    }
+
+    tab.click("Correct شمس")
+    tab.type("Your answer", "قمر")
+    tab.click("Save")
+    expect pressed(tab) == ["Knew it", "Knew it"]
+    tab.click("Take out قمر")
+    tab.type("Answer to Moon", "قمر")
+    tab.click("Add the answer to Moon")
+    expect pressed(tab) == ["Knew it"] and saved(ziad, id) == ["قلم knew_it", "قمر -"]
+    tab.click("Knew it: قلم")
+    tab.click("Letters only: قمر")
+    expect saved(ziad, id) == ["قلم -", "قمر letters_only"]
+
+    rima.send(Server.puzzles.set_open(id, false))
+    wait(3s)
+    expect tab.count(css(".marks")) == 0 and tab.texts(css(".fixed .badge")) == ["Letters only"]
+  })
+}
+
+test "a report isn't made final if another tab has cleared a mark, and then its marks are fixed"
+    with test_tabs {
+  play(() => {
+    (rima, ziad, id) = begun()
+    write(ziad, id, [(1, "قمر")])
+    for word_id in [4, 1] { ziad.send(Server.reports.set_mark(id, word_id, :knew_it)) }
+    (tab, other) = (ziad.open_tab("/puzzles/{id}/report"), ziad.open_tab("/puzzles/{id}/report"))
+    tab.click("Make it final")
+    other.click("Knew it: قمر")
+    wait(each(0s, 3s))  // The first tab may or may not have heard.
+    tab.click("Hand it in")
+    expect tab.has_text(css("dialog"), "changed") and listed(rima, id, "ziad").standing is :solving
+    wait(3s)
+    tab.click("Hand it in")
+    expect listed(rima, id, "ziad").standing is :finished
+
+    for who in [copy ziad, copy rima] {
+      for mark in [some(Mark.letters_only), none] {
+        expect who.send(Server.reports.set_mark(id, 4, mark)) fails e and e.kind is :forbidden
+      }
+    }
+
+    expect saved(ziad, id) == ["قلم knew_it", "قمر -"]
+  })
+}
+
+test "marks show at once on a bad network, and the report is made final with those that showed"
+    with test_tabs {
+  play(() => {
+    (rima, ziad, id) = begun()
+    write(ziad, id, [(1, "قمر"), (2, "لن")])
+    tab = ziad.open_tab("/puzzles/{id}/report")
+    tab.set_network(each(:late_request(5s), :lost_request(1), :lost_reply(1), :repeat(5s)))
+    for label in ["Letters only: قلم", "Knew it: قلم", "Letters only: قمر", "Knew it: لن"] {
+      tab.click(label)
+    }
+
+    expect pressed(tab) == ["Knew it", "Letters only", "Knew it"]
+    tab.click("Make it final")
+    tab.click("Hand it in")
+    wait(45s)
+    expect listed(rima, id, "ziad").standing is :finished
+    expect saved(ziad, id) == ["قلم knew_it", "قمر letters_only", "لن knew_it"]
+  })
+}
+
+test "an answer can be taken out while its mark is still being saved" with test_tabs {
+  play(() => {
+    (_, ziad, id) = begun()
+    tab = ziad.open_tab("/puzzles/{id}/report")
+    tab.set_network(:late_request(5s))
+    tab.click("Knew it: قلم")
+    tab.click("Take out قلم")
+    wait(20s)
+    expect saved(ziad, id).is_empty()
   })
 }

@@ -203,6 +203,8 @@
   "site/src/solving_order.Say.nothing_yet: Your answers will be listed here. Drag one if it's out of order.": "ستظهر أجوبتك هنا. اسحب أي جواب ليس في مكانه.",
   "site/src/solving_order.Say.correct: Correct {answer}": "تصحيح {answer}",
   "site/src/solving_order.Say.take_out: Take out {answer}": "حذف {answer}",
+  "site/src/solving_order.Say.how_to_mark: You can give each answer one mark. Press it again to clear it.": "يمكنك أن تضع على كل جواب علامة واحدة. اضغطها ثانيةً لتمسحها.",
+  "site/src/solving_order.Say.mark_for: {mark}: {answer}": "{mark}: {answer}",
   "site/src/testers_screen.Say.nobody: Nobody has asked to test this puzzle yet.": "لم يطلب أحد تجربة هذه الشبكة بعد.",
   "site/src/testers_screen.Say.link: Invitation link": "رابط الدعوة",
   "site/src/testers_screen.Say.copy_link: Copy the link": "انسخ الرابط",
@@ -244,6 +246,8 @@
   "site/src/words_screen.Say.no_clue: No clue yet": "لا تعريف بعد",
   "site/src/words_screen.Say.change_word: Edit {answer}": "تعديل {answer}",
   "site/src/words_screen.Say.totals: {words, plural, one {# word} other {# words}}, {crossings, plural, one {# crossing} other {# crossings}}": "الكلمات: {words}، التقاطعات: {crossings}",
+  "site/src/marks.Say.name: {mark, select, knew_it {Knew it} other {Letters only}}": "{mark, select, knew_it {عرفتها} other {بالحروف فقط}}",
+  "site/src/marks.Say.meaning: {mark, select, knew_it {The clue alone would have given it to me.} other {The crossing letters gave it to me, and the clue didn't.}}": "{mark, select, knew_it {كان التعريف وحده يكفيني لأصل إليها.} other {أوصلتني إليها حروف التقاطع، لا التعريف.}}",
   "document: Where Solvers Broke Through": "من أين انفتحت الشبكة",
   "text: This isn't valid.": "هذه القيمة غير صالحة.",
   "text: Choose one of the options.": "اختر أحد الخيارات.",

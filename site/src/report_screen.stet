@@ -3,6 +3,7 @@ import calls
 import messages
 import router
 import widgets/dialog
+import ../../share/solving { Entry, Mark }
 import ../../share/visible
 import ../../src/puzzles
 import ../../src/reports { Sheet }
@@ -29,7 +30,13 @@ Say is translated
 
 view ReportScreen(id: Text) at "/puzzles/{id}/report" in PuzzleLayout {
   live puzzle = await Server.puzzles.one(id)
-  live sheet = await Server.reports.mine(id)
+  live saved = await Server.reports.mine(id)
+
+  // A mark shows while it's being saved, so it's part of what the tester agrees to make final.
+  live marks = Server.reports.set_mark.pending
+    .filter(call => call.args.id == id)
+    .map(call => (call.args.word_id, call.args.mark))
+  live sheet = Sheet { ..@saved, entries: after_marks(@saved.entries, @marks) }
   var is_finishing = false
 
   // A puzzle that has testers keeps its words, so these keys never change.
@@ -61,6 +68,13 @@ view ReportScreen(id: Text) at "/puzzles/{id}/report" in PuzzleLayout {
   if @is_finishing {
     <FinishDialog id={id} sheet={@sheet} typed={@typed} on.close={@is_finishing = false}/>
   }
+}
+
+fn after_marks(entries: [Entry], marks: [(Int, Mark?)]) -> List<Entry> {
+  entries.map(entry => match marks.last_where(it => it.0 == entry.word_id) {
+    some((_, mark)) => Entry { ..entry, mark }
+    none => entry
+  })
 }
 
 view FinishDialog(id: Str, sheet: Sheet, typed: Map<Int, Text>, on.close) {

@@ -5,19 +5,22 @@ import icons { Icon }
 import messages
 import extra/sortable { Sortable }
 import widgets/dialog
-import ../../share/solving { Entry }
+import ../../share/solving { Entry, Mark }
 import ../../src/reports { Sheet }
 import ./layout { Field }
+import ./marks { MarkMeanings, mark_name }
 import ./squares { Squares }
 
-table Say                | text: Literal? {
-  order                  | `Your answers`
-  nothing_yet            | `Your answers will be listed here. Drag one if it's out of order.`
-  correct(answer: Text)  | `Correct {answer}`
-  take_out(answer: Text) | `Take out {answer}`
-  answer                 | `Your answer`
-  save                   | `Save`
-  cancel                 | `Cancel`
+table Say                            | text: Literal? {
+  order                              | `Your answers`
+  nothing_yet                        | `Your answers will be listed here. Drag one if it's out of order.`
+  how_to_mark                        | `You can give each answer one mark. Press it again to clear it.`
+  mark_for(mark: Text, answer: Text) | `{mark}: {answer}`
+  correct(answer: Text)              | `Correct {answer}`
+  take_out(answer: Text)             | `Take out {answer}`
+  answer                             | `Your answer`
+  save                               | `Save`
+  cancel                             | `Cancel`
 }
 
 Say is translated
@@ -34,6 +37,8 @@ pub view SolvingOrder(id: Str, sheet: Sheet) {
     return
   }
 
+  <small>{say(:how_to_mark)}</small>
+  <MarkMeanings/>
   <Sortable
     items={@shown.entries}
     id={entry => entry.word_id}
@@ -43,6 +48,7 @@ pub view SolvingOrder(id: Str, sheet: Sheet) {
   >
     view row(entry) {
       <Line sheet={@shown} entry={entry}/>
+      <MarkButtons id={id} entry={entry}/>
       <LineButtons id={id} entry={entry} on.correct={@correcting = entry.word_id}/>
     }
   </Sortable>
@@ -61,8 +67,14 @@ fn after_moves(entries: [Entry], moves: [(Int, Int?)]) -> List<Entry> {
 }
 
 pub view FixedOrder(sheet: Sheet) {
+  if sheet.entries.any(it => it.mark is not none) { <MarkMeanings/> }
   <ol class="list fixed" aria-label={say(:order)}>
-    for entry in sheet.entries { <li><Line sheet={sheet} entry={entry}/></li> }
+    for entry in sheet.entries {
+      <li>
+        <Line sheet={sheet} entry={entry}/>
+        if entry.mark is some(mark) { <span class="badge primary">{mark_name(mark)}</span> }
+      </li>
+    }
   </ol>
 }
 
@@ -75,6 +87,22 @@ view Line(sheet: Sheet, entry: Entry) {
     <Squares answer={entry.written}/>
     <bdi class="muted">{prompt.clue}</bdi>
   </span>
+}
+
+view MarkButtons(id: Str, entry: Entry) {
+  <div class="segmented marks">
+    for mark in Mark.all key mark {
+      is_on = entry.mark == mark
+      <button
+        class="small"
+        aria-label={say(:mark_for(mark_name(mark), entry.written))}
+        aria-pressed={is_on}
+        on.click={Server.reports.set_mark(id, entry.word_id, if is_on { none } else { mark })}
+      >
+        {mark_name(mark)}
+      </button>
+    }
+  </div>
 }
 
 view LineButtons(id: Str, entry: Entry, on.correct) {
