@@ -1,10 +1,12 @@
 import tasks
-import test_tabs { BrowserTab, css }
+import test_tabs { BrowserTab, css, open_blank_tab }
 import server/scenarios { TestClient, wait }
+import ../share/grid { Wording }
 import ./account { joined }
 import ./main { play }
-import ./puzzles { open_puzzle }
+import ./puzzles { lock, open_puzzle }
 import ./testers { listed, new_tester }
+import ./words { arabic_draft }
 
 with scenarios
 
@@ -258,4 +260,43 @@ test "a tester can work in Arabic, and the server's refusals are translated too"
     tab.click("English")
     expect tab.is_visible("2 of 4 answered")
   })
+}
+
+test "the clues line up, and twelve letters keep to one line beside the marks on a phone"
+    with test_tabs {
+  set_time_limit(120s)
+  play(() => {
+    rima = joined("rima")
+    id = arabic_draft(rima)
+    (long, clue) = ("الاستراتيجية", "خطة بعيدة المدى يضعها القادة قبل الحرب، وتضعها الشركات أيضًا")
+    rima.send(Server.words.add(id, Wording { answer: long, clue }))
+    lock(rima, id)
+    omar = new_tester(rima, id, "omar")
+    write(omar, id, [(5, long), (2, "بحر"), (1, "بيروت")])
+    omar.send(Server.reports.set_mark(id, 5, :letters_only))
+
+    // A touch screen has larger controls. Its tab shares the first one's sign-in.
+    omar.open_tab("/", browser: "phone").close()
+    tab = open_blank_tab(browser: "phone")
+    tab.add_touch_screen()
+    language = each("en", "ar")
+    for is_final in [false, true] {
+      if is_final { hand_in(omar, id, []) }
+      tab.visit("/puzzles/{id}/report?lang={language}")
+      for width in [1280, 390] {
+        tab.resize(width, 900)
+        expect_tidy_rows(tab)
+      }
+    }
+  })
+}
+
+fn expect_tidy_rows(tab: BrowserTab) {
+  [answers, clues, tools] =
+    [".squares", "bdi", ".tools"].map(part => tab.bounding_boxes(css(".line {part}"))) else never
+  expect answers.size == 3 and answers.all(it => it.height == answers[1].height)
+  edge = clues[0].x + clues[0].width
+  expect (answers + clues).all(it => (it.x + it.width - edge).abs() < 1.0)
+  expect not tools.any(tool => (answers + clues).any(it => it.overlaps(tool)))
+  expect not tab.overflows_horizontally(css("main"))
 }

@@ -44,12 +44,14 @@ pub view SolvingOrder(id: Str, sheet: Sheet) {
     id={entry => entry.word_id}
     name={entry => entry.written}
     label={say(:order)}
+    dir="rtl"
     on.move={Server.reports.move(id, value.id, value.before)}
   >
     view row(entry) {
-      <Line sheet={@shown} entry={entry}/>
-      <MarkButtons id={id} entry={entry}/>
-      <LineButtons id={id} entry={entry} on.correct={@correcting = entry.word_id}/>
+      <Line sheet={@shown} entry={entry}>
+        <MarkButtons id={id} entry={entry}/>
+        <LineButtons id={id} entry={entry} on.correct={@correcting = entry.word_id}/>
+      </Line>
     }
   </Sortable>
   if sheet.entries.first_where(it => it.word_id == @correcting) is some(entry) {
@@ -68,25 +70,27 @@ fn after_moves(entries: [Entry], moves: [(Int, Int?)]) -> List<Entry> {
 
 pub view FixedOrder(sheet: Sheet) {
   if sheet.entries.any(it => it.mark is not none) { <MarkMeanings/> }
-  <ol class="list fixed" aria-label={say(:order)}>
+  <ol class="list fixed" dir="rtl" aria-label={say(:order)}>
     for entry in sheet.entries {
       <li>
-        <Line sheet={sheet} entry={entry}/>
-        if entry.mark is some(mark) { <span class="badge primary">{mark_name(mark)}</span> }
+        <Line sheet={sheet} entry={entry}>
+          if entry.mark is some(mark) { <span class="badge primary">{mark_name(mark)}</span> }
+        </Line>
       </li>
     }
   </ol>
 }
 
-view Line(sheet: Sheet, entry: Entry) {
+view Line(sheet: Sheet, entry: Entry, children: view()) {
   at = sheet.entries.find_where(it => it.word_id == entry.word_id) else return
   prompt = sheet.prompts.first_where(it => it.word_id == entry.word_id) else return
 
-  <span class="line">
+  <div class="line">
     <span class="step">"{at + 1}"</span>
-    <Squares answer={entry.written}/>
+    <div class="answer"><Squares answer={entry.written}/></div>
     <bdi class="muted">{prompt.clue}</bdi>
-  </span>
+    <div class="tools">children()</div>
+  </div>
 }
 
 view MarkButtons(id: Str, entry: Entry) {
