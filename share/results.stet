@@ -1,15 +1,22 @@
 // What the testers' reports say when they're put together.
 import ./arabic
 import ./grid { Grid, Word }
-import ./solving { Attempt, Entry, Spelling, Verdict }
+import ./solving { Attempt, Entry, Mark, Spelling, Verdict }
 
-// One tester's go at the puzzle. It has an attempt for each word, in the grid's order.
-pub data Solve { key tester_id: Text, name: Text, note: Text, attempts: List<Attempt> }
+// One tester's go at the puzzle. It has an attempt for each word, in the grid's order, and a place
+// in `marks` for each line of their report.
+pub data Solve {
+  key tester_id: Text,
+  name: Text,
+  note: Text,
+  attempts: List<Attempt>,
+  marks: List<Mark?>,
+}
 
 // Whose a report is, and their note. It's all that's shown of one that's set aside.
 pub data Remark { key tester_id: Text, name: Text, note: Text }
 
-// Only `solves` count toward any figure.
+// Only `solves` count toward any figure. Their attempts go by order alone, until `as_said`.
 pub data Results { grid: Grid, solves: List<Solve>, set_aside: List<Remark> }
 
 // Whether a report has both words right, and `first` before `second`.
@@ -65,13 +72,55 @@ pub fn attempts(grid: Grid, entries: [Entry], accepted: [Spelling] = []) -> List
   grid.words.map(word => solving.attempt(grid, report, word.id))
 }
 
+// By order alone, a report gives the same attempts however it's marked.
+pub proof fn order_ignores_marks(grid: Grid, a: [Entry], b: [Entry], accepted: [Spelling]) {
+  require a.size == b.size and every at, entry in a { entry.spelling() == b[at].spelling() }
+
+  claim if attempts(grid, a, accepted) returns first
+      and attempts(grid, b, accepted) returns second {
+    first == second
+  }
+}
+
+// Applies the testers' marks, and solves the words that filled themselves in.
+pub fn Results.as_said(self) -> Results {
+  claim result.grid == @grid and result.set_aside == @set_aside
+  claim result.solves.size == @solves.size and every at, solve in @solves {
+    result.solves[at] == Solve { ..solve, attempts: result.solves[at].attempts }
+      and solve.is_said_as(result.solves[at].attempts, @grid)
+  }
+
+  prompts = @grid.words.map(word => word.prompt())
+  solves = @solves.map(solve => Solve {
+    ..solve,
+    attempts: prompts.map(prompt => {
+      by_order = solve.attempt_at(prompt.word_id)
+      mark = if by_order.step is some(step) { solve.marks[step - 1] } else { none }
+      by_order.as_said(mark, prompt.length)
+    }),
+  })
+
+  Results { ..self, solves }
+}
+
+// Whether `said` has each word's attempt, with the mark from its own line and that word's length.
+spec fn Solve.is_said_as(self, said: [Attempt], grid: Grid) -> Bool {
+  said.size == grid.words.size and every at, word in grid.words {
+    @recorded(word.id) is some(it) and match it.step {
+      some(step) => @marks.get(step - 1) is some(mark)
+        and said[at] == it.as_said(mark, arabic.length(word.answer))
+      none => said[at] == it.as_said(none, arabic.length(word.answer))
+    }
+  }
+}
+
 // `attempt_at` for claims, which would say nothing where that panics.
 pub spec fn Solve.recorded(self, word_id: Int) -> Attempt? {
   @attempts.first_where(it => it.word_id == word_id)
 }
 
 pub spec fn Solve.had_help(self, giver: Int, taker: Int) -> Bool {
-  @recorded(taker) is some(it) and it.verdict is not :dead_end and it.letters_from.has(giver)
+  @recorded(taker) is some(it) and it.verdict is :needed_help and it.letters_from.has(giver)
 }
 
 pub fn Solve.attempt_at(self, word_id: Int) -> read Attempt {
@@ -83,7 +132,7 @@ pub fn Solve.attempt_at(self, word_id: Int) -> read Attempt {
 // How many answers the tester reported, right or wrong.
 pub fn Solve.steps(self) -> Int { @attempts.count(it => it.step is not none) }
 
-// How many testers solved a word with no letters, solved it with some, and never solved it.
+// How many testers solved a word without help, solved it with some, and never solved it.
 pub data Tally { unaided: Size, helped: Size, unsolved: Size }
 
 pub fn Tally.verdict(self) -> Verdict {
@@ -104,8 +153,27 @@ pub data WordResult {
   word: Word,
   tally: Tally,
   average_letters: F64?,  // What its solvers already had, or none if nobody solved it.
-  help_given: Int,        // How many times it gave a letter to a word that was solved later.
+  help_given: Int,        // How many times its letter helped with a word that was solved later.
   wrong_answers: Int,
+
+  // How many of its solvers had no letters, and for how many each mark counts.
+  no_letters: Size,
+  knew_it: Size,
+  letters_only: Size,
+}
+
+pub fn WordResult.needs_rewriting(self) -> Bool {
+  claim result == (@letters_only >= 1 and 2 * @letters_only >= @tally.unaided + @tally.helped)
+
+  @letters_only > 0 and @letters_only >= (@tally.unaided + @tally.helped).ceil_div(2)
+}
+
+// The words whose clues need rewriting, with the worst first.
+pub fn to_rewrite(words: [WordResult]) -> List<WordResult> {
+  claim is_permutation(result, words.filter(it => it.needs_rewriting()))
+  claim every at in 1..result.size { result[at - 1].letters_only >= result[at].letters_only }
+
+  words.filter(it => it.needs_rewriting()).sorted_by(it => -Int(it.letters_only))
 }
 
 // Whether it counts each tester once, under how they fared with this word.
@@ -133,6 +201,20 @@ pub fn word_results(grid: Grid, solves: [Solve]) -> List<WordResult> {
     )
   }
 
+  claim every found in result {
+    found.no_letters == solves.count(
+      solve => solve.recorded(found.word.id) is some(it)
+        and it.verdict is not :dead_end
+        and it.letters_from.is_empty()
+    )
+  }
+
+  claim every found in result {
+    found.knew_it == solves.count(solve => solve.has_mark(found.word.id, :knew_it, :opener))
+      and found.letters_only
+        == solves.count(solve => solve.has_mark(found.word.id, :letters_only, :needed_help))
+  }
+
   all_helpers = helpers_in(solves)
   grid.words.map(word => {
     tries = solves.map(solve => copy solve.attempt_at(word.id))
@@ -142,8 +224,15 @@ pub fn word_results(grid: Grid, solves: [Solve]) -> List<WordResult> {
       average_letters: average_letters(tries),
       help_given: all_helpers.count(id => id == word.id),
       wrong_answers: tries.count(it => it.verdict is :dead_end and it.written is not none),
+      no_letters: tries.count(it => it.verdict is not :dead_end and it.letters_from.is_empty()),
+      knew_it: tries.count(it => it.counted_mark() == :knew_it),
+      letters_only: tries.count(it => it.counted_mark() == :letters_only),
     }
   })
+}
+
+spec fn Solve.has_mark(self, word_id: Int, mark: Mark, verdict: Verdict) -> Bool {
+  @recorded(word_id) is some(it) and it.mark == mark and it.verdict == verdict
 }
 
 // Each word comes once for every letter of help that it gave.
@@ -156,7 +245,7 @@ fn helpers_in(solves: [Solve]) -> List<Int> {
 }
 
 spec fn Solve.help_from(self, giver: Int) -> Int {
-  @attempts.sum(it => if it.verdict is :dead_end {
+  @attempts.sum(it => if it.verdict is not :needed_help {
     0
   } else {
     it.letters_from.count(id => id == giver)
@@ -187,7 +276,8 @@ fn average_letters(tries: [Attempt]) -> F64? {
 
   solvers = tries.count(it => it.verdict is not :dead_end)
   if solvers == 0 { return none }
-  F64(tries.sum(it => it.helpers().size)) / F64(solvers)
+  F64(tries.sum(it => if it.verdict is :dead_end { 0 } else { it.letters_from.size }))
+    / F64(solvers)
 }
 
 // For how many testers the word `giver` helped to solve `taker`.

@@ -1,9 +1,12 @@
 import ./solving { entries, small_grid }
 import ./typed_grid
 
-fn solve_of(lines: [(Int, Str)]) -> Solve {
-  Solve { tester_id: "", name: "", note: "", attempts: attempts(small_grid(), entries(lines)) }
+pub fn solve_from(grid: Grid, report: [Entry]) -> Solve {
+  marks = report.map(it => it.mark)
+  Solve { tester_id: "", name: "", note: "", attempts: attempts(grid, report), marks }
 }
+
+fn solve_of(lines: [(Int, Str)]) -> Solve { solve_from(small_grid(), entries(lines)) }
 
 pub fn three_solves() -> List<Solve> {
   [
@@ -55,4 +58,97 @@ test "the letters match those of someone filling in the paper" (lines: List<(u8,
     expect found.letters_from.size == (had.get(found.word_id) else inked[found.word_id])
     expect (found.verdict is :dead_end) == not had.has(found.word_id)
   }
+}
+
+// ## As testers said
+
+// Which word a tester wrote next, whether it's right, and their mark.
+pub type Line = (u8, Bool, Mark?)
+
+pub fn report_from(grid: Grid, lines: [Line]) -> List<Entry> {
+  var report = List<Entry>()
+  for (pick, is_right, mark) in lines {
+    word = grid.words[Int(pick) % grid.words.size]
+    if report.any(it => it.word_id == word.id) { continue }
+    written = if is_right { copy word.answer } else { "ظ".repeat(arabic.length(word.answer)) }
+    report.push(Entry { word_id: word.id, written, mark })
+  }
+
+  report
+}
+
+pub fn said(grid: Grid, reports: [List<Entry>]) -> Results {
+  Results { grid, solves: reports.map(it => solve_from(grid, it)), set_aside: [] }.as_said()
+}
+
+// Each letter is in one square, so a set of letters can stand for the ink on the paper.
+pub fn paper_grid() -> Grid { typed_grid.read("قمر\nلن#\nبحد", 1) }
+
+data Figures {
+  openers: Int = 0,
+  solvers: Int = 0,
+  letters: Int = 0,
+  no_letters: Int = 0,
+  given: Int = 0,
+  knew_it: Int = 0,
+  letters_only: Int = 0,
+}
+
+// This follows a pencil too, and knows nothing of crossings or attempts.
+fn figures_on_paper(grid: Grid, reports: [List<Entry>]) -> List<Figures> {
+  var figures = grid.words.map(_ => Figures {})
+  for report in reports {
+    var solved = report.filter(it => grid.word(it.word_id)?.answer == it.written)
+    ink = solved.flat_map(it => arabic.squares(it.written))
+    for word in grid.words {
+      is_blank = not report.any(it => it.word_id == word.id)
+      if is_blank and arabic.squares(word.answer).all(letter => ink.has(letter)) {
+        solved.push(Entry { word_id: word.id, written: word.answer, mark: :letters_only })
+      }
+    }
+
+    var inked_by = Map<Char, Int>()
+    for line in solved {
+      at = line.word_id - 1
+      givers = arabic.squares(line.written).filter_map(letter => copy inked_by.get(letter))
+      for letter in arabic.squares(line.written) { inked_by[letter] = at }
+      figures[at].solvers += 1
+      figures[at].letters += givers.size
+      if givers.is_empty() { figures[at].no_letters += 1 }
+      if line.mark == :knew_it { figures[at].knew_it += 1 }
+      if line.mark == :knew_it or givers.is_empty() {
+        figures[at].openers += 1
+        continue
+      }
+
+      if line.mark == :letters_only { figures[at].letters_only += 1 }
+      for giver in givers { figures[giver].given += 1 }
+    }
+  }
+
+  figures
+}
+
+test "as testers said, the figures match those from the paper" (testers: List<List<Line>>) {
+  grid = paper_grid()
+  reports = testers.map(lines => report_from(grid, lines))
+  words = word_results(grid, said(grid, reports).solves)
+  for at, it in figures_on_paper(grid, reports) {
+    found = words[at]
+    expect (found.tally.unaided, found.tally.helped) == (it.openers, it.solvers - it.openers)
+    expect (found.no_letters, found.knew_it, found.letters_only, found.help_given)
+      == (it.no_letters, it.knew_it, it.letters_only, it.given)
+    expect it.solvers == 0 or found.average_letters == F64(it.letters) / F64(it.solvers)
+    expect found.needs_rewriting() == (it.letters_only >= 1 and 2 * it.letters_only >= it.solvers)
+  }
+}
+
+test "every clue to rewrite is listed, the most marked first, and ties in the puzzle's order" {
+  grid = paper_grid()
+  reports = [[5, 3, 4, 2, 1], [1, 4], [3, 5]].map(order => {
+    report_from(grid, order.map(id => (u8(id - 1), true, some(Mark.letters_only))))
+  })
+
+  listed = to_rewrite(word_results(grid, said(grid, reports).solves))
+  expect listed.map(it => (it.word.id, it.letters_only)) == [(4, 2), (1, 1), (2, 1), (3, 1), (5, 1)]
 }

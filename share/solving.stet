@@ -58,13 +58,61 @@ pub data Attempt {
   // The crossing words that had each given it a letter by the time it was solved. For a word that
   // was never solved, these are the ones that had by the end.
   letters_from: List<Int>,
+  mark: Mark? = none,  // Only `as_said` sets this.
 }
 
-// The words that helped the tester to solve this one.
+// The words that helped the tester to solve this one. Letters aren't help to someone who knew it.
 pub fn Attempt.helpers(self) -> List<Int> {
-  claim if @verdict is :dead_end { result.is_empty() } else { result == @letters_from }
+  claim if @verdict is :needed_help { result == @letters_from } else { result.is_empty() }
 
-  if @verdict is :dead_end { [] } else { @letters_from }
+  if @verdict is :needed_help { @letters_from } else { [] }
+}
+
+// Whether it's solved though it was left blank.
+pub fn Attempt.is_filled_in(self) -> Bool {
+  claim result == (@step is none and @verdict is not :dead_end)
+
+  @step is none and @verdict is not :dead_end
+}
+
+// Takes an attempt that goes by order alone, and applies the tester's mark. `length` is the word's.
+pub fn Attempt.as_said(self, mark: Mark?, length: Size) -> Attempt {
+  spec fills_itself_in = @step is none and @letters_from.size == length
+  claim result == Attempt { ..self, verdict: result.verdict, mark: result.mark }
+  claim if fills_itself_in {
+    result.verdict is :needed_help and result.mark == :letters_only
+  } else if mark == :knew_it and @verdict is not :dead_end {
+    result.verdict is :opener and result.mark == mark
+  } else {
+    result.verdict == @verdict and result.mark == mark
+  }
+
+  match (@verdict, mark) {
+    _ if @step is none and @letters_from.size == length => Attempt {
+      ..self,
+      verdict: :needed_help,
+      mark: :letters_only,
+    }
+    (:needed_help, some(:knew_it)) => Attempt { ..self, verdict: :opener, mark }
+    else => Attempt { ..self, mark }
+  }
+}
+
+// A mark never changes whether a word was solved or the letters that were there, or adds help.
+pub proof fn a_mark_only_takes_help_away(by_order: Attempt, mark: Mark, length: Size) {
+  spec marked = by_order.as_said(mark, length)
+  spec unmarked = by_order.as_said(none, length)
+  claim (marked.verdict is :dead_end) == (unmarked.verdict is :dead_end)
+  claim marked.letters_from == by_order.letters_from
+  claim marked.helpers().is_empty() or marked.helpers() == unmarked.helpers()
+}
+
+// Its mark, unless that counts for nothing.
+pub fn Attempt.counted_mark(self) -> Mark? {
+  match (@verdict, @mark) {
+    (:opener, some(:knew_it)) | (:needed_help, some(:letters_only)) => @mark
+    else => none
+  }
 }
 
 // An answer is right if it's spelled like the grid's, or like one that's accepted for that word.
@@ -118,8 +166,9 @@ pub spec fn do_cross(grid: Grid, a: Int, b: Int) -> Bool {
   }
 }
 
+// This goes by order alone.
 pub fn attempt(grid: Grid, report: [GradedEntry], id: Int) -> Attempt {
-  claim result.word_id == id
+  claim result.word_id == id and result.mark is none
 
   // A crossing counts as help if, and only if, the crossing word was solved earlier.
   claim every at in 0..report.size {

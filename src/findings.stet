@@ -12,6 +12,7 @@ spec fn is_as_saved(db: State, id: Str, solve: Solve) -> Bool {
   report = access.saved_report(db, id, solve.tester_id)
   solve.name == (db.names.row(solve.tester_id) else "")
     and solve.note == report.note
+    and solve.marks == report.entries.map(it => it.mark)
     and solve.attempts
       == results.attempts(access.saved_grid(db, id), report.entries, access.saved_accepted(db, id))
 }
@@ -59,6 +60,7 @@ export query of_puzzle(user: User, db: State, id: Text) -> Results {
     name: account.name_of(db, it.tester_id),
     note: it.report.note,
     attempts: results.attempts(evidence.grid, it.report.entries, evidence.accepted),
+    marks: it.report.entries.map(entry => entry.mark),
   })
 
   set_aside = evidence.reports.filter(it => it.is_set_aside).map(it => Remark {

@@ -17,7 +17,7 @@ test "at each step of a replay, a word has just the letters that were on the pap
       ((id, is_right)) => (id, if is_right { grid.words[id - 1].answer[..] } else { "خطأ" })
     )
   )
-  solve = Solve { tester_id: "", name: "", note: "", attempts: results.attempts(grid, report) }
+  solve = results.solve_from(grid, report)
   for steps in 0..=order.size {
     for node in of_tester(grid, solve, steps).nodes {
       if node.verdict is none { continue }
