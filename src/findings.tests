@@ -135,10 +135,10 @@ test "the totals, the table and the download match a count by hand" with test_ta
     tab.click("Sunday")
     expect tab.texts(css(".legend .count")) == ["2", "1", "1"]
     expect tab.texts(css("tbody tr")) == [
-      "بحر Sea Opener 3 of 3 3 0.0 2",
-      "وتر String Opener 3 of 3 2 0.3 1",
-      "بيروت Capital Needed help 2 of 3 0 1.5 2",
-      "ناي Flute Dead end 1 of 3 0 1.0 0",
+      "بحر Sea Opener 3 of 3 3 0.0 2 0 0",
+      "وتر String Opener 3 of 3 2 0.3 1 0 0",
+      "بيروت Capital Needed help 2 of 3 0 1.5 2 0 0",
+      "ناي Flute Dead end 1 of 3 0 1.0 0 0 0",
     ]
     expect tab.attribute(css("tbody tr:nth-child(2) .tally"), "aria-label")
       == "2 from the clue alone, 1 with help, 0 never"
@@ -163,12 +163,12 @@ test "the results appear for a tester and the compiler when the first report is 
     expect not omar.is_visible("Results")
     omar.click("Make it final")
     omar.click("Hand it in")
-    expect omar.texts(css("tbody tr"))[0] == "بيروت Capital Dead end 0 of 1 0 – 0"
+    expect omar.texts(css("tbody tr"))[0] == "بيروت Capital Dead end 0 of 1 0 – 0 0 0"
     expect becomes_true(2s, () => desk.texts(css(".legend .count")) == ["0", "0", "4"])
   })
 }
 
-fn arrows(tab: BrowserTab) -> List<Text> {
+pub fn arrows(tab: BrowserTab) -> List<Text> {
   List.filled_by(tab.count(css(".network line")), i => {
     tab.attribute(css(".network line:nth-of-type({i + 1})"), "aria-label") else ""
   })
@@ -363,10 +363,10 @@ fn expect_only_hala_counts(viewer: TestClient, id: Str) {
   expect tab.texts(css(".notes bdi")) == ["Just looking", "omar"]
   expect tab.texts(css(".lens option")) == ["All testers (1)", "hala"]
   expect tab.texts(css("tbody tr")) == [
-    "بحر مُحيط صغير Opener 1 of 1 1 0.0 2",
-    "بيروت عاصمة لبنان Needed help 1 of 1 0 1.0 1",
-    "وتر من أجزاء العود Needed help 1 of 1 0 1.0 0",
-    "رمل على الشاطئ Needed help 1 of 1 0 1.0 0",
+    "بحر مُحيط صغير Opener 1 of 1 1 0.0 2 0 0",
+    "بيروت عاصمة لبنان Needed help 1 of 1 0 1.0 1 0 0",
+    "وتر من أجزاء العود Needed help 1 of 1 0 1.0 0 0 0",
+    "رمل على الشاطئ Needed help 1 of 1 0 1.0 0 0 0",
   ]
 
   tab.click("بحر: Opener")

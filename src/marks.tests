@@ -9,8 +9,8 @@ import ./account { joined }
 import ./main { play }
 import ./puzzles { lock }
 import ./reports { as_it_is, hand_in, write }
-import ./testers { listed, new_tester }
-import ./findings
+import ./testers { listed, mark_aside, new_tester }
+import ./findings { arrows }
 import ./words
 
 with scenarios
@@ -193,5 +193,117 @@ test "an answer can be taken out while its mark is still being saved" with test_
     tab.click("Take out قلم")
     wait(20s)
     expect saved(ziad, id).is_empty()
+  })
+}
+
+// ## In the results
+
+// Returns Rima, Hala and the id of a puzzle that has three final reports.
+fn reported(has_marks: Bool = true) -> (TestClient, TestClient, Text) {
+  rima = joined("rima")
+  id = moon_puzzle(rima)
+  reports: [(Str, List<(Int, Str, Mark?)>)] = [
+    (
+      "hala",
+      [(1, "قمر", none), (4, "قلم", :knew_it), (3, "محل", :knew_it), (5, "منح", :letters_only)],
+    ),
+    ("omar", [(1, "قمر", none), (4, "قلم", none), (2, "لن", :letters_only)]),
+    ("nada", [(1, "قمر", :letters_only), (4, "قلم", :knew_it), (5, "منع", :knew_it)]),
+  ]
+
+  var testers = List<TestClient>()
+  for (name, lines) in reports {
+    tester = new_tester(rima, id, name)
+    for (word_id, written, mark) in lines {
+      write(tester, id, [(word_id, written)])
+      if has_marks { tester.send(Server.reports.set_mark(id, word_id, mark)) }
+    }
+
+    hand_in(tester, id, [])
+    testers.push(tester)
+  }
+
+  (rima, testers[0], id)
+}
+
+fn table_row(tab: BrowserTab, answer: Str) -> Text {
+  tab.texts(css("tbody tr", showing: answer)).join("|")
+}
+
+fn download(tab: BrowserTab) -> List<Text> {
+  tab.click("Download")
+  sheet = tab.downloads().last() else panic("nothing was downloaded")
+  sheet.text().replace("\u{feff}", "").replace("\"", "").lines().map(line => Text(line.trim()))
+}
+
+fn drawn_arrows(tab: BrowserTab) -> List<Text> {
+  arrows(tab).filter(it => not it.starts_with("No help"))
+}
+
+// The first crossing is that of the moon and the pen.
+fn first_arrow_is_for(tab: BrowserTab, testers: F64) -> Bool {
+  width = tab.attribute(css(".network line:first-of-type"), "stroke-width")?.to_float()
+  arrows(tab)[0] == "قمر helped with قلم"
+    and width is some(it)
+    and (it - (1.0 + 2.2 * testers / 3.0)).abs() < 0.01
+}
+
+fn panel(tab: BrowserTab, answer: Str) -> List<Text> {
+  tab.press_in(css(".word", showing: answer), "enter")
+  tab.texts(css(".attempts li"))
+}
+
+test "as testers said, the table, the download, the arrows and the panels match a count by hand"
+    with test_tabs {
+  play(() => {
+    (_, hala, id) = reported()
+    tab = hala.open_tab("/puzzles/{id}/results")
+    expect tab.texts(css("tbody tr")) == [
+      "قمر Moon Opener 3 of 3 3 0.0 2 0 0",
+      "قلم Pen Opener 3 of 3 0 1.0 2 2 0",
+      "لن Never Needed help 2 of 3 0 1.5 0 0 2",
+      "محل Shop Dead end 1 of 3 0 1.0 1 1 0",
+      "منح Gave Dead end 1 of 3 0 2.0 1 0 1",
+    ]
+
+    expect download(tab) == [
+      "Answer,Clue,Verdict,Solved by,With no letters,Average letters,Letters given,Knew it,Letters only",
+      "قمر,Moon,Opener,3,3,0.0,2,0,0",
+      "لن,Never,Needed help,2,0,1.5,0,0,2",
+      "محل,Shop,Dead end,1,0,1.0,1,1,0",
+      "قلم,Pen,Opener,3,0,1.0,2,2,0",
+      "منح,Gave,Dead end,1,0,2.0,1,0,1",
+    ]
+
+    expect first_arrow_is_for(tab, 1.0) and arrows(tab).has("No help between محل and قلم")
+    expect panel(tab, "قمر")[1]
+      == "nada Solved 1st, from the clue alone. Marked “Letters only”, which doesn't count without any letters"
+    expect panel(tab, "قلم")[0]
+      == "hala Solved 2nd, with 1 of 3 letters. Letters from قمر Marked “Knew it”"
+    expect panel(tab, "لن") == [
+      "hala Left blank, but it filled itself in from the crossings. Letters from قلم، منح",
+      "nada Never solved, with 1 of 2 letters by the end. Letters from قلم",
+      "omar Solved 3rd, with 1 of 2 letters. Letters from قلم Marked “Letters only”",
+    ]
+
+    expect panel(tab, "منح")[1].contains("Marked “Knew it”, which doesn't count on a wrong answer")
+  })
+}
+
+test "a replay follows the marks, and a word fills itself in with its last crossing"
+    with test_tabs {
+  play(() => {
+    (rima, _, id) = reported()
+    tab = rima.open_tab("/puzzles/{id}/results")
+    tab.type("Whose results", "hala")
+    expect tab.has_text(css(".replay"), "4 of 4")
+    tab.type("Answers shown", "3")
+    expect tab.texts(css(".word.opener")) == ["قمر1", "محل3", "قلم2"]
+      and drawn_arrows(tab).is_empty()
+    expect tab.texts(css(".word.waiting")) == ["لن", "منح"]
+    tab.type("Answers shown", "4")
+    expect tab.texts(css(".word.needed_help")) == ["لن", "منح4"]
+    expect drawn_arrows(tab)
+      == ["قلم helped with لن", "قمر helped with منح", "منح helped with لن", "محل helped with منح"]
   })
 }

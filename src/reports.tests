@@ -160,6 +160,7 @@ test "a tester answers, reorders, corrects, takes one out, and hands in" with te
 
     tab.click("Make it final")
     expect tab.has_text(css("dialog"), "2 blank words will count as never solved.")
+      and tab.has_text(css("dialog"), "But a word fills itself in if")
     tab.click("Hand it in")
     tab.visit("/puzzles/{id}/report")
     expect tab.texts(css(".line")) == ["1 ن ا ي Flute", "2 ب ي ر و ت Capital"]

@@ -154,7 +154,7 @@
   "site/src/report_screen.Say.is_closed: The compiler closed testing before your report was final.": "أغلق المُعِدّ باب التجربة قبل أن تعتمد تقريرك.",
   "site/src/report_screen.Say.finish: Make it final": "اعتمد التقرير",
   "site/src/report_screen.Say.finish_question: Make your report final?": "هل تعتمد تقريرك نهائيًا؟",
-  "site/src/report_screen.Say.finish_detail: You'll see the answers and everyone's results, so it can't be changed afterward. {blank, plural, =0 {You've answered every clue.} one {# blank word will count as never solved.} other {# blank words will count as never solved.}}": "سترى الأجوبة ونتائج الجميع، ولذلك لا يمكن تغييره بعدها. {blank, plural, =0 {أجبت عن كل التعريفات.} other {الكلمات المتروكة، وعددها #، تُحسب غير محلولة.}}",
+  "site/src/report_screen.Say.finish_detail: You'll see the answers and everyone's results, so it can't be changed afterward. {blank, plural, =0 {You've answered every clue.} one {# blank word will count as never solved. But it fills itself in if your right answers give all of its letters.} other {# blank words will count as never solved. But a word fills itself in if your right answers give all of its letters.}}": "سترى الأجوبة ونتائج الجميع، ولذلك لا يمكن تغييره بعدها. {blank, plural, =0 {أجبت عن كل التعريفات.} other {الكلمات المتروكة، وعددها #، تُحسب غير محلولة، إلا ما أعطت أجوبتك الصحيحة كل حروفه فاكتمل وحده.}}",
   "site/src/report_screen.Say.not_added: First add or clear what you've typed beside the clues: {answers}": "أضف أولًا ما كتبته بجانب التعريفات، أو امسحه: {answers}",
   "site/src/report_screen.Say.note: A note for the compiler and the other testers (optional)": "ملاحظة للمُعِدّ وبقية المجرّبين (اختيارية)",
   "site/src/report_screen.Say.finish_accept: Hand it in": "سلّمه",
@@ -177,7 +177,7 @@
   "site/src/result_table.Say.clue: Clue": "التعريف",
   "site/src/result_table.Say.verdict: Verdict": "التصنيف",
   "site/src/result_table.Say.solved: Solved by": "حلّها",
-  "site/src/result_table.Say.unaided: With no letters": "بلا حروف",
+  "site/src/result_table.Say.no_letters: With no letters": "بلا حروف",
   "site/src/word_detail.Say.unaided: Solved {step, selectordinal, one {#st} two {#nd} few {#rd} other {#th}}, from the clue alone.": "الجواب رقم {step}، من التعريف وحده.",
   "site/src/result_table.Say.help_given: Letters given": "حروف أعطتها",
   "site/src/result_table.Say.download: Download": "تنزيل",
@@ -240,6 +240,9 @@
   "site/src/word_detail.Say.accept: Count it as right": "احسبه صحيحًا",
   "site/src/word_detail.Say.accept_hint: This is for a tester who had the grid's word on paper, and slipped in copying it. It will count as help to the crossing words.": "هذا لمجرّب كتب كلمة الشبكة على الورق ثم أخطأ في نقلها. وستُحسب مساعدةً للكلمات المتقاطعة معها.",
   "site/src/word_detail.Say.reject: Count it as wrong": "احسبه خطأ",
+  "site/src/word_detail.Say.filled_in: Left blank, but it filled itself in from the crossings.": "تُركت فارغة، لكنها اكتملت وحدها من التقاطعات.",
+  "site/src/word_detail.Say.marked: Marked “{mark}”": "العلامة: «{mark}»",
+  "site/src/word_detail.Say.marked_in_vain: Marked “{mark}”, which doesn't count {is_wrong, select, true {on a wrong answer} other {without any letters}}": "العلامة: «{mark}»، ولا تُحسب {is_wrong, select, true {على جواب خطأ} other {إذ لم يكن ظاهرًا منها حرف}}",
   "site/src/word_forms.Say.new_answer: New answer": "جواب جديد",
   "site/src/word_forms.Say.new_clue: Its clue": "تعريفه",
   "site/src/words_screen.Say.crosses: Crosses": "تتقاطع مع",

@@ -77,16 +77,26 @@ pub proof fn colors_follow_the_attempts(found: Results, at: Int) {
   }
 }
 
+spec fn is_written(solve: Solve, steps: Int, word_id: Int) -> Bool {
+  any it in solve.attempts {
+    it.word_id == word_id and it.step is some(step) and step <= steps
+  }
+}
+
 spec fn is_reached(solve: Solve, steps: Int, word_id: Int) -> Bool {
   any it in solve.attempts {
     it.word_id == word_id and match it.step {
       some(step) => step <= steps
+      none if it.verdict is not :dead_end => every giver in it.letters_from {
+        is_written(solve, steps, giver)
+      }
       none => solve.attempts.count(other => other.step is not none) <= steps
     }
   }
 }
 
-// Shows a tester's first `steps` answers. The words that they left blank come with the last one.
+// Shows a tester's first `steps` answers. A word that filled itself in comes with the last of its
+// crossings, and the other blanks come with the last answer.
 pub fn of_tester(grid: Grid, solve: Solve, steps: Int) -> Picture {
   claim result.nodes.size == grid.words.size and every at, node in result.nodes {
     node.word == grid.words[at]
@@ -110,7 +120,16 @@ pub fn of_tester(grid: Grid, solve: Solve, steps: Int) -> Picture {
   }
 
   last = solve.steps()
-  reached = Set.of(solve.attempts.filter(it => (it.step else last) <= steps).map(it => it.word_id))
+  written = Set.of(
+    solve.attempts.filter(it => it.step is some(step) and step <= steps).map(it => it.word_id)
+  )
+  shown = solve.attempts.filter(it => if it.is_filled_in() {
+    it.letters_from.all(giver => written.has(giver))
+  } else {
+    (it.step else last) <= steps
+  })
+
+  reached = Set.of(shown.map(it => it.word_id))
   prove every id: Int { reached.has(id) == is_reached(solve, steps, id) }
   nodes = grid.words.map(word => {
     if not reached.has(word.id) { return Node { word } }

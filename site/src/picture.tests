@@ -1,3 +1,5 @@
+import ../../share/arabic
+import ../../share/results { Line }
 import ../../share/solving { entries }
 import ../../share/typed_grid
 
@@ -25,6 +27,25 @@ test "at each step of a replay, a word has just the letters that were on the pap
       crossers = grid.neighbors(node.word.id)
       expect node.letters
         == order[..solved_at].count(((id, is_right)) => is_right and crossers.has(id))
+    }
+  }
+}
+
+test "a word that filled itself in appears as soon as its letters are all on the paper" (
+  lines: List<Line>,
+) {
+  grid = results.paper_grid()
+  report = results.report_from(grid, lines)
+  solve = results.said(grid, [copy report]).solves[0]
+  expect solve.steps() == report.size
+  for steps in 0..=report.size {
+    right = report[..steps].filter(it => grid.word(it.word_id)?.answer == it.written)
+    ink = right.flat_map(it => arabic.squares(it.written))
+    for node in of_tester(grid, solve, steps).nodes {
+      if report.any(it => it.word_id == node.word.id) { continue }
+      is_full = arabic.squares(node.word.answer).all(letter => ink.has(letter))
+      expect (node.verdict == :needed_help) == is_full and node.step is none
+      expect (node.verdict == :dead_end) == (not is_full and steps == report.size)
     }
   }
 }

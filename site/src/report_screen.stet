@@ -19,7 +19,7 @@ table Say                             | text: Literal? {
   is_closed                           | `The compiler closed testing before your report was final.`
   finish                              | `Make it final`
   finish_question                     | `Make your report final?`
-  finish_detail(blank: Int)           | `You'll see the answers and everyone's results, so it can't be changed afterward. {blank, plural, =0 {You've answered every clue.} one {# blank word will count as never solved.} other {# blank words will count as never solved.}}`
+  finish_detail(blank: Int)           | `You'll see the answers and everyone's results, so it can't be changed afterward. {blank, plural, =0 {You've answered every clue.} one {# blank word will count as never solved. But it fills itself in if your right answers give all of its letters.} other {# blank words will count as never solved. But a word fills itself in if your right answers give all of its letters.}}`
   not_added(answers: Text)            | `First add or clear what you've typed beside the clues: {answers}`
   note                                | `A note for the compiler and the other testers (optional)`
   finish_accept                       | `Hand it in`

@@ -9,6 +9,7 @@ import extra/data_table
 import ../../share/results { Tally, WordResult }
 import ../../share/solving { Verdict }
 import ./clue_search
+import ./marks { mark_name }
 import ./verdicts { TallyBar, VerdictBadge, verdict_name }
 
 table Say                        | text: Literal? {
@@ -17,7 +18,7 @@ table Say                        | text: Literal? {
   clue                           | `Clue`
   verdict                        | `Verdict`
   solved                         | `Solved by`
-  unaided                        | `With no letters`
+  no_letters | `With no letters`
   letters                        | `Average letters`
   help_given                     | `Letters given`
   out_of(count: Int, total: Int) | `{count} of {total}`
@@ -33,8 +34,11 @@ data Row {
   verdict: Verdict,
   solved: Size,
   tally: Tally,
+  no_letters: Size,
   letters: F64?,
   help_given: Int,
+  knew_it: Size,
+  letters_only: Size,
   words_found: Text,
 }
 
@@ -48,8 +52,11 @@ fn Row.new(found: WordResult, query: data_table.Query) -> Row {
     verdict: found.tally.verdict(),
     solved: found.tally.unaided + found.tally.helped,
     tally: found.tally,
+    no_letters: found.no_letters,
     letters: found.average_letters,
     help_given: found.help_given,
+    knew_it: found.knew_it,
+    letters_only: found.letters_only,
     words_found: clue_search.words_found("{found.word.answer} {found.word.clue}", query),
   }
 }
@@ -60,9 +67,11 @@ fn columns() -> List<data_table.Column> {
     data_table.column("clue", say(:clue), cell_class: "wrap", also_shows: ["words_found"]),
     data_table.column("verdict", say(:verdict), cell_class: "card-top"),
     data_table.column("solved", say(:solved)),
-    data_table.column("tally.unaided", say(:unaided)),
+    data_table.column("no_letters", say(:no_letters)),
     data_table.column("letters", say(:letters)),
     data_table.column("help_given", say(:help_given)),
+    data_table.column("knew_it", mark_name(:knew_it)),
+    data_table.column("letters_only", mark_name(:letters_only)),
   ]
 }
 
@@ -115,9 +124,11 @@ fn spreadsheet(rows: [Row]) -> Text {
       row.clue,
       verdict_name(row.verdict),
       "{row.solved}",
-      "{row.tally.unaided}",
+      "{row.no_letters}",
       row.letters?.to_fixed(1) else "",
       "{row.help_given}",
+      "{row.knew_it}",
+      "{row.letters_only}",
     ])
   }
 

@@ -51,15 +51,16 @@ view ResultsScreen(id: Text) at "/puzzles/{id}/results" in PuzzleLayout {
 
 // `own_id` is the puzzle's id if its compiler is looking.
 pub view Findings(found: Results, own_id: Text? = none) {
-  live words = results.word_results(found.grid, found.solves)
+  live counted = found.as_said()
+  live words = results.word_results(found.grid, @counted.solves)
   var tester_id = ""
   var steps = 0
   var selected: Int? = none
-  live solve = found.solves.first_where(it => it.tester_id == @tester_id)
+  live solve = @counted.solves.first_where(it => it.tester_id == @tester_id)
   live shown = if @solve is some(one) {
     picture.of_tester(found.grid, one, @steps)
   } else {
-    picture.of_everyone(found, @words)
+    picture.of_everyone(@counted, @words)
   }
 
   // The report that's being replayed may be set aside.
@@ -96,7 +97,7 @@ pub view Findings(found: Results, own_id: Text? = none) {
     </div>
     <aside class="card stack" tabindex="-1">
       if @words.first_where(it => it.word.id == @selected) is some(chosen) {
-        <WordDetail found={found} chosen={chosen} own_id={own_id}/>
+        <WordDetail found={@counted} chosen={chosen} own_id={own_id}/>
         <button class="small" on.click={@selected = none}>{say(:show_all)}</button>
       } else {
         <Highlights words={@words} on.select={@selected = value}/>

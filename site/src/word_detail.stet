@@ -5,6 +5,7 @@ import ../../share/grid { Grid }
 import ../../share/results { Results, WordResult }
 import ../../share/solving { Attempt, Spelling }
 import ../../src/findings
+import ./marks { mark_name }
 import ./squares { Squares }
 import ./verdicts { VerdictBadge }
 
@@ -17,6 +18,9 @@ table Say                                  | text: Literal? {
   unaided(step: Int)                       | `Solved {step, selectordinal, one {#st} two {#nd} few {#rd} other {#th}}, from the clue alone.`
   helped(step: Int, had: Int, length: Int) | `Solved {step, selectordinal, one {#st} two {#nd} few {#rd} other {#th}}, with {had} of {length} letters.`
   unsolved(had: Int, length: Int)          | `Never solved, with {had} of {length} letters by the end.`
+  filled_in | `Left blank, but it filled itself in from the crossings.`
+  marked(mark: Text) | `Marked “{mark}”`
+  marked_in_vain(mark: Text, is_wrong: Bool) | `Marked “{mark}”, which doesn't count {is_wrong, select, true {on a wrong answer} other {without any letters}}`
   letters_from(words: Text)                | `Letters from {words}`
   wrote(answer: Text)                      | `Wrote {answer}`
   wrote_accepted(answer: Text)             | `Wrote {answer}, which counts as right`
@@ -93,13 +97,20 @@ view Story(grid: Grid, attempt: Attempt, length: Int) {
 
   <p>
     match (attempt.verdict, attempt.step) {
-      (:opener, some(step)) => { {say(:unaided(step))} }
-      (:needed_help, some(step)) => { {say(:helped(step, had, length))} }
-      else => { {say(:unsolved(had, length))} }
+      (:dead_end, _) => { {say(:unsolved(had, length))} }
+      (_, none) => { {say(:filled_in)} }
+      (_, some(step)) => { {say(if had == 0 { :unaided(step) } else { :helped(step, had, length) })} }
     }
   </p>
   if had > 0 {
     <p class="muted">{say(:letters_from(grid.answers(attempt.letters_from).join("، ")))}</p>
+  }
+  if attempt.mark is some(mark) and not attempt.is_filled_in() {
+    if attempt.counted_mark() is none {
+      <p class="muted">{say(:marked_in_vain(mark_name(mark), attempt.verdict is :dead_end))}</p>
+    } else {
+      <p>{say(:marked(mark_name(mark)))}</p>
+    }
   }
 }
 
