@@ -307,3 +307,46 @@ test "a replay follows the marks, and a word fills itself in with its last cross
       == ["قلم helped with لن", "قمر helped with منح", "منح helped with لن", "محل helped with منح"]
   })
 }
+
+// Checks "Clues to rewrite", and that just those words have the sign.
+fn expect_to_rewrite(tab: BrowserTab, answers: [Text]) {
+  if tab.is_visible("Show every word") { tab.click("Show every word") }
+  expect tab.texts(css(".word:has(.sign)")).sorted() == answers.sorted()
+  expect tab.is_visible("Clues to rewrite") == not answers.is_empty()
+  expect answers.is_empty() or tab.texts(css(".shortlist:first-of-type strong")) == answers
+}
+
+test "the clues to rewrite are listed, and have a sign in the network for all testers"
+    with test_tabs {
+  play(() => {
+    (rima, _, id) = reported()
+    tab = rima.open_tab("/puzzles/{id}/results")
+    expect_to_rewrite(tab, ["لن", "منح"])
+    expect tab.is_visible("منح: Dead end, with a clue to rewrite")
+    expect tab.texts(css(".effects dt"))
+      == ["Knew it", "Letters only", "Filled itself in", "A clue to rewrite"]
+    tab.type("Whose results", "hala")
+    expect tab.count(css(".word .sign")) == 0
+  })
+}
+
+test "a report that's set aside counts toward no mark, sign or list" with test_tabs {
+  play(() => {
+    (rima, _, id) = reported()
+    tab = rima.open_tab("/puzzles/{id}/results")
+    at_first = tab.screen()
+    mark_aside(rima, id, "hala")
+    wait(3s)
+    expect tab.texts(css("tbody tr"))[1..] == [
+      "قلم Pen Opener 2 of 2 0 1.0 1 1 0",
+      "لن Never Needed help 1 of 2 0 1.0 0 0 1",
+      "محل Shop Dead end 0 of 2 0 – 0 0 0",
+      "منح Gave Dead end 0 of 2 0 – 0 0 0",
+    ]
+
+    expect_to_rewrite(tab, ["لن"])
+    mark_aside(rima, id, "hala", false)
+    wait(3s)
+    expect tab.screen() == at_first
+  })
+}

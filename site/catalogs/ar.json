@@ -112,6 +112,7 @@
   "site/src/word_detail.Say.helped: Solved {step, selectordinal, one {#st} two {#nd} few {#rd} other {#th}}, with {had} of {length} letters.": "الجواب رقم {step}، وكان ظاهرًا من حروفه {had} من {length}.",
   "site/src/network.Say.mutual: {giver} and {taker} helped each other equally": "{giver} و{taker} تبادلتا المساعدة بالتساوي",
   "site/src/network.Say.no_help: No help between {giver} and {taker}": "لا مساعدة بين {giver} و{taker}",
+  "site/src/network.Say.to_rewrite: {word}, with a clue to rewrite": "{word}، وتعريفها يحتاج إلى إعادة صياغة",
   "site/src/people_screen.Say.invite_someone: Invite someone": "دعوة شخص",
   "site/src/people_screen.Say.their_name: Their name": "الاسم",
   "site/src/people_screen.Say.their_email: Their email": "البريد الإلكتروني",
@@ -226,6 +227,8 @@
   "site/src/verdicts.Say.for_all: {verdict, select, opener {At least half of its solvers had no letters} needed_help {Most of its solvers had crossing letters} other {Fewer than half of the testers solved it}}": "{verdict, select, opener {حلّها بلا حروف نصفُ من حلّوها أو أكثر} needed_help {أكثر من حلّوها كانت لديهم حروف منها} other {حلّها أقل من نصف المجرّبين}}",
   "site/src/verdicts.Say.for_one: {verdict, select, opener {Solved from the clue alone} needed_help {Solved with crossing letters} other {Left blank, or answered wrongly}}": "{verdict, select, opener {حُلّت من التعريف وحده} needed_help {حُلّت بحروف التقاطع} other {تُركت فارغة، أو كان جوابها خطأ}}",
   "site/src/verdicts.Say.tally: {unaided} from the clue alone, {helped} with help, {unsolved} never": "{unaided} من التعريف وحده، و{helped} بمساعدة، و{unsolved} بلا حل",
+  "site/src/verdicts.Say.said_for_all: {verdict, select, opener {At least half of its solvers had no letters, or knew it} needed_help {Most of its solvers had letters, and didn't say that they knew it} other {Fewer than half of the testers solved it}}": "{verdict, select, opener {نصف من حلّوها أو أكثر حلّوها بلا حروف أو عرفوها} needed_help {أكثر من حلّوها كانت لديهم حروف منها، ولم يقولوا إنهم عرفوها} other {حلّها أقل من نصف المجرّبين}}",
+  "site/src/verdicts.Say.said_for_one: {verdict, select, opener {Solved with no letters, or marked “Knew it”} needed_help {Solved with help from crossing letters, or filled itself in} other {Answered wrongly, or left blank with letters missing}}": "{verdict, select, opener {حُلّت بلا حروف، أو عليها علامة «عرفتها»} needed_help {حُلّت بمساعدة حروف التقاطع، أو اكتملت وحدها} other {كان جوابها خطأ، أو تُركت فارغة ولم تكتمل حروفها}}",
   "site/src/welcome.Say.headline: Which clues open your arrowword?": "أي التعريفات يفتح كلماتك السهمية؟",
   "site/src/welcome.Say.example: See an example": "شاهد مثالًا",
   "site/src/word_detail.Say.start_here: Where to look first": "ابدأ من هنا",
@@ -243,6 +246,7 @@
   "site/src/word_detail.Say.filled_in: Left blank, but it filled itself in from the crossings.": "تُركت فارغة، لكنها اكتملت وحدها من التقاطعات.",
   "site/src/word_detail.Say.marked: Marked “{mark}”": "العلامة: «{mark}»",
   "site/src/word_detail.Say.marked_in_vain: Marked “{mark}”, which doesn't count {is_wrong, select, true {on a wrong answer} other {without any letters}}": "العلامة: «{mark}»، ولا تُحسب {is_wrong, select, true {على جواب خطأ} other {إذ لم يكن ظاهرًا منها حرف}}",
+  "site/src/word_detail.Say.to_rewrite: Clues to rewrite": "تعريفات تحتاج إلى إعادة صياغة",
   "site/src/word_forms.Say.new_answer: New answer": "جواب جديد",
   "site/src/word_forms.Say.new_clue: Its clue": "تعريفه",
   "site/src/words_screen.Say.crosses: Crosses": "تتقاطع مع",
@@ -251,6 +255,11 @@
   "site/src/words_screen.Say.totals: {words, plural, one {# word} other {# words}}, {crossings, plural, one {# crossing} other {# crossings}}": "الكلمات: {words}، التقاطعات: {crossings}",
   "site/src/marks.Say.name: {mark, select, knew_it {Knew it} other {Letters only}}": "{mark, select, knew_it {عرفتها} other {بالحروف فقط}}",
   "site/src/marks.Say.meaning: {mark, select, knew_it {The clue alone would have given it to me.} other {The crossing letters gave it to me, and the clue didn't.}}": "{mark, select, knew_it {كان التعريف وحده يكفيني لأصل إليها.} other {أوصلتني إليها حروف التقاطع، لا التعريف.}}",
+  "site/src/marks.Say.effect: {mark, select, knew_it {The tester says that the clue alone would have given it. A right answer is then an opener for them, and their letters aren't help.} other {The tester says that the crossing letters gave it, and the clue didn't. That counts for a right answer, if they had any letters.}}": "{mark, select, knew_it {يقول المجرّب إن التعريف وحده كان يكفيه. فإن صحّ جوابه كانت الكلمة مفتاحًا عنده، ولم تُحسب حروفها الظاهرة مساعدة.} other {يقول المجرّب إن حروف التقاطع أوصلته إليها، لا التعريف. ويُحسب ذلك إن صحّ جوابه وكان ظاهرًا منها حرف أو أكثر.}}",
+  "site/src/marks.Say.filled_in: Filled itself in": "اكتملت وحدها",
+  "site/src/marks.Say.filled_in_effect: It was left blank, but right answers gave all of its letters. It counts as solved last, and marked “Letters only”.": "تُركت فارغة، لكن الأجوبة الصحيحة أعطت كل حروفها. تُحسب كأنها حُلّت أخيرًا وعليها علامة «بالحروف فقط».",
+  "site/src/marks.Say.sign: A clue to rewrite": "تعريف يحتاج إلى إعادة صياغة",
+  "site/src/marks.Say.sign_effect: “Letters only” counts for at least half of its solvers. The sign is in the network for all testers.": "تُحسب «بالحروف فقط» لنصف من حلّوها أو أكثر. وتظهر هذه الإشارة في خريطة كل المجرّبين.",
   "document: Where Solvers Broke Through": "من أين انفتحت الشبكة",
   "text: This isn't valid.": "هذه القيمة غير صالحة.",
   "text: Choose one of the options.": "اختر أحد الخيارات.",

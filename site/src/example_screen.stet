@@ -89,5 +89,11 @@ fn solve(grid: Grid, name: Str, order: Str, note: Str = "") -> Solve {
     Entry { word_id: word.id, written: wrong else answer }
   })
 
-  Solve { tester_id: name, name, note, attempts: results.attempts(grid, entries), marks: entries.map(it => it.mark) }
+  Solve {
+    tester_id: name,
+    name,
+    note,
+    attempts: results.attempts(grid, entries),
+    marks: entries.map(it => it.mark),
+  }
 }

@@ -1,10 +1,15 @@
-// How a tester's two marks are named and explained.
+// How a tester's two marks are named and explained, in a report and in the results.
 import messages
 import ../../share/solving { Mark }
 
 table Say             | text: Literal? {
   name(mark: Mark)    | `{mark, select, knew_it {Knew it} other {Letters only}}`
   meaning(mark: Mark) | `{mark, select, knew_it {The clue alone would have given it to me.} other {The crossing letters gave it to me, and the clue didn't.}}`
+  effect(mark: Mark)  | `{mark, select, knew_it {The tester says that the clue alone would have given it. A right answer is then an opener for them, and their letters aren't help.} other {The tester says that the crossing letters gave it, and the clue didn't. That counts for a right answer, if they had any letters.}}`
+  filled_in           | `Filled itself in`
+  filled_in_effect    | `It was left blank, but right answers gave all of its letters. It counts as solved last, and marked “Letters only”.`
+  sign                | `A clue to rewrite`
+  sign_effect         | `“Letters only” counts for at least half of its solvers. The sign is in the network for all testers.`
 }
 
 Say is translated
@@ -18,4 +23,23 @@ pub view MarkMeanings() {
       <dd class="muted">{say(:meaning(mark))}</dd>
     }
   </dl>
+}
+
+// The part of the legend that's only for the results as testers said.
+pub view MarkLegend() {
+  <dl class="effects">
+    for mark in Mark.all key mark {
+      <div><dt>{mark_name(mark)}</dt><dd class="muted">{say(:effect(mark))}</dd></div>
+    }
+    <div><dt>{say(:filled_in)}</dt><dd class="muted">{say(:filled_in_effect)}</dd></div>
+    <div>
+      <dt><svg viewBox="-12 -12 24 24" aria-hidden="true"><RewriteSign/></svg>{say(:sign)}</dt>
+      <dd class="muted">{say(:sign_effect)}</dd>
+    </div>
+  </dl>
+}
+
+// A pencil in a circle, which is drawn around the origin.
+pub view RewriteSign() {
+  <g class="sign"><circle r="11"/><path d="M-5.5 5.5-4.5 1.5 2.5-5.5 5.5-2.5-1.5 4.5z"/></g>
 }

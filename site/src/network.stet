@@ -3,6 +3,7 @@ import messages
 import extra/zoomable { Zoomable }
 import ../../share/arabic
 import ../../share/grid { Grid }
+import ./marks { RewriteSign }
 import ./picture { Link, Node, Picture }
 import ./placement { Plan, Spot, box_height }
 import ./verdicts { verdict_name }
@@ -10,6 +11,7 @@ import ./verdicts { verdict_name }
 table Say                           | text: Literal? {
   network                           | `The network of words`
   not_reached                       | `Not reached yet`
+  to_rewrite(word: Text)            | `{word}, with a clue to rewrite`
   helped(giver: Text, taker: Text)  | `{giver} helped with {taker}`
   mutual(giver: Text, taker: Text)  | `{giver} and {taker} helped each other equally`
   no_help(giver: Text, taker: Text) | `No help between {giver} and {taker}`
@@ -102,6 +104,7 @@ view Arrow(link: Link, from: Spot, to: Spot, label: Str, is_near: Bool) {
 
 view WordBox(node: Node, spot: Spot, is_selected: Bool, is_near: Bool, on.press) {
   live length = arabic.length(node.word.answer)
+  live label = "{node.word.answer}: {node.verdict.map(verdict_name) else say(:not_reached)}"
 
   <g
     class="word {node.verdict?.name else "waiting"}"
@@ -109,7 +112,7 @@ view WordBox(node: Node, spot: Spot, is_selected: Bool, is_near: Bool, on.press)
     transform="translate({spot.x} {spot.y})"
     role="button"
     tabindex="0"
-    aria-label="{node.word.answer}: {node.verdict.map(verdict_name) else say(:not_reached)}"
+    aria-label={if node.needs_rewriting { say(:to_rewrite(@label)) } else { @label }}
     aria-pressed={is_selected}
     on.click={on.press()}
     on.keydown.enter={on.press()}
@@ -133,6 +136,9 @@ view WordBox(node: Node, spot: Spot, is_selected: Bool, is_near: Bool, on.press)
         width="6"
         height="6"
       />
+    }
+    if node.needs_rewriting {
+      <g transform="translate({spot.width / 2.0 - 2.0} {2.0 - box_height / 2.0})"><RewriteSign/></g>
     }
     if node.step is some(step) {
       <g class="step" transform="translate({spot.width / 2.0 - 2.0} {2.0 - box_height / 2.0})">

@@ -4,7 +4,13 @@ import ../../share/results { Results, Solve, WordResult }
 import ../../share/solving { Verdict }
 
 // `verdict` is none for a word that a replay hasn't reached. `letters` is how many were there.
-pub data Node { word: Word, verdict: Verdict? = none, step: Int? = none, letters: Int = 0 }
+pub data Node {
+  word: Word,
+  verdict: Verdict? = none,
+  step: Int? = none,
+  letters: Int = 0,
+  needs_rewriting: Bool = false,
+}
 
 // A crossing, pointing the way that help mostly went. `share` is the part of the testers for whom
 // it went that way, and is 0 if it helped nobody.
@@ -31,6 +37,8 @@ pub fn of_everyone(found: Results, words: [WordResult]) -> Picture {
     node.word == words[at].word and node.verdict == words[at].tally.verdict() and node.step is none
   }
 
+  claim every at, node in result.nodes { node.needs_rewriting == words[at].needs_rewriting() }
+
   claim result.links.size == found.grid.crossings.size and every at, it in result.links {
     it.is_on(found.grid.crossings[at])
       and it.shows(
@@ -44,6 +52,7 @@ pub fn of_everyone(found: Results, words: [WordResult]) -> Picture {
     word: it.word,
     verdict: it.tally.verdict(),
     letters: (it.average_letters else 0.0).round().to_int() else panic("it's an average of counts"),
+    needs_rewriting: it.needs_rewriting(),
   })
 
   links = found.grid.crossings.map(crossing => {
@@ -109,6 +118,8 @@ pub fn of_tester(grid: Grid, solve: Solve, steps: Int) -> Picture {
         node.verdict is none and node.step is none and node.letters == 0
       }
   }
+
+  claim every node in result.nodes { not node.needs_rewriting }
 
   claim result.links.size == grid.crossings.size and every at, it in result.links {
     it.is_on(grid.crossings[at])

@@ -18,7 +18,7 @@ table Say                        | text: Literal? {
   clue                           | `Clue`
   verdict                        | `Verdict`
   solved                         | `Solved by`
-  no_letters | `With no letters`
+  no_letters                     | `With no letters`
   letters                        | `Average letters`
   help_given                     | `Letters given`
   out_of(count: Int, total: Int) | `{count} of {total}`

@@ -78,6 +78,7 @@ pub view Findings(found: Results, own_id: Text? = none) {
   <Legend
     verdicts={@shown.nodes.filter_map(node => node.verdict)}
     is_one_tester={@solve is not none}
+    is_as_said={true}
   />
   <div class="board">
     <div class="stack">

@@ -2,12 +2,15 @@
 import messages
 import ../../share/results { Tally }
 import ../../share/solving { Verdict }
+import ./marks { MarkLegend }
 
 table Say                                         | text: Literal? {
   name(verdict: Verdict)                          | `{verdict, select, opener {Opener} needed_help {Needed help} other {Dead end}}`
   heading(verdict: Verdict)                       | `{verdict, select, opener {Openers} needed_help {Needed help} other {Dead ends}}`
   for_all(verdict: Verdict)                       | `{verdict, select, opener {At least half of its solvers had no letters} needed_help {Most of its solvers had crossing letters} other {Fewer than half of the testers solved it}}`
   for_one(verdict: Verdict)                       | `{verdict, select, opener {Solved from the clue alone} needed_help {Solved with crossing letters} other {Left blank, or answered wrongly}}`
+  said_for_all(verdict: Verdict)                  | `{verdict, select, opener {At least half of its solvers had no letters, or knew it} needed_help {Most of its solvers had letters, and didn't say that they knew it} other {Fewer than half of the testers solved it}}`
+  said_for_one(verdict: Verdict)                  | `{verdict, select, opener {Solved with no letters, or marked “Knew it”} needed_help {Solved with help from crossing letters, or filled itself in} other {Answered wrongly, or left blank with letters missing}}`
   tally(unaided: Int, helped: Int, unsolved: Int) | `{unaided} from the clue alone, {helped} with help, {unsolved} never`
 }
 
@@ -20,18 +23,24 @@ pub view VerdictBadge(verdict: Verdict) {
 }
 
 // How many words have each color, and what the color means.
-pub view Legend(verdicts: [Verdict], is_one_tester: Bool) {
+pub view Legend(verdicts: [Verdict], is_one_tester: Bool, is_as_said: Bool) {
   <dl class="legend">
     for verdict in Verdict.all key verdict {
       <div class={verdict.name}>
         <dt>{say(:heading(verdict))}</dt>
         <dd class="count">"{verdicts.count(it => it == verdict)}"</dd>
-        <dd class="muted">
-          {say(if is_one_tester { :for_one(verdict) } else { :for_all(verdict) })}
-        </dd>
+        <dd class="muted">{say(meaning(verdict, is_one_tester, is_as_said))}</dd>
       </div>
     }
   </dl>
+  if is_as_said { <MarkLegend/> }
+}
+
+table meaning(verdict: Verdict, is_one_tester: Bool, is_as_said: Bool) -> Say {
+  _ | false | false => :for_all(verdict)
+  _ | true  | false => :for_one(verdict)
+  _ | false | true  => :said_for_all(verdict)
+  _ | true  | true  => :said_for_one(verdict)
 }
 
 // The testers' outcomes for one word, as shares of a bar.

@@ -9,24 +9,25 @@ import ./marks { mark_name }
 import ./squares { Squares }
 import ./verdicts { VerdictBadge }
 
-table Say                                  | text: Literal? {
-  start_here                               | `Where to look first`
-  ways_in                                  | `The openers that gave the most letters`
-  stuck                                    | `The dead ends that stopped the most testers`
-  misread                                  | `Clues that drew a wrong answer`
-  hint                                     | `Choose any word to see how each tester got it.`
-  unaided(step: Int)                       | `Solved {step, selectordinal, one {#st} two {#nd} few {#rd} other {#th}}, from the clue alone.`
-  helped(step: Int, had: Int, length: Int) | `Solved {step, selectordinal, one {#st} two {#nd} few {#rd} other {#th}}, with {had} of {length} letters.`
-  unsolved(had: Int, length: Int)          | `Never solved, with {had} of {length} letters by the end.`
-  filled_in | `Left blank, but it filled itself in from the crossings.`
-  marked(mark: Text) | `Marked “{mark}”`
+table Say                                    | text: Literal? {
+  start_here                                 | `Where to look first`
+  to_rewrite                                 | `Clues to rewrite`
+  ways_in                                    | `The openers that gave the most letters`
+  stuck                                      | `The dead ends that stopped the most testers`
+  misread                                    | `Clues that drew a wrong answer`
+  hint                                       | `Choose any word to see how each tester got it.`
+  unaided(step: Int)                         | `Solved {step, selectordinal, one {#st} two {#nd} few {#rd} other {#th}}, from the clue alone.`
+  helped(step: Int, had: Int, length: Int)   | `Solved {step, selectordinal, one {#st} two {#nd} few {#rd} other {#th}}, with {had} of {length} letters.`
+  unsolved(had: Int, length: Int)            | `Never solved, with {had} of {length} letters by the end.`
+  filled_in                                  | `Left blank, but it filled itself in from the crossings.`
+  marked(mark: Text)                         | `Marked “{mark}”`
   marked_in_vain(mark: Text, is_wrong: Bool) | `Marked “{mark}”, which doesn't count {is_wrong, select, true {on a wrong answer} other {without any letters}}`
-  letters_from(words: Text)                | `Letters from {words}`
-  wrote(answer: Text)                      | `Wrote {answer}`
-  wrote_accepted(answer: Text)             | `Wrote {answer}, which counts as right`
-  accept                                   | `Count it as right`
-  accept_hint                              | `This is for a tester who had the grid's word on paper, and slipped in copying it. It will count as help to the crossing words.`
-  reject                                   | `Count it as wrong`
+  letters_from(words: Text)                  | `Letters from {words}`
+  wrote(answer: Text)                        | `Wrote {answer}`
+  wrote_accepted(answer: Text)               | `Wrote {answer}, which counts as right`
+  accept                                     | `Count it as right`
+  accept_hint                                | `This is for a tester who had the grid's word on paper, and slipped in copying it. It will count as help to the crossing words.`
+  reject                                     | `Count it as wrong`
 }
 
 Say is translated
@@ -40,6 +41,11 @@ pub view Highlights(words: [WordResult], on.select: Int) {
   live misread = words.filter(it => it.wrong_answers > 0)
 
   <h3>{say(:start_here)}</h3>
+  <Shortlist
+    title={say(:to_rewrite)}
+    words={results.to_rewrite(words)}
+    on.select={on.select(value)}
+  />
   <Shortlist title={say(:ways_in)} words={first_few(@ways_in)} on.select={on.select(value)}/>
   <Shortlist title={say(:stuck)} words={first_few(@stuck)} on.select={on.select(value)}/>
   <Shortlist title={say(:misread)} words={@misread} on.select={on.select(value)}/>
@@ -99,7 +105,9 @@ view Story(grid: Grid, attempt: Attempt, length: Int) {
     match (attempt.verdict, attempt.step) {
       (:dead_end, _) => { {say(:unsolved(had, length))} }
       (_, none) => { {say(:filled_in)} }
-      (_, some(step)) => { {say(if had == 0 { :unaided(step) } else { :helped(step, had, length) })} }
+      (_, some(step)) => {
+        {say(if had == 0 { :unaided(step) } else { :helped(step, had, length) })}
+      }
     }
   </p>
   if had > 0 {
