@@ -199,35 +199,33 @@ test "an answer can be taken out while its mark is still being saved" with test_
 // ## In the results
 
 // Returns Rima, Hala and the id of a puzzle that has three final reports.
-fn reported(has_marks: Bool = true) -> (TestClient, TestClient, Text) {
+fn reported() -> (TestClient, TestClient, Text) {
   rima = joined("rima")
   id = moon_puzzle(rima)
-  reports: [(Str, List<(Int, Str, Mark?)>)] = [
-    (
-      "hala",
-      [(1, "قمر", none), (4, "قلم", :knew_it), (3, "محل", :knew_it), (5, "منح", :letters_only)],
-    ),
-    ("omar", [(1, "قمر", none), (4, "قلم", none), (2, "لن", :letters_only)]),
-    ("nada", [(1, "قمر", :letters_only), (4, "قلم", :knew_it), (5, "منع", :knew_it)]),
+  testers = ["hala", "omar", "nada"].map(name => new_tester(rima, id, name))
+  hand_in_three(testers, id, has_marks: true)
+  (rima, testers[0], id)
+}
+
+fn hand_in_three(testers: [TestClient], id: Str, has_marks: Bool) {
+  reports: [List<(Int, Str, Mark?)>] = [
+    [(1, "قمر", none), (4, "قلم", :knew_it), (3, "محل", :knew_it), (5, "منح", :letters_only)],
+    [(1, "قمر", none), (4, "قلم", none), (2, "لن", :letters_only)],
+    [(1, "قمر", :letters_only), (4, "قلم", :knew_it), (5, "منع", :knew_it)],
   ]
 
-  var testers = List<TestClient>()
-  for (name, lines) in reports {
-    tester = new_tester(rima, id, name)
-    for (word_id, written, mark) in lines {
+  for at, tester in testers {
+    for (word_id, written, mark) in reports[at] {
       write(tester, id, [(word_id, written)])
       if has_marks { tester.send(Server.reports.set_mark(id, word_id, mark)) }
     }
 
     hand_in(tester, id, [])
-    testers.push(tester)
   }
-
-  (rima, testers[0], id)
 }
 
 fn table_row(tab: BrowserTab, answer: Str) -> Text {
-  tab.texts(css("tbody tr", showing: answer)).join("|")
+  tab.texts(css("tbody tr")).filter(it => it.starts_with(answer)).join("|")
 }
 
 fn download(tab: BrowserTab) -> List<Text> {
@@ -348,5 +346,124 @@ test "a report that's set aside counts toward no mark, sign or list" with test_t
     mark_aside(rima, id, "hala", false)
     wait(3s)
     expect tab.screen() == at_first
+  })
+}
+
+// ## By order alone
+
+test "by order alone, the page and the download are those of the same reports with no marks"
+    with test_tabs {
+  play(() => {
+    rima = joined("rima")
+    (id, twin) = (moon_puzzle(rima), moon_puzzle(rima))
+    testers = ["hala", "omar", "nada"].map(name => {
+      tester = new_tester(rima, id, name)
+      tester.send(Server.testers.volunteer(twin))
+      rima.send(Server.testers.let_in(twin, listed(rima, twin, name).id))
+      tester
+    })
+
+    hand_in_three(testers, id, has_marks: true)
+    hand_in_three(testers, twin, has_marks: false)
+    [tab, plain] = [id, twin].map(it => rima.open_tab("/puzzles/{it}/results")) else never
+    for it in [tab, plain] { it.click("By order alone") }
+    expect tab.texts(css("tbody tr")) == [
+      "قمر Moon Opener 3 of 3 3 0.0 4",
+      "قلم Pen Needed help 3 of 3 0 1.0 2",
+      "محل Shop Dead end 1 of 3 0 1.0 1",
+      "لن Never Dead end 1 of 3 0 1.0 0",
+      "منح Gave Dead end 1 of 3 0 2.0 0",
+    ]
+
+    expect first_arrow_is_for(tab, 3.0) and download(tab) == download(plain)
+    expect download(tab)[..2] == [
+      "Answer,Clue,Verdict,Solved by,With no letters,Average letters,Letters given",
+      "قمر,Moon,Opener,3,3,0.0,4",
+    ]
+
+    expect_to_rewrite(tab, [])
+    expect tab.screen() == plain.screen().replace(twin, id)
+    for answer in ["قمر", "لن", "محل", "قلم", "منح"] {
+      expect panel(tab, answer) == panel(plain, answer)
+      expect not ["Knew it", "Letters only", "itself in"].any(it => tab.screen().contains(it))
+    }
+  })
+}
+
+test "the switch keeps the tester, the step and the word, and changes nobody else's page"
+    with test_tabs {
+  play(() => {
+    (rima, hala, id) = reported()
+    (tab, desk) = (hala.open_tab("/puzzles/{id}/results"), rima.open_tab("/puzzles/{id}/results"))
+    at_first = desk.screen()
+    tab.type("Whose results", "hala")
+    _ = panel(tab, "لن")
+    tab.click("By order alone")
+    expect tab.texts(css(".word.opener")) == ["قمر1"] and tab.texts(css(".word.dead_end")) == ["لن"]
+    expect tab.texts(css(".attempts li"))[0]
+      == "hala Never solved, with 2 of 2 letters by the end. Letters from قلم، منح"
+    wait(3s)
+    expect desk.screen() == at_first
+
+    tab.type("Answers shown", "3")
+    tab.click("As testers said")
+    expect tab.has_text(css(".replay"), "3 of 4") and tab.count(css(".word.opener")) == 3
+    expect tab.texts(css(".attempts li"))[0].contains("filled itself in")
+  })
+}
+
+test "a table that's sorted by a mark goes back to its usual order by order alone" with test_tabs {
+  play(() => {
+    (rima, _, id) = reported()
+    tab = rima.open_tab("/puzzles/{id}/results")
+    tab.click(css("th button", showing: "Letters only"))
+    expect tab.texts(css("tbody strong"))[3..] == ["منح", "لن"]
+    tab.click("By order alone")
+    expect tab.texts(css("tbody strong")) == ["قمر", "قلم", "محل", "لن", "منح"]
+  })
+}
+
+test "an accepted answer's mark counts, and its letters fill a word in, until that's undone"
+    with test_tabs {
+  play(() => {
+    (rima, _, id) = reported()
+    tab = rima.open_tab("/puzzles/{id}/results")
+    at_first = tab.screen()
+    _ = panel(tab, "منح")
+    tab.click("Count it as right")
+    expect table_row(tab, "منح") == "منح Gave Opener 2 of 3 0 1.5 2 1 1"
+    expect table_row(tab, "لن") == "لن Never Needed help 3 of 3 0 1.7 0 0 3"
+    expect_to_rewrite(tab, ["لن", "منح"])
+    tab.click("By order alone")
+    expect tab.is_visible("منح: Needed help") and tab.is_visible("لن: Dead end")
+
+    _ = panel(tab, "منح")
+    tab.click("Count it as wrong")
+    for label in ["As testers said", "Show every word"] { tab.click(label) }
+    expect tab.screen() == at_first
+    kill()
+    start([])
+    tab.reload()
+    expect tab.screen() == at_first
+  })
+}
+
+test "a word fills itself in if it's left blank, and never if it has a wrong answer"
+    with test_tabs {
+  play(() => {
+    (rima, _, original) = reported()
+    id = rima.send(Server.puzzles.revise(original))
+    lock(rima, id)
+    layla = new_tester(rima, id, "layla")
+    write(layla, id, [(4, "قلم"), (5, "منح")])
+    is_blank = each(false, true)
+    if not is_blank { write(layla, id, [(2, "لا")]) }
+    hand_in(layla, id, [])
+
+    tab = rima.open_tab("/puzzles/{id}/results")
+    expect tab.texts(css(".word.dead_end")).has("لن") == not is_blank
+    expect_to_rewrite(tab, if is_blank { ["لن"] } else { [] })
+    tab.click("By order alone")
+    expect tab.is_visible("لن: Dead end")
   })
 }

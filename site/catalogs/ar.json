@@ -191,6 +191,9 @@
   "site/src/results_screen.Say.everyone: All testers ({count})": "كل المجرّبين ({count})",
   "site/src/results_screen.Say.key_for_all: An arrow points the way that help mostly went, and is thicker for more testers. A word's filled squares count the letters that its solvers had, on average.": "يشير السهم إلى الاتجاه الغالب للمساعدة، ويزداد سمكًا بعدد المجرّبين. والمربعات الممتلئة تحت الكلمة هي متوسط ما ظهر من حروفها لمن حلّوها.",
   "site/src/results_screen.Say.key_for_one: The numbers give the order, and each arrow is one letter of help. A word's filled squares count the letters that were already there.": "الأرقام هي ترتيب الحل، وكل سهم مساعدة بحرف واحد. والمربعات الممتلئة تحت الكلمة هي عدد ما كان ظاهرًا من حروفها.",
+  "site/src/results_screen.Say.reading: How to count": "طريقة الحساب",
+  "site/src/results_screen.Say.as_said: As testers said": "كما قال المجرّبون",
+  "site/src/results_screen.Say.by_order: By order alone": "بالترتيب وحده",
   "site/src/sign_in.Say.welcome: Welcome": "أهلًا وسهلًا",
   "site/src/sign_in.Say.uncertain: Your account may have been created. If you can't sign in, try again.": "ربما أُنشئ حسابك. إن تعذّر الدخول فحاول من جديد.",
   "site/src/sign_in.Say.name: Name": "الاسم",

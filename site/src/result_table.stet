@@ -61,8 +61,8 @@ fn Row.new(found: WordResult, query: data_table.Query) -> Row {
   }
 }
 
-fn columns() -> List<data_table.Column> {
-  [
+fn columns(has_marks: Bool) -> List<data_table.Column> {
+  var shown: List<data_table.Column> = [
     data_table.column("answer", say(:answer)),
     data_table.column("clue", say(:clue), cell_class: "wrap", also_shows: ["words_found"]),
     data_table.column("verdict", say(:verdict), cell_class: "card-top"),
@@ -70,18 +70,23 @@ fn columns() -> List<data_table.Column> {
     data_table.column("no_letters", say(:no_letters)),
     data_table.column("letters", say(:letters)),
     data_table.column("help_given", say(:help_given)),
-    data_table.column("knew_it", mark_name(:knew_it)),
-    data_table.column("letters_only", mark_name(:letters_only)),
   ]
+
+  if has_marks {
+    shown.push(data_table.column("knew_it", mark_name(:knew_it)))
+    shown.push(data_table.column("letters_only", mark_name(:letters_only)))
+  }
+
+  shown
 }
 
-pub view ResultTable(words: [WordResult]) {
+pub view ResultTable(words: [WordResult], has_marks: Bool) {
   var query = data_table.Query {}
   live rows = words.map(found => Row(found, @query))
   live table = data_table.table(
     @rows,
     row => "{row.id}",
-    columns(),
+    columns(has_marks),
     @query,
     default_sort: "verdict,-help_given",
     on.query: @query = value,
@@ -91,7 +96,7 @@ pub view ResultTable(words: [WordResult]) {
     <h2>{say(:heading)}</h2>
     <div class="row end">
       <data_table.Search table={@table}/>
-      <button on.click={Files.download(File([spreadsheet(@rows)], "results.csv"))}>
+      <button on.click={Files.download(File([spreadsheet(@rows, has_marks)], "results.csv"))}>
         <Icon name={icons.download}/>{say(:download)}
       </button>
     </div>
@@ -115,11 +120,11 @@ pub view ResultTable(words: [WordResult]) {
   <data_table.Footer table={@table}/>
 }
 
-fn spreadsheet(rows: [Row]) -> Text {
+fn spreadsheet(rows: [Row], has_marks: Bool) -> Text {
   var sheet = csv.Writer.for_people(',', [:words, :words, :words])
-  sheet.write_row(columns().map(column => copy column.label))
+  sheet.write_row(columns(has_marks).map(column => copy column.label))
   for row in rows {
-    sheet.write_row([
+    var cells: List<Text> = [
       row.answer,
       row.clue,
       verdict_name(row.verdict),
@@ -127,9 +132,10 @@ fn spreadsheet(rows: [Row]) -> Text {
       "{row.no_letters}",
       row.letters?.to_fixed(1) else "",
       "{row.help_given}",
-      "{row.knew_it}",
-      "{row.letters_only}",
-    ])
+    ]
+
+    if has_marks { cells.extend(["{row.knew_it}", "{row.letters_only}"]) }
+    sheet.write_row(cells)
   }
 
   "\u{feff}{sheet.take_text()}"  // Without this mark, Excel garbles Arabic.

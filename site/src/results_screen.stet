@@ -19,6 +19,9 @@ table Say              | text: Literal? {
   all_set_aside        | `Every final report is set aside, so there are no results to show.`
   notes                | `What the testers said`
   show_all             | `Show every word`
+  reading              | `How to count`
+  as_said              | `As testers said`
+  by_order             | `By order alone`
   whose                | `Whose results`
   everyone(count: Int) | `All testers ({count})`
   key_for_all          | `An arrow points the way that help mostly went, and is thicker for more testers. A word's filled squares count the letters that its solvers had, on average.`
@@ -51,7 +54,8 @@ view ResultsScreen(id: Text) at "/puzzles/{id}/results" in PuzzleLayout {
 
 // `own_id` is the puzzle's id if its compiler is looking.
 pub view Findings(found: Results, own_id: Text? = none) {
-  live counted = found.as_said()
+  var is_as_said = true
+  live counted = if @is_as_said { found.as_said() } else { found }
   live words = results.word_results(found.grid, @counted.solves)
   var tester_id = ""
   var steps = 0
@@ -75,10 +79,14 @@ pub view Findings(found: Results, own_id: Text? = none) {
     @steps = @solve?.steps() else 0
   }
 
+  <div class="segmented reading" role="group" aria-label={say(:reading)}>
+    <button aria-pressed={@is_as_said} on.click={@is_as_said = true}>{say(:as_said)}</button>
+    <button aria-pressed={not @is_as_said} on.click={@is_as_said = false}>{say(:by_order)}</button>
+  </div>
   <Legend
     verdicts={@shown.nodes.filter_map(node => node.verdict)}
     is_one_tester={@solve is not none}
-    is_as_said={true}
+    is_as_said={@is_as_said}
   />
   <div class="board">
     <div class="stack">
@@ -105,7 +113,7 @@ pub view Findings(found: Results, own_id: Text? = none) {
       }
     </aside>
   </div>
-  <ResultTable words={@words}/>
+  <ResultTable words={@words} has_marks={@is_as_said}/>
   <Notes found={found}/>
 }
 
