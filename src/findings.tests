@@ -270,8 +270,28 @@ test "a visitor can look at the example" with test_tabs {
   play(() => {
     tab = open_tab("/")
     tab.click("See an example")
+    expect tab.texts(css(".word.opener")) == ["زعتر", "لا", "بيروت", "فيروز", "ارز", "زيتون"]
+    expect tab.texts(css(".word:has(.sign)")) == ["تل", "سراب"]
+    tab.click("تل: Needed help, with a clue to rewrite")
+    expect tab.count(css(".attempts li"), showing: "it filled itself in") == 2
+      and tab.count(css(".attempts li"), showing: "Marked “Letters only”") == 2
+
+    tab.click("By order alone")
     expect tab.texts(css(".word.opener")) == ["زعتر", "بيروت", "فيروز"]
     expect tab.texts(css(".word.dead_end")) == ["ناي", "رمان", "سراب"]
+  })
+}
+
+test "the example, with its marks and its legend, is all in Arabic for whoever asks"
+    with test_tabs {
+  play(() => {
+    tab = open_tab("/example?lang=ar")
+    expect tab.is_visible("كما قال المجرّبون") and tab.is_visible("تعريفات تحتاج إلى إعادة صياغة")
+    for (tester, answer) in [("عمر", "سراب"), ("هالة", "تل")] {
+      tab.type("صاحب النتائج", tester)
+      tab.press_in(css(".word", showing: answer), "enter")
+      expect not tab.texts(css("main"))[0].bytes.any(it => it is 'a'..='z')
+    }
   })
 }
 

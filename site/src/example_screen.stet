@@ -2,7 +2,7 @@
 import messages
 import ../../share/grid { Answer, Grid, Wording }
 import ../../share/results { Results, Solve }
-import ../../share/solving { Entry }
+import ../../share/solving { Entry, Mark }
 import ../../share/typed_grid
 import ./layout { VisitorShell }
 import ./results_screen { Findings }
@@ -29,7 +29,7 @@ view ExampleScreen() at "/example" in VisitorShell {
 const rows = """
   ########س#
   ###ج#زعتر#
-  #ج#ب#ي##ا#
+  #ج#ب#ي#لا#
   #بيروت##ب#
   #ي#ا#وتر##
   #لبنان#م##
@@ -51,6 +51,8 @@ table clue_for(answer: Str) -> Str {
   "زيتون" => "ثمر يُعصر"
   "رمان"  => "ثمر الجلنار"
   "سراب"  => "آل"
+  "تل"    => "صرع على الجبين"
+  "لا"    => "حرف نفي"
   else    => ""
 }
 
@@ -61,32 +63,38 @@ fn example() -> Results {
   }
 
   solves = [
-    solve(grid, "هالة", "فيروز ارز لبنان جبران بيروت جبيل زعتر زيتون بحر وتر"),
+    solve(grid, "هالة", "فيروز ارز+ لبنان جبران+ بيروت جبيل زعتر زيتون+ بحر وتر- لا"),
     solve(
       grid,
       "عمر",
-      "زعتر بيروت زيتون جبران فيروز ارز لبنان جبيل سراب=أسرة",
+      "زعتر بيروت زيتون+ جبران فيروز ارز لبنان جبيل تل- لا سراب=أسرة+",
       note: "ظننت أن «آل» تعني العائلة.",
     ),
-    solve(grid, "ندى", "بيروت فيروز جبيل جبران لبنان ارز زعتر زيتون ناي رمان وتر بحر سراب"),
+    solve(
+      grid,
+      "ندى",
+      "بيروت فيروز جبيل+ جبران لبنان ارز+ زعتر زيتون ناي رمان وتر بحر سراب- تل لا+",
+    ),
     solve(
       grid,
       "زياد",
-      "زعتر فيروز جبران بيروت زيتون لبنان ارز جبيل وتر",
+      "زعتر فيروز جبران بيروت زيتون+ لبنان ارز+ جبيل وتر تل- لا",
       note: "الزاوية السفلى بلا مدخل.",
     ),
-    solve(grid, "مايا", "فيروز بيروت زعتر ارز جبران لبنان بحر زيتون ناي=عود"),
+    solve(grid, "مايا", "فيروز بيروت زعتر ارز جبران لبنان بحر زيتون لا ناي=عود"),
   ]
 
   Results { grid, solves, set_aside: [] }
 }
 
-// `order` lists a tester's answers. A wrong one follows the right one and an equals sign.
+// `order` lists a tester's answers. A wrong one follows the right one and an equals sign. A plus at
+// the end is "Knew it", and a minus is "Letters only".
 fn solve(grid: Grid, name: Str, order: Str, note: Str = "") -> Solve {
   entries = order.words().list().map(line => {
-    (answer, wrong) = line.cut('=')
+    (spelling, mark) = cut_mark(line)
+    (answer, wrong) = spelling.cut('=')
     word = grid.words.first_where(it => it.answer == answer) else panic("it's in the example")
-    Entry { word_id: word.id, written: wrong else answer }
+    Entry { word_id: word.id, written: wrong else answer, mark }
   })
 
   Solve {
@@ -96,4 +104,10 @@ fn solve(grid: Grid, name: Str, order: Str, note: Str = "") -> Solve {
     attempts: results.attempts(grid, entries),
     marks: entries.map(it => it.mark),
   }
+}
+
+fn cut_mark(line: Str) -> (Str, Mark?) {
+  if line.strip_suffix("+") is some(rest) { return (rest, :knew_it) }
+  if line.strip_suffix("-") is some(rest) { return (rest, :letters_only) }
+  (line, none)
 }
