@@ -194,6 +194,7 @@
   "site/src/results_screen.Say.reading: How to count": "طريقة الحساب",
   "site/src/results_screen.Say.as_said: As testers said": "كما قال المجرّبون",
   "site/src/results_screen.Say.by_order: By order alone": "بالترتيب وحده",
+  "site/src/results_screen.Say.hindsight: Hindsight flatters, so “By order alone” leaves out the testers' marks and filled-in words.": "كل جواب يبدو سهلًا بعد معرفته، ولذلك يُسقط «بالترتيب وحده» علامات المجرّبين والكلمات التي اكتملت وحدها.",
   "site/src/sign_in.Say.welcome: Welcome": "أهلًا وسهلًا",
   "site/src/sign_in.Say.uncertain: Your account may have been created. If you can't sign in, try again.": "ربما أُنشئ حسابك. إن تعذّر الدخول فحاول من جديد.",
   "site/src/sign_in.Say.name: Name": "الاسم",

@@ -39,7 +39,7 @@ pub view MarkLegend() {
   </dl>
 }
 
-// A pencil in a circle, which is drawn around the origin.
+// An exclamation mark in a circle, which is drawn around the origin.
 pub view RewriteSign() {
-  <g class="sign"><circle r="11"/><path d="M-5.5 5.5-4.5 1.5 2.5-5.5 5.5-2.5-1.5 4.5z"/></g>
+  <g class="sign"><circle r="11"/><path d="M-2-7h4l-0.7 9h-2.6zM-1.7 3.8h3.4v3.2h-3.4z"/></g>
 }

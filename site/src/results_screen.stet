@@ -22,6 +22,7 @@ table Say              | text: Literal? {
   reading              | `How to count`
   as_said              | `As testers said`
   by_order             | `By order alone`
+  hindsight            | `Hindsight flatters, so “By order alone” leaves out the testers' marks and filled-in words.`
   whose                | `Whose results`
   everyone(count: Int) | `All testers ({count})`
   key_for_all          | `An arrow points the way that help mostly went, and is thicker for more testers. A word's filled squares count the letters that its solvers had, on average.`
@@ -79,9 +80,14 @@ pub view Findings(found: Results, own_id: Text? = none) {
     @steps = @solve?.steps() else 0
   }
 
-  <div class="segmented reading" role="group" aria-label={say(:reading)}>
-    <button aria-pressed={@is_as_said} on.click={@is_as_said = true}>{say(:as_said)}</button>
-    <button aria-pressed={not @is_as_said} on.click={@is_as_said = false}>{say(:by_order)}</button>
+  <div class="row">
+    <div class="segmented" role="group" aria-label={say(:reading)}>
+      <button aria-pressed={@is_as_said} on.click={@is_as_said = true}>{say(:as_said)}</button>
+      <button aria-pressed={not @is_as_said} on.click={@is_as_said = false}>
+        {say(:by_order)}
+      </button>
+    </div>
+    <small class="muted">{say(:hindsight)}</small>
   </div>
   <Legend
     verdicts={@shown.nodes.filter_map(node => node.verdict)}
