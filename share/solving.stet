@@ -69,11 +69,7 @@ pub fn Attempt.helpers(self) -> List<Int> {
 }
 
 // Whether it's solved though it was left blank.
-pub fn Attempt.is_filled_in(self) -> Bool {
-  claim result == (@step is none and @verdict is not :dead_end)
-
-  @step is none and @verdict is not :dead_end
-}
+pub fn Attempt.is_filled_in(self) -> Bool { @step is none and @verdict is not :dead_end }
 
 // Takes an attempt that goes by order alone, and applies the tester's mark. `length` is the word's.
 pub fn Attempt.as_said(self, mark: Mark?, length: Size) -> Attempt {

@@ -134,6 +134,7 @@ pub fn of_tester(grid: Grid, solve: Solve, steps: Int) -> Picture {
   written = Set.of(
     solve.attempts.filter(it => it.step is some(step) and step <= steps).map(it => it.word_id)
   )
+  prove every id: Int { written.has(id) == is_written(solve, steps, id) }
   shown = solve.attempts.filter(it => if it.is_filled_in() {
     it.letters_from.all(giver => written.has(giver))
   } else {
