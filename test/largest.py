@@ -1,12 +1,14 @@
 #!/usr/bin/env python3
 """Runs a puzzle of the most words, each crossed at every letter, through the built server. It
-compares every tester's letters with a count made here, and then sets each report aside."""
+compares every tester's letters and marks with what's worked out here, and then sets each report
+aside."""
 import json, os, random, re, subprocess, time, urllib.error, urllib.request
 
 WORDS, LENGTH, TESTERS = 250, 20, 5
 ANSWER = "ب" * LENGTH
 # Starting testing sends every word back, so these take as many bytes as an answer and a clue can.
 STRETCHED, FILLER = "بــــ" * LENGTH, "🌊" * 117
+MARKS = ["knew_it", "letters_only", None]
 URL = os.environ["URL"].rstrip("/")
 
 
@@ -69,6 +71,9 @@ def solve(compiler, puzzle, name, order):
     entries = [dict(word_id=word, written=ANSWER) for word in order]
     for entry in entries:
         tester.call("reports/add", id=puzzle, **entry)
+    for entry in entries:
+        entry["mark"] = MARKS[entry["word_id"] % 3]
+        tester.call("reports/set_mark", id=puzzle, word_id=entry["word_id"], mark=entry["mark"])
     tester.call("reports/finish", id=puzzle, seen=entries, note="")
 
 
@@ -87,6 +92,7 @@ def check():
     assert [len(it["attempts"]) for it in solves] == [WORDS] * TESTERS
     for found in solves:
         order = orders[found["name"]]
+        assert found["marks"] == [MARKS[word % 3] for word in order]
         for attempt in found["attempts"]:
             word = attempt["word_id"]
             earlier = order[: order.index(word)] if word in order else order
