@@ -56,6 +56,7 @@ Anyone who has an account can make a puzzle, and is its *compiler*. Its *testers
 - A report that's set aside is in no color, count, average, arrow, shortlist, table, download, word's panel or replay. The results page names its tester and still shows their note. If every final report is set aside, it says so and draws no network.
 - Such a report is still final. Its tester sees it and the results, and can't be removed or report again, and the compiler's list of puzzles counts it among those handed in.
 - A word that a tester never solved shows the letters that they had by the end. Those aren't counted as help, or in its average. A replay fills them in as the crossing words are solved.
+- A report's rows run right to left in both languages, with the clues lined up. An answer of up to twelve letters keeps to one line at 390 pixels wide.
 - A report can be made final with any number of blanks, but the page first has the tester add or clear any answer that they've only typed. Its tester's name and note are shown to everyone who sees the results.
 - The compiler can close testing and reopen it. Closing it doesn't show the results to a tester who hadn't finished.
 - The compiler sees the email address of whoever asks to test, and can remove anyone whose report isn't final, which discards that report.

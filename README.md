@@ -3,8 +3,8 @@
 Test solvers report the order in which they filled an Arabic arrowword, and its compiler sees which clues open the puzzle and which depend on crossings. The page is in Arabic and English.
 
 1. **The compiler** lists a draft's answers, clues and crossings, or types the filled grid and has the answers and crossings found. They start testing, send a link, and let in the people who ask.
-2. **Each tester** solves it on paper, types their answers beside the clues in the order that they got them, and makes the report final.
-3. **The results** are a network of openers, words that needed help and dead ends, for all the testers or replayed for one. Each word shows how many letters each tester had, and where those came from. The compiler can set a report aside, such as a blank one, and the results then say whose it is.
+2. **Each tester** solves it on paper, types their answers beside the clues in the order that they got them, and makes the report final. They can mark any answer "Knew it" or "Letters only".
+3. **The results** are a network of openers, words that needed help and dead ends, for all the testers or replayed for one. Each word shows how many letters each tester had, and where those came from. The results go by what testers said, count the blanks that filled themselves in, and list the clues to rewrite. Anyone who sees them can switch to the order alone. The compiler can set a report aside, such as a blank one, and the results then say whose it is.
 
 To run it, you need Stet, and Node 22.15 or later.
 
@@ -23,17 +23,20 @@ The proofs take the word of Stet's store and sign-in, and say nothing of a call 
 - The proofs about answers, help and letters are for a grid that has passed that check. It isn't run again when a saved grid is read.
 
 **Reports**
-- While testing is open, a tester who is solving can add any answer that fits a word they haven't reported, and it goes last. Correcting, moving or removing an answer keeps the others in order, and making a report final changes none. That a report has each word once is checked whenever one changes.
+- While testing is open, a tester who is solving can add any answer that fits a word they haven't reported, and it goes last, unmarked. Correcting, moving or removing an answer keeps the others in order, and making a report final changes none. That a report has each word once is checked whenever one changes.
+- That tester can also set or clear either mark on any answer in their report, right or wrong, and that changes none of the others. A mark stays through a correction or a move. A report is only made final with the answers and marks that the page sent. That it sends those that it showed is only tested.
 - Setting a report aside, or counting it again, succeeds exactly when the puzzle's compiler asks and that report is final. It marks or unmarks that one report, and changes nothing else, so no report or accepted answer.
 
 **Results**
 - They count each final report that isn't set aside once, and no others. They name each one that is, with its note, and no others. Showing those names and notes on the page is only tested.
-- Each tester's come from their own saved report, and from that puzzle's grid and accepted answers, and cover every word.
+- Each tester's come from their own saved report and marks, and from that puzzle's grid and accepted answers, and cover every word.
 - An answer is right exactly when it's spelled like the grid's, or like one that's accepted for that word. Accepting one is only tested.
-- A crossing counts as help exactly when the tester got both words right, and the crossing word earlier. A word that they never solved gives a letter to nothing, and two words never help each other.
+- By order alone, a tester fares the same with each word however their report is marked. A crossing then counts as help exactly when the tester got both words right, and the crossing word earlier. A word that they never solved gives a letter to nothing, and two words never help each other.
 - A word that was never solved has a letter from each crossing word that was, and from no other. Nobody has more letters than a word has squares.
-- A word's tally counts each tester once, and its color follows NOTES.md from how they fared with that word. It's never an opener unless someone got it with no letters. Its counts of help given and of wrong answers are right too. Its average of letters is only proved as a formula.
-- Each crossing has one line, which is an arrow only if it helped someone, points the way that it helped more testers, and has two heads on a tie. A replay shows just the words that it has reached, with that tester's colors and help, and only the letters that came from those words. These proofs stop at the Picture in site/src/picture.stet, so passing it the results and drawing it are only tested.
+- As testers said, just two things change how they fared. A right answer that's marked "Knew it" is an opener, and takes help from nothing. A blank that had as many letters as squares needed help, and counts as "Letters only". So a mark never changes who solved a word or the letters that they had, and never adds help. That the page and the download follow the switch is only tested.
+- A word's tally counts each tester once, and its color follows NOTES.md from how they fared with that word. It's never an opener unless it was one for some tester. Its counts of help given, of wrong answers, of solvers with no letters and of each mark are right too. Its average of letters is only proved as a formula.
+- The sign and "Clues to rewrite" have just the words that NOTES.md says, and the list has the most testers first. The order of its ties is only tested.
+- Each crossing has one line, which is an arrow only if it helped someone, points the way that it helped more testers, and has two heads on a tie. A replay shows just the words that it has reached, with that tester's colors and help, and only the letters that came from those words. It reaches a word that filled itself in with the last of its crossings, and has no signs. These proofs stop at the Picture in site/src/picture.stet, so passing it the results and drawing it are only tested.
 
 **Who sees what**
 - The results can be read by the compiler and by the testers who have finished, and by nobody else.
@@ -49,7 +52,7 @@ Everything else, including the screens, the searches, reading a typed grid, tell
 
 That also goes for refusing a crossing that needs a square that's taken, or that joins two parallel words. Generated real grids are never refused. But nothing lays a grid out, so crossings that pass may still be impossible to print.
 
-Eight tests run a puzzle twice, with a different secret each time, and compare all that outsiders are sent. The secrets are an unfinished report, a final one, an answer, a crossing, an accepted answer, a report's being set aside, a clue, and who has asked to test. The outsiders always include a waiting tester and the admin. Other tests cover lost replies, screens that are behind, two races, crashes, what reaches the log, and a puzzle of the largest size.
+Nine tests run a puzzle twice, with a different secret each time, and compare all that outsiders are sent. The secrets are an unfinished report, a mark in one, a final report, an answer, a crossing, an accepted answer, a report's being set aside, a clue, and who has asked to test. The outsiders always include a waiting tester and the admin. Other tests cover lost replies, screens that are behind, races, crashes, what reaches the log, and a puzzle of the largest size.
 
 ## Finding your way
 - share/ has the puzzle's logic. Start with solving.stet.
