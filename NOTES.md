@@ -1,7 +1,7 @@
 # Notes
 
 ## Open questions
-None.
+- Should a copy's testers see "Last round" if they haven't finished the original? It's part of the original's results, and "New" gives away its answers, so "Who sees what" hides it from them. For now they get the table without that column. To show it to them, those rules need an exception.
 
 ## Rules that must always hold
 Anyone who has an account can make a puzzle, and is its *compiler*. Its *testers* are the people whom that compiler has let in. Staff and admins look after accounts, and get no more of a puzzle than anyone else.
@@ -11,6 +11,7 @@ Anyone who has an account can make a puzzle, and is its *compiler*. Its *testers
 - Until then they don't see the answers or the crossings either, aren't told whether an answer is right, and can't tell whether a report is set aside.
 - Nobody else sees a report that isn't final, or its marks, not even the compiler.
 - Someone who hasn't been let in sees only a puzzle's title, its compiler's name and whether testing is open, and needs its invitation link for that. A puzzle from before ids were hashed still has its date in that link.
+- "Last round" is shown only to someone who may see the results of both the copy and its original. Nobody else can tell from a copy what's in the original, or get its link.
 - The server's log has no invitation link, and nothing that's in a puzzle or a report.
 
 **Who does what**
@@ -33,6 +34,8 @@ Anyone who has an account can make a puzzle, and is its *compiler*. Its *testers
 - Each crossing gives one letter, and a report has each word at most once.
 - No word crosses itself, crosses a word that it shares no letter with, or has more crossings than letters.
 - The results are exactly those of the final reports that aren't set aside, and name every one that is.
+- A color under "Last round" is the one that the original's own results give that word, counted the same way.
+- The original's reports change nothing else in a copy's results, and a copy changes nothing in the original's.
 
 ## Other rules
 - A word is a dead end if fewer than half of the testers solved it. Otherwise it's an opener if it was one for at least half of those who solved it, and if not, it needed help. So a tie goes to the kinder color. It's an opener for a tester who had no crossing letters, or whose "Knew it" counts.
@@ -57,8 +60,14 @@ Anyone who has an account can make a puzzle, and is its *compiler*. Its *testers
 - Such a report is still final. Its tester sees it and the results, and can't be removed or report again, and the compiler's list of puzzles counts it among those handed in.
 - A word that a tester never solved shows the letters that they had by the end. Those aren't counted as help, or in its average. A replay fills them in as the crossing words are solved.
 - A report's rows run right to left in both languages, with the clues lined up. An answer of up to twelve letters keeps to one line at 390 pixels wide.
+- In the list of words, an answer of up to twelve letters keeps to one row at 1280 pixels wide, and the results table doesn't scroll sideways there.
+- On a phone, the four explanations of marks, filled-in words and the sign start folded away, and one tap shows them.
 - A report can be made final with any number of blanks, but the page first has the tester add or clear any answer that they've only typed. Its tester's name and note are shown to everyone who sees the results.
 - The compiler can close testing and reopen it. Closing it doesn't show the results to a tester who hadn't finished.
 - The compiler sees the email address of whoever asks to test, and can remove anyone whose report isn't final, which discards that report.
 - Someone's list of puzzles has those that they're waiting to test first, and then the newest.
 - A copy of a puzzle has its words and crossings, and none of its testers.
+- A copy's results table and its download have "Last round" just after "Verdict". It has each word's color for all testers in the puzzle that it was copied from, and never an earlier one. It follows the switch, and keeps up with that puzzle's reports and accepted answers.
+- A word has its old color if it came with the copy and its answer is now spelled alike, whatever happened to its clue or crossings. Any other says "New", even one that was removed and added again.
+- "Last round" sorts as "Verdict" does, with "New" after the colors in both directions. The table's search doesn't look in it.
+- There's no such column while the original has no report that counts, or once it's deleted. Nor is there for a copy of a draft, even if that's tested later, or for a copy from before the column was added.
