@@ -61,6 +61,14 @@ pub fn invitation(db: State, id: Str) -> Puzzle {
   fail calls.not_found("That invitation doesn't lead to a puzzle. Ask the compiler for a new link.")
 }
 
+// The id of the puzzle that this one was copied from, if the user may see the results of both. A
+// copy's tester may still be solving the original, or never have been let in to it.
+pub fn original_id(db: State, user_id: Str, id: Str) -> Text? {
+  found = try puzzle(db, user_id, id, :see_results).original_id
+  permit(place(db, user_id, found), :see_results) catch _ { return none }
+  found
+}
+
 // ## Testers
 
 // A puzzle's testers and their ids, including those who are waiting.

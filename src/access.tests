@@ -217,6 +217,38 @@ test "a tester who hasn't finished can't tell that a report is set aside" with s
   )
 }
 
+test "finishing a copy tells nobody how its original went" with scenarios {
+  set_time_limit(5m)
+  two_worlds.run(
+    play,
+    worlds => {
+      rima = joined("rima")
+      id = open_puzzle(rima)
+      (omar, nada) = (new_tester(rima, id, "omar"), new_tester(rima, id, "nada"))
+      (mal, admin) = (waiting_tester(id, "mal"), signed_in("admin"))
+      copy_id = rima.send(Server.puzzles.revise(id))
+      lock(rima, copy_id)
+      outsiders = [nada, mal, admin]
+      for outsider in outsiders { outsider.send(Server.testers.volunteer(copy_id)) }
+      for it in rima.send(Server.testers.list(copy_id)) {
+        rima.send(Server.testers.let_in(copy_id, it.id))
+      }
+
+      for outsider in outsiders { hand_in(outsider, copy_id, []) }
+      _ = worlds.secretly(owner: omar, outsiders, () => {
+        write(omar, id, [(2, "بحر")])
+        omar.post_call(Server.reports.finish(id, as_it_is(omar, id), ""))
+      })
+
+      for outsider in outsiders { _ = outsider.send(Server.findings.last_round(copy_id)) }
+      use_report(nada, id)
+      pry(outsiders, id)
+      use_invitations(admin)
+    },
+    except: ["POST /_calls/reports/finish"],
+  )
+}
+
 test "someone who hasn't been let in can't tell what the clues are, or how many" with scenarios {
   set_time_limit(5m)
   two_worlds.run(play, worlds => {

@@ -3,6 +3,7 @@ import calls
 import server/backend { Tx, User }
 import server/private_rows { Private }
 import ../share/results { Remark, Results, Solve }
+import ../share/rounds { OldColor }
 import ../share/solving { Spelling }
 import ./access
 import ./account
@@ -74,6 +75,13 @@ export query of_puzzle(user: User, db: State, id: Text) -> Results {
     solves: solves.sorted_by(solve => solve.name[..]),
     set_aside: set_aside.sorted_by(remark => remark.name[..]),
   }
+}
+
+// The colors that a copy's words have in its original. It's none if there are none to show the
+// user.
+export query last_round(user: User, db: State, id: Text) -> List<OldColor>? {
+  original_id = try access.original_id(db, user.id, id)
+  rounds.old_colors(access.evidence(db, user.id, id).grid, of_puzzle(user, db, original_id))
 }
 
 // A final report can't change, so this is how a slip in copying one out is put right. The compiler

@@ -16,7 +16,7 @@ import ./words
 with scenarios
 
 // Opens a puzzle in which قمر (1), لن (2) and محل (3) each cross both قلم (4) and منح (5).
-fn moon_puzzle(compiler: TestClient) -> Text {
+pub fn moon_puzzle(compiler: TestClient) -> Text {
   id = compiler.send(Server.puzzles.create("Sunday"))
   compiler.send(Server.words.read_grid(id, "قمر\nلن#\nمحل"))
   clues = ["Moon", "Never", "Shop", "Pen", "Gave"]
@@ -199,7 +199,7 @@ test "an answer can be taken out while its mark is still being saved" with test_
 // ## In the results
 
 // Returns Rima, Hala and the id of a puzzle that has three final reports.
-fn reported() -> (TestClient, TestClient, Text) {
+pub fn reported() -> (TestClient, TestClient, Text) {
   rima = joined("rima")
   id = moon_puzzle(rima)
   testers = ["hala", "omar", "nada"].map(name => new_tester(rima, id, name))

@@ -65,26 +65,29 @@ export query mine(user: User, db: State) -> List<Summary> {
 // Returns the new puzzle's id.
 export mutation create(edit db: State, edit tx: Tx, title: Title) -> Text {
   check_title(title)
-  add_draft(edit db, edit tx, title)
+  add_draft(edit db, edit tx, title, original_id: none)
 }
 
 // Starts a draft with another puzzle's words and crossings, and returns its id.
 export mutation revise(edit db: State, edit tx: Tx, id: Text) -> Text {
-  title = access.puzzle(db, tx.user_id, id, :manage).title
+  original = access.puzzle(db, tx.user_id, id, :manage)
   words = access.own_grid(db, tx.user_id, id)
-  new_id = add_draft(edit db, edit tx, title)
+
+  // A draft can still gain words, which would get the same ids as the copy's new ones.
+  original_id: Text? = if original.stage is :drafting { none } else { id }
+  new_id = add_draft(edit db, edit tx, original.title, original_id)
   db.grids.insert(new_id, Private(new_id, words))
   new_id
 }
 
-fn add_draft(edit db: State, edit tx: Tx, title: Title) -> Text {
+fn add_draft(edit db: State, edit tx: Tx, title: Title, original_id: Text?) -> Text {
   if not db.may_add_puzzle(tx.user_id, tx.now) {
     fail calls.invalid("You can start up to 100 puzzles a day. Delete a new one, or try tomorrow.")
   }
 
   // The store's ids begin with the time, which an invitation link mustn't give away.
   id = codec.hex(sha256.sha256(tx.new_id())[..16])
-  db.puzzles.insert(id, Puzzle { compiler_id: tx.user_id, title, created: tx.now })
+  db.puzzles.insert(id, Puzzle { compiler_id: tx.user_id, title, created: tx.now, original_id })
   id
 }
 

@@ -254,7 +254,7 @@ fn meddle(compiler: TestClient, id: Str, meddling: Meddling) {
   }
 }
 
-fn reword(compiler: TestClient, id: Str, word: Word, answer: Str, clue: Str) {
+pub fn reword(compiler: TestClient, id: Str, word: Word, answer: Str, clue: Str) {
   change = Edit.of(word.wording(), Wording { answer, clue })
   _ = compiler.send(Server.words.reword(id, word.id, change))
 }

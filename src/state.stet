@@ -19,7 +19,15 @@ pub type Title = Text
 // The words can only be changed while `drafting`, and reports only while `testing`.
 pub type Stage = drafting | testing | closed
 
-pub data Puzzle { compiler_id: Text, title: Title, created: Moment, stage: Stage = :drafting }
+pub data Puzzle {
+  compiler_id: Text,
+  title: Title,
+  created: Moment,
+  stage: Stage = :drafting,
+
+  // The puzzle that it was copied from, unless that was a draft. It may have been deleted since.
+  original_id: Text? = none,
+}
 
 pub data PuzzleIndexes { compiler: store.Index<Text> }
 

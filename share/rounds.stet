@@ -1,0 +1,31 @@
+// How a copy's words did in the last round of testing, which is that of its original.
+import ./arabic
+import ./grid { Grid, Word }
+import ./results { Results }
+import ./solving { Verdict }
+
+// A word's color for all of the original's testers, counted in each way.
+pub data OldColor { key word_id: Int, as_said: Verdict, by_order: Verdict }
+
+// A copy's words keep their ids, and one that's added gets an id that the original never had.
+fn is_kept(grid: Grid, earlier: Word) -> Bool {
+  grid.word(earlier.id) is some(word) and arabic.are_alike(word.answer, earlier.answer)
+}
+
+// `grid` is the copy's, and its new words are left out. Returns none if no report counts.
+pub fn old_colors(grid: Grid, original: Results) -> List<OldColor>? {
+  if original.solves.is_empty() { return none }
+  as_said = results.word_results(original.grid, original.as_said().solves)
+  by_order = results.word_results(original.grid, original.solves)
+  var colors = List<OldColor>()
+  for at, word in original.grid.words {
+    if not is_kept(grid, word) { continue }
+    colors.push(OldColor {
+      word_id: word.id,
+      as_said: as_said[at].tally.verdict(),
+      by_order: by_order[at].tally.verdict(),
+    })
+  }
+
+  colors
+}
