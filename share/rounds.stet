@@ -29,3 +29,9 @@ pub fn old_colors(grid: Grid, original: Results) -> List<OldColor>? {
 
   colors
 }
+
+// Returns none for a new word.
+pub fn color_of(colors: [OldColor], word_id: Int, is_as_said: Bool) -> Verdict? {
+  found = try colors.first_where(it => it.word_id == word_id)
+  if is_as_said { found.as_said } else { found.by_order }
+}

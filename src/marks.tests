@@ -228,7 +228,7 @@ fn table_row(tab: BrowserTab, answer: Str) -> Text {
   tab.texts(css("tbody tr")).filter(it => it.starts_with(answer)).join("|")
 }
 
-fn download(tab: BrowserTab) -> List<Text> {
+pub fn download(tab: BrowserTab) -> List<Text> {
   tab.click("Download")
   sheet = tab.downloads().last() else panic("nothing was downloaded")
   sheet.text().replace("\u{feff}", "").replace("\"", "").lines().map(line => Text(line.trim()))

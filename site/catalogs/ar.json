@@ -177,6 +177,8 @@
   "site/src/words_screen.Say.answer: Answer": "الجواب",
   "site/src/result_table.Say.clue: Clue": "التعريف",
   "site/src/result_table.Say.verdict: Verdict": "التصنيف",
+  "site/src/result_table.Say.last_round: Last round": "الجولة السابقة",
+  "site/src/result_table.Say.new_word: New": "جديدة",
   "site/src/result_table.Say.solved: Solved by": "حلّها",
   "site/src/result_table.Say.no_letters: With no letters": "بلا حروف",
   "site/src/word_detail.Say.unaided: Solved {step, selectordinal, one {#st} two {#nd} few {#rd} other {#th}}, from the clue alone.": "الجواب رقم {step}، من التعريف وحده.",

@@ -7,6 +7,7 @@ import locale
 import messages
 import extra/data_table
 import ../../share/results { Tally, WordResult }
+import ../../share/rounds { OldColor }
 import ../../share/solving { Verdict }
 import ./clue_search
 import ./marks { mark_name }
@@ -17,6 +18,8 @@ table Say                        | text: Literal? {
   answer                         | `Answer`
   clue                           | `Clue`
   verdict                        | `Verdict`
+  last_round                     | `Last round`
+  new_word                       | `New`
   solved                         | `Solved by`
   no_letters                     | `With no letters`
   letters                        | `Average letters`
@@ -32,6 +35,7 @@ data Row {
   answer: Text,
   clue: Text,
   verdict: Verdict,
+  last_round: Verdict?,  // A new word has none, which sorts last.
   solved: Size,
   tally: Tally,
   no_letters: Size,
@@ -44,12 +48,13 @@ data Row {
 
 Row is fields.Fields
 
-fn Row.new(found: WordResult, query: data_table.Query) -> Row {
+fn Row.new(found: WordResult, last_round: Verdict?, query: data_table.Query) -> Row {
   Row {
     id: found.word.id,
     answer: found.word.answer,
     clue: found.word.clue,
     verdict: found.tally.verdict(),
+    last_round,
     solved: found.tally.unaided + found.tally.helped,
     tally: found.tally,
     no_letters: found.no_letters,
@@ -61,11 +66,12 @@ fn Row.new(found: WordResult, query: data_table.Query) -> Row {
   }
 }
 
-fn columns(has_marks: Bool) -> List<data_table.Column> {
+fn columns(has_marks: Bool, has_last_round: Bool) -> List<data_table.Column> {
   var shown: List<data_table.Column> = [
     data_table.column("answer", say(:answer)),
     data_table.column("clue", say(:clue), cell_class: "wrap", also_shows: ["words_found"]),
     data_table.column("verdict", say(:verdict), cell_class: "card-top"),
+    data_table.column("last_round", say(:last_round), searchable: false),
     data_table.column("solved", say(:solved)),
     data_table.column("no_letters", say(:no_letters)),
     data_table.column("letters", say(:letters)),
@@ -77,16 +83,19 @@ fn columns(has_marks: Bool) -> List<data_table.Column> {
     shown.push(data_table.column("letters_only", mark_name(:letters_only)))
   }
 
-  shown
+  shown.filter(column => has_last_round or column.field != "last_round")
 }
 
-pub view ResultTable(words: [WordResult], has_marks: Bool) {
+pub view ResultTable(words: [WordResult], last_round: List<OldColor>?, is_as_said: Bool) {
   var query = data_table.Query {}
-  live rows = words.map(found => Row(found, @query))
+  live has_last_round = last_round is not none
+  live rows = words.map(found => {
+    Row(found, rounds.color_of(last_round else [], found.word.id, is_as_said), @query)
+  })
   live table = data_table.table(
     @rows,
     row => "{row.id}",
-    columns(has_marks),
+    columns(is_as_said, @has_last_round),
     @query,
     default_sort: "verdict,-help_given",
     on.query: @query = value,
@@ -96,7 +105,7 @@ pub view ResultTable(words: [WordResult], has_marks: Bool) {
     <h2>{say(:heading)}</h2>
     <div class="row end">
       <data_table.Search table={@table}/>
-      <button on.click={Files.download(File([spreadsheet(@rows, has_marks)], "results.csv"))}>
+      <button on.click={Files.download(File([spreadsheet(@rows, is_as_said, @has_last_round)], "results.csv"))}>
         <Icon name={icons.download}/>{say(:download)}
       </button>
     </div>
@@ -107,6 +116,11 @@ pub view ResultTable(words: [WordResult], has_marks: Bool) {
         "answer" => <strong class="arabic" lang="ar">{row.answer}</strong>
         "clue" => <bdi class="arabic">{row.clue}</bdi>
         "verdict" => <VerdictBadge verdict={row.verdict}/>
+        "last_round" => if row.last_round is some(verdict) {
+          <VerdictBadge verdict={verdict}/>
+        } else {
+          <span class="badge">{say(:new_word)}</span>
+        }
         "solved" => <span>
           <TallyBar tally={row.tally}/>{say(:out_of(row.solved, row.solved + row.tally.unsolved))}
         </span>
@@ -120,19 +134,18 @@ pub view ResultTable(words: [WordResult], has_marks: Bool) {
   <data_table.Footer table={@table}/>
 }
 
-fn spreadsheet(rows: [Row], has_marks: Bool) -> Text {
+fn spreadsheet(rows: [Row], has_marks: Bool, has_last_round: Bool) -> Text {
   var sheet = csv.Writer.for_people(',', [:words, :words, :words])
-  sheet.write_row(columns(has_marks).map(column => copy column.label))
+  sheet.write_row(columns(has_marks, has_last_round).map(column => copy column.label))
   for row in rows {
-    var cells: List<Text> = [
-      row.answer,
-      row.clue,
-      verdict_name(row.verdict),
+    var cells: List<Text> = [row.answer, row.clue, verdict_name(row.verdict)]
+    if has_last_round { cells.push(row.last_round.map(verdict_name) else say(:new_word)) }
+    cells.extend([
       "{row.solved}",
       "{row.no_letters}",
       row.letters?.to_fixed(1) else "",
       "{row.help_given}",
-    ]
+    ])
 
     if has_marks { cells.extend(["{row.knew_it}", "{row.letters_only}"]) }
     sheet.write_row(cells)

@@ -2,6 +2,7 @@
 import avatar { Avatar }
 import messages
 import ../../share/results { Remark, Results }
+import ../../share/rounds { OldColor }
 import ../../share/visible
 import ../../src/findings
 import ../../src/puzzles
@@ -34,6 +35,7 @@ Say is translated
 view ResultsScreen(id: Text) at "/puzzles/{id}/results" in PuzzleLayout {
   live puzzle = await Server.puzzles.one(id)
   live found = await Server.findings.of_puzzle(id)
+  live last_round = await Server.findings.last_round(id)
 
   if not @found.set_aside.is_empty() {
     <div class="alert warning set-aside">
@@ -49,12 +51,12 @@ view ResultsScreen(id: Text) at "/puzzles/{id}/results" in PuzzleLayout {
     </p>
     <Notes found={@found}/>
   } else {
-    <Findings found={@found} own_id={if @puzzle.my_place is :compiler { id } else { none }}/>
+    <Findings found={@found} last_round={@last_round} own_id={if @puzzle.my_place is :compiler { id } else { none }}/>
   }
 }
 
 // `own_id` is the puzzle's id if its compiler is looking.
-pub view Findings(found: Results, own_id: Text? = none) {
+pub view Findings(found: Results, last_round: List<OldColor>? = none, own_id: Text? = none) {
   var is_as_said = true
   live counted = if @is_as_said { found.as_said() } else { found }
   live words = results.word_results(found.grid, @counted.solves)
@@ -119,7 +121,7 @@ pub view Findings(found: Results, own_id: Text? = none) {
       }
     </aside>
   </div>
-  <ResultTable words={@words} has_marks={@is_as_said}/>
+  <ResultTable words={@words} last_round={last_round} is_as_said={@is_as_said}/>
   <Notes found={found}/>
 }
 
