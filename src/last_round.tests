@@ -360,3 +360,32 @@ test "the column and its download are in Arabic too" with test_tabs {
     expect sheet.contains("التصنيف,الجولة السابقة,") and sheet.contains("مساعدة,جديدة,")
   })
 }
+
+// ## Layout
+
+fn expect_table_fits(tab: BrowserTab) {
+  tab.resize(1280, 900)
+  expect tab.count(css("th")) == 10
+  expect not tab.overflows_horizontally(css("html, main, .crowded"))
+  (frame, table) = (tab.bounding_box(css(".crowded")), tab.bounding_box(css("table")))
+  expect table.width <= frame.width
+}
+
+test "the table fits at 1280 pixels, even with twenty letters and a long clue" with test_tabs {
+  set_time_limit(120s)
+  play(() => {
+    Rounds { rima, hala, id, .. } = two_rounds()
+    third = rima.send(Server.puzzles.revise(id))
+    longest = Wording { answer: "مستشفيات".repeat(2) + "صحية", clue: "خطة بعيدة المدى ".repeat(7) }
+    rima.send(Server.words.add(third, longest))
+    test_with_hala(rima, hala, third, [(2, "لن"), (4, "قلم")])
+
+    tab = rima.open_tab("/")
+    for language in ["en", "ar"] {
+      for it in [copy id, copy third] {
+        tab.visit("/puzzles/{it}/results?lang={language}")
+        expect_table_fits(tab)
+      }
+    }
+  })
+}

@@ -110,7 +110,7 @@ pub view ResultTable(words: [WordResult], last_round: List<OldColor>?, is_as_sai
       </button>
     </div>
   </div>
-  <data_table.Table table={@table} label={say(:heading)}>
+  <data_table.Table table={@table} label={say(:heading)} class.crowded={@has_last_round}>
     view cell(row, field) {
       match field {
         "answer" => <strong class="arabic" lang="ar">{row.answer}</strong>
