@@ -1,6 +1,6 @@
 // How a copy's words did in the puzzle that it was copied from.
 import calls { Seen }
-import test_tabs { BrowserTab, css, open_tab }
+import test_tabs { BrowserTab, css, open_blank_tab, open_tab }
 import server/scenarios { TestClient, kill, start, wait }
 import ../share/grid { Word, Wording }
 import ../share/solving { Spelling }
@@ -386,6 +386,35 @@ test "the table fits at 1280 pixels, even with twenty letters and a long clue" w
         tab.visit("/puzzles/{it}/results?lang={language}")
         expect_table_fits(tab)
       }
+    }
+  })
+}
+
+test "a phone's first screen has the network, and one tap shows the four explanations"
+    with test_tabs {
+  set_time_limit(120s)
+  play(() => {
+    Rounds { rima, hala, id, .. } = two_rounds()
+
+    // A touch screen has larger controls. Its tab shares the first one's sign-in.
+    each(rima, hala).open_tab("/", browser: "phone").close()
+    tab = open_blank_tab(browser: "phone")
+    tab.add_touch_screen()
+    (button, explanations) = (css("[aria-controls=effects]"), css(".effects dd"))
+    for language in ["en", "ar"] {
+      tab.visit("/puzzles/{id}/results?lang={language}")
+      tab.resize(1280, 900)
+      all_four = tab.texts(explanations)
+      expect all_four.size == 4 and not tab.is_visible(button)
+
+      tab.resize(390, 844)
+      network = tab.bounding_box(css(".network"))
+      expect network.height >= 150.0 and network.y + 150.0 <= 844.0
+      expect tab.texts(explanations).is_empty()
+      tab.tap(button)
+      expect tab.texts(explanations) == all_four
+      tab.tap(button)
+      expect tab.texts(explanations).is_empty()
     }
   })
 }

@@ -262,6 +262,7 @@
   "site/src/marks.Say.name: {mark, select, knew_it {Knew it} other {Letters only}}": "{mark, select, knew_it {عرفتها} other {بالحروف فقط}}",
   "site/src/marks.Say.meaning: {mark, select, knew_it {The clue alone would have given it to me.} other {The crossing letters gave it to me, and the clue didn't.}}": "{mark, select, knew_it {كان التعريف وحده يكفيني لأصل إليها.} other {أوصلتني إليها حروف التقاطع، لا التعريف.}}",
   "site/src/marks.Say.effect: {mark, select, knew_it {The tester says that the clue alone would have given it. A right answer is then an opener for them, and their letters aren't help.} other {The tester says that the crossing letters gave it, and the clue didn't. That counts for a right answer, if they had any letters.}}": "{mark, select, knew_it {يقول المجرّب إن التعريف وحده كان يكفيه. فإن صحّ جوابه كانت الكلمة مفتاحًا عنده، ولم تُحسب حروفها الظاهرة مساعدة.} other {يقول المجرّب إن حروف التقاطع أوصلته إليها، لا التعريف. ويُحسب ذلك إن صحّ جوابه وكان ظاهرًا منها حرف أو أكثر.}}",
+  "site/src/marks.Say.explain: Marks, filled-in words and the sign": "العلامات والكلمات المكتملة وحدها والإشارة",
   "site/src/marks.Say.filled_in: Filled itself in": "اكتملت وحدها",
   "site/src/marks.Say.filled_in_effect: It was left blank, but right answers gave all of its letters. It counts as solved last, and marked “Letters only”.": "تُركت فارغة، لكن الأجوبة الصحيحة أعطت كل حروفها. تُحسب كأنها حُلّت أخيرًا وعليها علامة «بالحروف فقط».",
   "site/src/marks.Say.sign: A clue to rewrite": "تعريف يحتاج إلى إعادة صياغة",
