@@ -2,7 +2,7 @@ import test_tabs { css, role }
 import server/scenarios { TestClient }
 import ./account { joined, signed_in }
 import ./main { play }
-import ./puzzles
+import ./puzzles { lock }
 
 with scenarios
 
@@ -139,5 +139,34 @@ test "removing a crossing from one word removes it from the other" with test_tab
     tab.press_in("Words that cross ناي", "backspace")
     expect rima.send(Server.words.list(id)).neighbors(1) == [2, 3]
     expect tab.is_visible("4 words, 2 crossings") and tab.count(css(".chip")) == 4
+  })
+}
+
+test "an answer of up to twelve letters keeps to one row in the list at 1280 pixels"
+    with test_tabs {
+  set_time_limit(120s)
+  play(() => {
+    rima = joined("rima")
+    id = arabic_draft(rima)
+    (twelve, clue) = ("الاستراتيجية", "خطة بعيدة المدى ".repeat(7))
+    for answer in [twelve, "الديمقراطي", "{twelve}العسكرية"] {
+      rima.send(Server.words.add(id, Wording { answer, clue }))
+    }
+
+    rima.send(Server.words.set_crossing(id, 5, 1, true))
+    tab = rima.open_tab("/")
+    for is_draft in [true, false] {
+      if not is_draft { lock(rima, id) }
+      for language in ["en", "ar"] {
+        tab.visit("/puzzles/{id}/words?lang={language}")
+        tab.resize(1280, 900)
+        answers = tab.bounding_boxes(css(".squares"))
+        expect answers.size == 7 and answers[..6].all(it => it.height == answers[1].height)
+        for width in [1280, 390] {
+          tab.resize(width, 900)
+          expect not tab.overflows_horizontally(css("html, main, .words"))
+        }
+      }
+    }
   })
 }

@@ -78,7 +78,7 @@ view WordTable(id: Str, grid: Grid, is_draft: Bool) {
     <h2>{say(:totals(grid.words.size, grid.crossings.size))}</h2>
     <div class="end"><data_table.Search table={@table}/></div>
   </div>
-  <data_table.Table table={@table} label={say(:words)}>
+  <data_table.Table table={@table} label={say(:words)} class="words">
     view cell(row, field) {
       match field {
         "answer" => <Squares answer={row.answer}/>
