@@ -1,7 +1,7 @@
 #!/usr/bin/env python3
 """Runs a puzzle of the most words, each crossed at every letter, through the built server. It
 compares every tester's letters and marks with what's worked out here, and then sets each report
-aside."""
+aside, and compares a copy's last round as it does."""
 import json, os, random, re, subprocess, time, urllib.error, urllib.request
 
 WORDS, LENGTH, TESTERS = 250, 20, 5
@@ -77,6 +77,31 @@ def solve(compiler, puzzle, name, order):
     tester.call("reports/finish", id=puzzle, seen=entries, note="")
 
 
+def color(word, orders, is_as_said):
+    unaided = helped = 0
+    for order in orders:
+        if word in order:
+            knew_it = is_as_said and MARKS[word % 3] == "knew_it"
+            is_opener = knew_it or neighbors(word).isdisjoint(order[: order.index(word)])
+            unaided, helped = unaided + is_opener, helped + (not is_opener)
+        elif is_as_said and neighbors(word) <= set(order):
+            helped += 1
+    if 2 * (unaided + helped) < len(orders):
+        return "dead_end"
+    return "opener" if unaided >= helped else "needed_help"
+
+
+def check_last_round(compiler, copy, orders):
+    began = time.monotonic()
+    sent = compiler.call("findings/last_round", id=copy)
+    print(f"The last round of {len(orders)} reports took {time.monotonic() - began:.2f} s.")
+    colors = [
+        dict(word_id=word, as_said=color(word, orders, True), by_order=color(word, orders, False))
+        for word in range(1, WORDS + 1)
+    ]
+    assert sent == (colors if orders else None)
+
+
 def check():
     logged("^ready", 1)
     compiler = Person("rima")
@@ -98,11 +123,14 @@ def check():
             earlier = order[: order.index(word)] if word in order else order
             assert attempt["letters_from"] == [it for it in earlier if it in neighbors(word)], attempt
 
+    copy = compiler.call("puzzles/revise", id=puzzle)
+    check_last_round(compiler, copy, list(orders.values()))
     for done, found in enumerate(solves, 1):
         compiler.call("testers/set_aside", id=puzzle, tester_id=found["tester_id"], is_aside=True)
         results = compiler.call("findings/of_puzzle", id=puzzle)
         assert results["solves"] == solves[done:]
         assert [it["name"] for it in results["set_aside"]] == [it["name"] for it in solves[:done]]
+        check_last_round(compiler, copy, [orders[it["name"]] for it in solves[done:]])
 
 
 with open("server.log", "w") as log:
