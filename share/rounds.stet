@@ -12,8 +12,42 @@ fn is_kept(grid: Grid, earlier: Word) -> Bool {
   grid.word(earlier.id) is some(word) and arabic.are_alike(word.answer, earlier.answer)
 }
 
+spec fn came_with_copy(grid: Grid, earlier: Word) -> Bool {
+  any word in grid.words {
+    word.id == earlier.id and arabic.are_alike(word.answer, earlier.answer)
+  }
+}
+
+// The color that the results page gives the word at this place in the grid.
+spec fn own_color(counted: Results, at: Int) -> Verdict {
+  results.word_results(counted.grid, counted.solves)[at].tally.verdict()
+}
+
 // `grid` is the copy's, and its new words are left out. Returns none if no report counts.
 pub fn old_colors(grid: Grid, original: Results) -> List<OldColor>? {
+  claim (result is none) == original.solves.is_empty()
+
+  // No word gets a color that was given to another answer, or that was counted the other way.
+  claim if result is some(sent) {
+    every it in sent {
+      any at, earlier in original.grid.words {
+        it.word_id == earlier.id
+          and came_with_copy(grid, earlier)
+          and it.as_said == own_color(original.as_said(), at)
+          and it.by_order == own_color(original, at)
+      }
+    }
+  }
+
+  // No word that was kept is called new.
+  claim if result is some(sent) and grid.is_sound() {
+    every earlier in original.grid.words {
+      if came_with_copy(grid, earlier) {
+        any it in sent { it.word_id == earlier.id }
+      }
+    }
+  }
+
   if original.solves.is_empty() { return none }
   as_said = results.word_results(original.grid, original.as_said().solves)
   by_order = results.word_results(original.grid, original.solves)

@@ -77,9 +77,34 @@ export query of_puzzle(user: User, db: State, id: Text) -> Results {
   }
 }
 
+spec fn sees_results(db: State, user_id: Str, id: Str) -> Bool {
+  db.puzzles.row(id)?.compiler_id == user_id or db.testers.row((id, user_id))?.standing == :finished
+}
+
 // The colors that a copy's words have in its original. It's none if there are none to show the
 // user.
 export query last_round(user: User, db: State, id: Text) -> List<OldColor>? {
+  claim succeeds == (db.puzzles.row(id) is not none and sees_results(db, user.id, id))
+
+  // There's a last round just if the user may see the original's results, and a report counts
+  // there.
+  claim if succeeds {
+    (result is not none)
+      == (db.puzzles.row(id)?.original_id is some(earlier)
+        and sees_results(db, user.id, earlier)
+        and any tester_id: Text {
+          db.testers.row((earlier, tester_id))?.standing == :finished
+            and db.set_aside.row((earlier, tester_id)) is none
+        })
+  }
+
+  // It comes from the results that the original's own page would be sent now.
+  claim if succeeds and result is not none {
+    db.puzzles.row(id)?.original_id is some(earlier)
+      and of_puzzle(user, db, earlier) returns found
+      and result == rounds.old_colors(access.saved_grid(db, id), found)
+  }
+
   original_id = try access.original_id(db, user.id, id)
   rounds.old_colors(access.evidence(db, user.id, id).grid, of_puzzle(user, db, original_id))
 }

@@ -61,7 +61,7 @@ fn outcome<T, E>(call: fn() -> T fails E) -> Outcome<T, E> {
 
 // ## Queries
 
-// Every query about puzzles. Add a case for each new one.
+// Every query about puzzles but the last round. Add a case for each new one.
 pub type Query = puzzle | my_puzzles | invitation | testers | words | my_report | results
 
 pub fn queries_keep_secrets(
@@ -82,17 +82,48 @@ pub fn queries_keep_secrets(
     :words => answer_alike(a, b, db => words.list(user, db, id))
     :my_report => answer_alike(a, b, db => reports.mine(user, db, id))
     :results => {
-      // Both servers work the results out from the same evidence.
-      prove (access.evidence(a, user.id, id) returns _)
-        == (access.evidence(b, user.id, id) returns _)
-      prove if access.evidence(a, user.id, id) returns first
-          and access.evidence(b, user.id, id) returns second {
-        identical(first, second)
-      }
-
+      proof same_evidence(a, b, user.id, id)
       answer_alike(a, b, db => findings.of_puzzle(user, db, id))
     }
   }
+}
+
+// This query reads two puzzles, and has its own proof since the one above would take too long.
+pub fn last_round_keeps_secrets(a: State, b: State, user: User, id: Text) -> ProofOnly<Bool>
+    fails nothing {
+  proved require look_alike(a, b, user.id)
+  claim result
+
+  proof same_evidence(a, b, user.id, id)
+  prove (access.original_id(a, user.id, id) returns _)
+    == (access.original_id(b, user.id, id) returns _)
+  prove if access.original_id(a, user.id, id) returns first
+      and access.original_id(b, user.id, id) returns second {
+    first == second
+  }
+
+  proof same_results(a, b, user, a.puzzles.row(id)?.original_id else id)
+  answer_alike(a, b, db => findings.last_round(user, db, id))
+}
+
+// Both servers work a puzzle's results out from the same evidence.
+proof fn same_evidence(a: State, b: State, user_id: Str, id: Str) {
+  require look_alike(a, b, user_id)
+  claim (access.evidence(a, user_id, id) returns _) == (access.evidence(b, user_id, id) returns _)
+  claim if access.evidence(a, user_id, id) returns first
+      and access.evidence(b, user_id, id) returns second {
+    identical(first, second)
+  }
+}
+
+proof fn same_results(a: State, b: State, user: User, id: Text) {
+  require look_alike(a, b, user.id)
+  claim if findings.of_puzzle(user, a, id) returns first
+      and findings.of_puzzle(user, b, id) returns second {
+    identical(first, second)
+  }
+
+  proof same_evidence(a, b, user.id, id)
 }
 
 fn answer_alike<T, E>(a: State, b: State, ask: fn(State) -> T fails E) -> ProofOnly<Bool> {

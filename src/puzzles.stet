@@ -70,6 +70,11 @@ export mutation create(edit db: State, edit tx: Tx, title: Title) -> Text {
 
 // Starts a draft with another puzzle's words and crossings, and returns its id.
 export mutation revise(edit db: State, edit tx: Tx, id: Text) -> Text {
+  claim if succeeds {
+    db.puzzles.row(result)?.original_id
+      == if (old db).puzzles.row(id)?.stage == :drafting { none } else { some(id) }
+  }
+
   original = access.puzzle(db, tx.user_id, id, :manage)
   words = access.own_grid(db, tx.user_id, id)
 

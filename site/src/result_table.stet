@@ -92,6 +92,7 @@ pub view ResultTable(words: [WordResult], last_round: List<OldColor>?, is_as_sai
   live rows = words.map(found => {
     Row(found, rounds.color_of(last_round else [], found.word.id, is_as_said), @query)
   })
+
   live table = data_table.table(
     @rows,
     row => "{row.id}",
@@ -105,7 +106,11 @@ pub view ResultTable(words: [WordResult], last_round: List<OldColor>?, is_as_sai
     <h2>{say(:heading)}</h2>
     <div class="row end">
       <data_table.Search table={@table}/>
-      <button on.click={Files.download(File([spreadsheet(@rows, is_as_said, @has_last_round)], "results.csv"))}>
+      <button
+        on.click={Files.download(
+          File([spreadsheet(@rows, is_as_said, @has_last_round)], "results.csv")
+        )}
+      >
         <Icon name={icons.download}/>{say(:download)}
       </button>
     </div>
@@ -139,7 +144,10 @@ fn spreadsheet(rows: [Row], has_marks: Bool, has_last_round: Bool) -> Text {
   sheet.write_row(columns(has_marks, has_last_round).map(column => copy column.label))
   for row in rows {
     var cells: List<Text> = [row.answer, row.clue, verdict_name(row.verdict)]
-    if has_last_round { cells.push(row.last_round.map(verdict_name) else say(:new_word)) }
+    if has_last_round {
+      cells.push(row.last_round.map(verdict_name) else say(:new_word))
+    }
+
     cells.extend([
       "{row.solved}",
       "{row.no_letters}",

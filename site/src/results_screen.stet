@@ -51,7 +51,11 @@ view ResultsScreen(id: Text) at "/puzzles/{id}/results" in PuzzleLayout {
     </p>
     <Notes found={@found}/>
   } else {
-    <Findings found={@found} last_round={@last_round} own_id={if @puzzle.my_place is :compiler { id } else { none }}/>
+    <Findings
+      found={@found}
+      last_round={@last_round}
+      own_id={if @puzzle.my_place is :compiler { id } else { none }}
+    />
   }
 }
 
