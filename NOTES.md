@@ -11,7 +11,7 @@ Anyone who has an account can make a puzzle, and is its *compiler*. Its *testers
 - Until then they don't see the answers or the crossings either, aren't told whether an answer is right, and can't tell whether a report is set aside.
 - Nobody else sees a report that isn't final, or its marks, not even the compiler.
 - Someone who hasn't been let in sees only a puzzle's title, its compiler's name and whether testing is open, and needs its invitation link for that. A puzzle from before ids were hashed still has its date in that link.
-- "Last round" is shown only to someone who may see the results of both the copy and its original. Nobody else can tell from a copy what's in the original, or get its link.
+- "Last round" is shown only to someone who may see the results of both the copy and its original. A copy tells nobody else how its original went, and never gives out the original's link.
 - The server's log has no invitation link, and nothing that's in a puzzle or a report.
 
 **Who does what**

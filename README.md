@@ -5,6 +5,7 @@ Test solvers report the order in which they filled an Arabic arrowword, and its 
 1. **The compiler** lists a draft's answers, clues and crossings, or types the filled grid and has the answers and crossings found. They start testing, send a link, and let in the people who ask.
 2. **Each tester** solves it on paper, types their answers beside the clues in the order that they got them, and makes the report final. They can mark any answer "Knew it" or "Letters only".
 3. **The results** are a network of openers, words that needed help and dead ends, for all the testers or replayed for one. Each word shows how many letters each tester had, and where those came from. The results go by what testers said, count the blanks that filled themselves in, and list the clues to rewrite. Anyone who sees them can switch to the order alone. The compiler can set a report aside, such as a blank one, and the results then say whose it is.
+4. **The next round** starts with a copy of the puzzle, in which the compiler rewrites the worst clues. Its results table has each word's color from the last round, for the compiler and for the testers who have finished both.
 
 To run it, you need Stet, and Node 22.15 or later.
 
@@ -38,6 +39,11 @@ The proofs take the word of Stet's store and sign-in, and say nothing of a call 
 - The sign and "Clues to rewrite" have just the words that NOTES.md says, and the list has the most testers first. The order of its ties is only tested.
 - Each crossing has one line, which is an arrow only if it helped someone, points the way that it helped more testers, and has two heads on a tie. A replay shows just the words that it has reached, with that tester's colors and help, and only the letters that came from those words. It reaches a word that filled itself in with the last of its crossings, and has no signs. These proofs stop at the Picture in site/src/picture.stet, so passing it the results and drawing it are only tested.
 
+**The last round**
+- A new copy remembers the puzzle that it was copied from, unless that's a draft. That later changes leave this alone is only tested.
+- Someone who may see a copy's results is sent its last round exactly when they may see the original's results too, and a report counts there.
+- It has the colors that the original's own results now give, as testers said and by order alone, for just the words that have the same id and are spelled alike in both. That a word keeps its id in a copy, and that one that's added gets a new id, are only tested. So are the column, its order and its download, and that they follow the switch.
+
 **Who sees what**
 - The results can be read by the compiler and by the testers who have finished, and by nobody else.
 - No reply or refusal depends on an answer, a crossing, an accepted answer, a report or its being set aside, where NOTES.md hides that from its user, or on the clues if they haven't been let in. src/privacy.stet proves that for each query and mutation about puzzles, from a list that's kept by hand. It leaves out the account routes, timing, the signal that tells a page to refresh, a puzzle's own details, and who is testing or has finished.
@@ -52,7 +58,7 @@ Everything else, including the screens, the searches, reading a typed grid, tell
 
 That also goes for refusing a crossing that needs a square that's taken, or that joins two parallel words. Generated real grids are never refused. But nothing lays a grid out, so crossings that pass may still be impossible to print.
 
-Nine tests run a puzzle twice, with a different secret each time, and compare all that outsiders are sent. The secrets are an unfinished report, a mark in one, a final report, an answer, a crossing, an accepted answer, a report's being set aside, a clue, and who has asked to test. The outsiders always include a waiting tester and the admin. Other tests cover lost replies, screens that are behind, races, crashes, what reaches the log, and a puzzle of the largest size.
+Ten tests run a puzzle twice, with a different secret each time, and compare all that outsiders are sent. The secrets are an unfinished report, a mark in one, a final report, an answer, a crossing, an accepted answer, a report's being set aside, a clue, who has asked to test, and a report on a copy's original. The outsiders always include a waiting tester and the admin. Other tests cover lost replies, screens that are behind, races, crashes, what reaches the log, and a puzzle of the largest size.
 
 ## Finding your way
 - share/ has the puzzle's logic. Start with solving.stet.
