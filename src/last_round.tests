@@ -1,5 +1,5 @@
 // How a copy's words did in the puzzle that it was copied from.
-import calls { Seen }
+import calls { Edit, Seen }
 import test_tabs { BrowserTab, css, open_blank_tab, open_tab }
 import server/scenarios { TestClient, kill, start, wait }
 import ../share/grid { Word, Wording }
@@ -92,6 +92,17 @@ test "a copy's accepted answers and set-aside reports change nothing in the last
     rima.send(Server.findings.set_accepted(id, Spelling { word_id: 5, written: "منع" }, true))
     mark_aside(rima, id, "hala")
     expect colors(rima, id) == at_first and rima.send(Server.findings.of_puzzle(original)) == before
+  })
+}
+
+test "the last round stays when either puzzle is renamed or closed" {
+  play(() => {
+    Rounds { rima, hala, original, id } = two_rounds()
+    for it in [original, copy id] {
+      _ = rima.send(Server.puzzles.rename(it, Edit.of("Sunday", "Monday")))
+      rima.send(Server.puzzles.set_open(it, false))
+      expect colors(hala, id) == at_first
+    }
   })
 }
 
