@@ -18,36 +18,41 @@ To run it, you need Stet, and Node 22.15 or later.
 ## What's proved
 The proofs take the word of Stet's store and sign-in, and say nothing of a call that panics. They also take share/arabic.stet as it is, so counting a word's squares and comparing two spellings are only tested.
 
+They cover what the server saves and sends, and how the results are worked out, but not the screens. So it's only tested that the page sends what you saw and agreed to, and that the network, the panel, the table and the download show the right results for the switch.
+
 **Grids**
 - Every edit of a draft saves a grid in which no word crosses itself, crosses a word that it shares no letter with, or has more crossings than letters. That check passes every such grid of up to 250 words, unless something is listed twice. That an edit makes the change that was asked for, and that a copy has the same grid, are only tested.
-- Starting testing only succeeds if the saved words, clues and crossings are those that the page sent, and changes nothing otherwise. That the page sends the ones that the compiler was asked about, that an unchanged draft is let through, and that no other call starts testing, are only tested.
+- Starting testing only succeeds if the saved words, clues and crossings are those that the page sent, and changes nothing otherwise. That an unchanged draft is let through, and that no other call starts testing, are only tested.
 - The proofs about answers, help and letters are for a grid that has passed that check. It isn't run again when a saved grid is read.
 
 **Reports**
-- While testing is open, a tester who is solving can add any answer that fits a word they haven't reported, and it goes last, unmarked. Correcting, moving or removing an answer keeps the others in order, and making a report final changes none. That a report has each word once is checked whenever one changes.
-- That tester can also set or clear either mark on any answer in their report, right or wrong, and that changes none of the others. A mark stays through a correction or a move. A report is only made final with the answers and marks that the page sent. That it sends those that it showed is only tested.
+- While testing is open, a tester who is solving can add any answer that fits a word they haven't reported, and it goes last, unmarked. Correcting, moving or removing an answer keeps the others in order, and making a report final changes none. That a correction, a move, a removal or a hand-in is never wrongly refused is only tested. That a report has each word once is checked whenever one changes.
+- That tester can also set or clear either mark on any answer in their report, right or wrong, and that changes none of the others. A mark stays through a correction or a move.
+- A report is only made final with the answers, order and marks that the page sent. After a dropped connection, those may not be the ones that the tester confirmed (bug 1 in REVIEWS.md).
 - Setting a report aside, or counting it again, succeeds exactly when the puzzle's compiler asks and that report is final. It marks or unmarks that one report, and changes nothing else, so no report or accepted answer.
 
 **Results**
-- They count each final report that isn't set aside once, and no others. They name each one that is, with its note, and no others. Showing those names and notes on the page is only tested.
-- Each tester's come from their own saved report and marks, and from that puzzle's grid and accepted answers, and cover every word.
+- They count each final report that isn't set aside once, and no others. They name each one that is, with its note, and no others.
+- Each tester's results come from their own saved report and marks, and from that puzzle's grid and accepted answers, and cover every word.
 - An answer is right exactly when it's spelled like the grid's, or like one that's accepted for that word. Accepting one is only tested.
 - By order alone, a tester fares the same with each word however their report is marked. A crossing then counts as help exactly when the tester got both words right, and the crossing word earlier. A word that they never solved gives a letter to nothing, and two words never help each other.
 - A word that was never solved has a letter from each crossing word that was, and from no other. Nobody has more letters than a word has squares.
-- As testers said, just two things change how they fared. A right answer that's marked "Knew it" is an opener, and takes help from nothing. A blank that had as many letters as squares needed help, and counts as "Letters only". So a mark never changes who solved a word or the letters that they had, and never adds help. That the page and the download follow the switch is only tested.
-- A word's tally counts each tester once, and its color follows NOTES.md from how they fared with that word. It's never an opener unless it was one for some tester. Its counts of help given, of wrong answers, of solvers with no letters and of each mark are right too. Its average of letters is only proved as a formula.
+- As testers said, just two things change how they fared. A right answer that's marked "Knew it" is an opener, and takes help from nothing. A blank that had as many letters as squares needed help, and counts as "Letters only". So a mark never changes who solved a word or the letters that they had, and never adds help.
+- A word's tally counts each tester once, and its color follows NOTES.md from how they fared with that word. It's never an opener unless it was one for some tester. Its counts of help given, of wrong answers, of solvers with no letters and of each mark are right too. Its average of letters, which also fills its squares in the network, is only tested.
 - The sign and "Clues to rewrite" have just the words that NOTES.md says, and the list has the most testers first. The order of its ties is only tested.
-- Each crossing has one line, which is an arrow only if it helped someone, points the way that it helped more testers, and has two heads on a tie. A replay shows just the words that it has reached, with that tester's colors and help, and only the letters that came from those words. It reaches a word that filled itself in with the last of its crossings, and has no signs. These proofs stop at the Picture in site/src/picture.stet, so passing it the results and drawing it are only tested.
+- Each crossing has one line, which is an arrow only if it helped someone, points the way that it helped more testers, and has two heads on a tie.
+- A replay gives that tester's colors, help and letters to just the words that it has reached, counts only the letters that came from those words, and has no signs. A word that filled itself in is reached with the last of its crossings. Any other blank is reached at the last step, and shows no letters until then.
 
 **The last round**
 - A new copy remembers the puzzle that it was copied from, unless that's a draft. That later changes leave this alone is only tested.
 - Someone who may see a copy's results is sent its last round exactly when they may see the original's results too, and a report counts there.
-- It has the colors that the original's own results now give, as testers said and by order alone, for just the words that have the same id and are spelled alike in both. That a word keeps its id in a copy, and that one that's added gets a new id, are only tested. So are the column, its order and its download, and that they follow the switch.
+- A word's last round is the color that the original's own results now give it, as testers said and by order alone. It has one exactly when its match in the original is spelled alike. That a word which came with the copy is matched to itself, and an added one to nothing, is only tested.
 
 **Who sees what**
 - The results can be read by the compiler and by the testers who have finished, and by nobody else.
-- No reply or refusal depends on an answer, a crossing, an accepted answer, a report or its being set aside, where NOTES.md hides that from its user, or on the clues if they haven't been let in. src/privacy.stet proves that for each query and mutation about puzzles, from a list that's kept by hand. It leaves out the account routes, timing, the signal that tells a page to refresh, a puzzle's own details, and who is testing or has finished.
-- Nor does editing a report, or asking to test, copy such a secret to where its user could see it. For the other mutations that's only tested.
+- No reply or refusal gives away a clue, an answer, a crossing, an accepted answer, a report or its being set aside, to someone from whom NOTES.md hides it. src/privacy.stet proves that for each call about puzzles, from a list that's kept by hand. It leaves out the account routes, timing, the signal that tells a page to refresh, a puzzle's own details, and who is testing or has finished.
+- That takes each puzzle by itself. Someone who finishes a copy sees the answers and crossings that it shares with its original, even while they're still solving the original.
+- Editing a report, or asking to test, never copies such a secret to where the person who did it could see it. That it doesn't reach anyone else, and that no other change copies one, are only tested.
 - Only four functions can look inside a saved grid or report, and each refuses anyone but the compiler or a tester who has been let in.
 
 **Who does what**
