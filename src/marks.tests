@@ -38,7 +38,7 @@ fn begun() -> (TestClient, TestClient, Text) {
   (rima, ziad, id)
 }
 
-fn saved(tester: TestClient, id: Str) -> List<Text> {
+pub fn saved(tester: TestClient, id: Str) -> List<Text> {
   tester.send(Server.reports.mine(id)).entries.map(it => "{it.written} {it.mark?.name else "-"}")
 }
 
@@ -246,7 +246,7 @@ fn first_arrow_is_for(tab: BrowserTab, testers: F64) -> Bool {
     and (it - (1.0 + 2.2 * testers / 3.0)).abs() < 0.01
 }
 
-fn panel(tab: BrowserTab, answer: Str) -> List<Text> {
+pub fn panel(tab: BrowserTab, answer: Str) -> List<Text> {
   tab.press_in(css(".word", showing: answer), "enter")
   tab.texts(css(".attempts li"))
 }
