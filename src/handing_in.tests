@@ -72,3 +72,71 @@ test "a move that's lost in an outage keeps the report open, and the note is kep
     expect panel(scene.tab, "لن") == ["hala Solved 3rd, with 1 of 2 letters. Letters from قلم"]
   })
 }
+
+// Each row that the tab shows, in the same form as `saved`.
+fn shown(tab: BrowserTab) -> List<Text> {
+  tab.texts(css(".line .squares")).map(squares => {
+    answer = squares.replace(" ", "")
+    mark = [("Knew it", "knew_it"), ("Letters only", "letters_only")].first_where(
+      it => tab.attribute("{it.0}: {answer}", "aria-pressed") == "true"
+    )
+    "{answer} {mark?.1 else "-"}"
+  })
+}
+
+// Each of these is done just before "Make it final", apart from the last.
+type Change = nothing | mark | other_mark | no_mark | move | move_and_mark | removal | in_other_tab
+
+fn make(tab: BrowserTab, change: Change) {
+  match change {
+    :nothing | :in_other_tab => {}
+    :mark => tab.click("Knew it: قلم")
+    :other_mark => tab.click("Knew it: لن")
+    :no_mark => tab.click("Letters only: لن")
+    :move => move_up(tab, "قلم")
+    :move_and_mark => for it in [Change.move, Change.mark] { make(tab, it) }
+    :removal => tab.click("Take out قمر")
+  }
+}
+
+type Connection = slow | lost_reply | short_outage | long_outage | outage_at_hand_in
+
+test "a report is made final just if it's as it was shown, whatever the connection does" {
+  set_time_limit(120s)
+  play(() => {
+    scene = three_answers()
+    (tab, change, connection) = (scene.tab, each(Change.all), each(Connection.all))
+    tab.click("Letters only: لن")
+    tab.set_network(match connection {
+      :slow => :late_request(5s)
+      :lost_reply => :lost_reply(2)
+      else => :offline
+    })
+
+    make(tab, change)
+    agreed = shown(tab)
+    tab.click("Make it final")
+    if change is :in_other_tab { write(scene.hala, scene.id, [(3, "محل")]) }
+    if connection is :outage_at_hand_in { tab.click("Hand it in") }
+    wait(match connection {
+      :slow | :lost_reply => 0s
+      :short_outage => 10s
+      :long_outage | :outage_at_hand_in => 70s
+    })
+
+    // She presses for as long as it's offered, without looking at her answers again.
+    if connection is not (:slow | :lost_reply) { tab.set_network(:ok) }
+    for _ in 0..3 {
+      if tab.is_visible("Hand it in") { tab.click("Hand it in") }
+      wait(15s)
+    }
+
+    expect scene.is_final() == (saved(scene.hala, scene.id) == agreed)
+    expect scene.is_final() != tab.is_visible(check_it)
+    if not scene.is_final() {
+      expect shown(tab) == saved(scene.hala, scene.id)
+      for label in ["Make it final", "Hand it in"] { tab.click(label) }
+      expect scene.is_final()
+    }
+  })
+}
