@@ -21,6 +21,7 @@ Anyone who has an account can make a puzzle, and is its *compiler*. Its *testers
 - Testing starts only on the words, clues and crossings that the compiler was asked about.
 - Once testing has started, the words and crossings never change.
 - Only its tester writes a report, marks its answers or makes it final, and only while testing is open.
+- A final report has exactly the answers, order and marks that its tester agreed to, whatever the connection did.
 - A final report, with its marks, is never changed, reopened or removed.
 - Only its compiler sets a report aside or counts it again, and only a final one. That never changes the report.
 - A puzzle that has testers isn't deleted, nor one that someone is waiting to test.
@@ -39,7 +40,7 @@ Anyone who has an account can make a puzzle, and is its *compiler*. Its *testers
 
 ## Other rules
 - A word is a dead end if fewer than half of the testers solved it. Otherwise it's an opener if it was one for at least half of those who solved it, and if not, it needed help. So a tie goes to the kinder color. It's an opener for a tester who had no crossing letters, or whose "Knew it" counts.
-- A tester can mark any answer "Knew it" or "Letters only", or neither, whenever they can edit it. An answer starts unmarked. Its mark stays through a move or a correction, and goes when it's taken out. A report isn't made final unless its marks are those that the page showed.
+- A tester can mark any answer "Knew it" or "Letters only", or neither, whenever they can edit it. An answer starts unmarked. Its mark stays through a move or a correction, and goes when it's taken out.
 - A mark counts only on an answer that's right or accepted. "Knew it" makes the word an opener for that tester. Their letters still show, and count in the average, but add to no arrow and no "Letters given". The word still helps later ones.
 - "Letters only" leaves the word solved with help. If the tester had no letters, it's an opener and that mark counts for nothing, whereas "Knew it" still counts. A word's panel gives every mark, and "With no letters" counts just the solvers who had none.
 - A blank word *filled itself in* if right or accepted crossing answers gave every one of its letters. In any report, however old, it counts as if it had been reported last and marked "Letters only". A replay shows it with the last of those crossings, with no step or number of its own. A word with a wrong answer never fills itself in.
@@ -63,6 +64,8 @@ Anyone who has an account can make a puzzle, and is its *compiler*. Its *testers
 - In the list of words, an answer of up to twelve letters keeps to one row at 1280 pixels wide, and the results table doesn't scroll sideways there.
 - On a phone, the four explanations of marks, filled-in words and the sign start folded away, and one tap shows them.
 - A report can be made final with any number of blanks, but the page first has the tester add or clear any answer that they've only typed. Its tester's name and note are shown to everyone who sees the results.
+- "Make it final" asks about the answers, order and marks that showed when it was pressed, saved or not. If the saved ones differ at "Hand it in", the report stays open, and its tester is told to check it and has to press "Make it final" again.
+- A tester's note stays on their device until it's handed in or they discard it, through "Not yet", a reload or a sign-out.
 - The compiler can close testing and reopen it. Closing it doesn't show the results to a tester who hadn't finished.
 - The compiler sees the email address of whoever asks to test, and can remove anyone whose report isn't final, which discards that report.
 - Someone's list of puzzles has those that they're waiting to test first, and then the newest.

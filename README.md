@@ -28,7 +28,7 @@ They cover what the server saves and sends, and how the results are worked out, 
 **Reports**
 - While testing is open, a tester who is solving can add any answer that fits a word they haven't reported, and it goes last, unmarked. Correcting, moving or removing an answer keeps the others in order, and making a report final changes none. That a correction, a move, a removal or a hand-in is never wrongly refused is only tested. That a report has each word once is checked whenever one changes.
 - That tester can also set or clear either mark on any answer in their report, right or wrong, and that changes none of the others. A mark stays through a correction or a move.
-- A report is only made final with the answers, order and marks that the page sent. After a dropped connection, those may not be the ones that the tester confirmed (bug 1 in REVIEWS.md).
+- A report is only made final with the answers, order and marks that the page sent. That it sends the ones that showed at "Make it final", whatever the connection does, is only tested.
 - Setting a report aside, or counting it again, succeeds exactly when the puzzle's compiler asks and that report is final. It marks or unmarks that one report, and changes nothing else, so no report or accepted answer.
 
 **Results**

@@ -29,7 +29,7 @@ fn move_up(tab: BrowserTab, answer: Str) {
   tab.press("space")
 }
 
-const check_it = "Your report isn't as you saw it, so it's still open. Check its answers, order and marks, and make it final again."
+const check_it = "Your report isn't as you saw it, so it's still open. Press “Not yet”, and check its answers, order and marks."
 
 // Hala makes a change just as her connection drops, and has to make it again.
 fn hand_in_after_outage(scene: Scene, outage: Duration, change: fn()) {
@@ -45,6 +45,8 @@ fn hand_in_after_outage(scene: Scene, outage: Duration, change: fn()) {
   expect not scene.is_final()
   expect tab.is_visible(check_it)
 
+  tab.click("Not yet")
+  if each(false, true) { tab.reload() }
   change()
   tab.click("Make it final")
   expect tab.value(css("textarea")) == "The corner was hard" and not tab.is_visible(check_it)
@@ -70,6 +72,17 @@ test "a move that's lost in an outage keeps the report open, and the note is kep
     expect scene.tab.texts(css(".word.needed_help")) == ["قمر", "لن"]
     expect panel(scene.tab, "قمر") == ["hala Solved 2nd, with 1 of 3 letters. Letters from قلم"]
     expect panel(scene.tab, "لن") == ["hala Solved 3rd, with 1 of 2 letters. Letters from قلم"]
+  })
+}
+
+// `stet build` doesn't see this message, so it wouldn't say if the catalog lacked it.
+test "the reason that it's still open is in Arabic too" {
+  play(() => {
+    Scene { hala, id, tab, .. } = three_answers()
+    for label in ["العربية", "اعتمد التقرير"] { tab.click(label) }
+    write(hala, id, [(3, "محل")])
+    tab.click(css("dialog .primary"))
+    expect tab.has_text(css("dialog"), "تقريرك ليس كما رأيته")
   })
 }
 
@@ -135,7 +148,7 @@ test "a report is made final just if it's as it was shown, whatever the connecti
     expect scene.is_final() != tab.is_visible(check_it)
     if not scene.is_final() {
       expect shown(tab) == saved(scene.hala, scene.id)
-      for label in ["Make it final", "Hand it in"] { tab.click(label) }
+      for label in ["Not yet", "Make it final", "Hand it in"] { tab.click(label) }
       expect scene.is_final()
     }
   })

@@ -149,9 +149,10 @@ test "a report isn't made final if another tab has cleared a mark, and then its 
     other.click("Knew it: قمر")
     wait(each(0s, 3s))  // The first tab may or may not have heard.
     tab.click("Hand it in")
-    expect tab.has_text(css("dialog"), "changed") and listed(rima, id, "ziad").standing is :solving
+    expect tab.has_text(css("dialog"), "isn't as you saw it")
+      and listed(rima, id, "ziad").standing is :solving
     wait(3s)
-    tab.click("Hand it in")
+    for label in ["Not yet", "Make it final", "Hand it in"] { tab.click(label) }
     expect listed(rima, id, "ziad").standing is :finished
 
     for who in [copy ziad, copy rima] {

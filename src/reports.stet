@@ -145,7 +145,10 @@ export mutation finish(edit db: State, edit tx: Tx, id: Text, seen: Seen<List<En
   claim if succeeds { saved_entries(db, id, tx.user_id) == seen.value }
 
   report = report_to_edit(db, tx.user_id, id)
-  seen.check_unchanged(report.entries)
+  seen.check_unchanged(
+    report.entries,
+    message: "Your report isn't as you saw it, so it's still open. Press “Not yet”, and check its answers, order and marks.",
+  )
   tester = db.testers.get((id, tx.user_id)) else panic("only a tester has a report to edit")
   save(edit db, tx.user_id, id, Report { ..report, note })
   db.testers.put((id, tx.user_id), Tester { ..tester, standing: :finished })

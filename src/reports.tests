@@ -245,7 +245,8 @@ test "a report isn't made final from a screen that's behind" with test_tabs {
     tab.click("Hand it in")
     write(omar, id, [(4, "ناي")])
     wait(5s)
-    expect tab.screen().contains("changed since") and listed(rima, id, "omar").standing is :solving
+    expect tab.screen().contains("isn't as you saw it")
+      and listed(rima, id, "omar").standing is :solving
   })
 }
 

@@ -274,6 +274,25 @@
   "text: This form hasn't finished loading. Please try again.": "لم يكتمل تحميل هذا النموذج. حاول من جديد.",
   "text: Keep mine": "أبقِ ما كتبتُ",
   "text: Use theirs": "خذ التعديل الآخر",
+  "text: The form that you sent before this page loaded was saved.": "حُفظ النموذج الذي أرسلته قبل تحميل هذه الصفحة.",
+  "text: You removed a row.": "حذفت صفًّا.",
+  "text: This wasn't sent, because you've continued it in another tab.": "لم يُرسل هذا لأنك تابعته في تبويب آخر.",
+  "text: This device can't store all of your changes, so keep this page open.": "لا يستطيع هذا الجهاز تخزين كل تغييراتك، فأبقِ الصفحة مفتوحة.",
+  "text: This wasn't sent, because what you sent before may have been saved.": "لم يُرسل هذا لأن ما أرسلته قبله ربما حُفظ.",
+  "text: These couldn't be put back:": "تعذّرت استعادة ما يلي:",
+  "text: It was saved": "حُفظ",
+  "text: It wasn't saved": "لم يُحفظ",
+  "text: Continue here": "تابع هنا",
+  "text: Discard all of your changes, including the ones that you've just made?": "هل تتخلّى عن كل تغييراتك، ومنها ما أجريته الآن؟",
+  "text: Keep them": "أبقِها",
+  "text: Discard": "تخلَّ عنه",
+  "text: Discard them all": "تخلَّ عنها كلها",
+  "text: You typed this earlier, and it hasn't been saved.": "كتبت هذا من قبل، ولم يُحفظ بعد.",
+  "text: This page is finding out whether this was saved.": "تتحقّق الصفحة من حفظ هذا.",
+  "text: This may already have been saved. Please check once you have a connection, and then say which.": "ربما حُفظ هذا. تحقّق من ذلك حين يعود الاتصال، ثم اختر ما حدث.",
+  "text: This wasn't saved. Please send it again.": "لم يُحفظ هذا. أرسله من جديد.",
+  "text: You typed this in another tab, and it hasn't been saved.": "كتبت هذا في تبويب آخر، ولم يُحفظ بعد.",
+  "text: Another tab is sending this.": "يُرسَل هذا الآن من تبويب آخر.",
   "text: This changed while you were editing.": "تغيّر هذا أثناء تعديلك.",
   "text: This page changed before you could answer “{text}”": "تغيّرت الصفحة قبل أن تجيب عن «{text}»",
   "text: Signing out. Please keep this page open while your changes are sent.": "جارٍ الخروج. أبقِ الصفحة مفتوحة حتى تُرسل تغييراتك.",
@@ -408,6 +427,7 @@
   "text: You've already been invited. To choose a password, open the link in your invitation. If that's lost or has expired, ask to be invited again.": "سبق أن دُعيت. لتختار كلمة مرور، افتح الرابط في دعوتك. وإن ضاع أو انتهت صلاحيته فاطلب دعوة جديدة.",
   "text: Your account has been created. Please sign in.": "أُنشئ حسابك. سجّل الدخول من فضلك.",
   "text: Your report is final, so it can't change.": "تقريرك نهائي، فلا يمكن تغييره.",
+  "text: Your report isn't as you saw it, so it's still open. Press “Not yet”, and check its answers, order and marks.": "تقريرك ليس كما رأيته، فلم يُعتمد. اضغط «ليس الآن»، وراجع أجوبته وترتيبها وعلاماتها.",
   "text: “{answer}” has no clue yet.": "ليس لكلمة «{answer}» تعريف بعد.",
   "text: “{answer}” would have more crossings than letters.": "ستزيد تقاطعات «{answer}» على عدد حروفها.",
   "text: “{first}” can't cross “{second}”, since their other crossings make them parallel.": "لا تتقاطع «{first}» مع «{second}»، إذ تجعلهما تقاطعاتهما الأخرى متوازيتين.",

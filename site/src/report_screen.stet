@@ -1,12 +1,14 @@
 // Where a tester copies their answers from the paper, in the order that they got them.
-import calls
+import calls { Seen }
+import drafts
+import editing { Draft }
 import messages
 import router
 import widgets/dialog
 import ../../share/solving { Entry, Mark }
 import ../../share/visible
 import ../../src/puzzles
-import ../../src/reports { Sheet }
+import ../../src/reports { Note, Sheet }
 import ./clue_list { ClueList, clues_left }
 import ./puzzle_layout { PuzzleLayout }
 import ./solving_order { FixedOrder, SolvingOrder }
@@ -32,12 +34,18 @@ view ReportScreen(id: Text) at "/puzzles/{id}/report" in PuzzleLayout {
   live puzzle = await Server.puzzles.one(id)
   live saved = await Server.reports.mine(id)
 
-  // A mark shows while it's being saved, so it's part of what the tester agrees to make final.
+  // A mark or a move shows while it's being saved, so it's part of what the tester agrees to.
   live marks = Server.reports.set_mark.pending
     .filter(call => call.args.id == id)
     .map(call => (call.args.word_id, call.args.mark))
-  live sheet = Sheet { ..@saved, entries: after_marks(@saved.entries, @marks) }
-  var is_finishing = false
+  live moves = Server.reports.move.pending
+    .filter(call => call.args.id == id)
+    .map(call => (call.args.word_id, call.args.before))
+  live sheet = Sheet { ..@saved, entries: after_moves(after_marks(@saved.entries, @marks), @moves) }
+
+  // What showed when "Make it final" was pressed. The rows behind the question can still change, as
+  // they do when a save is given up.
+  var agreed: Sheet? = none
 
   // A puzzle that has testers keeps its words, so these keys never change.
   var typed = Map.of(@sheet.prompts, prompt => (prompt.word_id, Text("")))
@@ -60,13 +68,13 @@ view ReportScreen(id: Text) at "/puzzles/{id}/report" in PuzzleLayout {
         <SolvingOrder id={id} sheet={@sheet}/>
         <div class="row">
           <small class="muted">{say(:private)}</small>
-          <button class="primary end" on.click={@is_finishing = true}>{say(:finish)}</button>
+          <button class="primary end" on.click={@agreed = @sheet}>{say(:finish)}</button>
         </div>
       </div>
     </div>
   }
-  if @is_finishing {
-    <FinishDialog id={id} sheet={@sheet} typed={@typed} on.close={@is_finishing = false}/>
+  if @agreed is some(agreed) {
+    <FinishDialog id={id} sheet={agreed} typed={@typed} on.close={@agreed = none}/>
   }
 }
 
@@ -77,16 +85,28 @@ fn after_marks(entries: [Entry], marks: [(Int, Mark?)]) -> List<Entry> {
   })
 }
 
+fn after_moves(entries: [Entry], moves: [(Int, Int?)]) -> List<Entry> {
+  var order: List<Entry> = entries
+  for (word_id, before) in moves {
+    if solving.moved(order, word_id, before) is some(changed) { order = changed }
+  }
+
+  order
+}
+
 view FinishDialog(id: Str, sheet: Sheet, typed: Map<Int, Text>, on.close) {
-  live decision = calls.deciding_on(sheet.entries)
+  var note = Draft<Note>.blank()
   live not_added = clues_left(sheet)
     .map(prompt => copy typed[prompt.word_id])
     .filter(text => not visible.is_blank(text))
 
   <dialog.AlertDialog aria-label={say(:finish_question)} on.close={on.close()}>
     <form
+      edits={edit @note}
+      key={id}
       on.submit={
-        await Server.reports.finish(id, @decision.seen, form)
+        // allow(unchecked-edit): no refresh changes `sheet`.
+        await Server.reports.finish(id, Seen.of(sheet.entries), form)
         router.push("/puzzles/{id}/results")
       }
     >
@@ -95,7 +115,8 @@ view FinishDialog(id: Str, sheet: Sheet, typed: Map<Int, Text>, on.close) {
       if not @not_added.is_empty() {
         <p class="alert warning">{say(:not_added(@not_added.join("، ")))}</p>
       }
-      <label>{say(:note)} <textarea name="note" dir="auto"></textarea></label>
+      <label>{say(:note)} <textarea value={edit @note} dir="auto"></textarea></label>
+      <drafts.Autosave name="note"/>
       <footer>
         <button class="primary" disabled={not @not_added.is_empty()}>{say(:finish_accept)}</button>
         <button type="button" on.click={on.close()}>{say(:not_yet)}</button>

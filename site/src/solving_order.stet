@@ -28,10 +28,6 @@ Say is translated
 pub view SolvingOrder(id: Str, sheet: Sheet) {
   var correcting: Int? = none
 
-  // A row stays where it was dropped while its move is being saved.
-  live moves = Server.reports.move.pending.map(call => (call.args.word_id, call.args.before))
-  live shown = Sheet { prompts: sheet.prompts, entries: after_moves(sheet.entries, @moves) }
-
   if sheet.entries.is_empty() {
     <p class="empty">{say(:nothing_yet)}</p>
     return
@@ -40,7 +36,7 @@ pub view SolvingOrder(id: Str, sheet: Sheet) {
   <small>{say(:how_to_mark)}</small>
   <MarkMeanings/>
   <Sortable
-    items={@shown.entries}
+    items={sheet.entries}
     id={entry => entry.word_id}
     name={entry => entry.written}
     label={say(:order)}
@@ -48,7 +44,7 @@ pub view SolvingOrder(id: Str, sheet: Sheet) {
     on.move={Server.reports.move(id, value.id, value.before)}
   >
     view row(entry) {
-      <Line sheet={@shown} entry={entry}>
+      <Line sheet={sheet} entry={entry}>
         <MarkButtons id={id} entry={entry}/>
         <LineButtons id={id} entry={entry} on.correct={@correcting = entry.word_id}/>
       </Line>
@@ -57,15 +53,6 @@ pub view SolvingOrder(id: Str, sheet: Sheet) {
   if sheet.entries.first_where(it => it.word_id == @correcting) is some(entry) {
     <Corrector key={entry.word_id} id={id} entry={entry} on.close={@correcting = none}/>
   }
-}
-
-fn after_moves(entries: [Entry], moves: [(Int, Int?)]) -> List<Entry> {
-  var order: List<Entry> = entries
-  for (word_id, before) in moves {
-    if solving.moved(order, word_id, before) is some(changed) { order = changed }
-  }
-
-  order
 }
 
 pub view FixedOrder(sheet: Sheet) {
