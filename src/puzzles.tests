@@ -1,4 +1,4 @@
-import test_tabs { css, open_tab, role }
+import test_tabs { BrowserTab, css, open_tab, role }
 import server/scenarios { TestClient, anonymous, kill, start, wait }
 import ../share/grid { Word, Wording, grid_of }
 import ./account { join_by_form, joined, signed_in }
@@ -359,6 +359,34 @@ test "a compiler renames a puzzle, and then deletes it" with test_tabs {
     expect tab.texts(css("h1")) == ["Monday"]
     tab.click("More")
     tab.click("Delete")
+    tab.click("Delete it")
+    expect tab.address() == "/" and rima.send(Server.puzzles.mine()).is_empty()
+  })
+}
+
+fn press_delete(tab: BrowserTab) {
+  for label in ["More", "Delete"] { tab.click(label) }
+}
+
+const not_deleted = "A word, clue or crossing has changed, so this puzzle wasn't deleted."
+
+test "words that are typed in another tab while the question is open aren't deleted"
+    with test_tabs {
+  play(() => {
+    rima = joined("rima")
+    id = rima.send(Server.puzzles.create("Sunday"))
+    (tab, other) = (rima.open_tab("/puzzles/{id}/words"), rima.open_tab("/puzzles/{id}/words"))
+    press_delete(tab)
+    other.type(css("textarea"), "قمر\nلن#\nمحل")
+    other.click(css("form:has(textarea) button"))
+
+    // The first tab may or may not have heard of it by now.
+    wait(each(0s, 3s))
+    tab.click("Delete it")
+    expect rima.send(Server.puzzles.mine()).size == 1
+    expect tab.screen().contains(not_deleted) and tab.is_visible("5 words, 6 crossings")
+
+    press_delete(tab)
     tab.click("Delete it")
     expect tab.address() == "/" and rima.send(Server.puzzles.mine()).is_empty()
   })
