@@ -261,6 +261,23 @@ pub fn reword(compiler: TestClient, id: Str, word: Word, answer: Str, clue: Str)
 
 type Timing = before_it_is_shown | while_asking | while_sending
 
+// Opens a question and answers it, with `change` made elsewhere at each Timing.
+fn ask_and_answer(tab: BrowserTab, presses: [Str], answer: Str, change: fn()) {
+  timing = each(Timing.all)
+  if timing is :before_it_is_shown {
+    tab.set_network(:offline)
+    change()
+  }
+
+  for label in presses { tab.click(label) }
+  tab.set_network(if timing is :while_sending { :late_request(2s) } else { :ok })
+  if timing is :while_asking { change() }
+  wait(3s)
+  tab.click(answer)
+  if timing is :while_sending { change() }
+  wait(10s)
+}
+
 test "testing starts just if the words, clues and crossings are those that were asked about"
     with test_tabs {
   set_time_limit(120s)
@@ -269,19 +286,8 @@ test "testing starts just if the words, clues and crossings are those that were 
     id = arabic_draft(rima)
     rima.send(Server.words.add(id, Wording { answer: "قمر", clue: "في السماء" }))
     tab = rima.open_tab("/puzzles/{id}/words")
-    (meddling, timing) = (each(Meddling.all), each(Timing.all))
-    if timing is :before_it_is_shown {
-      tab.set_network(:offline)
-      meddle(rima, id, meddling)
-    }
-
-    tab.click("Start testing")
-    tab.set_network(if timing is :while_sending { :late_request(2s) } else { :ok })
-    if timing is :while_asking { meddle(rima, id, meddling) }
-    wait(3s)
-    tab.click("Lock it and start")
-    if timing is :while_sending { meddle(rima, id, meddling) }
-    wait(10s)
+    meddling = each(Meddling.all)
+    ask_and_answer(tab, ["Start testing"], "Lock it and start", () => meddle(rima, id, meddling))
     expect (rima.send(Server.puzzles.one(id)).stage is :drafting) == meddling.differs
     expect tab.screen().contains("A word, clue or crossing has changed") == meddling.differs
 
@@ -386,6 +392,45 @@ test "words that are typed in another tab while the question is open aren't dele
     expect rima.send(Server.puzzles.mine()).size == 1
     expect tab.screen().contains(not_deleted) and tab.is_visible("5 words, 6 crossings")
 
+    press_delete(tab)
+    tab.click("Delete it")
+    expect tab.address() == "/" and rima.send(Server.puzzles.mine()).is_empty()
+  })
+}
+
+test "a draft is deleted just if its words, clues and crossings are those that were asked about"
+    with test_tabs {
+  set_time_limit(120s)
+  play(() => {
+    rima = joined("rima")
+    id = arabic_draft(rima)
+    rima.send(Server.words.add(id, Wording { answer: "قمر", clue: "في السماء" }))
+    tab = rima.open_tab("/puzzles/{id}/words")
+    meddling = each(Meddling.all)
+    ask_and_answer(tab, ["More", "Delete"], "Delete it", () => meddle(rima, id, meddling))
+    expect rima.send(Server.puzzles.mine()).is_empty() != meddling.differs
+    expect tab.screen().contains(not_deleted) == meddling.differs
+
+    if meddling.differs {
+      tab.set_network(:ok)
+      press_delete(tab)
+      tab.click("Delete it")
+    }
+
+    expect tab.address() == "/" and rima.send(Server.puzzles.mine()).is_empty()
+  })
+}
+
+test "a draft isn't deleted if its testing starts while the question is open" with test_tabs {
+  play(() => {
+    rima = joined("rima")
+    id = arabic_draft(rima)
+    tab = rima.open_tab("/puzzles/{id}/words")
+    ask_and_answer(tab, ["More", "Delete"], "Delete it", () => lock(rima, id))
+    expect tab.screen().contains("changed") and rima.send(Server.puzzles.mine()).size == 1
+
+    tab.set_network(:ok)
+    tab.click("Testers")
     press_delete(tab)
     tab.click("Delete it")
     expect tab.address() == "/" and rima.send(Server.puzzles.mine()).is_empty()
