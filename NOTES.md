@@ -25,6 +25,7 @@ Anyone who has an account can make a puzzle, and is its *compiler*. Its *testers
 - A final report, with its marks, is never changed, reopened or removed.
 - Only its compiler sets a report aside or counts it again, and only a final one. That never changes the report.
 - A puzzle that has testers isn't deleted, nor one that someone is waiting to test.
+- Deleting a puzzle never takes words, clues or crossings that its compiler wasn't asked about.
 - Nobody starts or copies a puzzle while they have 100 from the last 24 hours.
 
 **What counts**
@@ -54,6 +55,7 @@ Anyone who has an account can make a puzzle, and is its *compiler*. Its *testers
 - An answer has 2 to 20 Arabic letters, and a puzzle has up to 250 words. A tester's answer has to fill its squares exactly.
 - Testing can start once two words cross, every word has a clue, and no two words of the same length have the same clue. Clues that differ only in case, spacing or invisible characters are the same, and a clue, title or name that has nothing to see is blank.
 - "Start testing" asks about the draft as the page had it when that was pressed. If it differs by the time of the answer, it stays a draft and the compiler is told why. A new title is no difference, and nor is a change that was undone, but a word that was removed and added again is a new word.
+- "Delete" asks about the puzzle in the same way, and keeps it if it differs. It's also kept if testing has started, closed or reopened since the press.
 - A typed grid only fills a draft that has no words. Its words run right to left and downward. A # or a spreadsheet's empty cell is a square with no letter, and spaces and empty lines are skipped.
 - The compiler can count any wrong answer in a final report as right, and can undo that. It's meant for a tester who had the grid's word on paper, and the page says so. It then counts for every tester who wrote it, and as help to the crossing words. It stays accepted whoever's report is set aside.
 - Every final report counts, even a blank one, until the compiler sets it aside. They can do that, and undo it, whether testing is open or closed.

@@ -23,6 +23,7 @@ They cover what the server saves and sends, and how the results are worked out, 
 **Grids**
 - Every edit of a draft saves a grid in which no word crosses itself, crosses a word that it shares no letter with, or has more crossings than letters. That check passes every such grid of up to 250 words, unless something is listed twice. That an edit makes the change that was asked for, and that a copy has the same grid, are only tested.
 - Starting testing only succeeds if the saved words, clues and crossings are those that the page sent, and changes nothing otherwise. That an unchanged draft is let through, and that no other call starts testing, are only tested.
+- Deleting a puzzle only succeeds if its words, clues and crossings are those that the page sent, and changes nothing otherwise. It takes no other puzzle's words. That an unchanged puzzle is deleted, and that no other call deletes one, are only tested.
 - The proofs about answers, help and letters are for a grid that has passed that check. It isn't run again when a saved grid is read.
 
 **Reports**
@@ -56,7 +57,7 @@ They cover what the server saves and sends, and how the results are worked out, 
 - Only four functions can look inside a saved grid or report, and each refuses anyone but the compiler or a tester who has been let in.
 
 **Who does what**
-- No call to the server can break a rule under "Who does what" in NOTES.md. Those are checked on every save too. The exception is the rule about starting testing, of which just the part under "Grids" is proved. Counting someone's puzzles from the last day is only tested, and that only staff set someone else's name is only checked on every save.
+- No call to the server can break a rule under "Who does what" in NOTES.md. Those are checked on every save too. The exceptions are the rules about what someone agreed to, in starting testing, deleting a puzzle or making a report final. Of those, just the parts under "Grids" and "Reports" are proved. Counting someone's puzzles from the last day is only tested, and that only staff set someone else's name is only checked on every save.
 
 ## What's only tested
 Everything else, including the screens, the searches, reading a typed grid, telling clues apart, and laying out the network.

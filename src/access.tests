@@ -2,13 +2,13 @@ import calls { Edit, Seen }
 import server/access_test { Customer }
 import server/scenarios { TestClient, anonymous }
 import server/two_worlds
-import ../share/grid { Word, Wording }
+import ../share/grid { Contents, Word, Wording }
 import ../share/solving { Entry, Spelling }
 import ./account { joined, signed_in }
 import ./main { play }
 import ./people { invited, use_invitations }
 import ./words { small_draft }
-import ./puzzles { lock, open_puzzle }
+import ./puzzles { discard, lock, open_puzzle }
 import ./reports { as_it_is, hand_in, write }
 import ./testers { listed, mark_aside, new_tester }
 import ./findings
@@ -312,6 +312,13 @@ fn pry(outsiders: [TestClient], id: Str) {
     _ = outsider.post_call(Server.words.read_grid(id, "قمر"))
     _ = outsider.post_call(Server.reports.add(id, 5, "قمر"))
     _ = outsider.post_call(
+      Server.puzzles.delete(
+        id,
+        Seen.of(:drafting),
+        Seen.of(Contents { words: [moon], crossings: [] }),
+      )
+    )
+    _ = outsider.post_call(
       Server.findings.set_accepted(id, Spelling { word_id: 2, written: "بحر" }, true)
     )
   }
@@ -353,6 +360,7 @@ fn set_up_draft(compiler: TestClient, name: Str) {
 
   compiler.send(Server.words.add(id, Wording { answer: "قمر", clue: "{name}'s moon" }))
   _ = compiler.send(Server.words.list(id))
+  discard(compiler, compiler.send(Server.puzzles.revise(id)))
 }
 
 // Returns a tester who is still solving one of the compiler's puzzles, and has finished another.

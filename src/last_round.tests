@@ -7,7 +7,7 @@ import ../share/solving { Spelling }
 import ./account { joined, signed_in }
 import ./main { play }
 import ./marks { download, moon_puzzle, reported }
-import ./puzzles { lock, reword }
+import ./puzzles { discard, lock, reword }
 import ./reports { hand_in, write }
 import ./testers { listed, mark_aside, new_tester }
 import ./findings
@@ -330,7 +330,7 @@ test "a copy's results open, with no column, once its original is deleted" with 
     (rima, hala) = (joined("rima"), joined("hala"))
     original = moon_puzzle(rima)
     id = rima.send(Server.puzzles.revise(original))
-    rima.send(Server.puzzles.delete(Seen.of(rima.send(Server.puzzles.one(original)))))
+    discard(rima, original)
     test_with_hala(rima, hala, id)
     for viewer in [rima, hala] { expect_no_column(viewer.open_tab("/puzzles/{id}/results")) }
   })

@@ -234,7 +234,7 @@ pub type PuzzleChange =
   | rename(title: Edit<Title>)
   | start_testing(seen: Seen<Contents>)
   | set_open(is_open: Bool)
-  | delete(seen: Seen<Summary>)
+  | delete(stage: Seen<puzzles.Stage>, seen: Seen<Contents>)
 
 pub fn puzzle_changes_keep_secrets(twins: Twins, id: Text, change: PuzzleChange) -> ProofOnly<Bool>
     fails nothing {
@@ -248,7 +248,8 @@ pub fn puzzle_changes_keep_secrets(twins: Twins, id: Text, change: PuzzleChange)
       twins.reply_alike((db, tx) => puzzles.start_testing(edit db, edit tx, id, seen))
     :set_open(is_open) =>
       twins.reply_alike((db, tx) => puzzles.set_open(edit db, edit tx, id, is_open))
-    :delete(seen) => twins.reply_alike((db, tx) => puzzles.delete(edit db, edit tx, seen))
+    :delete(stage, seen) =>
+      twins.reply_alike((db, tx) => puzzles.delete(edit db, edit tx, id, stage, seen))
   }
 }
 

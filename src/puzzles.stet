@@ -164,14 +164,39 @@ pub fn check_open(puzzle: Puzzle) {
   if puzzle.stage is not :testing { fail calls.invalid("The compiler has closed testing.") }
 }
 
-export mutation delete(edit db: State, edit tx: Tx, seen: Seen<Summary>) {
-  id = seen.value.id
+// Deletes the puzzle, if it's still as the compiler saw it.
+export mutation delete(
+  edit db: State,
+  edit tx: Tx,
+  id: Text,
+  stage: Seen<Stage>,
+  seen: Seen<Contents>,
+) {
+  claim if succeeds {
+    access.saved_grid(old db, id).words == seen.value.words
+      and is_permutation(access.saved_grid(old db, id).crossings, seen.value.crossings)
+  }
+
+  // It takes no other puzzle's words, and none at all if it's refused.
+  claim every other: Text {
+    if other != id {
+      access.saved_grid(db, other) == access.saved_grid(old db, other)
+    }
+  }
+
+  claim if succeeds { db.puzzles.row(id) is none } else { identical(db, old db) }
+
   puzzle = access.puzzle(db, tx.user_id, id, :manage)
   if db.testers.count_under(id) > 0 {
     fail calls.invalid("A puzzle that has testers can't be deleted. Close testing instead.")
   }
 
-  seen.check_unchanged(summary(db, tx.user_id, id, puzzle))
+  seen.check_unchanged(
+    access.own_grid(db, tx.user_id, id).contents(),
+    message: "A word, clue or crossing has changed, so this puzzle wasn't deleted. Look it over before you delete it.",
+  )
+
+  stage.check_unchanged(puzzle.stage)
   db.puzzles.remove(id)
   db.grids.remove(id)
 }

@@ -13,6 +13,13 @@ pub fn lock(compiler: TestClient, id: Str) {
   compiler.send(Server.puzzles.start_testing(id, seen))
 }
 
+// Deletes a puzzle as it now is.
+pub fn discard(compiler: TestClient, id: Str) {
+  stage = Seen.of(compiler.send(Server.puzzles.one(id)).stage)
+  seen = Seen.of(compiler.send(Server.words.list(id)).contents())
+  compiler.send(Server.puzzles.delete(id, stage, seen))
+}
+
 // Returns the id of a `small_draft` that's open to testers.
 pub fn open_puzzle(compiler: TestClient, title: Str = "Sunday") -> Text {
   id = small_draft(compiler, title)
@@ -61,7 +68,7 @@ test "someone can start 100 puzzles in a day, every day, and no more" {
     _ = omar.send(Server.puzzles.create("His own"))
 
     // Deleting one makes room for one.
-    rima.send(Server.puzzles.delete(Seen.of(rima.send(Server.puzzles.one(first)))))
+    discard(rima, first)
     _ = rima.send(Server.puzzles.create("Instead"))
     wait(61m, jumps: 10)
     for _ in 1..100 { _ = rima.send(Server.puzzles.create("The next day")) }
@@ -341,8 +348,8 @@ test "starting testing leads to the Testers tab, whatever the network does" with
   })
 }
 
-// `stet build` doesn't see this message, so it wouldn't say if the catalog lacked it.
-test "the reason that it's still a draft is in Arabic too" with test_tabs {
+// `stet build` doesn't see these messages, so it wouldn't say if the catalog lacked them.
+test "the reasons that it's still a draft, or wasn't deleted, are in Arabic too" with test_tabs {
   play(() => {
     rima = joined("rima")
     id = arabic_draft(rima)
@@ -351,6 +358,11 @@ test "the reason that it's still a draft is in Arabic too" with test_tabs {
     rima.send(Server.words.set_crossing(id, 2, 4, false))
     tab.click("ثبّتها وابدأ")
     expect tab.screen().contains("فبقيت الشبكة مسودة")
+
+    for label in ["المزيد", "حذف"] { tab.click(label) }
+    rima.send(Server.words.set_crossing(id, 2, 4, true))
+    tab.click(css(".confirm-buttons .danger"))
+    expect tab.screen().contains("فلم تُحذف الشبكة")
   })
 }
 

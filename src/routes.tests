@@ -5,7 +5,7 @@ import ../share/solving { Spelling }
 import ./account { joined, signed_in }
 import ./main { play }
 import ./people { invited }
-import ./puzzles { open_puzzle }
+import ./puzzles { discard, open_puzzle }
 import ./reports { hand_in }
 import ./testers { new_tester }
 
@@ -38,7 +38,7 @@ test "nothing about a puzzle reaches the log or the mail, whether a call works o
       _ = caller.post_call(Server.puzzles.start_testing(draft, seen))
     }
 
-    rima.send(Server.puzzles.delete(Seen.of(rima.send(Server.puzzles.one(draft)))))
+    discard(rima, draft)
     wait(10s)
     secrets: [(Str, Str)] = [
       ("a link", id),

@@ -46,11 +46,12 @@ test "a tester can't read the answers, copy them, or manage the puzzle" {
     rima = joined("rima")
     id = open_puzzle(rima)
     omar = new_tester(rima, id, "omar")
-    seen = Seen.of(omar.send(Server.puzzles.one(id)))
+    seen = Seen.of(rima.send(Server.words.list(id)).contents())
     expect omar.send(Server.words.list(id)) fails e and e.kind is :forbidden
     expect omar.send(Server.puzzles.revise(id)) fails e and e.kind is :forbidden
     expect omar.send(Server.puzzles.set_open(id, false)) fails e and e.kind is :forbidden
-    expect omar.send(Server.puzzles.delete(seen)) fails e and e.kind is :forbidden
+    expect omar.send(Server.puzzles.delete(id, Seen.of(:testing), seen)) fails e
+      and e.kind is :forbidden
   })
 }
 
@@ -110,9 +111,10 @@ test "a puzzle that has testers isn't deleted" {
   play(() => {
     rima = joined("rima")
     id = open_puzzle(rima)
-    seen = Seen.of(rima.send(Server.puzzles.one(id)))
+    seen = Seen.of(rima.send(Server.words.list(id)).contents())
     _ = new_tester(rima, id, "omar")
-    expect rima.send(Server.puzzles.delete(seen)) fails e and e.message.contains("has testers")
+    expect rima.send(Server.puzzles.delete(id, Seen.of(:testing), seen)) fails e
+      and e.message.contains("has testers")
   })
 }
 

@@ -371,6 +371,7 @@
   "text: A word can't cross itself.": "لا تتقاطع الكلمة مع نفسها.",
   "text: A word or a crossing is listed twice.": "هناك كلمة مكرّرة أو تقاطع مكرّر.",
   "text: A word, clue or crossing has changed, so this is still a draft. Look it over, and start testing again.": "تغيّرت كلمة أو تعريف أو تقاطع، فبقيت الشبكة مسودة. راجعها، ثم ابدأ التجربة من جديد.",
+  "text: A word, clue or crossing has changed, so this puzzle wasn't deleted. Look it over before you delete it.": "تغيّرت كلمة أو تعريف أو تقاطع، فلم تُحذف الشبكة. راجعها قبل أن تحذفها.",
   "text: Every row needs the same number of squares.": "يجب أن يتساوى عدد الخانات في كل الصفوف.",
   "text: List at least two words that cross first.": "أدخل أولًا كلمتين متقاطعتين على الأقل.",
   "text: No final report has that answer.": "ليس هذا الجواب في أي تقرير نهائي.",

@@ -7,6 +7,7 @@ import router
 import widgets/dialog
 import widgets/menus { Menu, MenuItem }
 import widgets/toasts
+import ../../share/grid { Grid }
 import ../../src/puzzles { Summary }
 import ../../src/words
 import ./layout { Field }
@@ -34,7 +35,7 @@ Say is translated
 
 pub view PuzzleActions(puzzle: Summary) {
   var is_renaming = false
-  live decision = calls.deciding_on(puzzle)
+  live saved = Server.words.list(puzzle.id)
 
   fn revise() {
     new_id = await Server.puzzles.revise(puzzle.id)
@@ -43,18 +44,21 @@ pub view PuzzleActions(puzzle: Summary) {
   }
 
   fn delete() {
+    // These are taken before asking, since the page goes on following changes behind the question.
+    // allow(unchecked-edit): a change that was shown before the question opened mustn't stop it.
+    (stage, seen) = (Seen.of(puzzle.stage), Seen.of(@saved?.contents() else return))
     if await dialog.confirm(
       say(:delete_question),
       accept: say(:delete_accept),
       is_destructive: true,
     ) {
-      await Server.puzzles.delete(@decision.seen)
+      await Server.puzzles.delete(puzzle.id, stage, seen)
       router.push("/")
     }
   }
 
   <div class="row">
-    if puzzle.stage is :drafting { <StartButton id={puzzle.id}/> }
+    if puzzle.stage is :drafting { <StartButton id={puzzle.id} draft={@saved}/> }
     <Menu aria-label={say(:more)} class="icon">
       view label() { <Icon name={icons.ellipsis}/> }
       <MenuItem on.click={@is_renaming = true}>{say(:rename)}</MenuItem>
@@ -64,7 +68,9 @@ pub view PuzzleActions(puzzle: Summary) {
         <MenuItem on.click={Server.puzzles.set_open(puzzle.id, true)}>{say(:reopen)}</MenuItem>
       }
       <MenuItem on.click={await revise()}>{say(:revise)}</MenuItem>
-      <MenuItem class="danger" on.click={await delete()}>{say(:delete)}</MenuItem>
+      <MenuItem class="danger" disabled={@saved is none} on.click={await delete()}>
+        {say(:delete)}
+      </MenuItem>
     </Menu>
     if @is_renaming {
       <Renamer key={puzzle.id} puzzle={puzzle} on.close={@is_renaming = false}/>
@@ -72,20 +78,18 @@ pub view PuzzleActions(puzzle: Summary) {
   </div>
 }
 
-view StartButton(id: Text) {
-  live draft = Server.words.list(id)
-
+view StartButton(id: Text, draft: Grid?) {
   fn start_testing() {
     // This is taken before asking, since the page goes on following changes behind the question.
     // allow(unchecked-edit): a change that was shown before the question opened mustn't stop it.
-    seen = Seen.of(@draft?.contents() else return)
+    seen = Seen.of(draft?.contents() else return)
     if await dialog.confirm(say(:start_question), say(:start_detail), accept: say(:start_accept)) {
       await Server.puzzles.start_testing(id, seen)
       router.push("/puzzles/{id}/testers")
     }
   }
 
-  <button class="primary" disabled={@draft is none} on.click={await start_testing()}>
+  <button class="primary" disabled={draft is none} on.click={await start_testing()}>
     {say(:start)}
   </button>
 }
