@@ -12,7 +12,7 @@ Anyone who has an account can make a puzzle, and is its *compiler*. Its *testers
 - Nobody else sees a report that isn't final, or its marks, not even the compiler.
 - Someone who hasn't been let in sees only a puzzle's title, its compiler's name and whether testing is open, and needs its invitation link for that. A puzzle from before ids were hashed still has its date in that link.
 - "Last round" is shown only to someone who may see the results of both the copy and its original. A copy tells nobody else how its original went, and never gives out the original's link.
-- The server's log has no invitation link, and nothing that's in a puzzle or a report.
+- The server's log has no invitation link, no mailed link's code, and nothing that's in a puzzle or a report.
 
 **Who does what**
 - Only its compiler changes a puzzle, or lets a tester in.
@@ -70,6 +70,7 @@ Anyone who has an account can make a puzzle, and is its *compiler*. Its *testers
 - A tester's note stays on their device until it's handed in or they discard it, through "Not yet", a reload or a sign-out.
 - The compiler can close testing and reopen it. Closing it doesn't show the results to a tester who hadn't finished.
 - The compiler sees the email address of whoever asks to test, and can remove anyone whose report isn't final, which discards that report.
+- Changing language on the page of a reset link or an invitation to an account keeps the link working.
 - Someone's list of puzzles has those that they're waiting to test first, and then the newest.
 - A copy of a puzzle has its words and crossings, and none of its testers.
 - A copy's results table and its download have "Last round" just after "Verdict". It has each word's color for all testers in the puzzle that it was copied from, and never an earlier one. It follows the switch, and keeps up with that puzzle's reports and accepted answers.

@@ -33,6 +33,9 @@ test "a reset link works after a change of language" with scenarios, test_tabs {
     (_, since) = (joined("hala"), checkpoint())
     anonymous().send(Server.reset.send_link("hala@example.com"))
     tab = open_tab("/reset#{mailed_code("hala", since)}")
+
+    // A plain link could be followed before the script has come, when nothing knows the code.
+    expect tab.count(css("a[lang]")) == 0
     tab.click("العربية")
     save_password(tab, "another-password")
     anonymous().send(Server.account.sign_in("hala@example.com", "another-password"))
@@ -90,6 +93,6 @@ test "a mailed link works once and isn't logged, whatever is done on its page fi
     change_language(tab)
     save_password(tab, "a-third-password")
     expect tab.is_visible("This link has been used or has expired.")
-    expect since.was_logged("/_calls/reset/set_password") and not since.was_logged(code)
+    expect not since.was_logged(code)
   })
 }

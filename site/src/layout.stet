@@ -3,6 +3,7 @@ import avatar { Avatar }
 import icons { Icon }
 import locale
 import messages
+import router
 import widgets/dialog
 import widgets/toasts
 import ../../src/account
@@ -71,10 +72,14 @@ view Brand() {
 }
 
 view LanguageLink() {
-  if locale.language().starts_with("ar") {
-    <a class="button ghost small" href="?lang=en" lang="en">"English"</a>
+  (language, name) = if locale.language().starts_with("ar") { ("en", "English") } else { ("ar", "العربية") }
+
+  // A mailed link's code follows the #, which the server isn't sent. So a link that the server drew
+  // would lose the code, whereas a button does nothing until the page's script has come.
+  if router.segments() == ["reset"] {
+    <button class="ghost small" lang={language} on.click={router.push("?lang={language}#{router.fragment()}")}>{name}</button>
   } else {
-    <a class="button ghost small" href="?lang=ar" lang="ar">"العربية"</a>
+    <a class="button ghost small" href="?lang={language}" lang={language}>{name}</a>
   }
 }
 
