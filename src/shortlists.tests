@@ -1,0 +1,67 @@
+// Pressing a word in a shortlist brings its panel into view.
+import test_tabs { BoundingBox, BrowserTab, css }
+import server/scenarios { wait }
+import ../share/grid { Wording }
+import ./account { joined }
+import ./main { play }
+import ./marks { moon_puzzle }
+import ./puzzles { lock }
+import ./reports { hand_in }
+import ./testers { new_tester }
+import ./words
+
+with scenarios, test_tabs
+
+// Opens the results of 40 words, 25 of which drew a wrong answer. They have all four shortlists.
+fn forty_words(language: Str) -> BrowserTab {
+  rima = joined("rima")
+  id = rima.send(Server.puzzles.revise(moon_puzzle(rima)))
+  var lines: List<(Int, Str)> = [(4, "قلم"), (5, "منح")]
+  for word_id in 6..=40 {
+    is_long = word_id == 30
+    answer = if is_long { "ش".repeat(20) } else { "بحر" }
+    clue = "{word_id} " + if is_long { "_".repeat(117) } else { "محيط صغير" }
+    rima.send(Server.words.add(id, Wording { answer, clue }))
+    if word_id <= 30 {
+      lines.push((word_id, if is_long { "سسسسسسسسسسسسسسسسسسسس" } else { "نهر" }))
+    }
+  }
+
+  lock(rima, id)
+  hand_in(new_tester(rima, id, "hala"), id, lines)
+  rima.open_tab("/puzzles/{id}/results?lang={language}")
+}
+
+const bar = ".shell > header"
+
+// Scrolls the page until the target's middle is `y` pixels from the top of the window.
+fn scroll_until(tab: BrowserTab, target: Str, y: F64) {
+  box = tab.bounding_box(target)
+  tab.scroll_by(css(bar), 0.0, box.y + box.height / 2.0 - y)
+  wait(1s)
+}
+
+fn answer_and_clue(tab: BrowserTab) -> List<BoundingBox> {
+  ["aside .squares", "aside p > bdi"].map(it => tab.bounding_box(css(it)))
+}
+
+fn is_in_view(tab: BrowserTab, box: BoundingBox, width: Int, height: Int) -> Bool {
+  box.y >= tab.bounding_box(css(bar)).height
+    and box.y + box.height <= F64(height)
+    and box.x >= 0.0
+    and box.x + box.width <= F64(width)
+}
+
+test "a word from far down the clues that drew a wrong answer opens in view" {
+  set_time_limit(120s)
+  play(() => {
+    tab = forty_words("en")
+    (width, height, position) = each((1280, 900, 15), (390, 844, 25))
+    tab.resize(width, height)
+    word = css(".shortlist:last-of-type button:nth-of-type({position})")
+    scroll_until(tab, word, F64(height) / 2.0)
+    tab.click(word)
+    expect tab.texts(css("aside p > bdi"))[0].starts_with("{position + 5} ")
+    for box in answer_and_clue(tab) { expect is_in_view(tab, box, width, height) }
+  })
+}
