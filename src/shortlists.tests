@@ -65,3 +65,44 @@ test "a word from far down the clues that drew a wrong answer opens in view" {
     for box in answer_and_clue(tab) { expect is_in_view(tab, box, width, height) }
   })
 }
+
+// Presses a word, and returns whether the page moved. It may only if it has to.
+fn press_and_check(tab: BrowserTab, word: Str, width: Int, height: Int) -> Bool {
+  before = tab.bounding_box(css("aside")).y
+  tab.click(word)
+  moved = tab.bounding_box(css("aside")).y - before
+  boxes = answer_and_clue(tab)
+  for box in boxes { expect is_in_view(tab, box, width, height) }
+  if boxes.all(box => is_in_view(tab, BoundingBox { ..box, y: box.y - moved }, width, height)) {
+    expect moved == 0.0
+  }
+
+  tab.click(css("aside > button"))
+  moved != 0.0
+}
+
+test "after a press in any shortlist, the word is in view, and the page only moves if it has to" {
+  set_time_limit(180s)
+  play(() => {
+    tab = forty_words(each("en", "ar"))
+    (width, height) = each((1280, 900), (390, 844))
+    tab.resize(width, height)
+    expect tab.count(css(".shortlist")) == 4
+    var moves = Set<Bool>()
+    for list in 1..=4 {
+      word = css(".shortlist:nth-of-type({list}) button:last-of-type")
+      for y in [150.0, F64(height) - 40.0] {
+        scroll_until(tab, word, y)
+        moves.add(press_and_check(tab, word, width, height))
+      }
+    }
+
+    // These put the answer just under the bar, and then just clear of it.
+    for top in [25.0, 45.0] {
+      scroll_until(tab, css("aside"), top + tab.bounding_box(css("aside")).height / 2.0)
+      moves.add(press_and_check(tab, css(".shortlist:first-of-type button"), width, height))
+    }
+
+    expect moves.size == 2
+  })
+}
