@@ -65,6 +65,7 @@ Anyone who has an account can make a puzzle, and is its *compiler*. Its *testers
 - A report's rows run right to left in both languages, with the clues lined up. An answer of up to twelve letters keeps to one line at 390 pixels wide.
 - In the list of words, an answer of up to twelve letters keeps to one row at 1280 pixels wide, and the results table doesn't scroll sideways there.
 - On a phone, the four explanations of marks, filled-in words and the sign start folded away, and one tap shows them.
+- A press in a shortlist scrolls that word's answer and clue into view, clear of the bar at the top. If they're in view anyway, the page stays still.
 - A report can be made final with any number of blanks, but the page first has the tester add or clear any answer that they've only typed. Its tester's name and note are shown to everyone who sees the results.
 - "Make it final" asks about the answers, order and marks that showed when it was pressed, saved or not. If the saved ones differ at "Hand it in", the report stays open, and its tester is told to check it and has to press "Make it final" again.
 - A tester's note stays on their device until it's handed in or they discard it, through "Not yet", a reload or a sign-out.

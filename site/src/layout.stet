@@ -72,12 +72,22 @@ view Brand() {
 }
 
 view LanguageLink() {
-  (language, name) = if locale.language().starts_with("ar") { ("en", "English") } else { ("ar", "العربية") }
+  (language, name) = if locale.language().starts_with("ar") {
+    ("en", "English")
+  } else {
+    ("ar", "العربية")
+  }
 
   // A mailed link's code follows the #, which the server isn't sent. So a link that the server drew
   // would lose the code, whereas a button does nothing until the page's script has come.
   if router.segments() == ["reset"] {
-    <button class="ghost small" lang={language} on.click={router.push("?lang={language}#{router.fragment()}")}>{name}</button>
+    <button
+      class="ghost small"
+      lang={language}
+      on.click={router.push("?lang={language}#{router.fragment()}")}
+    >
+      {name}
+    </button>
   } else {
     <a class="button ghost small" href="?lang={language}" lang={language}>{name}</a>
   }

@@ -86,6 +86,14 @@ pub view Findings(found: Results, last_round: List<OldColor>? = none, own_id: Te
     @steps = @solve?.steps() else 0
   }
 
+  // A word's panel takes the place of the shortlists, which can be far taller than it is.
+  action open(word_id: Int) {
+    restart if running
+
+    @selected = word_id
+    await word_detail.bring_into_view()
+  }
+
   <div class="row">
     <div class="segmented" role="group" aria-label={say(:reading)}>
       <button aria-pressed={@is_as_said} on.click={@is_as_said = true}>{say(:as_said)}</button>
@@ -121,7 +129,7 @@ pub view Findings(found: Results, last_round: List<OldColor>? = none, own_id: Te
         <WordDetail found={@counted} chosen={chosen} own_id={own_id}/>
         <button class="small" on.click={@selected = none}>{say(:show_all)}</button>
       } else {
-        <Highlights words={@words} on.select={@selected = value}/>
+        <Highlights words={@words} on.select={open(value)}/>
       }
     </aside>
   </div>

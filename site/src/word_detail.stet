@@ -1,5 +1,6 @@
 // The panel beside the network, which explains one word or suggests which to look at.
 import messages
+import page
 import ../../share/arabic
 import ../../share/grid { Grid }
 import ../../share/results { Results, WordResult }
@@ -76,10 +77,12 @@ view Shortlist(title: Str, words: [WordResult], on.select: Int) {
 pub view WordDetail(found: Results, chosen: WordResult, own_id: Text?) {
   live word = chosen.word
 
-  <div class="row">
-    <Squares answer={@word.answer}/><VerdictBadge verdict={chosen.tally.verdict()}/>
+  <div id="chosen-word" class="stack chosen">
+    <div class="row">
+      <Squares answer={@word.answer}/><VerdictBadge verdict={chosen.tally.verdict()}/>
+    </div>
+    <p><bdi class="arabic">{@word.clue}</bdi></p>
   </div>
-  <p><bdi class="arabic">{@word.clue}</bdi></p>
   <ul class="attempts">
     for solve in found.solves {
       attempt = solve.attempt_at(@word.id)
@@ -96,6 +99,17 @@ pub view WordDetail(found: Results, chosen: WordResult, own_id: Text?) {
       </li>
     }
   </ul>
+}
+
+// Scrolls to the answer and the clue of a WordDetail that's about to be drawn, unless they're in
+// view.
+pub fn bring_into_view() {
+  await next_draw()
+  word = page.rect("#chosen-word") else return
+  bar = page.rect(".shell > header") else return
+  if word.y < bar.y + bar.height or word.y + word.height > F64(Window.size().1) {
+    Window.scroll_into_view("chosen-word")
+  }
 }
 
 view Story(grid: Grid, attempt: Attempt, length: Int) {
