@@ -1,0 +1,46 @@
+// A clue runs right to left wherever it's shown, as it does in the field where it's typed.
+import test_tabs { BrowserTab, css }
+import server/scenarios { TestClient }
+import ./account { joined }
+import ./main { play }
+import ./marks { download, moon_puzzle }
+import ./puzzles { lock, reword }
+import ./reports { hand_in, write }
+import ./testers { new_tester }
+import ./words
+
+with scenarios, test_tabs
+
+// Returns the id of a draft of the moon puzzle that has these five clues.
+fn draft_with(compiler: TestClient, clues: [Str]) -> Text {
+  id = compiler.send(Server.puzzles.revise(moon_puzzle(compiler)))
+  for at, word in compiler.send(Server.words.list(id)).words {
+    reword(compiler, id, word, word.answer, clues[at])
+  }
+
+  id
+}
+
+// The page has to show the clue `times` times, and the browser has to lay each out right to left.
+fn expect_right_to_left(tab: BrowserTab, clue: Str, times: Int) {
+  expect tab.count(css("body :not(:has(*)):dir(rtl)"), showing: clue) == times
+  expect tab.count(css("body :not(:has(*)):dir(ltr)"), showing: clue) == 0
+}
+
+test "a tester's clues run right to left, even one that starts in Latin or is only a number" {
+  set_time_limit(120s)
+  play(() => {
+    rima = joined("rima")
+    id = draft_with(rima, ["Moon بالعربية", "1975", "دكان", "أداة الكتابة", "أعطى"])
+    lock(rima, id)
+    hala = new_tester(rima, id, "hala")
+    tab = hala.open_tab("/puzzles/{id}/report?lang={each("en", "ar")}")
+    for clue in ["Moon بالعربية", "1975"] { expect_right_to_left(tab, clue, 1) }
+    edges = tab.bounding_boxes(css(".clue bdi:dir(rtl)")).map(it => it.x + it.width)
+    expect edges.size == 5 and edges.all(it => it == edges[0])
+
+    hand_in(hala, id, [])
+    tab.visit("/puzzles/{id}/results?lang=en")
+    expect download(tab)[1].starts_with("قمر,Moon بالعربية,")
+  })
+}
