@@ -44,3 +44,45 @@ test "a tester's clues run right to left, even one that starts in Latin or is on
     expect download(tab)[1].starts_with("قمر,Moon بالعربية,")
   })
 }
+
+test "every screen shows a clue right to left, whatever it starts with" {
+  set_time_limit(120s)
+  play(() => {
+    rima = joined("rima")
+    clue = each("Moon بالعربية", "1975", "(3) H2O ماء", "Who?", "كوكب Mars")
+    language = each("en", "ar")
+    id = draft_with(rima, [clue, "أداة نفي", "دكان", "أداة الكتابة", "أعطى"])
+
+    // The list of words has it, and then so does the choice of words that cross the pen.
+    desk = rima.open_tab("/puzzles/{id}/words?lang={language}")
+    expect_right_to_left(desk, clue, 1)
+    desk.click(css("tbody tr:nth-child(4) input"))
+    expect_right_to_left(desk, clue, 2)
+
+    // It's among a tester's clues, and then beside their answer, before and after that's final.
+    lock(rima, id)
+    hala = new_tester(rima, id, "hala")
+    tab = hala.open_tab("/puzzles/{id}/report?lang={language}")
+    expect_right_to_left(tab, clue, 1)
+    write(hala, id, [(1, "قمر")])
+    tab.reload()
+    expect_right_to_left(tab, clue, 1)
+    hand_in(hala, id, [(4, "قلم")])
+    tab.reload()
+    expect_right_to_left(tab, clue, 1)
+
+    // It's in the table and a shortlist, and then in the table and the word's panel.
+    tab.visit("/puzzles/{id}/results")
+    expect_right_to_left(tab, clue, 2)
+    tab.click(css(".shortlist button", showing: clue))
+    expect_right_to_left(tab, clue, 2)
+  })
+}
+
+test "a refusal that quotes a clue has it run right to left" {
+  play(() => {
+    rima = joined("rima")
+    id = draft_with(rima, ["Moon بالعربية", "1975", "Moon بالعربية", "أداة الكتابة", "أعطى"])
+    expect lock(rima, id) fails e and e.message.contains("“\u{2067}Moon بالعربية\u{2069}”")
+  })
+}
