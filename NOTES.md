@@ -62,6 +62,7 @@ Anyone who has an account can make a puzzle, and is its *compiler*. Its *testers
 - A report that's set aside is in no color, count, average, arrow, shortlist, table, download, word's panel or replay. The results page names its tester and still shows their note. If every final report is set aside, it says so and draws no network.
 - Such a report is still final. Its tester sees it and the results, and can't be removed or report again, and the compiler's list of puzzles counts it among those handed in.
 - A word that a tester never solved shows the letters that they had by the end. Those aren't counted as help, or in its average. A replay fills them in as the crossing words are solved.
+- A clue is shown right to left in both languages, as in the field where it's typed, whatever it starts with. Its saved text and the download are just what was typed.
 - A report's rows run right to left in both languages, with the clues lined up. An answer of up to twelve letters keeps to one line at 390 pixels wide.
 - In the list of words, an answer of up to twelve letters keeps to one row at 1280 pixels wide, and the results table doesn't scroll sideways there.
 - On a phone, the four explanations of marks, filled-in words and the sign start folded away, and one tap shows them.

@@ -53,10 +53,10 @@ test "every screen shows a clue right to left, whatever it starts with" {
     language = each("en", "ar")
     id = draft_with(rima, [clue, "أداة نفي", "دكان", "أداة الكتابة", "أعطى"])
 
-    // The list of words has it, and then so does the choice of words that cross the pen.
+    // The list of words has it, and then so does the choice of words to cross the third.
     desk = rima.open_tab("/puzzles/{id}/words?lang={language}")
     expect_right_to_left(desk, clue, 1)
-    desk.click(css("tbody tr:nth-child(4) input"))
+    desk.type(css("tbody tr:nth-child(3) input"), "قم")
     expect_right_to_left(desk, clue, 2)
 
     // It's among a tester's clues, and then beside their answer, before and after that's final.

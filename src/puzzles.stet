@@ -144,9 +144,10 @@ fn check_ready(draft: Grid) {
 
     label: (Text, Int) = (visible.key(word.clue), arabic.length(word.answer))
     if labels.has(label) {
+      // The marks around the clue make it run right to left, in a sentence of either language.
       fail calls.invalid(
         `Two words of the same length have the clue “{clue}”. Add something that tells them apart, such as the row.`
-      ).with_value("clue", word.clue)
+      ).with_value("clue", "\u{2067}{word.clue}\u{2069}")
     }
 
     labels.add(label)

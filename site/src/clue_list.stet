@@ -4,6 +4,7 @@ import messages
 import ../../share/grid { Prompt }
 import ../../src/reports { Sheet }
 import ./clue_search
+import ./clue_text { ClueText }
 
 table Say                 | text: Literal? {
   question(answered: Int) | `{answered, plural, =0 {Which did you get first?} other {Which did you get next?}}`
@@ -80,7 +81,7 @@ view ClueRow(id: Str, prompt: Prompt, is_found: Bool, edit written: Text, on.add
         await on.add()
       }
     >
-      <bdi class="arabic">{prompt.clue}</bdi>
+      <ClueText clue={prompt.clue} class="arabic"/>
       <div>
         <input
           id="answer-{prompt.word_id}"

@@ -4,6 +4,7 @@ import widgets/combobox { MultiSelect, Option }
 import ../../share/arabic
 import ../../share/grid { Grid, Word }
 import ../../src/words
+import ./clue_text { ClueText }
 
 table Say             | text: Literal? {
   label(answer: Text) | `Words that cross {answer}`
@@ -42,7 +43,7 @@ pub view CrossingPicker(id: Str, grid: Grid, word_id: Int, answer: Str) {
     view row(offered) {
       <bdi class="arabic">{offered.label}</bdi>
       if offered.value.to_int() is some(other) and grid.word(other) is some(word) {
-        <small class="muted end"><bdi>{word.clue}</bdi></small>
+        <small class="muted end"><ClueText clue={word.clue}/></small>
       }
     }
   </MultiSelect>

@@ -10,6 +10,7 @@ import ../../share/results { Tally, WordResult }
 import ../../share/rounds { OldColor }
 import ../../share/solving { Verdict }
 import ./clue_search
+import ./clue_text { ClueText }
 import ./marks { mark_name }
 import ./verdicts { TallyBar, VerdictBadge, verdict_name }
 
@@ -119,7 +120,7 @@ pub view ResultTable(words: [WordResult], last_round: List<OldColor>?, is_as_sai
     view cell(row, field) {
       match field {
         "answer" => <strong class="arabic" lang="ar">{row.answer}</strong>
-        "clue" => <bdi class="arabic">{row.clue}</bdi>
+        "clue" => <ClueText clue={row.clue} class="arabic"/>
         "verdict" => <VerdictBadge verdict={row.verdict}/>
         "last_round" => if row.last_round is some(verdict) {
           <VerdictBadge verdict={verdict}/>

@@ -7,6 +7,7 @@ import extra/sortable { Sortable }
 import widgets/dialog
 import ../../share/solving { Entry, Mark }
 import ../../src/reports { Sheet }
+import ./clue_text { ClueText }
 import ./layout { Field }
 import ./marks { MarkMeanings, mark_name }
 import ./squares { Squares }
@@ -75,7 +76,7 @@ view Line(sheet: Sheet, entry: Entry, children: view()) {
   <div class="line">
     <span class="step">"{at + 1}"</span>
     <div class="answer"><Squares answer={entry.written}/></div>
-    <bdi class="muted">{prompt.clue}</bdi>
+    <ClueText clue={prompt.clue} class="muted"/>
     <div class="tools">children()</div>
   </div>
 }

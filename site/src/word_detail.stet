@@ -6,6 +6,7 @@ import ../../share/grid { Grid }
 import ../../share/results { Results, WordResult }
 import ../../share/solving { Attempt, Spelling }
 import ../../src/findings
+import ./clue_text { ClueText }
 import ./marks { mark_name }
 import ./squares { Squares }
 import ./verdicts { VerdictBadge }
@@ -67,7 +68,7 @@ view Shortlist(title: Str, words: [WordResult], on.select: Int) {
         on.click={on.select(found.word.id)}
       >
         <strong class="arabic">{found.word.answer}</strong>
-        <bdi class="muted">{found.word.clue}</bdi>
+        <ClueText clue={found.word.clue} class="muted"/>
       </button>
     }
   </div>
@@ -81,7 +82,7 @@ pub view WordDetail(found: Results, chosen: WordResult, own_id: Text?) {
     <div class="row">
       <Squares answer={@word.answer}/><VerdictBadge verdict={chosen.tally.verdict()}/>
     </div>
-    <p><bdi class="arabic">{@word.clue}</bdi></p>
+    <p><ClueText clue={@word.clue} class="arabic"/></p>
   </div>
   <ul class="attempts">
     for solve in found.solves {

@@ -8,6 +8,7 @@ import ../../share/visible
 import ../../src/puzzles
 import ../../src/words
 import ./clue_search
+import ./clue_text { ClueText }
 import ./crossing_picker { CrossingPicker }
 import ./grid_form { GridForm }
 import ./puzzle_layout { PuzzleLayout }
@@ -85,6 +86,7 @@ view WordTable(id: Str, grid: Grid, is_draft: Bool) {
         "clue" if visible.is_blank(row.clue) => {
           <button class="link" on.click={@editing = row.id}>{say(:no_clue)}</button>
         }
+        "clue" => <ClueText clue={row.clue} class="arabic"/>
         "crosses" if is_draft => <CrossingPicker
           id={id}
           grid={grid}
