@@ -2,47 +2,14 @@
 """Runs a puzzle of the most words, each crossed at every letter, through the built server. It
 compares every tester's letters and marks with what's worked out here, and then sets each report
 aside, and compares a copy's last round as it does."""
-import json, os, random, re, subprocess, time, urllib.error, urllib.request
+import random, time
+from built_server import Person, serving
 
 WORDS, LENGTH, TESTERS = 250, 20, 5
 ANSWER = "ب" * LENGTH
 # Starting testing sends every word back, so these take as many bytes as an answer and a clue can.
 STRETCHED, FILLER = "بــــ" * LENGTH, "🌊" * 117
 MARKS = ["knew_it", "letters_only", None]
-URL = os.environ["URL"].rstrip("/")
-
-
-def logged(pattern, count):
-    """Waits until the server has logged `count` matches, and returns the last."""
-    for _ in range(600):
-        found = re.findall(pattern, open("server.log", errors="replace").read(), re.M)
-        if len(found) >= count:
-            return found[-1]
-        time.sleep(0.05)
-    raise SystemExit(f"the server never logged {pattern}")
-
-
-class Person:
-    joined = 0
-
-    def __init__(self, name):
-        self.cookie = ""
-        details = dict(name=name, email=f"{name}@example.com", password="a-long-password")
-        self.call("account/join", **details)
-        Person.joined += 1
-        code = logged(r"mail: +(\w+-\w+-\w+)$", Person.joined)
-        self.call("account/join", code=code, **details)
-
-    def call(self, export, **arguments):
-        headers = {"content-type": "application/json", "origin": URL, "cookie": self.cookie}
-        body = json.dumps(arguments).encode()
-        try:
-            reply = urllib.request.urlopen(urllib.request.Request(f"{URL}/_calls/{export}", body, headers))
-        except urllib.error.HTTPError as refusal:
-            raise SystemExit(f"{export} was refused: {refusal.read().decode()}")
-        if cookies := reply.headers.get_all("set-cookie"):
-            self.cookie = "; ".join(cookie.split(";")[0] for cookie in cookies)
-        return json.loads(reply.read() or "null")
 
 
 def neighbors(word):
@@ -57,9 +24,7 @@ def compile_puzzle(compiler):
         for other in neighbors(word):
             if other < word:
                 compiler.call("words/set_crossing", id=puzzle, a=word, b=other, do_cross=True)
-    draft = compiler.call("words/list", id=puzzle)
-    crossings = sorted(draft["crossings"], key=lambda it: (it["first"], it["second"]))
-    compiler.call("puzzles/start_testing", id=puzzle, seen=dict(words=draft["words"], crossings=crossings))
+    compiler.start_testing(puzzle)
     return puzzle
 
 
@@ -103,7 +68,6 @@ def check_last_round(compiler, copy, orders):
 
 
 def check():
-    logged("^ready", 1)
     compiler = Person("rima")
     puzzle = compile_puzzle(compiler)
     shuffler = random.Random(1)
@@ -133,11 +97,5 @@ def check():
         check_last_round(compiler, copy, [orders[it["name"]] for it in solves[done:]])
 
 
-with open("server.log", "w") as log:
-    settings = {**os.environ, "SMTP": "log"}
-    server = subprocess.Popen([os.environ["PROGRAM"]], env=settings, stdout=log, stderr=log)
-    try:
-        check()
-    finally:
-        server.terminate()
-        server.wait()
+with serving():
+    check()
