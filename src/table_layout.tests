@@ -52,3 +52,13 @@ test "the table fits with answers of sixteen and twenty letters, and a clue with
     Wording { answer: "جبران خليل جبران", clue: "كتب {"_".repeat(30)} المتكسرة" },
   ]))
 }
+
+// Each is as long as it's allowed to be, and has nowhere to wrap or else wraps everywhere.
+test "the table fits with the widest answers and clues that there can be" {
+  set_time_limit(120s)
+  play(() => {
+    answer = each("ش".repeat(20), "شــــ".repeat(20), "ش" + "\u{a0}ش".repeat(19))
+    clue = each("_", "W", "\u{fdfd}", "ش ")
+    expect_fits_with([Wording { answer, clue: clue.repeat(120 / clue.char_count()) }])
+  })
+}
