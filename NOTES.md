@@ -64,7 +64,8 @@ Anyone who has an account can make a puzzle, and is its *compiler*. Its *testers
 - A word that a tester never solved shows the letters that they had by the end. Those aren't counted as help, or in its average. A replay fills them in as the crossing words are solved.
 - A clue is shown right to left in both languages, as in the field where it's typed, whatever it starts with. Its saved text and the download are just what was typed.
 - A report's rows run right to left in both languages, with the clues lined up. An answer of up to twelve letters keeps to one line at 390 pixels wide.
-- In the list of words, an answer of up to twelve letters keeps to one row at 1280 pixels wide, and the results table doesn't scroll sideways there.
+- In the list of words, an answer of up to twelve letters keeps to one row at 1280 pixels wide.
+- The results table doesn't scroll sideways at 1280 pixels, whatever its answers and clues. They and the headings may wrap, nothing is cut off, and each sort arrow is nearest its own heading.
 - On a phone, the four explanations of marks, filled-in words and the sign start folded away, and one tap shows them.
 - A press in a shortlist scrolls that word's answer and clue into view, clear of the bar at the top. If they're in view anyway, the page stays still.
 - A report can be made final with any number of blanks, but the page first has the tester add or clear any answer that they've only typed. Its tester's name and note are shown to everyone who sees the results.

@@ -116,10 +116,15 @@ pub view ResultTable(words: [WordResult], last_round: List<OldColor>?, is_as_sai
       </button>
     </div>
   </div>
-  <data_table.Table table={@table} label={say(:heading)} class.crowded={@has_last_round}>
+  <data_table.Table
+    table={@table}
+    label={say(:heading)}
+    class="results"
+    class.crowded={@has_last_round}
+  >
     view cell(row, field) {
       match field {
-        "answer" => <strong class="arabic" lang="ar">{row.answer}</strong>
+        "answer" => <strong class="arabic answer" lang="ar">{row.answer}</strong>
         "clue" => <ClueText clue={row.clue} class="arabic"/>
         "verdict" => <VerdictBadge verdict={row.verdict}/>
         "last_round" => if row.last_round is some(verdict) {

@@ -4,7 +4,7 @@
 .shortlist strong { flex: none; max-width: 60% }
 .shortlist button:hover { background: var(--muted) }
 
-.shortlist, .chosen, .attempts { overflow-wrap: anywhere }
+.shortlist, .attempts { overflow-wrap: anywhere }
 .chosen { scroll-margin-block: calc(var(--look-bars) + 1.5rem) 1rem }
 
 .attempts { display: grid; gap: 0.75rem; max-height: 60dvh; overflow-y: auto; margin: 0; padding: 0; list-style: none; font-size: 0.875rem }
