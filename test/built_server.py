@@ -49,7 +49,10 @@ class Person:
             self.cookie = "; ".join(cookie.split(";")[0] for cookie in cookies)
         return json.loads(reply.read() or "null")
 
-    def start_testing(self, puzzle):
+    def contents(self, puzzle):
         draft = self.call("words/list", id=puzzle)
         crossings = sorted(draft["crossings"], key=lambda it: (it["first"], it["second"]))
-        self.call("puzzles/start_testing", id=puzzle, seen=dict(words=draft["words"], crossings=crossings))
+        return dict(words=draft["words"], crossings=crossings)
+
+    def start_testing(self, puzzle):
+        self.call("puzzles/start_testing", id=puzzle, seen=self.contents(puzzle))

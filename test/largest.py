@@ -1,13 +1,13 @@
 #!/usr/bin/env python3
 """Runs a puzzle of the most words, each crossed at every letter, through the built server. It
 compares every tester's letters and marks with what's worked out here, and then sets each report
-aside, and compares a copy's last round as it does."""
+aside, and compares a copy's last round as it does. Last, it deletes the copy."""
 import random, time
 from built_server import Person, serving
 
 WORDS, LENGTH, TESTERS = 250, 20, 5
 ANSWER = "ب" * LENGTH
-# Starting testing sends every word back, so these take as many bytes as an answer and a clue can.
+# Starting testing and deleting send every word back, so these take as many bytes as they can.
 STRETCHED, FILLER = "بــــ" * LENGTH, "🌊" * 117
 MARKS = ["knew_it", "letters_only", None]
 
@@ -95,6 +95,9 @@ def check():
         assert results["solves"] == solves[done:]
         assert [it["name"] for it in results["set_aside"]] == [it["name"] for it in solves[:done]]
         check_last_round(compiler, copy, [orders[it["name"]] for it in solves[done:]])
+
+    compiler.call("puzzles/delete", id=copy, stage="drafting", seen=compiler.contents(copy))
+    assert [it["id"] for it in compiler.call("puzzles/mine")] == [puzzle]
 
 
 with serving():
