@@ -1,7 +1,7 @@
 # Notes
 
 ## Open questions
-- Should a copy's testers see "Last round" if they haven't finished the original? It's part of the original's results, and "New" gives away its answers, so "Who sees what" hides it from them. For now they get the table without that column. To show it to them, those rules need an exception.
+None.
 
 ## Rules that must always hold
 Anyone who has an account can make a puzzle, and is its *compiler*. Its *testers* are the people whom that compiler has let in. Staff and admins look after accounts, and get no more of a puzzle than anyone else.
@@ -61,7 +61,7 @@ Anyone who has an account can make a puzzle, and is its *compiler*. Its *testers
 - Every final report counts, even a blank one, until the compiler sets it aside. They can do that, and undo it, whether testing is open or closed.
 - A report that's set aside is in no color, count, average, arrow, shortlist, table, download, word's panel or replay. The results page names its tester and still shows their note. If every final report is set aside, it says so and draws no network.
 - Such a report is still final. Its tester sees it and the results, and can't be removed or report again, and the compiler's list of puzzles counts it among those handed in.
-- A word that a tester never solved shows the letters that they had by the end. Those aren't counted as help, or in its average. A replay fills them in as the crossing words are solved.
+- A word that a tester never solved shows the letters that they had by the end. Those aren't counted as help, or in its average. A replay shows a dead end that was left blank, with its letters, only at the last step. One that has a wrong answer shows from that answer's step, and gains letters as the crossing words are solved.
 - A clue is shown right to left in both languages, as in the field where it's typed, whatever it starts with. Its saved text and the download are just what was typed.
 - A report's rows run right to left in both languages, with the clues lined up. An answer of up to twelve letters keeps to one line at 390 pixels wide.
 - In the list of words, an answer of up to twelve letters keeps to one row at 1280 pixels wide.
@@ -77,6 +77,7 @@ Anyone who has an account can make a puzzle, and is its *compiler*. Its *testers
 - Someone's list of puzzles has those that they're waiting to test first, and then the newest.
 - A copy of a puzzle has its words and crossings, and none of its testers.
 - A copy's results table and its download have "Last round" just after "Verdict". It has each word's color for all testers in the puzzle that it was copied from, and never an earlier one. It follows the switch, and keeps up with that puzzle's reports and accepted answers.
+- A copy's testers get its table without "Last round" until they've finished the original too.
 - A word has its old color if it came with the copy and its answer is now spelled alike, whatever happened to its clue or crossings. Any other says "New", even one that was removed and added again.
 - "Last round" sorts as "Verdict" does, with "New" after the colors in both directions. The table's search doesn't look in it.
 - There's no such column while the original has no report that counts, or once it's deleted. Nor is there for a copy of a draft, even if that's tested later, or for a copy from before the column was added.

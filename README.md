@@ -13,7 +13,7 @@ To run it, you need Stet, and Node 22.15 or later.
     stet prove
     stet test --scripts # the scripts need Python 3 and Chromium
 
-/example shows made-up results, and needs no account. NOTES.md has the rules and the open questions.
+/example shows made-up results, and needs no account. NOTES.md has the rules.
 
 ## What's proved
 The proofs take the word of Stet's store and sign-in, and say nothing of a call that panics. They also take share/arabic.stet as it is, so counting a word's squares and comparing two spellings are only tested.
@@ -64,14 +64,14 @@ Everything else, including the screens, the searches, reading a typed grid, tell
 
 That also goes for refusing a crossing that needs a square that's taken, or that joins two parallel words. Generated real grids are never refused. But nothing lays a grid out, so crossings that pass may still be impossible to print.
 
-Ten tests run a puzzle twice, with a different secret each time, and compare all that outsiders are sent. The secrets are an unfinished report, a mark in one, a final report, an answer, a crossing, an accepted answer, a report's being set aside, a clue, who has asked to test, and a report on a copy's original. The outsiders always include a waiting tester and the admin. Other tests cover lost replies, screens that are behind, races, crashes, what reaches the log, and a puzzle of the largest size.
+Ten tests run a puzzle twice, with a different secret each time, and compare all that outsiders are sent. The secrets are an unfinished report, a mark in one, a final report, an answer, a crossing, an accepted answer, a report's being set aside, a clue, who has asked to test, and a report on a copy's original. The outsiders always include a waiting tester and the admin. Other tests cover lost replies, outages, screens that are behind, layout in Chromium, races, crashes, what reaches the log, and a puzzle of the largest size.
 
 ## Finding your way
 - share/ has the puzzle's logic. Start with solving.stet.
 - src/ is the server. state.stet has the saved data, rules.stet says how it may change, and access.stet says who may see what.
 - site/ is the page. Each file has a table of its English text, and site/catalogs/ar.json has the Arabic, which no native speaker has reviewed yet. Mail is only in English.
 
-The page uses Stet's data table, sortable list, zoomable frame, MultiSelect, tabs, menus, dialogs and toasts. It leaves out panes, since the network and its panel have to stack on a phone, and tooltips, since a word's details have to open by touch. A tester finds a clue in a filtered list and not a combobox, so that the clues that are left stay in view. Stet has no part that draws a network.
+The page uses Stet's data table, sortable list, zoomable frame, MultiSelect, tabs, menus, dialogs, toasts and form drafts. It leaves out panes, since the network and its panel have to stack on a phone, and tooltips, since a word's details have to open by touch. A tester finds a clue in a filtered list and not a combobox, so that the clues that are left stay in view. Stet has no part that draws a network.
 
 ## Accounts
 Anyone can join, with a code that's mailed to their address, unless share/joining.stet says otherwise. Admins give roles, and can demote or disable each other. Staff can invite members and disable them.

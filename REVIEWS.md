@@ -1,4 +1,5 @@
 # Reviews
+Of the numbered bugs below, only 7 is still open. The owner settled 3 by changing NOTES.md, and the rest are fixed.
 
 ## 2027-01-08, at ea69178
 I found three bugs. None is in the counting, in "Last round" or in who sees what.
