@@ -23,7 +23,7 @@ They cover what the server saves and sends, and how the results are worked out, 
 **Grids**
 - Every edit of a draft saves a grid in which no word crosses itself, crosses a word that it shares no letter with, or has more crossings than letters. That check passes every such grid of up to 250 words, unless something is listed twice. That an edit makes the change that was asked for, and that a copy has the same grid, are only tested.
 - Starting testing only succeeds if the saved words, clues and crossings are those that the page sent, and changes nothing otherwise. That an unchanged draft is let through, and that no other call starts testing, are only tested.
-- Deleting a puzzle only succeeds if its words, clues and crossings are those that the page sent, and changes nothing otherwise. It takes no other puzzle's words. That an unchanged puzzle is deleted, and that no other call deletes one, are only tested.
+- Deleting a puzzle only succeeds if its words, clues and crossings are those that the page sent, and changes nothing otherwise. It takes no other puzzle's words. That an unchanged puzzle is deleted, and that the page sends what it had at "Delete", are only tested.
 - The proofs about answers, help and letters are for a grid that has passed that check. It isn't run again when a saved grid is read.
 
 **Reports**

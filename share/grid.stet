@@ -135,8 +135,8 @@ pub fn Grid.checked(take words: List<Word>, take crossings: List<Crossing>, next
   Grid { words, crossings, next_id }
 }
 
-// What a compiler agrees to lock. It leaves out what they can't see, which is the next id and the
-// order in which the crossings were listed.
+// What a compiler agrees to lock or delete. It leaves out what they can't see, which is the next id
+// and the order in which the crossings were listed.
 pub data Contents { words: List<Word>, crossings: List<Crossing> }
 
 pub fn Grid.contents(self) -> Contents {
