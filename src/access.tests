@@ -5,12 +5,16 @@ import server/two_worlds
 import ../share/grid { Contents, Word, Wording }
 import ../share/solving { Entry, Spelling }
 import ./account { joined, signed_in }
+import ./helpers/steps {
+  accept, discard, hand_in, let_in, listed, lock, new_tester, seen_report, set_aside,
+  waiting_tester, write,
+}
 import ./main { play }
 import ./people { invited, use_invitations }
 import ./words { small_draft }
-import ./puzzles { discard, lock, open_puzzle }
-import ./reports { as_it_is, hand_in, write }
-import ./testers { listed, mark_aside, new_tester }
+import ./puzzles { open_puzzle }
+import ./reports
+import ./testers
 import ./findings
 
 // This fails if a user can see or change what's another's, or use what's only for staff. It finds
@@ -102,7 +106,7 @@ test "a tester who hasn't finished can't tell that someone has, or how they did"
       (mal, admin) = (waiting_tester(id, "mal"), signed_in("admin"))
       _ = worlds.secretly(owner: omar, outsiders: [nada, mal, admin], () => {
         write(omar, id, [(2, "بحر")])
-        omar.post_call(Server.reports.finish(id, as_it_is(omar, id), "Too easy"))
+        omar.post_call(Server.reports.finish(id, seen_report(omar, id), "Too easy"))
       })
 
       use_report(nada, id)
@@ -128,7 +132,7 @@ test "a tester who hasn't finished can't tell what an answer is, even by trying 
         () => rima.post_call(Server.words.add(id, Wording { answer: "نجم", clue: "In the sky" })),
       )
 
-      start_with_nada(rima, id, volunteers: [nada, mal])
+      start_with_nada(rima, id, nada, mal)
       write(nada, id, [(5, "قمر")])
       use_report(nada, id)
       pry([nada, mal, admin], id)
@@ -152,7 +156,7 @@ test "a tester who hasn't finished can't tell which words cross" with scenarios 
         () => rima.post_call(Server.words.set_crossing(id, 2, 5, true)),
       )
 
-      start_with_nada(rima, id, volunteers: [nada, mal])
+      start_with_nada(rima, id, nada, mal)
       write(nada, id, [(5, "نجم")])  // This couldn't cross what she writes for the sea.
       use_report(nada, id)
       pry([nada, mal, admin], id)
@@ -229,15 +233,11 @@ test "finishing a copy tells nobody how its original went" with scenarios {
       copy_id = rima.send(Server.puzzles.revise(id))
       lock(rima, copy_id)
       outsiders = [nada, mal, admin]
-      for outsider in outsiders { outsider.send(Server.testers.volunteer(copy_id)) }
-      for it in rima.send(Server.testers.list(copy_id)) {
-        rima.send(Server.testers.let_in(copy_id, it.id))
-      }
-
+      for outsider in outsiders { let_in(rima, copy_id, outsider) }
       for outsider in outsiders { hand_in(outsider, copy_id, []) }
       _ = worlds.secretly(owner: omar, outsiders, () => {
         write(omar, id, [(2, "بحر")])
-        omar.post_call(Server.reports.finish(id, as_it_is(omar, id), ""))
+        omar.post_call(Server.reports.finish(id, seen_report(omar, id), ""))
       })
 
       for outsider in outsiders { _ = outsider.send(Server.findings.last_round(copy_id)) }
@@ -260,7 +260,7 @@ test "someone who hasn't been let in can't tell what the clues are, or how many"
       () => rima.post_call(Server.words.add(id, Wording { answer: "قمر", clue: "In the sky" })),
     )
 
-    start_with_nada(rima, id, volunteers: [nada, mal])
+    start_with_nada(rima, id, nada, mal)
     use_report(nada, id)
     pry([mal, admin], id)
     use_invitations(admin)
@@ -286,17 +286,11 @@ test "a tester can't tell who else has asked to test" with scenarios {
   })
 }
 
-fn waiting_tester(id: Str, name: Str) -> TestClient {
-  tester = joined(name)
-  tester.send(Server.testers.volunteer(id))
-  tester
-}
-
-// Starts testing and lets Nada in. The other volunteers are left waiting.
-fn start_with_nada(compiler: TestClient, id: Str, volunteers: [TestClient]) {
+// Starts testing and lets Nada in. Mal is left waiting.
+fn start_with_nada(compiler: TestClient, id: Str, nada: TestClient, mal: TestClient) {
   lock(compiler, id)
-  for volunteer in volunteers { volunteer.send(Server.testers.volunteer(id)) }
-  compiler.send(Server.testers.let_in(id, listed(compiler, id, "nada").id))
+  let_in(compiler, id, nada)
+  mal.send(Server.testers.volunteer(id))
 }
 
 // Guesses at the secrets above, with writes whose arguments two_worlds can't make up.
@@ -367,14 +361,13 @@ fn set_up_draft(compiler: TestClient, name: Str) {
 fn set_up_testing(compiler: TestClient, volunteer: TestClient, name: Str) -> TestClient {
   (done, id) = (open_puzzle(compiler, "{name}'s first"), open_puzzle(compiler, "{name}'s second"))
   tester = new_tester(compiler, done, "tester-{name}")
-  tester.send(Server.testers.volunteer(id))
-  compiler.send(Server.testers.let_in(id, listed(compiler, id, "tester-{name}").id))
+  let_in(compiler, id, tester)
   for puzzle_id in [done, id] { volunteer.send(Server.testers.volunteer(puzzle_id)) }
   compiler.send(Server.testers.remove(done, Seen.of(listed(compiler, done, "left-{name}"))))
   use_report(tester, id)
   hand_in(tester, done, [(4, "عود")], note: "{name}'s note")
-  compiler.send(Server.findings.set_accepted(done, Spelling { word_id: 4, written: "عود" }, true))
-  for is_aside in [true, false] { mark_aside(compiler, done, "tester-{name}", is_aside) }
+  accept(compiler, done, 4, "عود")
+  for is_aside in [true, false] { set_aside(compiler, done, "tester-{name}", is_aside) }
   tester
 }
 

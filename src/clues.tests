@@ -2,11 +2,10 @@
 import test_tabs { BrowserTab, css }
 import server/scenarios { TestClient }
 import ./account { joined }
+import ./helpers/steps { hand_in, lock, new_tester, reword, write }
 import ./main { play }
 import ./marks { download, moon_puzzle }
-import ./puzzles { lock, reword }
-import ./reports { hand_in, write }
-import ./testers { new_tester }
+import ./puzzles
 import ./words
 
 with scenarios, test_tabs

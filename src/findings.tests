@@ -1,10 +1,10 @@
 import test_tabs { BrowserTab, css, open_tab }
 import server/scenarios { TestClient, becomes_true, kill, start, wait }
 import ./account { joined, signed_in }
+import ./helpers/steps { accept, hand_in, let_in, new_tester, set_aside, write }
 import ./main { play }
 import ./puzzles { open_puzzle }
-import ./reports { hand_in, write }
-import ./testers { Spoiled, listed, mark_aside, new_tester, spoiled_puzzle }
+import ./testers { Spoiled, spoiled_puzzle }
 
 with scenarios
 
@@ -69,10 +69,6 @@ test "finishing another puzzle, waiting to be let in or being the admin shows no
   })
 }
 
-fn accept(compiler: TestClient, id: Str, word_id: Int, written: Str, is_accepted: Bool) {
-  compiler.send(Server.findings.set_accepted(id, Spelling { word_id, written }, is_accepted))
-}
-
 fn words_solved(viewer: TestClient, id: Str) -> List<Text> {
   viewer.send(Server.findings.of_puzzle(id)).solves.map(solve => {
     solve.attempts.filter(it => it.verdict is not :dead_end).map(it => "{it.word_id}").join("")
@@ -87,7 +83,7 @@ test "an accepted answer counts for all who wrote it, and undoing one leaves the
     hand_in(new_tester(rima, id, "nada"), id, [(2, "نَهر"), (3, "عود")])
     hand_in(new_tester(rima, id, "omar"), id, [(2, "بئر")])
     for (word_id, written) in [(2, "نهر"), (2, "بئر"), (4, "عود")] {
-      accept(rima, id, word_id, written, true)
+      accept(rima, id, word_id, written)
     }
 
     expect words_solved(rima, id) == ["24", "2", "2"]
@@ -111,11 +107,10 @@ test "the results are those of a puzzle that never had the reports that are set 
       tester = new_tester(rima, id, name)
       hand_in(tester, id, lines, note: "By {name}")
       if each(true, false) {
-        mark_aside(rima, id, name)
+        set_aside(rima, id, name)
         named.push("{name}: By {name}")
       } else {
-        tester.send(Server.testers.volunteer(twin))
-        rima.send(Server.testers.let_in(twin, listed(rima, twin, name).id))
+        let_in(rima, twin, tester)
         hand_in(tester, twin, lines, note: "By {name}")
       }
     }
@@ -346,13 +341,13 @@ test "setting blank reports aside mends the results, and counting them again und
     expect tab.count(css(".word.dead_end")) == 4 and tab.count(css(".alert")) == 0
     expect tab.texts(css("td:nth-child(4)")) == List.filled(4, Text("1 of 3"))
 
-    mark_aside(rima, id, "omar")
+    set_aside(rima, id, "omar")
     wait(3s)
     expect tab.texts(css(".word.opener")) == ["بحر"] and tab.count(css(".word.needed_help")) == 3
     expect tab.texts(css("td:nth-child(4)")) == List.filled(4, Text("1 of 2"))
 
     rima.send(Server.puzzles.set_open(id, false))
-    mark_aside(rima, id, "nada")
+    set_aside(rima, id, "nada")
     for is_restarted in [false, true] {
       if is_restarted {
         kill()
@@ -362,14 +357,14 @@ test "setting blank reports aside mends the results, and counting them again und
       for viewer in [copy rima, copy hala, copy omar] { expect_only_hala_counts(viewer, id) }
     }
 
-    mark_aside(rima, id, "hala")
+    set_aside(rima, id, "hala")
     tab.reload()
     expect tab.is_visible("Every final report is set aside, so there are no results to show.")
     expect tab.texts(css(".set-aside li")) == ["hala", "nada", "omar"]
       and tab.is_visible("Just looking")
     expect tab.count(css(".network, table")) == 0
 
-    for name in ["hala", "nada", "omar"] { mark_aside(rima, id, name, false) }
+    for name in ["hala", "nada", "omar"] { set_aside(rima, id, name, false) }
     rima.send(Server.puzzles.set_open(id, true))
     wait(3s)
     expect tab.screen() == at_first
@@ -400,7 +395,7 @@ test "a report that's set aside as it's replayed leaves the arrows, shortlists a
     (rima, _, id) = tested_puzzle()
     tab = rima.open_tab("/puzzles/{id}/results")
     tab.type("Whose results", "nada")
-    mark_aside(rima, id, "nada")
+    set_aside(rima, id, "nada")
     wait(3s)
     expect tab.value("Whose results") == "" and not tab.is_visible("Replay")
 
@@ -410,7 +405,7 @@ test "a report that's set aside as it's replayed leaves the arrows, shortlists a
     tab.click("Download")
     expect tab.downloads()[0].text().replace("\"", "").contains("وتر,String,Opener,2,2,0.0,1")
 
-    mark_aside(rima, id, "nada", false)
+    set_aside(rima, id, "nada", false)
     wait(3s)
     expect tab.value("Whose results") == "" and not tab.is_visible("Replay")
   })
@@ -420,7 +415,7 @@ test "the compiler is told what accepting an answer is for, and it outlasts sett
     with test_tabs {
   play(() => {
     Spoiled { id, rima, hala, ziad, .. } = spoiled_puzzle()
-    for name in ["omar", "nada"] { mark_aside(rima, id, name) }
+    for name in ["omar", "nada"] { set_aside(rima, id, name) }
     for tester in [ziad, new_tester(rima, id, "layla")] {
       hand_in(tester, id, [(2, "نهر"), (1, "بيروت")])
     }
@@ -433,7 +428,7 @@ test "the compiler is told what accepting an answer is for, and it outlasts sett
     expect not hers.screen().contains("on paper")
     desk.click(css(".attempts li:last-child button"))
 
-    mark_aside(rima, id, "ziad")
+    set_aside(rima, id, "ziad")
     wait(3s)
     expect desk.texts(css(".attempts li")) == [
       "hala Solved 1st, from the clue alone.",
@@ -452,7 +447,7 @@ test "a solving tester's page is sent nothing when a report is set aside" with t
     tab = ziad.open_tab("/puzzles/{id}/report")
     wait(3s)
     before = tab.received_text()
-    mark_aside(rima, id, "omar")
+    set_aside(rima, id, "omar")
     wait(3s)
     expect tab.received_text() == before
   })

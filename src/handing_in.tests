@@ -2,10 +2,9 @@
 import test_tabs { BrowserTab, css }
 import server/scenarios { TestClient, wait }
 import ./account { joined }
+import ./helpers/steps { listed, new_tester, saved_lines, write }
 import ./main { play }
-import ./marks { moon_puzzle, panel, saved }
-import ./reports { write }
-import ./testers { listed, new_tester }
+import ./marks { moon_puzzle, panel }
 
 with scenarios, test_tabs
 
@@ -58,7 +57,7 @@ test "a mark that's lost in an outage keeps the report open, and the note is kep
   play(() => {
     scene = three_answers()
     hand_in_after_outage(scene, 70s, () => scene.tab.click("Knew it: قلم"))
-    expect saved(scene.hala, scene.id) == ["قمر -", "قلم knew_it", "لن -"]
+    expect saved_lines(scene.hala, scene.id) == ["قمر -", "قلم knew_it", "لن -"]
     expect scene.tab.is_visible("قلم: Opener")
   })
 }
@@ -67,7 +66,7 @@ test "a move that's lost in an outage keeps the report open, and the note is kep
   play(() => {
     scene = three_answers()
     hand_in_after_outage(scene, 45s, () => move_up(scene.tab, "قلم"))
-    expect saved(scene.hala, scene.id) == ["قلم -", "قمر -", "لن -"]
+    expect saved_lines(scene.hala, scene.id) == ["قلم -", "قمر -", "لن -"]
     expect scene.tab.texts(css(".word.opener")) == ["قلم"]
     expect scene.tab.texts(css(".word.needed_help")) == ["قمر", "لن"]
     expect panel(scene.tab, "قمر") == ["hala Solved 2nd, with 1 of 3 letters. Letters from قلم"]
@@ -86,7 +85,7 @@ test "the reason that it's still open is in Arabic too" {
   })
 }
 
-// Each row that the tab shows, in the same form as `saved`.
+// Each row that the tab shows, in the same form as `saved_lines`.
 fn shown(tab: BrowserTab) -> List<Text> {
   tab.texts(css(".line .squares")).map(squares => {
     answer = squares.replace(" ", "")
@@ -144,10 +143,10 @@ test "a report is made final just if it's as it was shown, whatever the connecti
       wait(15s)
     }
 
-    expect scene.is_final() == (saved(scene.hala, scene.id) == agreed)
+    expect scene.is_final() == (saved_lines(scene.hala, scene.id) == agreed)
     expect scene.is_final() != tab.is_visible(check_it)
     if not scene.is_final() {
-      expect shown(tab) == saved(scene.hala, scene.id)
+      expect shown(tab) == saved_lines(scene.hala, scene.id)
       for label in ["Not yet", "Make it final", "Hand it in"] { tab.click(label) }
       expect scene.is_final()
     }

@@ -3,36 +3,28 @@ import calls { Edit, Seen }
 import test_tabs { BrowserTab, css, open_blank_tab, open_tab }
 import server/scenarios { TestClient, kill, start, wait }
 import ../share/grid { Word, Wording }
-import ../share/solving { Spelling }
 import ./account { joined, signed_in }
+import ./helpers/steps {
+  accept, discard, hand_in, let_in, lock, new_tester, reword, saved_word, set_aside, write,
+}
 import ./main { play }
 import ./marks { download, moon_puzzle, reported }
-import ./puzzles { discard, lock, reword }
-import ./reports { hand_in, write }
-import ./testers { listed, mark_aside, new_tester }
+import ./puzzles
+import ./testers
 import ./findings
 import ./words
 
 with scenarios
 
-fn word(compiler: TestClient, id: Str, word_id: Int) -> Word {
-  compiler.send(Server.words.list(id)).word(word_id) else panic("there's no such word")
-}
-
 fn respell(compiler: TestClient, id: Str, word_id: Int, answer: Str) {
-  saved = word(compiler, id, word_id)
+  saved = saved_word(compiler, id, word_id)
   reword(compiler, id, saved, answer, saved.clue)
-}
-
-fn let_in(compiler: TestClient, id: Str, tester: TestClient, name: Str) {
-  tester.send(Server.testers.volunteer(id))
-  compiler.send(Server.testers.let_in(id, listed(compiler, id, name).id))
 }
 
 // Starts testing a draft, and has Hala hand in a report on it.
 fn test_with_hala(rima: TestClient, hala: TestClient, id: Str, lines: [(Int, Str)] = []) {
   lock(rima, id)
-  let_in(rima, id, hala, "hala")
+  let_in(rima, id, hala)
   hand_in(hala, id, lines)
 }
 
@@ -44,7 +36,7 @@ fn two_rounds() -> Rounds {
   (rima, hala, original) = reported()
   before = rima.send(Server.findings.of_puzzle(original))
   id = rima.send(Server.puzzles.revise(original))
-  reword(rima, id, word(rima, id, 2), "لن", "Will not")
+  reword(rima, id, saved_word(rima, id, 2), "لن", "Will not")
   respell(rima, id, 1, "قَمَر")
   respell(rima, id, 3, "محب")
   test_with_hala(rima, hala, id, [(2, "لن"), (4, "قلم"), (5, "منح"), (3, "محب")])
@@ -71,12 +63,11 @@ test "the colors follow the original's accepted answers, and the copy's results 
     own = rima.send(Server.findings.of_puzzle(id))
     expect colors(rima, id) == at_first and colors(hala, id) == at_first
 
-    slip = Spelling { word_id: 5, written: "منع" }
-    rima.send(Server.findings.set_accepted(original, slip, true))
+    accept(rima, original, 5, "منع")
     expect colors(hala, id) == at_first[..3] + ["5 opener needed_help"]
     expect rima.send(Server.findings.of_puzzle(id)) == own
 
-    rima.send(Server.findings.set_accepted(original, slip, false))
+    accept(rima, original, 5, "منع", false)
     expect colors(hala, id) == at_first
     kill()
     start([])
@@ -89,8 +80,8 @@ test "a copy's accepted answers and set-aside reports change nothing in the last
     Rounds { rima, original, id, .. } = two_rounds()
     before = rima.send(Server.findings.of_puzzle(original))
     hand_in(new_tester(rima, id, "ziad"), id, [(5, "منع")])
-    rima.send(Server.findings.set_accepted(id, Spelling { word_id: 5, written: "منع" }, true))
-    mark_aside(rima, id, "hala")
+    accept(rima, id, 5, "منع")
+    set_aside(rima, id, "hala")
     expect colors(rima, id) == at_first and rima.send(Server.findings.of_puzzle(original)) == before
   })
 }
@@ -128,7 +119,7 @@ test "a copy that's emptied and typed in again has only new words" {
     (rima, _, original) = reported()
     id = rima.send(Server.puzzles.revise(original))
     for word_id in 1..=5 {
-      rima.send(Server.words.remove(id, Seen.of(word(rima, id, word_id))))
+      rima.send(Server.words.remove(id, Seen.of(saved_word(rima, id, word_id))))
     }
 
     rima.send(Server.words.read_grid(id, "قمر\nلن#\nمحل"))
@@ -144,21 +135,21 @@ test "a copy's tester gets the last round only once their reports on both puzzle
     expect colors(ziad, id) is none
     ziad.send(Server.testers.volunteer(original))
     expect colors(ziad, id) is none
-    let_in(rima, original, ziad, "ziad")
+    let_in(rima, original, ziad)
     for is_open in [false, true] {
       rima.send(Server.puzzles.set_open(original, is_open))
       expect colors(ziad, id) is none
     }
 
     hand_in(ziad, original, [])
-    mark_aside(rima, original, "ziad")
+    set_aside(rima, original, "ziad")
     expect colors(ziad, id) == at_first
 
     // It would tell her which of the copy's answers have changed.
     layla = new_tester(rima, original, "layla")
     hand_in(layla, original, [])
     expect colors(layla, id) fails e and e.kind is :not_found
-    let_in(rima, id, layla, "layla")
+    let_in(rima, id, layla)
     expect colors(layla, id) fails e and e.kind is :forbidden
     expect colors(signed_in("admin"), id) fails e and e.kind is :not_found
   })
@@ -244,13 +235,12 @@ test "a copy's table and download have the last round, and follow the switch and
     the_rest = css(".legend, .board, td:not(:nth-child(4))")
     (screen, others) = (tab.screen(), tab.texts(the_rest))
 
-    slip = Spelling { word_id: 5, written: "منع" }
-    rima.send(Server.findings.set_accepted(original, slip, true))
+    accept(rima, original, 5, "منع")
     wait(3s)
     expect in_both_views(tab) == table_with("Opener", "Needed help")
     expect tab.texts(the_rest) == others
 
-    rima.send(Server.findings.set_accepted(original, slip, false))
+    accept(rima, original, 5, "منع", false)
     wait(3s)
     expect tab.screen() == screen
     kill()
@@ -265,14 +255,14 @@ test "the column follows the original's reports, and goes while none of them cou
   play(() => {
     Rounds { rima, hala, original, id } = two_rounds()
     tab = hala.open_tab("/puzzles/{id}/results")
-    mark_aside(rima, original, "omar")
+    set_aside(rima, original, "omar")
     wait(3s)
     expect in_both_views(tab) == table_with("Needed help", "Needed help")
 
-    for name in ["hala", "nada"] { mark_aside(rima, original, name) }
+    for name in ["hala", "nada"] { set_aside(rima, original, name) }
     wait(3s)
     expect_no_column(tab)
-    for name in ["hala", "omar", "nada"] { mark_aside(rima, original, name, false) }
+    for name in ["hala", "omar", "nada"] { set_aside(rima, original, name, false) }
     wait(3s)
     expect in_both_views(tab) == table_with("Dead end", "Dead end")
 
@@ -292,7 +282,7 @@ test "a copy of a copy looks back one round, and a word that's added again is ne
     Rounds { rima, hala, id, .. } = two_rounds()
     third = rima.send(Server.puzzles.revise(id))
     respell(rima, third, 3, "محل")
-    gave = word(rima, third, 5)
+    gave = saved_word(rima, third, 5)
     rima.send(Server.words.remove(third, Seen.of(gave)))
     rima.send(Server.words.add(third, gave.wording()))
     for other in 1..=3 { rima.send(Server.words.set_crossing(third, other, 6, true)) }
@@ -355,7 +345,7 @@ test "the column sorts by color with the new words last, and isn't searched" wit
     tab.type(css("input[type=search]"), "")
 
     // The table goes back to its usual order if the column goes.
-    for name in ["hala", "omar", "nada"] { mark_aside(rima, original, name) }
+    for name in ["hala", "omar", "nada"] { set_aside(rima, original, name) }
     wait(3s)
     expect tab.texts(css("tbody strong")) == usual_order
   })

@@ -3,13 +3,15 @@ import calls { Edit, Seen }
 import tasks
 import test_tabs { BrowserTab, css }
 import server/scenarios { TestClient, kill, start, wait }
-import ../share/grid { Wording }
 import ../share/solving { Mark, Spelling }
 import ./account { joined }
+import ./helpers/steps {
+  accept, hand_in, let_in, listed, lock, new_tester, reword, saved_lines, seen_report, set_aside,
+  write,
+}
 import ./main { play }
-import ./puzzles { lock }
-import ./reports { as_it_is, hand_in, write }
-import ./testers { listed, mark_aside, new_tester }
+import ./puzzles
+import ./reports
 import ./findings { arrows }
 import ./words
 
@@ -21,8 +23,7 @@ pub fn moon_puzzle(compiler: TestClient) -> Text {
   compiler.send(Server.words.read_grid(id, "قمر\nلن#\nمحل"))
   clues = ["Moon", "Never", "Shop", "Pen", "Gave"]
   for at, word in compiler.send(Server.words.list(id)).words {
-    with_clue = Edit.of(word.wording(), Wording { answer: word.answer, clue: clues[at] })
-    _ = compiler.send(Server.words.reword(id, word.id, with_clue))
+    reword(compiler, id, word, word.answer, clues[at])
   }
 
   lock(compiler, id)
@@ -38,35 +39,31 @@ fn begun() -> (TestClient, TestClient, Text) {
   (rima, ziad, id)
 }
 
-pub fn saved(tester: TestClient, id: Str) -> List<Text> {
-  tester.send(Server.reports.mine(id)).entries.map(it => "{it.written} {it.mark?.name else "-"}")
-}
-
 // ## In a report
 
 test "a mark replaces the last, stays through a correction and a move, and goes with its answer" {
   play(() => {
     (_, ziad, id) = begun()
     write(ziad, id, [(1, "شمس")])
-    expect saved(ziad, id) == ["قلم -", "شمس -"]
+    expect saved_lines(ziad, id) == ["قلم -", "شمس -"]
     for word_id in [4, 1] {
       ziad.send(Server.reports.set_mark(id, word_id, :letters_only))
     }
 
-    expect saved(ziad, id) == ["قلم letters_only", "شمس letters_only"]
+    expect saved_lines(ziad, id) == ["قلم letters_only", "شمس letters_only"]
     for word_id in [4, 1] { ziad.send(Server.reports.set_mark(id, word_id, :knew_it)) }
 
     _ = ziad.send(Server.reports.correct(id, 1, Edit.of("شمس", "قمر")))
     ziad.send(Server.reports.move(id, 1, 4))
     kill()
     start([])
-    expect saved(ziad, id) == ["قمر knew_it", "قلم knew_it"]
+    expect saved_lines(ziad, id) == ["قمر knew_it", "قلم knew_it"]
 
-    ziad.send(Server.reports.remove(id, Seen.of(as_it_is(ziad, id).value[0])))
+    ziad.send(Server.reports.remove(id, Seen.of(seen_report(ziad, id).value[0])))
     expect ziad.send(Server.reports.set_mark(id, each(1, 9), :knew_it)) fails e
       and e.message.contains("taken out")
     write(ziad, id, [(1, "قمر")])
-    expect saved(ziad, id) == ["قلم knew_it", "قمر -"]
+    expect saved_lines(ziad, id) == ["قلم knew_it", "قمر -"]
   })
 }
 
@@ -74,7 +71,7 @@ test "if a mark is cleared just as its report is made final, exactly one of the 
   play(() => {
     (rima, ziad, id) = begun()
     ziad.send(Server.reports.set_mark(id, 4, :knew_it))
-    finishing = Server.reports.finish(id, as_it_is(ziad, id), "")
+    finishing = Server.reports.finish(id, seen_report(ziad, id), "")
     simulate(only: [], () => {
       replies = tasks.map_index(2, i => if i == 0 {
         ziad.post_call(finishing)
@@ -85,7 +82,7 @@ test "if a mark is cleared just as its report is made final, exactly one of the 
       expect replies.count(reply => reply.status() == 200) == 1
       is_final = listed(rima, id, "ziad").standing is :finished
       expect is_final == (replies[0].status() == 200)
-      expect is_final == (saved(ziad, id) == ["قلم knew_it"])
+      expect is_final == (saved_lines(ziad, id) == ["قلم knew_it"])
     })
   })
 }
@@ -96,7 +93,7 @@ test "the compiler can accept an answer that has a mark" {
     write(ziad, id, [(5, "منع")])
     ziad.send(Server.reports.set_mark(id, 5, each(Mark.all)))
     hand_in(ziad, id, [])
-    rima.send(Server.findings.set_accepted(id, Spelling { word_id: 5, written: "منع" }, true))
+    accept(rima, id, 5, "منع")
     expect rima.send(Server.findings.of_puzzle(id)).solves[0].attempt_at(5).verdict is :opener
   })
 }
@@ -127,10 +124,10 @@ test "a tester marks right and wrong answers alike, with one press, until testin
     tab.click("Take out قمر")
     tab.type("Answer to Moon", "قمر")
     tab.click("Add the answer to Moon")
-    expect pressed(tab) == ["Knew it"] and saved(ziad, id) == ["قلم knew_it", "قمر -"]
+    expect pressed(tab) == ["Knew it"] and saved_lines(ziad, id) == ["قلم knew_it", "قمر -"]
     tab.click("Knew it: قلم")
     tab.click("Letters only: قمر")
-    expect saved(ziad, id) == ["قلم -", "قمر letters_only"]
+    expect saved_lines(ziad, id) == ["قلم -", "قمر letters_only"]
 
     rima.send(Server.puzzles.set_open(id, false))
     wait(3s)
@@ -161,7 +158,7 @@ test "a report isn't made final if another tab has cleared a mark, and then its 
       }
     }
 
-    expect saved(ziad, id) == ["قلم knew_it", "قمر -"]
+    expect saved_lines(ziad, id) == ["قلم knew_it", "قمر -"]
   })
 }
 
@@ -181,7 +178,7 @@ test "marks show at once on a bad network, and the report is made final with tho
     tab.click("Hand it in")
     wait(45s)
     expect listed(rima, id, "ziad").standing is :finished
-    expect saved(ziad, id) == ["قلم knew_it", "قمر letters_only", "لن knew_it"]
+    expect saved_lines(ziad, id) == ["قلم knew_it", "قمر letters_only", "لن knew_it"]
   })
 }
 
@@ -193,7 +190,7 @@ test "an answer can be taken out while its mark is still being saved" with test_
     tab.click("Knew it: قلم")
     tab.click("Take out قلم")
     wait(20s)
-    expect saved(ziad, id).is_empty()
+    expect saved_lines(ziad, id).is_empty()
   })
 }
 
@@ -334,7 +331,7 @@ test "a report that's set aside counts toward no mark, sign or list" with test_t
     (rima, _, id) = reported()
     tab = rima.open_tab("/puzzles/{id}/results")
     at_first = tab.screen()
-    mark_aside(rima, id, "hala")
+    set_aside(rima, id, "hala")
     wait(3s)
     expect tab.texts(css("tbody tr"))[1..] == [
       "قلم Pen Opener 2 of 2 0 1.0 1 1 0",
@@ -344,7 +341,7 @@ test "a report that's set aside counts toward no mark, sign or list" with test_t
     ]
 
     expect_to_rewrite(tab, ["لن"])
-    mark_aside(rima, id, "hala", false)
+    set_aside(rima, id, "hala", false)
     wait(3s)
     expect tab.screen() == at_first
   })
@@ -357,13 +354,8 @@ test "by order alone, the page and the download are those of the same reports wi
   play(() => {
     rima = joined("rima")
     (id, twin) = (moon_puzzle(rima), moon_puzzle(rima))
-    testers = ["hala", "omar", "nada"].map(name => {
-      tester = new_tester(rima, id, name)
-      tester.send(Server.testers.volunteer(twin))
-      rima.send(Server.testers.let_in(twin, listed(rima, twin, name).id))
-      tester
-    })
-
+    testers = ["hala", "omar", "nada"].map(name => new_tester(rima, id, name))
+    for tester in testers { let_in(rima, twin, tester) }
     hand_in_three(testers, id, has_marks: true)
     hand_in_three(testers, twin, has_marks: false)
     [tab, plain] = [id, twin].map(it => rima.open_tab("/puzzles/{it}/results")) else never

@@ -2,23 +2,11 @@ import test_tabs { BrowserTab, css, open_tab, role }
 import server/scenarios { TestClient, anonymous, kill, start, wait }
 import ../share/grid { Word, Wording, grid_of }
 import ./account { join_by_form, joined, signed_in }
+import ./helpers/steps { discard, lock, reword }
 import ./main { play }
 import ./words { arabic_draft, small_draft }
 
 with scenarios
-
-// Starts testing a draft as it now is.
-pub fn lock(compiler: TestClient, id: Str) {
-  seen = Seen.of(compiler.send(Server.words.list(id)).contents())
-  compiler.send(Server.puzzles.start_testing(id, seen))
-}
-
-// Deletes a puzzle as it now is.
-pub fn discard(compiler: TestClient, id: Str) {
-  stage = Seen.of(compiler.send(Server.puzzles.one(id)).stage)
-  seen = Seen.of(compiler.send(Server.words.list(id)).contents())
-  compiler.send(Server.puzzles.delete(id, stage, seen))
-}
 
 // Returns the id of a `small_draft` that's open to testers.
 pub fn open_puzzle(compiler: TestClient, title: Str = "Sunday") -> Text {
@@ -259,11 +247,6 @@ fn meddle(compiler: TestClient, id: Str, meddling: Meddling) {
       compiler.send(Server.words.set_crossing(id, 1, 2, do_cross))
     }
   }
-}
-
-pub fn reword(compiler: TestClient, id: Str, word: Word, answer: Str, clue: Str) {
-  change = Edit.of(word.wording(), Wording { answer, clue })
-  _ = compiler.send(Server.words.reword(id, word.id, change))
 }
 
 type Timing = before_it_is_shown | while_asking | while_sending

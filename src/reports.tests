@@ -3,25 +3,13 @@ import test_tabs { BrowserTab, css, open_blank_tab }
 import server/scenarios { TestClient, wait }
 import ../share/grid { Wording }
 import ./account { joined }
+import ./helpers/steps { hand_in, let_in, listed, lock, new_tester, seen_report, write }
 import ./main { play }
-import ./puzzles { lock, open_puzzle }
-import ./testers { listed, new_tester }
+import ./puzzles { open_puzzle }
+import ./testers
 import ./words { arabic_draft }
 
 with scenarios
-
-pub fn write(tester: TestClient, id: Str, lines: [(Int, Str)]) {
-  for (word_id, written) in lines { tester.send(Server.reports.add(id, word_id, written)) }
-}
-
-pub fn as_it_is(tester: TestClient, id: Str) -> Seen<List<Entry>> {
-  Seen.of(tester.send(Server.reports.mine(id)).entries)
-}
-
-pub fn hand_in(tester: TestClient, id: Str, lines: [(Int, Str)], note: Str = "") {
-  write(tester, id, lines)
-  tester.send(Server.reports.finish(id, as_it_is(tester, id), note))
-}
 
 // Rima's puzzle, and Omar, who has solved the sea and then Beirut.
 fn half_solved() -> (TestClient, TestClient, Text) {
@@ -80,9 +68,8 @@ test "a report can't be written before being let in, while testing is closed, or
     rima.send(Server.puzzles.set_open(id, true))
     hand_in(omar, id, [])
 
-    // Neither of these starts him over.
-    omar.send(Server.testers.volunteer(id))
-    rima.send(Server.testers.let_in(id, listed(rima, id, "omar").id))
+    // Asking again and being let in again doesn't start him over.
+    let_in(rima, id, omar)
     expect_no_changes(omar, id, "Your report is final")
   })
 }
@@ -91,8 +78,7 @@ test "a tester who is removed loses their report" {
   play(() => {
     (rima, omar, id) = half_solved()
     rima.send(Server.testers.remove(id, Seen.of(listed(rima, id, "omar"))))
-    omar.send(Server.testers.volunteer(id))
-    rima.send(Server.testers.let_in(id, listed(rima, id, "omar").id))
+    let_in(rima, id, omar)
     expect order(omar, id).is_empty()
   })
 }
@@ -100,7 +86,7 @@ test "a tester who is removed loses their report" {
 test "if a tester finishes just as they're removed, exactly one of the two happens" {
   play(() => {
     (rima, omar, id) = half_solved()
-    finishing = Server.reports.finish(id, as_it_is(omar, id), "")
+    finishing = Server.reports.finish(id, seen_report(omar, id), "")
     removing = Server.testers.remove(id, Seen.of(listed(rima, id, "omar")))
     simulate(only: [], () => {
       replies = tasks.map_index(2, i => if i == 0 {
@@ -119,7 +105,7 @@ test "a report becomes final whole, even if the server crashes or its disk fails
   play(() => {
     (rima, omar, id) = half_solved()
     same_call = omar.with_header("idempotency-key", "finish")
-    finishing = Server.reports.finish(id, as_it_is(omar, id), "")
+    finishing = Server.reports.finish(id, seen_report(omar, id), "")
     _ = simulate(() => same_call.post_call(finishing))
     same_call.send(finishing)
     expect listed(rima, id, "omar").standing is :finished and order(omar, id) == [2, 1]

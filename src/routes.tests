@@ -1,13 +1,12 @@
 import calls { Seen }
 import server/scenarios { anonymous, checkpoint, wait }
 import ../share/grid { Wording }
-import ../share/solving { Spelling }
 import ./account { joined, signed_in }
+import ./helpers/steps { accept, discard, hand_in, new_tester, seen_contents }
 import ./main { play }
 import ./people { invited }
-import ./puzzles { discard, open_puzzle }
-import ./reports { hand_in }
-import ./testers { new_tester }
+import ./puzzles { open_puzzle }
+import ./reports
 
 with scenarios
 
@@ -26,10 +25,10 @@ test "nothing about a puzzle reaches the log or the mail, whether a call works o
     id = open_puzzle(rima, "A private title")
     omar = new_tester(rima, id, "omar")
     hand_in(omar, id, [(2, "نهر")], note: "A private note")
-    rima.send(Server.findings.set_accepted(id, Spelling { word_id: 2, written: "نهر" }, true))
+    accept(rima, id, 2, "نهر")
     draft = rima.send(Server.puzzles.revise(id))
     rima.send(Server.words.add(draft, Wording { answer: "قمر" }))
-    seen = Seen.of(rima.send(Server.words.list(draft)).contents())
+    seen = seen_contents(rima, draft)
     for caller in [anonymous(), mal, omar, copy rima] {
       _ = caller.get("/invitations/{id}")
       _ = caller.post_call(Server.findings.of_puzzle(id))

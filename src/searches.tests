@@ -4,11 +4,9 @@ import server/scenarios { TestClient, wait }
 import ../share/arabic
 import ../share/grid { Wording }
 import ./account { joined }
+import ./helpers/steps { hand_in, lock, new_tester }
 import ./main { play }
-import ./reports { hand_in }
-import ./testers { new_tester }
 import ./words { arabic_draft }
-import ./puzzles { lock }
 
 with scenarios
 

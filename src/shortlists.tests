@@ -3,11 +3,10 @@ import test_tabs { BoundingBox, BrowserTab, css }
 import server/scenarios { wait }
 import ../share/grid { Wording }
 import ./account { joined }
+import ./helpers/steps { hand_in, lock, new_tester }
 import ./main { play }
 import ./marks { moon_puzzle }
-import ./puzzles { lock }
-import ./reports { hand_in }
-import ./testers { new_tester }
+import ./puzzles
 import ./words
 
 with scenarios, test_tabs

@@ -3,11 +3,10 @@ import test_tabs { BrowserTab, css }
 import server/scenarios
 import ../share/grid { Wording }
 import ./account { joined }
+import ./helpers/steps { hand_in, let_in, lock }
 import ./main { play }
 import ./marks { moon_puzzle }
-import ./puzzles { lock }
-import ./reports { hand_in }
-import ./testers { listed }
+import ./puzzles
 import ./words
 
 with scenarios, test_tabs
@@ -23,8 +22,7 @@ fn expect_fits_with(added: [Wording]) {
   for has_last_round in [false, true] {
     id = if has_last_round { rima.send(Server.puzzles.revise(original)) } else { copy original }
     lock(rima, id)
-    hala.send(Server.testers.volunteer(id))
-    rima.send(Server.testers.let_in(id, listed(rima, id, "hala").id))
+    let_in(rima, id, hala)
     hand_in(hala, id, [(2, "لن"), (4, "قلم")])
     for language in ["en", "ar"] {
       tab.visit("/puzzles/{id}/results?lang={language}")

@@ -2,25 +2,14 @@ import tasks
 import test_tabs { css, open_tab }
 import server/scenarios { TestClient, becomes_true, wait }
 import ./account { join_by_form, joined, signed_in }
+import ./helpers/steps { hand_in, listed, lock, new_tester, seen_contents, set_aside, write }
 import ./main { play }
-import ./puzzles { lock, open_puzzle }
-import ./reports { hand_in, write }
+import ./puzzles { open_puzzle }
+import ./reports
 import ./words { arabic_draft, small_draft }
 import ./findings
 
 with scenarios
-
-// Has someone join and volunteer, and lets them in.
-pub fn new_tester(compiler: TestClient, id: Str, name: Str) -> TestClient {
-  tester = joined(name)
-  tester.send(Server.testers.volunteer(id))
-  compiler.send(Server.testers.let_in(id, listed(compiler, id, name).id))
-  tester
-}
-
-pub fn listed(compiler: TestClient, id: Str, name: Str) -> Tester {
-  compiler.send(Server.testers.list(id)).first_where(it => it.name == name) else panic("not listed")
-}
 
 test "only the compiler sees who has asked, and lets them in or turns them away" {
   play(() => {
@@ -46,7 +35,7 @@ test "a tester can't read the answers, copy them, or manage the puzzle" {
     rima = joined("rima")
     id = open_puzzle(rima)
     omar = new_tester(rima, id, "omar")
-    seen = Seen.of(rima.send(Server.words.list(id)).contents())
+    seen = seen_contents(rima, id)
     expect omar.send(Server.words.list(id)) fails e and e.kind is :forbidden
     expect omar.send(Server.puzzles.revise(id)) fails e and e.kind is :forbidden
     expect omar.send(Server.puzzles.set_open(id, false)) fails e and e.kind is :forbidden
@@ -111,7 +100,7 @@ test "a puzzle that has testers isn't deleted" {
   play(() => {
     rima = joined("rima")
     id = open_puzzle(rima)
-    seen = Seen.of(rima.send(Server.words.list(id)).contents())
+    seen = seen_contents(rima, id)
     _ = new_tester(rima, id, "omar")
     expect rima.send(Server.puzzles.delete(id, Seen.of(:testing), seen)) fails e
       and e.message.contains("has testers")
@@ -171,10 +160,6 @@ pub fn spoiled_puzzle() -> Spoiled {
   Spoiled { id, rima, hala, omar, ziad }
 }
 
-pub fn mark_aside(compiler: TestClient, id: Str, name: Str, is_aside: Bool = true) {
-  compiler.send(Server.testers.set_aside(id, listed(compiler, id, name).id, is_aside))
-}
-
 fn names_aside(compiler: TestClient, id: Str) -> List<Text> {
   compiler.send(Server.testers.list(id)).filter(it => it.is_set_aside).map(it => it.name).sorted()
 }
@@ -184,7 +169,7 @@ test "only the compiler sets a report aside or counts it again, and only a final
     Spoiled { id, rima, hala, omar, ziad } = spoiled_puzzle()
     rima.send(Server.puzzles.set_open(id, each(true, false)))
     expect names_aside(rima, id).is_empty()
-    mark_aside(rima, id, "omar")
+    set_aside(rima, id, "omar")
     admin = signed_in("admin")
     for (name, is_aside) in [("nada", true), ("omar", false)] {
       call = Server.testers.set_aside(id, listed(rima, id, name).id, is_aside)
@@ -193,12 +178,12 @@ test "only the compiler sets a report aside or counts it again, and only a final
       }
 
       expect admin.send(call) fails e and e.kind is :not_found
-      expect mark_aside(rima, id, "ziad", is_aside) fails e
+      expect set_aside(rima, id, "ziad", is_aside) fails e
         and e.message == "Only a final report can be set aside."
     }
 
     expect names_aside(rima, id) == ["omar"]
-    mark_aside(rima, id, "omar", false)
+    set_aside(rima, id, "omar", false)
     expect names_aside(rima, id).is_empty()
   })
 }
@@ -207,7 +192,7 @@ test "a report that's set aside stays final, and its tester still sees it and th
   play(() => {
     Spoiled { id, rima, hala, omar, .. } = spoiled_puzzle()
     her_report = hala.send(Server.reports.mine(id))
-    for name in ["hala", "omar"] { mark_aside(rima, id, name) }
+    for name in ["hala", "omar"] { set_aside(rima, id, name) }
     expect hala.send(Server.reports.mine(id)) == her_report
     expect omar.send(Server.findings.of_puzzle(id)) == rima.send(Server.findings.of_puzzle(id))
     expect rima.send(Server.testers.remove(id, Seen.of(listed(rima, id, "omar")))) fails e

@@ -1,8 +1,9 @@
 import test_tabs { css, role }
 import server/scenarios { TestClient }
 import ./account { joined, signed_in }
+import ./helpers/steps { lock }
 import ./main { play }
-import ./puzzles { lock }
+import ./puzzles
 
 with scenarios
 
