@@ -5,14 +5,15 @@ import server/two_worlds
 import ../share/grid { Contents, Word, Wording }
 import ../share/solving { Entry, Spelling }
 import ./account { joined, signed_in }
+import ./helpers/samples { small_draft, small_puzzle }
 import ./helpers/steps {
   accept, discard, hand_in, let_in, listed, lock, new_tester, seen_report, set_aside,
   waiting_tester, write,
 }
 import ./main { play }
 import ./people { invited, use_invitations }
-import ./words { small_draft }
-import ./puzzles { open_puzzle }
+import ./words
+import ./puzzles
 import ./reports
 import ./testers
 import ./findings
@@ -56,7 +57,7 @@ test "nobody else can tell what's in an unfinished report, even the compiler" wi
   set_time_limit(5m)
   two_worlds.run(play, worlds => {
     rima = joined("rima")
-    id = open_puzzle(rima)
+    id = small_puzzle(rima)
     (omar, nada) = (new_tester(rima, id, "omar"), new_tester(rima, id, "nada"))
     (mal, admin) = (waiting_tester(id, "mal"), signed_in("admin"))
     _ = worlds.secretly(
@@ -77,7 +78,7 @@ test "nobody else can tell that an unfinished report has a mark" with scenarios 
   set_time_limit(5m)
   two_worlds.run(play, worlds => {
     rima = joined("rima")
-    id = open_puzzle(rima)
+    id = small_puzzle(rima)
     (hala, ziad) = (new_tester(rima, id, "hala"), new_tester(rima, id, "ziad"))
     (mal, admin) = (waiting_tester(id, "mal"), signed_in("admin"))
     use_report(hala, id)
@@ -101,7 +102,7 @@ test "a tester who hasn't finished can't tell that someone has, or how they did"
     play,
     worlds => {
       rima = joined("rima")
-      id = open_puzzle(rima)
+      id = small_puzzle(rima)
       (omar, nada) = (new_tester(rima, id, "omar"), new_tester(rima, id, "nada"))
       (mal, admin) = (waiting_tester(id, "mal"), signed_in("admin"))
       _ = worlds.secretly(owner: omar, outsiders: [nada, mal, admin], () => {
@@ -172,7 +173,7 @@ test "a tester who hasn't finished can't tell that an answer has been accepted" 
     play,
     worlds => {
       rima = joined("rima")
-      id = open_puzzle(rima)
+      id = small_puzzle(rima)
       hand_in(new_tester(rima, id, "omar"), id, [(2, "نهر")])
       (nada, mal) = (new_tester(rima, id, "nada"), waiting_tester(id, "mal"))
       admin = signed_in("admin")
@@ -197,7 +198,7 @@ test "a tester who hasn't finished can't tell that a report is set aside" with s
     play,
     worlds => {
       rima = joined("rima")
-      id = open_puzzle(rima)
+      id = small_puzzle(rima)
       hand_in(new_tester(rima, id, "omar"), id, [])
       (nada, mal) = (new_tester(rima, id, "nada"), waiting_tester(id, "mal"))
       (admin, omar_id) = (signed_in("admin"), listed(rima, id, "omar").id)
@@ -227,7 +228,7 @@ test "finishing a copy tells nobody how its original went" with scenarios {
     play,
     worlds => {
       rima = joined("rima")
-      id = open_puzzle(rima)
+      id = small_puzzle(rima)
       (omar, nada) = (new_tester(rima, id, "omar"), new_tester(rima, id, "nada"))
       (mal, admin) = (waiting_tester(id, "mal"), signed_in("admin"))
       copy_id = rima.send(Server.puzzles.revise(id))
@@ -271,7 +272,7 @@ test "a tester can't tell who else has asked to test" with scenarios {
   set_time_limit(5m)
   two_worlds.run(play, worlds => {
     (rima, omar, admin) = (joined("rima"), joined("omar"), signed_in("admin"))
-    id = open_puzzle(rima)
+    id = small_puzzle(rima)
     (nada, mal) = (new_tester(rima, id, "nada"), waiting_tester(id, "mal"))
     _ = worlds.secretly(
       owner: omar,
@@ -359,7 +360,7 @@ fn set_up_draft(compiler: TestClient, name: Str) {
 
 // Returns a tester who is still solving one of the compiler's puzzles, and has finished another.
 fn set_up_testing(compiler: TestClient, volunteer: TestClient, name: Str) -> TestClient {
-  (done, id) = (open_puzzle(compiler, "{name}'s first"), open_puzzle(compiler, "{name}'s second"))
+  (done, id) = (small_puzzle(compiler, "{name}'s first"), small_puzzle(compiler, "{name}'s second"))
   tester = new_tester(compiler, done, "tester-{name}")
   let_in(compiler, id, tester)
   for puzzle_id in [done, id] { volunteer.send(Server.testers.volunteer(puzzle_id)) }

@@ -2,23 +2,12 @@
 import test_tabs { BrowserTab, css }
 import server/scenarios { TestClient }
 import ./account { joined }
-import ./helpers/steps { hand_in, lock, new_tester, reword, write }
+import ./helpers/samples { moon_draft }
+import ./helpers/steps { hand_in, lock, new_tester, write }
 import ./main { play }
-import ./marks { download, moon_puzzle }
-import ./puzzles
-import ./words
+import ./marks { download }
 
 with scenarios, test_tabs
-
-// Returns the id of a draft of the moon puzzle that has these five clues.
-fn draft_with(compiler: TestClient, clues: [Str]) -> Text {
-  id = compiler.send(Server.puzzles.revise(moon_puzzle(compiler)))
-  for at, word in compiler.send(Server.words.list(id)).words {
-    reword(compiler, id, word, word.answer, clues[at])
-  }
-
-  id
-}
 
 // The page has to show the clue `times` times, and the browser has to lay each out right to left.
 fn expect_right_to_left(tab: BrowserTab, clue: Str, times: Int) {
@@ -30,7 +19,7 @@ test "a tester's clues run right to left, even one that starts in Latin or is on
   set_time_limit(120s)
   play(() => {
     rima = joined("rima")
-    id = draft_with(rima, ["Moon بالعربية", "1975", "دكان", "أداة الكتابة", "أعطى"])
+    id = moon_draft(rima, ["Moon بالعربية", "1975", "دكان", "أداة الكتابة", "أعطى"])
     lock(rima, id)
     hala = new_tester(rima, id, "hala")
     tab = hala.open_tab("/puzzles/{id}/report?lang={each("en", "ar")}")
@@ -50,7 +39,7 @@ test "every screen shows a clue right to left, whatever it starts with" {
     rima = joined("rima")
     clue = each("Moon بالعربية", "1975", "(3) H2O ماء", "Who?", "كوكب Mars")
     language = each("en", "ar")
-    id = draft_with(rima, [clue, "أداة نفي", "دكان", "أداة الكتابة", "أعطى"])
+    id = moon_draft(rima, [clue, "أداة نفي", "دكان", "أداة الكتابة", "أعطى"])
 
     // The list of words has it, and then so does the choice of words to cross the third.
     desk = rima.open_tab("/puzzles/{id}/words?lang={language}")
@@ -81,7 +70,7 @@ test "every screen shows a clue right to left, whatever it starts with" {
 test "a refusal that quotes a clue has it run right to left" {
   play(() => {
     rima = joined("rima")
-    id = draft_with(rima, ["Moon بالعربية", "1975", "Moon بالعربية", "أداة الكتابة", "أعطى"])
+    id = moon_draft(rima, ["Moon بالعربية", "1975", "Moon بالعربية", "أداة الكتابة", "أعطى"])
     expect lock(rima, id) fails e and e.message.contains("“\u{2067}Moon بالعربية\u{2069}”")
   })
 }

@@ -1,30 +1,13 @@
 import test_tabs { BrowserTab, css, open_tab }
 import server/scenarios { TestClient, becomes_true, kill, start, wait }
 import ./account { joined, signed_in }
+import ./helpers/samples { Spoiled, small_puzzle, spoiled_arabic, tested_small }
 import ./helpers/steps { accept, hand_in, let_in, new_tester, set_aside, write }
 import ./main { play }
-import ./puzzles { open_puzzle }
-import ./testers { Spoiled, spoiled_puzzle }
+import ./puzzles
+import ./testers
 
 with scenarios
-
-// Three testers have finished Rima's puzzle. Ziad hasn't, and would change its colors if he
-// counted. Returns Rima, Ziad and the puzzle's id.
-pub fn tested_puzzle() -> (TestClient, TestClient, Text) {
-  rima = joined("rima")
-  id = open_puzzle(rima)
-  hand_in(new_tester(rima, id, "hala"), id, [(2, "بحر"), (3, "وتر"), (1, "بيروت"), (4, "ناي")])
-  hand_in(
-    new_tester(rima, id, "nada"),
-    id,
-    [(4, "عود"), (2, "بحر"), (1, "بيروت"), (3, "وتر")],
-    note: "Too easy",
-  )
-  hand_in(new_tester(rima, id, "omar"), id, [(3, "وتر"), (2, "بحر")])
-  ziad = new_tester(rima, id, "ziad")
-  write(ziad, id, [(4, "ناي")])
-  (rima, ziad, id)
-}
 
 fn letters_had(viewer: TestClient, id: Str) -> List<Text> {
   viewer.send(Server.findings.of_puzzle(id)).solves.map(solve => {
@@ -34,7 +17,7 @@ fn letters_had(viewer: TestClient, id: Str) -> List<Text> {
 
 test "the compiler sees the final reports and no others, even after a restart" {
   play(() => {
-    (rima, _, id) = tested_puzzle()
+    (rima, _, id) = tested_small()
     kill()
     start([])
     expect letters_had(rima, id) == ["hala 2001", "nada 1011", "omar 2000"]
@@ -43,7 +26,7 @@ test "the compiler sees the final reports and no others, even after a restart" {
 
 test "a tester sees the results once their own report is final, and not when testing closes" {
   play(() => {
-    (rima, ziad, id) = tested_puzzle()
+    (rima, ziad, id) = tested_small()
     for is_open in [false, true] {
       rima.send(Server.puzzles.set_open(id, is_open))
       expect letters_had(ziad, id) fails e
@@ -57,8 +40,8 @@ test "a tester sees the results once their own report is final, and not when tes
 
 test "finishing another puzzle, waiting to be let in or being the admin shows no results" {
   play(() => {
-    (rima, _, id) = tested_puzzle()
-    other = open_puzzle(rima)
+    (rima, _, id) = tested_small()
+    other = small_puzzle(rima)
     mal = new_tester(rima, other, "mal")
     hand_in(mal, other, [])
     expect letters_had(mal, other) == ["mal 0000"]
@@ -78,7 +61,7 @@ fn words_solved(viewer: TestClient, id: Str) -> List<Text> {
 test "an accepted answer counts for all who wrote it, and undoing one leaves the others" {
   play(() => {
     rima = joined("rima")
-    id = open_puzzle(rima)
+    id = small_puzzle(rima)
     hand_in(new_tester(rima, id, "hala"), id, [(2, "نهر"), (4, "عود")])
     hand_in(new_tester(rima, id, "nada"), id, [(2, "نَهر"), (3, "عود")])
     hand_in(new_tester(rima, id, "omar"), id, [(2, "بئر")])
@@ -95,7 +78,7 @@ test "an accepted answer counts for all who wrote it, and undoing one leaves the
 test "the results are those of a puzzle that never had the reports that are set aside" {
   play(() => {
     rima = joined("rima")
-    (id, twin) = (open_puzzle(rima), open_puzzle(rima))
+    (id, twin) = (small_puzzle(rima), small_puzzle(rima))
     reports: [(Str, List<(Int, Str)>)] = [
       ("hala", [(2, "بحر"), (1, "بيروت")]),
       ("nada", [(1, "بيروت"), (4, "عود")]),
@@ -125,7 +108,7 @@ test "the results are those of a puzzle that never had the reports that are set 
 
 test "the totals, the table and the download match a count by hand" with test_tabs {
   play(() => {
-    (rima, _, _) = tested_puzzle()
+    (rima, _, _) = tested_small()
     tab = rima.open_tab("/")
     tab.click("Sunday")
     expect tab.texts(css(".legend .count")) == ["2", "1", "1"]
@@ -149,7 +132,7 @@ test "the results appear for a tester and the compiler when the first report is 
     with test_tabs {
   play(() => {
     rima = joined("rima")
-    id = open_puzzle(rima)
+    id = small_puzzle(rima)
     desk = rima.open_tab("/puzzles/{id}/results")
     omar = new_tester(rima, id, "omar").open_tab("/puzzles/{id}/results")
     expect desk.screen().contains("No report is final yet.")
@@ -176,7 +159,7 @@ fn filled_squares(tab: BrowserTab) -> List<Int> {
 test "the network colors each word, and points each crossing the way that help went"
     with test_tabs {
   play(() => {
-    (rima, _, id) = tested_puzzle()
+    (rima, _, id) = tested_small()
     tab = rima.open_tab("/puzzles/{id}/results")
     expect tab.texts(css(".word.opener")) == ["بحر", "وتر"]
     expect tab.texts(css(".word.needed_help")) == ["بيروت"]
@@ -197,7 +180,7 @@ test "the network colors each word, and points each crossing the way that help w
 
 test "one tester's network can be replayed an answer at a time" with test_tabs {
   play(() => {
-    (rima, _, id) = tested_puzzle()
+    (rima, _, id) = tested_small()
     tab = rima.open_tab("/puzzles/{id}/results")
     tab.type("Whose results", "nada")
     expect tab.texts(css(".word")) == ["بيروت3", "بحر2", "وتر4", "ناي1"]
@@ -228,7 +211,7 @@ test "one tester's network can be replayed an answer at a time" with test_tabs {
 
 test "a replay gives a wrong answer its letters as they come, and not before" with test_tabs {
   play(() => {
-    (rima, _, id) = tested_puzzle()
+    (rima, _, id) = tested_small()
     tab = rima.open_tab("/puzzles/{id}/results")
 
     // She began by getting the flute wrong, and got Beirut, which crosses it, third.
@@ -243,7 +226,7 @@ test "a replay gives a wrong answer its letters as they come, and not before" wi
 test "choosing a word tells how many letters each tester had for it, and from where"
     with test_tabs {
   play(() => {
-    (rima, _, id) = tested_puzzle()
+    (rima, _, id) = tested_small()
     tab = rima.open_tab("/puzzles/{id}/results")
     expect tab.texts(css(".shortlist strong")) == ["بحر", "وتر", "ناي", "ناي"]
     tab.click("بيروت: Needed help")
@@ -293,7 +276,7 @@ test "the example, with its marks and its legend, is all in Arabic for whoever a
 test "only the compiler can count a slip as right, and it then gives help" with test_tabs {
   play(() => {
     rima = joined("rima")
-    id = open_puzzle(rima)
+    id = small_puzzle(rima)
     omar = new_tester(rima, id, "omar")
     accepting = Server.findings.set_accepted(id, Spelling { word_id: 1, written: "بيروث" }, true)
     write(omar, id, [(1, "بيروث"), (2, "بحر")])
@@ -315,7 +298,7 @@ test "only the compiler can count a slip as right, and it then gives help" with 
 
 test "an arrow is drawn from the word that helped, toward the word that it helped" with test_tabs {
   play(() => {
-    (rima, _, id) = tested_puzzle()
+    (rima, _, id) = tested_small()
     tab = rima.open_tab("/puzzles/{id}/results")
     ends = ["x1", "x2"].map(end => first_number(tab, ".network line:first-of-type", end))
     [beirut, sea] =
@@ -335,7 +318,7 @@ test "setting blank reports aside mends the results, and counting them again und
     with test_tabs {
   set_time_limit(120s)
   play(() => {
-    Spoiled { id, rima, hala, omar, .. } = spoiled_puzzle()
+    Spoiled { id, rima, hala, omar, .. } = spoiled_arabic()
     tab = rima.open_tab("/puzzles/{id}/results")
     at_first = tab.screen()
     expect tab.count(css(".word.dead_end")) == 4 and tab.count(css(".alert")) == 0
@@ -392,7 +375,7 @@ fn expect_only_hala_counts(viewer: TestClient, id: Str) {
 test "a report that's set aside as it's replayed leaves the arrows, shortlists and download"
     with test_tabs {
   play(() => {
-    (rima, _, id) = tested_puzzle()
+    (rima, _, id) = tested_small()
     tab = rima.open_tab("/puzzles/{id}/results")
     tab.type("Whose results", "nada")
     set_aside(rima, id, "nada")
@@ -414,7 +397,7 @@ test "a report that's set aside as it's replayed leaves the arrows, shortlists a
 test "the compiler is told what accepting an answer is for, and it outlasts setting its report aside"
     with test_tabs {
   play(() => {
-    Spoiled { id, rima, hala, ziad, .. } = spoiled_puzzle()
+    Spoiled { id, rima, hala, ziad, .. } = spoiled_arabic()
     for name in ["omar", "nada"] { set_aside(rima, id, name) }
     for tester in [ziad, new_tester(rima, id, "layla")] {
       hand_in(tester, id, [(2, "نهر"), (1, "بيروت")])
@@ -443,7 +426,7 @@ test "the compiler is told what accepting an answer is for, and it outlasts sett
 
 test "a solving tester's page is sent nothing when a report is set aside" with test_tabs {
   play(() => {
-    Spoiled { id, rima, ziad, .. } = spoiled_puzzle()
+    Spoiled { id, rima, ziad, .. } = spoiled_arabic()
     tab = ziad.open_tab("/puzzles/{id}/report")
     wait(3s)
     before = tab.received_text()

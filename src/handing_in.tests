@@ -2,9 +2,10 @@
 import test_tabs { BrowserTab, css }
 import server/scenarios { TestClient, wait }
 import ./account { joined }
+import ./helpers/samples { moon_puzzle }
 import ./helpers/steps { listed, new_tester, saved_lines, write }
 import ./main { play }
-import ./marks { moon_puzzle, panel }
+import ./marks { panel }
 
 with scenarios, test_tabs
 

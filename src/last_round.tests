@@ -4,45 +4,18 @@ import test_tabs { BrowserTab, css, open_blank_tab, open_tab }
 import server/scenarios { TestClient, kill, start, wait }
 import ../share/grid { Word, Wording }
 import ./account { joined, signed_in }
+import ./helpers/samples { Rounds, marked_moon, moon_draft, moon_puzzle, moon_rows, two_rounds }
 import ./helpers/steps {
-  accept, discard, hand_in, let_in, lock, new_tester, reword, saved_word, set_aside, write,
+  accept, discard, hand_in, let_in, new_tester, respell, saved_word, set_aside, test_with, write,
 }
 import ./main { play }
-import ./marks { download, moon_puzzle, reported }
+import ./marks { download }
 import ./puzzles
 import ./testers
 import ./findings
 import ./words
 
 with scenarios
-
-fn respell(compiler: TestClient, id: Str, word_id: Int, answer: Str) {
-  saved = saved_word(compiler, id, word_id)
-  reword(compiler, id, saved, answer, saved.clue)
-}
-
-// Starts testing a draft, and has Hala hand in a report on it.
-fn test_with_hala(rima: TestClient, hala: TestClient, id: Str, lines: [(Int, Str)] = []) {
-  lock(rima, id)
-  let_in(rima, id, hala)
-  hand_in(hala, id, lines)
-}
-
-data Rounds { rima: TestClient, hala: TestClient, original: Text, id: Text }
-
-// The original has three final reports. Its copy has a new clue, a new spelling and a new answer,
-// and only Hala's report.
-fn two_rounds() -> Rounds {
-  (rima, hala, original) = reported()
-  before = rima.send(Server.findings.of_puzzle(original))
-  id = rima.send(Server.puzzles.revise(original))
-  reword(rima, id, saved_word(rima, id, 2), "لن", "Will not")
-  respell(rima, id, 1, "قَمَر")
-  respell(rima, id, 3, "محب")
-  test_with_hala(rima, hala, id, [(2, "لن"), (4, "قلم"), (5, "منح"), (3, "محب")])
-  expect rima.send(Server.findings.of_puzzle(original)) == before
-  Rounds { rima, hala, original, id }
-}
 
 // Each old word's id, and its colors as testers said and by order alone.
 fn colors(viewer: TestClient, id: Str) -> List<Text>? {
@@ -99,7 +72,7 @@ test "the last round stays when either puzzle is renamed or closed" {
 
 test "a word keeps its color if its answer is put back or its crossings go, and not if it moves" {
   play(() => {
-    (rima, hala, original) = reported()
+    (rima, hala, original) = marked_moon()
     id = rima.send(Server.puzzles.revise(original))
     for answer in ["محب", "محل"] { respell(rima, id, 3, answer) }
     for (a, b) in [(1, 4), (1, 5), (2, 4), (2, 5)] {
@@ -109,20 +82,20 @@ test "a word keeps its color if its answer is put back or its crossings go, and 
     // The first two words swap their answers.
     respell(rima, id, 1, "لن")
     respell(rima, id, 2, "قمر")
-    test_with_hala(rima, hala, id)
+    test_with(rima, id, hala)
     expect colors(rima, id) == ["3 dead_end dead_end"] + at_first[2..]
   })
 }
 
 test "a copy that's emptied and typed in again has only new words" {
   play(() => {
-    (rima, _, original) = reported()
+    (rima, _, original) = marked_moon()
     id = rima.send(Server.puzzles.revise(original))
     for word_id in 1..=5 {
       rima.send(Server.words.remove(id, Seen.of(saved_word(rima, id, word_id))))
     }
 
-    rima.send(Server.words.read_grid(id, "قمر\nلن#\nمحل"))
+    rima.send(Server.words.read_grid(id, moon_rows))
     expect colors(rima, id) == List<Text>()
   })
 }
@@ -158,9 +131,9 @@ test "a copy's tester gets the last round only once their reports on both puzzle
 test "a copy of a draft has no last round, even once both are tested" {
   play(() => {
     (rima, hala) = (joined("rima"), joined("hala"))
-    draft = rima.send(Server.puzzles.revise(moon_puzzle(rima)))
+    draft = moon_draft(rima)
     id = rima.send(Server.puzzles.revise(draft))
-    for it in [draft, id] { test_with_hala(rima, hala, it) }
+    for it in [draft, id] { test_with(rima, it, hala) }
     expect colors(rima, id) is none and colors(hala, id) is none
   })
 }
@@ -286,7 +259,7 @@ test "a copy of a copy looks back one round, and a word that's added again is ne
     rima.send(Server.words.remove(third, Seen.of(gave)))
     rima.send(Server.words.add(third, gave.wording()))
     for other in 1..=3 { rima.send(Server.words.set_crossing(third, other, 6, true)) }
-    test_with_hala(rima, hala, third)
+    test_with(rima, third, hala)
 
     expected: List<Text> = [
       "قَمَر: Dead end, Dead end",
@@ -321,7 +294,7 @@ test "a copy's results open, with no column, once its original is deleted" with 
     original = moon_puzzle(rima)
     id = rima.send(Server.puzzles.revise(original))
     discard(rima, original)
-    test_with_hala(rima, hala, id)
+    test_with(rima, id, hala)
     for viewer in [rima, hala] { expect_no_column(viewer.open_tab("/puzzles/{id}/results")) }
   })
 }
@@ -379,7 +352,7 @@ test "the table fits at 1280 pixels, even with twenty letters and a long clue" w
     third = rima.send(Server.puzzles.revise(id))
     longest = Wording { answer: "مستشفيات".repeat(2) + "صحية", clue: "خطة بعيدة المدى ".repeat(7) }
     rima.send(Server.words.add(third, longest))
-    test_with_hala(rima, hala, third, [(2, "لن"), (4, "قلم")])
+    test_with(rima, third, hala, [(2, "لن"), (4, "قلم")])
 
     tab = rima.open_tab("/")
     for language in ["en", "ar"] {

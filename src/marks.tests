@@ -5,30 +5,16 @@ import test_tabs { BrowserTab, css }
 import server/scenarios { TestClient, kill, start, wait }
 import ../share/solving { Mark, Spelling }
 import ./account { joined }
+import ./helpers/samples { hand_in_three, marked_moon, moon_puzzle }
 import ./helpers/steps {
-  accept, hand_in, let_in, listed, lock, new_tester, reword, saved_lines, seen_report, set_aside,
-  write,
+  accept, hand_in, let_in, listed, lock, new_tester, saved_lines, seen_report, set_aside, write,
 }
 import ./main { play }
 import ./puzzles
 import ./reports
 import ./findings { arrows }
-import ./words
 
 with scenarios
-
-// Opens a puzzle in which قمر (1), لن (2) and محل (3) each cross both قلم (4) and منح (5).
-pub fn moon_puzzle(compiler: TestClient) -> Text {
-  id = compiler.send(Server.puzzles.create("Sunday"))
-  compiler.send(Server.words.read_grid(id, "قمر\nلن#\nمحل"))
-  clues = ["Moon", "Never", "Shop", "Pen", "Gave"]
-  for at, word in compiler.send(Server.words.list(id)).words {
-    reword(compiler, id, word, word.answer, clues[at])
-  }
-
-  lock(compiler, id)
-  id
-}
 
 // Returns Rima, Ziad and the id of her puzzle, in which he has written just the pen.
 fn begun() -> (TestClient, TestClient, Text) {
@@ -196,32 +182,6 @@ test "an answer can be taken out while its mark is still being saved" with test_
 
 // ## In the results
 
-// Returns Rima, Hala and the id of a puzzle that has three final reports.
-pub fn reported() -> (TestClient, TestClient, Text) {
-  rima = joined("rima")
-  id = moon_puzzle(rima)
-  testers = ["hala", "omar", "nada"].map(name => new_tester(rima, id, name))
-  hand_in_three(testers, id, has_marks: true)
-  (rima, testers[0], id)
-}
-
-fn hand_in_three(testers: [TestClient], id: Str, has_marks: Bool) {
-  reports: [List<(Int, Str, Mark?)>] = [
-    [(1, "قمر", none), (4, "قلم", :knew_it), (3, "محل", :knew_it), (5, "منح", :letters_only)],
-    [(1, "قمر", none), (4, "قلم", none), (2, "لن", :letters_only)],
-    [(1, "قمر", :letters_only), (4, "قلم", :knew_it), (5, "منع", :knew_it)],
-  ]
-
-  for at, tester in testers {
-    for (word_id, written, mark) in reports[at] {
-      write(tester, id, [(word_id, written)])
-      if has_marks { tester.send(Server.reports.set_mark(id, word_id, mark)) }
-    }
-
-    hand_in(tester, id, [])
-  }
-}
-
 fn table_row(tab: BrowserTab, answer: Str) -> Text {
   tab.texts(css("tbody tr")).filter(it => it.starts_with(answer)).join("|")
 }
@@ -252,7 +212,7 @@ pub fn panel(tab: BrowserTab, answer: Str) -> List<Text> {
 test "as testers said, the table, the download, the arrows and the panels match a count by hand"
     with test_tabs {
   play(() => {
-    (_, hala, id) = reported()
+    (_, hala, id) = marked_moon()
     tab = hala.open_tab("/puzzles/{id}/results")
     expect tab.texts(css("tbody tr")) == [
       "قمر Moon Opener 3 of 3 3 0.0 2 0 0",
@@ -289,7 +249,7 @@ test "as testers said, the table, the download, the arrows and the panels match 
 test "a replay follows the marks, and a word fills itself in with its last crossing"
     with test_tabs {
   play(() => {
-    (rima, _, id) = reported()
+    (rima, _, id) = marked_moon()
     tab = rima.open_tab("/puzzles/{id}/results")
     tab.type("Whose results", "hala")
     expect tab.has_text(css(".replay"), "4 of 4")
@@ -315,7 +275,7 @@ fn expect_to_rewrite(tab: BrowserTab, answers: [Text]) {
 test "the clues to rewrite are listed, and have a sign in the network for all testers"
     with test_tabs {
   play(() => {
-    (rima, _, id) = reported()
+    (rima, _, id) = marked_moon()
     tab = rima.open_tab("/puzzles/{id}/results")
     expect_to_rewrite(tab, ["لن", "منح"])
     expect tab.is_visible("منح: Dead end, with a clue to rewrite")
@@ -328,7 +288,7 @@ test "the clues to rewrite are listed, and have a sign in the network for all te
 
 test "a report that's set aside counts toward no mark, sign or list" with test_tabs {
   play(() => {
-    (rima, _, id) = reported()
+    (rima, _, id) = marked_moon()
     tab = rima.open_tab("/puzzles/{id}/results")
     at_first = tab.screen()
     set_aside(rima, id, "hala")
@@ -386,7 +346,7 @@ test "by order alone, the page and the download are those of the same reports wi
 test "the switch keeps the tester, the step and the word, and changes nobody else's page"
     with test_tabs {
   play(() => {
-    (rima, hala, id) = reported()
+    (rima, hala, id) = marked_moon()
     (tab, desk) = (hala.open_tab("/puzzles/{id}/results"), rima.open_tab("/puzzles/{id}/results"))
     at_first = desk.screen()
     tab.type("Whose results", "hala")
@@ -407,7 +367,7 @@ test "the switch keeps the tester, the step and the word, and changes nobody els
 
 test "a table that's sorted by a mark goes back to its usual order by order alone" with test_tabs {
   play(() => {
-    (rima, _, id) = reported()
+    (rima, _, id) = marked_moon()
     tab = rima.open_tab("/puzzles/{id}/results")
     tab.click(css("th button", showing: "Letters only"))
     expect tab.texts(css("tbody strong"))[3..] == ["منح", "لن"]
@@ -419,7 +379,7 @@ test "a table that's sorted by a mark goes back to its usual order by order alon
 test "an accepted answer's mark counts, and its letters fill a word in, until that's undone"
     with test_tabs {
   play(() => {
-    (rima, _, id) = reported()
+    (rima, _, id) = marked_moon()
     tab = rima.open_tab("/puzzles/{id}/results")
     at_first = tab.screen()
     _ = panel(tab, "منح")
@@ -444,7 +404,7 @@ test "an accepted answer's mark counts, and its letters fill a word in, until th
 test "a word fills itself in if it's left blank, and never if it has a wrong answer"
     with test_tabs {
   play(() => {
-    (rima, _, original) = reported()
+    (rima, _, original) = marked_moon()
     id = rima.send(Server.puzzles.revise(original))
     lock(rima, id)
     layla = new_tester(rima, id, "layla")

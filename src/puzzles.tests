@@ -2,18 +2,12 @@ import test_tabs { BrowserTab, css, open_tab, role }
 import server/scenarios { TestClient, anonymous, kill, start, wait }
 import ../share/grid { Word, Wording, grid_of }
 import ./account { join_by_form, joined, signed_in }
+import ./helpers/samples { arabic_draft, moon_rows, small_draft }
 import ./helpers/steps { discard, lock, reword }
 import ./main { play }
-import ./words { arabic_draft, small_draft }
+import ./words
 
 with scenarios
-
-// Returns the id of a `small_draft` that's open to testers.
-pub fn open_puzzle(compiler: TestClient, title: Str = "Sunday") -> Text {
-  id = small_draft(compiler, title)
-  lock(compiler, id)
-  id
-}
 
 test "a newcomer starts two drafts, and sees the newer one first" with test_tabs {
   play(() => {
@@ -378,7 +372,7 @@ test "words that are typed in another tab while the question is open aren't dele
     id = rima.send(Server.puzzles.create("Sunday"))
     (tab, other) = (rima.open_tab("/puzzles/{id}/words"), rima.open_tab("/puzzles/{id}/words"))
     press_delete(tab)
-    other.type(css("textarea"), "قمر\nلن#\nمحل")
+    other.type(css("textarea"), moon_rows)
     other.click(css("form:has(textarea) button"))
 
     // The first tab may or may not have heard of it by now.

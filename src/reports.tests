@@ -3,18 +3,19 @@ import test_tabs { BrowserTab, css, open_blank_tab }
 import server/scenarios { TestClient, wait }
 import ../share/grid { Wording }
 import ./account { joined }
+import ./helpers/samples { arabic_draft, small_puzzle }
 import ./helpers/steps { hand_in, let_in, listed, lock, new_tester, seen_report, write }
 import ./main { play }
-import ./puzzles { open_puzzle }
+import ./puzzles
 import ./testers
-import ./words { arabic_draft }
+import ./words
 
 with scenarios
 
 // Rima's puzzle, and Omar, who has solved the sea and then Beirut.
 fn half_solved() -> (TestClient, TestClient, Text) {
   rima = joined("rima")
-  id = open_puzzle(rima)
+  id = small_puzzle(rima)
   omar = new_tester(rima, id, "omar")
   write(omar, id, [(2, "بحر"), (1, "بيروت")])
   (rima, omar, id)

@@ -2,10 +2,11 @@ import calls { Seen }
 import server/scenarios { anonymous, checkpoint, wait }
 import ../share/grid { Wording }
 import ./account { joined, signed_in }
+import ./helpers/samples { small_puzzle }
 import ./helpers/steps { accept, discard, hand_in, new_tester, seen_contents }
 import ./main { play }
 import ./people { invited }
-import ./puzzles { open_puzzle }
+import ./puzzles
 import ./reports
 
 with scenarios
@@ -13,7 +14,7 @@ with scenarios
 test "a puzzle's id, which is all that its invitation link takes, stays out of the log" {
   play(() => {
     (rima, since) = (joined("rima"), checkpoint())
-    id = open_puzzle(rima)
+    id = small_puzzle(rima)
     expect since.was_logged("/_calls/puzzles/start_testing") and not since.was_logged(id)
   })
 }
@@ -22,7 +23,7 @@ test "nothing about a puzzle reaches the log or the mail, whether a call works o
   play(() => {
     since = checkpoint()
     (rima, mal) = (joined("rima"), joined("mal"))
-    id = open_puzzle(rima, "A private title")
+    id = small_puzzle(rima, "A private title")
     omar = new_tester(rima, id, "omar")
     hand_in(omar, id, [(2, "نهر")], note: "A private note")
     accept(rima, id, 2, "نهر")

@@ -4,9 +4,10 @@ import server/scenarios { TestClient, wait }
 import ../share/arabic
 import ../share/grid { Wording }
 import ./account { joined }
+import ./helpers/samples { arabic_draft }
 import ./helpers/steps { hand_in, lock, new_tester }
 import ./main { play }
-import ./words { arabic_draft }
+import ./words
 
 with scenarios
 

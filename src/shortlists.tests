@@ -3,10 +3,9 @@ import test_tabs { BoundingBox, BrowserTab, css }
 import server/scenarios { wait }
 import ../share/grid { Wording }
 import ./account { joined }
+import ./helpers/samples { moon_draft }
 import ./helpers/steps { hand_in, lock, new_tester }
 import ./main { play }
-import ./marks { moon_puzzle }
-import ./puzzles
 import ./words
 
 with scenarios, test_tabs
@@ -14,7 +13,7 @@ with scenarios, test_tabs
 // Opens the results of 40 words, 25 of which drew a wrong answer. They have all four shortlists.
 fn forty_words(language: Str) -> BrowserTab {
   rima = joined("rima")
-  id = rima.send(Server.puzzles.revise(moon_puzzle(rima)))
+  id = moon_draft(rima)
   var lines: List<(Int, Str)> = [(4, "قلم"), (5, "منح")]
   for word_id in 6..=40 {
     is_long = word_id == 30

@@ -3,9 +3,9 @@ import test_tabs { BrowserTab, css }
 import server/scenarios
 import ../share/grid { Wording }
 import ./account { joined }
-import ./helpers/steps { hand_in, let_in, lock }
+import ./helpers/samples { moon_draft }
+import ./helpers/steps { test_with }
 import ./main { play }
-import ./marks { moon_puzzle }
 import ./puzzles
 import ./words
 
@@ -15,15 +15,13 @@ with scenarios, test_tabs
 // languages and both views.
 fn expect_fits_with(added: [Wording]) {
   (rima, hala) = (joined("rima"), joined("hala"))
-  original = rima.send(Server.puzzles.revise(moon_puzzle(rima)))
+  original = moon_draft(rima)
   for wording in added { rima.send(Server.words.add(original, wording)) }
   tab = rima.open_tab("/")
   tab.resize(1280, 900)
   for has_last_round in [false, true] {
     id = if has_last_round { rima.send(Server.puzzles.revise(original)) } else { copy original }
-    lock(rima, id)
-    let_in(rima, id, hala)
-    hand_in(hala, id, [(2, "لن"), (4, "قلم")])
+    test_with(rima, id, hala, [(2, "لن"), (4, "قلم")])
     for language in ["en", "ar"] {
       tab.visit("/puzzles/{id}/results?lang={language}")
       expect tab.count(css("th")) == if has_last_round { 10 } else { 9 }

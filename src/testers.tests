@@ -2,11 +2,12 @@ import tasks
 import test_tabs { css, open_tab }
 import server/scenarios { TestClient, becomes_true, wait }
 import ./account { join_by_form, joined, signed_in }
-import ./helpers/steps { hand_in, listed, lock, new_tester, seen_contents, set_aside, write }
+import ./helpers/samples { Spoiled, small_draft, small_puzzle, spoiled_arabic }
+import ./helpers/steps { listed, lock, new_tester, seen_contents, set_aside, write }
 import ./main { play }
-import ./puzzles { open_puzzle }
+import ./puzzles
 import ./reports
-import ./words { arabic_draft, small_draft }
+import ./words
 import ./findings
 
 with scenarios
@@ -14,7 +15,7 @@ with scenarios
 test "only the compiler sees who has asked, and lets them in or turns them away" {
   play(() => {
     (rima, mal) = (joined("rima"), joined("mal"))
-    id = open_puzzle(rima)
+    id = small_puzzle(rima)
     omar = new_tester(rima, id, "omar")
     mal.send(Server.testers.volunteer(id))
     asking = listed(rima, id, "mal")
@@ -33,7 +34,7 @@ test "only the compiler sees who has asked, and lets them in or turns them away"
 test "a tester can't read the answers, copy them, or manage the puzzle" {
   play(() => {
     rima = joined("rima")
-    id = open_puzzle(rima)
+    id = small_puzzle(rima)
     omar = new_tester(rima, id, "omar")
     seen = seen_contents(rima, id)
     expect omar.send(Server.words.list(id)) fails e and e.kind is :forbidden
@@ -47,7 +48,7 @@ test "a tester can't read the answers, copy them, or manage the puzzle" {
 test "until they're let in, someone sees only a puzzle's title, its compiler and its stage" {
   play(() => {
     (rima, mal) = (joined("rima"), joined("mal"))
-    id = open_puzzle(rima)
+    id = small_puzzle(rima)
     expect new_tester(rima, id, "omar").send(Server.puzzles.one(id)).created is not none
 
     // A new field won't compile until it's listed here, as a reminder that they'd see it too.
@@ -72,7 +73,7 @@ test "until they're let in, someone sees only a puzzle's title, its compiler and
 test "neither its link nor its place in a list tells an outsider when a puzzle was made" {
   play(() => {
     (rima, mal) = (joined("rima"), joined("mal"))
-    var ids: List<Text> = [open_puzzle(rima)]
+    var ids: List<Text> = [small_puzzle(rima)]
     for _ in 0..7 { ids.push(rima.send(Server.puzzles.revise(ids[0]))) }
     for _ in 0..7 { ids.push(rima.send(Server.puzzles.create("Monday"))) }
     expect Set.of(ids.map(id => Text(id[..6]))).size == ids.size
@@ -88,7 +89,7 @@ test "neither its link nor its place in a list tells an outsider when a puzzle w
 test "nobody volunteers for their own puzzle, a draft, or one that's closed" {
   play(() => {
     (rima, omar) = (joined("rima"), joined("omar"))
-    id = open_puzzle(rima)
+    id = small_puzzle(rima)
     expect rima.send(Server.testers.volunteer(id)) fails e and e.kind is :forbidden
     expect omar.send(Server.testers.volunteer(small_draft(rima))) fails e and e.kind is :not_found
     rima.send(Server.puzzles.set_open(id, false))
@@ -99,7 +100,7 @@ test "nobody volunteers for their own puzzle, a draft, or one that's closed" {
 test "a puzzle that has testers isn't deleted" {
   play(() => {
     rima = joined("rima")
-    id = open_puzzle(rima)
+    id = small_puzzle(rima)
     seen = seen_contents(rima, id)
     _ = new_tester(rima, id, "omar")
     expect rima.send(Server.puzzles.delete(id, Seen.of(:testing), seen)) fails e
@@ -110,7 +111,7 @@ test "a puzzle that has testers isn't deleted" {
 test "a newcomer follows the link, asks, is let in, and is then removed" with test_tabs {
   play(() => {
     rima = joined("rima")
-    id = open_puzzle(rima)
+    id = small_puzzle(rima)
     desk = rima.open_tab("/puzzles/{id}/testers")
     desk.click("Copy the link")
     expect desk.copied() is some(link)
@@ -138,35 +139,13 @@ test "a newcomer follows the link, asks, is let in, and is then removed" with te
 
 // ## Setting a report aside
 
-pub data Spoiled {
-  id: Text,
-  rima: TestClient,
-  hala: TestClient,
-  omar: TestClient,
-  ziad: TestClient,
-}
-
-// Rima's `arabic_draft`, which Hala has solved. Omar and Nada have handed in blank reports, and
-// Ziad is still solving.
-pub fn spoiled_puzzle() -> Spoiled {
-  rima = joined("rima")
-  id = arabic_draft(rima)
-  lock(rima, id)
-  (hala, omar) = (new_tester(rima, id, "hala"), new_tester(rima, id, "omar"))
-  hand_in(hala, id, [(2, "بحر"), (1, "بيروت"), (3, "وتر"), (4, "رمل")])
-  hand_in(omar, id, [], note: "Just looking")
-  hand_in(new_tester(rima, id, "nada"), id, [])
-  ziad = new_tester(rima, id, "ziad")
-  Spoiled { id, rima, hala, omar, ziad }
-}
-
 fn names_aside(compiler: TestClient, id: Str) -> List<Text> {
   compiler.send(Server.testers.list(id)).filter(it => it.is_set_aside).map(it => it.name).sorted()
 }
 
 test "only the compiler sets a report aside or counts it again, and only a final one" {
   play(() => {
-    Spoiled { id, rima, hala, omar, ziad } = spoiled_puzzle()
+    Spoiled { id, rima, hala, omar, ziad } = spoiled_arabic()
     rima.send(Server.puzzles.set_open(id, each(true, false)))
     expect names_aside(rima, id).is_empty()
     set_aside(rima, id, "omar")
@@ -190,7 +169,7 @@ test "only the compiler sets a report aside or counts it again, and only a final
 
 test "a report that's set aside stays final, and its tester still sees it and the results" {
   play(() => {
-    Spoiled { id, rima, hala, omar, .. } = spoiled_puzzle()
+    Spoiled { id, rima, hala, omar, .. } = spoiled_arabic()
     her_report = hala.send(Server.reports.mine(id))
     for name in ["hala", "omar"] { set_aside(rima, id, name) }
     expect hala.send(Server.reports.mine(id)) == her_report
@@ -204,7 +183,7 @@ test "a report that's set aside stays final, and its tester still sees it and th
 
 test "if a tester finishes just as their report is set aside, it's only set aside once it's final" {
   play(() => {
-    Spoiled { id, rima, ziad, .. } = spoiled_puzzle()
+    Spoiled { id, rima, ziad, .. } = spoiled_arabic()
     finishing = Server.reports.finish(id, Seen.of([]), "")
     setting = Server.testers.set_aside(id, listed(rima, id, "ziad").id, true)
     simulate(only: [], () => {
@@ -223,7 +202,7 @@ test "if a tester finishes just as their report is set aside, it's only set asid
 test "the compiler sets a final report aside on the Testers tab, and counts it again"
     with test_tabs {
   play(() => {
-    Spoiled { id, rima, .. } = spoiled_puzzle()
+    Spoiled { id, rima, .. } = spoiled_arabic()
     rima.send(Server.puzzles.set_open(id, each(true, false)))
     tab = rima.open_tab("/puzzles/{id}/testers")
     expect not tab.is_visible("Set aside ziad's report")

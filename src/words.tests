@@ -1,49 +1,12 @@
 import test_tabs { css, role }
 import server/scenarios { TestClient }
 import ./account { joined, signed_in }
+import ./helpers/samples { arabic_draft, small_draft }
 import ./helpers/steps { lock }
 import ./main { play }
 import ./puzzles
 
 with scenarios
-
-// Makes a draft in which Beirut (1) crosses the sea (2), a string (3) and a flute (4). Returns
-// its id.
-pub fn small_draft(compiler: TestClient, title: Str = "Sunday") -> Text {
-  id = compiler.send(Server.puzzles.create(title))
-  wordings = [("بيروت", "Capital"), ("بحر", "Sea"), ("وتر", "String"), ("ناي", "Flute")]
-  for (answer, clue) in wordings {
-    compiler.send(Server.words.add(id, Wording { answer, clue }))
-  }
-
-  for (a, b) in [(1, 2), (1, 3), (1, 4)] {
-    compiler.send(Server.words.set_crossing(id, a, b, true))
-  }
-
-  id
-}
-
-// The same with Arabic clues. Beirut (1) crosses the sea (2) and a string (3), and the sea crosses
-// sand (4).
-pub fn arabic_draft(compiler: TestClient) -> Text {
-  id = compiler.send(Server.puzzles.create("Sunday"))
-  wordings = [
-    ("بيروت", "عاصمة لبنان"),
-    ("بحر", "مُحيط صغير"),
-    ("وتر", "من أجزاء العود"),
-    ("رمل", "على الشاطئ"),
-  ]
-
-  for (answer, clue) in wordings {
-    compiler.send(Server.words.add(id, Wording { answer, clue }))
-  }
-
-  for (a, b) in [(1, 2), (1, 3), (2, 4)] {
-    compiler.send(Server.words.set_crossing(id, a, b, true))
-  }
-
-  id
-}
 
 test "an impossible crossing is explained, and isn't saved" {
   play(() => {

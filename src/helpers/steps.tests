@@ -21,6 +21,12 @@ pub fn reword(compiler: TestClient, id: Str, word: Word, answer: Str, clue: Str)
   _ = compiler.send(Server.words.reword(id, word.id, change))
 }
 
+// Changes a word's answer, and keeps its clue.
+pub fn respell(compiler: TestClient, id: Str, word_id: Int, answer: Str) {
+  saved = saved_word(compiler, id, word_id)
+  reword(compiler, id, saved, answer, saved.clue)
+}
+
 pub fn seen_contents(compiler: TestClient, id: Str) -> Seen<Contents> {
   Seen.of(compiler.send(Server.words.list(id)).contents())
 }
@@ -84,6 +90,13 @@ pub fn seen_report(tester: TestClient, id: Str) -> Seen<List<Entry>> {
 pub fn hand_in(tester: TestClient, id: Str, lines: [(Int, Str)], note: Str = "") {
   write(tester, id, lines)
   tester.send(Server.reports.finish(id, seen_report(tester, id), note))
+}
+
+// Starts testing a draft, and has one tester hand in these lines.
+pub fn test_with(compiler: TestClient, id: Str, tester: TestClient, lines: [(Int, Str)] = []) {
+  lock(compiler, id)
+  let_in(compiler, id, tester)
+  hand_in(tester, id, lines)
 }
 
 // ## What a compiler decides about final reports
