@@ -2,10 +2,10 @@
 import test_tabs { BrowserTab, css }
 import server/scenarios { TestClient }
 import ./account { joined }
+import ./helpers/page { download }
 import ./helpers/samples { moon_draft }
 import ./helpers/steps { hand_in, lock, new_tester, write }
 import ./main { play }
-import ./marks { download }
 
 with scenarios, test_tabs
 

@@ -1,6 +1,7 @@
 import test_tabs { BrowserTab, css, open_tab }
 import server/scenarios { TestClient, becomes_true, kill, start, wait }
 import ./account { joined, signed_in }
+import ./helpers/page { arrows, download }
 import ./helpers/samples { Spoiled, small_puzzle, spoiled_arabic, tested_small }
 import ./helpers/steps { accept, hand_in, let_in, new_tester, set_aside, write }
 import ./main { play }
@@ -121,8 +122,7 @@ test "the totals, the table and the download match a count by hand" with test_ta
     expect tab.attribute(css("tbody tr:nth-child(2) .tally"), "aria-label")
       == "2 from the clue alone, 1 with help, 0 never"
     expect tab.texts(css(".notes bdi")) == ["Too easy", "nada"]
-    tab.click("Download")
-    sheet = tab.downloads()[0].text().replace("\"", "")
+    sheet = download(tab).join("\n")
     expect sheet.contains("بيروت,Capital,Needed help,2,0,1.5,2")
     expect sheet.contains("وتر,String,Opener,3,2,0.3,1")
   })
@@ -143,12 +143,6 @@ test "the results appear for a tester and the compiler when the first report is 
     omar.click("Hand it in")
     expect omar.texts(css("tbody tr"))[0] == "بيروت Capital Dead end 0 of 1 0 – 0 0 0"
     expect becomes_true(2s, () => desk.texts(css(".legend .count")) == ["0", "0", "4"])
-  })
-}
-
-pub fn arrows(tab: BrowserTab) -> List<Text> {
-  List.filled_by(tab.count(css(".network line")), i => {
-    tab.attribute(css(".network line:nth-of-type({i + 1})"), "aria-label") else ""
   })
 }
 
@@ -385,8 +379,7 @@ test "a report that's set aside as it's replayed leaves the arrows, shortlists a
     // Only she got the flute wrong, or had help with the string.
     expect arrows(tab)[1] == "وتر helped with بيروت"
     expect tab.texts(css(".shortlist strong")) == ["بحر", "وتر"]
-    tab.click("Download")
-    expect tab.downloads()[0].text().replace("\"", "").contains("وتر,String,Opener,2,2,0.0,1")
+    expect download(tab).any(it => it.starts_with("وتر,String,Opener,2,2,0.0,1"))
 
     set_aside(rima, id, "nada", false)
     wait(3s)

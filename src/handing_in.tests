@@ -2,10 +2,10 @@
 import test_tabs { BrowserTab, css }
 import server/scenarios { TestClient, wait }
 import ./account { joined }
+import ./helpers/page { move_up, panel }
 import ./helpers/samples { moon_puzzle }
 import ./helpers/steps { listed, new_tester, saved_lines, write }
 import ./main { play }
-import ./marks { panel }
 
 with scenarios, test_tabs
 
@@ -22,12 +22,6 @@ fn three_answers() -> Scene {
 }
 
 fn Scene.is_final(self) -> Bool { listed(@rima, @id, "hala").standing is :finished }
-
-fn move_up(tab: BrowserTab, answer: Str) {
-  tab.press_in("Move {answer}", "space")
-  tab.press("up")
-  tab.press("space")
-}
 
 const check_it = "Your report isn't as you saw it, so it's still open. Press “Not yet”, and check its answers, order and marks."
 

@@ -4,12 +4,12 @@ import test_tabs { BrowserTab, css, open_blank_tab, open_tab }
 import server/scenarios { TestClient, kill, start, wait }
 import ../share/grid { Word, Wording }
 import ./account { joined, signed_in }
+import ./helpers/page { download, download_cells, touch_tab }
 import ./helpers/samples { Rounds, marked_moon, moon_draft, moon_puzzle, moon_rows, two_rounds }
 import ./helpers/steps {
   accept, discard, hand_in, let_in, new_tester, respell, saved_word, set_aside, test_with, write,
 }
 import ./main { play }
-import ./marks { download }
 import ./puzzles
 import ./testers
 import ./findings
@@ -148,7 +148,7 @@ fn headers(tab: BrowserTab) -> List<Text> {
 // Each word's answer, verdict and last round, in the puzzle's order. It checks that the table and
 // the download agree.
 fn shown(tab: BrowserTab) -> List<Text> {
-  lines = download(tab).map(line => line.split(',').list().map(cell => Text(cell)))
+  lines = download_cells(tab)
   expect lines[0][2..5] == ["Verdict", "Last round", "Solved by"]
     and headers(tab) == lines[0]
     and lines.all(cells => cells.size == lines[0].size)
@@ -329,8 +329,7 @@ test "the column and its download are in Arabic too" with test_tabs {
     Rounds { hala, id, .. } = two_rounds()
     tab = hala.open_tab("/puzzles/{id}/results?lang=ar")
     expect headers(tab)[2..4] == ["التصنيف", "الجولة السابقة"] and tab.is_visible("جديدة")
-    tab.click("تنزيل")
-    sheet = tab.downloads()[0].text().replace("\"", "")
+    sheet = download(tab, "تنزيل").join("\n")
     expect sheet.contains("التصنيف,الجولة السابقة,") and sheet.contains("مساعدة,جديدة,")
   })
 }
@@ -369,11 +368,7 @@ test "a phone's first screen has the network, and one tap shows the four explana
   set_time_limit(120s)
   play(() => {
     Rounds { rima, hala, id, .. } = two_rounds()
-
-    // A touch screen has larger controls. Its tab shares the first one's sign-in.
-    each(rima, hala).open_tab("/", browser: "phone").close()
-    tab = open_blank_tab(browser: "phone")
-    tab.add_touch_screen()
+    tab = touch_tab(each(rima, hala))
     (button, explanations) = (css("[aria-controls=effects]"), css(".effects dd"))
     for language in ["en", "ar"] {
       tab.visit("/puzzles/{id}/results?lang={language}")

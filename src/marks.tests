@@ -5,6 +5,7 @@ import test_tabs { BrowserTab, css }
 import server/scenarios { TestClient, kill, start, wait }
 import ../share/solving { Mark, Spelling }
 import ./account { joined }
+import ./helpers/page { add_answer, arrows, download, panel, table_row }
 import ./helpers/samples { hand_in_three, marked_moon, moon_puzzle }
 import ./helpers/steps {
   accept, hand_in, let_in, listed, lock, new_tester, saved_lines, seen_report, set_aside, write,
@@ -12,7 +13,7 @@ import ./helpers/steps {
 import ./main { play }
 import ./puzzles
 import ./reports
-import ./findings { arrows }
+import ./findings
 
 with scenarios
 
@@ -108,8 +109,7 @@ test "a tester marks right and wrong answers alike, with one press, until testin
     tab.click("Save")
     expect pressed(tab) == ["Knew it", "Knew it"]
     tab.click("Take out قمر")
-    tab.type("Answer to Moon", "قمر")
-    tab.click("Add the answer to Moon")
+    add_answer(tab, "Moon", "قمر")
     expect pressed(tab) == ["Knew it"] and saved_lines(ziad, id) == ["قلم knew_it", "قمر -"]
     tab.click("Knew it: قلم")
     tab.click("Letters only: قمر")
@@ -182,16 +182,6 @@ test "an answer can be taken out while its mark is still being saved" with test_
 
 // ## In the results
 
-fn table_row(tab: BrowserTab, answer: Str) -> Text {
-  tab.texts(css("tbody tr")).filter(it => it.starts_with(answer)).join("|")
-}
-
-pub fn download(tab: BrowserTab) -> List<Text> {
-  tab.click("Download")
-  sheet = tab.downloads().last() else panic("nothing was downloaded")
-  sheet.text().replace("\u{feff}", "").replace("\"", "").lines().map(line => Text(line.trim()))
-}
-
 fn drawn_arrows(tab: BrowserTab) -> List<Text> {
   arrows(tab).filter(it => not it.starts_with("No help"))
 }
@@ -202,11 +192,6 @@ fn first_arrow_is_for(tab: BrowserTab, testers: F64) -> Bool {
   arrows(tab)[0] == "قمر helped with قلم"
     and width is some(it)
     and (it - (1.0 + 2.2 * testers / 3.0)).abs() < 0.01
-}
-
-pub fn panel(tab: BrowserTab, answer: Str) -> List<Text> {
-  tab.press_in(css(".word", showing: answer), "enter")
-  tab.texts(css(".attempts li"))
 }
 
 test "as testers said, the table, the download, the arrows and the panels match a count by hand"

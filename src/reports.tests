@@ -3,6 +3,7 @@ import test_tabs { BrowserTab, css, open_blank_tab }
 import server/scenarios { TestClient, wait }
 import ../share/grid { Wording }
 import ./account { joined }
+import ./helpers/page { add_answer, move_up, touch_tab }
 import ./helpers/samples { arabic_draft, small_puzzle }
 import ./helpers/steps { hand_in, let_in, listed, lock, new_tester, seen_report, write }
 import ./main { play }
@@ -115,11 +116,6 @@ test "a report becomes final whole, even if the server crashes or its disk fails
 
 // ## Through the page
 
-fn answer(tab: BrowserTab, clue: Str, written: Str) {
-  tab.type("Answer to {clue}", written)
-  tab.click("Add the answer to {clue}")
-}
-
 test "a tester answers, reorders, corrects, takes one out, and hands in" with test_tabs {
   set_time_limit(120s)
   play(() => {
@@ -130,14 +126,12 @@ test "a tester answers, reorders, corrects, takes one out, and hands in" with te
     tab.type("Find a clue", "flu")
     expect tab.texts(css(".clue bdi")) == ["Flute"]
     expect tab.attribute("Answer to Flute", "placeholder") == "3 letters"
-    answer(tab, "Flute", "مزمار")
+    add_answer(tab, "Flute", "مزمار")
     expect tab.is_visible("That doesn't fit the word's 3 squares.")
-    answer(tab, "Flute", "عود")
+    add_answer(tab, "Flute", "عود")
     expect tab.texts(css(".clue bdi")) == ["String"]
 
-    tab.press_in("Move عود", "space")
-    tab.press("up")
-    tab.press("space")
+    move_up(tab, "عود")
     tab.click("Correct عود")
     tab.type("Your answer", "ناي")
     tab.click("Save")
@@ -187,7 +181,7 @@ test "whatever comes between typing an answer and adding it, it's kept and has t
       :search => for text in ["str", ""] { tab.type("Find a clue", text) }
       :other_answer => {
         tab.type("Find a clue", "str")
-        answer(tab, "String", "وتر")
+        add_answer(tab, "String", "وتر")
       }
       :taking_out => tab.click("Take out بحر")
       :closing => for is_open in [false, true] {
@@ -216,7 +210,7 @@ test "an answer is added once, with no complaint, whatever the network does" wit
     (_, omar, id) = half_solved()
     tab = omar.open_tab("/puzzles/{id}/report")
     tab.set_network(each(:lost_request(1), :lost_reply(1), :repeat(5s)))
-    answer(tab, "Flute", "ناي")
+    add_answer(tab, "Flute", "ناي")
     wait(45s)
     expect order(omar, id) == [2, 1, 4]
     expect tab.is_visible("3 of 4 answered") and not tab.screen().contains("already")
@@ -264,10 +258,7 @@ test "the clues line up, and twelve letters keep to one line beside the marks on
     write(omar, id, [(5, long), (2, "بحر"), (1, "بيروت")])
     omar.send(Server.reports.set_mark(id, 5, :letters_only))
 
-    // A touch screen has larger controls. Its tab shares the first one's sign-in.
-    omar.open_tab("/", browser: "phone").close()
-    tab = open_blank_tab(browser: "phone")
-    tab.add_touch_screen()
+    tab = touch_tab(omar)
     language = each("en", "ar")
     for is_final in [false, true] {
       if is_final { hand_in(omar, id, []) }
