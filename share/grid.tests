@@ -1,18 +1,8 @@
 import random
+import ./sample_grids { grid_of }
 import ./typed_grid
 
-// The words' ids count from 1.
-pub fn grid_of(answers: [Str], pairs: [(Int, Int)] = []) -> Grid {
-  var grid = Grid()
-  for i, answer in answers {
-    grid = grid.with_word(Wording { answer, clue: "clue {i + 1}" })
-  }
-
-  for (a, b) in pairs { grid = grid.with_crossing(a, b, true) }
-  grid
-}
-
-pub fn unclued(answer: Str) -> Wording { Wording { answer } }
+fn unclued(answer: Str) -> Wording { Wording { answer } }
 
 test "a pair crosses once, whichever way round it's given" {
   grid = grid_of(["بيروت", "بحر", "وتر"], [(1, 2), (2, 1), (3, 1)])

@@ -1,14 +1,9 @@
-import ./solving { entries, small_grid }
+import ./sample_grids { Line, entries, paper_grid, report_from, said, small_grid, solve_from }
 import ./typed_grid
-
-pub fn solve_from(grid: Grid, report: [Entry]) -> Solve {
-  marks = report.map(it => it.mark)
-  Solve { tester_id: "", name: "", note: "", attempts: attempts(grid, report), marks }
-}
 
 fn solve_of(lines: [(Int, Str)]) -> Solve { solve_from(small_grid(), entries(lines)) }
 
-pub fn three_solves() -> List<Solve> {
+fn three_solves() -> List<Solve> {
   [
     solve_of([(2, "بحر"), (3, "وتر"), (1, "بيروت"), (4, "ناي")]),
     solve_of([(2, "بحر"), (1, "بيروت"), (3, "وتر"), (4, "عود")]),
@@ -61,28 +56,6 @@ test "the letters match those of someone filling in the paper" (lines: List<(u8,
 }
 
 // ## As testers said
-
-// Which word a tester wrote next, whether it's right, and their mark.
-pub type Line = (u8, Bool, Mark?)
-
-pub fn report_from(grid: Grid, lines: [Line]) -> List<Entry> {
-  var report = List<Entry>()
-  for (pick, is_right, mark) in lines {
-    word = grid.words[Int(pick) % grid.words.size]
-    if report.any(it => it.word_id == word.id) { continue }
-    written = if is_right { copy word.answer } else { "ظ".repeat(arabic.length(word.answer)) }
-    report.push(Entry { word_id: word.id, written, mark })
-  }
-
-  report
-}
-
-pub fn said(grid: Grid, reports: [List<Entry>]) -> Results {
-  Results { grid, solves: reports.map(it => solve_from(grid, it)), set_aside: [] }.as_said()
-}
-
-// Each letter is in one square, so a set of letters can stand for the ink on the paper.
-pub fn paper_grid() -> Grid { typed_grid.read("قمر\nلن#\nبحد", 1) }
 
 data Figures {
   openers: Int = 0,

@@ -1,5 +1,5 @@
 import ./grid { Wording }
-import ./results { Line, paper_grid, report_from, solve_from }
+import ./sample_grids { Line, paper_grid, report_from, solve_from }
 
 type Change = none_at_all | new_clue | vowel_marks | new_answer | added_again
 

@@ -1,13 +1,4 @@
-import ./grid { grid_of }
-
-// Beirut (1) crosses the sea (2), a string (3) and a flute (4).
-pub fn small_grid() -> Grid {
-  grid_of(["بيروت", "بحر", "وتر", "ناي"], [(1, 2), (1, 3), (1, 4)])
-}
-
-pub fn entries(lines: [(Int, Str)]) -> List<Entry> {
-  lines.map(((word_id, written)) => Entry { word_id, written })
-}
+import ./sample_grids { entries, small_grid }
 
 fn attempt_at(id: Int, lines: [(Int, Str)]) -> Attempt {
   attempt(small_grid(), grade(small_grid(), entries(lines)), id)
