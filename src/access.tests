@@ -6,10 +6,7 @@ import ../share/grid { Contents, Word, Wording }
 import ../share/solving { Entry, Spelling }
 import ./account { joined, signed_in }
 import ./helpers/samples { small_draft, small_puzzle }
-import ./helpers/steps {
-  accept, discard, hand_in, let_in, listed, lock, new_tester, seen_report, set_aside,
-  waiting_tester, write,
-}
+import ./helpers/steps { accept, discard, hand_in, let_in, listed, lock, new_tester, seen_report, set_aside, waiting_tester, write }
 import ./main { play }
 import ./people { invited, use_invitations }
 import ./words

@@ -1,13 +1,187 @@
-// A report is only made final as it was shown when its tester pressed "Make it final".
+// Making a report final. That only happens as it was shown when its tester pressed "Make it final".
+import calls { Seen }
+import tasks
 import test_tabs { BrowserTab, css }
 import server/scenarios { TestClient, wait }
+import ../share/solving { Mark }
 import ./account { joined }
-import ./helpers/page { move_up, panel }
-import ./helpers/samples { moon_puzzle }
-import ./helpers/steps { listed, new_tester, saved_lines, write }
+import ./helpers/page { add_answer, move_up, panel, pressed_marks }
+import ./helpers/samples { begun_moon, half_solved, moon_puzzle }
+import ./helpers/steps { listed, new_tester, saved_lines, saved_order, seen_report, write }
 import ./main { play }
+import ./puzzles
+import ./reports
+import ./testers
 
-with scenarios, test_tabs
+with scenarios
+
+test "if a tester finishes just as they're removed, exactly one of the two happens" {
+  play(() => {
+    (rima, omar, id) = half_solved()
+    finishing = Server.reports.finish(id, seen_report(omar, id), "")
+    removing = Server.testers.remove(id, Seen.of(listed(rima, id, "omar")))
+    simulate(only: [], () => {
+      replies = tasks.map_index(2, i => if i == 0 {
+        omar.post_call(finishing)
+      } else {
+        rima.post_call(removing)
+      })
+
+      expect replies.count(reply => reply.status() == 200) == 1
+      expect (rima.send(Server.puzzles.one(id)).finished == 1) == (replies[0].status() == 200)
+    })
+  })
+}
+
+test "if a mark is cleared just as its report is made final, exactly one of the two happens" {
+  play(() => {
+    (rima, ziad, id) = begun_moon()
+    ziad.send(Server.reports.set_mark(id, 4, :knew_it))
+    finishing = Server.reports.finish(id, seen_report(ziad, id), "")
+    simulate(only: [], () => {
+      replies = tasks.map_index(2, i => if i == 0 {
+        ziad.post_call(finishing)
+      } else {
+        ziad.post_call(Server.reports.set_mark(id, 4, none))
+      })
+
+      expect replies.count(reply => reply.status() == 200) == 1
+      is_final = listed(rima, id, "ziad").standing is :finished
+      expect is_final == (replies[0].status() == 200)
+      expect is_final == (saved_lines(ziad, id) == ["قلم knew_it"])
+    })
+  })
+}
+
+test "a report becomes final whole, even if the server crashes or its disk fails" {
+  play(() => {
+    (rima, omar, id) = half_solved()
+    same_call = omar.with_header("idempotency-key", "finish")
+    finishing = Server.reports.finish(id, seen_report(omar, id), "")
+    _ = simulate(() => same_call.post_call(finishing))
+    same_call.send(finishing)
+    expect listed(rima, id, "omar").standing is :finished and saved_order(omar, id) == [2, 1]
+  })
+}
+
+// ## An answer that is only typed
+
+test "a report isn't made final while an answer is typed and not added" with test_tabs {
+  play(() => {
+    (rima, omar, id) = half_solved()
+    tab = omar.open_tab("/puzzles/{id}/report")
+    tab.type("Answer to Flute", "ناي")
+    tab.click("Make it final")
+    expect tab.is_disabled("Hand it in") and tab.has_text(css("dialog"), "ناي")
+    tab.click("Not yet")
+    tab.click("Add the answer to Flute")
+    tab.type("Answer to String", "و")
+    tab.type("Answer to String", "")
+    tab.click("Make it final")
+    tab.click("Hand it in")
+    expect listed(rima, id, "omar").standing is :finished and saved_order(omar, id) == [2, 1, 4]
+  })
+}
+
+type Interruption = search | other_answer | taking_out | closing | second_thoughts | reload
+
+test "whatever comes between typing an answer and adding it, it's kept and has to be added"
+    with test_tabs {
+  set_time_limit(120s)
+  play(() => {
+    (rima, omar, id) = half_solved()
+    tab = omar.open_tab("/puzzles/{id}/report")
+    tab.type("Answer to Flute", "ناي")
+    match each(Interruption.all) {
+      :search => for text in ["str", ""] { tab.type("Find a clue", text) }
+      :other_answer => {
+        tab.type("Find a clue", "str")
+        add_answer(tab, "String", "وتر")
+      }
+      :taking_out => tab.click("Take out بحر")
+      :closing => for is_open in [false, true] {
+        rima.send(Server.puzzles.set_open(id, is_open))
+        wait(3s)
+      }
+      :second_thoughts => for label in ["Make it final", "Not yet"] { tab.click(label) }
+      :reload => tab.reload()
+    }
+
+    expect tab.value("Answer to Flute") == "ناي"
+    tab.click("Make it final")
+    expect tab.is_disabled("Hand it in")
+    tab.click("Not yet")
+    tab.click("Add the answer to Flute")
+    expect saved_order(omar, id).last() == 4
+
+    // Once it's been added, it isn't kept any longer.
+    tab.click("Take out ناي")
+    expect tab.value("Answer to Flute") == ""
+  })
+}
+
+// ## A report that has changed since it was shown
+
+const check_it = "Your report isn't as you saw it, so it's still open. Press “Not yet”, and check its answers, order and marks."
+
+test "a report isn't made final from a screen that's behind" with test_tabs {
+  play(() => {
+    (rima, omar, id) = half_solved()
+    tab = omar.open_tab("/puzzles/{id}/report")
+    tab.click("Make it final")
+    tab.set_network(:late_request(2s))
+    tab.click("Hand it in")
+    write(omar, id, [(4, "ناي")])
+    wait(5s)
+    expect tab.screen().contains(check_it) and listed(rima, id, "omar").standing is :solving
+  })
+}
+
+test "a report isn't made final if another tab has cleared a mark, and then its marks are fixed"
+    with test_tabs {
+  play(() => {
+    (rima, ziad, id) = begun_moon()
+    write(ziad, id, [(1, "قمر")])
+    for word_id in [4, 1] { ziad.send(Server.reports.set_mark(id, word_id, :knew_it)) }
+    (tab, other) = (ziad.open_tab("/puzzles/{id}/report"), ziad.open_tab("/puzzles/{id}/report"))
+    tab.click("Make it final")
+    other.click("Knew it: قمر")
+    wait(each(0s, 3s))  // The first tab may or may not have heard.
+    tab.click("Hand it in")
+    expect tab.has_text(css("dialog"), check_it) and listed(rima, id, "ziad").standing is :solving
+    wait(3s)
+    for label in ["Not yet", "Make it final", "Hand it in"] { tab.click(label) }
+    expect listed(rima, id, "ziad").standing is :finished
+
+    for who in [copy ziad, copy rima] {
+      for mark in [some(Mark.letters_only), none] {
+        expect who.send(Server.reports.set_mark(id, 4, mark)) fails e and e.kind is :forbidden
+      }
+    }
+
+    expect saved_lines(ziad, id) == ["قلم knew_it", "قمر -"]
+  })
+}
+
+test "marks show at once on a bad network, and the report is made final with those that showed"
+    with test_tabs {
+  play(() => {
+    (rima, ziad, id) = begun_moon()
+    write(ziad, id, [(1, "قمر"), (2, "لن")])
+    tab = ziad.open_tab("/puzzles/{id}/report")
+    tab.set_network(each(:late_request(5s), :lost_request(1), :lost_reply(1), :repeat(5s)))
+    for label in ["Letters only: قلم", "Knew it: قلم", "Letters only: قمر", "Knew it: لن"] {
+      tab.click(label)
+    }
+
+    expect pressed_marks(tab) == ["Knew it", "Letters only", "Knew it"]
+    tab.click("Make it final")
+    tab.click("Hand it in")
+    wait(45s)
+    expect listed(rima, id, "ziad").standing is :finished
+    expect saved_lines(ziad, id) == ["قلم knew_it", "قمر letters_only", "لن knew_it"]
+  })
+}
 
 data Scene { rima: TestClient, hala: TestClient, id: Text, tab: BrowserTab }
 
@@ -22,8 +196,6 @@ fn three_answers() -> Scene {
 }
 
 fn Scene.is_final(self) -> Bool { listed(@rima, @id, "hala").standing is :finished }
-
-const check_it = "Your report isn't as you saw it, so it's still open. Press “Not yet”, and check its answers, order and marks."
 
 // Hala makes a change just as her connection drops, and has to make it again.
 fn hand_in_after_outage(scene: Scene, outage: Duration, change: fn()) {
@@ -48,7 +220,7 @@ fn hand_in_after_outage(scene: Scene, outage: Duration, change: fn()) {
   expect scene.is_final() and tab.texts(css(".notes bdi"))[0] == "The corner was hard"
 }
 
-test "a mark that's lost in an outage keeps the report open, and the note is kept" {
+test "a mark that's lost in an outage keeps the report open, and the note is kept" with test_tabs {
   play(() => {
     scene = three_answers()
     hand_in_after_outage(scene, 70s, () => scene.tab.click("Knew it: قلم"))
@@ -57,7 +229,7 @@ test "a mark that's lost in an outage keeps the report open, and the note is kep
   })
 }
 
-test "a move that's lost in an outage keeps the report open, and the note is kept" {
+test "a move that's lost in an outage keeps the report open, and the note is kept" with test_tabs {
   play(() => {
     scene = three_answers()
     hand_in_after_outage(scene, 45s, () => move_up(scene.tab, "قلم"))
@@ -70,7 +242,7 @@ test "a move that's lost in an outage keeps the report open, and the note is kep
 }
 
 // `stet build` doesn't see this message, so it wouldn't say if the catalog lacked it.
-test "the reason that it's still open is in Arabic too" {
+test "the reason that it's still open is in Arabic too" with test_tabs {
   play(() => {
     Scene { hala, id, tab, .. } = three_answers()
     for label in ["العربية", "اعتمد التقرير"] { tab.click(label) }
@@ -108,7 +280,8 @@ fn make(tab: BrowserTab, change: Change) {
 
 type Connection = slow | lost_reply | short_outage | long_outage | outage_at_hand_in
 
-test "a report is made final just if it's as it was shown, whatever the connection does" {
+test "a report is made final just if it's as it was shown, whatever the connection does"
+    with test_tabs {
   set_time_limit(120s)
   play(() => {
     scene = three_answers()

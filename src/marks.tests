@@ -5,10 +5,10 @@ import test_tabs { BrowserTab, css }
 import server/scenarios { TestClient, kill, start, wait }
 import ../share/solving { Mark, Spelling }
 import ./account { joined }
-import ./helpers/page { add_answer, arrows, download, panel, table_row }
-import ./helpers/samples { hand_in_three, marked_moon, moon_puzzle }
+import ./helpers/page { add_answer, arrows, download, panel, pressed_marks, table_row }
+import ./helpers/samples { begun_moon, hand_in_three, marked_moon, moon_puzzle }
 import ./helpers/steps {
-  accept, hand_in, let_in, listed, lock, new_tester, saved_lines, seen_report, set_aside, write,
+  accept, hand_in, let_in, lock, new_tester, saved_lines, seen_report, set_aside, write,
 }
 import ./main { play }
 import ./puzzles
@@ -17,20 +17,11 @@ import ./findings
 
 with scenarios
 
-// Returns Rima, Ziad and the id of her puzzle, in which he has written just the pen.
-fn begun() -> (TestClient, TestClient, Text) {
-  rima = joined("rima")
-  id = moon_puzzle(rima)
-  ziad = new_tester(rima, id, "ziad")
-  write(ziad, id, [(4, "قلم")])
-  (rima, ziad, id)
-}
-
 // ## In a report
 
 test "a mark replaces the last, stays through a correction and a move, and goes with its answer" {
   play(() => {
-    (_, ziad, id) = begun()
+    (_, ziad, id) = begun_moon()
     write(ziad, id, [(1, "شمس")])
     expect saved_lines(ziad, id) == ["قلم -", "شمس -"]
     for word_id in [4, 1] {
@@ -54,29 +45,9 @@ test "a mark replaces the last, stays through a correction and a move, and goes 
   })
 }
 
-test "if a mark is cleared just as its report is made final, exactly one of the two happens" {
-  play(() => {
-    (rima, ziad, id) = begun()
-    ziad.send(Server.reports.set_mark(id, 4, :knew_it))
-    finishing = Server.reports.finish(id, seen_report(ziad, id), "")
-    simulate(only: [], () => {
-      replies = tasks.map_index(2, i => if i == 0 {
-        ziad.post_call(finishing)
-      } else {
-        ziad.post_call(Server.reports.set_mark(id, 4, none))
-      })
-
-      expect replies.count(reply => reply.status() == 200) == 1
-      is_final = listed(rima, id, "ziad").standing is :finished
-      expect is_final == (replies[0].status() == 200)
-      expect is_final == (saved_lines(ziad, id) == ["قلم knew_it"])
-    })
-  })
-}
-
 test "the compiler can accept an answer that has a mark" {
   play(() => {
-    (rima, ziad, id) = begun()
+    (rima, ziad, id) = begun_moon()
     write(ziad, id, [(5, "منع")])
     ziad.send(Server.reports.set_mark(id, 5, each(Mark.all)))
     hand_in(ziad, id, [])
@@ -87,30 +58,28 @@ test "the compiler can accept an answer that has a mark" {
 
 // ## On the report's page
 
-fn pressed(tab: BrowserTab) -> List<Text> { tab.texts(css(".marks [aria-pressed=true]")) }
-
 test "a tester marks right and wrong answers alike, with one press, until testing closes"
     with test_tabs {
   play(() => {
-    (rima, ziad, id) = begun()
+    (rima, ziad, id) = begun_moon()
     write(ziad, id, [(1, "شمس")])
     tab = ziad.open_tab("/puzzles/{id}/report")
-    expect pressed(tab).is_empty()
+    expect pressed_marks(tab).is_empty()
       and tab.is_visible("The clue alone would have given it to me.")
       and tab.is_visible("The crossing letters gave it to me, and the clue didn't.")
     for answer in ["قلم", "شمس"] {
       tab.click("Letters only: {answer}")
-      expect pressed(tab).last() == "Letters only"
+      expect pressed_marks(tab).last() == "Letters only"
       tab.click("Knew it: {answer}")
     }
 
     tab.click("Correct شمس")
     tab.type("Your answer", "قمر")
     tab.click("Save")
-    expect pressed(tab) == ["Knew it", "Knew it"]
+    expect pressed_marks(tab) == ["Knew it", "Knew it"]
     tab.click("Take out قمر")
     add_answer(tab, "Moon", "قمر")
-    expect pressed(tab) == ["Knew it"] and saved_lines(ziad, id) == ["قلم knew_it", "قمر -"]
+    expect pressed_marks(tab) == ["Knew it"] and saved_lines(ziad, id) == ["قلم knew_it", "قمر -"]
     tab.click("Knew it: قلم")
     tab.click("Letters only: قمر")
     expect saved_lines(ziad, id) == ["قلم -", "قمر letters_only"]
@@ -121,56 +90,9 @@ test "a tester marks right and wrong answers alike, with one press, until testin
   })
 }
 
-test "a report isn't made final if another tab has cleared a mark, and then its marks are fixed"
-    with test_tabs {
-  play(() => {
-    (rima, ziad, id) = begun()
-    write(ziad, id, [(1, "قمر")])
-    for word_id in [4, 1] { ziad.send(Server.reports.set_mark(id, word_id, :knew_it)) }
-    (tab, other) = (ziad.open_tab("/puzzles/{id}/report"), ziad.open_tab("/puzzles/{id}/report"))
-    tab.click("Make it final")
-    other.click("Knew it: قمر")
-    wait(each(0s, 3s))  // The first tab may or may not have heard.
-    tab.click("Hand it in")
-    expect tab.has_text(css("dialog"), "isn't as you saw it")
-      and listed(rima, id, "ziad").standing is :solving
-    wait(3s)
-    for label in ["Not yet", "Make it final", "Hand it in"] { tab.click(label) }
-    expect listed(rima, id, "ziad").standing is :finished
-
-    for who in [copy ziad, copy rima] {
-      for mark in [some(Mark.letters_only), none] {
-        expect who.send(Server.reports.set_mark(id, 4, mark)) fails e and e.kind is :forbidden
-      }
-    }
-
-    expect saved_lines(ziad, id) == ["قلم knew_it", "قمر -"]
-  })
-}
-
-test "marks show at once on a bad network, and the report is made final with those that showed"
-    with test_tabs {
-  play(() => {
-    (rima, ziad, id) = begun()
-    write(ziad, id, [(1, "قمر"), (2, "لن")])
-    tab = ziad.open_tab("/puzzles/{id}/report")
-    tab.set_network(each(:late_request(5s), :lost_request(1), :lost_reply(1), :repeat(5s)))
-    for label in ["Letters only: قلم", "Knew it: قلم", "Letters only: قمر", "Knew it: لن"] {
-      tab.click(label)
-    }
-
-    expect pressed(tab) == ["Knew it", "Letters only", "Knew it"]
-    tab.click("Make it final")
-    tab.click("Hand it in")
-    wait(45s)
-    expect listed(rima, id, "ziad").standing is :finished
-    expect saved_lines(ziad, id) == ["قلم knew_it", "قمر letters_only", "لن knew_it"]
-  })
-}
-
 test "an answer can be taken out while its mark is still being saved" with test_tabs {
   play(() => {
-    (_, ziad, id) = begun()
+    (_, ziad, id) = begun_moon()
     tab = ziad.open_tab("/puzzles/{id}/report")
     tab.set_network(:late_request(5s))
     tab.click("Knew it: قلم")

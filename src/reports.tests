@@ -4,27 +4,14 @@ import server/scenarios { TestClient, wait }
 import ../share/grid { Wording }
 import ./account { joined }
 import ./helpers/page { add_answer, move_up, touch_tab }
-import ./helpers/samples { arabic_draft, small_puzzle }
-import ./helpers/steps { hand_in, let_in, listed, lock, new_tester, seen_report, write }
+import ./helpers/samples { arabic_draft, half_solved }
+import ./helpers/steps { hand_in, let_in, listed, lock, new_tester, saved_order, write }
 import ./main { play }
 import ./puzzles
 import ./testers
 import ./words
 
 with scenarios
-
-// Rima's puzzle, and Omar, who has solved the sea and then Beirut.
-fn half_solved() -> (TestClient, TestClient, Text) {
-  rima = joined("rima")
-  id = small_puzzle(rima)
-  omar = new_tester(rima, id, "omar")
-  write(omar, id, [(2, "بحر"), (1, "بيروت")])
-  (rima, omar, id)
-}
-
-fn order(tester: TestClient, id: Str) -> List<Int> {
-  tester.send(Server.reports.mine(id)).entries.map(it => it.word_id)
-}
 
 fn expect_no_changes(tester: TestClient, id: Str, why: Str) {
   sea = Entry { word_id: 2, written: "بحر" }
@@ -51,7 +38,7 @@ test "an answer has to fit its squares, and a word is only reported once" {
     expect omar.send(Server.reports.add(id, 9, "نهر")) fails e
       and e.message.contains("isn't in this")
     expect omar.send(Server.reports.move(id, 2, 3)) fails e and e.message.contains("taken out")
-    expect order(omar, id) == [2, 1]
+    expect saved_order(omar, id) == [2, 1]
   })
 }
 
@@ -81,36 +68,7 @@ test "a tester who is removed loses their report" {
     (rima, omar, id) = half_solved()
     rima.send(Server.testers.remove(id, Seen.of(listed(rima, id, "omar"))))
     let_in(rima, id, omar)
-    expect order(omar, id).is_empty()
-  })
-}
-
-test "if a tester finishes just as they're removed, exactly one of the two happens" {
-  play(() => {
-    (rima, omar, id) = half_solved()
-    finishing = Server.reports.finish(id, seen_report(omar, id), "")
-    removing = Server.testers.remove(id, Seen.of(listed(rima, id, "omar")))
-    simulate(only: [], () => {
-      replies = tasks.map_index(2, i => if i == 0 {
-        omar.post_call(finishing)
-      } else {
-        rima.post_call(removing)
-      })
-
-      expect replies.count(reply => reply.status() == 200) == 1
-      expect (rima.send(Server.puzzles.one(id)).finished == 1) == (replies[0].status() == 200)
-    })
-  })
-}
-
-test "a report becomes final whole, even if the server crashes or its disk fails" {
-  play(() => {
-    (rima, omar, id) = half_solved()
-    same_call = omar.with_header("idempotency-key", "finish")
-    finishing = Server.reports.finish(id, seen_report(omar, id), "")
-    _ = simulate(() => same_call.post_call(finishing))
-    same_call.send(finishing)
-    expect listed(rima, id, "omar").standing is :finished and order(omar, id) == [2, 1]
+    expect saved_order(omar, id).is_empty()
   })
 }
 
@@ -135,7 +93,7 @@ test "a tester answers, reorders, corrects, takes one out, and hands in" with te
     tab.click("Correct عود")
     tab.type("Your answer", "ناي")
     tab.click("Save")
-    expect order(omar, id) == [2, 4, 1]
+    expect saved_order(omar, id) == [2, 4, 1]
     tab.click("Take out بحر")
     expect tab.is_visible("2 of 4 answered")
 
@@ -151,60 +109,6 @@ test "a tester answers, reorders, corrects, takes one out, and hands in" with te
   })
 }
 
-test "a report isn't made final while an answer is typed and not added" with test_tabs {
-  play(() => {
-    (rima, omar, id) = half_solved()
-    tab = omar.open_tab("/puzzles/{id}/report")
-    tab.type("Answer to Flute", "ناي")
-    tab.click("Make it final")
-    expect tab.is_disabled("Hand it in") and tab.has_text(css("dialog"), "ناي")
-    tab.click("Not yet")
-    tab.click("Add the answer to Flute")
-    tab.type("Answer to String", "و")
-    tab.type("Answer to String", "")
-    tab.click("Make it final")
-    tab.click("Hand it in")
-    expect listed(rima, id, "omar").standing is :finished and order(omar, id) == [2, 1, 4]
-  })
-}
-
-type Interruption = search | other_answer | taking_out | closing | second_thoughts | reload
-
-test "whatever comes between typing an answer and adding it, it's kept and has to be added"
-    with test_tabs {
-  set_time_limit(120s)
-  play(() => {
-    (rima, omar, id) = half_solved()
-    tab = omar.open_tab("/puzzles/{id}/report")
-    tab.type("Answer to Flute", "ناي")
-    match each(Interruption.all) {
-      :search => for text in ["str", ""] { tab.type("Find a clue", text) }
-      :other_answer => {
-        tab.type("Find a clue", "str")
-        add_answer(tab, "String", "وتر")
-      }
-      :taking_out => tab.click("Take out بحر")
-      :closing => for is_open in [false, true] {
-        rima.send(Server.puzzles.set_open(id, is_open))
-        wait(3s)
-      }
-      :second_thoughts => for label in ["Make it final", "Not yet"] { tab.click(label) }
-      :reload => tab.reload()
-    }
-
-    expect tab.value("Answer to Flute") == "ناي"
-    tab.click("Make it final")
-    expect tab.is_disabled("Hand it in")
-    tab.click("Not yet")
-    tab.click("Add the answer to Flute")
-    expect order(omar, id).last() == 4
-
-    // Once it's been added, it isn't kept any longer.
-    tab.click("Take out ناي")
-    expect tab.value("Answer to Flute") == ""
-  })
-}
-
 test "an answer is added once, with no complaint, whatever the network does" with test_tabs {
   play(() => {
     (_, omar, id) = half_solved()
@@ -212,22 +116,8 @@ test "an answer is added once, with no complaint, whatever the network does" wit
     tab.set_network(each(:lost_request(1), :lost_reply(1), :repeat(5s)))
     add_answer(tab, "Flute", "ناي")
     wait(45s)
-    expect order(omar, id) == [2, 1, 4]
+    expect saved_order(omar, id) == [2, 1, 4]
     expect tab.is_visible("3 of 4 answered") and not tab.screen().contains("already")
-  })
-}
-
-test "a report isn't made final from a screen that's behind" with test_tabs {
-  play(() => {
-    (rima, omar, id) = half_solved()
-    tab = omar.open_tab("/puzzles/{id}/report")
-    tab.click("Make it final")
-    tab.set_network(:late_request(2s))
-    tab.click("Hand it in")
-    write(omar, id, [(4, "ناي")])
-    wait(5s)
-    expect tab.screen().contains("isn't as you saw it")
-      and listed(rima, id, "omar").standing is :solving
   })
 }
 

@@ -24,6 +24,8 @@ pub fn move_up(tab: BrowserTab, answer: Str) {
   tab.press("space")
 }
 
+pub fn pressed_marks(tab: BrowserTab) -> List<Text> { tab.texts(css(".marks [aria-pressed=true]")) }
+
 // ## The results
 
 // Each crossing's label in the network, such as "بحر helped with بيروت".

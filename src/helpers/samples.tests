@@ -1,5 +1,5 @@
 // The puzzles that tests start from. Each `_draft` returns the id of a new draft, and each
-// `_puzzle` that of one which is open to testers. The rest have been tested already.
+// `_puzzle` that of one which is open to testers. The rest have testers already.
 import server/scenarios { TestClient }
 import ../../share/grid { Wording }
 import ../../share/solving { Mark }
@@ -38,6 +38,15 @@ pub fn small_puzzle(compiler: TestClient, title: Str = "Sunday") -> Text {
   id = small_draft(compiler, title)
   lock(compiler, id)
   id
+}
+
+// Returns Rima, Omar and the id of her small puzzle, in which he has solved the sea and Beirut.
+pub fn half_solved() -> (TestClient, TestClient, Text) {
+  rima = joined("rima")
+  id = small_puzzle(rima)
+  omar = new_tester(rima, id, "omar")
+  write(omar, id, [(2, "بحر"), (1, "بيروت")])
+  (rima, omar, id)
 }
 
 // Three testers have finished Rima's small puzzle. Ziad hasn't, and would change its colors if he
@@ -116,6 +125,15 @@ pub fn moon_puzzle(compiler: TestClient) -> Text {
   id = moon_draft(compiler)
   lock(compiler, id)
   id
+}
+
+// Returns Rima, Ziad and the id of her moon puzzle, in which he has written just the pen.
+pub fn begun_moon() -> (TestClient, TestClient, Text) {
+  rima = joined("rima")
+  id = moon_puzzle(rima)
+  ziad = new_tester(rima, id, "ziad")
+  write(ziad, id, [(4, "قلم")])
+  (rima, ziad, id)
 }
 
 // Returns Rima, Hala and the id of a moon puzzle that has three final reports, with marks.

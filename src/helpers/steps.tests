@@ -77,6 +77,11 @@ pub fn write(tester: TestClient, id: Str, lines: [(Int, Str)]) {
   for (word_id, written) in lines { tester.send(Server.reports.add(id, word_id, written)) }
 }
 
+// The ids of the words in their report.
+pub fn saved_order(tester: TestClient, id: Str) -> List<Int> {
+  tester.send(Server.reports.mine(id)).entries.map(it => it.word_id)
+}
+
 // Each line's answer and mark, as in "قمر knew_it" or "لن -".
 pub fn saved_lines(tester: TestClient, id: Str) -> List<Text> {
   tester.send(Server.reports.mine(id)).entries.map(it => "{it.written} {it.mark?.name else "-"}")
