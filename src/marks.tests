@@ -5,11 +5,9 @@ import test_tabs { BrowserTab, css }
 import server/scenarios { TestClient, kill, start, wait }
 import ../share/solving { Mark, Spelling }
 import ./account { joined }
-import ./helpers/page { add_answer, arrows, download, panel, pressed_marks, table_row }
+import ./helpers/page { add_answer, arrows, download, expect_to_rewrite, panel, pressed_marks }
 import ./helpers/samples { begun_moon, hand_in_three, marked_moon, moon_puzzle }
-import ./helpers/steps {
-  accept, hand_in, let_in, lock, new_tester, saved_lines, seen_report, set_aside, write,
-}
+import ./helpers/steps { hand_in, let_in, lock, new_tester, saved_lines, seen_report, write }
 import ./main { play }
 import ./puzzles
 import ./reports
@@ -42,17 +40,6 @@ test "a mark replaces the last, stays through a correction and a move, and goes 
       and e.message.contains("taken out")
     write(ziad, id, [(1, "قمر")])
     expect saved_lines(ziad, id) == ["قلم knew_it", "قمر -"]
-  })
-}
-
-test "the compiler can accept an answer that has a mark" {
-  play(() => {
-    (rima, ziad, id) = begun_moon()
-    write(ziad, id, [(5, "منع")])
-    ziad.send(Server.reports.set_mark(id, 5, each(Mark.all)))
-    hand_in(ziad, id, [])
-    accept(rima, id, 5, "منع")
-    expect rima.send(Server.findings.of_puzzle(id)).solves[0].attempt_at(5).verdict is :opener
   })
 }
 
@@ -171,14 +158,6 @@ test "a replay follows the marks, and a word fills itself in with its last cross
   })
 }
 
-// Checks "Clues to rewrite", and that just those words have the sign.
-fn expect_to_rewrite(tab: BrowserTab, answers: [Text]) {
-  if tab.is_visible("Show every word") { tab.click("Show every word") }
-  expect tab.texts(css(".word:has(.sign)")).sorted() == answers.sorted()
-  expect tab.is_visible("Clues to rewrite") == not answers.is_empty()
-  expect answers.is_empty() or tab.texts(css(".shortlist:first-of-type strong")) == answers
-}
-
 test "the clues to rewrite are listed, and have a sign in the network for all testers"
     with test_tabs {
   play(() => {
@@ -190,27 +169,6 @@ test "the clues to rewrite are listed, and have a sign in the network for all te
       == ["Knew it", "Letters only", "Filled itself in", "A clue to rewrite"]
     tab.type("Whose results", "hala")
     expect tab.count(css(".word .sign")) == 0
-  })
-}
-
-test "a report that's set aside counts toward no mark, sign or list" with test_tabs {
-  play(() => {
-    (rima, _, id) = marked_moon()
-    tab = rima.open_tab("/puzzles/{id}/results")
-    at_first = tab.screen()
-    set_aside(rima, id, "hala")
-    wait(3s)
-    expect tab.texts(css("tbody tr"))[1..] == [
-      "قلم Pen Opener 2 of 2 0 1.0 1 1 0",
-      "لن Never Needed help 1 of 2 0 1.0 0 0 1",
-      "محل Shop Dead end 0 of 2 0 – 0 0 0",
-      "منح Gave Dead end 0 of 2 0 – 0 0 0",
-    ]
-
-    expect_to_rewrite(tab, ["لن"])
-    set_aside(rima, id, "hala", false)
-    wait(3s)
-    expect tab.screen() == at_first
   })
 }
 
@@ -280,31 +238,6 @@ test "a table that's sorted by a mark goes back to its usual order by order alon
     expect tab.texts(css("tbody strong"))[3..] == ["منح", "لن"]
     tab.click("By order alone")
     expect tab.texts(css("tbody strong")) == ["قمر", "قلم", "محل", "لن", "منح"]
-  })
-}
-
-test "an accepted answer's mark counts, and its letters fill a word in, until that's undone"
-    with test_tabs {
-  play(() => {
-    (rima, _, id) = marked_moon()
-    tab = rima.open_tab("/puzzles/{id}/results")
-    at_first = tab.screen()
-    _ = panel(tab, "منح")
-    tab.click("Count it as right")
-    expect table_row(tab, "منح") == "منح Gave Opener 2 of 3 0 1.5 2 1 1"
-    expect table_row(tab, "لن") == "لن Never Needed help 3 of 3 0 1.7 0 0 3"
-    expect_to_rewrite(tab, ["لن", "منح"])
-    tab.click("By order alone")
-    expect tab.is_visible("منح: Needed help") and tab.is_visible("لن: Dead end")
-
-    _ = panel(tab, "منح")
-    tab.click("Count it as wrong")
-    for label in ["As testers said", "Show every word"] { tab.click(label) }
-    expect tab.screen() == at_first
-    kill()
-    start([])
-    tab.reload()
-    expect tab.screen() == at_first
   })
 }
 

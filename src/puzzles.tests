@@ -3,8 +3,8 @@ import server/scenarios { TestClient, anonymous, kill, start, wait }
 import ../share/grid { Word, Wording }
 import ../share/sample_grids { grid_of }
 import ./account { join_by_form, joined, signed_in }
-import ./helpers/samples { arabic_draft, moon_rows, small_draft }
-import ./helpers/steps { discard, lock, reword }
+import ./helpers/samples { arabic_draft, moon_rows, small_draft, small_puzzle }
+import ./helpers/steps { discard, lock, new_tester, reword, seen_contents }
 import ./main { play }
 import ./words
 
@@ -357,6 +357,17 @@ test "a compiler renames a puzzle, and then deletes it" with test_tabs {
     tab.click("Delete")
     tab.click("Delete it")
     expect tab.address() == "/" and rima.send(Server.puzzles.mine()).is_empty()
+  })
+}
+
+test "a puzzle that has testers isn't deleted" {
+  play(() => {
+    rima = joined("rima")
+    id = small_puzzle(rima)
+    seen = seen_contents(rima, id)
+    _ = new_tester(rima, id, "omar")
+    expect rima.send(Server.puzzles.delete(id, Seen.of(:testing), seen)) fails e
+      and e.message.contains("has testers")
   })
 }
 

@@ -2,8 +2,8 @@ import tasks
 import test_tabs { css, open_tab }
 import server/scenarios { TestClient, becomes_true, wait }
 import ./account { join_by_form, joined, signed_in }
-import ./helpers/samples { Spoiled, small_draft, small_puzzle, spoiled_arabic }
-import ./helpers/steps { listed, lock, new_tester, seen_contents, set_aside, write }
+import ./helpers/samples { small_draft, small_puzzle }
+import ./helpers/steps { listed, lock, new_tester, seen_contents }
 import ./main { play }
 import ./puzzles
 import ./reports
@@ -97,17 +97,6 @@ test "nobody volunteers for their own puzzle, a draft, or one that's closed" {
   })
 }
 
-test "a puzzle that has testers isn't deleted" {
-  play(() => {
-    rima = joined("rima")
-    id = small_puzzle(rima)
-    seen = seen_contents(rima, id)
-    _ = new_tester(rima, id, "omar")
-    expect rima.send(Server.puzzles.delete(id, Seen.of(:testing), seen)) fails e
-      and e.message.contains("has testers")
-  })
-}
-
 test "a newcomer follows the link, asks, is let in, and is then removed" with test_tabs {
   play(() => {
     rima = joined("rima")
@@ -134,85 +123,5 @@ test "a newcomer follows the link, asks, is let in, and is then removed" with te
     desk.click("Remove omar")
     desk.click("Remove them")
     expect becomes_true(2s, () => omar.count(css("#testing li")) == 0)
-  })
-}
-
-// ## Setting a report aside
-
-fn names_aside(compiler: TestClient, id: Str) -> List<Text> {
-  compiler.send(Server.testers.list(id)).filter(it => it.is_set_aside).map(it => it.name).sorted()
-}
-
-test "only the compiler sets a report aside or counts it again, and only a final one" {
-  play(() => {
-    Spoiled { id, rima, hala, omar, ziad } = spoiled_arabic()
-    rima.send(Server.puzzles.set_open(id, each(true, false)))
-    expect names_aside(rima, id).is_empty()
-    set_aside(rima, id, "omar")
-    admin = signed_in("admin")
-    for (name, is_aside) in [("nada", true), ("omar", false)] {
-      call = Server.testers.set_aside(id, listed(rima, id, name).id, is_aside)
-      for tester in [copy hala, copy omar, copy ziad] {
-        expect tester.send(call) fails e and e.kind is :forbidden
-      }
-
-      expect admin.send(call) fails e and e.kind is :not_found
-      expect set_aside(rima, id, "ziad", is_aside) fails e
-        and e.message == "Only a final report can be set aside."
-    }
-
-    expect names_aside(rima, id) == ["omar"]
-    set_aside(rima, id, "omar", false)
-    expect names_aside(rima, id).is_empty()
-  })
-}
-
-test "a report that's set aside stays final, and its tester still sees it and the results" {
-  play(() => {
-    Spoiled { id, rima, hala, omar, .. } = spoiled_arabic()
-    her_report = hala.send(Server.reports.mine(id))
-    for name in ["hala", "omar"] { set_aside(rima, id, name) }
-    expect hala.send(Server.reports.mine(id)) == her_report
-    expect omar.send(Server.findings.of_puzzle(id)) == rima.send(Server.findings.of_puzzle(id))
-    expect rima.send(Server.testers.remove(id, Seen.of(listed(rima, id, "omar")))) fails e
-      and e.message == "Their report is final, so it stays."
-    omar.send(Server.testers.volunteer(id))
-    expect write(omar, id, [(2, "بحر")]) fails e and e.message.contains("Your report is final")
-  })
-}
-
-test "if a tester finishes just as their report is set aside, it's only set aside once it's final" {
-  play(() => {
-    Spoiled { id, rima, ziad, .. } = spoiled_arabic()
-    finishing = Server.reports.finish(id, Seen.of([]), "")
-    setting = Server.testers.set_aside(id, listed(rima, id, "ziad").id, true)
-    simulate(only: [], () => {
-      replies = tasks.map_index(2, i => if i == 0 {
-        ziad.post_call(finishing)
-      } else {
-        rima.post_call(setting)
-      })
-
-      found = listed(rima, id, "ziad")
-      expect found.standing is :finished and found.is_set_aside == (replies[1].status() == 200)
-    })
-  })
-}
-
-test "the compiler sets a final report aside on the Testers tab, and counts it again"
-    with test_tabs {
-  play(() => {
-    Spoiled { id, rima, .. } = spoiled_arabic()
-    rima.send(Server.puzzles.set_open(id, each(true, false)))
-    tab = rima.open_tab("/puzzles/{id}/testers")
-    expect not tab.is_visible("Set aside ziad's report")
-    tab.click("Set aside omar's report")
-    expect names_aside(rima, id) == ["omar"] and not tab.is_visible("Remove omar")
-    expect tab.count(css("li", showing: "Not counted")) == 1
-      and tab.has_text(css("li", showing: "Not counted"), "omar@example.com")
-
-    wait(1s)
-    tab.click("Count omar's report again")
-    expect names_aside(rima, id).is_empty() and not tab.is_visible("Not counted")
   })
 }

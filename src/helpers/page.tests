@@ -45,6 +45,14 @@ pub fn table_row(tab: BrowserTab, answer: Str) -> Text {
   tab.texts(css("tbody tr")).filter(it => it.starts_with(answer)).join("|")
 }
 
+// Checks "Clues to rewrite", and that just those words have the sign.
+pub fn expect_to_rewrite(tab: BrowserTab, answers: [Text]) {
+  if tab.is_visible("Show every word") { tab.click("Show every word") }
+  expect tab.texts(css(".word:has(.sign)")).sorted() == answers.sorted()
+  expect tab.is_visible("Clues to rewrite") == not answers.is_empty()
+  expect answers.is_empty() or tab.texts(css(".shortlist:first-of-type strong")) == answers
+}
+
 // Presses the button that has this label, and returns each row's cells.
 pub fn download_cells(tab: BrowserTab, label: Str = "Download") -> List<List<Text>> {
   tab.click(label)
