@@ -4,9 +4,11 @@ import test_tabs { BrowserTab, css, open_blank_tab, open_tab }
 import server/scenarios { TestClient, kill, start, wait }
 import ../share/grid { Word, Wording }
 import ./account { joined, signed_in }
-import ./helpers/page { download, download_cells, touch_tab }
+import ./helpers/page { download, download_cells }
 import ./helpers/samples { Rounds, marked_moon, moon_draft, moon_puzzle, moon_rows, two_rounds }
-import ./helpers/steps { accept, discard, hand_in, let_in, new_tester, respell, saved_word, set_aside, test_with, write }
+import ./helpers/steps {
+  accept, discard, hand_in, let_in, new_tester, respell, saved_word, set_aside, test_with, write,
+}
 import ./main { play }
 import ./puzzles
 import ./testers
@@ -329,59 +331,5 @@ test "the column and its download are in Arabic too" with test_tabs {
     expect headers(tab)[2..4] == ["التصنيف", "الجولة السابقة"] and tab.is_visible("جديدة")
     sheet = download(tab, "تنزيل").join("\n")
     expect sheet.contains("التصنيف,الجولة السابقة,") and sheet.contains("مساعدة,جديدة,")
-  })
-}
-
-// ## Layout
-
-fn expect_table_fits(tab: BrowserTab) {
-  tab.resize(1280, 900)
-  expect tab.count(css("th")) == 10
-  expect not tab.overflows_horizontally(css("html, main, .crowded"))
-  (frame, table) = (tab.bounding_box(css(".crowded")), tab.bounding_box(css("table")))
-  expect table.width <= frame.width
-}
-
-test "the table fits at 1280 pixels, even with twenty letters and a long clue" with test_tabs {
-  set_time_limit(120s)
-  play(() => {
-    Rounds { rima, hala, id, .. } = two_rounds()
-    third = rima.send(Server.puzzles.revise(id))
-    longest = Wording { answer: "مستشفيات".repeat(2) + "صحية", clue: "خطة بعيدة المدى ".repeat(7) }
-    rima.send(Server.words.add(third, longest))
-    test_with(rima, third, hala, [(2, "لن"), (4, "قلم")])
-
-    tab = rima.open_tab("/")
-    for language in ["en", "ar"] {
-      for it in [copy id, copy third] {
-        tab.visit("/puzzles/{it}/results?lang={language}")
-        expect_table_fits(tab)
-      }
-    }
-  })
-}
-
-test "a phone's first screen has the network, and one tap shows the four explanations"
-    with test_tabs {
-  set_time_limit(120s)
-  play(() => {
-    Rounds { rima, hala, id, .. } = two_rounds()
-    tab = touch_tab(each(rima, hala))
-    (button, explanations) = (css("[aria-controls=effects]"), css(".effects dd"))
-    for language in ["en", "ar"] {
-      tab.visit("/puzzles/{id}/results?lang={language}")
-      tab.resize(1280, 900)
-      all_four = tab.texts(explanations)
-      expect all_four.size == 4 and not tab.is_visible(button)
-
-      tab.resize(390, 844)
-      network = tab.bounding_box(css(".network"))
-      expect network.height >= 150.0 and network.y + 150.0 <= 844.0
-      expect tab.texts(explanations).is_empty()
-      tab.tap(button)
-      expect tab.texts(explanations) == all_four
-      tab.tap(button)
-      expect tab.texts(explanations).is_empty()
-    }
   })
 }

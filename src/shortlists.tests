@@ -1,14 +1,30 @@
-// Pressing a word in a shortlist brings its panel into view.
+// The lists of words to look at first, beside the network.
 import test_tabs { BoundingBox, BrowserTab, css }
 import server/scenarios { wait }
 import ../share/grid { Wording }
 import ./account { joined }
-import ./helpers/samples { moon_draft }
+import ./helpers/page { expect_to_rewrite }
+import ./helpers/samples { marked_moon, moon_draft }
 import ./helpers/steps { hand_in, lock, new_tester }
 import ./main { play }
 import ./words
 
 with scenarios, test_tabs
+
+test "the clues to rewrite are listed, and have a sign in the network for all testers" {
+  play(() => {
+    (rima, _, id) = marked_moon()
+    tab = rima.open_tab("/puzzles/{id}/results")
+    expect_to_rewrite(tab, ["لن", "منح"])
+    expect tab.is_visible("منح: Dead end, with a clue to rewrite")
+    expect tab.texts(css(".effects dt"))
+      == ["Knew it", "Letters only", "Filled itself in", "A clue to rewrite"]
+    tab.type("Whose results", "hala")
+    expect tab.count(css(".word .sign")) == 0
+  })
+}
+
+// ## Pressing a word brings its panel into view
 
 // Opens the results of 40 words, 25 of which drew a wrong answer. They have all four shortlists.
 fn forty_words(language: Str) -> BrowserTab {

@@ -35,6 +35,16 @@ pub fn arrows(tab: BrowserTab) -> List<Text> {
   })
 }
 
+// The same, without the crossings that gave no help.
+pub fn drawn_arrows(tab: BrowserTab) -> List<Text> {
+  arrows(tab).filter(it => not it.starts_with("No help"))
+}
+
+// For each of the small puzzle's words, how many of its squares are filled in the network.
+pub fn filled_squares(tab: BrowserTab) -> List<Int> {
+  List.filled_by(4, i => tab.count(css(".network > g:nth-of-type({i + 1}) .had")))
+}
+
 // Chooses a word in the network, and returns what its panel says of each tester.
 pub fn panel(tab: BrowserTab, answer: Str) -> List<Text> {
   tab.press_in(css(".word", showing: answer), "enter")

@@ -1,0 +1,81 @@
+// Replaying one tester's report in the network.
+import calls { Edit, Seen }
+import tasks
+import test_tabs { BrowserTab, css, open_tab }
+import server/scenarios { TestClient, becomes_true, kill, start, wait }
+import ../share/grid { Wording }
+import ../share/results { Results }
+import ../share/solving { Mark, Spelling }
+import ./account { joined, signed_in }
+import ./findings
+import ./helpers/page { arrows, drawn_arrows, filled_squares }
+import ./helpers/samples { marked_moon, tested_small }
+import ./main { play }
+import ./puzzles
+import ./reports
+import ./testers
+import ./words
+
+with scenarios, test_tabs
+
+test "one tester's network can be replayed an answer at a time" {
+  play(() => {
+    (rima, _, id) = tested_small()
+    tab = rima.open_tab("/puzzles/{id}/results")
+    tab.type("Whose results", "nada")
+    expect tab.texts(css(".word")) == ["بيروت3", "بحر2", "وتر4", "ناي1"]
+    expect tab.texts(css(".legend .count")) == ["1", "2", "1"]
+      and filled_squares(tab) == [1, 0, 1, 1]
+    expect arrows(tab)[0] == "بحر helped with بيروت" and tab.count(css("line.helped")) == 2
+    expect arrows(tab)[1] == "بيروت helped with وتر"
+
+    tab.click("Replay")
+    wait(2s)
+    expect tab.texts(css(".word.waiting")) == ["بيروت", "وتر"]
+      and tab.count(css("line.helped")) == 0
+    wait(2s)
+    expect tab.count(css(".word.waiting")) == 0 and tab.is_visible("Replay")
+
+    // His two blanks come with his last answer, and the letters that he had for one aren't help.
+    tab.type("Whose results", "omar")
+    expect tab.texts(css(".word")) == ["بيروت", "بحر2", "وتر1", "ناي"]
+    expect tab.texts(css(".word.dead_end")) == ["بيروت", "ناي"]
+    expect filled_squares(tab) == [2, 0, 0, 0] and tab.count(css("line.helped")) == 0
+    tab.type("Answers shown", "1")
+    expect tab.texts(css(".word.waiting")) == ["بيروت", "بحر", "ناي"]
+
+    tab.type("Whose results", "hala")
+    expect arrows(tab)[1] == "وتر helped with بيروت"
+  })
+}
+
+test "a replay gives a wrong answer its letters as they come, and not before" {
+  play(() => {
+    (rima, _, id) = tested_small()
+    tab = rima.open_tab("/puzzles/{id}/results")
+
+    // She began by getting the flute wrong, and got Beirut, which crosses it, third.
+    tab.type("Whose results", "nada")
+    tab.type("Answers shown", "2")
+    expect filled_squares(tab) == [0, 0, 0, 0]
+    tab.type("Answers shown", "3")
+    expect filled_squares(tab) == [1, 0, 0, 1]
+  })
+}
+
+test "a replay follows the marks, and a word fills itself in with its last crossing" {
+  play(() => {
+    (rima, _, id) = marked_moon()
+    tab = rima.open_tab("/puzzles/{id}/results")
+    tab.type("Whose results", "hala")
+    expect tab.has_text(css(".replay"), "4 of 4")
+    tab.type("Answers shown", "3")
+    expect tab.texts(css(".word.opener")) == ["قمر1", "محل3", "قلم2"]
+      and drawn_arrows(tab).is_empty()
+    expect tab.texts(css(".word.waiting")) == ["لن", "منح"]
+    tab.type("Answers shown", "4")
+    expect tab.texts(css(".word.needed_help")) == ["لن", "منح4"]
+    expect drawn_arrows(tab)
+      == ["قلم helped with لن", "قمر helped with منح", "منح helped with لن", "محل helped with منح"]
+  })
+}
