@@ -1,12 +1,14 @@
 import calls { Edit, Seen }
 import server/access_test { Customer }
 import server/scenarios { TestClient, anonymous }
-import server/two_worlds
+import server/two_worlds { Worlds }
 import ../share/grid { Contents, Word, Wording }
 import ../share/solving { Entry, Spelling }
 import ./account { joined, signed_in }
 import ./helpers/samples { small_draft, small_puzzle }
-import ./helpers/steps { accept, discard, hand_in, let_in, listed, lock, new_tester, seen_report, set_aside, waiting_tester, write }
+import ./helpers/steps {
+  accept, discard, hand_in, let_in, listed, lock, new_tester, seen_report, set_aside, write,
+}
 import ./main { play }
 import ./people { invited, use_invitations }
 import ./words
@@ -15,9 +17,11 @@ import ./reports
 import ./testers
 import ./findings
 
+with scenarios
+
 // This fails if a user can see or change what's another's, or use what's only for staff. It finds
 // each export by itself.
-test "each route keeps users apart" with scenarios {
+test "each route keeps users apart" {
   set_time_limit(5m)
   access_test.run(play, set_up_users, [
     :shared("/_calls/account/join"),
@@ -31,7 +35,7 @@ test "each route keeps users apart" with scenarios {
 
 // The test above lets a `:shared` route send anything. This one plays a scene twice, changing only
 // a secret, and fails if any route then sends an outsider something different.
-test "only staff can tell what a member's email address is" with scenarios {
+test "only staff can tell what a member's email address is" {
   set_time_limit(5m)
   two_worlds.run(play, worlds => {
     (admin, (bo, _)) = (signed_in("admin"), invited("bo"))
@@ -48,253 +52,213 @@ test "only staff can tell what a member's email address is" with scenarios {
   })
 }
 
-// In the tests of a puzzle's secrets, the outsiders include the admin, and Mal, who is waiting.
+// ## A puzzle's secrets
 
-test "nobody else can tell what's in an unfinished report, even the compiler" with scenarios {
-  set_time_limit(5m)
-  two_worlds.run(play, worlds => {
-    rima = joined("rima")
-    id = small_puzzle(rima)
-    (omar, nada) = (new_tester(rima, id, "omar"), new_tester(rima, id, "nada"))
-    (mal, admin) = (waiting_tester(id, "mal"), signed_in("admin"))
-    _ = worlds.secretly(
-      owner: omar,
-      outsiders: [rima, nada, mal, admin],
-      () => omar.post_call(Server.reports.add(id, 2, "بحر")),
-    )
-    use_report(nada, id)
-    set_up_draft(rima, "rima")
-    pry([rima, nada, mal, admin], id)
-    use_invitations(admin)
-    hand_in(nada, id, [])
-    _ = rima.send(Server.findings.of_puzzle(id))
-  })
-}
+// Whom a secret is kept from. That always includes the admin, and Mal, who is never let in.
+type Audience =
+  | everyone_else       // Rima too, and Nada even once she has finished
+  | testers             // Nada, even once she has finished
+  | unfinished_testers  // Nada, for as long as she hasn't
+  | the_public          // a visitor, but not Nada
 
-test "nobody else can tell that an unfinished report has a mark" with scenarios {
-  set_time_limit(5m)
-  two_worlds.run(play, worlds => {
-    rima = joined("rima")
-    id = small_puzzle(rima)
-    (hala, ziad) = (new_tester(rima, id, "hala"), new_tester(rima, id, "ziad"))
-    (mal, admin) = (waiting_tester(id, "mal"), signed_in("admin"))
-    use_report(hala, id)
-    hand_in(hala, id, [])
-    write(ziad, id, [(1, "بيروت"), (2, "بحر")])
-    _ = worlds.secretly(
-      owner: ziad,
-      outsiders: [rima, hala, mal, admin],
-      () => ziad.post_call(Server.reports.set_mark(id, 2, :letters_only)),
-    )
-
-    set_up_draft(rima, "rima")
-    pry([rima, hala, mal, admin], id)
-    use_invitations(admin)
-  })
-}
-
-test "a tester who hasn't finished can't tell that someone has, or how they did" with scenarios {
-  set_time_limit(5m)
-  two_worlds.run(
-    play,
-    worlds => {
-      rima = joined("rima")
-      id = small_puzzle(rima)
-      (omar, nada) = (new_tester(rima, id, "omar"), new_tester(rima, id, "nada"))
-      (mal, admin) = (waiting_tester(id, "mal"), signed_in("admin"))
-      _ = worlds.secretly(owner: omar, outsiders: [nada, mal, admin], () => {
-        write(omar, id, [(2, "بحر")])
-        omar.post_call(Server.reports.finish(id, seen_report(omar, id), "Too easy"))
-      })
-
-      use_report(nada, id)
-      _ = nada.post_call(Server.findings.of_puzzle(id))
-      pry([nada, mal, admin], id)
-      use_invitations(admin)
-    },
-    except: ["POST /_calls/reports/finish"],
-  )
-}
-
-test "a tester who hasn't finished can't tell what an answer is, even by trying it" with scenarios {
-  set_time_limit(5m)
-  two_worlds.run(
-    play,
-    worlds => {
-      (rima, nada, mal, admin) = (joined("rima"), joined("nada"), joined("mal"), signed_in("admin"))
-      id = small_draft(rima)
-      _ = worlds.secretly_either(
-        owner: rima,
-        outsiders: [nada, mal, admin],
-        () => rima.post_call(Server.words.add(id, Wording { answer: "قمر", clue: "In the sky" })),
-        () => rima.post_call(Server.words.add(id, Wording { answer: "نجم", clue: "In the sky" })),
-      )
-
-      start_with_nada(rima, id, nada, mal)
-      write(nada, id, [(5, "قمر")])
-      use_report(nada, id)
-      pry([nada, mal, admin], id)
-      use_invitations(admin)
-    },
-    except: ["POST /_calls/reports/finish"],
-  )
-}
-
-test "a tester who hasn't finished can't tell which words cross" with scenarios {
-  set_time_limit(5m)
-  two_worlds.run(
-    play,
-    worlds => {
-      (rima, nada, mal, admin) = (joined("rima"), joined("nada"), joined("mal"), signed_in("admin"))
-      id = small_draft(rima)
-      rima.send(Server.words.add(id, Wording { answer: "قمر", clue: "In the sky" }))
-      _ = worlds.secretly(
-        owner: rima,
-        outsiders: [nada, mal, admin],
-        () => rima.post_call(Server.words.set_crossing(id, 2, 5, true)),
-      )
-
-      start_with_nada(rima, id, nada, mal)
-      write(nada, id, [(5, "نجم")])  // This couldn't cross what she writes for the sea.
-      use_report(nada, id)
-      pry([nada, mal, admin], id)
-      use_invitations(admin)
-    },
-    except: ["POST /_calls/reports/finish"],
-  )
-}
-
-test "a tester who hasn't finished can't tell that an answer has been accepted" with scenarios {
-  set_time_limit(5m)
-  two_worlds.run(
-    play,
-    worlds => {
-      rima = joined("rima")
-      id = small_puzzle(rima)
-      hand_in(new_tester(rima, id, "omar"), id, [(2, "نهر")])
-      (nada, mal) = (new_tester(rima, id, "nada"), waiting_tester(id, "mal"))
-      admin = signed_in("admin")
-      river = Spelling { word_id: 2, written: "نهر" }
-      _ = worlds.secretly(
-        owner: rima,
-        outsiders: [nada, mal, admin],
-        () => rima.post_call(Server.findings.set_accepted(id, river, true)),
-      )
-
-      use_report(nada, id)  // This tries the river too.
-      pry([nada, mal, admin], id)
-      use_invitations(admin)
-    },
-    except: ["POST /_calls/reports/finish"],
-  )
-}
-
-test "a tester who hasn't finished can't tell that a report is set aside" with scenarios {
-  set_time_limit(5m)
-  two_worlds.run(
-    play,
-    worlds => {
-      rima = joined("rima")
-      id = small_puzzle(rima)
-      hand_in(new_tester(rima, id, "omar"), id, [])
-      (nada, mal) = (new_tester(rima, id, "nada"), waiting_tester(id, "mal"))
-      (admin, omar_id) = (signed_in("admin"), listed(rima, id, "omar").id)
-      _ = worlds.secretly(
-        owner: rima,
-        outsiders: [nada, mal, admin],
-        () => rima.post_call(Server.testers.set_aside(id, omar_id, true)),
-      )
-
-      for outsider in [copy nada, copy mal, copy admin] {
-        for is_aside in [true, false] {
-          _ = outsider.post_call(Server.testers.set_aside(id, omar_id, is_aside))
-        }
-      }
-
-      use_report(nada, id)
-      pry([nada, mal, admin], id)
-      use_invitations(admin)
-    },
-    except: ["POST /_calls/reports/finish"],
-  )
-}
-
-test "finishing a copy tells nobody how its original went" with scenarios {
-  set_time_limit(5m)
-  two_worlds.run(
-    play,
-    worlds => {
-      rima = joined("rima")
-      id = small_puzzle(rima)
-      (omar, nada) = (new_tester(rima, id, "omar"), new_tester(rima, id, "nada"))
-      (mal, admin) = (waiting_tester(id, "mal"), signed_in("admin"))
-      copy_id = rima.send(Server.puzzles.revise(id))
-      lock(rima, copy_id)
-      outsiders = [nada, mal, admin]
-      for outsider in outsiders { let_in(rima, copy_id, outsider) }
-      for outsider in outsiders { hand_in(outsider, copy_id, []) }
-      _ = worlds.secretly(owner: omar, outsiders, () => {
-        write(omar, id, [(2, "بحر")])
-        omar.post_call(Server.reports.finish(id, seen_report(omar, id), ""))
-      })
-
-      for outsider in outsiders { _ = outsider.send(Server.findings.last_round(copy_id)) }
-      use_report(nada, id)
-      pry(outsiders, id)
-      use_invitations(admin)
-    },
-    except: ["POST /_calls/reports/finish"],
-  )
-}
-
-test "someone who hasn't been let in can't tell what the clues are, or how many" with scenarios {
-  set_time_limit(5m)
-  two_worlds.run(play, worlds => {
-    (rima, nada, mal, admin) = (joined("rima"), joined("nada"), joined("mal"), signed_in("admin"))
-    id = small_draft(rima)
-    _ = worlds.secretly(
-      owner: rima,
-      outsiders: [mal, admin, anonymous()],
-      () => rima.post_call(Server.words.add(id, Wording { answer: "قمر", clue: "In the sky" })),
-    )
-
-    start_with_nada(rima, id, nada, mal)
-    use_report(nada, id)
-    pry([mal, admin], id)
-    use_invitations(admin)
-  })
-}
-
-test "a tester can't tell who else has asked to test" with scenarios {
-  set_time_limit(5m)
-  two_worlds.run(play, worlds => {
-    (rima, omar, admin) = (joined("rima"), joined("omar"), signed_in("admin"))
-    id = small_puzzle(rima)
-    (nada, mal) = (new_tester(rima, id, "nada"), waiting_tester(id, "mal"))
-    _ = worlds.secretly(
-      owner: omar,
-      outsiders: [nada, mal, admin],
-      () => omar.post_call(Server.testers.volunteer(id)),
-    )
-
-    use_report(nada, id)
-    pry([nada, mal, admin], id)
-    use_invitations(admin)
-    hand_in(nada, id, [])
-  })
+// `id` is Rima's `small_draft`, and `outsiders` are the Audience.
+data Cast {
+  id: Text,
+  rima: TestClient,
+  nada: TestClient,
+  mal: TestClient,
+  outsiders: List<TestClient>,
 }
 
 // Starts testing and lets Nada in. Mal is left waiting.
-fn start_with_nada(compiler: TestClient, id: Str, nada: TestClient, mal: TestClient) {
-  lock(compiler, id)
-  let_in(compiler, id, nada)
-  mal.send(Server.testers.volunteer(id))
+fn Cast.start_testing(self) {
+  lock(@rima, @id)
+  let_in(@rima, @id, @nada)
+  @mal.send(Server.testers.volunteer(@id))
 }
 
-// Guesses at the secrets above, with writes whose arguments two_worlds can't make up.
+// `scene` starts testing and makes the secret, in either order. The outsiders then do all that
+// they can to find it out.
+fn expect_kept_from(audience: Audience, scene: concurrent fn(edit Worlds, Cast)) {
+  except: List<Str> = if audience is :unfinished_testers {
+    ["POST /_calls/reports/finish"]
+  } else {
+    []
+  }
+
+  two_worlds.run(play, except: except, worlds => {
+    (rima, nada, mal, admin) = (joined("rima"), joined("nada"), joined("mal"), signed_in("admin"))
+    id = small_draft(rima)
+    outsiders: List<TestClient> = match audience {
+      :everyone_else => [rima, nada, mal, admin]
+      :testers | :unfinished_testers => [nada, mal, admin]
+      :the_public => [mal, admin, anonymous()]
+    }
+
+    scene(edit worlds, Cast { id, rima, nada, mal, outsiders })
+
+    is_solving = listed(rima, id, "nada").standing is :solving
+    if is_solving { use_report(nada, id) }
+    if audience is :everyone_else { set_up_draft(rima, "rima") }
+    pry(outsiders, id)
+    use_invitations(admin)
+    if is_solving and audience is :everyone_else | :testers {
+      hand_in(nada, id, [])
+      _ = rima.send(Server.findings.of_puzzle(id))
+    }
+  })
+}
+
+test "nobody else can tell what's in an unfinished report, even the compiler" {
+  set_time_limit(5m)
+  expect_kept_from(:everyone_else, (worlds, cast) => {
+    Cast { id, rima, outsiders, .. } = cast
+    cast.start_testing()
+    omar = new_tester(rima, id, "omar")
+    _ = worlds.secretly(omar, outsiders, () => omar.post_call(Server.reports.add(id, 2, "بحر")))
+  })
+}
+
+test "nobody else can tell that an unfinished report has a mark" {
+  set_time_limit(5m)
+  expect_kept_from(:everyone_else, (worlds, cast) => {
+    Cast { id, rima, nada, outsiders, .. } = cast
+    cast.start_testing()
+    use_report(nada, id)
+    hand_in(nada, id, [])
+    ziad = new_tester(rima, id, "ziad")
+    write(ziad, id, [(1, "بيروت"), (2, "بحر")])
+    _ = worlds.secretly(ziad, outsiders, () => {
+      ziad.post_call(Server.reports.set_mark(id, 2, :letters_only))
+    })
+  })
+}
+
+test "a tester who hasn't finished can't tell that someone has, or how they did" {
+  set_time_limit(5m)
+  expect_kept_from(:unfinished_testers, (worlds, cast) => {
+    Cast { id, rima, outsiders, .. } = cast
+    cast.start_testing()
+    omar = new_tester(rima, id, "omar")
+    _ = worlds.secretly(omar, outsiders, () => {
+      write(omar, id, [(2, "بحر")])
+      omar.post_call(Server.reports.finish(id, seen_report(omar, id), "Too easy"))
+    })
+  })
+}
+
+test "a tester who hasn't finished can't tell what an answer is, even by trying it" {
+  set_time_limit(5m)
+  expect_kept_from(:unfinished_testers, (worlds, cast) => {
+    Cast { id, rima, nada, outsiders, .. } = cast
+    _ = worlds.secretly_either(
+      rima,
+      outsiders,
+      () => rima.post_call(Server.words.add(id, Wording { answer: "قمر", clue: "In the sky" })),
+      () => rima.post_call(Server.words.add(id, Wording { answer: "نجم", clue: "In the sky" })),
+    )
+
+    cast.start_testing()
+    write(nada, id, [(5, "قمر")])
+  })
+}
+
+test "a tester who hasn't finished can't tell which words cross" {
+  set_time_limit(5m)
+  expect_kept_from(:unfinished_testers, (worlds, cast) => {
+    Cast { id, rima, nada, outsiders, .. } = cast
+    rima.send(Server.words.add(id, Wording { answer: "قمر", clue: "In the sky" }))
+    _ = worlds.secretly(rima, outsiders, () => {
+      rima.post_call(Server.words.set_crossing(id, 2, 5, true))
+    })
+
+    cast.start_testing()
+    write(nada, id, [(5, "نجم")])  // This couldn't cross what she writes for the sea.
+  })
+}
+
+test "a tester who hasn't finished can't tell that an answer has been accepted" {
+  set_time_limit(5m)
+  expect_kept_from(:unfinished_testers, (worlds, cast) => {
+    Cast { id, rima, outsiders, .. } = cast
+    cast.start_testing()
+    hand_in(new_tester(rima, id, "omar"), id, [(2, "نهر")])
+    river = Spelling { word_id: 2, written: "نهر" }  // Nada tries this too, in `use_report`.
+    _ = worlds.secretly(rima, outsiders, () => {
+      rima.post_call(Server.findings.set_accepted(id, river, true))
+    })
+  })
+}
+
+test "a tester who hasn't finished can't tell that a report is set aside" {
+  set_time_limit(5m)
+  expect_kept_from(:unfinished_testers, (worlds, cast) => {
+    Cast { id, rima, outsiders, .. } = cast
+    cast.start_testing()
+    hand_in(new_tester(rima, id, "omar"), id, [])
+    omar_id = listed(rima, id, "omar").id
+    _ = worlds.secretly(rima, outsiders, () => {
+      rima.post_call(Server.testers.set_aside(id, omar_id, true))
+    })
+
+    for outsider in outsiders {
+      for is_aside in [true, false] {
+        _ = outsider.post_call(Server.testers.set_aside(id, omar_id, is_aside))
+      }
+    }
+  })
+}
+
+test "finishing a copy tells nobody how its original went" {
+  set_time_limit(5m)
+  expect_kept_from(:unfinished_testers, (worlds, cast) => {
+    Cast { id, rima, outsiders, .. } = cast
+    cast.start_testing()
+    omar = new_tester(rima, id, "omar")
+    copy_id = rima.send(Server.puzzles.revise(id))
+    lock(rima, copy_id)
+    for outsider in outsiders {
+      let_in(rima, copy_id, outsider)
+      hand_in(outsider, copy_id, [])
+    }
+
+    _ = worlds.secretly(omar, outsiders, () => {
+      write(omar, id, [(2, "بحر")])
+      omar.post_call(Server.reports.finish(id, seen_report(omar, id), ""))
+    })
+
+    for outsider in outsiders { _ = outsider.send(Server.findings.last_round(copy_id)) }
+  })
+}
+
+test "someone who hasn't been let in can't tell what the clues are, or how many" {
+  set_time_limit(5m)
+  expect_kept_from(:the_public, (worlds, cast) => {
+    Cast { id, rima, outsiders, .. } = cast
+    _ = worlds.secretly(rima, outsiders, () => {
+      rima.post_call(Server.words.add(id, Wording { answer: "قمر", clue: "In the sky" }))
+    })
+
+    cast.start_testing()
+  })
+}
+
+test "a tester can't tell who else has asked to test" {
+  set_time_limit(5m)
+  expect_kept_from(:testers, (worlds, cast) => {
+    cast.start_testing()
+    omar = joined("omar")
+    _ = worlds.secretly(omar, cast.outsiders, () => {
+      omar.post_call(Server.testers.volunteer(cast.id))
+    })
+  })
+}
+
+// Guesses at the secrets above, with calls whose arguments two_worlds can't make up.
 fn pry(outsiders: [TestClient], id: Str) {
   moon = Word { id: 5, answer: "قمر", clue: "In the sky" }
   for outsider in outsiders {
+    _ = outsider.post_call(Server.findings.of_puzzle(id))
     _ = outsider.post_call(Server.words.reword(id, 5, Edit.of(moon.wording(), Wording {
       answer: "شمس",
     })))
@@ -315,6 +279,8 @@ fn pry(outsiders: [TestClient], id: Str) {
     )
   }
 }
+
+// ## What the tests above set up
 
 // List what a lower role may use after `except`, so that a route that's added later is refused too.
 const only_for_admins = """
