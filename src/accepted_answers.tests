@@ -3,8 +3,6 @@ import calls { Edit, Seen }
 import tasks
 import test_tabs { BrowserTab, css, open_tab }
 import server/scenarios { TestClient, becomes_true, kill, start, wait }
-import ../share/grid { Wording }
-import ../share/results { Results }
 import ../share/solving { Mark, Spelling }
 import ./account { joined, signed_in }
 import ./findings
@@ -12,10 +10,7 @@ import ./helpers/page { expect_to_rewrite, panel, table_row }
 import ./helpers/samples { Spoiled, begun_moon, marked_moon, small_puzzle, spoiled_arabic }
 import ./helpers/steps { accept, hand_in, new_tester, set_aside, write }
 import ./main { play }
-import ./puzzles
 import ./reports
-import ./testers
-import ./words
 
 with scenarios
 

@@ -3,19 +3,12 @@ import calls { Edit, Seen }
 import tasks
 import test_tabs { BrowserTab, css, open_tab }
 import server/scenarios { TestClient, becomes_true, kill, start, wait }
-import ../share/grid { Wording }
-import ../share/results { Results }
-import ../share/solving { Mark, Spelling }
 import ./account { joined, signed_in }
-import ./findings
 import ./helpers/page { arrows, download, expect_to_rewrite, panel }
 import ./helpers/samples { hand_in_three, marked_moon, moon_puzzle }
 import ./helpers/steps { hand_in, let_in, lock, new_tester, write }
 import ./main { play }
 import ./puzzles
-import ./reports
-import ./testers
-import ./words
 
 with scenarios, test_tabs
 

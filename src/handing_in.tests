@@ -4,7 +4,7 @@ import tasks
 import test_tabs { BrowserTab, css }
 import server/scenarios { TestClient, wait }
 import ../share/solving { Mark }
-import ./account { joined }
+import ./account { joined, sign_in_by_form }
 import ./helpers/page { add_answer, move_up, panel, pressed_marks }
 import ./helpers/samples { begun_moon, half_solved, moon_puzzle }
 import ./helpers/steps { listed, new_tester, saved_lines, saved_order, seen_report, write }
@@ -61,6 +61,37 @@ test "a report becomes final whole, even if the server crashes or its disk fails
     _ = simulate(() => same_call.post_call(finishing))
     same_call.send(finishing)
     expect listed(rima, id, "omar").standing is :finished and saved_order(omar, id) == [2, 1]
+  })
+}
+
+// ## The note
+
+// Signs out, signs in as `name`, and presses "Make it final".
+fn take_over(tab: BrowserTab, name: Str) {
+  tab.click("Sign out")
+  sign_in_by_form(tab, name, "a-password")
+  for label in ["Sunday", "Make it final"] { tab.click(label) }
+}
+
+test "a note is kept through a sign-out, for its own tester alone, until they discard it"
+    with test_tabs {
+  play(() => {
+    rima = joined("rima")
+    id = moon_puzzle(rima)
+    _ = new_tester(rima, id, "omar")
+    tab = new_tester(rima, id, "hala").open_tab("/puzzles/{id}/report")
+    tab.click("Make it final")
+    tab.type(css("textarea"), "The corner was hard")
+    tab.click("Not yet")
+
+    take_over(tab, "omar")
+    expect tab.value(css("textarea")) == ""
+    tab.click("Not yet")
+
+    take_over(tab, "hala")
+    expect tab.value(css("textarea")) == "The corner was hard"
+    tab.click("Discard")
+    expect tab.value(css("textarea")) == "" and tab.is_visible("Make your report final?")
   })
 }
 

@@ -2,11 +2,12 @@
 import calls { Edit, Seen }
 import test_tabs { BrowserTab, css, open_blank_tab, open_tab }
 import server/scenarios { TestClient, kill, start, wait }
-import ../share/grid { Word, Wording }
 import ./account { joined, signed_in }
 import ./helpers/page { download, download_cells }
 import ./helpers/samples { Rounds, marked_moon, moon_draft, moon_puzzle, moon_rows, two_rounds }
-import ./helpers/steps { accept, discard, hand_in, let_in, new_tester, respell, saved_word, set_aside, test_with, write }
+import ./helpers/steps {
+  accept, discard, hand_in, let_in, new_tester, respell, saved_word, set_aside, test_with, write,
+}
 import ./main { play }
 import ./puzzles
 import ./testers

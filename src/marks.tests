@@ -4,15 +4,12 @@ import calls { Edit, Seen }
 import tasks
 import test_tabs { BrowserTab, css }
 import server/scenarios { TestClient, kill, start, wait }
-import ../share/solving { Mark, Spelling }
-import ./account { joined }
 import ./helpers/page { add_answer, pressed_marks }
 import ./helpers/samples { begun_moon }
 import ./helpers/steps { saved_lines, seen_report, write }
 import ./main { play }
 import ./puzzles
 import ./reports
-import ./findings
 
 with scenarios
 

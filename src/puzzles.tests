@@ -3,8 +3,12 @@ import server/scenarios { TestClient, anonymous, kill, start, wait }
 import ../share/grid { Word, Wording }
 import ../share/sample_grids { grid_of }
 import ./account { join_by_form, joined, signed_in }
-import ./helpers/samples { arabic_draft, moon_rows, small_draft, small_puzzle }
-import ./helpers/steps { discard, lock, new_tester, reword, seen_contents }
+import ./helpers/samples {
+  arabic_draft, moon_draft, moon_puzzle, moon_rows, small_draft, small_puzzle,
+}
+import ./helpers/steps {
+  discard, hand_in, let_in, lock, new_tester, reword, seen_contents, waiting_tester,
+}
 import ./main { play }
 import ./words
 
@@ -23,6 +27,32 @@ test "a newcomer starts two drafts, and sees the newer one first" with test_tabs
     }
 
     expect tab.texts(css("#compiling h3")) == ["Sunday", "Saturday"]
+  })
+}
+
+// Presses the title in someone's list of puzzles, and returns the tab that it opens on.
+fn first_tab(person: TestClient) -> Text {
+  tab = person.open_tab("/")
+  tab.click("Sunday")
+  tab.texts(css("[role=tab][aria-selected=true]"))[0]
+}
+
+test "a compiler's puzzle opens on its words, its testers or its results, as testing goes on"
+    with test_tabs {
+  play(() => {
+    rima = joined("rima")
+    id = moon_draft(rima)
+    expect first_tab(rima) == "Words"
+    lock(rima, id)
+    expect first_tab(rima) == "Testers"
+    hala = new_tester(rima, id, "hala")
+    expect first_tab(rima) == "Testers"
+    hand_in(hala, id, [])
+    expect first_tab(rima) == "Results"
+    omar = waiting_tester(id, "omar")
+    expect first_tab(rima) == "Testers 1"
+    let_in(rima, id, omar)
+    expect first_tab(rima) == "Results"
   })
 }
 
@@ -432,6 +462,34 @@ test "a draft isn't deleted if its testing starts while the question is open" wi
 
     tab.set_network(:ok)
     tab.click("Testers")
+    press_delete(tab)
+    tab.click("Delete it")
+    expect tab.address() == "/" and rima.send(Server.puzzles.mine()).is_empty()
+  })
+}
+
+test "a puzzle isn't deleted if its testing closes meanwhile, or while someone is waiting to test it"
+    with test_tabs {
+  play(() => {
+    rima = joined("rima")
+    id = moon_puzzle(rima)
+    (tab, other) = (rima.open_tab("/puzzles/{id}/words"), rima.open_tab("/puzzles/{id}/testers"))
+    press_delete(tab)
+    for label in ["More", "Close testing"] { other.click(label) }
+    wait(each(0s, 3s))  // The first tab may or may not have heard.
+    tab.click("Delete it")
+    expect tab.screen().contains("changed") and rima.send(Server.words.list(id)).words.size == 5
+
+    for label in ["More", "Reopen testing"] { other.click(label) }
+    _ = waiting_tester(id, "omar")
+    wait(3s)
+    press_delete(tab)
+    tab.click("Delete it")
+    expect tab.screen().contains("A puzzle that has testers can't be deleted.")
+    expect rima.send(Server.words.list(id)).words.size == 5
+
+    for label in ["Remove omar", "Remove them"] { other.click(label) }
+    wait(3s)
     press_delete(tab)
     tab.click("Delete it")
     expect tab.address() == "/" and rima.send(Server.puzzles.mine()).is_empty()

@@ -1,20 +1,12 @@
 // Replaying one tester's report in the network.
-import calls { Edit, Seen }
 import tasks
 import test_tabs { BrowserTab, css, open_tab }
-import server/scenarios { TestClient, becomes_true, kill, start, wait }
-import ../share/grid { Wording }
-import ../share/results { Results }
-import ../share/solving { Mark, Spelling }
+import server/scenarios { becomes_true, wait }
 import ./account { joined, signed_in }
-import ./findings
-import ./helpers/page { arrows, drawn_arrows, filled_squares }
-import ./helpers/samples { marked_moon, tested_small }
+import ./helpers/page { arrows, drawn_arrows, filled_squares, panel }
+import ./helpers/samples { marked_moon, moon_puzzle, tested_small }
+import ./helpers/steps { hand_in, new_tester }
 import ./main { play }
-import ./puzzles
-import ./reports
-import ./testers
-import ./words
 
 with scenarios, test_tabs
 
@@ -77,5 +69,32 @@ test "a replay follows the marks, and a word fills itself in with its last cross
     expect tab.texts(css(".word.needed_help")) == ["لن", "منح4"]
     expect drawn_arrows(tab)
       == ["قلم helped with لن", "قمر helped with منح", "منح helped with لن", "محل helped with منح"]
+  })
+}
+
+test "a replay that's paused stays still, goes on from there, and stops at the end" {
+  play(() => {
+    rima = joined("rima")
+    id = moon_puzzle(rima)
+    hand_in(new_tester(rima, id, "hala"), id, [(1, "قمر"), (2, "لن"), (3, "محل")])
+    tab = rima.open_tab("/puzzles/{id}/results")
+    tab.type("Whose results", "hala")
+    tab.click("Replay")
+    expect becomes_true(2s, () => tab.has_text(css(".replay"), "1 of 3"))
+    tab.click("Pause")
+    wait(3s)
+    expect tab.has_text(css(".replay"), "1 of 3")
+    expect tab.texts(css(".word:not(.waiting)")) == ["قمر1"]
+
+    tab.click("Replay")
+    expect tab.has_text(css(".replay"), "1 of 3")
+    wait(1s)
+    expect tab.has_text(css(".replay"), "2 of 3")
+
+    wait(3s)
+    expect tab.has_text(css(".replay"), "3 of 3") and tab.is_visible("Replay")
+    expect tab.texts(css(".word.opener")) == ["قمر1", "لن2", "محل3"]
+    expect tab.texts(css(".word.needed_help")) == ["قلم", "منح"]
+    for answer in ["قلم", "منح"] { expect panel(tab, answer)[0].contains("it filled itself in") }
   })
 }

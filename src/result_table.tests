@@ -1,9 +1,9 @@
 // The results table and its download. What "Last round" says is in last_round.tests.
 import test_tabs { BrowserTab, css }
-import server/scenarios
+import server/scenarios { wait }
 import ../share/grid { Wording }
 import ./account { joined }
-import ./helpers/page { download }
+import ./helpers/page { download, download_cells }
 import ./helpers/samples { Rounds, marked_moon, moon_draft, tested_small, two_rounds }
 import ./helpers/steps { test_with }
 import ./main { play }
@@ -41,6 +41,43 @@ test "a table that's sorted by a mark goes back to its usual order by order alon
     expect tab.texts(css("tbody strong"))[3..] == ["منح", "لن"]
     tab.click("By order alone")
     expect tab.texts(css("tbody strong")) == ["قمر", "قلم", "محل", "لن", "منح"]
+  })
+}
+
+test "the download has every word in the puzzle's order, however the table is sorted or searched" {
+  play(() => {
+    (rima, quoted) = (joined("rima"), `Never, or "not"`)
+    id = moon_draft(rima, ["Moon", quoted, "=1+1", "Pen", "Gave"])
+    test_with(rima, id, joined("hala"), [(4, "قلم"), (1, "قمر"), (5, "منح")])
+    tab = rima.open_tab("/puzzles/{id}/results")
+    tab.click(css("th button", showing: "Answer"))
+    tab.type(css("input[type=search]"), "قلم")
+    wait(1s)
+    expect tab.texts(css("tbody strong")) == ["قلم"]
+
+    as_said = download_cells(tab)
+    expect column(as_said, "Answer") == ["قمر", "لن", "محل", "قلم", "منح"]
+    expect column(as_said, "Clue") == ["Moon", quoted, "'=1+1", "Pen", "Gave"]
+    expect column(as_said, "Average letters") == ["1.0", "2.0", "", "0.0", "1.0"]
+    expect column(as_said, "Letters given") == ["1", "0", "0", "2", "1"]
+
+    tab.click("By order alone")
+    expect column(download_cells(tab), "Letters given") == ["1", "0", "0", "1", "0"]
+  })
+}
+
+fn column(sheet: [List<Text>], heading: Str) -> List<Text> {
+  at = sheet[0].find_where(it => it == heading) else panic("there's no such column")
+  sheet[1..].map(cells => copy cells[at])
+}
+
+test "the download keeps a spreadsheet from turning a clue into a number or a date" {
+  play(() => {
+    rima = joined("rima")
+    id = moon_draft(rima, ["007", "3-4", "1975", "Pen", "Gave"])
+    test_with(rima, id, joined("hala"))
+    sheet = download_cells(rima.open_tab("/puzzles/{id}/results"))
+    expect column(sheet, "Clue") == ["'007", "'3-4", "1975", "Pen", "Gave"]
   })
 }
 

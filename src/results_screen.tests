@@ -1,20 +1,10 @@
 // The network, its legend and a word's panel, and the example that shows them to a visitor.
-import calls { Edit, Seen }
 import tasks
 import test_tabs { BrowserTab, css, open_tab }
 import server/scenarios { TestClient, becomes_true, kill, start, wait }
-import ../share/grid { Wording }
-import ../share/results { Results }
-import ../share/solving { Mark, Spelling }
-import ./account { joined, signed_in }
-import ./findings
 import ./helpers/page { arrows, filled_squares, touch_tab }
 import ./helpers/samples { Rounds, tested_small, two_rounds }
 import ./main { play }
-import ./puzzles
-import ./reports
-import ./testers
-import ./words
 
 with scenarios, test_tabs
 

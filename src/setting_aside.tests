@@ -3,9 +3,7 @@ import calls { Edit, Seen }
 import tasks
 import test_tabs { BrowserTab, css, open_tab }
 import server/scenarios { TestClient, becomes_true, kill, start, wait }
-import ../share/grid { Wording }
 import ../share/results { Results }
-import ../share/solving { Mark, Spelling }
 import ./account { joined, signed_in }
 import ./findings
 import ./helpers/page { arrows, download, expect_to_rewrite }
@@ -15,7 +13,6 @@ import ./main { play }
 import ./puzzles
 import ./reports
 import ./testers
-import ./words
 
 with scenarios
 

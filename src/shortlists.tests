@@ -4,7 +4,7 @@ import server/scenarios { wait }
 import ../share/grid { Wording }
 import ./account { joined }
 import ./helpers/page { expect_to_rewrite }
-import ./helpers/samples { marked_moon, moon_draft }
+import ./helpers/samples { marked_moon, moon_draft, moon_puzzle }
 import ./helpers/steps { hand_in, lock, new_tester }
 import ./main { play }
 import ./words
@@ -21,6 +21,22 @@ test "the clues to rewrite are listed, and have a sign in the network for all te
       == ["Knew it", "Letters only", "Filled itself in", "A clue to rewrite"]
     tab.type("Whose results", "hala")
     expect tab.count(css(".word .sign")) == 0
+  })
+}
+
+test "just the three worst dead ends are listed, and every clue that drew a wrong answer" {
+  play(() => {
+    rima = joined("rima")
+    id = moon_puzzle(rima)
+    hand_in(new_tester(rima, id, "hala"), id, [(3, "سوق"), (5, "وهب"), (1, "بدر"), (4, "حبر")])
+    hand_in(new_tester(rima, id, "omar"), id, [(1, "قمر")])
+    hand_in(new_tester(rima, id, "nada"), id, [])
+    tab = rima.open_tab("/puzzles/{id}/results")
+    expect tab.count(css(".word.dead_end")) == 5
+    expect tab.texts(css(".shortlist h4"))
+      == ["The dead ends that stopped the most testers", "Clues that drew a wrong answer"]
+    expect tab.texts(css(".shortlist:nth-of-type(1) strong")) == ["لن", "محل", "قلم"]
+    expect tab.texts(css(".shortlist:nth-of-type(2) strong")) == ["قمر", "محل", "قلم", "منح"]
   })
 }
 

@@ -6,9 +6,7 @@ import ./helpers/samples { small_draft, small_puzzle }
 import ./helpers/steps { listed, lock, new_tester, seen_contents }
 import ./main { play }
 import ./puzzles
-import ./reports
 import ./words
-import ./findings
 
 with scenarios
 
