@@ -3,18 +3,16 @@ import ./arabic
 import ./grid { Grid, Word }
 import ./solving { Attempt, Entry, Mark, Spelling, Verdict }
 
-// One tester's go at the puzzle. It has an attempt for each word, in the grid's order, and a place
-// in `marks` for each line of their report.
-pub data Solve {
-  key tester_id: Text,
-  name: Text,
-  note: Text,
-  attempts: List<Attempt>,
-  marks: List<Mark?>,
-}
-
 // Whose a report is, and their note. It's all that's shown of one that's set aside.
 pub data Remark { key tester_id: Text, name: Text, note: Text }
+
+// One tester's go at the puzzle. It has an attempt for each word, in the grid's order, and a place
+// in `marks` for each line of their report.
+pub data Solve { remark: Remark, attempts: List<Attempt>, marks: List<Mark?> }
+
+pub fn Solve.new(remark: Remark, grid: Grid, entries: [Entry], accepted: [Spelling] = []) -> Solve {
+  Solve { remark, attempts: attempts(grid, entries, accepted), marks: entries.map(it => it.mark) }
+}
 
 // Only `solves` count toward any figure. Their attempts go by order alone, until `as_said`.
 pub data Results { grid: Grid, solves: List<Solve>, set_aside: List<Remark> }

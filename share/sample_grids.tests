@@ -1,7 +1,7 @@
 // The grids and reports that tests start from when they need no server.
 import ./arabic
 import ./grid { Grid, Wording }
-import ./results { Results, Solve }
+import ./results { Remark, Results, Solve }
 import ./solving { Entry, Mark }
 import ./typed_grid
 
@@ -45,8 +45,7 @@ pub fn report_from(grid: Grid, lines: [Line]) -> List<Entry> {
 }
 
 pub fn solve_from(grid: Grid, report: [Entry]) -> Solve {
-  marks = report.map(it => it.mark)
-  Solve { tester_id: "", name: "", note: "", attempts: results.attempts(grid, report), marks }
+  Solve(Remark { tester_id: "", name: "", note: "" }, grid, report)
 }
 
 pub fn said(grid: Grid, reports: [List<Entry>]) -> Results {

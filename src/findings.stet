@@ -10,9 +10,9 @@ import ./account
 import ./state { Accepted, State }
 
 spec fn is_as_saved(db: State, id: Str, solve: Solve) -> Bool {
-  report = access.saved_report(db, id, solve.tester_id)
-  solve.name == (db.names.row(solve.tester_id) else "")
-    and solve.note == report.note
+  report = access.saved_report(db, id, solve.remark.tester_id)
+  solve.remark.name == (db.names.row(solve.remark.tester_id) else "")
+    and solve.remark.note == report.note
     and solve.marks == report.entries.map(it => it.mark)
     and solve.attempts
       == results.attempts(access.saved_grid(db, id), report.entries, access.saved_accepted(db, id))
@@ -25,8 +25,8 @@ export query of_puzzle(user: User, db: State, id: Text) -> Results {
 
   // It has a solve for each final report that isn't set aside, and no others.
   claim if succeeds {
-    result.solves.all_distinct(it => it.tester_id) and every tester_id: Text {
-      (any it in result.solves { it.tester_id == tester_id })
+    result.solves.all_distinct(it => it.remark.tester_id) and every tester_id: Text {
+      (any it in result.solves { it.remark.tester_id == tester_id })
         == (db.testers.row((id, tester_id))?.standing == :finished
           and db.set_aside.row((id, tester_id)) is none)
     }
@@ -56,25 +56,21 @@ export query of_puzzle(user: User, db: State, id: Text) -> Results {
   }
 
   evidence = access.evidence(db, user.id, id)
-  solves = evidence.reports.filter(it => not it.is_set_aside).map(it => Solve {
-    tester_id: it.tester_id,
-    name: account.name_of(db, it.tester_id),
-    note: it.report.note,
-    attempts: results.attempts(evidence.grid, it.report.entries, evidence.accepted),
-    marks: it.report.entries.map(entry => entry.mark),
-  })
+  solves = evidence.reports
+    .filter(it => not it.is_set_aside)
+    .map(it => Solve(remark_on(db, it), evidence.grid, it.report.entries, evidence.accepted))
 
-  set_aside = evidence.reports.filter(it => it.is_set_aside).map(it => Remark {
-    tester_id: it.tester_id,
-    name: account.name_of(db, it.tester_id),
-    note: it.report.note,
-  })
-
+  set_aside = evidence.reports.filter(it => it.is_set_aside).map(it => remark_on(db, it))
   Results {
     grid: evidence.grid,
-    solves: solves.sorted_by(solve => solve.name[..]),
+    solves: solves.sorted_by(solve => solve.remark.name[..]),
     set_aside: set_aside.sorted_by(remark => remark.name[..]),
   }
+}
+
+fn remark_on(db: State, final: access.FinalReport) -> Remark {
+  name = account.name_of(db, final.tester_id)
+  Remark { tester_id: final.tester_id, name, note: final.report.note }
 }
 
 spec fn sees_results(db: State, user_id: Str, id: Str) -> Bool {

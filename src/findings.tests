@@ -12,7 +12,7 @@ with scenarios
 
 fn letters_had(viewer: TestClient, id: Str) -> List<Text> {
   viewer.send(Server.findings.of_puzzle(id)).solves.map(solve => {
-    "{solve.name} {solve.attempts.map(it => "{it.letters_from.size}").join("")}"
+    "{solve.remark.name} {solve.attempts.map(it => "{it.letters_from.size}").join("")}"
   })
 }
 

@@ -80,7 +80,7 @@ def check():
     print(f"The results took {time.monotonic() - began:.2f} s.")
     assert [len(it["attempts"]) for it in solves] == [WORDS] * TESTERS
     for found in solves:
-        order = orders[found["name"]]
+        order = orders[found["remark"]["name"]]
         assert found["marks"] == [MARKS[word % 3] for word in order]
         for attempt in found["attempts"]:
             word = attempt["word_id"]
@@ -90,11 +90,11 @@ def check():
     copy = compiler.call("puzzles/revise", id=puzzle)
     check_last_round(compiler, copy, list(orders.values()))
     for done, found in enumerate(solves, 1):
-        compiler.call("testers/set_aside", id=puzzle, tester_id=found["tester_id"], is_aside=True)
+        compiler.call("testers/set_aside", id=puzzle, tester_id=found["remark"]["tester_id"], is_aside=True)
         results = compiler.call("findings/of_puzzle", id=puzzle)
         assert results["solves"] == solves[done:]
-        assert [it["name"] for it in results["set_aside"]] == [it["name"] for it in solves[:done]]
-        check_last_round(compiler, copy, [orders[it["name"]] for it in solves[done:]])
+        assert results["set_aside"] == [it["remark"] for it in solves[:done]]
+        check_last_round(compiler, copy, [orders[it["remark"]["name"]] for it in solves[done:]])
 
     compiler.call("puzzles/delete", id=copy, stage="drafting", seen=compiler.contents(copy))
     assert [it["id"] for it in compiler.call("puzzles/mine")] == [puzzle]

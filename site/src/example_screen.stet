@@ -1,7 +1,7 @@
 // Made-up results for a small puzzle, which show a newcomer what they'd get. Nothing is saved.
 import messages
 import ../../share/grid { Answer, Grid, Wording }
-import ../../share/results { Results, Solve }
+import ../../share/results { Remark, Results, Solve }
 import ../../share/solving { Entry, Mark }
 import ../../share/typed_grid
 import ./layout { VisitorShell }
@@ -97,13 +97,7 @@ fn solve(grid: Grid, name: Str, order: Str, note: Str = "") -> Solve {
     Entry { word_id: word.id, written: wrong else answer, mark }
   })
 
-  Solve {
-    tester_id: name,
-    name,
-    note,
-    attempts: results.attempts(grid, entries),
-    marks: entries.map(it => it.mark),
-  }
+  Solve(Remark { tester_id: name, name, note }, grid, entries)
 }
 
 fn cut_mark(line: Str) -> (Str, Mark?) {

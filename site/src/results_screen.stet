@@ -67,7 +67,7 @@ pub view Findings(found: Results, last_round: List<OldColor>? = none, own_id: Te
   var tester_id = ""
   var steps = 0
   var selected: Int? = none
-  live solve = @counted.solves.first_where(it => it.tester_id == @tester_id)
+  live solve = @counted.solves.first_where(it => it.remark.tester_id == @tester_id)
   live shown = if @solve is some(one) {
     picture.of_tester(found.grid, one, @steps)
   } else {
@@ -113,10 +113,10 @@ pub view Findings(found: Results, last_round: List<OldColor>? = none, own_id: Te
       <div class="row lens">
         <select aria-label={say(:whose)} value={@tester_id} on.change={choose(value)}>
           <option value="">{say(:everyone(found.solves.size))}</option>
-          for one in found.solves { <option value={one.tester_id}>{one.name}</option> }
+          for one in found.solves key one.remark.tester_id { <option value={one.remark.tester_id}>{one.remark.name}</option> }
         </select>
         if @solve is some(one) {
-          <Replay key={one.tester_id} total={one.steps()} steps={edit @steps}/>
+          <Replay key={one.remark.tester_id} total={one.steps()} steps={edit @steps}/>
         }
       </div>
       <Network grid={found.grid} picture={@shown} selected={edit @selected}/>
@@ -138,8 +138,8 @@ pub view Findings(found: Results, last_round: List<OldColor>? = none, own_id: Te
 }
 
 view Notes(found: Results) {
-  counted = found.solves.map(it => Remark { tester_id: it.tester_id, name: it.name, note: it.note })
-  remarks = (counted + found.set_aside).filter(it => not visible.is_blank(it.note))
+  remarks = (found.solves.map(it => it.remark) + found.set_aside)
+    .filter(it => not visible.is_blank(it.note))
 
   if remarks.is_empty() { return }
 

@@ -85,10 +85,10 @@ pub view WordDetail(found: Results, chosen: WordResult, own_id: Text?) {
     <p><ClueText clue={@word.clue} class="arabic"/></p>
   </div>
   <ul class="attempts">
-    for solve in found.solves {
+    for solve in found.solves key solve.remark.tester_id {
       attempt = solve.attempt_at(@word.id)
       <li class={attempt.verdict.name}>
-        <strong><bdi>{solve.name}</bdi></strong>
+        <strong><bdi>{solve.remark.name}</bdi></strong>
         <Story grid={found.grid} attempt={attempt} length={arabic.length(@word.answer)}/>
         if attempt.written is some(written) and not arabic.are_alike(written, @word.answer) {
           <OtherAnswer
