@@ -1,10 +1,8 @@
 // The compiler can count a tester's wrong answer as right.
-import calls { Edit, Seen }
-import tasks
-import test_tabs { BrowserTab, css, open_tab }
+import test_tabs { css }
 import server/scenarios { TestClient, becomes_true, kill, start, wait }
 import ../share/solving { Mark, Spelling }
-import ./account { joined, signed_in }
+import ./account { joined }
 import ./findings
 import ./helpers/page { expect_to_rewrite, panel, table_row }
 import ./helpers/samples { Spoiled, begun_moon, marked_moon, small_puzzle, spoiled_arabic }

@@ -1,6 +1,6 @@
 // A clue runs right to left wherever it's shown, as it does in the field where it's typed.
 import test_tabs { BrowserTab, css }
-import server/scenarios { TestClient }
+import server/scenarios
 import ./account { joined }
 import ./helpers/page { download }
 import ./helpers/samples { moon_draft }

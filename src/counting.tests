@@ -1,9 +1,7 @@
 // The two ways to count the results, and the switch between them.
-import calls { Edit, Seen }
-import tasks
-import test_tabs { BrowserTab, css, open_tab }
-import server/scenarios { TestClient, becomes_true, kill, start, wait }
-import ./account { joined, signed_in }
+import test_tabs { BrowserTab, css }
+import server/scenarios { wait }
+import ./account { joined }
 import ./helpers/page { arrows, download, expect_to_rewrite, panel }
 import ./helpers/samples { hand_in_three, marked_moon, moon_puzzle }
 import ./helpers/steps { hand_in, let_in, lock, new_tester, write }

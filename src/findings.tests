@@ -1,6 +1,6 @@
 // Who gets a puzzle's results, and whose reports are in them.
-import test_tabs { BrowserTab, css, open_tab }
-import server/scenarios { TestClient, becomes_true, kill, start, wait }
+import test_tabs { css }
+import server/scenarios { TestClient, becomes_true, kill, start }
 import ./account { joined, signed_in }
 import ./helpers/samples { small_puzzle, tested_small }
 import ./helpers/steps { hand_in, new_tester }

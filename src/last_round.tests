@@ -1,6 +1,6 @@
 // How a copy's words did in the puzzle that it was copied from.
 import calls { Edit, Seen }
-import test_tabs { BrowserTab, css, open_blank_tab, open_tab }
+import test_tabs { BrowserTab, css, open_tab }
 import server/scenarios { TestClient, kill, start, wait }
 import ./account { joined, signed_in }
 import ./helpers/page { download, download_cells }

@@ -1,9 +1,8 @@
 // Marking an answer "Knew it" or "Letters only". What that does to the results is in
 // counting.tests.
 import calls { Edit, Seen }
-import tasks
-import test_tabs { BrowserTab, css }
-import server/scenarios { TestClient, kill, start, wait }
+import test_tabs { css }
+import server/scenarios { kill, start, wait }
 import ./helpers/page { add_answer, pressed_marks }
 import ./helpers/samples { begun_moon }
 import ./helpers/steps { saved_lines, seen_report, write }

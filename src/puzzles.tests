@@ -1,6 +1,6 @@
 import test_tabs { BrowserTab, css, open_tab, role }
 import server/scenarios { TestClient, anonymous, kill, start, wait }
-import ../share/grid { Word, Wording }
+import ../share/grid { Wording }
 import ../share/sample_grids { grid_of }
 import ./account { join_by_form, joined, signed_in }
 import ./helpers/samples {

@@ -1,8 +1,7 @@
 // Replaying one tester's report in the network.
-import tasks
-import test_tabs { BrowserTab, css, open_tab }
+import test_tabs { css }
 import server/scenarios { becomes_true, wait }
-import ./account { joined, signed_in }
+import ./account { joined }
 import ./helpers/page { arrows, drawn_arrows, filled_squares, panel }
 import ./helpers/samples { marked_moon, moon_puzzle, tested_small }
 import ./helpers/steps { hand_in, new_tester }

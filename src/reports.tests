@@ -1,5 +1,4 @@
-import tasks
-import test_tabs { BrowserTab, css, open_blank_tab }
+import test_tabs { BrowserTab, css }
 import server/scenarios { TestClient, wait }
 import ../share/grid { Wording }
 import ./account { joined }

@@ -1,7 +1,6 @@
 // The network, its legend and a word's panel, and the example that shows them to a visitor.
-import tasks
 import test_tabs { BrowserTab, css, open_tab }
-import server/scenarios { TestClient, becomes_true, kill, start, wait }
+import server/scenarios
 import ./helpers/page { arrows, filled_squares, touch_tab }
 import ./helpers/samples { Rounds, tested_small, two_rounds }
 import ./main { play }

@@ -1,4 +1,3 @@
-import calls { Seen }
 import server/scenarios { anonymous, checkpoint, wait }
 import ../share/grid { Wording }
 import ./account { joined, signed_in }

@@ -1,8 +1,8 @@
 // The compiler can leave a final report out of the results, and count it again.
-import calls { Edit, Seen }
+import calls { Seen }
 import tasks
-import test_tabs { BrowserTab, css, open_tab }
-import server/scenarios { TestClient, becomes_true, kill, start, wait }
+import test_tabs { css }
+import server/scenarios { TestClient, kill, start, wait }
 import ../share/results { Results }
 import ./account { joined, signed_in }
 import ./findings

@@ -1,7 +1,6 @@
-import tasks
 import test_tabs { css, open_tab }
-import server/scenarios { TestClient, becomes_true, wait }
-import ./account { join_by_form, joined, signed_in }
+import server/scenarios { becomes_true, wait }
+import ./account { join_by_form, joined }
 import ./helpers/samples { small_draft, small_puzzle }
 import ./helpers/steps { listed, lock, new_tester, seen_contents }
 import ./main { play }

@@ -1,5 +1,5 @@
 import test_tabs { css, role }
-import server/scenarios { TestClient }
+import server/scenarios
 import ./account { joined, signed_in }
 import ./helpers/samples { arabic_draft, small_draft }
 import ./helpers/steps { lock }

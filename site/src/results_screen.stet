@@ -113,7 +113,9 @@ pub view Findings(found: Results, last_round: List<OldColor>? = none, own_id: Te
       <div class="row lens">
         <select aria-label={say(:whose)} value={@tester_id} on.change={choose(value)}>
           <option value="">{say(:everyone(found.solves.size))}</option>
-          for one in found.solves key one.remark.tester_id { <option value={one.remark.tester_id}>{one.remark.name}</option> }
+          for one in found.solves key one.remark.tester_id {
+            <option value={one.remark.tester_id}>{one.remark.name}</option>
+          }
         </select>
         if @solve is some(one) {
           <Replay key={one.remark.tester_id} total={one.steps()} steps={edit @steps}/>
@@ -138,8 +140,9 @@ pub view Findings(found: Results, last_round: List<OldColor>? = none, own_id: Te
 }
 
 view Notes(found: Results) {
-  remarks = (found.solves.map(it => it.remark) + found.set_aside)
-    .filter(it => not visible.is_blank(it.note))
+  remarks = (found.solves.map(it => it.remark) + found.set_aside).filter(
+    it => not visible.is_blank(it.note)
+  )
 
   if remarks.is_empty() { return }
 
