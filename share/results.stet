@@ -6,16 +6,25 @@ import ./solving { Attempt, Entry, Mark, Spelling, Verdict }
 // Whose a report is, and their note. It's all that's shown of one that's set aside.
 pub data Remark { key tester_id: Text, name: Text, note: Text }
 
-// One tester's go at the puzzle. It has an attempt for each word, in the grid's order, and a place
-// in `marks` for each line of their report.
-pub data Solve { remark: Remark, attempts: List<Attempt>, marks: List<Mark?> }
+// One tester's go at the puzzle. It has an attempt for each word, in the grid's order.
+pub data Solve { remark: Remark, attempts: List<Attempt> }
 
 pub fn Solve.new(remark: Remark, grid: Grid, entries: [Entry], accepted: [Spelling] = []) -> Solve {
-  Solve { remark, attempts: attempts(grid, entries, accepted), marks: entries.map(it => it.mark) }
+  Solve { remark, attempts: attempts(grid, entries, accepted) }
 }
 
-// Only `solves` count toward any figure. Their attempts go by order alone, until `as_said`.
+// A puzzle's final reports, as the server sends them. They give no figures until they're `counted`.
 pub data Results { grid: Grid, solves: List<Solve>, set_aside: List<Remark> }
+
+// By order alone, there are no marks and no word fills itself in.
+pub type Counting = as_said | by_order
+
+// The reports that aren't set aside, counted in one way. Only `Results.counted` makes one.
+pub type Counted {
+  pub readonly counting: Counting,
+  pub readonly grid: Grid,
+  pub readonly solves: List<Solve>,
+}
 
 // Whether a report has both words right, and `first` before `second`.
 spec fn solves_in_order(
@@ -39,6 +48,16 @@ pub fn attempts(grid: Grid, entries: [Entry], accepted: [Spelling] = []) -> List
   claim result.size == grid.words.size and every at, word in grid.words {
     result[at].word_id == word.id
       and result[at] == solving.attempt(grid, solving.grade(grid, entries, accepted), word.id)
+  }
+
+  // Each has the mark from that word's own line.
+  claim every found in result {
+    match found.step {
+      some(step) => entries.get(step - 1) is some(line)
+        and line.word_id == found.word_id
+        and line.mark == found.mark
+      none => found.mark is none
+    }
   }
 
   // The spec's rule of help, in terms of what the tester wrote.
@@ -70,45 +89,58 @@ pub fn attempts(grid: Grid, entries: [Entry], accepted: [Spelling] = []) -> List
   grid.words.map(word => solving.attempt(grid, report, word.id))
 }
 
-// By order alone, a report gives the same attempts however it's marked.
+// However a report is marked, its attempts differ only in their marks.
 pub proof fn order_ignores_marks(grid: Grid, a: [Entry], b: [Entry], accepted: [Spelling]) {
   require a.size == b.size and every at, entry in a { entry.spelling() == b[at].spelling() }
 
   claim if attempts(grid, a, accepted) returns first
       and attempts(grid, b, accepted) returns second {
-    first == second
+    first.map(it => it.unmarked()) == second.map(it => it.unmarked())
+  }
+
+  prove every word in grid.words {
+    solving.attempt(grid, solving.grade(grid, a, accepted), word.id).unmarked()
+      == solving.attempt(grid, solving.grade(grid, b, accepted), word.id).unmarked()
+  } by {
+    solving.attempt_ignores_marks(
+      grid,
+      solving.grade(grid, a, accepted),
+      solving.grade(grid, b, accepted),
+      word.id,
+    )
   }
 }
 
-// Applies the testers' marks, and solves the words that filled themselves in.
-pub fn Results.as_said(self) -> Results {
-  claim result.grid == @grid and result.set_aside == @set_aside
+pub fn Results.counted(self, counting: Counting) -> Counted {
+  claim result.counting == counting and result.grid == @grid
   claim result.solves.size == @solves.size and every at, solve in @solves {
-    result.solves[at] == Solve { ..solve, attempts: result.solves[at].attempts }
-      and solve.is_said_as(result.solves[at].attempts, @grid)
+    result.solves[at].remark == solve.remark and match counting {
+      :as_said => solve.is_said_as(result.solves[at].attempts, @grid)
+      :by_order => result.solves[at].attempts == solve.attempts.map(it => it.unmarked())
+    }
   }
 
-  prompts = @grid.words.map(word => word.prompt())
-  solves = @solves.map(solve => Solve {
-    ..solve,
-    attempts: prompts.map(prompt => {
-      by_order = solve.attempt_at(prompt.word_id)
-      mark = if by_order.step is some(step) { solve.marks[step - 1] } else { none }
-      by_order.as_said(mark, prompt.length)
-    }),
-  })
+  solves = match counting {
+    :as_said => {
+      prompts = @grid.words.map(word => word.prompt())
+      @solves.map(solve => Solve {
+        remark: solve.remark,
+        attempts: prompts.map(it => solve.attempt_at(it.word_id).as_said(it.length)),
+      })
+    }
+    :by_order => @solves.map(solve => Solve {
+      remark: solve.remark,
+      attempts: solve.attempts.map(it => it.unmarked()),
+    })
+  }
 
-  Results { ..self, solves }
+  Counted { counting, grid: @grid, solves }
 }
 
-// Whether `said` has each word's attempt, with the mark from its own line and that word's length.
+// Whether `said` has each word's attempt as the tester said, given that word's length.
 spec fn Solve.is_said_as(self, said: [Attempt], grid: Grid) -> Bool {
   said.size == grid.words.size and every at, word in grid.words {
-    @recorded(word.id) is some(it) and match it.step {
-      some(step) => @marks.get(step - 1) is some(mark)
-        and said[at] == it.as_said(mark, arabic.length(word.answer))
-      none => said[at] == it.as_said(none, arabic.length(word.answer))
-    }
+    @recorded(word.id) is some(it) and said[at] == it.as_said(arabic.length(word.answer))
   }
 }
 
@@ -182,17 +214,17 @@ pub spec fn Tally.counts(self, solves: [Solve], word_id: Int) -> Bool {
     and @unaided + @helped + @unsolved == solves.size
 }
 
-pub fn word_results(grid: Grid, solves: [Solve]) -> List<WordResult> {
-  claim result.size == grid.words.size and every at, word in grid.words {
-    result[at].word == word and result[at].tally.counts(solves, word.id)
+pub fn word_results(counted: Counted) -> List<WordResult> {
+  claim result.size == counted.grid.words.size and every at, word in counted.grid.words {
+    result[at].word == word and result[at].tally.counts(counted.solves, word.id)
   }
 
   claim every found in result {
-    found.help_given == solves.sum(solve => solve.help_from(found.word.id))
+    found.help_given == counted.solves.sum(solve => solve.help_from(found.word.id))
   }
 
   claim every found in result {
-    found.wrong_answers == solves.count(
+    found.wrong_answers == counted.solves.count(
       solve => solve.recorded(found.word.id) is some(it)
         and it.verdict is :dead_end
         and it.written is not none
@@ -200,7 +232,7 @@ pub fn word_results(grid: Grid, solves: [Solve]) -> List<WordResult> {
   }
 
   claim every found in result {
-    found.no_letters == solves.count(
+    found.no_letters == counted.solves.count(
       solve => solve.recorded(found.word.id) is some(it)
         and it.verdict is not :dead_end
         and it.letters_from.is_empty()
@@ -208,14 +240,16 @@ pub fn word_results(grid: Grid, solves: [Solve]) -> List<WordResult> {
   }
 
   claim every found in result {
-    found.knew_it == solves.count(solve => solve.has_mark(found.word.id, :knew_it, :opener))
+    found.knew_it == counted.solves.count(solve => solve.has_mark(found.word.id, :knew_it, :opener))
       and found.letters_only
-        == solves.count(solve => solve.has_mark(found.word.id, :letters_only, :needed_help))
+        == counted.solves.count(solve => solve.has_mark(found.word.id, :letters_only, :needed_help))
   }
 
-  all_helpers = helpers_in(solves)
-  grid.words.map(word => {
-    tries = solves.map(solve => copy solve.attempt_at(word.id))
+  all_helpers = helpers_in(counted.solves)
+  counted.grid.words.map(word => {
+    tries = counted.solves.map(solve => copy solve.attempt_at(word.id))
+    prove every at, solve in counted.solves { solve.recorded(word.id) == tries[at] }
+    prove tally(tries).counts(counted.solves, word.id)
     WordResult {
       word,
       tally: tally(tries),
@@ -279,8 +313,8 @@ fn average_letters(tries: [Attempt]) -> F64? {
 }
 
 // For how many testers the word `giver` helped to solve `taker`.
-pub fn times_helped(solves: [Solve], giver: Int, taker: Int) -> Int {
-  claim result == solves.count(it => it.had_help(giver, taker))
+pub fn times_helped(counted: Counted, giver: Int, taker: Int) -> Int {
+  claim result == counted.solves.count(it => it.had_help(giver, taker))
 
-  solves.count(solve => solve.attempt_at(taker).helpers().has(giver))
+  counted.solves.count(solve => solve.attempt_at(taker).helpers().has(giver))
 }

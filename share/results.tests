@@ -1,18 +1,18 @@
-import ./sample_grids { Line, entries, paper_grid, report_from, said, small_grid, solve_from }
+import ./sample_grids { Line, entries, paper_grid, report_from, results_of, small_grid }
 import ./typed_grid
 
-fn solve_of(lines: [(Int, Str)]) -> Solve { solve_from(small_grid(), entries(lines)) }
-
-fn three_solves() -> List<Solve> {
-  [
-    solve_of([(2, "بحر"), (3, "وتر"), (1, "بيروت"), (4, "ناي")]),
-    solve_of([(2, "بحر"), (1, "بيروت"), (3, "وتر"), (4, "عود")]),
-    solve_of([(2, "بحر")]),
+fn three_solves() -> Counted {
+  reports = [
+    entries([(2, "بحر"), (3, "وتر"), (1, "بيروت"), (4, "ناي")]),
+    entries([(2, "بحر"), (1, "بيروت"), (3, "وتر"), (4, "عود")]),
+    entries([(2, "بحر")]),
   ]
+
+  results_of(small_grid(), reports).counted(:by_order)
 }
 
 test "each word's figures match a count by hand" {
-  found = word_results(small_grid(), three_solves())
+  found = word_results(three_solves())
   expect found.map(it => (it.tally.unaided, it.tally.helped, it.tally.unsolved))
     == [(0, 2, 1), (3, 0, 0), (1, 1, 1), (0, 1, 2)]
   expect found.map(it => it.tally.verdict()) == [:needed_help, :opener, :opener, :dead_end]
@@ -105,7 +105,7 @@ fn figures_on_paper(grid: Grid, reports: [List<Entry>]) -> List<Figures> {
 test "as testers said, the figures match those from the paper" (testers: List<List<Line>>) {
   grid = paper_grid()
   reports = testers.map(lines => report_from(grid, lines))
-  words = word_results(grid, said(grid, reports).solves)
+  words = word_results(results_of(grid, reports).counted(:as_said))
   for at, it in figures_on_paper(grid, reports) {
     found = words[at]
     expect (found.tally.unaided, found.tally.helped) == (it.openers, it.solvers - it.openers)
@@ -122,6 +122,6 @@ test "every clue to rewrite is listed, the most marked first, and ties in the pu
     report_from(grid, order.map(id => (u8(id - 1), true, some(Mark.letters_only))))
   })
 
-  listed = to_rewrite(word_results(grid, said(grid, reports).solves))
+  listed = to_rewrite(word_results(results_of(grid, reports).counted(:as_said)))
   expect listed.map(it => (it.word.id, it.letters_only)) == [(4, 2), (1, 1), (2, 1), (3, 1), (5, 1)]
 }

@@ -1,7 +1,7 @@
 // How a copy's words did in the last round of testing, which is that of its original.
 import ./arabic
 import ./grid { Grid, Word }
-import ./results { Results }
+import ./results { Counted, Counting, Results }
 import ./solving { Verdict }
 
 // A word's color for all of the original's testers, counted in each way.
@@ -19,8 +19,8 @@ spec fn came_with_copy(grid: Grid, earlier: Word) -> Bool {
 }
 
 // The color that the results page gives the word at this place in the grid.
-spec fn own_color(counted: Results, at: Int) -> Verdict {
-  results.word_results(counted.grid, counted.solves)[at].tally.verdict()
+spec fn own_color(counted: Counted, at: Int) -> Verdict {
+  results.word_results(counted)[at].tally.verdict()
 }
 
 // `grid` is the copy's, and its new words are left out. Returns none if no report counts.
@@ -33,8 +33,8 @@ pub fn old_colors(grid: Grid, original: Results) -> List<OldColor>? {
       any at, earlier in original.grid.words {
         it.word_id == earlier.id
           and came_with_copy(grid, earlier)
-          and it.as_said == own_color(original.as_said(), at)
-          and it.by_order == own_color(original, at)
+          and it.as_said == own_color(original.counted(:as_said), at)
+          and it.by_order == own_color(original.counted(:by_order), at)
       }
     }
   }
@@ -49,8 +49,8 @@ pub fn old_colors(grid: Grid, original: Results) -> List<OldColor>? {
   }
 
   if original.solves.is_empty() { return none }
-  as_said = results.word_results(original.grid, original.as_said().solves)
-  by_order = results.word_results(original.grid, original.solves)
+  as_said = results.word_results(original.counted(:as_said))
+  by_order = results.word_results(original.counted(:by_order))
   var colors = List<OldColor>()
   for at, word in original.grid.words {
     if not is_kept(grid, word) { continue }
@@ -65,7 +65,10 @@ pub fn old_colors(grid: Grid, original: Results) -> List<OldColor>? {
 }
 
 // Returns none for a new word.
-pub fn color_of(colors: [OldColor], word_id: Int, is_as_said: Bool) -> Verdict? {
+pub fn color_of(colors: [OldColor], word_id: Int, counting: Counting) -> Verdict? {
   found = try colors.first_where(it => it.word_id == word_id)
-  if is_as_said { found.as_said } else { found.by_order }
+  match counting {
+    :as_said => found.as_said
+    :by_order => found.by_order
+  }
 }

@@ -1,5 +1,5 @@
 import ./grid { Wording }
-import ./sample_grids { Line, paper_grid, report_from, solve_from }
+import ./sample_grids { Line, paper_grid, report_from, results_of }
 
 type Change = none_at_all | new_clue | vowel_marks | new_answer | added_again
 
@@ -8,8 +8,7 @@ test "a word that's kept has the colors from the original's own results, and no 
   changes: (Change, Change),
 ) {
   earlier = paper_grid()
-  solves = testers.map(lines => solve_from(earlier, report_from(earlier, lines)))
-  original = Results { grid: earlier, solves, set_aside: [] }
+  original = results_of(earlier, testers.map(lines => report_from(earlier, lines)))
 
   var grid = Grid.checked(earlier.words, [], earlier.next_id), kept = [2, 3, 5].list()
   for (id, change) in [(1, changes.0), (4, changes.1)] {
@@ -29,8 +28,8 @@ test "a word that's kept has the colors from the original's own results, and no 
   expect (found is none) == testers.is_empty()
   colors = found else return
   expect colors.map(it => it.word_id) == kept.sorted()
-  [as_said, by_order] = [original.as_said(), original].map(counted => {
-    results.word_results(earlier, counted.solves).filter(it => kept.has(it.word.id))
+  [as_said, by_order] = [Counting.as_said, Counting.by_order].map(counting => {
+    results.word_results(original.counted(counting)).filter(it => kept.has(it.word.id))
   }) else never
 
   expect colors.map(it => it.as_said) == as_said.map(it => it.tally.verdict())

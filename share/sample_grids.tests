@@ -44,10 +44,8 @@ pub fn report_from(grid: Grid, lines: [Line]) -> List<Entry> {
   report
 }
 
-pub fn solve_from(grid: Grid, report: [Entry]) -> Solve {
-  Solve(Remark { tester_id: "", name: "", note: "" }, grid, report)
-}
-
-pub fn said(grid: Grid, reports: [List<Entry>]) -> Results {
-  Results { grid, solves: reports.map(it => solve_from(grid, it)), set_aside: [] }.as_said()
+// Each report is that of a tester who has no name.
+pub fn results_of(grid: Grid, reports: [List<Entry>]) -> Results {
+  nobody = Remark { tester_id: "", name: "", note: "" }
+  Results { grid, solves: reports.map(report => Solve(nobody, grid, report)), set_aside: [] }
 }

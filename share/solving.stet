@@ -43,7 +43,7 @@ pub fn moved(entries: [Entry], word_id: Int, before: Int?) -> List<Entry>? {
   others
 }
 
-pub data GradedEntry { word_id: Int, written: Answer, is_right: Bool }
+pub data GradedEntry { word_id: Int, written: Answer, mark: Mark?, is_right: Bool }
 
 // The three colors of the network.
 pub type Verdict = opener | needed_help | dead_end
@@ -58,7 +58,7 @@ pub data Attempt {
   // The crossing words that had each given it a letter by the time it was solved. For a word that
   // was never solved, these are the ones that had by the end.
   letters_from: List<Int>,
-  mark: Mark? = none,  // Only `as_said` sets this.
+  mark: Mark?,
 }
 
 // The words that helped the tester to solve this one. Letters aren't help to someone who knew it.
@@ -71,35 +71,41 @@ pub fn Attempt.helpers(self) -> List<Int> {
 // Whether it's solved though it was left blank.
 pub fn Attempt.is_filled_in(self) -> Bool { @step is none and @verdict is not :dead_end }
 
-// Takes an attempt that goes by order alone, and applies the tester's mark. `length` is the word's.
-pub fn Attempt.as_said(self, mark: Mark?, length: Size) -> Attempt {
+pub fn Attempt.unmarked(self) -> Attempt {
+  claim result.mark is none and Attempt { ..result, mark: @mark } == self
+
+  Attempt { ..self, mark: none }
+}
+
+// Lets its mark count, and solves it if it filled itself in. `length` is the word's.
+pub fn Attempt.as_said(self, length: Size) -> Attempt {
   spec fills_itself_in = @step is none and @letters_from.size == length
   claim result == Attempt { ..self, verdict: result.verdict, mark: result.mark }
   claim if fills_itself_in {
     result.verdict is :needed_help and result.mark == :letters_only
-  } else if mark == :knew_it and @verdict is not :dead_end {
-    result.verdict is :opener and result.mark == mark
+  } else if @mark == :knew_it and @verdict is not :dead_end {
+    result.verdict is :opener and result.mark == @mark
   } else {
-    result.verdict == @verdict and result.mark == mark
+    result.verdict == @verdict and result.mark == @mark
   }
 
-  match (@verdict, mark) {
+  match (@verdict, @mark) {
     _ if @step is none and @letters_from.size == length => Attempt {
       ..self,
       verdict: :needed_help,
       mark: :letters_only,
     }
-    (:needed_help, some(:knew_it)) => Attempt { ..self, verdict: :opener, mark }
-    else => Attempt { ..self, mark }
+    (:needed_help, some(:knew_it)) => Attempt { ..self, verdict: :opener }
+    else => self
   }
 }
 
 // A mark never changes whether a word was solved or the letters that were there, or adds help.
-pub proof fn a_mark_only_takes_help_away(by_order: Attempt, mark: Mark, length: Size) {
-  spec marked = by_order.as_said(mark, length)
-  spec unmarked = by_order.as_said(none, length)
+pub proof fn a_mark_only_takes_help_away(reported: Attempt, length: Size) {
+  spec marked = reported.as_said(length)
+  spec unmarked = reported.unmarked().as_said(length)
   claim (marked.verdict is :dead_end) == (unmarked.verdict is :dead_end)
-  claim marked.letters_from == by_order.letters_from
+  claim marked.letters_from == reported.letters_from
   claim marked.helpers().is_empty() or marked.helpers() == unmarked.helpers()
 }
 
@@ -124,9 +130,11 @@ pub spec fn is_right(grid: Grid, accepted: [Spelling], entry: Entry) -> Bool {
 
 // `accepted` has the answers that the compiler counts as right, though they aren't the grid's.
 pub fn grade(grid: Grid, entries: [Entry], accepted: [Spelling] = []) -> List<GradedEntry> {
-  // It keeps the report's words and their order.
+  // It keeps the report's words, their marks and their order.
   claim result.size == entries.size and every at, entry in entries {
-    result[at].word_id == entry.word_id and result[at].written == entry.written
+    result[at].word_id == entry.word_id
+      and result[at].written == entry.written
+      and result[at].mark == entry.mark
   }
 
   claim if grid.is_sound() {
@@ -136,6 +144,7 @@ pub fn grade(grid: Grid, entries: [Entry], accepted: [Spelling] = []) -> List<Gr
   entries.map(entry => GradedEntry {
     word_id: entry.word_id,
     written: entry.written,
+    mark: entry.mark,
     is_right: accepted.any(it => it.is_like(entry.spelling()))
       or (grid.word(entry.word_id) is some(word) and arabic.are_alike(word.answer, entry.written)),
   })
@@ -162,9 +171,9 @@ pub spec fn do_cross(grid: Grid, a: Int, b: Int) -> Bool {
   }
 }
 
-// This goes by order alone.
+// It has the tester's mark, though that has no say in its verdict.
 pub fn attempt(grid: Grid, report: [GradedEntry], id: Int) -> Attempt {
-  claim result.word_id == id and result.mark is none
+  claim result.word_id == id
 
   // A crossing counts as help if, and only if, the crossing word was solved earlier.
   claim every at in 0..report.size {
@@ -208,12 +217,15 @@ pub fn attempt(grid: Grid, report: [GradedEntry], id: Int) -> Attempt {
     }
   }
 
-  // Its step and its answer are those of its line in the report.
+  // Its step, its answer and its mark are those of its line in the report.
   claim match result.step {
     some(step) => 1 <= step <= report.size
       and report[step - 1].word_id == id
       and result.written == report[step - 1].written
-    none => result.written is none and every it in report { it.word_id != id }
+      and result.mark == report[step - 1].mark
+    none => result.written is none
+      and result.mark is none
+      and every it in report { it.word_id != id }
   }
 
   solved_at = report.find_where(entry => entry.word_id == id and entry.is_right)
@@ -228,6 +240,7 @@ pub fn attempt(grid: Grid, report: [GradedEntry], id: Int) -> Attempt {
     step: written_at.map(at => at + 1),
     written: written_at.map(at => copy report[at].written),
     letters_from,
+    mark: if written_at is some(at) { report[at].mark } else { none },
   }
 }
 
@@ -251,6 +264,32 @@ fn solved_among(ids: [Int], lines: [GradedEntry]) -> List<Int> {
   }
 
   lines.filter(entry => entry.is_right and ids.has(entry.word_id)).map(entry => entry.word_id)
+}
+
+spec fn differ_only_in_marks(a: [GradedEntry], b: [GradedEntry]) -> Bool {
+  a.size == b.size and every at, line in a {
+    line.word_id == b[at].word_id
+      and line.written == b[at].written
+      and line.is_right == b[at].is_right
+  }
+}
+
+pub proof fn attempt_ignores_marks(grid: Grid, a: [GradedEntry], b: [GradedEntry], id: Int) {
+  require differ_only_in_marks(a, b)
+  claim attempt(grid, a, id).unmarked() == attempt(grid, b, id).unmarked()
+
+  spec solved_at = a.find_where(entry => entry.word_id == id and entry.is_right)
+  prove solved_at == b.find_where(entry => entry.word_id == id and entry.is_right)
+  prove a.find_where(entry => entry.word_id == id) == b.find_where(entry => entry.word_id == id)
+  spec end = solved_at else a.size
+  proof solved_ignores_marks(grid.neighbors(id), a[..end], b[..end])
+}
+
+proof fn solved_ignores_marks(ids: [Int], a: [GradedEntry], b: [GradedEntry]) {
+  require differ_only_in_marks(a, b)
+  claim solved_among(ids, a) == solved_among(ids, b)
+
+  if a.size > 0 { solved_ignores_marks(ids, a[..a.size - 1], b[..b.size - 1]) }
 }
 
 // A square's letter is only news once, so two words never take the credit for each other.

@@ -13,7 +13,6 @@ spec fn is_as_saved(db: State, id: Str, solve: Solve) -> Bool {
   report = access.saved_report(db, id, solve.remark.tester_id)
   solve.remark.name == (db.names.row(solve.remark.tester_id) else "")
     and solve.remark.note == report.note
-    and solve.marks == report.entries.map(it => it.mark)
     and solve.attempts
       == results.attempts(access.saved_grid(db, id), report.entries, access.saved_accepted(db, id))
 }

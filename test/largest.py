@@ -81,9 +81,9 @@ def check():
     assert [len(it["attempts"]) for it in solves] == [WORDS] * TESTERS
     for found in solves:
         order = orders[found["remark"]["name"]]
-        assert found["marks"] == [MARKS[word % 3] for word in order]
         for attempt in found["attempts"]:
             word = attempt["word_id"]
+            assert attempt.get("mark") == (MARKS[word % 3] if word in order else None), attempt
             earlier = order[: order.index(word)] if word in order else order
             assert attempt["letters_from"] == [it for it in earlier if it in neighbors(word)], attempt
 

@@ -1,6 +1,6 @@
 // What the network shows: all the testers together, or one of them partway through.
 import ../../share/grid { Crossing, Grid, Word }
-import ../../share/results { Results, Solve, WordResult }
+import ../../share/results { Counted, Solve, WordResult }
 import ../../share/solving { Verdict }
 
 // `verdict` is none for a word that a replay hasn't reached. `letters` is how many were there.
@@ -32,19 +32,19 @@ spec fn Link.shows(self, along: Int, against: Int, testers: Int) -> Bool {
     and identical(@share, F64(along) / F64(testers))
 }
 
-pub fn of_everyone(found: Results, words: [WordResult]) -> Picture {
+pub fn of_everyone(counted: Counted, words: [WordResult]) -> Picture {
   claim result.nodes.size == words.size and every at, node in result.nodes {
     node.word == words[at].word and node.verdict == words[at].tally.verdict() and node.step is none
   }
 
   claim every at, node in result.nodes { node.needs_rewriting == words[at].needs_rewriting() }
 
-  claim result.links.size == found.grid.crossings.size and every at, it in result.links {
-    it.is_on(found.grid.crossings[at])
+  claim result.links.size == counted.grid.crossings.size and every at, it in result.links {
+    it.is_on(counted.grid.crossings[at])
       and it.shows(
-        along: found.solves.count(solve => solve.had_help(it.giver, it.taker)),
-        against: found.solves.count(solve => solve.had_help(it.taker, it.giver)),
-        testers: found.solves.size,
+        along: counted.solves.count(solve => solve.had_help(it.giver, it.taker)),
+        against: counted.solves.count(solve => solve.had_help(it.taker, it.giver)),
+        testers: counted.solves.size,
       )
   }
 
@@ -55,11 +55,11 @@ pub fn of_everyone(found: Results, words: [WordResult]) -> Picture {
     needs_rewriting: it.needs_rewriting(),
   })
 
-  links = found.grid.crossings.map(crossing => {
+  links = counted.grid.crossings.map(crossing => {
     link(
       crossing,
-      found.solves.size,
-      (giver, taker) => results.times_helped(found.solves, giver, taker),
+      counted.solves.size,
+      (giver, taker) => results.times_helped(counted, giver, taker),
     )
   })
 
@@ -67,16 +67,16 @@ pub fn of_everyone(found: Results, words: [WordResult]) -> Picture {
 }
 
 // Each word's color follows NOTES.md, from how the testers fared with that very word.
-pub proof fn colors_follow_the_attempts(found: Results, at: Int) {
-  require 0 <= at < found.grid.words.size
+pub proof fn colors_follow_the_attempts(counted: Counted, at: Int) {
+  require 0 <= at < counted.grid.words.size
 
-  spec word = found.grid.words[at]
-  spec unaided = found.solves.count(it => it.recorded(word.id)?.verdict == :opener)
-  spec solved = unaided + found.solves.count(it => it.recorded(word.id)?.verdict == :needed_help)
-  claim if results.word_results(found.grid, found.solves) returns words
-      and of_everyone(found, words) returns shown {
+  spec word = counted.grid.words[at]
+  spec unaided = counted.solves.count(it => it.recorded(word.id)?.verdict == :opener)
+  spec solved = unaided + counted.solves.count(it => it.recorded(word.id)?.verdict == :needed_help)
+  claim if results.word_results(counted) returns words
+      and of_everyone(counted, words) returns shown {
     shown.nodes[at].word == word
-      and if solved == 0 or 2 * solved < found.solves.size {
+      and if solved == 0 or 2 * solved < counted.solves.size {
         shown.nodes[at].verdict == :dead_end
       } else if 2 * unaided >= solved {
         shown.nodes[at].verdict == :opener

@@ -1,5 +1,5 @@
 import ../../share/arabic
-import ../../share/sample_grids { Line, entries, paper_grid, report_from, said, solve_from }
+import ../../share/sample_grids { Line, entries, paper_grid, report_from, results_of }
 import ../../share/typed_grid
 
 // This reads the report itself, and not the attempts that the claims start from.
@@ -18,7 +18,7 @@ test "at each step of a replay, a word has just the letters that were on the pap
       ((id, is_right)) => (id, if is_right { grid.words[id - 1].answer[..] } else { "خطأ" })
     )
   )
-  solve = solve_from(grid, report)
+  solve = results_of(grid, [report]).counted(:by_order).solves[0]
   for steps in 0..=order.size {
     for node in of_tester(grid, solve, steps).nodes {
       if node.verdict is none { continue }
@@ -35,7 +35,7 @@ test "a word that filled itself in appears as soon as its letters are all on the
 ) {
   grid = paper_grid()
   report = report_from(grid, lines)
-  solve = said(grid, [copy report]).solves[0]
+  solve = results_of(grid, [copy report]).counted(:as_said).solves[0]
   expect solve.steps() == report.size
   for steps in 0..=report.size {
     right = report[..steps].filter(it => grid.word(it.word_id)?.answer == it.written)

@@ -6,7 +6,7 @@ import icons { Icon }
 import locale
 import messages
 import extra/data_table
-import ../../share/results { Tally, WordResult }
+import ../../share/results { Counting, Tally, WordResult }
 import ../../share/rounds { OldColor }
 import ../../share/solving { Verdict }
 import ./clue_search
@@ -67,7 +67,7 @@ fn Row.new(found: WordResult, last_round: Verdict?, query: data_table.Query) -> 
   }
 }
 
-fn columns(has_marks: Bool, has_last_round: Bool) -> List<data_table.Column> {
+fn columns(counting: Counting, has_last_round: Bool) -> List<data_table.Column> {
   var shown: List<data_table.Column> = [
     data_table.column("answer", say(:answer)),
     data_table.column("clue", say(:clue), cell_class: "wrap", also_shows: ["words_found"]),
@@ -79,7 +79,7 @@ fn columns(has_marks: Bool, has_last_round: Bool) -> List<data_table.Column> {
     data_table.column("help_given", say(:help_given)),
   ]
 
-  if has_marks {
+  if counting is :as_said {
     shown.push(data_table.column("knew_it", mark_name(:knew_it)))
     shown.push(data_table.column("letters_only", mark_name(:letters_only)))
   }
@@ -87,17 +87,17 @@ fn columns(has_marks: Bool, has_last_round: Bool) -> List<data_table.Column> {
   shown.filter(column => has_last_round or column.field != "last_round")
 }
 
-pub view ResultTable(words: [WordResult], last_round: List<OldColor>?, is_as_said: Bool) {
+pub view ResultTable(words: [WordResult], last_round: List<OldColor>?, counting: Counting) {
   var query = data_table.Query {}
   live has_last_round = last_round is not none
   live rows = words.map(found => {
-    Row(found, rounds.color_of(last_round else [], found.word.id, is_as_said), @query)
+    Row(found, rounds.color_of(last_round else [], found.word.id, counting), @query)
   })
 
   live table = data_table.table(
     @rows,
     row => "{row.id}",
-    columns(is_as_said, @has_last_round),
+    columns(counting, @has_last_round),
     @query,
     default_sort: "verdict,-help_given",
     on.query: @query = value,
@@ -109,7 +109,7 @@ pub view ResultTable(words: [WordResult], last_round: List<OldColor>?, is_as_sai
       <data_table.Search table={@table}/>
       <button
         on.click={Files.download(
-          File([spreadsheet(@rows, is_as_said, @has_last_round)], "results.csv")
+          File([spreadsheet(@rows, counting, @has_last_round)], "results.csv")
         )}
       >
         <Icon name={icons.download}/>{say(:download)}
@@ -145,9 +145,9 @@ pub view ResultTable(words: [WordResult], last_round: List<OldColor>?, is_as_sai
   <data_table.Footer table={@table}/>
 }
 
-fn spreadsheet(rows: [Row], has_marks: Bool, has_last_round: Bool) -> Text {
+fn spreadsheet(rows: [Row], counting: Counting, has_last_round: Bool) -> Text {
   var sheet = csv.Writer.for_people(',', [:words, :words, :words])
-  sheet.write_row(columns(has_marks, has_last_round).map(column => copy column.label))
+  sheet.write_row(columns(counting, has_last_round).map(column => copy column.label))
   for row in rows {
     var cells: List<Text> = [row.answer, row.clue, verdict_name(row.verdict)]
     if has_last_round {
@@ -161,7 +161,7 @@ fn spreadsheet(rows: [Row], has_marks: Bool, has_last_round: Bool) -> Text {
       "{row.help_given}",
     ])
 
-    if has_marks { cells.extend(["{row.knew_it}", "{row.letters_only}"]) }
+    if counting is :as_said { cells.extend(["{row.knew_it}", "{row.letters_only}"]) }
     sheet.write_row(cells)
   }
 

@@ -1,7 +1,7 @@
 // Where the solvers broke through.
 import avatar { Avatar }
 import messages
-import ../../share/results { Remark, Results }
+import ../../share/results { Counting, Results }
 import ../../share/rounds { OldColor }
 import ../../share/visible
 import ../../src/findings
@@ -61,9 +61,9 @@ view ResultsScreen(id: Text) at "/puzzles/{id}/results" in PuzzleLayout {
 
 // `own_id` is the puzzle's id if its compiler is looking.
 pub view Findings(found: Results, last_round: List<OldColor>? = none, own_id: Text? = none) {
-  var is_as_said = true
-  live counted = if @is_as_said { found.as_said() } else { found }
-  live words = results.word_results(found.grid, @counted.solves)
+  var counting = Counting.as_said
+  live counted = found.counted(@counting)
+  live words = results.word_results(@counted)
   var tester_id = ""
   var steps = 0
   var selected: Int? = none
@@ -96,8 +96,10 @@ pub view Findings(found: Results, last_round: List<OldColor>? = none, own_id: Te
 
   <div class="row">
     <div class="segmented" role="group" aria-label={say(:reading)}>
-      <button aria-pressed={@is_as_said} on.click={@is_as_said = true}>{say(:as_said)}</button>
-      <button aria-pressed={not @is_as_said} on.click={@is_as_said = false}>
+      <button aria-pressed={@counting is :as_said} on.click={@counting = :as_said}>
+        {say(:as_said)}
+      </button>
+      <button aria-pressed={@counting is :by_order} on.click={@counting = :by_order}>
         {say(:by_order)}
       </button>
     </div>
@@ -106,7 +108,7 @@ pub view Findings(found: Results, last_round: List<OldColor>? = none, own_id: Te
   <Legend
     verdicts={@shown.nodes.filter_map(node => node.verdict)}
     is_one_tester={@solve is not none}
-    is_as_said={@is_as_said}
+    counting={@counted.counting}
   />
   <div class="board">
     <div class="stack">
@@ -128,14 +130,14 @@ pub view Findings(found: Results, last_round: List<OldColor>? = none, own_id: Te
     </div>
     <aside class="card stack" tabindex="-1">
       if @words.first_where(it => it.word.id == @selected) is some(chosen) {
-        <WordDetail found={@counted} chosen={chosen} own_id={own_id}/>
+        <WordDetail counted={@counted} chosen={chosen} own_id={own_id}/>
         <button class="small" on.click={@selected = none}>{say(:show_all)}</button>
       } else {
         <Highlights words={@words} on.select={open(value)}/>
       }
     </aside>
   </div>
-  <ResultTable words={@words} last_round={last_round} is_as_said={@is_as_said}/>
+  <ResultTable words={@words} last_round={last_round} counting={@counted.counting}/>
   <Notes found={found}/>
 }
 

@@ -1,6 +1,6 @@
 // How the three colors are named and shown. style.css has the colors, under each verdict's name.
 import messages
-import ../../share/results { Tally }
+import ../../share/results { Counting, Tally }
 import ../../share/solving { Verdict }
 import ./marks { MarkLegend }
 
@@ -23,24 +23,24 @@ pub view VerdictBadge(verdict: Verdict) {
 }
 
 // How many words have each color, and what the color means.
-pub view Legend(verdicts: [Verdict], is_one_tester: Bool, is_as_said: Bool) {
+pub view Legend(verdicts: [Verdict], is_one_tester: Bool, counting: Counting) {
   <dl class="legend">
     for verdict in Verdict.all key verdict {
       <div class={verdict.name}>
         <dt>{say(:heading(verdict))}</dt>
         <dd class="count">"{verdicts.count(it => it == verdict)}"</dd>
-        <dd class="muted">{say(meaning(verdict, is_one_tester, is_as_said))}</dd>
+        <dd class="muted">{say(meaning(verdict, is_one_tester, counting))}</dd>
       </div>
     }
   </dl>
-  if is_as_said { <MarkLegend/> }
+  if counting is :as_said { <MarkLegend/> }
 }
 
-table meaning(verdict: Verdict, is_one_tester: Bool, is_as_said: Bool) -> Say {
-  _ | false | false => :for_all(verdict)
-  _ | true  | false => :for_one(verdict)
-  _ | false | true  => :said_for_all(verdict)
-  _ | true  | true  => :said_for_one(verdict)
+table meaning(verdict: Verdict, is_one_tester: Bool, counting: Counting) -> Say {
+  _ | false | :by_order => :for_all(verdict)
+  _ | true  | :by_order => :for_one(verdict)
+  _ | false | :as_said  => :said_for_all(verdict)
+  _ | true  | :as_said  => :said_for_one(verdict)
 }
 
 // The testers' outcomes for one word, as shares of a bar.

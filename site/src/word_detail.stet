@@ -3,7 +3,7 @@ import messages
 import page
 import ../../share/arabic
 import ../../share/grid { Grid }
-import ../../share/results { Results, WordResult }
+import ../../share/results { Counted, WordResult }
 import ../../share/solving { Attempt, Spelling }
 import ../../src/findings
 import ./clue_text { ClueText }
@@ -75,7 +75,7 @@ view Shortlist(title: Str, words: [WordResult], on.select: Int) {
 }
 
 // `own_id` is the puzzle's id if its compiler is looking, who may then accept other answers.
-pub view WordDetail(found: Results, chosen: WordResult, own_id: Text?) {
+pub view WordDetail(counted: Counted, chosen: WordResult, own_id: Text?) {
   live word = chosen.word
 
   <div id="chosen-word" class="stack chosen">
@@ -85,11 +85,11 @@ pub view WordDetail(found: Results, chosen: WordResult, own_id: Text?) {
     <p><ClueText clue={@word.clue} class="arabic"/></p>
   </div>
   <ul class="attempts">
-    for solve in found.solves key solve.remark.tester_id {
+    for solve in counted.solves key solve.remark.tester_id {
       attempt = solve.attempt_at(@word.id)
       <li class={attempt.verdict.name}>
         <strong><bdi>{solve.remark.name}</bdi></strong>
-        <Story grid={found.grid} attempt={attempt} length={arabic.length(@word.answer)}/>
+        <Story grid={counted.grid} attempt={attempt} length={arabic.length(@word.answer)}/>
         if attempt.written is some(written) and not arabic.are_alike(written, @word.answer) {
           <OtherAnswer
             entry={Spelling { word_id: @word.id, written }}
