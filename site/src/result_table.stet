@@ -67,29 +67,75 @@ fn Row.new(found: WordResult, last_round: Verdict?, query: data_table.Query) -> 
   }
 }
 
-fn columns(counting: Counting, has_last_round: Bool) -> List<data_table.Column> {
-  var shown: List<data_table.Column> = [
-    data_table.column("answer", say(:answer)),
-    data_table.column("clue", say(:clue), cell_class: "wrap", also_shows: ["words_found"]),
-    data_table.column("verdict", say(:verdict), cell_class: "card-top"),
-    data_table.column("last_round", say(:last_round), searchable: false),
-    data_table.column("solved", say(:solved)),
-    data_table.column("no_letters", say(:no_letters)),
-    data_table.column("letters", say(:letters)),
-    data_table.column("help_given", say(:help_given)),
-  ]
+type Presence = always | with_last_round | with_marks
 
-  if counting is :as_said {
-    shown.push(data_table.column("knew_it", mark_name(:knew_it)))
-    shown.push(data_table.column("letters_only", mark_name(:letters_only)))
+// The columns of the table and of the download, in order. Each is named for its field in Row.
+// In a column of `:words`, a spreadsheet is kept from turning a clue such as 3-4 into a date.
+table Column   | presence: Presence | format: csv.ColumnFormat {
+  answer       | :always            | :words
+  clue         | :always            | :words
+  verdict      | :always            | :words
+  last_round   | :with_last_round   | :words
+  solved       | :always            | :general
+  no_letters   | :always            | :general
+  letters      | :always            | :general
+  help_given   | :always            | :general
+  knew_it      | :with_marks        | :general
+  letters_only | :with_marks        | :general
+}
+
+fn columns_for(counting: Counting, has_last_round: Bool) -> List<Column> {
+  Column.all.filter(column => match column.presence {
+    :always => true
+    :with_last_round => has_last_round
+    :with_marks => counting is :as_said
+  })
+}
+
+fn Column.heading(self) -> Text {
+  match self {
+    :answer => say(:answer)
+    :clue => say(:clue)
+    :verdict => say(:verdict)
+    :last_round => say(:last_round)
+    :solved => say(:solved)
+    :no_letters => say(:no_letters)
+    :letters => say(:letters)
+    :help_given => say(:help_given)
+    :knew_it => mark_name(:knew_it)
+    :letters_only => mark_name(:letters_only)
   }
+}
 
-  shown.filter(column => has_last_round or column.field != "last_round")
+fn Column.in_table(self) -> data_table.Column {
+  (field, heading) = (@name, @heading())
+  match self {
+    :clue => data_table.column(field, heading, cell_class: "wrap", also_shows: ["words_found"])
+    :verdict => data_table.column(field, heading, cell_class: "card-top")
+    :last_round => data_table.column(field, heading, searchable: false)
+    else => data_table.column(field, heading)
+  }
+}
+
+fn Column.in_download(self, row: Row) -> Text {
+  match self {
+    :answer => row.answer
+    :clue => row.clue
+    :verdict => verdict_name(row.verdict)
+    :last_round => row.last_round.map(verdict_name) else say(:new_word)
+    :solved => "{row.solved}"
+    :no_letters => "{row.no_letters}"
+    :letters => row.letters?.to_fixed(1) else ""
+    :help_given => "{row.help_given}"
+    :knew_it => "{row.knew_it}"
+    :letters_only => "{row.letters_only}"
+  }
 }
 
 pub view ResultTable(words: [WordResult], last_round: List<OldColor>?, counting: Counting) {
   var query = data_table.Query {}
   live has_last_round = last_round is not none
+  live columns = columns_for(counting, @has_last_round)
   live rows = words.map(found => {
     Row(found, rounds.color_of(last_round else [], found.word.id, counting), @query)
   })
@@ -97,7 +143,7 @@ pub view ResultTable(words: [WordResult], last_round: List<OldColor>?, counting:
   live table = data_table.table(
     @rows,
     row => "{row.id}",
-    columns(counting, @has_last_round),
+    @columns.map(column => column.in_table()),
     @query,
     default_sort: "verdict,-help_given",
     on.query: @query = value,
@@ -107,11 +153,7 @@ pub view ResultTable(words: [WordResult], last_round: List<OldColor>?, counting:
     <h2>{say(:heading)}</h2>
     <div class="row end">
       <data_table.Search table={@table}/>
-      <button
-        on.click={Files.download(
-          File([spreadsheet(@rows, counting, @has_last_round)], "results.csv")
-        )}
-      >
+      <button on.click={Files.download(File([spreadsheet(@rows, @columns)], "results.csv"))}>
         <Icon name={icons.download}/>{say(:download)}
       </button>
     </div>
@@ -123,19 +165,19 @@ pub view ResultTable(words: [WordResult], last_round: List<OldColor>?, counting:
     class.crowded={@has_last_round}
   >
     view cell(row, field) {
-      match field {
-        "answer" => <strong class="arabic answer" lang="ar">{row.answer}</strong>
-        "clue" => <ClueText clue={row.clue} class="arabic"/>
-        "verdict" => <VerdictBadge verdict={row.verdict}/>
-        "last_round" => if row.last_round is some(verdict) {
+      match Column.from_name(field) {
+        some(:answer) => <strong class="arabic answer" lang="ar">{row.answer}</strong>
+        some(:clue) => <ClueText clue={row.clue} class="arabic"/>
+        some(:verdict) => <VerdictBadge verdict={row.verdict}/>
+        some(:last_round) => if row.last_round is some(verdict) {
           <VerdictBadge verdict={verdict}/>
         } else {
           <span class="badge">{say(:new_word)}</span>
         }
-        "solved" => <span>
+        some(:solved) => <span>
           <TallyBar tally={row.tally}/>{say(:out_of(row.solved, row.solved + row.tally.unsolved))}
         </span>
-        "letters" => {
+        some(:letters) => {
           {row.letters.map(it => locale.number(it, decimals: 1)) else "–"}
         }
         else => { {@table.cell_text(row, field)} }
@@ -145,24 +187,11 @@ pub view ResultTable(words: [WordResult], last_round: List<OldColor>?, counting:
   <data_table.Footer table={@table}/>
 }
 
-fn spreadsheet(rows: [Row], counting: Counting, has_last_round: Bool) -> Text {
-  var sheet = csv.Writer.for_people(',', [:words, :words, :words])
-  sheet.write_row(columns(counting, has_last_round).map(column => copy column.label))
+fn spreadsheet(rows: [Row], columns: [Column]) -> Text {
+  var sheet = csv.Writer.for_people(',', columns.map(column => column.format))
+  sheet.write_row(columns.map(column => column.heading()))
   for row in rows {
-    var cells: List<Text> = [row.answer, row.clue, verdict_name(row.verdict)]
-    if has_last_round {
-      cells.push(row.last_round.map(verdict_name) else say(:new_word))
-    }
-
-    cells.extend([
-      "{row.solved}",
-      "{row.no_letters}",
-      row.letters?.to_fixed(1) else "",
-      "{row.help_given}",
-    ])
-
-    if counting is :as_said { cells.extend(["{row.knew_it}", "{row.letters_only}"]) }
-    sheet.write_row(cells)
+    sheet.write_row(columns.map(column => column.in_download(row)))
   }
 
   "\u{feff}{sheet.take_text()}"  // Without this mark, Excel garbles Arabic.
