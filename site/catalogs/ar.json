@@ -188,7 +188,7 @@
   "site/src/results_screen.Say.set_aside: The compiler has set aside these testers' reports, so they count toward nothing here:": "استبعد المُعِدّ تقارير هؤلاء المجرّبين، فلا تُحسب في شيء هنا:",
   "site/src/results_screen.Say.all_set_aside: Every final report is set aside, so there are no results to show.": "كل التقارير النهائية مستبعدة، فلا نتائج تُعرض.",
   "site/src/results_screen.Say.notes: What the testers said": "ملاحظات المجرّبين",
-  "site/src/results_screen.Say.show_all: Show every word": "اعرض كل الكلمات",
+  "site/src/side_panel.Say.show_all: Show every word": "اعرض كل الكلمات",
   "site/src/results_screen.Say.whose: Whose results": "صاحب النتائج",
   "site/src/results_screen.Say.everyone: All testers ({count})": "كل المجرّبين ({count})",
   "site/src/results_screen.Say.key_for_all: An arrow points the way that help mostly went, and is thicker for more testers. A word's filled squares count the letters that its solvers had, on average.": "يشير السهم إلى الاتجاه الغالب للمساعدة، ويزداد سمكًا بعدد المجرّبين. والمربعات الممتلئة تحت الكلمة هي متوسط ما ظهر من حروفها لمن حلّوها.",
@@ -237,11 +237,11 @@
   "site/src/verdicts.Say.said_for_one: {verdict, select, opener {Solved with no letters, or marked “Knew it”} needed_help {Solved with help from crossing letters, or filled itself in} other {Answered wrongly, or left blank with letters missing}}": "{verdict, select, opener {حُلّت بلا حروف، أو عليها علامة «عرفتها»} needed_help {حُلّت بمساعدة حروف التقاطع، أو اكتملت وحدها} other {كان جوابها خطأ، أو تُركت فارغة ولم تكتمل حروفها}}",
   "site/src/welcome.Say.headline: Which clues open your arrowword?": "أي التعريفات يفتح كلماتك السهمية؟",
   "site/src/welcome.Say.example: See an example": "شاهد مثالًا",
-  "site/src/word_detail.Say.start_here: Where to look first": "ابدأ من هنا",
-  "site/src/word_detail.Say.ways_in: The openers that gave the most letters": "المفاتيح التي أعطت أكثر الحروف",
-  "site/src/word_detail.Say.stuck: The dead ends that stopped the most testers": "الكلمات التي أوقفت أكثر المجرّبين",
-  "site/src/word_detail.Say.misread: Clues that drew a wrong answer": "تعريفات قادت إلى جواب خطأ",
-  "site/src/word_detail.Say.hint: Choose any word to see how each tester got it.": "اختر أي كلمة لترى كيف وصل إليها كل مجرّب.",
+  "site/src/shortlists.Say.start_here: Where to look first": "ابدأ من هنا",
+  "site/src/shortlists.Say.ways_in: The openers that gave the most letters": "المفاتيح التي أعطت أكثر الحروف",
+  "site/src/shortlists.Say.stuck: The dead ends that stopped the most testers": "الكلمات التي أوقفت أكثر المجرّبين",
+  "site/src/shortlists.Say.misread: Clues that drew a wrong answer": "تعريفات قادت إلى جواب خطأ",
+  "site/src/shortlists.Say.hint: Choose any word to see how each tester got it.": "اختر أي كلمة لترى كيف وصل إليها كل مجرّب.",
   "site/src/word_detail.Say.unsolved: Never solved, with {had} of {length} letters by the end.": "لم تُحلّ، وظهر من حروفها في النهاية {had} من {length}.",
   "site/src/word_detail.Say.letters_from: Letters from {words}": "الحروف من {words}",
   "site/src/word_detail.Say.wrote: Wrote {answer}": "الجواب المكتوب: {answer}",
@@ -252,7 +252,7 @@
   "site/src/word_detail.Say.filled_in: Left blank, but it filled itself in from the crossings.": "تُركت فارغة، لكنها اكتملت وحدها من التقاطعات.",
   "site/src/word_detail.Say.marked: Marked “{mark}”": "العلامة: «{mark}»",
   "site/src/word_detail.Say.marked_in_vain: Marked “{mark}”, which doesn't count {is_wrong, select, true {on a wrong answer} other {without any letters}}": "العلامة: «{mark}»، ولا تُحسب {is_wrong, select, true {على جواب خطأ} other {إذ لم يكن ظاهرًا منها حرف}}",
-  "site/src/word_detail.Say.to_rewrite: Clues to rewrite": "تعريفات تحتاج إلى إعادة صياغة",
+  "site/src/shortlists.Say.to_rewrite: Clues to rewrite": "تعريفات تحتاج إلى إعادة صياغة",
   "site/src/word_forms.Say.new_answer: New answer": "جواب جديد",
   "site/src/word_forms.Say.new_clue: Its clue": "تعريفه",
   "site/src/words_screen.Say.crosses: Crosses": "تتقاطع مع",

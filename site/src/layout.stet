@@ -3,6 +3,7 @@ import avatar { Avatar }
 import icons { Icon }
 import locale
 import messages
+import page
 import router
 import widgets/dialog
 import widgets/toasts
@@ -62,6 +63,16 @@ pub view Shell(children: view()) in Layout {
     </header>
     <main class="flow">children()</main>
   </div>
+}
+
+// Scrolls to an element that's about to be drawn, unless it's in view and clear of the shell's bar.
+pub fn bring_into_view(id: Str) {
+  await next_draw()
+  target = page.rect("#{id}") else return
+  bar = page.rect(".shell > header") else return
+  if target.y < bar.y + bar.height or target.y + target.height > F64(Window.size().1) {
+    Window.scroll_into_view(id)
+  }
 }
 
 view Brand() {

@@ -11,15 +11,15 @@ import ./picture
 import ./puzzle_layout { PuzzleLayout }
 import ./replay { Replay }
 import ./result_table { ResultTable }
+import ./side_panel { SidePanel }
 import ./verdicts { Legend }
-import ./word_detail { Highlights, WordDetail }
+import ./word_detail { WordDetail }
 
 table Say              | text: Literal? {
   no_reports           | `No report is final yet. The results will appear here as soon as one is.`
   set_aside            | `The compiler has set aside these testers' reports, so they count toward nothing here:`
   all_set_aside        | `Every final report is set aside, so there are no results to show.`
   notes                | `What the testers said`
-  show_all             | `Show every word`
   reading              | `How to count`
   as_said              | `As testers said`
   by_order             | `By order alone`
@@ -86,14 +86,6 @@ pub view Findings(found: Results, last_round: List<OldColor>? = none, own_id: Te
     @steps = @solve?.steps() else 0
   }
 
-  // A word's panel takes the place of the shortlists, which can be far taller than it is.
-  action open(word_id: Int) {
-    restart if running
-
-    @selected = word_id
-    await word_detail.bring_into_view()
-  }
-
   <div class="row">
     <div class="segmented" role="group" aria-label={say(:reading)}>
       <button aria-pressed={@counting is :as_said} on.click={@counting = :as_said}>
@@ -128,14 +120,11 @@ pub view Findings(found: Results, last_round: List<OldColor>? = none, own_id: Te
         {say(if @solve is none { :key_for_all } else { :key_for_one })}
       </small>
     </div>
-    <aside class="card stack" tabindex="-1">
-      if @words.first_where(it => it.word.id == @selected) is some(chosen) {
+    <SidePanel words={@words} selected={edit @selected}>
+      view detail(chosen) {
         <WordDetail counted={@counted} chosen={chosen} own_id={own_id}/>
-        <button class="small" on.click={@selected = none}>{say(:show_all)}</button>
-      } else {
-        <Highlights words={@words} on.select={open(value)}/>
       }
-    </aside>
+    </SidePanel>
   </div>
   <ResultTable words={@words} last_round={last_round} counting={@counted.counting}/>
   <Notes found={found}/>

@@ -1,6 +1,5 @@
-// The panel beside the network, which explains one word or suggests which to look at.
+// How each tester fared with one word.
 import messages
-import page
 import ../../share/arabic
 import ../../share/grid { Grid }
 import ../../share/results { Counted, WordResult }
@@ -12,12 +11,6 @@ import ./squares { Squares }
 import ./verdicts { VerdictBadge }
 
 table Say                                    | text: Literal? {
-  start_here                                 | `Where to look first`
-  to_rewrite                                 | `Clues to rewrite`
-  ways_in                                    | `The openers that gave the most letters`
-  stuck                                      | `The dead ends that stopped the most testers`
-  misread                                    | `Clues that drew a wrong answer`
-  hint                                       | `Choose any word to see how each tester got it.`
   unaided(step: Int)                         | `Solved {step, selectordinal, one {#st} two {#nd} few {#rd} other {#th}}, from the clue alone.`
   helped(step: Int, had: Int, length: Int)   | `Solved {step, selectordinal, one {#st} two {#nd} few {#rd} other {#th}}, with {had} of {length} letters.`
   unsolved(had: Int, length: Int)            | `Never solved, with {had} of {length} letters by the end.`
@@ -34,51 +27,14 @@ table Say                                    | text: Literal? {
 
 Say is translated
 
-pub view Highlights(words: [WordResult], on.select: Int) {
-  live ways_in = words
-    .filter(it => it.tally.verdict() is :opener and it.help_given > 0)
-    .sorted_by(it => -it.help_given)
-  live stuck =
-    words.filter(it => it.tally.verdict() is :dead_end).sorted_by(it => -it.tally.unsolved)
-  live misread = words.filter(it => it.wrong_answers > 0)
-
-  <h3>{say(:start_here)}</h3>
-  <Shortlist
-    title={say(:to_rewrite)}
-    words={results.to_rewrite(words)}
-    on.select={on.select(value)}
-  />
-  <Shortlist title={say(:ways_in)} words={first_few(@ways_in)} on.select={on.select(value)}/>
-  <Shortlist title={say(:stuck)} words={first_few(@stuck)} on.select={on.select(value)}/>
-  <Shortlist title={say(:misread)} words={@misread} on.select={on.select(value)}/>
-  <p class="muted">{say(:hint)}</p>
-}
-
-fn first_few(words: [WordResult]) -> List<WordResult> { words[..min(words.size, 3)] }
-
-view Shortlist(title: Str, words: [WordResult], on.select: Int) {
-  if words.is_empty() { return }
-
-  <div class="shortlist">
-    <h4>{title}</h4>
-    for found in words key found.word.id {
-      <button
-        class="plain {found.tally.verdict().name}"
-        dir="rtl"
-        on.click={on.select(found.word.id)}
-      >
-        <strong class="arabic">{found.word.answer}</strong>
-        <ClueText clue={found.word.clue} class="muted"/>
-      </button>
-    }
-  </div>
-}
+// The id of the part that has the answer and the clue.
+pub const heading_id = "chosen-word"
 
 // `own_id` is the puzzle's id if its compiler is looking, who may then accept other answers.
 pub view WordDetail(counted: Counted, chosen: WordResult, own_id: Text?) {
   live word = chosen.word
 
-  <div id="chosen-word" class="stack chosen">
+  <div id={heading_id} class="stack chosen">
     <div class="row">
       <Squares answer={@word.answer}/><VerdictBadge verdict={chosen.tally.verdict()}/>
     </div>
@@ -100,17 +56,6 @@ pub view WordDetail(counted: Counted, chosen: WordResult, own_id: Text?) {
       </li>
     }
   </ul>
-}
-
-// Scrolls to the answer and the clue of a WordDetail that's about to be drawn, unless they're in
-// view.
-pub fn bring_into_view() {
-  await next_draw()
-  word = page.rect("#chosen-word") else return
-  bar = page.rect(".shell > header") else return
-  if word.y < bar.y + bar.height or word.y + word.height > F64(Window.size().1) {
-    Window.scroll_into_view("chosen-word")
-  }
 }
 
 view Story(grid: Grid, attempt: Attempt, length: Int) {
