@@ -187,16 +187,16 @@
   "site/src/results_screen.Say.no_reports: No report is final yet. The results will appear here as soon as one is.": "لا تقرير نهائيًا بعد. ستظهر النتائج هنا مع أول تقرير.",
   "site/src/results_screen.Say.set_aside: The compiler has set aside these testers' reports, so they count toward nothing here:": "استبعد المُعِدّ تقارير هؤلاء المجرّبين، فلا تُحسب في شيء هنا:",
   "site/src/results_screen.Say.all_set_aside: Every final report is set aside, so there are no results to show.": "كل التقارير النهائية مستبعدة، فلا نتائج تُعرض.",
-  "site/src/results_screen.Say.notes: What the testers said": "ملاحظات المجرّبين",
+  "site/src/notes.Say.notes: What the testers said": "ملاحظات المجرّبين",
   "site/src/side_panel.Say.show_all: Show every word": "اعرض كل الكلمات",
-  "site/src/results_screen.Say.whose: Whose results": "صاحب النتائج",
-  "site/src/results_screen.Say.everyone: All testers ({count})": "كل المجرّبين ({count})",
-  "site/src/results_screen.Say.key_for_all: An arrow points the way that help mostly went, and is thicker for more testers. A word's filled squares count the letters that its solvers had, on average.": "يشير السهم إلى الاتجاه الغالب للمساعدة، ويزداد سمكًا بعدد المجرّبين. والمربعات الممتلئة تحت الكلمة هي متوسط ما ظهر من حروفها لمن حلّوها.",
-  "site/src/results_screen.Say.key_for_one: The numbers give the order, and each arrow is one letter of help. A word's filled squares count the letters that were already there.": "الأرقام هي ترتيب الحل، وكل سهم مساعدة بحرف واحد. والمربعات الممتلئة تحت الكلمة هي عدد ما كان ظاهرًا من حروفها.",
-  "site/src/results_screen.Say.reading: How to count": "طريقة الحساب",
-  "site/src/results_screen.Say.as_said: As testers said": "كما قال المجرّبون",
-  "site/src/results_screen.Say.by_order: By order alone": "بالترتيب وحده",
-  "site/src/results_screen.Say.hindsight: Hindsight flatters, so “By order alone” leaves out the testers' marks and filled-in words.": "كل جواب يبدو سهلًا بعد معرفته، ولذلك يُسقط «بالترتيب وحده» علامات المجرّبين والكلمات التي اكتملت وحدها.",
+  "site/src/replay.Say.whose: Whose results": "صاحب النتائج",
+  "site/src/replay.Say.everyone: All testers ({count})": "كل المجرّبين ({count})",
+  "site/src/findings_view.Say.key_for_all: An arrow points the way that help mostly went, and is thicker for more testers. A word's filled squares count the letters that its solvers had, on average.": "يشير السهم إلى الاتجاه الغالب للمساعدة، ويزداد سمكًا بعدد المجرّبين. والمربعات الممتلئة تحت الكلمة هي متوسط ما ظهر من حروفها لمن حلّوها.",
+  "site/src/findings_view.Say.key_for_one: The numbers give the order, and each arrow is one letter of help. A word's filled squares count the letters that were already there.": "الأرقام هي ترتيب الحل، وكل سهم مساعدة بحرف واحد. والمربعات الممتلئة تحت الكلمة هي عدد ما كان ظاهرًا من حروفها.",
+  "site/src/counting_switch.Say.reading: How to count": "طريقة الحساب",
+  "site/src/counting_switch.Say.as_said: As testers said": "كما قال المجرّبون",
+  "site/src/counting_switch.Say.by_order: By order alone": "بالترتيب وحده",
+  "site/src/counting_switch.Say.hindsight: Hindsight flatters, so “By order alone” leaves out the testers' marks and filled-in words.": "كل جواب يبدو سهلًا بعد معرفته، ولذلك يُسقط «بالترتيب وحده» علامات المجرّبين والكلمات التي اكتملت وحدها.",
   "site/src/sign_in.Say.welcome: Welcome": "أهلًا وسهلًا",
   "site/src/sign_in.Say.uncertain: Your account may have been created. If you can't sign in, try again.": "ربما أُنشئ حسابك. إن تعذّر الدخول فحاول من جديد.",
   "site/src/sign_in.Say.name: Name": "الاسم",

@@ -4,8 +4,8 @@ import ../../share/grid { Answer, Grid, Wording }
 import ../../share/results { Remark, Results, Solve }
 import ../../share/solving { Entry, Mark }
 import ../../share/typed_grid
+import ./findings_view { Findings }
 import ./layout { VisitorShell }
-import ./results_screen { Findings }
 
 table Say | text: Literal? {
   title   | `An example`

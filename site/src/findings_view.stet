@@ -1,0 +1,58 @@
+// Lays out a set of results, for a puzzle's own screen and for the example.
+import messages
+import ../../share/results { Counting, Results }
+import ../../share/rounds { OldColor }
+import ./counting_switch { CountingSwitch }
+import ./network { Network }
+import ./notes { Notes }
+import ./picture
+import ./replay { Replay, ReplayBar }
+import ./result_table { ResultTable }
+import ./side_panel { SidePanel }
+import ./verdicts { Legend }
+import ./word_detail { WordDetail }
+
+table Say     | text: Literal? {
+  key_for_all | `An arrow points the way that help mostly went, and is thicker for more testers. A word's filled squares count the letters that its solvers had, on average.`
+  key_for_one | `The numbers give the order, and each arrow is one letter of help. A word's filled squares count the letters that were already there.`
+}
+
+Say is translated
+
+// `own_id` is the puzzle's id if its compiler is looking.
+pub view Findings(found: Results, last_round: List<OldColor>? = none, own_id: Text? = none) {
+  var counting = Counting.as_said
+  var replay: Replay? = none
+  var selected: Int? = none
+  live counted = found.counted(@counting)
+  live words = results.word_results(@counted)
+  live solve = @replay?.solve_in(@counted.solves)
+  live shown = if @replay is some(replay) and @solve is some(solve) {
+    picture.of_tester(found.grid, solve, replay.steps)
+  } else {
+    picture.of_everyone(@counted, @words)
+  }
+
+  <CountingSwitch counting={edit @counting}/>
+  <Legend
+    verdicts={@shown.nodes.filter_map(node => node.verdict)}
+    is_one_tester={@solve is not none}
+    counting={@counting}
+  />
+  <div class="board">
+    <div class="stack">
+      <ReplayBar solves={found.solves} replay={edit @replay}/>
+      <Network grid={found.grid} picture={@shown} selected={edit @selected}/>
+      <small class="muted">
+        {say(if @solve is none { :key_for_all } else { :key_for_one })}
+      </small>
+    </div>
+    <SidePanel words={@words} selected={edit @selected}>
+      view detail(chosen) {
+        <WordDetail counted={@counted} chosen={chosen} own_id={own_id}/>
+      }
+    </SidePanel>
+  </div>
+  <ResultTable words={@words} last_round={last_round} counting={@counting}/>
+  <Notes found={found}/>
+}

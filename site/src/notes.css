@@ -1,0 +1,2 @@
+.notes bdi { white-space: pre-line; overflow-wrap: anywhere }
+h2 { margin-top: 1rem }
