@@ -246,9 +246,9 @@
   "site/src/word_detail.Say.letters_from: Letters from {words}": "الحروف من {words}",
   "site/src/word_detail.Say.wrote: Wrote {answer}": "الجواب المكتوب: {answer}",
   "site/src/word_detail.Say.wrote_accepted: Wrote {answer}, which counts as right": "الجواب المكتوب: {answer}، ويُحسب صحيحًا",
-  "site/src/word_detail.Say.accept: Count it as right": "احسبه صحيحًا",
-  "site/src/word_detail.Say.accept_hint: This is for a tester who had the grid's word on paper, and slipped in copying it. It will count as help to the crossing words.": "هذا لمجرّب كتب كلمة الشبكة على الورق ثم أخطأ في نقلها. وستُحسب مساعدةً للكلمات المتقاطعة معها.",
-  "site/src/word_detail.Say.reject: Count it as wrong": "احسبه خطأ",
+  "site/src/accept_button.Say.accept: Count it as right": "احسبه صحيحًا",
+  "site/src/accept_button.Say.accept_hint: This is for a tester who had the grid's word on paper, and slipped in copying it. It will count as help to the crossing words.": "هذا لمجرّب كتب كلمة الشبكة على الورق ثم أخطأ في نقلها. وستُحسب مساعدةً للكلمات المتقاطعة معها.",
+  "site/src/accept_button.Say.reject: Count it as wrong": "احسبه خطأ",
   "site/src/word_detail.Say.filled_in: Left blank, but it filled itself in from the crossings.": "تُركت فارغة، لكنها اكتملت وحدها من التقاطعات.",
   "site/src/word_detail.Say.marked: Marked “{mark}”": "العلامة: «{mark}»",
   "site/src/word_detail.Say.marked_in_vain: Marked “{mark}”, which doesn't count {is_wrong, select, true {on a wrong answer} other {without any letters}}": "العلامة: «{mark}»، ولا تُحسب {is_wrong, select, true {على جواب خطأ} other {إذ لم يكن ظاهرًا منها حرف}}",

@@ -2,6 +2,7 @@
 import messages
 import ../../share/results { Counting, Results }
 import ../../share/rounds { OldColor }
+import ../../share/solving { Spelling }
 import ./counting_switch { CountingSwitch }
 import ./network { Network }
 import ./notes { Notes }
@@ -19,8 +20,12 @@ table Say     | text: Literal? {
 
 Say is translated
 
-// `own_id` is the puzzle's id if its compiler is looking.
-pub view Findings(found: Results, last_round: List<OldColor>? = none, own_id: Text? = none) {
+// `answer_tools` is for WordDetail, and may be left out.
+pub view Findings(
+  found: Results,
+  last_round: List<OldColor>? = none,
+  answer_tools: view(Spelling, Bool),
+) {
   var counting = Counting.as_said
   var replay: Replay? = none
   var selected: Int? = none
@@ -49,7 +54,7 @@ pub view Findings(found: Results, last_round: List<OldColor>? = none, own_id: Te
     </div>
     <SidePanel words={@words} selected={edit @selected}>
       view detail(chosen) {
-        <WordDetail counted={@counted} chosen={chosen} own_id={own_id}/>
+        <WordDetail counted={@counted} chosen={chosen} answer_tools={answer_tools}/>
       }
     </SidePanel>
   </div>

@@ -2,6 +2,7 @@
 import messages
 import ../../src/findings
 import ../../src/puzzles
+import ./accept_button { AcceptButton }
 import ./findings_view { Findings }
 import ./notes { Notes }
 import ./puzzle_layout { PuzzleLayout }
@@ -33,10 +34,12 @@ view ResultsScreen(id: Text) at "/puzzles/{id}/results" in PuzzleLayout {
     </p>
     <Notes found={@found}/>
   } else {
-    <Findings
-      found={@found}
-      last_round={@last_round}
-      own_id={if @puzzle.my_place is :compiler { id } else { none }}
-    />
+    <Findings found={@found} last_round={@last_round}>
+      view answer_tools(spelling, is_accepted) {
+        if @puzzle.my_place is :compiler {
+          <AcceptButton id={id} spelling={spelling} is_accepted={is_accepted}/>
+        }
+      }
+    </Findings>
   }
 }

@@ -2,4 +2,4 @@
 
 .attempts { display: grid; gap: 0.75rem; max-height: 60dvh; overflow-y: auto; margin: 0; padding: 0; list-style: none; font-size: 0.875rem; overflow-wrap: anywhere }
 .attempts li { margin: 0; padding-inline-start: 0.7rem; border-inline-start: 4px solid var(--tone) }
-.attempts p { margin: 0 }
+.attempts :global(p) { margin: 0 }

@@ -4,7 +4,6 @@ import ../../share/arabic
 import ../../share/grid { Grid }
 import ../../share/results { Counted, WordResult }
 import ../../share/solving { Attempt, Spelling }
-import ../../src/findings
 import ./clue_text { ClueText }
 import ./marks { mark_name }
 import ./squares { Squares }
@@ -20,9 +19,6 @@ table Say                                    | text: Literal? {
   letters_from(words: Text)                  | `Letters from {words}`
   wrote(answer: Text)                        | `Wrote {answer}`
   wrote_accepted(answer: Text)               | `Wrote {answer}, which counts as right`
-  accept                                     | `Count it as right`
-  accept_hint                                | `This is for a tester who had the grid's word on paper, and slipped in copying it. It will count as help to the crossing words.`
-  reject                                     | `Count it as wrong`
 }
 
 Say is translated
@@ -30,8 +26,8 @@ Say is translated
 // The id of the part that has the answer and the clue.
 pub const heading_id = "chosen-word"
 
-// `own_id` is the puzzle's id if its compiler is looking, who may then accept other answers.
-pub view WordDetail(counted: Counted, chosen: WordResult, own_id: Text?) {
+// `answer_tools` is drawn under each answer that isn't the grid's, and is told if that's accepted.
+pub view WordDetail(counted: Counted, chosen: WordResult, answer_tools: view(Spelling, Bool)) {
   live word = chosen.word
 
   <div id={heading_id} class="stack chosen">
@@ -47,11 +43,9 @@ pub view WordDetail(counted: Counted, chosen: WordResult, own_id: Text?) {
         <strong><bdi>{solve.remark.name}</bdi></strong>
         <Story grid={counted.grid} attempt={attempt} length={arabic.length(@word.answer)}/>
         if attempt.written is some(written) and not arabic.are_alike(written, @word.answer) {
-          <OtherAnswer
-            entry={Spelling { word_id: @word.id, written }}
-            is_accepted={attempt.verdict is not :dead_end}
-            own_id={own_id}
-          />
+          is_accepted = attempt.verdict is not :dead_end
+          <OtherAnswer written={written} is_accepted={is_accepted}/>
+          answer_tools(Spelling { word_id: @word.id, written }, is_accepted)
         }
       </li>
     }
@@ -82,14 +76,8 @@ view Story(grid: Grid, attempt: Attempt, length: Int) {
   }
 }
 
-view OtherAnswer(entry: Spelling, is_accepted: Bool, own_id: Text?) {
+view OtherAnswer(written: Str, is_accepted: Bool) {
   <p class.danger={not is_accepted}>
-    {say(if is_accepted { :wrote_accepted(entry.written) } else { :wrote(entry.written) })}
+    {say(if is_accepted { :wrote_accepted(written) } else { :wrote(written) })}
   </p>
-  if own_id is some(id) {
-    <button class="link" on.click={await Server.findings.set_accepted(id, entry, not is_accepted)}>
-      {say(if is_accepted { :reject } else { :accept })}
-    </button>
-    if not is_accepted { <p class="muted"><small>{say(:accept_hint)}</small></p> }
-  }
 }
