@@ -110,16 +110,16 @@ export mutation set_accepted(
   edit db: State,
   edit tx: Tx,
   id: Text,
-  entry: Spelling,
+  spelling: Spelling,
   is_accepted: Bool,
 ) {
   _ = access.puzzle(db, tx.user_id, id, :manage)
   evidence = access.evidence(db, tx.user_id, id)
-  if not evidence.reports.any(it => it.report.entries.any(line => line.spelling() == entry)) {
+  if not evidence.reports.any(it => it.report.entries.any(entry => entry.spelling() == spelling)) {
     fail calls.invalid("No final report has that answer.")
   }
 
-  var accepted = evidence.accepted.filter(it => not it.is_like(entry))
-  if is_accepted { accepted.push(entry) }
+  var accepted = evidence.accepted.filter(it => not it.is_like(spelling))
+  if is_accepted { accepted.push(spelling) }
   db.accepted.put(id, Private(id, Accepted { entries: accepted }))
 }

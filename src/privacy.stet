@@ -279,7 +279,7 @@ pub type Decision =
   | let_in(tester_id: Text)
   | remove(seen: Seen<testers.Tester>)
   | set_aside(tester_id: Text, is_aside: Bool)
-  | set_accepted(entry: Spelling, is_accepted: Bool)
+  | set_accepted(spelling: Spelling, is_accepted: Bool)
 
 pub fn decisions_keep_secrets(twins: Twins, id: Text, change: Decision) -> ProofOnly<Bool>
     fails nothing {
@@ -291,7 +291,8 @@ pub fn decisions_keep_secrets(twins: Twins, id: Text, change: Decision) -> Proof
     :remove(seen) => twins.reply_alike((db, tx) => testers.remove(edit db, edit tx, id, seen))
     :set_aside(tester_id, is_aside) =>
       twins.reply_alike((db, tx) => testers.set_aside(edit db, edit tx, id, tester_id, is_aside))
-    :set_accepted(entry, is_accepted) =>
-      twins.reply_alike((db, tx) => findings.set_accepted(edit db, edit tx, id, entry, is_accepted))
+    :set_accepted(spelling, is_accepted) => twins.reply_alike(
+      (db, tx) => findings.set_accepted(edit db, edit tx, id, spelling, is_accepted)
+    )
   }
 }

@@ -12,7 +12,6 @@ import ./state { database }
 import ./testers
 import ./words
 
-// To keep one user from filling the server, add `calls_per_tenant` (`stet doc OVERLOAD`).
 pub fn config() -> http.Config {
   http.Config {
     // The log shows these arguments. Don't list `id`, since a puzzle's is its invitation link.

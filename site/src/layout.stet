@@ -38,7 +38,7 @@ pub view VisitorShell(children: view()) in Layout { <VisitorFrame>children()</Vi
 
 pub view VisitorFrame(children: view()) {
   <div class="shell">
-    <header><Brand/><div class="row end"><LanguageLink/></div></header>
+    <header><Brand/><div class="row end"><LanguageSwitch/></div></header>
     <main class="flow">children()</main>
   </div>
 }
@@ -53,7 +53,7 @@ pub view Shell(children: view()) in Layout {
     <header>
       <Brand/>
       <div class="row end">
-        <LanguageLink/>
+        <LanguageSwitch/>
         <a class="account-link" href="/account" aria-label={say(:your_account)}>
           <Avatar name={@name}/>
           <bdi class="wide-only">{@name}</bdi>
@@ -82,7 +82,7 @@ view Brand() {
   </a>
 }
 
-view LanguageLink() {
+view LanguageSwitch() {
   (language, name) = if locale.language().starts_with("ar") {
     ("en", "English")
   } else {

@@ -22,9 +22,14 @@ Say is translated
 // The distance from one of a word's small squares to the next.
 const pip_step = 9.0
 
+// Text isn't measured, so a word's box allows an average width for each letter, and some padding
+// that its two sides share. A letter is wider than `pip_step`, so the small squares fit too.
+const letter_width = 11.0
+const box_padding = 34.0
+
 fn plan_for(grid: Grid, positions: Map<Int, Int>, is_upright: Bool) -> Plan {
   placement.plan(
-    grid.words.map(word => 34.0 + 11.0 * F64(arabic.length(word.answer))),
+    grid.words.map(word => box_padding + letter_width * F64(arabic.length(word.answer))),
     grid.crossings.map(it => (positions[it.first], positions[it.second])),
     is_upright,
   )
