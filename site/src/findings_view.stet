@@ -7,7 +7,7 @@ import ./counting_switch { CountingSwitch }
 import ./network { Network }
 import ./notes { Notes }
 import ./picture
-import ./replay { Replay, ReplayBar }
+import ./replay { ReplayBar }
 import ./result_table { ResultTable }
 import ./side_panel { SidePanel }
 import ./verdicts { Legend }
@@ -27,13 +27,14 @@ pub view Findings(
   answer_tools: view(Spelling, Bool),
 ) {
   var counting = Counting.as_said
-  var replay: Replay? = none
+  var tester_id: Text? = none
+  var steps = 0
   var selected: Int? = none
   live counted = found.counted(@counting)
   live words = results.word_results(@counted)
-  live solve = @replay?.solve_in(@counted.solves)
-  live shown = if @replay is some(replay) and @solve is some(solve) {
-    picture.of_tester(found.grid, solve, replay.steps)
+  live solve = replay.solve_of(@counted.solves, @tester_id)
+  live shown = if @solve is some(solve) {
+    picture.of_tester(found.grid, solve, @steps)
   } else {
     picture.of_everyone(@counted, @words)
   }
@@ -46,7 +47,7 @@ pub view Findings(
   />
   <div class="board">
     <div class="stack">
-      <ReplayBar solves={found.solves} replay={edit @replay}/>
+      <ReplayBar solves={found.solves} tester_id={edit @tester_id} steps={edit @steps}/>
       <Network grid={found.grid} picture={@shown} selected={edit @selected}/>
       <small class="muted">
         {say(if @solve is none { :key_for_all } else { :key_for_one })}

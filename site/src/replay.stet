@@ -14,38 +14,35 @@ table Say                        | text: Literal? {
 
 Say is translated
 
-// Whose report is being replayed, and how many of its answers are shown.
-pub data Replay { tester_id: Text, steps: Int }
-
-// Returns none if that report has since been set aside.
-pub fn Replay.solve_in(self, solves: [Solve]) -> Solve? {
-  solves.first_where(it => it.remark.tester_id == @tester_id)
+// Returns none for all testers, or if that tester's report has since been set aside.
+pub fn solve_of(solves: [Solve], tester_id: Text?) -> Solve? {
+  solves.first_where(it => it.remark.tester_id == tester_id)
 }
 
-// `replay` is none while the results are for all testers.
-pub view ReplayBar(solves: [Solve], edit replay: Replay?) {
-  live solve = @replay?.solve_in(solves)
+// `tester_id` is none while the results are for all testers. `steps` is how many answers are shown.
+pub view ReplayBar(solves: [Solve], edit tester_id: Text?, edit steps: Int) {
+  live solve = solve_of(solves, @tester_id)
 
   task show_everyone {
     run while @solve is none
 
-    @replay = none
+    @tester_id = none
   }
 
-  fn choose(tester_id: Str) {
-    steps = solves.first_where(it => it.remark.tester_id == tester_id)?.steps()
-    @replay = steps.map(all => Replay { tester_id, steps: all })
+  fn choose(chosen: Text?) {
+    @tester_id = chosen
+    @steps = @solve?.steps() else 0
   }
 
   <div class="row lens">
-    <select aria-label={say(:whose)} value={@replay?.tester_id else ""} on.change={choose(value)}>
+    <select aria-label={say(:whose)} value={@tester_id} on.change={choose(value)}>
       <option value="">{say(:everyone(solves.size))}</option>
       for one in solves key one.remark.tester_id {
         <option value={one.remark.tester_id}>{one.remark.name}</option>
       }
     </select>
-    if @replay is some(shown) and @solve is some(one) {
-      <Player key={shown.tester_id} total={one.steps()} steps={edit shown.steps}/>
+    if @solve is some(one) {
+      <Player key={one.remark.tester_id} total={one.steps()} steps={edit @steps}/>
     }
   </div>
 }
