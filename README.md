@@ -1,80 +1,110 @@
 # Where Solvers Broke Through
 
-Test solvers report the order in which they filled an Arabic arrowword, and its compiler sees which clues open the puzzle and which depend on crossings. The page is in Arabic and English.
+This web app shows the maker of an Arabic arrowword which clues open the puzzle, and which depend on crossing letters. The page is in Arabic and English.
 
-1. **The compiler** lists a draft's answers, clues and crossings, or types the filled grid and has the answers and crossings found. They start testing, send a link, and let in the people who ask.
-2. **Each tester** solves it on paper, types their answers beside the clues in the order that they got them, and makes the report final. They can mark any answer "Knew it" or "Letters only".
-3. **The results** are a network of openers, words that needed help and dead ends, for all the testers or replayed for one. Each word shows how many letters each tester had, and where those came from. The results go by what testers said, count the blanks that filled themselves in, and list the clues to rewrite. Anyone who sees them can switch to the order alone. The compiler can set a report aside, such as a blank one, and the results then say whose it is.
-4. **The next round** starts with a copy of the puzzle, in which the compiler rewrites the worst clues. Its results table has each word's color from the last round, for the compiler and for the testers who have finished both.
+An *arrowword* is a crossword whose clues are printed inside the grid, and its *compiler* is the person who makes it. The compiler lists a draft's answers, clues and crossings, and lets some *testers* in. Each tester solves it on paper, and reports their answers in the order that they got them. The app works out how many letters they already had for each word, and draws the words as a network in three colors.
 
-To run it, you need Stet, and Node 22.15 or later.
+- A **dead end** is red. It's a word that fewer than half of the testers solved.
+- An **opener** is green. It's any other word that at least half of its solvers got from the clue alone, which means that they had no crossing letters or said that they knew it.
+- Every other word **needed help**, and is yellow.
 
-    stet run --watch    # serves it at http://127.0.0.1:8081, and prints the codes that it would mail
-    stet prove
-    stet test --scripts # the scripts need Python 3 and Chromium
+## Try it
+You need Stet, and Node 22.15 or later. Start the server from this folder, and leave it running.
 
-/example shows made-up results, and needs no account. NOTES.md has the rules.
+    stet run --watch
 
-## What's proved
-The proofs take the word of Stet's store and sign-in, and say nothing of a call that panics. They also take share/arabic.stet as it is, so counting a word's squares and comparing two spellings are only tested.
+It serves the app at http://127.0.0.1:8081, and prints the mail that it would have sent. If the page is in Arabic, press "English".
 
-They cover what the server saves and sends, and how the results are worked out, but not the screens. So it's only tested that the page sends what you saw and agreed to, and that the network, the panel, the table and the download show the right results for the switch.
+1. **Make the compiler's account.** Press "Create an account". Enter rima@example.com, the name Rima and the password a-long-password, and press "Join". Copy the code that the server prints into "Code", and press "Join" again.
+2. **Make the tester's account.** Open the same address in a private window, and join there in the same way as Hala, with hala@example.com.
+3. **Type the grid.** As Rima, give a new puzzle the title Sunday, and press "Start a draft". Paste these three rows into the large box, and press "Find the words". A # is a square with no letter. The page then says "5 words, 6 crossings".
 
-**Grids**
-- Every edit of a draft saves a grid in which no word crosses itself, crosses a word that it shares no letter with, or has more crossings than letters. That check passes every such grid of up to 250 words, unless something is listed twice. That an edit makes the change that was asked for, and that a copy has the same grid, are only tested.
-- Starting testing only succeeds if the saved words, clues and crossings are those that the page sent, and changes nothing otherwise. That an unchanged draft is let through, and that no other call starts testing, are only tested.
-- Deleting a puzzle only succeeds if its words, clues and crossings are those that the page sent, and changes nothing otherwise. It takes no other puzzle's words. That an unchanged puzzle is deleted, and that the page sends what it had at "Delete", are only tested.
-- The proofs about answers, help and letters are for a grid that has passed that check. It isn't run again when a saved grid is read.
+   ```
+   قمر
+   لن#
+   محل
+   ```
 
-**Reports**
-- While testing is open, a tester who is solving can add any answer that fits a word they haven't reported, and it goes last, unmarked. Correcting, moving or removing an answer keeps the others in order, and making a report final changes none. That a correction, a move, a removal or a hand-in is never wrongly refused is only tested. That a report has each word once is checked whenever one changes.
-- That tester can also set or clear either mark on any answer in their report, right or wrong, and that changes none of the others. A mark stays through a correction or a move.
-- A report is only made final with the answers, order and marks that the page sent. That it sends the ones that showed at "Make it final", whatever the connection does, is only tested.
-- Setting a report aside, or counting it again, succeeds exactly when the puzzle's compiler asks and that report is final. It marks or unmarks that one report, and changes nothing else, so no report or accepted answer.
+4. **Give each word a clue.** Press the first "No clue yet", type Moon and press "Save". The editor goes on to each word in turn, so give the others Never, Shop, Pen and Gave.
+5. **Let Hala in.** Press "Start testing", "Lock it and start" and then "Copy the link". Open that link in Hala's window, and press "Ask to test it". Press "Let in" in Rima's window, and then "Open the puzzle" in Hala's.
+6. **Hand in a report.** As Hala, type قمر beside Moon and press Enter. Do the same with قلم for Pen, and then with لن for Never. Press "Make it final", and then "Hand it in".
+
+Hala now sees these colors, and so does Rima under "Results".
+
+| Word | Clue | Color | Why |
+|-|-|-|-|
+| قمر | Moon | Opener | She got it first, with no letters. |
+| قلم | Pen | Needed help | She had a letter from Moon. |
+| لن | Never | Needed help | She had a letter from Pen. |
+| محل | Shop | Dead end | She never solved it. |
+| منح | Gave | Dead end | She never solved it, though she had two of its three letters. |
+
+Press a word to see where its letters came from, or choose Hala in place of "All testers" to replay her report. For a larger puzzle with five made-up testers, open /example, which needs no account.
+
+## What else it does
+- A tester can mark any answer "Knew it" or "Letters only". The results go by what testers said, count the blanks that their crossings filled in, and list the clues to rewrite. Anyone who sees them can switch to "By order alone", or download the table.
+- The compiler can count a slip in copying as right, and can set a report aside, such as a blank one.
+- The compiler can copy the puzzle to rewrite its worst clues and test it again. The copy's table then has each word's color under "Last round".
+- Anyone can join, unless share/joining.stet says otherwise. Staff can invite members and disable them. Admins give roles, and can demote or disable each other.
+
+NOTES.md has the exact rules.
+
+## Limits
+**Sizes**
+- A puzzle has up to 250 words. An answer has 2 to 20 Arabic letters, and a clue has up to 120 characters.
+- Twenty wide letters, such as ش, spill out of their box in the network.
+
+**Spelling**
+- The spelling مسئول isn't taken for مسؤول, so the compiler has to count it as right by hand.
+- The letter ء can't cross ئ, so ماء can't cross رئة.
+- In a grid that's pasted from a spreadsheet, a cell with لا is read as two squares. If the rows still come out even, the columns shift with no warning.
+
+**Drafts and reports**
+- Nothing lays a grid out, so crossings that are listed by hand, or that are kept when an answer changes, may be impossible to print.
+- "Remove the word" doesn't ask, and can't be undone. A click outside the word's editor discards what was typed, and "Start testing" leaves out a word that was typed and not added.
+- A reload can empty an answer that a tester has typed and not added.
+- Someone who has asked to test can't take that back.
 
 **Results**
-- They count each final report that isn't set aside once, and no others. They name each one that is, with its note, and no others.
-- Each tester's results come from their own saved report and marks, and from that puzzle's grid and accepted answers, and cover every word.
-- An answer is right exactly when it's spelled like the grid's, or like one that's accepted for that word. Accepting one is only tested.
-- By order alone, a tester fares the same with each word however their report is marked. A crossing then counts as help exactly when the tester got both words right, and the crossing word earlier. A word that they never solved gives a letter to nothing, and two words never help each other.
-- A word that was never solved has a letter from each crossing word that was, and from no other. Nobody has more letters than a word has squares.
-- As testers said, just two things change how they fared. A right answer that's marked "Knew it" is an opener, and takes help from nothing. A blank that had as many letters as squares needed help, and counts as "Letters only". So a mark never changes who solved a word or the letters that they had, and never adds help.
-- A word's tally counts each tester once, and its color follows NOTES.md from how they fared with that word. It's never an opener unless it was one for some tester. Its counts of help given, of wrong answers, of solvers with no letters and of each mark are right too. Its average of letters, which also fills its squares in the network, is only tested.
-- The sign and "Clues to rewrite" have just the words that NOTES.md says, and the list has the most testers first. The order of its ties is only tested.
-- Each crossing has one line, which is an arrow only if it helped someone, points the way that it helped more testers, and has two heads on a tie.
-- A replay gives that tester's colors, help and letters to just the words that it has reached, counts only the letters that came from those words, and has no signs. A word that filled itself in is reached with the last of its crossings. Any other blank is reached at the last step, and shows no letters until then.
+- The table and the download can round an average differently. For example, 0.15 is 0.2 in the table and 0.1 in the download.
+- Two testers who have the same name look alike in the results.
+- A copy gives away the answers and crossings that it shares with its original. Someone who finishes the copy sees them, even while they're still solving the original.
+- An answer that's counted as right gives letters to its crossing words, whichever letters it really has.
 
-**The last round**
-- A new copy remembers the puzzle that it was copied from, unless that's a draft. That later changes leave this alone is only tested.
-- Someone who may see a copy's results is sent its last round exactly when they may see the original's results too, and a report counts there.
-- A word's last round is the color that the original's own results now give it, as testers said and by order alone. It has one exactly when its match in the original is spelled alike. That a word which came with the copy is matched to itself, and an added one to nothing, is only tested.
+**Languages**
+- No native speaker has reviewed the Arabic, and mail is only in English.
+- In Arabic, the table's search doesn't find a color by its Arabic name.
+- In English, the notice that a clue changed while you were editing can reverse a clue that mixes two scripts.
 
-**Who sees what**
-- The results can be read by the compiler and by the testers who have finished, and by nobody else.
-- No reply or refusal gives away a clue, an answer, a crossing, an accepted answer, a report or its being set aside, to someone from whom NOTES.md hides it. src/privacy.stet proves that for each call about puzzles, from a list that's kept by hand. It leaves out the account routes, timing, the signal that tells a page to refresh, a puzzle's own details, and who is testing or has finished.
-- That takes each puzzle by itself. Someone who finishes a copy sees the answers and crossings that it shares with its original, even while they're still solving the original.
-- Editing a report, or asking to test, never copies such a secret to where the person who did it could see it. That it doesn't reach anyone else, and that no other change copies one, are only tested.
-- Only four functions can look inside a saved grid or report, and each refuses anyone but the compiler or a tester who has been let in.
+## What's proved, and what's only tested
+    stet prove
+    stet test --scripts  # the scripts need Python 3 and Chromium
 
-**Who does what**
-- No call to the server can break a rule under "Who does what" in NOTES.md. Those are checked on every save too. The exceptions are the rules about what someone agreed to, in starting testing, deleting a puzzle or making a report final. Of those, just the parts under "Grids" and "Reports" are proved. Counting someone's puzzles from the last day is only tested, and that only staff set someone else's name is only checked on every save.
+The proofs cover what the server saves and sends, and how the results are worked out. They take the word of Stet's store and sign-in, and say nothing of a call that panics. These things are proved.
 
-## What's only tested
-Everything else, including the screens, the searches, reading a typed grid, telling clues apart, and laying out the network.
+- **Grids.** No edit saves a grid in which a word crosses itself, crosses a word that it shares no letter with, or has more crossings than letters. The proofs about results are for such a grid, and it isn't checked again when it's read.
+- **Reports.** While testing is open, a tester can add any new answer that fits, and mark any of their answers. Each edit keeps the other answers in order.
+- **Agreeing.** Starting testing, deleting a puzzle and making a report final only succeed on the words or the answers that the page sent.
+- **Results.** They count each final report that isn't set aside once, and no others. A crossing is help only if that tester solved the crossing word earlier, and a mark never adds help. The colors, the counts, the arrows, the words under "Clues to rewrite" and each step of a replay follow from those reports. A word's last round is the color that the original's own results give it.
+- **Who sees what.** Only the compiler and the testers who have finished can read the results. No reply about a puzzle gives its clues, answers, crossings or reports to someone from whom NOTES.md hides them. That's proved for each puzzle by itself, and for a list of calls that's kept by hand in src/privacy.stet. It leaves out the account routes, timing, the signal to refresh, a puzzle's own details, and who is testing or has finished.
+- **Who does what.** No call can break a rule under "Who does what" in NOTES.md, apart from the one about what someone agreed to, whose proved part is above. Counting someone's puzzles from the last day is only tested.
 
-That also goes for refusing a crossing that needs a square that's taken, or that joins two parallel words. Generated real grids are never refused. But nothing lays a grid out, so crossings that pass may still be impossible to print.
+Everything else is only tested, or at most checked as the server runs.
 
-Ten tests run a puzzle twice, with a different secret each time, and compare all that outsiders are sent. The secrets are an unfinished report, a mark in one, a final report, an answer, a crossing, an accepted answer, a report's being set aside, a clue, who has asked to test, and a report on a copy's original. The outsiders always include a waiting tester and the admin. Other tests cover lost replies, outages, screens that are behind, layout in Chromium, races, crashes, what reaches the log, and a puzzle of the largest size.
+- The screens are only tested, and so are the download, the searches and the network's layout. So no proof says that the page sends what you agreed to, or draws the right results for the switch.
+- Counting a word's squares and comparing two spellings are only tested, though the proofs rely on them. So are reading a typed grid, telling clues apart, and refusing crossings that couldn't be printed.
+- It's only tested that an edit of a draft makes the change that was asked for, and that a copy has the same grid and matches its words to the original's.
+- Accepting an answer and a word's average of letters are only tested. So is the fact that most calls aren't wrongly refused, and that most changes copy no secret to where someone else could see it.
+
+Ten tests run a puzzle twice, with a different secret each time, and compare all that outsiders are sent. Others cover lost replies, outages, screens that are behind, layout in Chromium, races, crashes, what reaches the log, and a puzzle of the largest size.
 
 ## Finding your way
-- share/ has the puzzle's logic. Start with solving.stet.
+- share/ has the puzzle's logic. Start with solving.stet, and then read results.stet.
 - src/ is the server. state.stet has the saved data, rules.stet says how it may change, and access.stet says who may see what.
-- site/ is the page. Each file has a table of its English text, and site/catalogs/ar.json has the Arabic, which no native speaker has reviewed yet. Mail is only in English.
+- site/ is the page. Each file has a table of its English text, and site/catalogs/ar.json has the Arabic.
+- Each .tests file is named for its subject. The puzzles and steps that they share are in src/helpers/, or in share/sample_grids.tests if they need no server. People join in src/account.tests, and are invited in src/people.tests.
 
 The page uses Stet's data table, sortable list, zoomable frame, MultiSelect, tabs, menus, dialogs, toasts and form drafts. It leaves out panes, since the network and its panel have to stack on a phone, and tooltips, since a word's details have to open by touch. A tester finds a clue in a filtered list and not a combobox, so that the clues that are left stay in view. Stet has no part that draws a network.
-
-## Accounts
-Anyone can join, with a code that's mailed to their address, unless share/joining.stet says otherwise. Admins give roles, and can demote or disable each other. Staff can invite members and disable them.
 
 ## Putting it online
 Stet's pages are experimental, and `stet doc KNOWN.pages` lists their known bugs.

@@ -66,7 +66,7 @@ pub fn of_everyone(counted: Counted, words: [WordResult]) -> Picture {
   Picture { nodes, links }
 }
 
-// Each word's color follows NOTES.md, from how the testers fared with that very word.
+// Each word's color follows README.md, from how the testers fared with that very word.
 pub proof fn colors_follow_the_attempts(counted: Counted, at: Int) {
   require 0 <= at < counted.grid.words.size
 
