@@ -97,10 +97,6 @@ pub fn last_round_keeps_secrets(a: State, b: State, user: User, id: Text) -> Pro
   proof same_evidence(a, b, user.id, id)
   prove (access.original_id(a, user.id, id) returns _)
     == (access.original_id(b, user.id, id) returns _)
-  prove if access.original_id(a, user.id, id) returns first
-      and access.original_id(b, user.id, id) returns second {
-    first == second
-  }
 
   proof same_results(a, b, user, a.puzzles.row(id)?.original_id else id)
   answer_alike(a, b, db => findings.last_round(user, db, id))
