@@ -27,7 +27,7 @@ Anyone who has an account can make a puzzle, and is its *compiler*. Its *testers
 - A mark never changes who solved a word or the letters that they had, and never adds help. "By order alone" is exactly the results without marks or filled-in words.
 - No word crosses itself, crosses a word that it shares no letter with, or has more crossings than letters.
 - The results are exactly those of the final reports that aren't set aside, even blank ones, and name every one that is.
-- A color under "Last round" is the one that the original's own results now give that word for all testers, counted the same way. Nothing else in either puzzle's results depends on the other.
+- A color under "Last round" is the one that the original's own results now give that word for all testers, counted the same way. The original's reports change nothing else in a copy's results, and a copy changes nothing in the original's.
 
 ## Other rules
 **Drafts**
@@ -45,7 +45,7 @@ Anyone who has an account can make a puzzle, and is its *compiler*. Its *testers
 **Results**
 - A wrong answer counts as never solved. The compiler can count one that's in a final report as right, and can undo that. It then counts for every tester who wrote it, whoever's report is set aside.
 - A word that a tester never solved shows the letters that they had by the end, which aren't help or part of its average. A replay shows a blank dead end only at the last step. It shows a wrong answer from its own step, and gives it letters as the crossing words are solved.
-- An answer has at most one mark, which stays through a move or a correction and goes when it's taken out. A mark counts only on a right or accepted answer, though a word's panel gives every one. "Knew it" makes the word an opener for that tester, whose letters still show and count in the average, but add to no arrow and no "Letters given". "Letters only" leaves the word solved with help, and counts for nothing if they had no letters. "With no letters" counts just the solvers who had none.
+- An answer has at most one mark, which stays through a move or a correction and goes when it's taken out. A mark counts only on a right or accepted answer, though a word's panel gives every one. "Knew it" makes the word an opener for that tester, whose letters still show and count in the average, but add to no arrow and no "Letters given". The word still helps later ones. "Letters only" leaves the word solved with help, and counts for nothing if they had no letters. "With no letters" counts just the solvers who had none.
 - A blank word *filled itself in* if right or accepted crossing answers gave every one of its letters. It counts as if it had been reported last and marked "Letters only". A replay shows it with the last of those crossings, with no step of its own.
 - If "Letters only" counts for at least half of a word's solvers, and for one or more, the word has a sign in the network for all testers, whatever its color. "Clues to rewrite" lists those words, with the most such testers first and ties in the puzzle's order, and isn't shown if there are none.
 - The results open "As testers said". The switch changes only that person's page and download, keeps the chosen tester, step and word, and isn't saved. "By order alone" has no columns for marks.

@@ -83,7 +83,7 @@ NOTES.md has the exact rules.
 The proofs cover what the server saves and sends, and how the results are worked out. They take the word of Stet's store and sign-in, and say nothing of a call that panics. These things are proved.
 
 - **Grids.** No edit saves a grid in which a word crosses itself, crosses a word that it shares no letter with, or has more crossings than letters. The proofs about results are for such a grid, and it isn't checked again when it's read.
-- **Reports.** While testing is open, a tester can add any new answer that fits, and mark any of their answers. Each edit keeps the other answers in order.
+- **Reports.** While testing is open, a tester who is still solving can add any new answer that fits, and mark any of their answers. Each edit keeps the other answers in order.
 - **Agreeing.** Starting testing, deleting a puzzle and making a report final only succeed on the words or the answers that the page sent.
 - **Results.** They count each final report that isn't set aside once, and no others. A crossing is help only if that tester solved the crossing word earlier, and a mark never adds help. The colors, the counts, the arrows, the words under "Clues to rewrite" and each step of a replay follow from those reports. A word's last round is the color that the original's own results give it.
 - **Who sees what.** Only the compiler and the testers who have finished can read the results. No reply about a puzzle gives its clues, answers, crossings or reports to someone from whom NOTES.md hides them. That's proved for each puzzle by itself, and for a list of calls that's kept by hand in src/privacy.stet. It leaves out the account routes, timing, the signal to refresh, a puzzle's own details, and who is testing or has finished.
