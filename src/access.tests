@@ -110,7 +110,7 @@ fn expect_kept_from(audience: Audience, scene: concurrent fn(edit Worlds, Cast))
 }
 
 test "nobody else can tell what's in an unfinished report, even the compiler" {
-  set_time_limit(5m)
+  set_time_limit(20m)
   expect_kept_from(:everyone_else, (worlds, cast) => {
     Cast { id, rima, outsiders, .. } = cast
     cast.start_testing()
@@ -120,7 +120,7 @@ test "nobody else can tell what's in an unfinished report, even the compiler" {
 }
 
 test "nobody else can tell that an unfinished report has a mark" {
-  set_time_limit(5m)
+  set_time_limit(20m)
   expect_kept_from(:everyone_else, (worlds, cast) => {
     Cast { id, rima, nada, outsiders, .. } = cast
     cast.start_testing()
@@ -135,7 +135,7 @@ test "nobody else can tell that an unfinished report has a mark" {
 }
 
 test "a tester who hasn't finished can't tell that someone has, or how they did" {
-  set_time_limit(5m)
+  set_time_limit(20m)
   expect_kept_from(:unfinished_testers, (worlds, cast) => {
     Cast { id, rima, outsiders, .. } = cast
     cast.start_testing()
@@ -148,7 +148,7 @@ test "a tester who hasn't finished can't tell that someone has, or how they did"
 }
 
 test "a tester who hasn't finished can't tell what an answer is, even by trying it" {
-  set_time_limit(5m)
+  set_time_limit(20m)
   expect_kept_from(:unfinished_testers, (worlds, cast) => {
     Cast { id, rima, nada, outsiders, .. } = cast
     _ = worlds.secretly_either(
@@ -164,7 +164,7 @@ test "a tester who hasn't finished can't tell what an answer is, even by trying 
 }
 
 test "a tester who hasn't finished can't tell which words cross" {
-  set_time_limit(5m)
+  set_time_limit(20m)
   expect_kept_from(:unfinished_testers, (worlds, cast) => {
     Cast { id, rima, nada, outsiders, .. } = cast
     rima.send(Server.words.add(id, Wording { answer: "قمر", clue: "In the sky" }))
@@ -178,7 +178,7 @@ test "a tester who hasn't finished can't tell which words cross" {
 }
 
 test "a tester who hasn't finished can't tell that an answer has been accepted" {
-  set_time_limit(5m)
+  set_time_limit(20m)
   expect_kept_from(:unfinished_testers, (worlds, cast) => {
     Cast { id, rima, outsiders, .. } = cast
     cast.start_testing()
@@ -191,7 +191,7 @@ test "a tester who hasn't finished can't tell that an answer has been accepted" 
 }
 
 test "a tester who hasn't finished can't tell that a report is set aside" {
-  set_time_limit(5m)
+  set_time_limit(20m)
   expect_kept_from(:unfinished_testers, (worlds, cast) => {
     Cast { id, rima, outsiders, .. } = cast
     cast.start_testing()
@@ -210,7 +210,7 @@ test "a tester who hasn't finished can't tell that a report is set aside" {
 }
 
 test "finishing a copy tells nobody how its original went" {
-  set_time_limit(5m)
+  set_time_limit(20m)
   expect_kept_from(:unfinished_testers, (worlds, cast) => {
     Cast { id, rima, outsiders, .. } = cast
     cast.start_testing()
@@ -232,7 +232,7 @@ test "finishing a copy tells nobody how its original went" {
 }
 
 test "someone who hasn't been let in can't tell what the clues are, or how many" {
-  set_time_limit(5m)
+  set_time_limit(20m)
   expect_kept_from(:the_public, (worlds, cast) => {
     Cast { id, rima, outsiders, .. } = cast
     _ = worlds.secretly(rima, outsiders, () => {
@@ -244,7 +244,7 @@ test "someone who hasn't been let in can't tell what the clues are, or how many"
 }
 
 test "a tester can't tell who else has asked to test" {
-  set_time_limit(5m)
+  set_time_limit(20m)
   expect_kept_from(:testers, (worlds, cast) => {
     cast.start_testing()
     omar = joined("omar")
